@@ -1,0 +1,125 @@
+// A molecule is atoms and the bonds between them. It has no coordinates, so nothing that's worked
+// out from one can depend on how it lies on the paper.
+import json { Json }
+import ./element { Charge, DrawnElement, Element }
+
+// The page is for small structures, and takes no more drawn atoms than this in one.
+pub const max_atoms = 80
+
+pub type Order = Int where 1 <= it <= 3
+
+pub data Atom { element: DrawnElement, charge: Charge = 0 }
+pub Atom is Json
+
+// An atom is known by its position in the molecule's list.
+pub data Bond { from: Size, to: Size, order: Order } where from < to
+pub Bond is Json
+
+pub fn Bond.touches(self, atom: Int) -> Bool { @from == atom or @to == atom }
+
+pub fn Bond.joins(self, a: Int, b: Int) -> Bool {
+  (@from == a and @to == b) or (@from == b and @to == a)
+}
+
+pub fn Bond.other_end(self, atom: Int) -> Size {
+  if @from == atom { @to } else { @from }
+}
+
+pub type Molecule { pub readonly atoms: List<Atom>, pub readonly bonds: List<Bond> }
+  claim every bond in @bonds { bond.to < @atoms.size }
+  claim every i, a in @bonds {
+    every j, b in @bonds { i == j or a.from != b.from or a.to != b.to }
+  }
+
+pub Molecule is Json
+
+pub fn Molecule.new() -> Molecule { Molecule { atoms: [], bonds: [] } }
+
+pub fn Molecule.add_atom(edit self, atom: Atom) -> Size {
+  @atoms.push(atom)
+  @atoms.size - 1
+}
+
+pub fn Molecule.set_atom(edit self, at: Size, atom: Atom) { @atoms[at] = atom }
+
+// The atoms after it each move down one place.
+pub fn Molecule.remove_atom(edit self, atom: Size) {
+  @atoms.remove(atom)
+  @bonds = @bonds.filter(bond => not bond.touches(atom)).map(bond => Bond {
+    from: after_removing(atom, bond.from),
+    to: after_removing(atom, bond.to),
+    order: bond.order,
+  })
+}
+
+pub fn after_removing(removed: Size, atom: Size) -> Size {
+  if atom > removed { atom - 1 } else { atom }
+}
+
+// Adds a bond, or changes the order of the one that's there.
+pub fn Molecule.set_bond(edit self, a: Size, b: Size, order: Order) {
+  require a != b, a < @atoms.size, b < @atoms.size
+
+  match @bonds.find_where(bond => bond.joins(a, b)) {
+    some(at) => @bonds[at].order = order
+    none => @bonds.push(Bond { from: min(a, b), to: max(a, b), order })
+  }
+}
+
+pub fn Molecule.remove_bond(edit self, a: Size, b: Size) {
+  @bonds.retain(bond => not bond.joins(a, b))
+}
+
+// The order of the bond between two atoms, or 0 if there's none.
+pub fn Molecule.order_between(self, a: Int, b: Int) -> Int {
+  @bonds.first_where(bond => bond.joins(a, b))?.order else 0
+}
+
+pub fn Molecule.neighbors(self, atom: Int) -> List<Size> {
+  @bonds.filter(bond => bond.touches(atom)).map(bond => bond.other_end(atom))
+}
+
+// A double bond counts twice, and a triple bond three times.
+pub fn Molecule.bond_count(self, atom: Int) -> Int {
+  @bonds.sum(bond => if bond.touches(atom) { Int(bond.order) } else { 0 })
+}
+
+pub fn Molecule.hydrogens(self, atom: Size) -> u8 {
+  Atom { element, charge } = @atoms[atom]
+  if element.is_metal() { return 0 }
+  drawn = @bond_count(atom)
+  valence = element.valences(charge).first_where(valence => valence >= drawn) else return 0
+  u8(valence - drawn)
+}
+
+// Whether an atom is drawn with more bonds than it can have.
+pub fn Molecule.is_overbonded(self, atom: Size) -> Bool {
+  Atom { element, charge } = @atoms[atom]
+  drawn = @bond_count(atom)
+  element.valences(charge).all(valence => drawn > valence) and not @is_old_nitro(atom)
+}
+
+// Older books draw a nitro group with two double bonds and no charges. That's a habit, not a slip.
+fn Molecule.is_old_nitro(self, atom: Size) -> Bool {
+  doubled_oxygens = @neighbors(atom)
+    .count(other => @atoms[other].element == :oxygen and @order_between(atom, other) == 2)
+  @atoms[atom] == Atom { element: :nitrogen } and doubled_oxygens == 2 and @bond_count(atom) == 5
+}
+
+pub fn Molecule.overbonded_atoms(self) -> List<Size> {
+  @indexes().filter(atom => @is_overbonded(atom))
+}
+
+pub fn Molecule.indexes(self) -> List<Size> { List.filled_by(@atoms.size, atom => Size(atom)) }
+
+// How many atoms of an element one drawn atom stands for, with its hydrogens.
+pub fn Molecule.count_at(self, atom: Size, element: Element) -> u8 {
+  if atom >= @atoms.size { return 0 }
+  if element == :hydrogen { @hydrogens(atom) } else { u8(@atoms[atom].element == element) }
+}
+
+pub fn Molecule.count(self, element: Element) -> Int {
+  @indexes().sum(atom => Int(@count_at(atom, element)))
+}
+
+pub fn Molecule.charge(self) -> Int { @atoms.sum(atom => Int(atom.charge)) }

@@ -1,0 +1,45 @@
+import ./formula
+
+fn chain(elements: [DrawnElement]) -> Molecule {
+  var molecule = Molecule()
+  for element in elements {
+    atom = molecule.add_atom(Atom { element })
+    if atom > 0 { molecule.set_bond(atom - 1, atom, 1) }
+  }
+
+  molecule
+}
+
+test "hydrogens fill the bonds that aren't drawn" {
+  var molecule = chain([:carbon, :carbon, :oxygen])
+  expect formula.of(molecule) == "C₂H₆O"
+  molecule.set_bond(2, 1, 2)
+  expect formula.of(molecule) == "C₂H₄O" and molecule.bonds.size == 2
+}
+
+test "a charge changes how many hydrogens an atom takes" {
+  var molecule = chain([:carbon, :nitrogen])
+  molecule.set_atom(1, Atom { element: :nitrogen, charge: 1 })
+  expect formula.of(molecule) == "CH₆N⁺"
+  molecule.set_atom(1, Atom { element: :oxygen, charge: -1 })
+  expect formula.of(molecule) == "CH₃O⁻"
+  expect formula.of(chain([:sodium])) == "Na"
+}
+
+test "removing an atom takes its bonds, and leaves the others between the same atoms" {
+  var molecule = chain([:chlorine, :carbon, :nitrogen, :oxygen])
+  molecule.remove_atom(1)
+  expect molecule.atoms.map(atom => atom.element) == [:chlorine, :nitrogen, :oxygen]
+  expect molecule.bonds == [Bond { from: 1, to: 2, order: 1 }]
+}
+
+test "a carbon with five bonds is overbonded, and a nitro group in the old style isn't" {
+  var molecule = chain([:oxygen, :carbon, :oxygen])
+  molecule.set_bond(0, 1, 2)
+  molecule.set_bond(1, 2, 2)
+  expect molecule.overbonded_atoms() == []
+  molecule.set_bond(1, molecule.add_atom(Atom { element: :carbon }), 1)
+  expect molecule.overbonded_atoms() == [1]
+  molecule.set_atom(1, Atom { element: :nitrogen })
+  expect molecule.overbonded_atoms() == [] and formula.of(molecule) == "CH₃NO₂"
+}
