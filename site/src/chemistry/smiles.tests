@@ -1,0 +1,47 @@
+import ./formula
+
+fn formula_of(text: Str) -> Text { formula.of(read(text)) }
+
+fn complaint(text: Str) -> Text {
+  _ = read(text) catch problem { return problem.why }
+  "none"
+}
+
+test "well-known dyes have their published formulas" {
+  expect formula_of("O=C1c2ccccc2C(=O)c2c1ccc(O)c2O") == "C₁₄H₈O₄"
+  expect formula_of(`O=C1/C(=C2\Nc3ccccc3C2=O)Nc2ccccc21`) == "C₁₆H₁₀N₂O₂"
+  expect formula_of("CN(C)c1ccc2nc3ccc(N(C)C)cc3[s+]c2c1.[Cl-]") == "C₁₆H₁₈ClN₃S"
+  expect formula_of("CN(C)c1ccc(cc1)N=Nc1ccc(cc1)S(=O)(=O)[O-].[Na+]") == "C₁₄H₁₄N₃NaO₃S"
+  expect formula_of("Oc1c(cc(cc1[N+](=O)[O-])[N+](=O)[O-])[N+](=O)[O-]") == "C₆H₃N₃O₇"
+}
+
+test "rings, branches and brackets can be spelled in several ways" {
+  expect formula_of("C=1CCCCC1") == "C₆H₁₀" and formula_of("C%12CCCCC=%12") == "C₆H₁₀"
+  expect formula_of("c1cc[nH]c1") == "C₄H₅N" and formula_of("c1ccsc1") == "C₄H₄S"
+  expect formula_of(" N[C@@H](C)C#N ") == "C₃H₆N₂" and formula_of("[NH4+].[Br-1]") == "H₄BrN"
+}
+
+test "a mistake is explained" {
+  expect complaint("") == "There's nothing to read yet."
+  expect complaint("CC(C") == "A bracket is left open."
+  expect complaint("CC)C") == "A bracket closes that never opened."
+  expect complaint("C1CC") == "Ring 1 is never closed."
+  expect complaint("C1C1") == "Ring 1 has fewer than three atoms."
+  expect complaint("C11") == "Ring 1 has fewer than three atoms."
+  expect complaint("CC=") == "It stops in the middle."
+  expect complaint("CCXC") == "It can't be read from “XC” on."
+  expect complaint("C[Se]C") == "[Se] isn't an atom that this page can draw."
+  expect complaint("[Cu+2]") == "[Cu+2] isn't an atom that this page can draw."
+  expect complaint("C[CH2]") == "Atom 2 (C) has an unusual number of hydrogens."
+  expect complaint("c1ccnc1") == "An aromatic ring can't alternate its bonds. Is an [nH] missing?"
+  expect complaint("C".repeat(80)) == "none"
+  expect complaint("C".repeat(81)) == "It has more than 80 atoms besides hydrogen."
+}
+
+const pieces: List<Text> = [
+  "C", "c", "n", "O", "[N+]", "[", "]", "(", ")", "1", "2", "=", ".", "%", "é",
+]
+
+test "any text is read or refused, and never panics" (picks: List<u8>) {
+  _ = complaint(picks.map(pick => pieces[Int(pick) % pieces.size]).join(""))
+}
