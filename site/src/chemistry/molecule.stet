@@ -27,6 +27,7 @@ pub fn Bond.other_end(self, atom: Int) -> Size {
 
 pub type Molecule { pub readonly atoms: List<Atom>, pub readonly bonds: List<Bond> }
   claim every bond in @bonds { bond.to < @atoms.size }
+  // allow(slow-guard): a molecule has a hundred bonds or so.
   claim every i, a in @bonds {
     every j, b in @bonds { i == j or a.from != b.from or a.to != b.to }
   }
@@ -123,3 +124,19 @@ pub fn Molecule.count(self, element: Element) -> Int {
 }
 
 pub fn Molecule.charge(self) -> Int { @atoms.sum(atom => Int(atom.charge)) }
+
+// Whether a bond of the skeleton links two atoms. A bond to sodium or potassium isn't one, since
+// it's only an older way to draw a pair of ions.
+pub fn Molecule.is_linked(self, a: Size, b: Size) -> Bool {
+  @bonds.any(bond => bond.joins(a, b) and @is_in_skeleton(bond))
+}
+
+pub fn Molecule.links(self, atom: Size) -> List<Size> {
+  @bonds
+    .filter(bond => bond.touches(atom) and @is_in_skeleton(bond))
+    .map(bond => bond.other_end(atom))
+}
+
+fn Molecule.is_in_skeleton(self, bond: Bond) -> Bool {
+  not @atoms[bond.from].element.is_metal() and not @atoms[bond.to].element.is_metal()
+}

@@ -1,0 +1,113 @@
+// Which atom of one molecule is which atom of the other. The search only proposes pairs, and they
+// all come in through `Matching.add`, so no search and no pin can break the claims here.
+import json { Json }
+import ../chemistry/element { Element }
+import ../chemistry/molecule { Molecule }
+
+pub data Pair { left: Size, right: Size }
+pub Pair is Json
+
+// A place holds a matched pair of atoms, or else one atom that has no partner.
+pub data Place { left: Size?, right: Size? }
+
+pub fn Place.pair(self) -> Pair? { Pair { left: try @left, right: try @right } }
+
+pub type Refusal = no_such_atom | different_elements | already_paired | linked_differently
+
+pub type Matching {
+  pub readonly left: Molecule,
+  pub readonly right: Molecule,
+  pub readonly places: List<Place>,
+}
+  // Every atom has exactly one place, so atoms are paired one to one. Those on the left come first.
+  claim @places.size >= @left.atoms.size
+  claim every at, place in @places {
+    if at < @left.atoms.size { place.left == at } else { place.left is none }
+  }
+  claim every atom in 0..@right.atoms.size {
+    any place in @places { place.right == atom }
+  }
+  claim every place in @places {
+    if place.right is some(atom) { atom < @right.atoms.size }
+  }
+  claim every i, a in @places {
+    every j, b in @places { i == j or a.right is none or a.right != b.right }
+  }
+  // Matched atoms are the same element, and are linked to one another in the same way.
+  claim every place in @places {
+    if place.pair() is some(pair) { are_same_element(@left, @right, pair) }
+  }
+  claim every a in @places {
+    every b in @places {
+      if a.pair() is some(one) and b.pair() is some(other) {
+        are_linked_alike(@left, @right, one, other)
+      }
+    }
+  }
+  // What changes at the places adds up to the difference between the formulas.
+  claim every element: Element {
+    @places.sum(place => change(@left, @right, place, element))
+      == @right.count(element) - @left.count(element)
+  }
+
+fn are_same_element(left: Molecule, right: Molecule, pair: Pair) -> Bool {
+  left.atoms[pair.left].element == right.atoms[pair.right].element
+}
+
+fn are_linked_alike(left: Molecule, right: Molecule, a: Pair, b: Pair) -> Bool {
+  left.is_linked(a.left, b.left) == right.is_linked(a.right, b.right)
+}
+
+// How many more atoms of an element the right molecule has at a place than the left one has.
+pub fn change(left: Molecule, right: Molecule, place: Place, element: Element) -> Int {
+  gained = if place.right is some(atom) { right.count_at(atom, element) } else { 0 }
+  lost = if place.left is some(atom) { left.count_at(atom, element) } else { 0 }
+  Int(gained) - Int(lost)
+}
+
+// A matching in which no atoms are paired yet.
+pub fn Matching.new(left: Molecule, right: Molecule) -> Matching {
+  claim result.left == left and result.right == right
+
+  places = left.indexes().map(atom => Place { left: atom, right: none })
+    + right.indexes().map(atom => Place { left: none, right: atom })
+  Matching { left, right, places }
+}
+
+// Makes as many of the pairs as it can. If two of them clash, the earlier one is kept.
+pub fn Matching.of(left: Molecule, right: Molecule, pairs: [Pair]) -> Matching {
+  claim result.left == left and result.right == right
+
+  var matching = Matching(left, right)
+  for pair in pairs {
+    matching.add(pair) catch _ { continue }
+  }
+
+  matching
+}
+
+pub fn Matching.add(edit self, pair: Pair) fails Refusal {
+  claim @left == old @left and @right == old @right
+  claim if fails { identical(self, old self) } else { @places[pair.left].right == pair.right }
+
+  if pair.left >= @left.atoms.size or pair.right >= @right.atoms.size { fail Refusal.no_such_atom }
+  if not are_same_element(@left, @right, pair) { fail Refusal.different_elements }
+  spare = @places.find(Place { left: none, right: pair.right }) else fail Refusal.already_paired
+  if @places[pair.left].right is not none { fail Refusal.already_paired }
+  fits = @places.all(place => {
+    other = place.pair() else return true
+    are_linked_alike(@left, @right, pair, other)
+  })
+
+  if not fits { fail Refusal.linked_differently }
+  @places[pair.left].right = pair.right
+  @places.remove(spare)
+}
+
+pub fn Matching.pairs(self) -> List<Pair> { @places.filter_map(place => place.pair()) }
+
+pub fn Matching.is_complete(self) -> Bool { @places.all(place => place.pair() is not none) }
+
+pub fn Matching.place_of_right(self, atom: Size) -> Size {
+  Size(@places.find_where(place => place.right == atom) else panic("every atom has a place"))
+}
