@@ -1,0 +1,18 @@
+// Finds the rings that bonds lie in.
+import graph
+import ./molecule { Molecule }
+
+pub type Rings { bonds: graph.Graph }
+
+pub fn Rings.of(molecule: Molecule) -> Rings {
+  Rings {
+    bonds: graph.Graph.of_lists(molecule.indexes().map(atom => molecule.links(atom).map(Int))),
+  }
+}
+
+// The atoms of the smallest ring that a bond lies in, in order from one of its ends to the other.
+pub fn Rings.smallest_through(self, from: Size, to: Size) -> List<Size>? {
+  detours = @bonds.filter_edges((start, edge) => start != from or edge.target != to)
+  path = try detours.shortest_path(from, atom => atom == to)
+  path.map(atom => Size(atom))
+}
