@@ -1,0 +1,80 @@
+// The list of differences between two molecules. Other code proposes what to call each one, and
+// this file sees to it that every atom is counted once, whatever is proposed.
+import ../chemistry/element { Element }
+import ./matching { Matching, Place, change }
+
+pub table Kind   | is_only_drawing: Bool | title: Str {
+  moved          | false                 | "Moved"
+  reattached     | false                 | "Reattached"
+  replaced       | false                 | "Replaced"
+  added          | false                 | "Added"
+  removed        | false                 | "Removed"
+  hydrogens      | false                 | "Hydrogen"
+  charge         | false                 | "Charge"
+  bonds          | false                 | "Bond order"
+  other          | false                 | "Other"
+  alternated     | true                  | "Alternated"
+  charge_redrawn | true                  | "Charge redrawn"
+}
+
+// A difference as it's proposed, with the places and the bonds that it concerns.
+pub data Finding { kind: Kind, places: List<Place>, bonds: List<(Place, Place)> = [] }
+
+// Two findings may concern one place, but its atoms are counted under only one of them.
+pub data Difference { finding: Finding, counted: List<Place> }
+
+pub type Account { pub readonly matching: Matching, pub readonly differences: List<Difference> }
+  // The differences account exactly for the difference in atom counts, hydrogen included.
+  claim every element: Element {
+    @differences.sum(difference => total_change(@matching, difference.counted, element))
+      == @matching.right.count(element) - @matching.left.count(element)
+  }
+  // No unmatched atom goes unlisted, even if another one makes up for it in the counts.
+  claim every place in @matching.places {
+    place.pair() is not none or any difference in @differences { difference.counted.has(place) }
+  }
+
+// Whatever the findings leave out is listed last, as a difference of its own.
+pub fn Account.new(matching: Matching, findings: [Finding]) -> Account {
+  claim result.matching == matching
+
+  var differences = List<Difference>()
+  var uncounted = matching.places.filter(place => has_changed(matching, place))
+  for finding in findings {
+    invariant every element: Element {
+      differences.sum(difference => total_change(matching, difference.counted, element))
+          + total_change(matching, uncounted, element)
+        == matching.right.count(element) - matching.left.count(element)
+    }
+
+    invariant every place in matching.places {
+      place.pair() is not none
+        or uncounted.has(place)
+        or any difference in differences { difference.counted.has(place) }
+    }
+
+    counted = uncounted.filter(place => finding.places.has(place))
+    uncounted = uncounted.filter(place => not finding.places.has(place))
+    differences.push(Difference { finding, counted })
+  }
+
+  if not uncounted.is_empty() {
+    finding = Finding { kind: :other, places: uncounted }
+    differences.push(Difference { finding, counted: uncounted })
+  }
+
+  Account { matching, differences }
+}
+
+fn has_changed(matching: Matching, place: Place) -> Bool {
+  place.pair() is none or change(matching.left, matching.right, place, :hydrogen) != 0
+}
+
+pub fn total_change(matching: Matching, places: [Place], element: Element) -> Int {
+  places.sum(place => change(matching.left, matching.right, place, element))
+}
+
+// How many atoms of an element one difference adds, going from the left molecule to the right.
+pub fn Account.change(self, difference: Difference, element: Element) -> Int {
+  total_change(@matching, difference.counted, element)
+}
