@@ -1,0 +1,37 @@
+// Turns a matching into an account of the differences, and judges how simple that account is.
+import ./account { Account, Difference }
+import ./groups
+import ./matching { Matching }
+import ./overlay { Overlay }
+import ./shifts
+import ./skeleton { Node }
+
+pub fn explain(matching: Matching, left: [Node], right: [Node]) -> Account {
+  claim result.matching == matching
+
+  overlay = Overlay(matching, left, right)
+  findings = groups.findings(overlay) + shifts.findings(overlay)
+  Account(matching, findings.sorted_by(finding => Int(finding.kind)))
+}
+
+// The largest match isn't always the one that a chemist would choose. It may trace a chain round
+// half of a ring, or call a moved group several changes. So accounts compete on this cost.
+pub fn cost(account: Account, left: [Node], right: [Node]) -> Int {
+  account.differences.sum(difference => cost_of(difference, left, right))
+}
+
+fn cost_of(difference: Difference, left: [Node], right: [Node]) -> Int {
+  unpaired = difference.counted.filter(place => place.pair() is none)
+  cut_rings = ring_bonds_cut(left, unpaired.filter_map(place => place.left))
+    + ring_bonds_cut(right, unpaired.filter_map(place => place.right))
+  match difference.finding.kind {
+    :moved | :reattached => 2 + 2 * cut_rings
+    :replaced | :added | :removed | :other => 1 + unpaired.size + 2 * cut_rings
+    :hydrogens => 2 * difference.counted.size
+    :charge | :bonds | :alternated | :charge_redrawn => 0
+  }
+}
+
+fn ring_bonds_cut(nodes: [Node], group: [Size]) -> Int {
+  group.sum(atom => nodes[atom].links.count(link => link.is_in_ring and not group.has(link.atom)))
+}

@@ -1,0 +1,43 @@
+import ../chemistry/smiles
+import ./account { Kind }
+import ./matching { Pair }
+import ./skeleton
+
+// Pairs the first atoms of two molecules in the order that they're written.
+fn kinds(left_text: Str, right_text: Str, shared: Int) -> List<Kind> {
+  (left, right) = (smiles.read(left_text), smiles.read(right_text))
+  matching = Matching.of(left, right, List.filled_by(shared, at => Pair { left: at, right: at }))
+  expect matching.pairs().size == shared
+  account = explain(matching, skeleton.of(left), skeleton.of(right))
+  account.differences.map(difference => difference.finding.kind)
+}
+
+test "groups are added, removed and replaced" {
+  expect kinds("C1CC1", "C1CC1O", 3) == [:added]
+  expect kinds("C1CC1O", "C1CC1", 3) == [:removed]
+  expect kinds("C1CC1O", "C1CC1Cl", 3) == [:replaced]
+  expect kinds("C1CC1N", "C1CC1[N+](=O)[O-]", 4) == [:replaced]
+  expect kinds("C[O-].[Na+]", "C[O-].[K+]", 2) == [:replaced]
+}
+
+test "a group has moved only if it's the same group, held on by the same atom" {
+  expect kinds("C12CN1.C2O", "C1C2N1.C2O", 3) == [:moved]
+  expect kinds("C12CN1.C2O", "C1C2N1.O2C", 3) == [:added, :removed]
+  expect kinds("C12CN1.C2O", "C1C2N1.C2=O", 3) == [:added, :removed]
+  expect kinds("C12CN1.C2O", "C1C2N1.C2[O-]", 3) == [:added, :removed]
+}
+
+test "a ring that hangs by another of its atoms is reattached" {
+  expect kinds("OCc1ccccn1", "OCc1ccncc1", 2) == [:reattached]
+  expect kinds("OCc1ccccn1", "OCC1CCNCC1", 2) == [:replaced]
+}
+
+test "bonds and charges that shift are only drawing, unless hydrogens or the total charge change" {
+  expect kinds("C1=CC=CC=C1", "C=1C=CC=CC=1", 6) == [:alternated]
+  expect kinds("NC=[NH2+]", "[NH2+]=CN", 3) == [:charge_redrawn]
+  expect kinds("CO[Na]", "C[O-].[Na+]", 3) == [:charge_redrawn]
+  expect kinds("CC=O", "C=CO", 3) == [:hydrogens]
+  expect kinds("CO", "C[O-]", 2) == [:hydrogens]
+  expect kinds("[CH3+]", "[CH3-]", 1) == [:charge]
+  expect kinds("C1=CCC1", "C12C3CC1.Br2.Br3", 4) == [:added, :added, :bonds]
+}

@@ -1,0 +1,109 @@
+// Explains the atoms that have no partner, as groups that were added, removed, replaced or moved.
+import ./account { Finding, Kind }
+import ./matching { Pair }
+import ./overlay { Overlay }
+import ./search
+import ./skeleton { Link, Node }
+
+// A spot on the shared skeleton: the matched atoms that carry groups there, and those groups' atoms
+// on the left and on the right.
+data Site { positions: List<Size>, anchors: List<Size>, lost: List<Size>, gained: List<Size> }
+
+pub fn findings(overlay: Overlay) -> List<Finding> {
+  var sites = sites_of(overlay), found = List<Finding>()
+  while not sites.is_empty() {
+    site = sites.remove(0)
+    other_end = sites.find_where(it => is_move(overlay, site, it) or is_move(overlay, it, site))
+    found.push(match other_end {
+      some(at) => {
+        Finding {
+          kind: :moved,
+          places: overlay.places_at(site.positions + sites.remove(at).positions),
+        }
+      }
+      none => Finding { kind: kind_of(overlay, site), places: overlay.places_at(site.positions) }
+    })
+  }
+
+  found
+}
+
+// Everything that floats free, as a counterion does, makes one site, so that it can be replaced.
+fn sites_of(overlay: Overlay) -> List<Site> {
+  clusters = overlay.clusters(overlay.spans.filter(span => not span.is_shared()))
+    .filter(cluster => cluster.any(at => not overlay.is_paired(at)))
+  var anchored = clusters.filter(cluster => cluster.any(at => overlay.is_paired(at)))
+  free = clusters.filter(cluster => not anchored.has(cluster)).flatten()
+  if not free.is_empty() { anchored.push(free) }
+  anchored.map(positions => Site(overlay, positions))
+}
+
+fn Site.new(overlay: Overlay, positions: List<Size>) -> Site {
+  unpaired = overlay.places_at(positions).filter(place => place.pair() is none)
+  Site {
+    positions,
+    anchors: positions.filter(at => overlay.is_paired(at)),
+    lost: unpaired.filter_map(place => place.left),
+    gained: unpaired.filter_map(place => place.right),
+  }
+}
+
+fn kind_of(overlay: Overlay, site: Site) -> Kind {
+  if site.lost.is_empty() or site.gained.is_empty() {
+    // Where the end of a branch grows, as from NH₂ to NO₂, a chemist sees one group for another.
+    if site.anchors is [anchor] and is_tip(overlay, anchor) { return :replaced }
+    return if site.lost.is_empty() { :added } else { :removed }
+  }
+
+  if is_reattached(overlay, site) { :reattached } else { :replaced }
+}
+
+fn is_tip(overlay: Overlay, at: Size) -> Bool {
+  overlay.spans.count(span => span.is_shared() and span.touches(at)) == 1
+}
+
+// Whether the very group that one site loses is what another gains, held on in the same way.
+fn is_move(overlay: Overlay, from: Site, to: Site) -> Bool {
+  if not from.gained.is_empty() or not to.lost.is_empty() { return false }
+  if from.lost.size != to.gained.size { return false }
+  if (from.anchors + to.anchors).any(at => overlay.charge_change(at) != 0) { return false }
+  before = cut_out(overlay.left, from.lost, keeps_stubs: true)
+  after = cut_out(overlay.right, to.gained, keeps_stubs: true)
+  pairs = match_whole(before, after) else return false
+  pairs.all(pair => before[pair.left].hydrogens == after[pair.right].hydrogens)
+    and before.sum(node => node.charge) == after.sum(node => node.charge)
+}
+
+// Whether a group with a ring hangs from the same atom by another of its own, as when 1-naphthyl
+// becomes 2-naphthyl.
+fn is_reattached(overlay: Overlay, site: Site) -> Bool {
+  before = cut_out(overlay.left, site.lost, keeps_stubs: false)
+  after = cut_out(overlay.right, site.gained, keeps_stubs: false)
+  site.anchors.size == 1
+    and before.any(node => node.ring_link_count() > 0)
+    and before.sum(node => Int(node.hydrogens)) == after.sum(node => Int(node.hydrogens))
+    and match_whole(before, after) is not none
+}
+
+// Some atoms as a skeleton of their own. A stub stands for an atom that they were cut from, and is
+// a hydrogen so that it can only match another stub.
+fn cut_out(nodes: [Node], atoms: [Size], keeps_stubs: Bool = false) -> List<Node> {
+  var kept = atoms.list()
+  if keeps_stubs {
+    for link in atoms.flat_map(atom => nodes[atom].links) { kept.push_unique(link.atom) }
+  }
+
+  kept.map(atom => {
+    links = nodes[atom].links
+      .filter(link => atoms.has(atom) or atoms.has(link.atom))
+      .filter_map(link => Link { ..link, atom: try kept.find(link.atom) })
+    if atoms.has(atom) { return Node { ..nodes[atom], links } }
+    Node { element: :hydrogen, charge: 0, hydrogens: 0, links }
+  })
+}
+
+fn match_whole(left: [Node], right: [Node]) -> List<Pair>? {
+  if left.size != right.size { return none }
+  options = search.Options { unit: :molecule, min_atoms: left.size, max_ties: 1 }
+  search.beside(left, right, [], options).pieces.first()
+}
