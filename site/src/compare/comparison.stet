@@ -1,0 +1,97 @@
+// Compares two molecules: proposes matches, keeps those that are simplest to explain, and judges.
+import ../chemistry/molecule { Molecule }
+import ./account { Account }
+import ./explain { explain }
+import ./matching { Matching, Pair }
+import ./search { Found, Options, Unit }
+import ./skeleton { Node }
+import ./verdict { Verdict }
+
+// Beyond a link that differs, a smaller piece than this would match by mere chance.
+const min_detached_atoms = 5
+
+pub data Comparison {
+  verdict: Verdict,
+  accounts: List<Account>,  // One for each of the matches that fit equally well.
+  is_forced: Bool,          // Whether the pins rule out a simpler account.
+  is_exhaustive: Bool,      // Whether the search ran to its end.
+}
+
+// There's nothing to compare until both molecules have an atom. The pins choose among matches, and
+// the verdict is from the best match with or without them, so a wrong pin can't hide a duplicate.
+pub fn compare(left: Molecule, right: Molecule, pins: [Pair]) -> Comparison? {
+  claim (result is none) == (left.atoms.is_empty() or right.atoms.is_empty())
+  claim if result is some(it) and it.verdict == :same { verdict.have_one_formula(left, right) }
+
+  if left.atoms.is_empty() or right.atoms.is_empty() { return none }
+  sides = Sides { left, right, left_nodes: skeleton.of(left), right_nodes: skeleton.of(right) }
+  free = sides.best_matches([])
+  pinned = if pins.is_empty() { free } else { sides.best_matches(pins) }
+  best = if pinned.cost < free.cost { pinned } else { free }
+  Comparison {
+    verdict: verdict.of(best.accounts[0]),
+    accounts: pinned.accounts,
+    is_forced: pinned.cost > free.cost,
+    is_exhaustive: free.is_exhaustive and pinned.is_exhaustive,
+  }
+}
+
+data Sides { left: Molecule, right: Molecule, left_nodes: List<Node>, right_nodes: List<Node> }
+
+data Best { accounts: List<Account>, cost: Int, is_exhaustive: Bool }
+
+fn Sides.best_matches(self, pins: [Pair]) -> Best {
+  claim every account in result.accounts {
+    account.matching.left == @left and account.matching.right == @right
+  }
+
+  found = @main_pieces(Matching.of(@left, @right, pins).pairs())
+  accounts = @proposals(found.pieces).map(pairs => {
+    explain(Matching.of(@left, @right, pairs), @left_nodes, @right_nodes)
+  })
+
+  simplest = accounts.min_by(account => @cost(account)) else panic("there's always a proposal")
+  cost = @cost(simplest)
+  size = simplest.matching.pairs().size
+  ties =
+    accounts.filter(account => @cost(account) == cost and account.matching.pairs().size == size)
+  Best { accounts: ties, cost, is_exhaustive: found.is_exhaustive }
+}
+
+fn Sides.cost(self, account: Account) -> Int { explain.cost(account, @left_nodes, @right_nodes) }
+
+// Searches for a whole molecule, then for anything larger with whole rings, and then for anything
+// larger at all. A tidy piece stays in the running if it's at least half the size of the largest.
+fn Sides.main_pieces(self, pins: List<Pair>) -> Found {
+  var pieces = [pins].list(), is_exhaustive = true, largest = 0
+  for unit in [Unit.molecule, Unit.ring, Unit.atom] {
+    found = search.around(@left_nodes, @right_nodes, pins, Options { unit, min_atoms: largest + 1 })
+    is_exhaustive = is_exhaustive and found.is_exhaustive
+    largest = found.pieces.first()?.size else continue
+    pieces.retain(piece => piece.size > pins.size and 2 * piece.size >= largest)
+    pieces.extend(found.pieces)
+  }
+
+  Found { pieces, is_exhaustive }
+}
+
+// Each piece is proposed both alone and with the other pieces that can be found beside it.
+fn Sides.proposals(self, pieces: [List<Pair>]) -> List<List<Pair>> {
+  var proposals = List<List<Pair>>()
+  for piece in pieces {
+    with_ions = @extended(piece, :molecule, 1)
+    proposals.push_unique(with_ions)
+    proposals.push_unique(@extended(with_ions, :ring, min_detached_atoms))
+  }
+
+  proposals
+}
+
+// Adds the best of the pieces that are left, for as long as there is one.
+fn Sides.extended(self, take pairs: List<Pair>, unit: Unit, min_atoms: Int) -> List<Pair> {
+  options = Options { unit, min_atoms, max_ties: 1, max_steps: 2000 }
+  loop {
+    found = search.beside(@left_nodes, @right_nodes, pairs, options)
+    pairs = found.pieces.first() else return pairs.sorted_by(pair => pair.left)
+  }
+}

@@ -1,0 +1,114 @@
+import ../chemistry/element { Element }
+import ../chemistry/samples { random_molecule, renumbered }
+import ../chemistry/smiles
+import ./account { Kind }
+
+const alizarin = "O=C1c2ccccc2C(=O)c2c1ccc(O)c2O"
+const quinizarin = "O=C1c2ccccc2C(=O)c2c1c(O)ccc2O"
+const indigo = "O=C1C(=C2Nc3ccccc3C2=O)Nc2ccccc21"
+
+const congo_red = "Nc1c(N=Nc2ccc(cc2)-c2ccc(cc2)N=Nc2cc(c3ccccc3c2N)S(=O)(=O)[O-])"
+  + "cc(c2ccccc12)S(=O)(=O)[O-].[Na+].[Na+]"
+
+const trypan_blue = "Cc1cc(ccc1N=Nc1c(O)c2c(N)cc(cc2cc1S(=O)(=O)[O-])S(=O)(=O)[O-])"
+  + "-c1ccc(N=Nc2c(O)c3c(N)cc(cc3cc2S(=O)(=O)[O-])S(=O)(=O)[O-])c(C)c1.[Na+].[Na+].[Na+].[Na+]"
+
+const crystal_violet = "CN(C)c1ccc(cc1)[C+](c1ccc(cc1)N(C)C)c1ccc(cc1)N(C)C.[Cl-]"
+const eosin = "OC(=O)c1ccccc1C1=C2C=C(Br)C(=O)C(Br)=C2Oc2c(Br)c(O)c(Br)cc12"
+const violanthrone = "O=C1c2ccccc2-c2ccc3c4ccc5-c6ccccc6C(=O)c6ccc(c7ccc1c2c37)c4c56"
+
+fn compared(left: Molecule, right: Molecule, pins: List<Pair> = []) -> Comparison {
+  compare(left, right, pins) else panic("both have atoms")
+}
+
+// The verdict, the number of atoms matched, and the differences that aren't only in the drawing.
+fn outcome(left: Str, right: Str) -> (Verdict, Int, List<Kind>) {
+  comparison = compared(smiles.read(left), smiles.read(right))
+  account = comparison.accounts[0]
+  kinds = account.differences.map(difference => difference.finding.kind)
+  (
+    comparison.verdict,
+    account.matching.pairs().size,
+    kinds.filter(kind => not kind.is_only_drawing),
+  )
+}
+
+test "ways of drawing one compound" {
+  expect outcome("OC1=CC=CC=C1Cl", "OC1C=CC=CC=1Cl") == (:same, 8, [])
+  expect outcome("c1ccccc1N(=O)=O", "[O-][N+](=O)c1ccccc1") == (:same, 9, [])
+  expect outcome("CS(=O)(=O)O[Na]", "[Na+].CS([O-])(=O)=O") == (:same, 6, [])
+  quinoid = "[Cl-].C[N+](C)=C1C=CC(C=C1)=C(c1ccc(cc1)N(C)C)c1ccc(cc1)N(C)C"
+  expect outcome(crystal_violet, quinoid) == (:same, 29, [])
+}
+
+test "near misses aren't called the same" {
+  expect outcome("CC=CC", "CCC=C") == (:tautomers, 4, [:hydrogens])
+  expect outcome("C1CCCCC1", "c1ccccc1") == (:related, 6, [:hydrogens])
+  expect outcome("[CH3+]", "[CH3-]") == (:related, 1, [:charge])
+  expect outcome("C1CCCCC1", "C1CC1.C1CC1").0 == :isomers
+  expect outcome("C1CCC2CCCCC2C1", "C1CCCC1C1CCCC1").0 == :isomers
+}
+
+test "an extra double bond that leaves the hydrogens as they were is still a fault" {
+  expect outcome("C1=CC=C2C=CC=CC2=C1", "C1=CC=C2C=CC=CC=2=C1").0 == :faulty
+}
+
+test "relatives differ by the groups that a chemist would name" {
+  expect outcome(alizarin, quinizarin) == (:isomers, 17, [:moved])
+  tyrian_purple = "O=C1C(=C2Nc3cc(Br)ccc3C2=O)Nc2cc(Br)ccc21"
+  expect outcome(indigo, tyrian_purple) == (:related, 20, [:added, :added])
+  expect outcome(indigo, indigo.replace("N", "S")) == (:related, 18, [:replaced, :replaced])
+  expect outcome("c1ccccc1N=Nc1ccccc1", "c1ccccc1C=Cc1ccccc1") == (:related, 12, [:replaced])
+  expect outcome("CCCCNc1ccccc1O", "c1ccccc1Nc1ccccc1O") == (:related, 8, [:replaced])
+  expect outcome("c1ccccc1N=Nc1cccc2ccccc12", "c1ccccc1N=Nc1ccc2ccccc2c1")
+    == (:isomers, 10, [:moved])
+}
+
+test "unlike dyes still show a large shared piece, and say if the search was cut short" {
+  comparison = compared(smiles.read(eosin), smiles.read(violanthrone))
+  expect not comparison.is_exhaustive
+  expect comparison.accounts[0].matching.pairs().size >= 18
+}
+
+test "half of the larger molecule is what makes two compounds related" {
+  expect outcome("CC", "CCOO").0 == :related and outcome("CC", "CCOOO").0 == :distant
+  expect outcome("O", "N") == (:distant, 0, [:replaced])
+}
+
+test "a pin chooses among symmetrical matches, and a wrong one can't hide a duplicate" {
+  dye = smiles.read(indigo)
+  expect compared(dye, dye).accounts.size == 2
+  crossed = compared(dye, dye, pins: [Pair { left: 0, right: 12 }])
+  expect crossed.accounts.size == 1 and not crossed.is_forced
+  expect crossed.accounts[0].matching.places[4].right == 13
+
+  wrong = compared(dye, dye, pins: [Pair { left: 1, right: 7 }])
+  expect wrong.is_forced and wrong.verdict == :same
+}
+
+const large_dyes: List<Text> = [congo_red, trypan_blue, crystal_violet, eosin, violanthrone]
+
+test "a large dye is known again when it's drawn in another order" {
+  for text in large_dyes {
+    for seed in 0..5 {
+      comparison = compared(smiles.read(text), renumbered(smiles.read(text), seed))
+      expect comparison.verdict == :same and comparison.is_exhaustive
+    }
+  }
+}
+
+test "any molecule is known again when it's drawn in another order" (seed: u16, size: u8) {
+  molecule = random_molecule(seed, 1 + Int(size) % 30)
+  comparison = compared(molecule, renumbered(molecule, seed))
+  expect comparison.verdict == :same and comparison.accounts[0].differences == []
+}
+
+test "every pin is kept, and every difference has a name" (seeds: (u16, u16), picks: [(u8, u8)]) {
+  (left, right) = (random_molecule(seeds.0, 9), random_molecule(seeds.1, 11))
+  wishes = picks.map(((a, b)) => Pair { left: Int(a) % 9, right: Int(b) % 11 })
+  pins = Matching.of(left, right, wishes).pairs()
+  for account in compared(left, right, pins: pins).accounts {
+    expect pins.all(pin => account.matching.pairs().has(pin))
+    expect account.differences.all(difference => difference.finding.kind != :other)
+  }
+}
