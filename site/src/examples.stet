@@ -1,0 +1,66 @@
+// Pairs to try, with one for each kind of answer.
+import ./bench { Bench, Entry }
+import ./chemistry/smiles
+import ./drawing/layout
+import ./drawing/pose { Pose }
+
+// `color` is roughly the dye's own.
+pub table Example | label: Str           | color: Literal {
+  moved           | "A moved group"      | "#c2372f"
+  upside_down     | "Upside down"        | "#e8842a"
+  added           | "Added groups"       | "#7a2a74"
+  replaced        | "Replaced atoms"     | "#2b3a8f"
+  charge          | "A wandering charge" | "#1668c7"
+  tautomers       | "A moved hydrogen"   | "#e0a81c"
+  slip            | "A slip of the pen"  | "#1f8a70"
+}
+
+const indigo = "O=C1C(=C2Nc3ccccc3C2=O)Nc2ccccc21"
+
+pub fn Example.bench(self) -> Bench {
+  match self {
+    :moved => Bench {
+      left: entry("Alizarin", "OC1=C(O)C=CC2=C1C(=O)C1=CC=CC=C1C2=O"),
+      right: entry("Quinizarin", "OC1=CC=C(O)C2=C1C(=O)C=1C=CC=CC=1C2=O", turn: 150.0),
+    }
+    :upside_down => Bench {
+      left: entry("Helianthin", "CN(C)c1ccc(cc1)N=Nc1ccc(cc1)S(=O)(=O)O[Na]"),
+      right: entry("Methyl orange", "CN(C)c1ccc(cc1)N=Nc1ccc(cc1)S(=O)(=O)[O-].[Na+]", turn: 180.0),
+    }
+    :added => Bench {
+      left: entry("Indigo", indigo),
+      right: entry("Tyrian purple", "O=C1C(=C2Nc3cc(Br)ccc3C2=O)Nc2cc(Br)ccc21", turn: 30.0),
+    }
+    :replaced => Bench {
+      left: entry("Indigo", indigo),
+      right: entry("Thioindigo", indigo.replace("N", "S"), is_mirrored: true),
+    }
+    :charge => Bench {
+      left: entry("Methylene blue", "CN(C)C1=CC=C2N=C3C=CC(=[N+](C)C)C=C3SC2=C1.[Cl-]"),
+      right: entry("Basic Blue 9", "CN(C)C1=CC=C2N=C3C=CC(N(C)C)=CC3=[S+]C2=C1.[Cl-]", turn: 180.0),
+    }
+    :tautomers => Bench {
+      left: entry("Sudan I", "C1=CC=CC=C1N=NC1=C(O)C=CC2=CC=CC=C12"),
+      right: entry(
+        "Solvent Yellow 14",
+        "C1=CC=CC=C1NN=C1C(=O)C=CC2=CC=CC=C12",
+        turn: 60.0,
+        is_mirrored: true,
+      ),
+    }
+    :slip => Bench {
+      left: entry("Martius yellow", "OC1=C(C=C(N(=O)=O)C2=CC=CC=C1=2)N(=O)=O"),
+      right: entry(
+        "Acid Yellow 24",
+        "OC1=C(C=C([N+](=O)[O-])C2=CC=CC=C12)[N+](=O)[O-]",
+        turn: 90.0,
+      ),
+    }
+  }
+}
+
+fn entry(name: Str, text: Str, turn: F64 = 0.0, is_mirrored: Bool = false) -> Entry {
+  molecule = smiles.read(text) catch problem { panic("an example is misspelled: {problem.why}") }
+  pose = Pose { flip: if is_mirrored { -1.0 } else { 1.0 }, angle: turn.to_radians() }
+  Entry { name, drawing: layout.draw(molecule).after(:repose(pose)) }
+}
