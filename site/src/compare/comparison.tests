@@ -1,4 +1,3 @@
-import ../chemistry/element { Element }
 import ../chemistry/samples { random_molecule, renumbered }
 import ../chemistry/smiles
 import ./account { Kind }

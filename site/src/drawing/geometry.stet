@@ -42,7 +42,8 @@ pub fn ring_around(center: Point, angle: F64, size: Size) -> List<Point> {
 
 // The corners of a regular ring that begins at a point, and lies toward another.
 pub fn ring_from(corner: Point, toward: Point, size: Size) -> List<Point> {
-  ring_around(corner.toward(toward, radius(size)), toward.angle_to(corner), size)
+  center = corner.toward(toward, radius(size))
+  ring_around(center, center.angle_to(corner), size)
 }
 
 fn radius(size: Size) -> F64 { bond_length / (2.0 * (pi / F64(size)).sin()) }

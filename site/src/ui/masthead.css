@@ -1,0 +1,35 @@
+header {
+  display: grid;
+  gap: 0.5rem;
+}
+
+hgroup {
+  display: flex;
+  flex-wrap: wrap;
+  align-items: baseline;
+  gap: 0 1rem;
+}
+
+h1 { font-size: 1.75rem }
+
+hgroup p {
+  margin: 0;
+  font: italic 1.1rem var(--font-heading);
+}
+
+nav {
+  display: flex;
+  align-items: center;
+  gap: 0.15rem;
+  overflow-x: auto;
+}
+
+nav > * { flex: none }
+nav > span { margin-right: 0.35rem }
+
+.swatch {
+  width: 0.8rem;
+  height: 0.8rem;
+  border-radius: 50% 0 50% 50%;
+  rotate: -45deg;
+}

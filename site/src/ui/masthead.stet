@@ -1,0 +1,21 @@
+// The page's title, and the ways to put a pair on the bench.
+import ../examples { Example }
+import ./workbench
+
+pub view Masthead() {
+  <header>
+    <hgroup>
+      <h1>"Two Molecules Compared"</h1>
+      <p>"Is it another dye, or only another drawing?"</p>
+    </hgroup>
+    <nav aria-label="Examples">
+      <span class="muted">"Try"</span>
+      for example in Example.all {
+        <button class="ghost small" on.click={workbench.open(example.bench())}>
+          <span class="swatch" style.background-color={example.color}></span>
+          {example.label}
+        </button>
+      }
+    </nav>
+  </header>
+}

@@ -1,0 +1,5 @@
+svg {
+  display: block;
+  width: 100%;
+  user-select: none;
+}
