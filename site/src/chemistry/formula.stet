@@ -20,11 +20,12 @@ pub fn of_part(molecule: Molecule, atoms: [Size], first: Element) -> Text {
 
 // One element's part of a formula, such as H₂.
 pub fn term(element: Element, count: Int) -> Text {
-  match count {
-    0 => ""
-    1 => element.symbol
-    else => element.symbol + in_digits(count, subscripts)
-  }
+  if count == 0 { "" } else { element.symbol + subscript(count) }
+}
+
+// A count of one goes unwritten.
+pub fn subscript(count: Int) -> Text {
+  if count == 1 { "" } else { in_digits(count, subscripts) }
 }
 
 pub fn charge_mark(charge: Int) -> Text {

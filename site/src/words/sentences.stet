@@ -1,0 +1,122 @@
+// Puts a comparison into sentences. Each reads from the catalog's drawing to the register's.
+import ../chemistry/formula
+import ../chemistry/molecule { Molecule }
+import ../compare/account { Account, Difference, Finding }
+import ../compare/matching { Matching, Place, change }
+import ../compare/verdict { Verdict }
+import ./group_names { listed }
+
+pub const form_unchecked =
+  "3D form is unchecked: cis and trans, and mirror-image forms, aren't told apart."
+
+// The letter that marks a difference on the drawings: A to Z, and then A2 and so on.
+pub fn letter(index: Size) -> Text {
+  "{Char(u8('A') + u8(index % 26))}{if index < 26 { "" } else { "{index / 26 + 1}" }}"
+}
+
+// An atom's symbol and its number, as in N7. Matched atoms have the same number.
+pub fn atom_name(matching: Matching, place: Place) -> Text {
+  atom = match (place.left, place.right) {
+    (some(left), _) => matching.left.atoms[left]
+    (none, some(right)) => matching.right.atoms[right]
+    (none, none) => panic("a place has an atom")
+  }
+
+  "{atom.element.symbol}{(matching.places.find(place) else panic("it's this matching's place")) + 1}"
+}
+
+fn atom_names(matching: Matching, places: [Place]) -> Text {
+  listed(places.map(place => atom_name(matching, place)))
+}
+
+pub fn reason(verdict: Verdict, matching: Matching) -> Text {
+  match verdict {
+    :faulty => "{faults(matching)} Mend that before you trust the comparison."
+    :same => "Every atom has a partner with the same neighbors and the same hydrogens."
+    :tautomers => "Both are {formula.of(matching.left)}. They may be tautomers, or a double bond may be misplaced."
+    :isomers => "Both are {formula.of(matching.left)}, but the atoms are joined differently."
+    :related => "At least half of the larger molecule is found in the other."
+    :distant => "Less than half of the larger molecule was found in the other."
+  }
+}
+
+fn faults(matching: Matching) -> Text {
+  left = matching.left.overbonded_atoms().map(atom => matching.places[atom])
+  right =
+    matching.right.overbonded_atoms().map(atom => matching.places[matching.place_of_right(atom)])
+  var spots = List<Text>()
+  if not left.is_empty() { spots.push("{atom_names(matching, left)} in the catalog") }
+  if not right.is_empty() { spots.push("{atom_names(matching, right)} in the register") }
+  "There are too many bonds at {spots.join(", and at ")}."
+}
+
+pub fn difference(matching: Matching, difference: Difference) -> Text {
+  finding = difference.finding
+  match finding.kind {
+    :moved | :reattached | :replaced | :added | :removed => group_change(matching, finding)
+    :hydrogens => hydrogen_change(matching, difference.counted)
+    :charge => "The charge differs at {recharged(matching, finding)}."
+    :charge_redrawn =>
+      "The same total charge is drawn otherwise, at {recharged(matching, finding)}."
+    :alternated =>
+      "Double bonds alternate the other way round {atom_names(matching, finding.places)}."
+    :bonds => {
+      bonds = finding.bonds.map(((a, b)) => "{atom_name(matching, a)}–{atom_name(matching, b)}")
+      "The bond order differs at {listed(bonds)}."
+    }
+    :other => "The drawings also differ at {atom_names(matching, finding.places)}."
+  }
+}
+
+fn group_change(matching: Matching, finding: Finding) -> Text {
+  anchors = finding.places.filter(place => place.pair() is not none)
+  lost = finding.places.filter(place => place.right is none).filter_map(place => place.left)
+  gained = finding.places.filter(place => place.left is none).filter_map(place => place.right)
+
+  // If one side has nothing to replace, it's the end of a branch that's replaced, anchor and all.
+  tips = anchors.filter(_ => finding.kind == :replaced and (lost.is_empty() or gained.is_empty()))
+  before = group_names.of(matching.left, tips.filter_map(place => place.left) + lost)
+  after = group_names.of(matching.right, tips.filter_map(place => place.right) + gained)
+  spot = match anchors.size {
+    0 => ""
+    2 => " between {atom_names(matching, anchors)}"
+    else => " at {atom_names(matching, anchors)}"
+  }
+
+  match finding.kind {
+    :moved => {
+      from = anchors.filter(place => carries(matching.left, place.left, lost))
+      to = anchors.filter(place => not from.has(place))
+      "{before} has moved from {atom_names(matching, from)} to {atom_names(matching, to)}."
+    }
+    :reattached => "{before} is attached{spot} by another of its atoms."
+    :added => "The register adds {after}{spot}."
+    :removed => "The register lacks {before}{spot}."
+    else => "The register has {after} in place of {before}{spot}."
+  }
+}
+
+fn carries(molecule: Molecule, anchor: Size?, group: [Size]) -> Bool {
+  molecule.links(anchor else return false).any(atom => group.has(atom))
+}
+
+fn hydrogen_change(matching: Matching, places: [Place]) -> Text {
+  changes = places.map(place => (place, change(matching.left, matching.right, place, :hydrogen)))
+  more = atom_names(matching, changes.filter(it => it.1 > 0).map(it => it.0))
+  fewer = atom_names(matching, changes.filter(it => it.1 < 0).map(it => it.0))
+  if changes.sum(it => it.1) == 0 { return "Hydrogen has moved from {fewer} to {more}." }
+  if fewer.is_empty() { return "The register has more hydrogen at {more}." }
+  if more.is_empty() { return "The register has less hydrogen at {fewer}." }
+  "The register has more hydrogen at {more}, and less at {fewer}."
+}
+
+fn recharged(matching: Matching, finding: Finding) -> Text {
+  atom_names(matching, finding.places.filter(place => {
+    pair = place.pair() else return false
+    matching.left.atoms[pair.left].charge != matching.right.atoms[pair.right].charge
+  }))
+}
+
+pub fn differences(account: Account) -> List<Text> {
+  account.differences.map(it => difference(account.matching, it))
+}

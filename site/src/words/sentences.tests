@@ -1,0 +1,34 @@
+import ../chemistry/smiles
+import ../compare/comparison { compare }
+
+fn told(left: Str, right: Str) -> List<Text> {
+  comparison = compare(smiles.read(left), smiles.read(right), []) else panic("both have atoms")
+  differences(comparison.accounts[0])
+}
+
+// The atoms are numbered in the order that the first molecule is written.
+test "each kind of group change has its sentence" {
+  expect told("O1NCCC1", "O1NC(Cl)CC1") == ["The register adds Cl at C3."]
+  expect told("O1NC(Cl)CC1", "O1NCCC1") == ["The register lacks Cl at C3."]
+  expect told("O1NC(Cl)CC1", "O1NCC(Cl)C1") == ["Cl has moved from C3 to C5."]
+  expect told("O1NCCC1Cl", "O1NCCC1Br") == ["The register has Br in place of Cl at C5."]
+  expect told("C1CCNC1", "C1CCSC1") == ["The register has S in place of NH between C3 and C5."]
+  expect told("NC1CC1", "O=N(=O)C1CC1") == ["The register has NO₂ in place of NH₂ at N1."]
+  expect told("C[O-].[Na+]", "C[O-].[K+]") == ["The register has K⁺ in place of Na⁺."]
+  expect told("OCCCCCCc1ccccn1", "OCCCCCCc1ccncc1")
+    == ["C₅H₄N is attached at C7 by another of its atoms."]
+}
+
+test "each kind of shift has its sentence" {
+  expect told("CC=O", "C=CO") == ["Hydrogen has moved from C1 to O3."]
+  expect told("CC=O", "CCO") == ["The register has more hydrogen at C2 and O3."]
+  expect told("CO", "C[O-]") == ["The register has less hydrogen at O2."]
+  expect told("CC=O", "[CH2-]CO")
+    == ["The register has more hydrogen at C2 and O3, and less at C1."]
+  expect told("CO[Na]", "C[O-].[Na+]")
+    == ["The same total charge is drawn otherwise, at O2 and Na3."]
+  expect told("N1=NC=CC=C1", "N1N=CC=CC=1")
+    == ["Double bonds alternate the other way round N1, N2, C3, C4, C5 and C6."]
+}
+
+expect letter(0) == "A" and letter(25) == "Z" and letter(26) == "A2"
