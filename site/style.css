@@ -8,7 +8,22 @@
   --desk: light-dark(#f5f1e8, #171615);
   --paper: light-dark(#fffefb, #22211f);
   --ink: light-dark(#24222b, #ece8df);
+  --red: light-dark(#b92d28, #ff8f86);
+  --orange: light-dark(#b9560a, #f9a55c);
+  --yellow: light-dark(#8d7000, #e6c84e);
+  --green: light-dark(#1b7a48, #6fd39a);
+  --blue: light-dark(#0f6fae, #6fc0f5);
+  --violet: light-dark(#8234a8, #d39df2);
+  --shared: light-dark(#dfe5f7, #323a5c);
 }
+
+/* Each kind of difference has one color, on the drawings and in the list. */
+.kind-moved, .kind-reattached { --dye: var(--violet) }
+.kind-replaced, .kind-other { --dye: var(--orange) }
+.kind-added { --dye: var(--green) }
+.kind-removed { --dye: var(--red) }
+.kind-hydrogens, .kind-charge, .kind-bonds { --dye: var(--blue) }
+.kind-alternated, .kind-charge_redrawn { --dye: var(--yellow) }
 
 html, body { background: var(--desk) }
 
@@ -28,6 +43,7 @@ main {
 }
 
 .sheet {
+  --background: var(--paper);
   background: var(--paper);
   border: 1px solid var(--border);
   border-radius: 0.6rem;

@@ -2,6 +2,8 @@
 import ./bench { Side }
 import ./drawing/camera
 import ./drawing/figure { Figure }
+import ./ui/entry { EntryCard }
+import ./ui/report { Report }
 import ./ui/masthead { Masthead }
 import ./ui/picture { Structure }
 import ./ui/sheet { Sheet }
@@ -14,14 +16,15 @@ view Page() {
       for side in Side.all {
         drawing = workbench.bench.entry(side).drawing
         fitted = camera.for_sketching(drawing)
-        <section class="sheet" aria-label={side.title}>
+        <EntryCard side={side}>
           <Sheet camera={fitted} start={fitted} id={side.name}>
             view content(_) {
               <Structure figure={Figure(drawing.molecule)} points={drawing.points}/>
             }
           </Sheet>
-        </section>
+        </EntryCard>
       }
     </div>
+    <Report/>
   </main>
 }

@@ -17,6 +17,9 @@ pub data Comparison {
   is_exhaustive: Bool,      // Whether the search ran to its end.
 }
 
+// Counting past the last of the equally good matches comes round to the first.
+pub fn Comparison.account(self, choice: Size) -> Account { @accounts[choice % @accounts.size] }
+
 // There's nothing to compare until both molecules have an atom. The pins choose among matches, and
 // the verdict is from the best match with or without them, so a wrong pin can't hide a duplicate.
 pub fn compare(left: Molecule, right: Molecule, pins: [Pair]) -> Comparison? {

@@ -154,12 +154,14 @@ fn Layout.flip_if_roomier(edit self, bond: Bond) {
   }
 }
 
-// Turns the piece in steps of 30° until it's as low as it can be.
+// Turns the piece in steps of 30° until its long axis is as level as it can be.
 fn Layout.lay_flat(edit self) {
-  points = @points.values()
+  center = centroid(@points.values())
   angle = List
       .filled_by(6, step => F64(step) * pi / 6.0)
-      .min_by(turn => extent(points.map(point => point.turned(turn))).y.round())
+      .min_by(
+        turn => @points.values().sum(point => (point - center).turned(turn).y.powi(2)).round()
+      )
     else panic("there are angles to try")
   for _, edit point in @points { point = point.turned(angle) }
 }

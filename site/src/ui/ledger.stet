@@ -1,0 +1,74 @@
+// Lists the differences as a sum, which leads from the catalog's atom counts to the register's.
+import fields
+import extra/data_table
+import ../bench { Side }
+import ../chemistry/element { Element }
+import ../compare/account { Account }
+import ../words/sentences
+import ./workbench
+
+// A line has either a side's totals, or the changes that one difference makes.
+pub data Line { id: Text, side: Side? = none, difference: Size? = none }
+pub Line is fields.Fields
+
+fn lines_of(account: Account) -> List<Line> {
+  changes = List.filled_by(account.differences.size, at => Line { id: "{at}", difference: at })
+  [Line { id: "left", side: :left }] + changes + [Line { id: "right", side: :right }]
+}
+
+fn columns_of(account: Account) -> List<data_table.Column> {
+  matching = account.matching
+  present = Element.all.filter(it => matching.left.count(it) + matching.right.count(it) > 0)
+  [data_table.column("what", "From catalog to register", cell_class: "wrap", has_data: false)]
+    + present.map(
+      it => data_table.column(it.name, it.symbol, width: 48, numeric: true, has_data: false)
+    )
+}
+
+fn signed(change: Int) -> Text {
+  if change == 0 { "·" } else if change > 0 { "+{change}" } else { "−{-change}" }
+}
+
+pub view Ledger(account: Account) {
+  live table =
+    data_table.table(lines_of(account), line => line.id, columns_of(account), is_paged: false)
+
+  <data_table.Table table={@table} label="Differences" cards={false} class="ledger">
+    view row(index, row) {
+      <data_table.TableRow
+        table={@table}
+        index={index}
+        row={row}
+        class.total={row.record.side is not none}
+        on.pointerenter={workbench.set_spotlight(row.record.difference)}
+        on.pointerleave={workbench.set_spotlight(none)}
+      >
+        view cell(line, field) {
+          <Cell account={account} line={line} element={Element.from_name(field)}/>
+        }
+      </data_table.TableRow>
+    }
+  </data_table.Table>
+}
+
+view Cell(account: Account, line: Line, element: Element?) {
+  if line.side is some(side) {
+    molecule = if side == :left { account.matching.left } else { account.matching.right }
+    if element is some(counted) { "{molecule.count(counted)}" } else { {side.title} }
+  } else if line.difference is some(at) and account.differences.get(at) is some(difference) {
+    if element is some(counted) {
+      {signed(account.change(difference, counted))}
+    } else {
+      kind = difference.finding.kind
+      <div class="difference kind-{kind.name}">
+        <span class="letter">{sentences.letter(at)}</span>
+        <span>
+          <b>
+            if kind.is_only_drawing { "Only the drawing. " } else { "{kind.title}. " }
+          </b>
+          {sentences.difference(account.matching, difference)}
+        </span>
+      </div>
+    }
+  }
+}

@@ -1,0 +1,34 @@
+// The verdict, with what it rests on and what it leaves out.
+import icons { Icon }
+import ../compare/account { Account }
+import ../compare/comparison { Comparison }
+import ../words/sentences
+import ./ledger { Ledger }
+import ./workbench
+
+pub view Report() {
+  <section class="report sheet" aria-label="Comparison">
+    if workbench.comparison is some(comparison) and workbench.account is some(account) {
+      <Finding comparison={comparison} account={account}/>
+      <Ledger account={account}/>
+    } else {
+      <div class="verdict" role="status">
+        <h2>"Nothing to compare yet"</h2>
+        <p>"Sketch a molecule on each sheet, or try one of the examples above."</p>
+      </div>
+    }
+  </section>
+}
+
+view Finding(comparison: Comparison, account: Account) {
+  <div class="verdict is-{comparison.verdict.name}" role="status">
+    <h2>{comparison.verdict.title}</h2>
+    <p class="reason">{sentences.reason(comparison.verdict, account.matching)}</p>
+    <p class="caveat muted"><Icon name={icons.box}/>{sentences.form_unchecked}</p>
+    if not comparison.is_exhaustive {
+      <p class="alert warning">
+        "The search stopped early, so a larger shared skeleton may exist. Pin atoms to steer it."
+      </p>
+    }
+  </div>
+}

@@ -1,0 +1,43 @@
+import test_tabs { BrowserTab, css, open_tab }
+
+with test_tabs
+
+fn column(tab: BrowserTab, number: Int) -> List<Text> {
+  tab.texts(css(".ledger tr > :nth-child({number})"))
+}
+
+test "the first screen tells a moved group from a ring that's only drawn otherwise" {
+  tab = open_tab("/")
+  expect tab.texts(css(".verdict h2")) == ["Isomers"]
+  expect tab.texts(css(".reason")) == ["Both are C₁₄H₈O₄, but the atoms are joined differently."]
+  expect tab.texts(css(".difference > :last-child")) == [
+    "Moved. OH has moved from C3 to C6.",
+    "Only the drawing. Double bonds alternate the other way round C11, C12, C13, C14, C15 and C16.",
+  ]
+}
+
+test "the ledger leads from one formula to the other" {
+  tab = open_tab("/")
+  tab.click("Replaced atoms")
+  expect tab.texts(css(".formula")) == ["C₁₆H₁₀N₂O₂", "C₁₆H₈O₂S₂"]
+  expect column(tab, 2) == ["C", "16", "·", "·", "16"]
+  expect column(tab, 3) == ["H", "10", "−1", "−1", "8"]
+  expect column(tab, 4) == ["N", "2", "−1", "−1", "0"]
+  expect column(tab, 6) == ["S", "0", "+1", "+1", "2"]
+}
+
+test "every verdict says that three-dimensional form is unchecked" {
+  tab = open_tab("/")
+  for (example, verdict) in [
+    ("Upside down", "Same compound"),
+    ("Added groups", "Different, with much in common"),
+    ("A moved hydrogen", "Same skeleton, hydrogen moved"),
+    ("A slip of the pen", "A drawing has too many bonds"),
+  ] {
+    tab.click(example)
+    expect tab.texts(css(".verdict h2")) == [verdict]
+    expect tab.has_text(css(".verdict"), "3D form is unchecked")
+  }
+
+  expect tab.has_text(css(".reason"), "There are too many bonds at C9 and C14 in the catalog.")
+}
