@@ -1,12 +1,9 @@
 // A page that matches two drawings of dye molecules atom by atom.
 import ./bench { Side }
-import ./drawing/camera
-import ./drawing/figure { Figure }
 import ./ui/entry { EntryCard }
-import ./ui/report { Report }
 import ./ui/masthead { Masthead }
-import ./ui/picture { Structure }
-import ./ui/sheet { Sheet }
+import ./ui/matched { MatchedSheet }
+import ./ui/report { Report }
 import ./ui/workbench
 
 view Page() {
@@ -14,14 +11,8 @@ view Page() {
     <Masthead/>
     <div class="sheets" key={workbench.openings}>
       for side in Side.all {
-        drawing = workbench.bench.entry(side).drawing
-        fitted = camera.for_sketching(drawing)
         <EntryCard side={side}>
-          <Sheet camera={fitted} start={fitted} id={side.name}>
-            view content(_) {
-              <Structure figure={Figure(drawing.molecule)} points={drawing.points}/>
-            }
-          </Sheet>
+          if workbench.account is some(account) { <MatchedSheet side={side} account={account}/> }
         </EntryCard>
       }
     </div>

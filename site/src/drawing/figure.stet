@@ -97,12 +97,12 @@ pub fn Figure.spot_beside(self, atom: Size, points: [Point]) -> Point {
   at = points[atom]
   var in_the_way = @molecule.neighbors(atom).map(other => points[other])
   if not @is_lettered(atom) {
-    return at.toward(geometry.branches(at, in_the_way, 1, points)[0], 11.0)
+    return at.toward(geometry.branches(at, in_the_way, 1, points)[0], 13.5)
   }
 
   if @molecule.hydrogens(atom) > 0 or @molecule.atoms[atom].charge != 0 {
     in_the_way.push(at + @flank(atom, points).offset())
   }
 
-  at.toward(geometry.branches(at, in_the_way, 1, points + in_the_way)[0], 17.0)
+  at.toward(geometry.branches(at, in_the_way, 1, points + in_the_way)[0], 18.0)
 }

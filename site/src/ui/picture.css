@@ -16,3 +16,9 @@
 .sulfur, .phosphorus { fill: light-dark(#8a6400, #ecc65a) }
 .fluorine, .chlorine, .bromine, .iodine { fill: light-dark(#19683a, #82d9a2) }
 .sodium, .potassium { fill: light-dark(#6d3aa5, #cfaaf7) }
+
+.fault {
+  fill: color-mix(in srgb, var(--red) 18%, transparent);
+  stroke: var(--red);
+  stroke-width: 2;
+}

@@ -1,4 +1,5 @@
 // Draws a skeletal formula inside an <svg>.
+import ../chemistry/molecule { Molecule }
 import ../drawing/figure { Figure, Lettering }
 import ../drawing/point { Point }
 
@@ -27,4 +28,11 @@ view Letters(lettering: Lettering) {
     }
     <text x={half_width}>"{if flank == :after { hydrogens } else { "" }}{charge}"</text>
   </g>
+}
+
+// Rings the atoms that have too many bonds.
+pub view Faults(molecule: Molecule, points: List<Point>) {
+  for atom in molecule.overbonded_atoms() {
+    <circle class="fault" cx={points[atom].x} cy={points[atom].y} r="11"/>
+  }
 }

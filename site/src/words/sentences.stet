@@ -120,3 +120,8 @@ fn recharged(matching: Matching, finding: Finding) -> Text {
 pub fn differences(account: Account) -> List<Text> {
   account.differences.map(it => difference(account.matching, it))
 }
+
+pub fn shared_atoms(matching: Matching) -> Text {
+  (left, right) = (matching.left.atoms.size, matching.right.atoms.size)
+  "Shared skeleton: {matching.pairs().size.with_noun("atom", "atoms")}, of {left} and {right} drawn"
+}

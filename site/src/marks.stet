@@ -1,0 +1,71 @@
+// What a comparison marks on each drawing, and how it turns the right one to face the left.
+import math { tau }
+import ./bench { Bench, Side }
+import ./chemistry/molecule { Bond, Molecule }
+import ./compare/account { Account, Finding, Kind }
+import ./compare/matching { Matching }
+import ./drawing/geometry
+import ./drawing/point { Point }
+import ./drawing/pose { Pose }
+
+pub fn facing_pose(bench: Bench, matching: Matching) -> Pose {
+  // A counterion may be written anywhere, so it has no say.
+  pose.facing(
+    matching.pairs()
+      .filter(pair => not matching.left.links(pair.left).is_empty())
+      .map(pair => (bench.right.drawing.points[pair.right], bench.left.drawing.points[pair.left]))
+  )
+}
+
+// Part of a drawing that's washed with one color.
+pub data Patch { atoms: List<Size>, bonds: List<Bond> }
+
+// `sockets` are the matched atoms at which only the other drawing has a group.
+pub data Mark { kind: Kind, patch: Patch, sockets: List<Size> }
+
+fn molecule_on(side: Side, matching: Matching) -> read Molecule {
+  if side == :left { matching.left } else { matching.right }
+}
+
+pub fn shared_patch(side: Side, matching: Matching) -> Patch {
+  atoms = matching.pairs().map(pair => side.atom_in(pair))
+  bonds = molecule_on(side, matching).bonds.filter(it => atoms.has(it.from) and atoms.has(it.to))
+  Patch { atoms, bonds }
+}
+
+// One mark for each difference, in the same order.
+pub fn on(side: Side, account: Account) -> List<Mark> {
+  molecule = molecule_on(side, account.matching)
+  account.differences.map(difference => mark_of(difference.finding, side, molecule))
+}
+
+fn mark_of(finding: Finding, side: Side, molecule: Molecule) -> Mark {
+  matched = finding.places.filter_map(place => place.pair()).map(pair => side.atom_in(pair))
+  if matched.size == finding.places.size {
+    bonds = molecule.bonds.filter(bond => {
+      finding.bonds.any(((a, b)) => bond.joins(side.atom_at(a) else -1, side.atom_at(b) else -1))
+    })
+
+    return Mark { kind: finding.kind, patch: Patch { atoms: matched, bonds }, sockets: [] }
+  }
+
+  atoms = finding.places.filter_map(place => side.atom_at(place)).filter(it => not matched.has(it))
+  bonds = molecule.bonds.filter(bond => atoms.has(bond.from) or atoms.has(bond.to))
+  sockets = matched.filter(atom => not bonds.any(bond => bond.touches(atom)))
+  Mark { kind: finding.kind, patch: Patch { atoms, bonds }, sockets }
+}
+
+// A clear spot for each mark's letter. It's none for a mark that has no atoms on this side.
+pub fn letter_spots(marks: [Mark], points: [Point]) -> List<Point?> {
+  var in_the_way = points.list()
+  marks.map(mark => {
+    atoms = if mark.patch.atoms.is_empty() { mark.sockets } else { mark.patch.atoms }
+    spot = try atoms
+      .flat_map(
+        atom => List.filled_by(12, at => points[atom] + Point.polar(tau * F64(at) / 12.0, 33.0))
+      )
+      .min_by(candidate => geometry.crowding([candidate], in_the_way))
+    in_the_way.push(spot)
+    spot
+  })
+}
