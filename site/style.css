@@ -36,6 +36,15 @@ main {
   padding: 1rem clamp(0.75rem, 2.5vw, 2rem) 3rem;
 }
 
+.toolbar {
+  display: grid;
+  grid-template-columns: minmax(0, 1fr) auto;
+  align-items: center;
+  gap: 0.5rem 1rem;
+}
+
+.undo { display: flex }
+
 .sheets {
   display: grid;
   grid-template-columns: repeat(2, minmax(0, 1fr));

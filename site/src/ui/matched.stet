@@ -8,6 +8,7 @@ import ../drawing/pose { Pose }
 import ../marks { Mark, Patch }
 import ../words/sentences
 import ./picture { Faults, Structure }
+import ./pins { AtomButtons }
 import ./sheet { Sheet }
 import ./workbench
 
@@ -49,6 +50,7 @@ pub view MatchedSheet(side: Side, account: Account) {
         spot = @figure.spot_beside(atom, points)
         <text class="number" x={spot.x} y={spot.y}>"{at + 1}"</text>
       }
+      <AtomButtons side={side} matching={account.matching} points={points}/>
     }
   </Sheet>
   <footer>

@@ -1,14 +1,18 @@
 // The page's state: the pair on the bench, and what comparing it gives.
 import storage
+import extra/undo { History }
 import ../bench { Bench, Side }
 import ../examples { Example }
 
-live saved = storage.slot("bench", Example.moved.bench())
+var history = History<Bench>.new(200)
+
+// Every tab shows the same bench, and Undo mustn't take back what was done in another.
+live saved = storage.slot("bench", Example.moved.bench(), on.outside_change: @history.clear())
 
 pub live bench = @saved.value
 
 // The search only runs again when the question changes, and not when a drawing is moved or named.
-live question = @bench.question()
+pub live question = @bench.question()
 pub live comparison = @question.answer()
 pub live account = @comparison.map(it => it.account(@bench.choice))
 
@@ -17,16 +21,32 @@ pub var spotlight: Size? = none
 
 pub fn set_spotlight(difference: Size?) { @spotlight = difference }
 
-pub fn rename(side: Side, name: Str) {
+// Makes a change to the bench, as one step that can be undone.
+pub fn update<E>(change: fn(edit Bench) fails E) fails E {
   var next = copy @bench
-  next.entry(side).name = name.trim()
+  @history.change(edit next, change)
   @saved.set(next)
 }
+
+pub live can_undo = @history.can_undo()
+pub live can_redo = @history.can_redo()
+
+pub fn undo() {
+  var next = copy @bench
+  if @history.undo(edit next) { @saved.set(next) }
+}
+
+pub fn redo() {
+  var next = copy @bench
+  if @history.redo(edit next) { @saved.set(next) }
+}
+
+pub fn rename(side: Side, name: Str) { update(it => it.entry(side).name = name.trim()) }
 
 // This counts the pairs that have been opened, so that each one's sheets can start afresh.
 pub var openings = 0
 
 pub fn open(pair: Bench) {
-  @saved.set(pair)
+  update(it => it = pair)
   @openings += 1
 }

@@ -1,0 +1,91 @@
+import test_tabs { BrowserTab, css, open_tab, wait }
+
+with test_tabs
+
+// Indigo beside thioindigo, which match in two ways. O1 and O13 are the two oxygens.
+fn open_indigo() -> BrowserTab {
+  tab = open_tab("/")
+  tab.click("Replaced atoms")
+  wait(1s)
+  tab
+}
+
+fn pin_oxygens_across(tab: BrowserTab) {
+  tab.click(css("#atom-left-0"))
+  tab.click(css("#atom-right-12"))
+  wait(1s)
+}
+
+test "a pin settles which of two symmetrical matches is shown" {
+  tab = open_indigo()
+  expect tab.texts(css(".ties")) == ["Match 1 of 2 equally good"]
+  tab.click("O1 in the catalog")
+  expect tab.texts(css(".hint")) == ["Now choose the partner of O1 in the register."]
+  expect tab.count(css("#right .likely")) == 2 and tab.count(css("#left .likely")) == 0
+
+  tab.click(css("#atom-right-12"))
+  expect tab.name_of(css("#atom-right-12")) == "O1 in the register"
+  expect tab.name_of(css("#atom-right-0")) == "O13 in the register"
+  expect tab.count(css(".ties")) == 0 and tab.count(css(".pin")) == 2
+
+  tab.click("Unpin O1")
+  expect tab.count(css(".ties")) == 1 and tab.count(css(".pin")) == 0
+}
+
+test "Next match goes through the equally good matches, and comes round" {
+  tab = open_indigo()
+  first = tab.name_of(css("#atom-right-0"))
+  tab.click("Next match")
+  expect tab.texts(css(".ties")) == ["Match 2 of 2 equally good"]
+  expect tab.name_of(css("#atom-right-0")) != first
+  tab.click("Next match")
+  expect tab.name_of(css("#atom-right-0")) == first
+}
+
+test "atoms of different elements can't be pinned, and Escape lets go" {
+  tab = open_indigo()
+  tab.click("O1 in the register")
+  tab.click("C2 in the catalog")
+  expect tab.is_visible("Only atoms of the same element can be pinned together.")
+  expect tab.count(css(".pin")) == 0 and tab.count(css(".likely")) == 2
+  tab.press("escape")
+  expect tab.count(css(".likely")) == 0
+}
+
+test "a wrong pin is pointed out, and doesn't change the verdict" {
+  tab = open_tab("/")
+  tab.click("A wandering charge")
+  wait(1s)
+  tab.click("C1 in the catalog")
+  tab.click("C7 in the register")
+  expect tab.has_text(css(".hint"), "These pins force a poorer match.")
+  expect tab.texts(css(".verdict h2")) == ["Same compound"]
+}
+
+test "a pin can be undone, redone, and taken out by choosing its atom" {
+  tab = open_indigo()
+  pin_oxygens_across(tab)
+  tab.press("ctrl+z")
+  expect tab.count(css(".pin")) == 0
+  tab.click("Redo")
+  expect tab.count(css(".pin")) == 2
+  tab.click(css("#atom-left-0"))
+  expect tab.count(css(".pin")) == 0
+}
+
+test "a half-made pin doesn't carry over to another pair" {
+  tab = open_indigo()
+  tab.click("C20 in the catalog")
+  tab.click("A moved group")
+  wait(1s)
+  tab.click("C2 in the register")
+  expect tab.texts(css(".hint")) == ["Now choose the partner of C2 in the catalog."]
+}
+
+test "atoms can be pinned from the keyboard" {
+  tab = open_indigo()
+  tab.press_in(css("#atom-left-0"), "right")
+  tab.press("enter")
+  tab.press_in(css("#atom-right-1"), "space")
+  expect tab.is_visible("Unpin C2")
+}
