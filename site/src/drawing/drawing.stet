@@ -24,7 +24,7 @@ pub fn Drawing.is_empty(self) -> Bool { @points.is_empty() }
 pub type Change =
   | put_atom(Point, Atom)
   | join(from: Point, to: Point, element: DrawnElement)
-  | add_ring(corners: List<Point>, is_aromatic: Bool)
+  | add_ring(corners: List<Point>, is_aromatic: Bool, hung_from: Size?)
   | erase_atom(Size)
   | erase_bond(Bond)
   | move_atom(Size, Point)
@@ -40,7 +40,10 @@ pub fn Drawing.after(self, change: Change) -> Drawing {
   match change {
     :put_atom(point, atom) => drawing.put_atom(point, atom)
     :join(from, to, element) => drawing.join(from, to, element)
-    :add_ring(corners, is_aromatic) => drawing.add_ring(corners, is_aromatic)
+    :add_ring(corners, is_aromatic, hung_from) => {
+      if hung_from is some(atom) { drawing.join(@points[atom], corners[0], :carbon) }
+      drawing.add_ring(corners, is_aromatic)
+    }
     :erase_atom(atom) => drawing.erase_atom(atom)
     :erase_bond(bond) => drawing.molecule.remove_bond(bond.from, bond.to)
     :move_atom(atom, point) => drawing.points[atom] = point

@@ -2,7 +2,8 @@ import ../chemistry/formula
 import ./geometry
 
 fn benzene() -> Drawing {
-  Drawing().after(:add_ring(geometry.ring_around(Point {}, 0.0, 6), is_aromatic: true))
+  Drawing()
+    .after(:add_ring(geometry.ring_around(Point {}, 0.0, 6), is_aromatic: true, hung_from: none))
 }
 
 test "drawing over a bond raises its order, and then starts again" {
@@ -19,7 +20,7 @@ test "a benzene ring on any side of another makes naphthalene" {
   ring = benzene()
   (from, to) = (ring.points[side], ring.points[(side + 1) % 6])
   corners = [from] + geometry.arc(from, to, 4, ring.points) + [to]
-  fused = ring.after(:add_ring(corners, is_aromatic: true))
+  fused = ring.after(:add_ring(corners, is_aromatic: true, hung_from: none))
   expect formula.of(fused.molecule) == "C₁₀H₈" and fused.molecule.overbonded_atoms() == []
 }
 
