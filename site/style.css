@@ -36,15 +36,6 @@ main {
   padding: 1rem clamp(0.75rem, 2.5vw, 2rem) 3rem;
 }
 
-.toolbar {
-  display: grid;
-  grid-template-columns: minmax(0, 1fr) auto;
-  align-items: center;
-  gap: 0.5rem 1rem;
-}
-
-.undo { display: flex }
-
 .sheets {
   display: grid;
   grid-template-columns: repeat(2, minmax(0, 1fr));
@@ -57,6 +48,11 @@ main {
   border: 1px solid var(--border);
   border-radius: 0.6rem;
   box-shadow: 0 1px 3px rgb(60 45 10 / 0.07);
+}
+
+.instructions {
+  margin: 0.5rem 0 0;
+  text-align: center;
 }
 
 @media (max-width: 44rem) {

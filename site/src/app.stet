@@ -1,34 +1,42 @@
 // A page that matches two drawings of dye molecules atom by atom.
+import widgets/tabs
 import widgets/toasts
 import widgets/tooltips
 import ./bench { Side }
 import ./ui/commands
-import ./ui/pins { PinBar }
-import ./ui/toolbar { UndoButtons }
 import ./ui/entry { EntryCard }
 import ./ui/masthead { Masthead }
 import ./ui/matched { MatchedSheet }
+import ./ui/palette
 import ./ui/report { Report }
+import ./ui/sketcher { SketchSheet }
+import ./ui/toolbar { Toolbar }
 import ./ui/workbench
 
 view Page() {
   <main on.keydown={commands.press(event)}>
     <Masthead/>
-    <div class="toolbar">
-      if workbench.comparison is some(comparison) and workbench.account is some(account) {
-        <PinBar comparison={comparison} account={account}/>
-      }
-      <UndoButtons/>
-    </div>
-    <div class="sheets" key={workbench.openings}>
-      for side in Side.all {
-        <EntryCard side={side}>
-          if workbench.account is some(account) { <MatchedSheet side={side} account={account}/> }
-        </EntryCard>
-      }
-    </div>
+    <Toolbar/>
+    <tabs.Panel id="mode"><Sheets key={workbench.openings}/></tabs.Panel>
     <Report/>
     <toasts.ToastList/>
     <tooltips.Tooltips/>
   </main>
+}
+
+view Sheets() {
+  <div class="sheets">
+    for side in Side.all {
+      <EntryCard side={side}>
+        if workbench.mode == :compare and workbench.account is some(account) {
+          <MatchedSheet side={side} account={account}/>
+        } else {
+          <SketchSheet side={side}/>
+        }
+      </EntryCard>
+    }
+  </div>
+  if workbench.mode == :sketch {
+    <p class="instructions muted">{palette.instructions(palette.tool)}</p>
+  }
 }

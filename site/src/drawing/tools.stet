@@ -9,10 +9,10 @@ import ./pose { Pose }
 
 const bond_reach = 9.0
 
-pub table RingShape | label: Str           | size: Size {
-  benzene           | "Benzene ring"       | 6
-  hexagon           | "Six-membered ring"  | 6
-  pentagon          | "Five-membered ring" | 5
+pub table RingShape | size: Size {
+  benzene           | 6
+  hexagon           | 6
+  pentagon          | 5
 }
 
 pub type Tool = bond | ring(RingShape) | element(DrawnElement) | charge(Charge) | move | erase

@@ -1,22 +1,34 @@
 // The keyboard's shortcuts.
 import widgets/shortcuts { Command }
+import ../drawing/tools { Tool }
+import ./palette
 import ./pins
 import ./workbench
 
-type Action = undo | redo | cancel
+type Action = undo | redo | cancel | take_up(Tool)
 
-const commands: List<Command<Action>> = [
+const always: List<Command<Action>> = [
   Command { id: :undo, label: "Undo", keys: "mod+z" },
   Command { id: :redo, label: "Redo", keys: "mod+shift+z" },
+]
+
+const while_comparing: List<Command<Action>> = [
   Command { id: :cancel, label: "Let go of the atom", keys: "escape" },
 ]
+
+const while_sketching: List<Command<Action>> = palette.groups.flatten().map(choice => {
+  Command { id: Action.take_up(choice.tool), label: choice.label, keys: choice.keys }
+})
+
+live commands = always + if workbench.mode == :sketch { while_sketching } else { while_comparing }
 
 var listener = shortcuts.Listener()
 
 pub fn press(event: KeyEvent) {
-  match (@listener.press(event, commands) else return) {
+  match (@listener.press(event, @commands) else return) {
     :undo => workbench.undo()
     :redo => workbench.redo()
     :cancel => pins.cancel()
+    :take_up(tool) => palette.take_up(tool)
   }
 }

@@ -1,6 +1,8 @@
 header {
   display: grid;
-  gap: 0.5rem;
+  grid-template-columns: minmax(0, 1fr) auto;
+  align-items: start;
+  gap: 0.4rem 1rem;
 }
 
 hgroup {
@@ -18,6 +20,7 @@ hgroup p {
 }
 
 nav {
+  grid-column: 1 / -1;
   display: flex;
   align-items: center;
   gap: 0.15rem;

@@ -1,4 +1,6 @@
 // The page's title, and the ways to put a pair on the bench.
+import icons { Icon }
+import ../bench { Bench }
 import ../examples { Example }
 import ./workbench
 
@@ -8,6 +10,7 @@ pub view Masthead() {
       <h1>"Two Molecules Compared"</h1>
       <p>"Is it another dye, or only another drawing?"</p>
     </hgroup>
+    <button on.click={workbench.open(Bench {})}><Icon name={icons.plus}/>"New pair"</button>
     <nav aria-label="Examples">
       <span class="muted">"Try"</span>
       for example in Example.all {

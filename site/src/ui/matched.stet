@@ -9,7 +9,7 @@ import ../marks { Mark, Patch }
 import ../words/sentences
 import ./picture { Faults, Structure }
 import ./pins { AtomButtons }
-import ./sheet { Sheet }
+import ./sheet { GlidingSheet }
 import ./workbench
 
 var turns_to_face = true
@@ -22,17 +22,18 @@ pub view MatchedSheet(side: Side, account: Account) {
   live differences = marks.on(side, account)
   live letter_spots = marks.letter_spots(@differences, @drawing.points)
 
-  fn camera_with(pose: Pose) -> camera.Camera {
-    (left, right) = camera.for_comparing(@bench.left.drawing, @bench.right.drawing, pose)
-    if side == :left { left } else { right }
-  }
+  live cameras = camera.for_comparing(
+    @bench.left.drawing,
+    @bench.right.drawing,
+    if @turns_to_face { @facing } else { Pose {} },
+  )
 
-  <Sheet
+  <GlidingSheet
     id={side.name}
     role="group"
     aria-label="The {side.noun}'s drawing, compared"
-    camera={camera_with(if @turns_to_face { @facing } else { Pose {} })}
-    start={camera_with(Pose {})}
+    camera={if side == :left { @cameras.0 } else { @cameras.1 }}
+    start={camera.for_sketching(@drawing)}
   >
     view content(shown) {
       points = @drawing.points.map(point => shown.pose.apply(point))
@@ -52,7 +53,7 @@ pub view MatchedSheet(side: Side, account: Account) {
       }
       <AtomButtons side={side} matching={account.matching} points={points}/>
     }
-  </Sheet>
+  </GlidingSheet>
   <footer>
     if side == :left {
       <span class="key"></span>

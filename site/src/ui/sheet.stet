@@ -1,9 +1,16 @@
-// The paper that one drawing lies on. When its camera changes, the drawing glides to its new place.
+// The paper that one drawing lies on.
 import ../drawing/camera { Camera, sheet_height, sheet_width }
 
 const glide_ms = 800.0
 
-pub view Sheet(camera: Camera, start: Camera, content: view(Camera), ...svg) {
+pub view Sheet(zoom: F64, children: view(), ...svg) {
+  <svg viewBox="{-sheet_width / 2.0} {-sheet_height / 2.0} {sheet_width} {sheet_height}" ...>
+    <g transform="scale({zoom})">children()</g>
+  </svg>
+}
+
+// A sheet on which the drawing glides to its new place whenever the camera changes.
+pub view GlidingSheet(camera: Camera, start: Camera, content: view(Camera), ...svg) {
   var shown = start
 
   task glide {
@@ -25,7 +32,5 @@ pub view Sheet(camera: Camera, start: Camera, content: view(Camera), ...svg) {
     @shown = camera
   }
 
-  <svg viewBox="{-sheet_width / 2.0} {-sheet_height / 2.0} {sheet_width} {sheet_height}" ...>
-    <g transform="scale({@shown.zoom})">content(@shown)</g>
-  </svg>
+  <Sheet zoom={@shown.zoom} ...>content(@shown)</Sheet>
 }

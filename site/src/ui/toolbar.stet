@@ -1,8 +1,37 @@
 // The controls above the sheets.
 import icons { Icon }
-import ./workbench
+import widgets/tabs
+import ./palette { Palette }
+import ./pins { PinBar }
+import ./workbench { Mode }
 
-pub view UndoButtons() {
+pub view Toolbar() {
+  <div class="toolbar">
+    <tabs.Tabs
+      id="mode"
+      aria-label="Mode"
+      items={Mode.all}
+      selected={workbench.mode}
+      disabled={if workbench.comparison is none { [Int(Mode.compare)].list() } else { [] }}
+      on.select={workbench.show(value)}
+    >
+      view label(mode) {
+        <Icon name={if mode == :sketch { icons.pencil } else { icons.scan_search }}/>
+        {mode.label}
+      }
+    </tabs.Tabs>
+    <div class="controls">
+      if workbench.mode == :sketch {
+        <Palette/>
+      } else if workbench.comparison is some(comparison) and workbench.account is some(account) {
+        <PinBar comparison={comparison} account={account}/>
+      }
+    </div>
+    <UndoButtons/>
+  </div>
+}
+
+view UndoButtons() {
   <div class="undo">
     <button
       class="ghost icon"

@@ -16,7 +16,17 @@ pub live question = @bench.question()
 pub live comparison = @question.answer()
 pub live account = @comparison.map(it => it.account(@bench.choice))
 
-// The difference that the pointer or the focus is on, which the drawings then pick out.
+pub table Mode | label: Str {
+  sketch       | "Sketch"
+  compare      | "Compare"
+}
+
+var chosen_mode = Mode.compare
+pub live mode = if @comparison is none { Mode.sketch } else { @chosen_mode }
+
+pub fn show(chosen: Mode) { @chosen_mode = chosen }
+
+// The difference that the pointer is on, which the drawings then pick out.
 pub var spotlight: Size? = none
 
 pub fn set_spotlight(difference: Size?) { @spotlight = difference }
@@ -49,4 +59,5 @@ pub var openings = 0
 pub fn open(pair: Bench) {
   update(it => it = pair)
   @openings += 1
+  show(if @comparison is none { :sketch } else { :compare })
 }
