@@ -14,6 +14,7 @@ import ../drawing/tools { Stroke }
 import ./palette
 import ./picture { Faults, Structure }
 import ./sheet { Sheet }
+import ./smiles_dialog { SmilesDialog }
 import ./workbench
 
 data Press { pointer: Int, stroke: Stroke }
@@ -122,9 +123,25 @@ view Aim(drawing: Drawing, point: Point) {
 }
 
 view SheetButtons(side: Side, drawing: Drawing) {
+  var is_typing = false
+
   live other = workbench.bench.entry(side.other()).drawing
 
+  if @is_typing {
+    <SmilesDialog
+      side={side}
+      on.draw={
+        apply(side, :replace(value))
+        @is_typing = false
+      }
+      on.close={@is_typing = false}
+    />
+  }
   <footer>
+    <button class="ghost small" aria-label="SMILES for the {side.noun}" on.click={@is_typing = true}>
+      <Icon name={icons.keyboard}/>
+      "SMILES"
+    </button>
     <button
       class="ghost small"
       disabled={@other.is_empty()}
