@@ -96,6 +96,21 @@ test "a large dye is known again when it's drawn in another order" {
   }
 }
 
+test "one atom that's changed in a ring of a large dye is found, in whatever order it's drawn" {
+  (dye, relative) = each(
+    (trypan_blue, trypan_blue.replace("Cc1cc(ccc1N", "Cc1cc(ncc1N")),
+    (congo_red, congo_red.replace("c3ccccc3", "c3ccncc3")),
+    (violanthrone, violanthrone.replace("O=C1c2ccccc2", "O=C1c2cnccc2")),
+  )
+
+  for seed in 0..5 {
+    comparison = compared(renumbered(smiles.read(dye), seed), smiles.read(relative))
+    account = comparison.accounts[0]
+    expect comparison.is_exhaustive
+    expect account.matching.pairs().size == account.matching.left.atoms.size - 1
+  }
+}
+
 test "any molecule is known again when it's drawn in another order" (seed: u16, size: u8) {
   molecule = random_molecule(seed, 1 + Int(size) % 30)
   comparison = compared(molecule, renumbered(molecule, seed))

@@ -15,14 +15,30 @@ pub data Options {
   unit: Unit,
   min_atoms: Int = 1,
   max_ties: Int = max_ties,
-  max_steps: Int = 20_000,
+  max_steps: Int = 25_000,  // This takes about a tenth of a second in a browser.
 }
 
 // Each piece has the pairs that the search was given, followed by those that it found.
 pub data Found { pieces: List<List<Pair>>, is_exhaustive: Bool }
 
-// The best pieces that grow out of the pinned pairs, or from anywhere if there are none.
+// The best pieces that grow out of the pinned pairs, or from anywhere if there are none. Asking for
+// nearly every atom rules out most branches at once, so close relatives are found by asking for
+// much, and then for less.
 pub fn around(left: [Node], right: [Node], pins: [Pair], options: Options) -> Found {
+  most = Element.all.sum(element => {
+    min(left.count(node => node.element == element), right.count(node => node.element == element))
+  })
+
+  for shortfall in [0, 2, 6] {
+    if most - shortfall <= options.min_atoms { break }
+    found = attempt(left, right, pins, Options { ..options, min_atoms: most - shortfall })
+    if not found.pieces.is_empty() { return found }
+  }
+
+  attempt(left, right, pins, options)
+}
+
+fn attempt(left: [Node], right: [Node], pins: [Pair], options: Options) -> Found {
   if pins.is_empty() { return beside(left, right, [], options) }
   var search = Search(left, right, pins, options)
   search.grow(Score { atoms: pins.size }, 0)
@@ -99,8 +115,9 @@ fn Search.grow(edit self, score: Score, from: Size) {
   if @steps > @options.max_steps { return }
   if not @is_worth_keeping(Score { ..score, atoms: score.atoms + @room_to_grow(from) }) { return }
   (at, link) = @next_link(from) else return @keep(score)
-  @try_pairs(link.atom, @right[@pairs[at].right].links.map(it => it.atom), score, at)
-  if @must_follow(link) { return }
+  partners = @right[@pairs[at].right].links.map(it => it.atom)
+  @try_pairs(link.atom, partners, score, at)
+  if @must_follow(link) or @has_perfect_partner(link.atom, partners) { return }
   @fates[link.atom] = :left_out
   @grow(score, at)
   @fates[link.atom] = :open
@@ -120,6 +137,15 @@ fn Search.must_follow(self, link: Link) -> Bool {
   @options.unit == :molecule or (@options.unit == :ring and link.is_in_ring)
 }
 
+// Nothing is gained by leaving out the end of a branch when just such an end is free to match it.
+fn Search.has_perfect_partner(self, atom: Size, partners: [Size]) -> Bool {
+  partners.any(partner => are_like_ends(@left[atom], @right[partner]) and @can_pair(atom, partner))
+}
+
+fn are_like_ends(a: Node, b: Node) -> Bool {
+  a.links.size == 1 and b.links.size == 1 and a.hydrogens == b.hydrogens
+}
+
 fn Search.try_pairs(edit self, atom: Size, partners: [Size], score: Score, from: Size) {
   choices = partners
     .filter(partner => @can_pair(atom, partner))
@@ -135,10 +161,7 @@ fn Search.try_pairs(edit self, atom: Size, partners: [Size], score: Score, from:
 
 // Trying one of a sulfonate's three oxygens is as good as trying them all.
 fn are_twins(a: Node, b: Node) -> Bool {
-  a.links.size == 1
-    and b.links.size == 1
-    and a.links[0].atom == b.links[0].atom
-    and a.hydrogens == b.hydrogens
+  are_like_ends(a, b) and a.links[0].atom == b.links[0].atom
 }
 
 fn Search.can_pair(self, atom: Size, partner: Size) -> Bool {
