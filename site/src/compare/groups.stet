@@ -10,22 +10,24 @@ import ./skeleton { Link, Node }
 data Site { positions: List<Size>, anchors: List<Size>, lost: List<Size>, gained: List<Size> }
 
 pub fn findings(overlay: Overlay) -> List<Finding> {
-  var sites = sites_of(overlay), found = List<Finding>()
-  while not sites.is_empty() {
-    site = sites.remove(0)
-    other_end = sites.find_where(it => is_move(overlay, site, it) or is_move(overlay, it, site))
-    found.push(match other_end {
-      some(at) => {
-        Finding {
-          kind: :moved,
-          places: overlay.places_at(site.positions + sites.remove(at).positions),
-        }
-      }
-      none => Finding { kind: kind_of(overlay, site), places: overlay.places_at(site.positions) }
-    })
+  sites = sites_of(overlay)
+  var explained = List<Site>(), found = List<Finding>()
+  for (from, to) in possible_moves(overlay, sites) {
+    if explained.has(from) or explained.has(to) { continue }
+    explained.extend([from, to])
+    found.push(Finding { kind: :moved, places: overlay.places_at(from.positions + to.positions) })
   }
 
-  found
+  found + sites.filter(site => not explained.has(site)).map(site => {
+    Finding { kind: kind_of(overlay, site), places: overlay.places_at(site.positions) }
+  })
+}
+
+// The shortest moves come first, since a group is likelier to have moved round its own ring.
+fn possible_moves(overlay: Overlay, sites: [Site]) -> List<(Site, Site)> {
+  sites
+    .flat_map(from => sites.filter(to => is_move(overlay, from, to)).map(to => (from, to)))
+    .sorted_by(((from, to)) => overlay.distance(from.anchors, to.anchors))
 }
 
 // Everything that floats free, as a counterion does, makes one site, so that it can be replaced.

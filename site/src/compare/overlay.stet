@@ -58,6 +58,19 @@ pub fn Overlay.clusters(self, spans: [Span]) -> List<List<Size>> {
   List.filled_by(@places.size, Size).group_by(at => labels[at]).values()
 }
 
+// How many bonds lie between two sets of places. If no way joins them, it's more than any way has.
+pub fn Overlay.distance(self, from: [Size], to: [Size]) -> Int {
+  var reached = from.list()
+  for steps in 0..@places.size {
+    if to.any(at => reached.has(at)) { return steps }
+    for span in @spans.filter(it => reached.has(it.from) != reached.has(it.to)) {
+      reached.extend([span.from, span.to])
+    }
+  }
+
+  @places.size
+}
+
 pub fn Overlay.places_at(self, positions: [Size]) -> List<Place> {
   positions.map(at => @places[at])
 }

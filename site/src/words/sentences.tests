@@ -19,6 +19,12 @@ test "each kind of group change has its sentence" {
     == ["C₅H₄N is attached at C7 by another of its atoms."]
 }
 
+test "of two like groups, each is said to have moved to the nearer spot" {
+  expect told("O1NCC(Cl)CCCC(Cl)CC1", "O1NC(Cl)CCCC(Cl)CCC1").sorted()
+    == ["Cl has moved from C4 to C3.", "Cl has moved from C9 to C8."]
+  expect told("O1NC(Cl)CCCC(Cl)CC1", "O1NCCCC(Cl)CCC1Cl")[0] == "Cl has moved from C8 to C7."
+}
+
 test "each kind of shift has its sentence" {
   expect told("CC=O", "C=CO") == ["Hydrogen has moved from C1 to O3."]
   expect told("CC=O", "CCO") == ["The register has more hydrogen at C2 and O3."]
