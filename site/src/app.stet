@@ -1,10 +1,12 @@
 // A page that matches two drawings of dye molecules atom by atom.
+import widgets/dialog
 import widgets/tabs
 import widgets/toasts
 import widgets/tooltips
 import ./bench { Side }
 import ./ui/commands
 import ./ui/entry { EntryCard }
+import ./ui/logbook { Logbook }
 import ./ui/masthead { Masthead }
 import ./ui/matched { MatchedSheet }
 import ./ui/palette
@@ -19,6 +21,8 @@ view Page() {
     <Toolbar/>
     <tabs.Panel id="mode"><Sheets key={workbench.openings}/></tabs.Panel>
     <Report/>
+    <Logbook/>
+    <dialog.ConfirmDialog/>
     <toasts.ToastList/>
     <tooltips.Tooltips/>
   </main>

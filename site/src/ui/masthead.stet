@@ -5,7 +5,7 @@ import ../examples { Example }
 import ./workbench
 
 pub view Masthead() {
-  <header>
+  <header id="top">
     <hgroup>
       <h1>"Two Molecules Compared"</h1>
       <p>"Is it another dye, or only another drawing?"</p>

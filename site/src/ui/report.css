@@ -1,8 +1,20 @@
 .report {
   display: grid;
   grid-template-columns: minmax(0, 1fr);
-  gap: 0.6rem;
+  align-items: start;
+  gap: 0.75rem 2rem;
   padding: 1rem;
+}
+
+.account > button { margin-top: 0.75rem }
+
+@media (min-width: 56rem) {
+  .report:has(.account) {
+    grid-template-columns: 24rem minmax(0, 1fr);
+    grid-template-rows: auto 1fr;
+  }
+
+  .account { grid-area: 1 / 2 / 3 }
 }
 
 .verdict {

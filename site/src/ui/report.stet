@@ -3,6 +3,7 @@ import icons { Icon }
 import ../compare/account { Account }
 import ../compare/comparison { Comparison }
 import ../words/sentences
+import ./decision { DecisionForm }
 import ./ledger { Ledger }
 import ./workbench
 
@@ -10,7 +11,13 @@ pub view Report() {
   <section class="report sheet" aria-label="Comparison">
     if workbench.comparison is some(comparison) and workbench.account is some(account) {
       <Finding comparison={comparison} account={account}/>
-      <Ledger account={account}/>
+      <div class="account">
+        <Ledger account={account}/>
+        if workbench.mode == :sketch {
+          <button class="primary" on.click={workbench.show(:compare)}>"Show this on the drawings"</button>
+        }
+      </div>
+      <DecisionForm comparison={comparison}/>
     } else {
       <div class="verdict" role="status">
         <h2>"Nothing to compare yet"</h2>

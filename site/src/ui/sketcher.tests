@@ -38,7 +38,7 @@ test "phenol and aniline are sketched from nothing, and compared" {
   expect formulas(tab) == ["C₆H₆O", "C₆H₇N"]
   expect tab.has_text(css(".ledger"), "The register has NH₂ in place of OH at C1.")
 
-  tab.click(role(:tab, "Compare"))
+  tab.click("Show this on the drawings")
   expect tab.texts(css(".turn"))[0].contains("turned 180°")
 }
 
@@ -65,7 +65,7 @@ test "a stroke that's given up with Escape, or interrupted, draws nothing" {
 
 test "turning, mirroring and dragging a drawing leave the report word for word as it was" {
   tab = open_tab("/")
-  before = tab.texts(css(".report"))
+  before = tab.texts(css(".verdict, .ledger"))
   tab.click(role(:tab, "Sketch"))
   lines = tab.bounding_boxes(css("#right .bonds line"))
   tab.click("Mirror the register's drawing")
@@ -74,7 +74,7 @@ test "turning, mirroring and dragging a drawing leave the report word for word a
   hold(tab, :right, (-250.0, 0.0), (-200.0, 20.0))
   tab.pointer_up()
   expect tab.bounding_boxes(css("#right .bonds line")) != lines
-  expect tab.texts(css(".report")) == before
+  expect tab.texts(css(".verdict, .ledger")) == before
 }
 
 test "a copy that's mirrored is the same compound, and is mirrored back to face" {

@@ -1,0 +1,85 @@
+// What the chemist has decided about a pair, kept with the drawings and with what the page found.
+import csv
+import json { Json }
+import ./bench { Bench, Entry }
+import ./chemistry/formula
+import ./compare/comparison { Comparison }
+import ./compare/verdict { Verdict }
+import ./words/sentences
+
+pub table Decision | label: Str {
+  duplicates    | "Duplicates"
+  relatives     | "Relatives"
+  drawing_error | "Drawing error"
+}
+
+pub Decision is Json
+
+pub data Record {
+  bench: Bench,
+  verdict: Verdict,
+  differences: List<Text>,
+  decision: Decision,
+  note: Text,
+  made_at: Moment,
+}
+
+pub Record is Json
+
+pub fn Record.new(bench: Bench, comparison: Comparison, decision: Decision, note: Str, now: Moment) -> Record {
+  differences = sentences.differences(comparison.account(bench.choice))
+  Record { bench, verdict: comparison.verdict, differences, decision, note: note.trim(), made_at: now }
+}
+
+// A pair is still the same pair once it has been pinned, or its drawings have been moved.
+pub fn Record.is_about(self, bench: Bench) -> Bool {
+  are_alike(@bench.left, bench.left) and are_alike(@bench.right, bench.right)
+}
+
+fn are_alike(a: Entry, b: Entry) -> Bool {
+  a.name == b.name and a.drawing.molecule == b.drawing.molecule
+}
+
+// The decision is the chemist's, but one that goes against the verdict is questioned first.
+pub table doubt(decision: Decision, verdict: Verdict) -> Str? {
+  :drawing_error | _       => none
+  _              | :faulty => "One of the drawings has an atom with too many bonds."
+  :duplicates    | :same   => none
+  :duplicates    | _       => "The page didn't find these to be the same compound."
+  :relatives     | :same   => "The page found these to be the same compound, unless their 3D form differs."
+  :relatives     | _       => none
+}
+
+claim every verdict: Verdict { (doubt(:duplicates, verdict) is none) == (verdict == :same) }
+
+// An entry that has no name goes by its formula.
+pub fn title(entry: Entry) -> Text {
+  if entry.name.is_empty() { formula.of(entry.drawing.molecule) } else { entry.name }
+}
+
+const headings: List<Text> = [
+  "Recorded", "Catalog", "Catalog formula", "Register", "Register formula",
+  "Verdict", "Differences", "3D form", "Decision", "Note",
+]
+
+pub fn as_csv(records: [Record]) -> Text {
+  var writer = csv.Writer.for_people(',')
+  writer.write_row(headings)
+  for record in records {
+    Bench { left, right, .. } = record.bench
+    writer.write_row([
+      "{record.made_at}",
+      left.name,
+      formula.of(left.drawing.molecule),
+      right.name,
+      formula.of(right.drawing.molecule),
+      record.verdict.title,
+      record.differences.join(" "),
+      "unchecked",
+      record.decision.label,
+      record.note,
+    ])
+  }
+
+  writer.take_text()
+}

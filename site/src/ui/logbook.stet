@@ -1,0 +1,103 @@
+// The pairs that have been recorded, which are kept in the browser.
+import browser
+import fields
+import icons { Icon }
+import locale
+import page
+import storage
+import extra/data_table
+import widgets/toasts
+import ../records { Record }
+import ./workbench
+
+live saved = storage.records<Record>("records")
+
+live newest_first =
+  @saved.all.map((id, record) => (id, record)).sorted_by(it => it.1.made_at).reversed()
+
+// The record of the pair that's on the bench, with its id.
+pub live current = @newest_first.first_where(it => it.1.is_about(workbench.bench))
+
+// A pair has one record, so a second decision takes the place of the first.
+pub fn save(record: Record) {
+  id = @newest_first.first_where(it => it.1.is_about(record.bench))?.0 else page.uuid()
+  @saved.set(id, record)
+}
+
+pub fn set_note(id: Str, note: Str) { @saved.change(id, record => record.note = note.trim()) }
+
+fn reopen(id: Str) {
+  record = @saved.all.get(id) else return
+  workbench.open(record.bench)
+  Window.scroll_into_view("top")
+}
+
+action delete(id: Text) {
+  overlap if running
+
+  record = copy @saved.all.get(id) else return
+  @saved.remove(id)
+  if await toasts.show_with_button("The record was deleted.", "Restore") { save(record) }
+}
+
+fn download() {
+  Files.download(File([records.as_csv(@newest_first.map(it => it.1))], "dye-pairs.csv"))
+}
+
+pub data Row { id: Text, pair: Text, decision: Text, verdict: Text, note: Text, made_at: Moment }
+pub Row is fields.Fields
+
+fn row_of(id: Str, record: Record) -> Row {
+  Row {
+    id,
+    pair: "{records.title(record.bench.left)} / {records.title(record.bench.right)}",
+    decision: record.decision.label,
+    verdict: record.verdict.title,
+    note: record.note,
+    made_at: record.made_at,
+  }
+}
+
+pub view Logbook() {
+  live rows = @newest_first.map(((id, record)) => row_of(id, record))
+  live columns = [
+    data_table.column("pair", "Catalog / register", cell_class: "wrap"),
+    data_table.column("decision", "Decision", filter: true),
+    data_table.column("verdict", "Verdict (3D unchecked)", cell_class: "wrap"),
+    data_table.column("note", "Note", cell_class: "wrap"),
+    data_table.column("made_at", "Recorded", searchable: false),
+    data_table.actions_column("Delete"),
+  ]
+  live table = data_table.table(@rows, row => row.id, @columns)
+
+  <section class="logbook sheet" aria-label="Recorded pairs">
+    <h2>"Recorded pairs"</h2>
+    if @rows.is_empty() {
+      <p class="muted">
+        "None yet. Each pair that you record is listed here, and kept in this browser."
+      </p>
+    } else {
+      <data_table.DataTable table={@table} label="Recorded pairs">
+        view buttons() {
+          <button on.click={download()}><Icon name={icons.download}/>"Download all as CSV"</button>
+        }
+        view cell(row, field) {
+          match field {
+            "pair" => <button class="link" on.click={reopen(row.id)}>{row.pair}</button>
+            "made_at" => if locale.local_date(row.made_at) is some(day) { "{locale.date(day)}" }
+            "actions" => {
+              <button
+                class="ghost icon small"
+                aria-label="Delete {row.pair}"
+                on.click={delete(row.id)}
+              >
+                <Icon name={icons.trash_2}/>
+              </button>
+            }
+            else => "{@table.cell_text(row, field)}"
+          }
+        }
+      </data_table.DataTable>
+    }
+  </section>
+}

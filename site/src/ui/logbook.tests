@@ -1,0 +1,97 @@
+import test_tabs { BrowserTab, css, open_tab, role, wait }
+
+with test_tabs
+
+// Each row's pair, decision, verdict and note.
+fn rows(tab: BrowserTab) -> List<Text> {
+  cells = tab.texts(css(".logbook tbody td:nth-child(-n + 4)"))
+  cells.chunks(4).list().map(row => row.join(" | "))
+}
+
+const first_row = "Alizarin / Quinizarin | Relatives | Isomers | "
+
+test "a pair is recorded once, however often it's decided, and is there after a reload" {
+  tab = open_tab("/")
+  tab.click("Drawing error")
+  tab.click("Relatives")
+  tab.click("Relatives")
+  tab.type("Note for the record", "Shelf 4")
+  tab.press("enter")
+  wait(1s)
+  tab.reload()
+  wait(1s)
+  expect rows(tab) == ["{first_row}Shelf 4"]
+  expect tab.texts(css(".decision [aria-pressed=true]")) == ["Relatives"]
+  expect tab.value("Note for the record") == "Shelf 4"
+}
+
+test "calling two different compounds duplicates is questioned first" {
+  tab = open_tab("/")
+  tab.click("Duplicates")
+  expect tab.is_visible("The page didn't find these to be the same compound.")
+  tab.press("escape")
+  expect rows(tab) == []
+  tab.click("Duplicates")
+  tab.click("Record anyway")
+  expect rows(tab) == ["Alizarin / Quinizarin | Duplicates | Isomers | "]
+}
+
+test "a record reopens with its pins, and a half-written note stays with its own pair" {
+  tab = open_tab("/")
+  wait(1s)
+  tab.click("O1 in the catalog")
+  tab.click("O1 in the register")
+  tab.click("Relatives")
+  tab.click("Added groups")
+  tab.type("Note for the record", "unfinished")
+  tab.click("Upside down")
+  tab.click("Duplicates")
+  expect rows(tab) == ["Helianthin / Methyl orange | Duplicates | Same compound | ", first_row]
+
+  tab.click("Alizarin / Quinizarin")
+  expect tab.value("Name in the register") == "Quinizarin" and tab.is_visible("Unpin O1")
+}
+
+test "a pair is no longer shown as recorded once a molecule changes, but is if it's only mirrored" {
+  tab = open_tab("/")
+  tab.click("Relatives")
+  tab.click(role(:tab, "Sketch"))
+  tab.click("Mirror the catalog's drawing")
+  expect tab.is_visible("Recorded as")
+  tab.click("Copy the catalog's")
+  expect tab.is_visible("Record this pair as") and rows(tab) == [first_row]
+}
+
+test "a deleted record can be restored" {
+  tab = open_tab("/")
+  tab.click("Relatives")
+  tab.click("Delete Alizarin / Quinizarin")
+  expect rows(tab) == []
+  tab.click("Restore")
+  expect rows(tab) == [first_row]
+}
+
+test "the download has the differences, and says that 3D form is unchecked" {
+  tab = open_tab("/")
+  tab.click("Added groups")
+  tab.type("Note for the record", "from snails, not plants")
+  tab.click("Relatives")
+  tab.click("Download all as CSV")
+  lines = tab.downloads()[0].text().lines()
+  expect lines.size == 2
+  expect lines[1].cut(',').1
+    == `Indigo,C₁₆H₁₀N₂O₂,Tyrian purple,C₁₆H₈Br₂N₂O₂,"Different, with much in common",`
+      + `The register adds Br at C8. The register adds Br at C17.,unchecked,Relatives,"from snails, not plants"`
+}
+
+test "two tabs share the bench and the records, and one's Undo can't take back the other's work" {
+  (first, second) = (open_tab("/"), open_tab("/"))
+  first.click("Relatives")
+  first.click("Added groups")
+  wait(1s)
+  second.click("Upside down")
+  second.click("Duplicates")
+  wait(1s)
+  expect first.value("Name in the catalog") == "Helianthin" and first.is_disabled("Undo")
+  expect rows(first).size == 2 and rows(second) == rows(first)
+}
