@@ -1,4 +1,5 @@
 // A page that matches two drawings of dye molecules atom by atom.
+import extra/zoomable { Zoom }
 import widgets/dialog
 import widgets/tabs
 import widgets/toasts
@@ -29,11 +30,13 @@ view Page() {
 }
 
 view Sheets() {
+  var close_up = Zoom()
+
   <div class="sheets">
     for side in Side.all {
       <EntryCard side={side}>
         if workbench.mode == :compare and workbench.account is some(account) {
-          <MatchedSheet side={side} account={account}/>
+          <MatchedSheet side={side} account={account} close_up={edit @close_up}/>
         } else {
           <SketchSheet side={side}/>
         }

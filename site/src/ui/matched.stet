@@ -1,4 +1,5 @@
 // A drawing as it's compared: washed where it's shared or different, with its atoms numbered.
+import extra/zoomable { Zoom, Zoomable }
 import ../bench { Side }
 import ../compare/account { Account }
 import ../drawing/camera
@@ -14,7 +15,8 @@ import ./workbench
 
 var turns_to_face = true
 
-pub view MatchedSheet(side: Side, account: Account) {
+// The two sheets share `close_up`, so that zooming in on one shows the same part of the other.
+pub view MatchedSheet(side: Side, account: Account, edit close_up: Zoom) {
   live bench = workbench.bench
   live drawing = @bench.entry(side).drawing
   live figure = Figure(@drawing.molecule)
@@ -28,32 +30,34 @@ pub view MatchedSheet(side: Side, account: Account) {
     if @turns_to_face { @facing } else { Pose {} },
   )
 
-  <GlidingSheet
-    id={side.name}
-    role="group"
-    aria-label="The {side.noun}'s drawing, compared"
-    camera={if side == :left { @cameras.0 } else { @cameras.1 }}
-    start={camera.for_sketching(@drawing)}
-  >
-    view content(shown) {
-      points = @drawing.points.map(point => shown.pose.apply(point))
-      <g class="shared">
-        <Wash patch={marks.shared_patch(side, account.matching)} points={points}/>
-      </g>
-      for at, mark in @differences key at {
-        spot = @letter_spots[at].map(point => shown.pose.apply(point))
-        <Difference index={at} mark={mark} points={points} letter_at={spot}/>
+  <Zoomable label="The {side.noun}'s drawing" zoom={edit @close_up} most={4.0}>
+    <GlidingSheet
+      id={side.name}
+      role="group"
+      aria-label="Atoms in the {side.noun}"
+      camera={if side == :left { @cameras.0 } else { @cameras.1 }}
+      start={camera.for_sketching(@drawing)}
+    >
+      view content(shown) {
+        points = @drawing.points.map(point => shown.pose.apply(point))
+        <g class="shared">
+          <Wash patch={marks.shared_patch(side, account.matching)} points={points}/>
+        </g>
+        for at, mark in @differences key at {
+          spot = @letter_spots[at].map(point => shown.pose.apply(point))
+          <Difference index={at} mark={mark} points={points} letter_at={spot}/>
+        }
+        <Faults molecule={@drawing.molecule} points={points}/>
+        <Structure figure={@figure} points={points}/>
+        for at, place in account.matching.places key at {
+          atom = side.atom_at(place) else continue
+          spot = @figure.spot_beside(atom, points)
+          <text class="number" x={spot.x} y={spot.y}>"{at + 1}"</text>
+        }
+        <AtomButtons side={side} matching={account.matching} points={points}/>
       }
-      <Faults molecule={@drawing.molecule} points={points}/>
-      <Structure figure={@figure} points={points}/>
-      for at, place in account.matching.places key at {
-        atom = side.atom_at(place) else continue
-        spot = @figure.spot_beside(atom, points)
-        <text class="number" x={spot.x} y={spot.y}>"{at + 1}"</text>
-      }
-      <AtomButtons side={side} matching={account.matching} points={points}/>
-    }
-  </GlidingSheet>
+    </GlidingSheet>
+  </Zoomable>
   <footer>
     if side == :left {
       <span class="key"></span>

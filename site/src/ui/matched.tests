@@ -52,3 +52,11 @@ test "atoms with too many bonds are ringed" {
   tab.click("A slip of the pen")
   expect tab.count(css("#left .fault")) == 2 and tab.count(css("#right .fault")) == 0
 }
+
+test "zooming in on one drawing zooms in on both" {
+  tab = open_tab("/")
+  width = tab.bounding_box(css("#right")).width
+  tab.press_in(css("[aria-label=\"The catalog's drawing\"]"), "+")
+  wait(1s)
+  expect tab.bounding_box(css("#right")).width > 1.2 * width
+}

@@ -1,21 +1,18 @@
-.atom > circle {
+.target {
   fill: transparent;
-  stroke-width: 2;
   outline: none;
   cursor: pointer;
 }
 
-.atom > .likely {
-  stroke: var(--primary-text);
-  stroke-dasharray: 4 3;
+.ring {
+  fill: none;
+  stroke-width: 1.8;
+  pointer-events: none;
 }
 
-.atom > :is(.lit, :focus-visible) { stroke: var(--primary-text) }
-
-.atom > [aria-pressed="true"] {
-  fill: color-mix(in srgb, var(--primary-text) 18%, transparent);
-  stroke: var(--primary-text);
-}
+.likely + .ring { stroke-dasharray: 3.5 2.5 }
+:is(.likely, .lit, :focus-visible, [aria-pressed="true"]) + .ring { stroke: var(--primary-text) }
+[aria-pressed="true"] + .ring { fill: color-mix(in srgb, var(--primary-text) 22%, transparent) }
 
 .pin {
   fill: var(--primary-text);

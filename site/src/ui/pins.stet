@@ -90,10 +90,11 @@ pub view AtomButtons(side: Side, matching: Matching, points: List<Point>) {
     pick = Pick { side, atom }
     place = place_of(matching, pick) else continue
     is_pinned = pin_on(pick) is not none
-    <g class="atom" transform="translate({points[atom].x} {points[atom].y})">
+    <g transform="translate({points[atom].x} {points[atom].y})">
       <circle
+        class="target"
         id="atom-{side.name}-{atom}"
-        r="13"
+        r="16"
         role="button"
         tabindex={if atom == min(@tab_stop, points.size - 1) { 0 } else { -1 }}
         aria-label="{sentences.atom_name(matching, place)} in the {side.noun}"
@@ -109,8 +110,9 @@ pub view AtomButtons(side: Side, matching: Matching, points: List<Point>) {
         on.focus={@pointed_at = place}
         on.blur={@pointed_at = none}
       />
+      <circle class="ring" r="9.5"/>
       if is_pinned {
-        <g class="pin"><line x1="9" y1="-9" x2="15" y2="-17"/><circle cx="16" cy="-19" r="4.5"/></g>
+        <g class="pin"><line x1="6" y1="-7" x2="12" y2="-15"/><circle cx="13" cy="-16" r="4.5"/></g>
       }
     </g>
   }
