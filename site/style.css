@@ -43,12 +43,14 @@ main {
 }
 
 .sheet {
-  --background: var(--paper);
   background: var(--paper);
   border: 1px solid var(--border);
   border-radius: 0.6rem;
   box-shadow: 0 1px 3px rgb(60 45 10 / 0.07);
 }
+
+.sheet tr { --row-background: var(--paper) }
+.sheet th { background: var(--paper) }
 
 .instructions {
   margin: 0.5rem 0 0;

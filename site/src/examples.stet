@@ -11,8 +11,8 @@ pub table Example | label: Str           | color: Literal {
   added           | "Added groups"       | "#7a2a74"
   replaced        | "Replaced atoms"     | "#2b3a8f"
   charge          | "A wandering charge" | "#1668c7"
-  tautomers       | "A moved hydrogen"   | "#e0a81c"
-  slip            | "A slip of the pen"  | "#1f8a70"
+  tautomers       | "A moved hydrogen"   | "#e4572e"
+  slip            | "A slip of the pen"  | "#e3bb12"
 }
 
 const indigo = "O=C1C(=C2Nc3ccccc3C2=O)Nc2ccccc21"

@@ -8,12 +8,15 @@ import ./drawing/geometry
 import ./drawing/point { Point }
 import ./drawing/pose { Pose }
 
+// The ends of branches may point anywhere, and a counterion may be written anywhere, so they have
+// no say unless there's little else to go by.
 pub fn facing_pose(bench: Bench, matching: Matching) -> Pose {
-  // A counterion may be written anywhere, so it has no say.
+  inner = matching.pairs().filter(pair => matching.left.links(pair.left).size > 1)
+  pairs = if inner.size >= 3 { inner } else { matching.pairs() }
   pose.facing(
-    matching.pairs()
-      .filter(pair => not matching.left.links(pair.left).is_empty())
-      .map(pair => (bench.right.drawing.points[pair.right], bench.left.drawing.points[pair.left]))
+    pairs.map(
+      pair => (bench.right.drawing.points[pair.right], bench.left.drawing.points[pair.left])
+    )
   )
 }
 

@@ -8,9 +8,9 @@ import ./compare/verdict { Verdict }
 import ./words/sentences
 
 pub table Decision | label: Str {
-  duplicates    | "Duplicates"
-  relatives     | "Relatives"
-  drawing_error | "Drawing error"
+  duplicates       | "Duplicates"
+  relatives        | "Relatives"
+  drawing_error    | "Drawing error"
 }
 
 pub Decision is Json
@@ -26,9 +26,22 @@ pub data Record {
 
 pub Record is Json
 
-pub fn Record.new(bench: Bench, comparison: Comparison, decision: Decision, note: Str, now: Moment) -> Record {
+pub fn Record.new(
+  bench: Bench,
+  comparison: Comparison,
+  decision: Decision,
+  note: Str,
+  now: Moment,
+) -> Record {
   differences = sentences.differences(comparison.account(bench.choice))
-  Record { bench, verdict: comparison.verdict, differences, decision, note: note.trim(), made_at: now }
+  Record {
+    bench,
+    verdict: comparison.verdict,
+    differences,
+    decision,
+    note: note.trim(),
+    made_at: now,
+  }
 }
 
 // A pair is still the same pair once it has been pinned, or its drawings have been moved.

@@ -31,10 +31,14 @@ pub view DecisionForm(comparison: Comparison) {
   }
 
   <div class="decision">
-    <h3 role="status">if @decided is none { "Record this pair as" } else { "Recorded as" }</h3>
+    <h3 role="status">
+      if @decided is none { "Record this pair as" } else { "Recorded as" }
+    </h3>
     <div class="choices">
       for decision in Decision.all {
-        <button aria-pressed={@decided == decision} on.click={decide(decision)}>{decision.label}</button>
+        <button aria-pressed={@decided == decision} on.click={decide(decision)}>
+          {decision.label}
+        </button>
       }
     </div>
     <input

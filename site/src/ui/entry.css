@@ -32,3 +32,17 @@ input {
 input:not(:hover, :focus) { border-color: transparent }
 input::placeholder { font-weight: 400 }
 .formula { font-size: 1.05rem }
+
+@media (max-width: 30rem) {
+  header {
+    flex-wrap: wrap;
+    row-gap: 0;
+  }
+
+  h2 {
+    flex-basis: 100%;
+    margin-top: 0.25rem;
+  }
+
+  input { margin-left: -0.6rem }
+}

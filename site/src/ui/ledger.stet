@@ -19,10 +19,9 @@ fn lines_of(account: Account) -> List<Line> {
 fn columns_of(account: Account) -> List<data_table.Column> {
   matching = account.matching
   present = Element.all.filter(it => matching.left.count(it) + matching.right.count(it) > 0)
-  [data_table.column("what", "From catalog to register", cell_class: "wrap", has_data: false)]
-    + present.map(
-      it => data_table.column(it.name, it.symbol, width: 48, numeric: true, has_data: false)
-    )
+  [data_table.column("what", "Atom counts", cell_class: "wrap", has_data: false)] + present.map(
+    it => data_table.column(it.name, it.symbol, width: 48, numeric: true, has_data: false)
+  )
 }
 
 fn signed(change: Int) -> Text {

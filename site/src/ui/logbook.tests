@@ -1,4 +1,5 @@
-import test_tabs { BrowserTab, css, open_tab, role, wait }
+import test_tabs { BrowserTab, css, role, wait }
+import ./visits { open_page }
 
 with test_tabs
 
@@ -11,7 +12,7 @@ fn rows(tab: BrowserTab) -> List<Text> {
 const first_row = "Alizarin / Quinizarin | Relatives | Isomers | "
 
 test "a pair is recorded once, however often it's decided, and is there after a reload" {
-  tab = open_tab("/")
+  tab = open_page()
   tab.click("Drawing error")
   tab.click("Relatives")
   tab.click("Relatives")
@@ -26,7 +27,7 @@ test "a pair is recorded once, however often it's decided, and is there after a 
 }
 
 test "calling two different compounds duplicates is questioned first" {
-  tab = open_tab("/")
+  tab = open_page()
   tab.click("Duplicates")
   expect tab.is_visible("The page didn't find these to be the same compound.")
   tab.press("escape")
@@ -37,8 +38,7 @@ test "calling two different compounds duplicates is questioned first" {
 }
 
 test "a record reopens with its pins, and a half-written note stays with its own pair" {
-  tab = open_tab("/")
-  wait(1s)
+  tab = open_page()
   tab.click("O1 in the catalog")
   tab.click("O1 in the register")
   tab.click("Relatives")
@@ -53,7 +53,7 @@ test "a record reopens with its pins, and a half-written note stays with its own
 }
 
 test "a pair is no longer shown as recorded once a molecule changes, but is if it's only mirrored" {
-  tab = open_tab("/")
+  tab = open_page()
   tab.click("Relatives")
   tab.click(role(:tab, "Sketch"))
   tab.click("Mirror the catalog's drawing")
@@ -63,7 +63,7 @@ test "a pair is no longer shown as recorded once a molecule changes, but is if i
 }
 
 test "a deleted record can be restored" {
-  tab = open_tab("/")
+  tab = open_page()
   tab.click("Relatives")
   tab.click("Delete Alizarin / Quinizarin")
   expect rows(tab) == []
@@ -72,7 +72,7 @@ test "a deleted record can be restored" {
 }
 
 test "the download has the differences, and says that 3D form is unchecked" {
-  tab = open_tab("/")
+  tab = open_page()
   tab.click("Added groups")
   tab.type("Note for the record", "from snails, not plants")
   tab.click("Relatives")
@@ -85,7 +85,7 @@ test "the download has the differences, and says that 3D form is unchecked" {
 }
 
 test "two tabs share the bench and the records, and one's Undo can't take back the other's work" {
-  (first, second) = (open_tab("/"), open_tab("/"))
+  (first, second) = (open_page(), open_page())
   first.click("Relatives")
   first.click("Added groups")
   wait(1s)

@@ -36,3 +36,8 @@ nav > span { margin-right: 0.35rem }
   border-radius: 50% 0 50% 50%;
   rotate: -45deg;
 }
+
+@media (max-width: 30rem) {
+  h1 { font-size: 1.3rem }
+  hgroup p { font-size: 0.9rem }
+}

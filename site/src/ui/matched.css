@@ -18,7 +18,7 @@
 
 /* The darker yellow that suits a letter would look muddy as a wash. */
 .mark:is(.kind-alternated, .kind-charge_redrawn) .wash {
-  --dye: #ffd21f;
+  --dye: light-dark(#ffd21f, #a88400);
   opacity: 0.45;
 }
 
@@ -68,3 +68,6 @@ footer {
 }
 
 .turn { margin-left: auto }
+
+/* A button that can't be used would only cover atoms. */
+.close-up :global(button:is(:disabled, [aria-disabled="true"])) { display: none }

@@ -30,7 +30,7 @@ pub view MatchedSheet(side: Side, account: Account, edit close_up: Zoom) {
     if @turns_to_face { @facing } else { Pose {} },
   )
 
-  <Zoomable label="The {side.noun}'s drawing" zoom={edit @close_up} most={4.0}>
+  <Zoomable class="close-up" label="The {side.noun}'s drawing" zoom={edit @close_up} most={4.0}>
     <GlidingSheet
       id={side.name}
       role="group"

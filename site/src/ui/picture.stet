@@ -26,7 +26,10 @@ view Letters(lettering: Lettering) {
         {hydrogens}
       </text>
     }
-    <text x={half_width}>"{if flank == :after { hydrogens } else { "" }}{charge}"</text>
+    <text x={half_width}>
+      if flank == :after { {hydrogens} }
+      <tspan dy="-3">{charge}</tspan>
+    </text>
   </g>
 }
 

@@ -1,19 +1,18 @@
-import test_tabs { BrowserTab, css, open_tab, wait }
+import test_tabs { BrowserTab, css }
+import ./visits { open_page }
 
 with test_tabs
 
 // Indigo beside thioindigo, which match in two ways. O1 and O13 are the two oxygens.
 fn open_indigo() -> BrowserTab {
-  tab = open_tab("/")
+  tab = open_page()
   tab.click("Replaced atoms")
-  wait(1s)
   tab
 }
 
 fn pin_oxygens_across(tab: BrowserTab) {
   tab.click(css("#atom-left-0"))
   tab.click(css("#atom-right-12"))
-  wait(1s)
 }
 
 test "a pin settles which of two symmetrical matches is shown" {
@@ -53,9 +52,8 @@ test "atoms of different elements can't be pinned, and Escape lets go" {
 }
 
 test "a wrong pin is pointed out, and doesn't change the verdict" {
-  tab = open_tab("/")
+  tab = open_page()
   tab.click("A wandering charge")
-  wait(1s)
   tab.click("C1 in the catalog")
   tab.click("C7 in the register")
   expect tab.has_text(css(".hint"), "These pins force a poorer match.")
@@ -77,7 +75,6 @@ test "a half-made pin doesn't carry over to another pair" {
   tab = open_indigo()
   tab.click("C20 in the catalog")
   tab.click("A moved group")
-  wait(1s)
   tab.click("C2 in the register")
   expect tab.texts(css(".hint")) == ["Now choose the partner of C2 in the catalog."]
 }

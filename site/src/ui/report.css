@@ -28,7 +28,7 @@
 
 h2 {
   color: var(--tone, inherit);
-  font-size: 1.5rem;
+  font: 700 1.55rem/1.2 var(--font-heading);
 }
 
 .is-same { --tone: var(--green) }

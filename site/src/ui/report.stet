@@ -14,7 +14,9 @@ pub view Report() {
       <div class="account">
         <Ledger account={account}/>
         if workbench.mode == :sketch {
-          <button class="primary" on.click={workbench.show(:compare)}>"Show this on the drawings"</button>
+          <button class="primary" on.click={workbench.show(:compare)}>
+            "Show this on the drawings"
+          </button>
         }
       </div>
       <DecisionForm comparison={comparison}/>

@@ -1,4 +1,5 @@
-import test_tabs { BrowserTab, css, open_tab }
+import test_tabs { BrowserTab, css }
+import ./visits { open_page }
 
 with test_tabs
 
@@ -7,7 +8,7 @@ fn column(tab: BrowserTab, number: Int) -> List<Text> {
 }
 
 test "the first screen tells a moved group from a ring that's only drawn otherwise" {
-  tab = open_tab("/")
+  tab = open_page()
   expect tab.texts(css(".verdict h2")) == ["Isomers"]
   expect tab.texts(css(".reason")) == ["Both are C₁₄H₈O₄, but the atoms are joined differently."]
   expect tab.texts(css(".difference > :last-child")) == [
@@ -17,7 +18,7 @@ test "the first screen tells a moved group from a ring that's only drawn otherwi
 }
 
 test "the ledger leads from one formula to the other" {
-  tab = open_tab("/")
+  tab = open_page()
   tab.click("Replaced atoms")
   expect tab.texts(css(".formula")) == ["C₁₆H₁₀N₂O₂", "C₁₆H₈O₂S₂"]
   expect column(tab, 2) == ["C", "16", "·", "·", "16"]
@@ -27,7 +28,7 @@ test "the ledger leads from one formula to the other" {
 }
 
 test "every verdict says that three-dimensional form is unchecked" {
-  tab = open_tab("/")
+  tab = open_page()
   for (example, verdict) in [
     ("Upside down", "Same compound"),
     ("Added groups", "Different, with much in common"),

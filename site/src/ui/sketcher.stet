@@ -33,6 +33,7 @@ pub view SketchSheet(side: Side) {
   live drawing = workbench.bench.entry(side).drawing
   live zoom = camera.for_sketching(@drawing).zoom
   live shown = @press.map(it => preview(@drawing, it.stroke)) else @drawing
+  live figure = Figure(@shown.molecule)
 
   task cancel_on_escape {
     run while @press is not none
@@ -88,7 +89,7 @@ pub view SketchSheet(side: Side) {
     }
     if @press is none and @hover is some(point) { <Aim drawing={@drawing} point={point}/> }
     <Faults molecule={@shown.molecule} points={@shown.points}/>
-    <Structure figure={Figure(@shown.molecule)} points={@shown.points}/>
+    <Structure figure={@figure} points={@shown.points}/>
   </Sheet>
   <SheetButtons side={side} drawing={@drawing}/>
 }
@@ -138,7 +139,11 @@ view SheetButtons(side: Side, drawing: Drawing) {
     />
   }
   <footer>
-    <button class="ghost small" aria-label="SMILES for the {side.noun}" on.click={@is_typing = true}>
+    <button
+      class="ghost small"
+      aria-label="SMILES for the {side.noun}"
+      on.click={@is_typing = true}
+    >
       <Icon name={icons.keyboard}/>
       "SMILES"
     </button>

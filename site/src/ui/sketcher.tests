@@ -1,9 +1,10 @@
-import test_tabs { BrowserTab, css, open_blank_tab, open_tab, role, wait }
+import test_tabs { BrowserTab, css, open_blank_tab, role, wait }
+import ./visits { open_page }
 
 with test_tabs
 
 fn open_blank_pair() -> BrowserTab {
-  tab = open_tab("/")
+  tab = open_page()
   tab.click("New pair")
   tab
 }
@@ -64,7 +65,7 @@ test "a stroke that's given up with Escape, or interrupted, draws nothing" {
 }
 
 test "turning, mirroring and dragging a drawing leave the report word for word as it was" {
-  tab = open_tab("/")
+  tab = open_page()
   before = tab.texts(css(".verdict, .ledger"))
   tab.click(role(:tab, "Sketch"))
   lines = tab.bounding_boxes(css("#right .bonds line"))
@@ -78,7 +79,7 @@ test "turning, mirroring and dragging a drawing leave the report word for word a
 }
 
 test "a copy that's mirrored is the same compound, and is mirrored back to face" {
-  tab = open_tab("/")
+  tab = open_page()
   tab.click(role(:tab, "Sketch"))
   tab.click("Copy the catalog's")
   tab.click("Mirror the register's drawing")
@@ -88,7 +89,7 @@ test "a copy that's mirrored is the same compound, and is mirrored back to face"
 }
 
 test "clearing a drawing or starting a new pair can be undone" {
-  tab = open_tab("/")
+  tab = open_page()
   tab.click(role(:tab, "Sketch"))
   tab.click("Clear the catalog's drawing")
   tab.click("New pair")

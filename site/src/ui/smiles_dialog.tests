@@ -1,9 +1,10 @@
-import test_tabs { BrowserTab, css, open_tab, role }
+import test_tabs { BrowserTab, css, role }
+import ./visits { open_page }
 
 with test_tabs
 
 fn open_dialog() -> BrowserTab {
-  tab = open_tab("/")
+  tab = open_page()
   tab.click(role(:tab, "Sketch"))
   tab.click("SMILES for the register")
   tab

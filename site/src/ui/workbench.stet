@@ -29,6 +29,12 @@ pub fn show(chosen: Mode) { @chosen_mode = chosen }
 // The difference that the pointer is on, which the drawings then pick out.
 pub var spotlight: Size? = none
 
+task clear_spotlight {
+  restart on @question
+
+  @spotlight = none
+}
+
 pub fn set_spotlight(difference: Size?) { @spotlight = difference }
 
 // Makes a change to the bench, as one step that can be undone.
