@@ -77,12 +77,13 @@ fn group_change(matching: Matching, finding: Finding) -> Text {
   tips = anchors.filter(_ => finding.kind == :replaced and (lost.is_empty() or gained.is_empty()))
   before = group_names.of(matching.left, tips.filter_map(place => place.left) + lost)
   after = group_names.of(matching.right, tips.filter_map(place => place.right) + gained)
-  spot = match anchors.size {
-    0 => ""
-    2 => " between {atom_names(matching, anchors)}"
-    else => " at {atom_names(matching, anchors)}"
-  }
+  is_bridge = anchors.size == 2 and anchors.all(place => {
+    (lost.is_empty() or carries(matching.left, place.left, lost))
+      and (gained.is_empty() or carries(matching.right, place.right, gained))
+  })
 
+  preposition = if is_bridge { "between" } else { "at" }
+  spot = if anchors.is_empty() { "" } else { " {preposition} {atom_names(matching, anchors)}" }
   match finding.kind {
     :moved => {
       from = anchors.filter(place => carries(matching.left, place.left, lost))
@@ -92,6 +93,7 @@ fn group_change(matching: Matching, finding: Finding) -> Text {
     :reattached => "{before} is attached{spot} by another of its atoms."
     :added => "The register adds {after}{spot}."
     :removed => "The register lacks {before}{spot}."
+    _ if before == after => "The register has another arrangement of {before}{spot}."
     else => "The register has {after} in place of {before}{spot}."
   }
 }

@@ -19,6 +19,12 @@ test "each kind of group change has its sentence" {
     == ["C₅H₄N is attached at C7 by another of its atoms."]
 }
 
+test "an opened ring isn't called a bridge, and a group isn't said to replace itself" {
+  expect told("N1CCOC1", "N(CCO)C") == ["The register has OH in place of O at C3 and C5."]
+  (indigo, indirubin) = ("O=C1C(=C2Nc3ccccc3C2=O)Nc2ccccc21", "O=C1Nc2ccccc2C1=C1Nc2ccccc2C1=O")
+  expect told(indigo, indirubin) == ["The register has another arrangement of C₈H₅NO at C3."]
+}
+
 test "of two like groups, each is said to have moved to the nearer spot" {
   expect told("O1NCC(Cl)CCCC(Cl)CC1", "O1NC(Cl)CCCC(Cl)CCC1").sorted()
     == ["Cl has moved from C4 to C3.", "Cl has moved from C9 to C8."]
