@@ -120,6 +120,8 @@ pub fn Molecule.count_at(self, atom: Size, element: Element) -> u8 {
 }
 
 pub fn Molecule.count(self, element: Element) -> Int {
+  claim if element != :hydrogen { result == @atoms.count(atom => atom.element == element) }
+
   @indexes().sum(atom => Int(@count_at(atom, element)))
 }
 

@@ -39,7 +39,7 @@ pub fn Account.new(matching: Matching, findings: [Finding]) -> Account {
   claim result.matching == matching
 
   var differences = List<Difference>()
-  var uncounted = matching.places.filter(place => has_changed(matching, place))
+  var uncounted = changed_places(matching)
   for finding in findings {
     invariant every element: Element {
       differences.sum(difference => total_change(matching, difference.counted, element))
@@ -53,8 +53,8 @@ pub fn Account.new(matching: Matching, findings: [Finding]) -> Account {
         or any difference in differences { difference.counted.has(place) }
     }
 
-    counted = uncounted.filter(place => finding.places.has(place))
-    uncounted = uncounted.filter(place => not finding.places.has(place))
+    (counted, rest) = split(uncounted, finding.places)
+    uncounted = rest
     differences.push(Difference { finding, counted })
   }
 
@@ -66,8 +66,26 @@ pub fn Account.new(matching: Matching, findings: [Finding]) -> Account {
   Account { matching, differences }
 }
 
-fn has_changed(matching: Matching, place: Place) -> Bool {
-  place.pair() is none or change(matching.left, matching.right, place, :hydrogen) != 0
+fn changed_places(matching: Matching) -> List<Place> {
+  claim every element: Element {
+    total_change(matching, result, element) == total_change(matching, matching.places, element)
+  }
+
+  matching.places.filter(place => {
+    place.pair() is none or change(matching.left, matching.right, place, :hydrogen) != 0
+  })
+}
+
+// The places that are named, and the others.
+fn split(places: [Place], named: [Place]) -> (List<Place>, List<Place>) {
+  claim every matching: Matching {
+    every element: Element {
+      total_change(matching, result.0, element) + total_change(matching, result.1, element)
+        == total_change(matching, places, element)
+    }
+  }
+
+  (places.filter(place => named.has(place)), places.filter(place => not named.has(place)))
 }
 
 pub fn total_change(matching: Matching, places: [Place], element: Element) -> Int {

@@ -26,6 +26,9 @@ pub fn compare(left: Molecule, right: Molecule, pins: [Pair]) -> Comparison? {
   claim (result is none) == (left.atoms.is_empty() or right.atoms.is_empty())
   claim if result is some(it) and it.verdict == :same { verdict.have_one_formula(left, right) }
 
+  // What an account proves of its matching is proved of these two molecules.
+  claim if result is some(it) { are_about(it.accounts, left, right) }
+
   if left.atoms.is_empty() or right.atoms.is_empty() { return none }
   sides = Sides { left, right, left_nodes: skeleton.of(left), right_nodes: skeleton.of(right) }
   free = sides.best_matches([])
@@ -39,14 +42,18 @@ pub fn compare(left: Molecule, right: Molecule, pins: [Pair]) -> Comparison? {
   }
 }
 
+spec fn are_about(accounts: [Account], left: Molecule, right: Molecule) -> Bool {
+  every account in accounts {
+    account.matching.left == left and account.matching.right == right
+  }
+}
+
 data Sides { left: Molecule, right: Molecule, left_nodes: List<Node>, right_nodes: List<Node> }
 
 data Best { accounts: List<Account>, cost: Int, is_exhaustive: Bool }
 
 fn Sides.best_matches(self, pins: [Pair]) -> Best {
-  claim every account in result.accounts {
-    account.matching.left == @left and account.matching.right == @right
-  }
+  claim are_about(result.accounts, @left, @right)
 
   found = @main_pieces(Matching.of(@left, @right, pins).pairs())
   accounts = @proposals(found.pieces).map(pairs => {

@@ -51,7 +51,9 @@ pub type Matching {
   }
 
 fn are_same_element(left: Molecule, right: Molecule, pair: Pair) -> Bool {
-  left.atoms[pair.left].element == right.atoms[pair.right].element
+  pair.left < left.atoms.size
+    and pair.right < right.atoms.size
+    and left.atoms[pair.left].element == right.atoms[pair.right].element
 }
 
 fn are_linked_alike(left: Molecule, right: Molecule, a: Pair, b: Pair) -> Bool {
@@ -69,9 +71,17 @@ pub fn change(left: Molecule, right: Molecule, place: Place, element: Element) -
 pub fn Matching.new(left: Molecule, right: Molecule) -> Matching {
   claim result.left == left and result.right == right
 
-  places = left.indexes().map(atom => Place { left: atom, right: none })
-    + right.indexes().map(atom => Place { left: none, right: atom })
-  Matching { left, right, places }
+  lost = left.indexes().map(atom => Place { left: atom, right: none })
+  gained = right.indexes().map(atom => Place { left: none, right: atom })
+  prove every element: Element {
+    lost.sum(place => change(left, right, place, element)) == -left.count(element)
+  }
+
+  prove every element: Element {
+    gained.sum(place => change(left, right, place, element)) == right.count(element)
+  }
+
+  Matching { left, right, places: lost + gained }
 }
 
 // Makes as many of the pairs as it can. If two of them clash, the earlier one is kept.
@@ -106,7 +116,11 @@ pub fn Matching.add(edit self, pair: Pair) fails Refusal {
 
 pub fn Matching.pairs(self) -> List<Pair> { @places.filter_map(place => place.pair()) }
 
-pub fn Matching.is_complete(self) -> Bool { @places.all(place => place.pair() is not none) }
+pub fn Matching.is_complete(self) -> Bool {
+  claim result == every place in @places { place.left is not none and place.right is not none }
+
+  @places.all(place => place.pair() is not none)
+}
 
 pub fn Matching.place_of_right(self, atom: Size) -> Size {
   Size(@places.find_where(place => place.right == atom) else panic("every atom has a place"))
