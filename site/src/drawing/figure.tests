@@ -13,3 +13,8 @@ test "hydrogens are written on the side away from the bond" {
   expect letterings.map(it => "{it.element.symbol}{it.hydrogens}{it.charge}") == ["OH", "NH₃⁺"]
   expect letterings.map(it => it.flank) == [:before, :after]
 }
+
+test "a bond has as many lines as its order" {
+  (text, count) = each(("CC", 1), ("C=C", 2), ("C#C", 3))
+  expect Figure(smiles.read(text)).lines([Point {}, Point { x: 40.0 }]).size == count
+}

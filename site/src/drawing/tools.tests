@@ -60,6 +60,15 @@ test "a charge is put on and taken off, and sodium by itself is an ion" {
   expect shows(drawing, "[Na+].Cl")
 }
 
+test "the eraser takes a bond and leaves its atoms, or takes an atom with its bonds" {
+  var drawing = Drawing()
+  click(edit drawing, :ring(:pentagon), Point {})
+  click_bond(edit drawing, :erase, 0, 1)
+  expect shows(drawing, "CCCCC")
+  click_atom(edit drawing, :erase, 3)
+  expect shows(drawing, "CC.CC")
+}
+
 test "an atom can't be moved onto another" {
   var drawing = Drawing()
   drag(edit drawing, :bond, Point {}, Point { x: 50.0 })

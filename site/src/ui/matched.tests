@@ -39,6 +39,15 @@ test "what's shared and what remains are marked on the right atoms" {
   expect washes.size == 2 and bromines.all(box => washes.any(wash => wash.overlaps(box)))
 }
 
+test "each difference has its letter on both drawings, and an alternated ring is washed all round" {
+  tab = open_tab("/")
+  expect tab.texts(css(".ledger .letter")) == ["A", "B"]
+  expect tab.texts(css(".mark.kind-moved .letter")) == ["A", "A"]
+  expect tab.texts(css(".mark.kind-alternated .letter")) == ["B", "B"]
+  expect tab.count(css("#left .kind-alternated line")) == 6
+  expect tab.count(css("#right .kind-alternated line")) == 6
+}
+
 test "pointing at a difference in the list fades the others on both drawings" {
   tab = open_tab("/")
   tab.hover(css(".difference.kind-moved"))

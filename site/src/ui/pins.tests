@@ -31,6 +31,13 @@ test "a pin settles which of two symmetrical matches is shown" {
   expect tab.count(css(".ties")) == 1 and tab.count(css(".pin")) == 0
 }
 
+test "a pin can begin on the register's sheet" {
+  tab = open_indigo()
+  tab.click(css("#atom-right-12"))
+  tab.click(css("#atom-left-0"))
+  expect tab.is_visible("Unpin O1") and tab.name_of(css("#atom-right-12")) == "O1 in the register"
+}
+
 test "Next match goes through the equally good matches, and comes round" {
   tab = open_indigo()
   first = tab.name_of(css("#atom-right-0"))

@@ -109,3 +109,25 @@ test "typing a name doesn't change tools, and a blank pair stays in Sketch after
   expect tab.value("Name in the catalog") == "bone" and formulas(tab) == ["C₆H₆", "C₆H₆"]
   expect tab.is_visible("Benzene ring")
 }
+
+test "a click lands on its atom when a long drawing has been shrunk to fit" {
+  tab = open_blank_pair()
+  tab.click("SMILES for the catalog")
+  tab.paste(css("dialog input"), "Cl{"C".repeat(24)}")
+  tab.click("Draw it")
+  tab.click("Erase")
+  tab.click(css("#left .chlorine text", text: "Cl"))
+  expect formulas(tab)[0] == "C₂₄H₅₀"
+}
+
+test "two fingers at once draw nothing" {
+  tab = open_blank_tab()
+  tab.add_touch_screen()
+  tab.visit("/")
+  tab.click("New pair")
+  tab.finger_down(css("#left"), -100.0, 0.0)
+  tab.finger_down(css("#left"), 100.0, 0.0, finger: 2)
+  tab.finger_up()
+  tab.finger_up(finger: 2)
+  expect tab.count(css("#left .bonds line")) == 0
+}
