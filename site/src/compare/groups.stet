@@ -52,7 +52,7 @@ fn Site.new(overlay: Overlay, positions: List<Size>) -> Site {
 
 fn kind_of(overlay: Overlay, site: Site) -> Kind {
   if site.lost.is_empty() or site.gained.is_empty() {
-    // Where the end of a branch grows, as from NH₂ to NO₂, a chemist sees one group for another.
+    // Where the end of a branch grows, as from NH₂ to NO₂, a chemist sees a replacement.
     if site.anchors is [anchor] and is_tip(overlay, anchor) { return :replaced }
     return if site.lost.is_empty() { :added } else { :removed }
   }

@@ -74,7 +74,8 @@ pub view MatchedSheet(side: Side, account: Account, edit close_up: Zoom) {
 
 fn turn_caption(facing: Pose) -> Text {
   if not @turns_to_face { return "Shown as drawn" }
-  "Shown {facing.description() else return "Already facing the catalog"}"
+  turn = facing.description() else return "Already facing the catalog"
+  "Shown {turn}"
 }
 
 view Wash(patch: Patch, points: List<Point>) {

@@ -5,6 +5,7 @@ import ../bench { Side }
 import ../compare/account { Account }
 import ../compare/comparison { Comparison }
 import ../compare/matching { Matching, Pair, Place, Refusal }
+import ../compare/search { max_ties }
 import ../drawing/point { Point }
 import ../words/sentences
 import ./workbench
@@ -139,7 +140,8 @@ pub view PinBar(comparison: Comparison, account: Account) {
       {hint(comparison, account.matching)}
     </p>
     if @ties > 1 {
-      <span class="ties">"Match {workbench.bench.choice % @ties + 1} of {@ties} equally good"</span>
+      count = if @ties >= max_ties { "{@ties} or more" } else { "{@ties}" }
+      <span class="ties">"Match {workbench.bench.choice % @ties + 1} of {count} equally good"</span>
       <button class="small" on.click={workbench.update(it => it.choice = (it.choice + 1) % @ties)}>
         "Next match"
       </button>
