@@ -62,9 +62,10 @@ test "a pair is no longer shown as recorded once a molecule changes, but is if i
   expect tab.is_visible("Record this pair as") and rows(tab) == [first_row]
 }
 
-test "a deleted record can be restored" {
+test "the list says that 3D form is unchecked, and a deleted record can be restored" {
   tab = open_page()
   tab.click("Relatives")
+  expect tab.has_text(css(".logbook thead"), "Verdict (3D unchecked)")
   tab.click("Delete Alizarin / Quinizarin")
   expect rows(tab) == []
   tab.click("Restore")
