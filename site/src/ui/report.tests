@@ -1,5 +1,5 @@
 import test_tabs { BrowserTab, css }
-import ./visits { open_page }
+import ./visits { open_page, open_pair }
 
 with test_tabs
 
@@ -15,6 +15,26 @@ test "the first screen tells a moved group from a ring that's only drawn otherwi
     "Moved. OH has moved from C3 to C6.",
     "Only the drawing. Double bonds alternate the other way round C11, C12, C13, C14, C15 and C16.",
   ]
+}
+
+test "an alternated ring with a replaced atom is listed, colored and recorded as only the drawing" {
+  tab = open_pair("O=C1C2=CC=CC=C2C(=O)C2=C1C(O)=CC=C2O", "O=C1C2=C(N=CC=C2)C(=O)C2=C1C(O)=CC=C2O")
+  expect tab.texts(css(".verdict h2")) == ["Different, with much in common"]
+  expect tab.texts(css(".difference > :last-child")) == [
+    "Replaced. The register has N in place of CH between C6 and C8.",
+    "Only the drawing. Double bonds alternate the other way round C3, C4, C5, C6 and C8.",
+  ]
+
+  expect tab.count(css("#left .kind-alternated line")) == 4
+  expect tab.count(css("#right .kind-alternated line")) == 4
+
+  tab.click("Next match")
+  expect tab.texts(css(".difference b")) == ["Replaced.", "Only the drawing."]
+
+  tab.click("Relatives")
+  tab.click("Download all as CSV")
+  row = tab.downloads()[0].text().lines()[1]
+  expect row.contains("Double bonds alternate") and not row.contains("bond order")
 }
 
 test "the ledger leads from one formula to the other" {

@@ -1,5 +1,6 @@
 import ../chemistry/smiles
 import ../compare/comparison { compare }
+import ../examples { Example }
 
 fn told(left: Str, right: Str) -> List<Text> {
   comparison = compare(smiles.read(left), smiles.read(right), []) else panic("both have atoms")
@@ -41,6 +42,61 @@ test "each kind of shift has its sentence" {
     == ["The same total charge is drawn otherwise, at O2 and Na3."]
   expect told("N1=NC=CC=C1", "N1N=CC=CC=1")
     == ["Double bonds alternate the other way round N1, N2, C3, C4, C5 and C6."]
+}
+
+const quinizarin = "O=C1C2=CC=CC=C2C(=O)C2=C1C(O)=CC=C2O"
+
+test "a ring with a replaced atom is only drawn otherwise, in each of the matches" {
+  replaced = "The register has N in place of CH between C6 and C8."
+  alternated = "O=C1C2=C(N=CC=C2)C(=O)C2=C1C(O)=CC=C2O"
+  expect told(quinizarin, alternated)
+    == [replaced, "Double bonds alternate the other way round C3, C4, C5, C6 and C8."]
+  expect told(quinizarin, "O=C1C2=CC=CN=C2C(=O)C2=C1C(O)=CC=C2O") == [replaced]
+
+  accounts = compare(smiles.read(quinizarin), smiles.read(alternated), [])?.accounts else []
+  expect accounts.map(account => account.differences.map(it => it.finding.kind))
+    == [[:replaced, :alternated], [:replaced, :alternated]]
+}
+
+test "a ring that's fused on may take a double bond from the ring that it's fused to" {
+  sudan = "OC1=CC=C2C=CC=CC2=C1N=NC1=CC=CC=C1"
+  fused = "OC1=CC=C2C=CC=CC2=C1N=NC1=CC=CC2=CC=CC=C12"
+  expect told(sudan, fused) == [
+    "The register adds C₄H₄ between C18 and C19.",
+    "Double bonds alternate the other way round C18 and C19.",
+  ]
+
+  expect told(fused, sudan) == [
+    "The register lacks C₄H₄ between C18 and C23.",
+    "Double bonds alternate the other way round C18 and C23.",
+  ]
+}
+
+test "a real change of bond order is listed, without the bonds of a ring that's only alternated" {
+  expect told("C1=CC=CC=C1C=CC1=CC=CC=C1", "C1=CC=CC=C1C(Br)C(Br)C1=CC=CC=C1") == [
+    "The register adds Br at C7.",
+    "The register adds Br at C8.",
+    "The bond order differs at C7–C8.",
+  ]
+
+  expect told("OC1=CC=CC=C1C=CC1=CC=CC=C1", "OC1C=NC=CC=1C(Br)C(Br)C1=CC=CC=C1") == [
+    "The register has N in place of CH between C3 and C5.",
+    "The register adds Br at C8.",
+    "The register adds Br at C9.",
+    "The bond order differs at C8–C9.",
+    "Double bonds alternate the other way round C2, C3, C5, C6 and C7.",
+  ]
+}
+
+test "no alternation makes a quinone's ring aromatic, or takes away a double bond too many" {
+  lines = told("O=C1C2=CC=CC=C2C(=O)C2=CC=CC=C12", "ClC1=C2C=CC=CC2=C(Cl)C2=CC=CC=C12")
+  expect lines[..2]
+    == ["The register has Cl in place of O at C2.", "The register has Cl in place of O at C9."]
+  expect lines[2].starts_with("The bond order differs at ")
+
+  slip = Example.slip.bench().question().answer() else panic("both have atoms")
+  expect slip.verdict == :faulty
+  expect differences(slip.accounts[0]).has("The bond order differs at C9–C14.")
 }
 
 expect letter(0) == "A" and letter(25) == "Z" and letter(26) == "A2"
