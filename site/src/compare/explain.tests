@@ -41,3 +41,16 @@ test "bonds and charges that shift are only drawing, unless hydrogens or the tot
   expect kinds("[CH3+]", "[CH3-]", 1) == [:charge]
   expect kinds("C1=CCC1", "C12C3CC1.Br2.Br3", 4) == [:added, :added, :bonds]
 }
+
+test "a ring's alternation is listed apart from a hydrogen or a charge that differs in that ring" {
+  expect kinds("N1=CC=CC=C1", "[NH+]=1C=CC=CC=1", 6) == [:hydrogens, :alternated]
+  expect kinds("N1=CC=CC=C1", "[N+]=12C=CC=CC=1.C2", 6) == [:added, :charge, :alternated]
+}
+
+test "a shift has to go all the way round a ring, and stay in rings" {
+  // A CH₂ between the two five-membered rings leaves each of them with an odd atom over.
+  expect kinds("C2C=C1C=CC=C1C1=CC=CC1=2", "C=C", 2) == [:removed, :alternated]
+  expect kinds("C2C=C1C=CC=C1CC1=CC=CC1=2", "C=C", 2) == [:removed, :bonds]
+  expect kinds("P1(C=C1)#P1C=C1", "P1(=CC=1)P1=CC=1", 6) == [:bonds]
+  expect kinds("C1#CC=CC=C1", "C1=C=CC=CC=1", 6) == [:alternated]
+}

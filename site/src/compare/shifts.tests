@@ -1,0 +1,202 @@
+// Checks what's said of bond orders against trying every alternation of both drawings.
+import random
+import ../chemistry/element { DrawnElement }
+import ../chemistry/molecule { Atom, Bond, Molecule }
+import ../chemistry/rings { Rings }
+import ../chemistry/samples { renumbered }
+import ../chemistry/smiles
+import ./account { Account }
+import ./comparison { compare }
+import ./explain { explain }
+import ./matching { Matching, Pair }
+import ./skeleton
+
+// The slow model: every drawing that has the same atoms, with as many bonds at each, and that
+// differs only in its rings.
+fn alternations(molecule: Molecule) -> List<Molecule> {
+  rings = Rings.of(molecule)
+  bonds = molecule.bonds.filter(bond => rings.smallest_through(bond.from, bond.to) is not none)
+  var drawings = [molecule].list()
+  for at, bond in bonds {
+    finished = [bond.from, bond.to].filter(atom => not bonds[at + 1..].any(it => it.touches(atom)))
+    drawings = drawings
+      .flat_map(drawing => [1, 2, 3].map(order => with_order(drawing, bond, order)))
+      .filter(drawing => finished.all(it => drawing.bond_count(it) == molecule.bond_count(it)))
+  }
+
+  drawings
+}
+
+fn with_order(take molecule: Molecule, bond: Bond, order: Int) -> Molecule {
+  molecule.set_bond(bond.from, bond.to, order)
+  molecule
+}
+
+test "the model finds the known numbers of ways to draw some rings" {
+  rings = ["C1=CCCC=C1", "c1ccccc1", "c1ccc2ccccc2c1", "c1ccc2c(c1)ccc1ccccc12", "c1cc2cccccc2c1"]
+  expect rings.map(text => alternations(smiles.read(text)).size) == [1, 2, 3, 5, 2]
+}
+
+// A matched bond is known by its two atoms on the left.
+type Ends = (Size, Size)
+
+fn order_on_right(matching: Matching, right: Molecule, bond: Bond) -> Int? {
+  right.order_between(try matching.places[bond.from].right, try matching.places[bond.to].right)
+}
+
+fn unlike_bonds(matching: Matching, left: Molecule, right: Molecule) -> List<Ends> {
+  left.bonds
+    .filter(bond => order_on_right(matching, right, bond) is some(order) and order != bond.order)
+    .map(bond => (bond.from, bond.to))
+    .sorted()
+}
+
+// The bonds that an alternation of the left drawing shifts, if that makes each of them agree, and
+// no other bond that's drawn differently touches them.
+fn separate_rings(matching: Matching, alternated: Molecule, drawn: [Ends]) -> List<Ends> {
+  shifted = alternated.bonds.filter(bond => not matching.left.bonds.has(bond))
+  rings = shifted.map(bond => (bond.from, bond.to))
+  agree = shifted.all(bond => order_on_right(matching, matching.right, bond) == bond.order)
+  are_separate = drawn.all(bond => rings.has(bond) or not rings.any(it => share_an_atom(it, bond)))
+  if agree and are_separate { rings } else { [] }
+}
+
+fn share_an_atom(a: Ends, b: Ends) -> Bool { [a.0, a.1].any(atom => atom == b.0 or atom == b.1) }
+
+fn bonds_listed(account: Account, is_wanted: fn(Kind) -> Bool) -> List<Ends> {
+  account.differences
+    .filter(difference => is_wanted(difference.finding.kind))
+    .flat_map(difference => difference.finding.bonds)
+    .filter_map(((a, b)) => (try a.left, try b.left))
+    .sorted()
+}
+
+fn expect_alternation_told_from_change(accounts: [Account]) {
+  Matching { left, right, .. } = accounts[0].matching
+  (lefts, rights) = (alternations(left), alternations(right))
+  for account in accounts {
+    drawn = unlike_bonds(account.matching, left, right)
+    expect bonds_listed(account, _ => true) == drawn
+
+    // What may be left after alternating, without making a difference where none was drawn.
+    remainders = lefts
+      .flat_map(ours => rights.map(theirs => unlike_bonds(account.matching, ours, theirs)))
+      .filter(remainder => remainder.all(bond => drawn.has(bond)))
+    real = bonds_listed(account, kind => kind != :alternated)
+
+    // All that's put down to alternation can be removed by it, at once.
+    expect remainders.has(real)
+
+    // A ring that's merely alternated is never called real, and that aside, the fewest bonds are.
+    rings = lefts.flat_map(ours => separate_rings(account.matching, ours, drawn))
+    expect not real.any(bond => rings.has(bond))
+    expect remainders.all(it => it.size >= real.size or it.any(bond => rings.has(bond)))
+    expect account.differences.all(it => it.finding.kind != :bonds or it.finding.bonds != [])
+  }
+}
+
+const parents: List<Text> = [
+  "Oc1ccccc1C=Cc1ccccc1",
+  "Oc1ccc2ccccc2c1N=N",
+  "O=C1c2ccccc2C(=O)c2ccccc12",
+  "c1ccc2cc3ccccc3cc2c1",
+  "c1ccc2c(c1)ccc1ccccc12",
+  "c1cc2ccc3cccc4ccc(c1)c2c34",
+  "c1cc2cccccc2c1",
+  "c1ccc2c(c1)c1ccccc12",
+  "C1=Cc2cccc3cccc1c23",
+  "CN(C)c1ccc2nc3ccccc3[s+]c2c1",
+  "Nc1ccc2ncccc2c1",
+  "C1#CC=C2C=CC=CC2=C1",
+]
+
+type Edit = replace_atom | fuse_ring | add_bromine | add_hydrogen | add_charge | slip | open_ring
+
+// Makes an edit at a bond, if it can be made there. The atoms keep their numbers.
+fn make(edit molecule: Molecule, change: Edit, bond: Bond) {
+  Bond { from, to, order } = bond
+  match change {
+    :replace_atom if molecule.bond_count(from) == 3 =>
+      molecule.set_atom(from, Atom { element: :nitrogen })
+    :fuse_ring if molecule.hydrogens(from) > 0 and molecule.hydrogens(to) > 0 => {
+      var last = from
+      for next_order in [1, 2, 1, 2] { last = attach(edit molecule, last, :carbon, next_order) }
+      molecule.set_bond(last, to, 1)
+    }
+    :add_bromine if order > 1 => {
+      molecule.set_bond(from, to, order - 1)
+      for atom in [from, to] { _ = attach(edit molecule, atom, :bromine, 1) }
+    }
+    :add_hydrogen if order > 1 => molecule.set_bond(from, to, order - 1)
+    :add_charge => molecule.set_atom(from, Atom { element: :nitrogen, charge: 1 })
+    :slip if order == 1 => molecule.set_bond(from, to, 2)
+    :open_ring => molecule.remove_bond(from, to)
+    else => {}
+  }
+}
+
+fn attach(edit molecule: Molecule, at: Size, element: DrawnElement, order: Int) -> Size {
+  atom = molecule.add_atom(Atom { element })
+  molecule.set_bond(at, atom, order)
+  atom
+}
+
+// A parent with up to three edits, and with its rings alternated at random.
+fn relative(parent: Str, edit rng: random.Rng) -> Molecule {
+  var molecule = smiles.read(parent)
+  for _ in 0..rng.below(4) {
+    bond = copy molecule.bonds[rng.below(molecule.bonds.size)]
+    make(edit molecule, Edit.all[rng.below(Edit.all.size)], bond)
+  }
+
+  rng.choice(alternations(molecule)) else panic("the drawing itself is one")
+}
+
+test "alternation is told from change in each match of two relatives, pinned or not" (seed: u32) {
+  set_time_limit(120s)
+  var rng = random.new(seed)
+  parent = parents[rng.below(parents.size)]
+  left = relative(parent, edit rng)
+  right = renumbered(relative(parent, edit rng), seed)
+  pins = List.filled_by(rng.below(3), _ => {
+    Pair { left: rng.below(left.atoms.size), right: rng.below(right.atoms.size) }
+  })
+
+  comparison = compare(left, right, pins) else panic("both have atoms")
+  expect_alternation_told_from_change(comparison.accounts)
+}
+
+fn matched(left: Molecule, right: Molecule, atoms: [(Size, Size)]) -> Account {
+  pairs = atoms.map(((ours, theirs)) => Pair { left: ours, right: theirs })
+  explain(Matching.of(left, right, pairs), skeleton.of(left), skeleton.of(right))
+}
+
+test "alternation is told from change whichever atoms are left without a partner" (seed: u32) {
+  set_time_limit(120s)
+  var rng = random.new(seed)
+  parent = parents[rng.below(parents.size)]
+  (left, right) = (relative(parent, edit rng), relative(parent, edit rng))
+  expect_alternation_told_from_change([1.0, 0.9, 0.9, 0.8, 0.8, 0.6].map(share => {
+    matched(left, right, left.indexes().filter(_ => rng.chance(share)).map(at => (at, at)))
+  }))
+}
+
+test "a ring that's merely alternated isn't named, even if naming it would shorten the line" {
+  benzopyrene = smiles.read("C=1C=C2C=CC3=CC=CC4=C5C6=C(C=1)C2=C34.C5=CC=C6")
+  pyrene = smiles.read("C1=CC2=CC=C3C=CC=C4C=CC(=C1)C2=C34")
+  account = matched(benzopyrene, pyrene, [
+    (2, 6), (3, 7), (4, 8), (5, 9), (6, 10), (7, 11), (9, 14), (10, 2),
+    (11, 3), (12, 4), (14, 5), (15, 15), (16, 1), (17, 0), (18, 13),
+  ])
+
+  expect bonds_listed(account, kind => kind == :bonds) == [(2, 3), (3, 4), (4, 5), (5, 6), (6, 7)]
+  expect_alternation_told_from_change([account])
+}
+
+test "two slips of the pen in alternated rings are real, and no other bond is" {
+  left = smiles.read("CN(C)C1C=CC2=NC3=CC#CC=C3[S+]=C2C=1")
+  right = smiles.read("CN(C)C1=CC=C2N=C3C=CC=CC3=[S+]C=2=C1")
+  account = matched(left, right, left.indexes().filter(at => at != 3).map(at => (at, at)))
+  expect bonds_listed(account, kind => kind != :alternated) == [(6, 15), (10, 11)]
+  expect_alternation_told_from_change([account])
+}
