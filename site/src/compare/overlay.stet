@@ -31,6 +31,10 @@ fn unbonded(from: Size, to: Size) -> Span { Span { from, to, left_order: 0, righ
 
 pub fn Span.is_shared(self) -> Bool { @left_order > 0 and @right_order > 0 }
 
+pub fn Span.differs(self) -> Bool { @is_shared() and @left_order != @right_order }
+
+pub fn Span.ends(self) -> List<Size> { [@from, @to] }
+
 pub fn Span.touches(self, at: Size) -> Bool { @from == at or @to == at }
 
 pub fn Overlay.is_paired(self, at: Size) -> Bool { @places[at].pair() is not none }
