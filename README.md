@@ -23,6 +23,7 @@ Each proof is about a call that returns, and none is about what the page draws.
 - **Moving or mirroring a drawing never changes the verdict.** The comparison is given no coordinates, and it's proved that moving an atom, or shifting, turning or mirroring a drawing, leaves all that it's given as it was. That the Move tool and the Turn and Mirror buttons make just those changes is only tested.
 - **The listed differences account exactly for the difference in atom counts.** This is proved for each element, hydrogen included, and so is that every unmatched atom is in a listed difference. How many hydrogens an atom carries is only tested, as are what each difference is called and its sentence.
 - **"Same compound" is said only if** every atom is matched and keeps its hydrogens, the total charge is the same, and no atom was found to have too many bonds. That's proved, and so is that the two then have one formula. That a duplicate is always recognized, whatever its pins or the order of its atoms, is only tested.
+- **A difference that alternating the rings would remove is never reported as a real one, and a change of bond order that no alternation removes is never passed off as alternation.** This is only tested, against trying every alternation of generated pairs, pinned and not.
 - **Three-dimensional form is declared unchecked,** beside every verdict, in the list of records and in the CSV. This is only tested.
 
 The rest is only tested too: the search, which is compared with trying every match on small molecules, the turn, the sketching tools, SMILES, saving, and what the page shows.
@@ -30,10 +31,15 @@ The rest is only tested too: the search, which is compared with trying every mat
 ## Where the brief was silent
 
 - Drawings that differ only in where double bonds and charges sit are the same compound. That covers alternated rings, a charge that wanders, a nitro group drawn without charges, and a salt drawn with a bond to sodium or potassium. If a hydrogen has moved, they aren't the same, and get a verdict of their own.
+- To alternate a drawing is to shift its double bonds round a ring or fused rings, with every atom keeping its hydrogens and its charge. The rings may include atoms that have no partner. In whichever match is shown, the bonds that are drawn differently but agree once one drawing or both is alternated are listed and colored as "Only the drawing". The drawings themselves stay as they were drawn.
+  - A difference that no alternation removes is still listed, without the bonds of a separate ring that's merely alternated. That aside, its line names as few bonds as it can.
+  - Only bonds that are drawn differently are named. Moving a difference onto a bond that's drawn alike doesn't count as removing it, so a line may run round a ring that's fused to the real change.
+  - A shift leaves each atom with as many bonds as it had, so sulfur doesn't change its valence. A triple bond in a ring can take part.
+  - A hydrogen or a charge that differs in an alternated ring keeps its own line.
 - An atom with too many bonds is ringed in red, and that verdict comes before any other.
 - Two compounds have "much in common" if at least half of the larger one's drawn atoms are matched, or are in a group that only moved.
 - The match that's shown is the simplest to explain of those that were found, which isn't always the largest. A search keeps up to 24 equally good matches.
-- The search has a limit on its steps, which large and unlike dyes can reach. The page then says so.
+- The search has a limit on its steps, which large and unlike dyes can reach. The page then says so. The search for alternations has none, and an impossible drawing, such as twelve atoms all bonded to one another, can stall it.
 - The verdict comes from the best match with or without the pins. Pins that force a poorer match are followed, and pointed out.
 - The decision is the chemist's, but one that goes against the verdict is questioned first. A pair has one record, and is the same pair while its names and its molecules are unchanged. The record has the pins and the differences as they were when she last pressed a decision.
 - A drawing has up to 80 atoms of C, N, O, S, P, F, Cl, Br, I, Na and K, each with a charge from −1 to +1. So metal complexes, isotopes and radicals can't be drawn. Cages and large rings from SMILES may need tidying by hand.
@@ -44,7 +50,7 @@ The rest is only tested too: the search, which is compared with trying every mat
 | In site/src | What's there |
 |-|-|
 | chemistry/ | Molecules, formulas, rings and SMILES |
-| compare/ | The search, the proved matching and account, and the verdict |
+| compare/ | The searches for a match and for alternations, the proved matching and account, and the verdict |
 | drawing/ | Coordinates: layout, the sketching tools, the turn, and a formula's lines |
 | words/ | The sentences, and the names of groups |
 | bench.stet, marks.stet, records.stet, examples.stet | The pair with its pins, what's marked on it, what's recorded of it, and pairs to try |
