@@ -26,8 +26,37 @@ pub type Charge = Int where -1 <= it <= 1
 
 pub fn Element.is_metal(self) -> Bool { self is :sodium | :potassium }
 
+// The textbook's valences, written out so that they share no arithmetic with the code.
+pub spec fn is_valence(element: Element, charge: Int, bonds: Int) -> Bool {
+  match (element, charge) {
+    (:carbon, 0) => bonds == 4
+    (:carbon, _) => bonds == 3
+    (:nitrogen, -1) => bonds == 2
+    (:nitrogen, 0) => bonds == 3
+    (:nitrogen, _) => bonds == 4
+    (:oxygen, -1) => bonds == 1
+    (:oxygen, 0) => bonds == 2
+    (:oxygen, _) => bonds == 3
+    (:phosphorus, -1) => bonds is 2 | 4 | 6
+    (:phosphorus, 0) => bonds is 3 | 5
+    (:phosphorus, _) => bonds == 4
+    (:sulfur, -1) => bonds is 1 | 3 | 5
+    (:sulfur, 0) => bonds is 2 | 4 | 6
+    (:sulfur, _) => bonds is 3 | 5
+    (:fluorine | :chlorine | :bromine | :iodine, -1) => bonds == 0
+    (:fluorine | :chlorine | :bromine | :iodine, 0) => bonds == 1
+    (:fluorine | :chlorine | :bromine | :iodine, _) => bonds == 2
+    (:hydrogen | :sodium | :potassium, -1) => bonds == 2
+    (:hydrogen | :sodium | :potassium, 0) => bonds == 1
+    (:hydrogen | :sodium | :potassium, _) => bonds == 0
+  }
+}
+
 // The numbers of bonds that an atom may have, from the fewest to the most.
 pub fn Element.valences(self, charge: Charge) -> List<Int> {
+  claim every bonds: Int { result.has(bonds) == is_valence(self, charge, bonds) }
+  claim every at in 1..result.size { result[at - 1] < result[at] }
+
   electrons = Int(@outer_electrons) - charge
   usual = min(electrons, 8 - electrons)
   if self is not :sulfur | :phosphorus { return [usual] }

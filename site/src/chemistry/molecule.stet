@@ -1,7 +1,7 @@
 // A molecule is atoms and the bonds between them. It has no coordinates, so nothing that's worked
 // out from one can depend on how it lies on the paper.
 import json { Json }
-import ./element { Charge, DrawnElement, Element }
+import ./element { Charge, DrawnElement, Element, is_valence }
 
 // The page is for small structures, and takes no more drawn atoms than this in one.
 pub const max_atoms = 80
@@ -82,10 +82,29 @@ pub fn Molecule.neighbors(self, atom: Int) -> List<Size> {
 
 // A double bond counts twice, and a triple bond three times.
 pub fn Molecule.bond_count(self, atom: Int) -> Int {
+  claim result == drawn_bonds(self, atom) and result >= 0
+
   @bonds.sum(bond => if bond.touches(atom) { Int(bond.order) } else { 0 })
 }
 
+spec fn drawn_bonds(molecule: Molecule, atom: Int) -> Int {
+  molecule.bonds.sum(bond => if bond.from == atom or bond.to == atom { bond.order } else { 0 })
+}
+
+// Whether so many hydrogens would bring an atom's bonds up to one of its valences.
+spec fn is_filled_by(molecule: Molecule, atom: Size, hydrogens: Int) -> Bool {
+  Atom { element, charge } = molecule.atoms[atom]
+  is_valence(element, charge, drawn_bonds(molecule, atom) + hydrogens)
+}
+
+// An atom carries the fewest hydrogens that fill it. A metal carries none, and nor does an atom
+// that has too many bonds already.
 pub fn Molecule.hydrogens(self, atom: Size) -> u8 {
+  spec takes_any = @atoms[atom].element is not :sodium | :potassium
+    and any count: u8 { is_filled_by(self, atom, count) }
+  claim if takes_any { is_filled_by(self, atom, result) } else { result == 0 }
+  claim every fewer in 0..result { not is_filled_by(self, atom, fewer) }
+
   Atom { element, charge } = @atoms[atom]
   if element.is_metal() { return 0 }
   drawn = @bond_count(atom)
@@ -95,6 +114,8 @@ pub fn Molecule.hydrogens(self, atom: Size) -> u8 {
 
 // Whether an atom is drawn with more bonds than it can have.
 pub fn Molecule.is_overbonded(self, atom: Size) -> Bool {
+  claim result == not (@is_old_nitro(atom) or any count: u8 { is_filled_by(self, atom, count) })
+
   Atom { element, charge } = @atoms[atom]
   drawn = @bond_count(atom)
   element.valences(charge).all(valence => drawn > valence) and not @is_old_nitro(atom)
@@ -102,12 +123,20 @@ pub fn Molecule.is_overbonded(self, atom: Size) -> Bool {
 
 // Older books draw a nitro group with two double bonds and no charges. That's a habit, not a slip.
 fn Molecule.is_old_nitro(self, atom: Size) -> Bool {
+  claim if result {
+    @atoms[atom] == Atom { element: :nitrogen } and drawn_bonds(self, atom) == 5
+  }
+
   doubled_oxygens = @neighbors(atom)
     .count(other => @atoms[other].element == :oxygen and @order_between(atom, other) == 2)
   @atoms[atom] == Atom { element: :nitrogen } and doubled_oxygens == 2 and @bond_count(atom) == 5
 }
 
 pub fn Molecule.overbonded_atoms(self) -> List<Size> {
+  claim every atom: Size {
+    result.has(atom) == (atom < @atoms.size and @is_overbonded(atom))
+  }
+
   @indexes().filter(atom => @is_overbonded(atom))
 }
 
@@ -121,6 +150,7 @@ pub fn Molecule.count_at(self, atom: Size, element: Element) -> u8 {
 
 pub fn Molecule.count(self, element: Element) -> Int {
   claim if element != :hydrogen { result == @atoms.count(atom => atom.element == element) }
+  claim if element == :hydrogen { result == @indexes().sum(atom => Int(@hydrogens(atom))) }
 
   @indexes().sum(atom => Int(@count_at(atom, element)))
 }

@@ -1,4 +1,5 @@
 import ./formula
+import ./smiles
 
 fn chain(elements: [DrawnElement]) -> Molecule {
   var molecule = Molecule()
@@ -42,4 +43,26 @@ test "a carbon with five bonds is overbonded, and a nitro group in the old style
   expect molecule.overbonded_atoms() == [1]
   molecule.set_atom(1, Atom { element: :nitrogen })
   expect molecule.overbonded_atoms() == [] and formula.of(molecule) == "CH₃NO₂"
+}
+
+// The proofs take their valences from a table. These are compounds that any textbook has.
+test "well-known small compounds and ions have their known formulas" {
+  for (text, known) in [
+    ("C", "CH₄"), ("N", "H₃N"), ("O", "H₂O"), ("P", "H₃P"), ("S", "H₂S"),
+    ("F", "HF"), ("Cl", "HCl"), ("Br", "HBr"), ("I", "HI"), ("C#N", "CHN"),
+    ("CS(C)=O", "C₂H₆OS"), ("OS(=O)(=O)O", "H₂O₄S"), ("FS(F)(F)(F)(F)F", "F₆S"),
+    ("OP(=O)O", "H₃O₃P"), ("OP(=O)(O)O", "H₃O₄P"), ("F[P-](F)(F)(F)(F)F", "F₆P⁻"),
+    ("[CH3+]", "CH₃⁺"), ("[CH3-]", "CH₃⁻"), ("[NH2-]", "H₂N⁻"), ("[OH3+]", "H₃O⁺"),
+    ("[PH4+]", "H₄P⁺"), ("[SH-]", "HS⁻"), ("C[S+](C)C", "C₃H₉S⁺"), ("C[I+]C", "C₂H₆I⁺"),
+    ("O[K]", "HKO"), ("[K+].[OH-]", "HKO"),
+  ] {
+    molecule = smiles.read(text)
+    expect formula.of(molecule) == known and molecule.overbonded_atoms() == []
+  }
+}
+
+test "only an uncharged nitrogen with two doubled oxygens is let off a fifth bond" {
+  for text in ["CN(C)(C)=O", "CN(=O)=C", "CN(=O)=S", "C[N+](=O)=O", "CN(C)(=O)=O"] {
+    expect smiles.read(text).overbonded_atoms() == [1]
+  }
 }
