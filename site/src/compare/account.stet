@@ -29,9 +29,17 @@ pub type Account { pub readonly matching: Matching, pub readonly differences: Li
     @differences.sum(difference => total_change(@matching, difference.counted, element))
       == @matching.right.count(element) - @matching.left.count(element)
   }
-  // No unmatched atom goes unlisted, even if another one makes up for it in the counts.
+  // No unmatched atom goes unlisted, and no hydrogen that has come or gone, even if another one
+  // makes up for it in the counts.
   claim every place in @matching.places {
-    place.pair() is not none or any difference in @differences { difference.counted.has(place) }
+    @matching.keeps(place) or any difference in @differences { difference.counted.has(place) }
+  }
+  // A line that's only the drawing stands for none of them, and so changes no count.
+  claim every difference in @differences {
+    if difference.finding.kind.is_only_drawing {
+      difference.counted.is_empty()
+        and every element: Element { total_change(@matching, difference.counted, element) == 0 }
+    }
   }
 
 // Whatever the findings leave out is listed last, as a difference of its own.
@@ -48,12 +56,13 @@ pub fn Account.new(matching: Matching, findings: [Finding]) -> Account {
     }
 
     invariant every place in matching.places {
-      place.pair() is not none
+      matching.keeps(place)
         or uncounted.has(place)
         or any difference in differences { difference.counted.has(place) }
     }
 
-    (counted, rest) = split(uncounted, finding.places)
+    named = if finding.kind.is_only_drawing { [] } else { finding.places }
+    (counted, rest) = split(uncounted, named)
     uncounted = rest
     differences.push(Difference { finding, counted })
   }
@@ -71,9 +80,7 @@ fn changed_places(matching: Matching) -> List<Place> {
     total_change(matching, result, element) == total_change(matching, matching.places, element)
   }
 
-  matching.places.filter(place => {
-    place.pair() is none or change(matching.left, matching.right, place, :hydrogen) != 0
-  })
+  matching.places.filter(place => not matching.keeps(place))
 }
 
 // The places that are named, and the others.

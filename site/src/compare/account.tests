@@ -26,3 +26,10 @@ test "what no finding names is still listed" {
   expect account.differences.map(difference => difference.finding.kind) == [:other]
   expect changes(account, :hydrogen) == [1]
 }
+
+test "a line that's only the drawing counts nothing, even if it names what has changed" {
+  matching = carbons_matched()
+  account = Account(matching, [Finding { kind: :alternated, places: matching.places }])
+  expect account.differences.map(difference => difference.finding.kind) == [:alternated, :other]
+  expect changes(account, :hydrogen) == [0, 1] and changes(account, :oxygen) == [0, -1]
+}

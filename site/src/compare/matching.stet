@@ -122,6 +122,16 @@ pub fn Matching.is_complete(self) -> Bool {
   @places.all(place => place.pair() is not none)
 }
 
+// Whether a place has a matched pair, with as many hydrogens on one side as on the other.
+pub fn Matching.keeps(self, place: Place) -> Bool {
+  claim if @places.has(place) {
+    result
+      == (place.pair() is some(pair) and @left.hydrogens(pair.left) == @right.hydrogens(pair.right))
+  }
+
+  place.pair() is not none and change(@left, @right, place, :hydrogen) == 0
+}
+
 pub fn Matching.place_of_right(self, atom: Size) -> Size {
   Size(@places.find_where(place => place.right == atom) else panic("every atom has a place"))
 }
