@@ -23,7 +23,7 @@
 .kind-added { --dye: var(--green) }
 .kind-removed { --dye: var(--red) }
 .kind-hydrogens, .kind-charge, .kind-bonds { --dye: var(--blue) }
-.kind-alternated, .kind-charge_redrawn { --dye: var(--yellow) }
+.kind-alternated, .kind-charge_redrawn, .kind-bonds_redrawn { --dye: var(--yellow) }
 
 html, body { background: var(--desk) }
 

@@ -133,14 +133,16 @@ fn Molecule.is_old_nitro(self, atom: Size) -> Bool {
 }
 
 pub fn Molecule.overbonded_atoms(self) -> List<Size> {
-  claim every atom: Size {
-    result.has(atom) == (atom < @atoms.size and @is_overbonded(atom))
-  }
-
   @indexes().filter(atom => @is_overbonded(atom))
 }
 
-pub fn Molecule.indexes(self) -> List<Size> { List.filled_by(@atoms.size, atom => Size(atom)) }
+pub fn Molecule.has_fault(self) -> Bool { @indexes().any(atom => @is_overbonded(atom)) }
+
+pub fn Molecule.indexes(self) -> List<Size> {
+  claim result.size == @atoms.size and every at, atom in result { atom == at }
+
+  List.filled_by(@atoms.size, atom => Size(atom))
+}
 
 // How many atoms of an element one drawn atom stands for, with its hydrogens.
 pub fn Molecule.count_at(self, atom: Size, element: Element) -> u8 {

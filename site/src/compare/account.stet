@@ -15,6 +15,7 @@ pub table Kind   | is_only_drawing: Bool | title: Str {
   other          | false                 | "Other"
   alternated     | true                  | "Alternated"
   charge_redrawn | true                  | "Charge redrawn"
+  bonds_redrawn  | true                  | "Bonds redrawn"
 }
 
 // A difference as it's proposed, with the places and the bonds that it concerns.
@@ -41,6 +42,12 @@ pub type Account { pub readonly matching: Matching, pub readonly differences: Li
         and every element: Element { total_change(@matching, difference.counted, element) == 0 }
     }
   }
+  // Two drawings of one compound have no other kind of line.
+  claim if @matching.is_one_compound() { are_only_drawing(@differences) }
+
+pub spec fn are_only_drawing(differences: [Difference]) -> Bool {
+  every difference in differences { difference.finding.kind.is_only_drawing }
+}
 
 // Whatever the findings leave out is listed last, as a difference of its own.
 pub fn Account.new(matching: Matching, findings: [Finding]) -> Account {
@@ -48,7 +55,8 @@ pub fn Account.new(matching: Matching, findings: [Finding]) -> Account {
 
   var differences = List<Difference>()
   var uncounted = changed_places(matching)
-  for finding in findings {
+  is_one_compound = matching.is_one_compound()
+  for proposed in findings {
     invariant every element: Element {
       differences.sum(difference => total_change(matching, difference.counted, element))
           + total_change(matching, uncounted, element)
@@ -61,6 +69,9 @@ pub fn Account.new(matching: Matching, findings: [Finding]) -> Account {
         or any difference in differences { difference.counted.has(place) }
     }
 
+    invariant if is_one_compound { uncounted.is_empty() and are_only_drawing(differences) }
+
+    finding = if is_one_compound { proposed.within_one_compound() } else { proposed }
     named = if finding.kind.is_only_drawing { [] } else { finding.places }
     (counted, rest) = split(uncounted, named)
     uncounted = rest
@@ -73,6 +84,12 @@ pub fn Account.new(matching: Matching, findings: [Finding]) -> Account {
   }
 
   Account { matching, differences }
+}
+
+// One compound can be drawn with other bond orders in ways that aren't alternation, as when sulfur
+// is given four bonds in place of two.
+fn Finding.within_one_compound(self) -> Finding {
+  Finding { ..self, kind: if @kind.is_only_drawing { @kind } else { :bonds_redrawn } }
 }
 
 fn changed_places(matching: Matching) -> List<Place> {

@@ -1,6 +1,6 @@
 // Compares two molecules: proposes matches, keeps those that are simplest to explain, and judges.
 import ../chemistry/molecule { Molecule }
-import ./account { Account }
+import ./account { Account, are_only_drawing }
 import ./explain { explain }
 import ./matching { Matching, Pair }
 import ./search { Found, Options, Unit }
@@ -29,11 +29,22 @@ pub fn compare(left: Molecule, right: Molecule, pins: [Pair]) -> Comparison? {
   // What an account proves of its matching is proved of these two molecules.
   claim if result is some(it) { are_about(it.accounts, left, right) }
 
+  // Beside "Same compound" every line is only the drawing, unless pins force a poorer match.
+  claim if result is some(it) and it.verdict == :same and not it.is_forced {
+    every account in it.accounts { are_only_drawing(account.differences) }
+  }
+
+  claim if result is some(it) and pins.is_empty() { not it.is_forced }
+
   if left.atoms.is_empty() or right.atoms.is_empty() { return none }
   sides = Sides { left, right, left_nodes: skeleton.of(left), right_nodes: skeleton.of(right) }
   free = sides.best_matches([])
   pinned = if pins.is_empty() { free } else { sides.best_matches(pins) }
   best = if pinned.cost < free.cost { pinned } else { free }
+  prove if best.accounts[0].matching.is_one_compound() and pinned.cost <= free.cost {
+    pinned.cost == 0 and every account in pinned.accounts { account.matching.is_one_compound() }
+  }
+
   Comparison {
     verdict: verdict.of(best.accounts[0]),
     accounts: pinned.accounts,
@@ -54,6 +65,8 @@ data Best { accounts: List<Account>, cost: Int, is_exhaustive: Bool }
 
 fn Sides.best_matches(self, pins: [Pair]) -> Best {
   claim are_about(result.accounts, @left, @right)
+  claim not result.accounts.is_empty()
+  claim every account in result.accounts { @cost(account) == result.cost }
 
   found = @main_pieces(Matching.of(@left, @right, pins).pairs())
   accounts = @proposals(found.pieces).map(pairs => {

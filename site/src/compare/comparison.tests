@@ -40,6 +40,12 @@ test "ways of drawing one compound" {
   expect outcome(crystal_violet, quinoid) == (:same, 29, [])
 }
 
+test "one compound has no real line, even if no alternation leads from one drawing to the other" {
+  expect outcome("C1=CC2=NSN=C2C=C1", "C1=CC=C2N=S=NC2=C1") == (:same, 9, [])
+  expect outcome("S1C=CC=C1", "S1=CC=CC=1") == (:same, 5, [])
+  expect outcome("P1(C=C1)#P1C=C1", "P1(=CC=1)P1=CC=1") == (:same, 6, [])
+}
+
 test "near misses aren't called the same" {
   expect outcome("CC=CC", "CCC=C") == (:tautomers, 4, [:hydrogens])
   expect outcome("C1CCCCC1", "c1ccccc1") == (:related, 6, [:hydrogens])

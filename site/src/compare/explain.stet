@@ -17,18 +17,29 @@ pub fn explain(matching: Matching, left: [Node], right: [Node]) -> Account {
 // The largest match isn't always the one that a chemist would choose. It may trace a chain round
 // half of a ring, or call a moved group several changes. So accounts compete on this cost.
 pub fn cost(account: Account, left: [Node], right: [Node]) -> Int {
+  claim result >= 0
+  claim if account.matching.is_one_compound() { result == 0 }
+  claim if result == 0 {
+    every place in account.matching.places { account.matching.keeps(place) }
+  }
+
   account.differences.sum(difference => cost_of(difference, left, right))
 }
 
 fn cost_of(difference: Difference, left: [Node], right: [Node]) -> Int {
+  claim result >= 0
+  claim if result == 0 { difference.counted.is_empty() }
+  claim if difference.finding.kind.is_only_drawing and difference.counted.is_empty() { result == 0 }
+
   unpaired = difference.counted.filter(place => place.pair() is none)
   cut_rings = ring_bonds_cut(left, unpaired.filter_map(place => place.left))
     + ring_bonds_cut(right, unpaired.filter_map(place => place.right))
   match difference.finding.kind {
     :moved | :reattached => 2 + 2 * cut_rings
     :replaced | :added | :removed | :other => 1 + unpaired.size + 2 * cut_rings
-    :hydrogens => 2 * difference.counted.size
-    :charge | :bonds | :alternated | :charge_redrawn => 0
+    // Of these, only a difference in hydrogens counts any places.
+    :hydrogens | :charge | :bonds | :alternated | :charge_redrawn | :bonds_redrawn =>
+      2 * difference.counted.size
   }
 }
 

@@ -51,6 +51,7 @@ test "a shift has to go all the way round a ring, and stay in rings" {
   // A CH₂ between the two five-membered rings leaves each of them with an odd atom over.
   expect kinds("C2C=C1C=CC=C1C1=CC=CC1=2", "C=C", 2) == [:removed, :alternated]
   expect kinds("C2C=C1C=CC=C1CC1=CC=CC1=2", "C=C", 2) == [:removed, :bonds]
-  expect kinds("P1(C=C1)#P1C=C1", "P1(=CC=1)P1=CC=1", 6) == [:bonds]
+  expect kinds("P1(C=C1)#P1C=C1", "P1(=CC=1)P1=CC=1", 6) == [:bonds_redrawn]
+  expect kinds("P1(C=C1)#P1C=C1", "P1(=CC=1)P1=CC=1.O", 6) == [:added, :bonds]
   expect kinds("C1#CC=CC=C1", "C1=C=CC=CC=1", 6) == [:alternated]
 }

@@ -132,6 +132,15 @@ pub fn Matching.keeps(self, place: Place) -> Bool {
   place.pair() is not none and change(@left, @right, place, :hydrogen) == 0
 }
 
+// Bond orders aren't looked at. If each atom keeps its neighbors and its hydrogens, and the charge
+// adds up to the same, then the drawings are two resonance forms of one compound.
+pub fn Matching.is_one_compound(self) -> Bool {
+  @places.all(place => @keeps(place))
+    and @left.charge() == @right.charge()
+    and not @left.has_fault()
+    and not @right.has_fault()
+}
+
 pub fn Matching.place_of_right(self, atom: Size) -> Size {
   Size(@places.find_where(place => place.right == atom) else panic("every atom has a place"))
 }

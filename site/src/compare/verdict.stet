@@ -3,7 +3,6 @@ import json { Json }
 import ../chemistry/element { Element }
 import ../chemistry/molecule { Molecule }
 import ./account { Account }
-import ./matching { Matching, change }
 
 pub table Verdict | title: Str {
   faulty          | "A drawing has too many bonds"
@@ -17,34 +16,29 @@ pub table Verdict | title: Str {
 pub Verdict is Json
 
 pub fn of(account: Account) -> Verdict {
-  claim (result == :faulty)
-    == (has_fault(account.matching.left) or has_fault(account.matching.right))
-  claim (result == :same) == (result != :faulty and is_one_compound(account.matching))
+  spec left = account.matching.left
+  spec right = account.matching.right
+  claim (result == :faulty) == (left.has_fault() or right.has_fault())
+  claim (result == :same) == account.matching.is_one_compound()
+  claim (result == :same)
+    == (result != :faulty
+      and left.charge() == right.charge()
+      and every place in account.matching.places {
+        place.pair() is some(pair) and left.hydrogens(pair.left) == right.hydrogens(pair.right)
+      })
 
   // The harm would be to merge the entries of two compounds whose formulas differ.
-  claim if result == :same {
-    have_one_formula(account.matching.left, account.matching.right)
-  }
+  claim if result == :same { have_one_formula(left, right) }
 
   matching = account.matching
-  if has_fault(matching.left) or has_fault(matching.right) { return :faulty }
-  if is_one_compound(matching) { return :same }
+  if matching.left.has_fault() or matching.right.has_fault() { return :faulty }
+  if matching.is_one_compound() { return :same }
   if have_one_formula(matching.left, matching.right) {
     return if matching.is_complete() { :tautomers } else { :isomers }
   }
 
   larger = max(matching.left.atoms.size, matching.right.atoms.size)
   if 2 * atoms_in_common(account) >= larger { :related } else { :distant }
-}
-
-fn has_fault(molecule: Molecule) -> Bool { not molecule.overbonded_atoms().is_empty() }
-
-// Bond orders aren't looked at. If each atom keeps its neighbors and its hydrogens, and the charge
-// adds up to the same, then the drawings are two resonance forms of one compound.
-fn is_one_compound(matching: Matching) -> Bool {
-  matching.is_complete()
-    and matching.left.charge() == matching.right.charge()
-    and matching.places.all(place => change(matching.left, matching.right, place, :hydrogen) == 0)
 }
 
 pub fn have_one_formula(left: Molecule, right: Molecule) -> Bool {

@@ -17,7 +17,7 @@
 .mark .wash circle { r: 14px }
 
 /* The darker yellow that suits a letter would look muddy as a wash. */
-.mark:is(.kind-alternated, .kind-charge_redrawn) .wash {
+.mark:is(.kind-alternated, .kind-charge_redrawn, .kind-bonds_redrawn) .wash {
   --dye: light-dark(#ffd21f, #a88400);
   opacity: 0.45;
 }

@@ -37,6 +37,17 @@ test "an alternated ring with a replaced atom is listed, colored and recorded as
   expect row.contains("Double bonds alternate") and not row.contains("bond order")
 }
 
+test "benzothiadiazole is only drawn otherwise when its sulfur is given four bonds" {
+  tab = open_pair("N1SN=C2C=CC=CC=12", "N1=S=NC2=CC=CC=C12")
+  expect tab.texts(css(".verdict h2")) == ["Same compound"]
+  expect tab.texts(css(".difference > :last-child")) == [
+    "Only the drawing. The same compound is drawn with other bond orders, at "
+      + "N1–S2, N1–C9, S2–N3, N3–C4, C4–C5, C5–C6, C6–C7, C7–C8 and C8–C9.",
+  ]
+
+  expect tab.count(css("#left .kind-bonds_redrawn line")) == 9
+}
+
 test "the ledger leads from one formula to the other" {
   tab = open_page()
   tab.click("Replaced atoms")

@@ -29,6 +29,10 @@ fn atom_names(matching: Matching, places: [Place]) -> Text {
   listed(places.map(place => atom_name(matching, place)))
 }
 
+fn bond_names(matching: Matching, finding: Finding) -> Text {
+  listed(finding.bonds.map(((a, b)) => "{atom_name(matching, a)}–{atom_name(matching, b)}"))
+}
+
 pub fn reason(verdict: Verdict, matching: Matching) -> Text {
   match verdict {
     :faulty => "{faults(matching)} Mend that before you trust the comparison."
@@ -60,10 +64,9 @@ pub fn difference(matching: Matching, difference: Difference) -> Text {
       "The same total charge is drawn otherwise, at {recharged(matching, finding)}."
     :alternated =>
       "Double bonds alternate the other way round {atom_names(matching, finding.places)}."
-    :bonds => {
-      bonds = finding.bonds.map(((a, b)) => "{atom_name(matching, a)}–{atom_name(matching, b)}")
-      "The bond order differs at {listed(bonds)}."
-    }
+    :bonds => "The bond order differs at {bond_names(matching, finding)}."
+    :bonds_redrawn =>
+      "The same compound is drawn with other bond orders, at {bond_names(matching, finding)}."
     :other => "The drawings also differ at {atom_names(matching, finding.places)}."
   }
 }
