@@ -2,7 +2,7 @@
 import ../chemistry/molecule { Molecule }
 import ./account { Account, are_only_drawing }
 import ./explain { explain }
-import ./matching { Matching, Pair }
+import ./matching { Matching, Pair, could_be_one_compound }
 import ./search { Found, Options, Unit }
 import ./skeleton { Node }
 import ./verdict { Verdict }
@@ -41,10 +41,6 @@ pub fn compare(left: Molecule, right: Molecule, pins: [Pair]) -> Comparison? {
   free = sides.best_matches([])
   pinned = if pins.is_empty() { free } else { sides.best_matches(pins) }
   best = if pinned.cost < free.cost { pinned } else { free }
-  prove if best.accounts[0].matching.is_one_compound() and pinned.cost <= free.cost {
-    pinned.cost == 0 and every account in pinned.accounts { account.matching.is_one_compound() }
-  }
-
   Comparison {
     verdict: verdict.of(best.accounts[0]),
     accounts: pinned.accounts,
@@ -66,7 +62,11 @@ data Best { accounts: List<Account>, cost: Int, is_exhaustive: Bool }
 fn Sides.best_matches(self, pins: [Pair]) -> Best {
   claim are_about(result.accounts, @left, @right)
   claim not result.accounts.is_empty()
-  claim every account in result.accounts { @cost(account) == result.cost }
+  claim result.cost >= 0
+  claim every account in result.accounts {
+    account.matching.is_one_compound()
+      == (result.cost == 0 and could_be_one_compound(@left, @right))
+  }
 
   found = @main_pieces(Matching.of(@left, @right, pins).pairs())
   accounts = @proposals(found.pieces).map(pairs => {

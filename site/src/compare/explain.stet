@@ -19,9 +19,7 @@ pub fn explain(matching: Matching, left: [Node], right: [Node]) -> Account {
 pub fn cost(account: Account, left: [Node], right: [Node]) -> Int {
   claim result >= 0
   claim if account.matching.is_one_compound() { result == 0 }
-  claim if result == 0 {
-    every place in account.matching.places { account.matching.keeps(place) }
-  }
+  claim if result == 0 { account.matching.keeps_all() }
 
   account.differences.sum(difference => cost_of(difference, left, right))
 }

@@ -28,7 +28,7 @@ pub type Matching {
     any place in @places { place.right == atom }
   }
   claim every place in @places {
-    if place.right is some(atom) { atom < @right.atoms.size }
+    if place.right is some(atom) { atom < @right.atoms.size } else { place.left is not none }
   }
   claim every i, a in @places {
     every j, b in @places { i == j or a.right is none or a.right != b.right }
@@ -60,6 +60,20 @@ fn are_linked_alike(left: Molecule, right: Molecule, a: Pair, b: Pair) -> Bool {
   left.is_linked(a.left, b.left) == right.is_linked(a.right, b.right)
 }
 
+spec fn go_together(left: Molecule, right: Molecule, a: Pair, b: Pair) -> Bool {
+  (a.left == b.left) == (a.right == b.right) and are_linked_alike(left, right, a, b)
+}
+
+pub spec fn can_all_be_made(left: Molecule, right: Molecule, pairs: [Pair]) -> Bool {
+  every a in pairs {
+    are_same_element(left, right, a) and every b in pairs { go_together(left, right, a, b) }
+  }
+}
+
+pub spec fn Matching.has(self, pair: Pair) -> Bool {
+  pair.left < @left.atoms.size and @places[pair.left].right == pair.right
+}
+
 // How many more atoms of an element the right molecule has at a place than the left one has.
 pub fn change(left: Molecule, right: Molecule, place: Place, element: Element) -> Int {
   gained = if place.right is some(atom) { right.count_at(atom, element) } else { 0 }
@@ -70,6 +84,7 @@ pub fn change(left: Molecule, right: Molecule, place: Place, element: Element) -
 // A matching in which no atoms are paired yet.
 pub fn Matching.new(left: Molecule, right: Molecule) -> Matching {
   claim result.left == left and result.right == right
+  claim every pair: Pair { not result.has(pair) }
 
   lost = left.indexes().map(atom => Place { left: atom, right: none })
   gained = right.indexes().map(atom => Place { left: none, right: atom })
@@ -87,9 +102,29 @@ pub fn Matching.new(left: Molecule, right: Molecule) -> Matching {
 // Makes as many of the pairs as it can. If two of them clash, the earlier one is kept.
 pub fn Matching.of(left: Molecule, right: Molecule, pairs: [Pair]) -> Matching {
   claim result.left == left and result.right == right
+  claim every pair: Pair {
+    if result.has(pair) { pairs.has(pair) }
+  }
+
+  claim if can_all_be_made(left, right, pairs) {
+    every pair in pairs { result.has(pair) }
+  }
 
   var matching = Matching(left, right)
-  for pair in pairs {
+  for at, pair in pairs {
+    invariant matching.left == left and matching.right == right
+    invariant every made: Pair {
+      if matching.has(made) { pairs.has(made) }
+    }
+
+    invariant if can_all_be_made(left, right, pairs) {
+      every made in pairs[..at] { matching.has(made) }
+    }
+
+    prove every place in matching.places {
+      if place.pair() is some(made) { matching.has(made) }
+    }
+
     matching.add(pair) catch _ { continue }
   }
 
@@ -99,6 +134,16 @@ pub fn Matching.of(left: Molecule, right: Molecule, pairs: [Pair]) -> Matching {
 pub fn Matching.add(edit self, pair: Pair) fails Refusal {
   claim @left == old @left and @right == old @right
   claim if fails { identical(self, old self) } else { @places[pair.left].right == pair.right }
+  claim every other: Pair {
+    @has(other) == (old @has(other) or (succeeds and other == pair))
+  }
+
+  // A pair is refused only if it would break a rule.
+  claim if fails and not @has(pair) {
+    not are_same_element(@left, @right, pair) or any place in @places {
+      place.pair() is some(other) and not go_together(@left, @right, pair, other)
+    }
+  }
 
   if pair.left >= @left.atoms.size or pair.right >= @right.atoms.size { fail Refusal.no_such_atom }
   if not are_same_element(@left, @right, pair) { fail Refusal.different_elements }
@@ -114,7 +159,11 @@ pub fn Matching.add(edit self, pair: Pair) fails Refusal {
   @places.remove(spare)
 }
 
-pub fn Matching.pairs(self) -> List<Pair> { @places.filter_map(place => place.pair()) }
+pub fn Matching.pairs(self) -> List<Pair> {
+  claim every pair: Pair { result.has(pair) == @has(pair) }
+
+  @places.filter_map(place => place.pair())
+}
 
 pub fn Matching.is_complete(self) -> Bool {
   claim result == every place in @places { place.left is not none and place.right is not none }
@@ -132,13 +181,17 @@ pub fn Matching.keeps(self, place: Place) -> Bool {
   place.pair() is not none and change(@left, @right, place, :hydrogen) == 0
 }
 
+pub fn Matching.keeps_all(self) -> Bool { @places.all(place => @keeps(place)) }
+
 // Bond orders aren't looked at. If each atom keeps its neighbors and its hydrogens, and the charge
 // adds up to the same, then the drawings are two resonance forms of one compound.
 pub fn Matching.is_one_compound(self) -> Bool {
-  @places.all(place => @keeps(place))
-    and @left.charge() == @right.charge()
-    and not @left.has_fault()
-    and not @right.has_fault()
+  @keeps_all() and could_be_one_compound(@left, @right)
+}
+
+// What it takes besides a match.
+pub fn could_be_one_compound(left: Molecule, right: Molecule) -> Bool {
+  left.charge() == right.charge() and not left.has_fault() and not right.has_fault()
 }
 
 pub fn Matching.place_of_right(self, atom: Size) -> Size {
