@@ -1,6 +1,7 @@
 // Compares two molecules: proposes matches, keeps those that are simplest to explain, and judges.
 import ../chemistry/molecule { Molecule }
 import ./account { Account, are_only_drawing }
+import ./duplicates { is_redrawn, keeps_to }
 import ./explain { explain }
 import ./matching { Matching, Pair, could_be_one_compound }
 import ./search { Found, Options, Unit }
@@ -28,6 +29,14 @@ pub fn compare(left: Molecule, right: Molecule, pins: [Pair]) -> Comparison? {
 
   // What an account proves of its matching is proved of these two molecules.
   claim if result is some(it) { are_about(it.accounts, left, right) }
+
+  // A duplicate is always recognized, whatever its pins or the order of its atoms. Pins that are
+  // right about it are never said to force a poorer match.
+  claim every partners: List<Size> {
+    if result is some(it) and is_redrawn(left, right, partners) {
+      it.verdict == :same and not (it.is_forced and keeps_to(partners, pins))
+    }
+  }
 
   // Beside "Same compound" every line is only the drawing, unless pins force a poorer match.
   claim if result is some(it) and it.verdict == :same and not it.is_forced {
@@ -68,17 +77,43 @@ fn Sides.best_matches(self, pins: [Pair]) -> Best {
       == (result.cost == 0 and could_be_one_compound(@left, @right))
   }
 
-  found = @main_pieces(Matching.of(@left, @right, pins).pairs())
-  accounts = @proposals(found.pieces).map(pairs => {
-    explain(Matching.of(@left, @right, pairs), @left_nodes, @right_nodes)
-  })
+  claim every partners: List<Size> {
+    if is_redrawn(@left, @right, partners) and keeps_to(partners, pins) { result.cost == 0 }
+  }
 
+  pinned = Matching.of(@left, @right, pins).pairs()
+  prove every pin in pinned { pins.has(pin) }
+  found = @main_pieces(pinned)
+  matchings = @with_any_duplicate(@proposals(found.pieces), pinned)
+  accounts = matchings.map(matching => explain(matching, @left_nodes, @right_nodes))
   simplest = accounts.min_by(account => @cost(account)) else panic("there's always a proposal")
   cost = @cost(simplest)
+  prove every at, matching in matchings {
+    if matching.is_one_compound() { @cost(accounts[at]) == 0 and cost == 0 }
+  }
+
   size = simplest.matching.pairs().size
   ties =
     accounts.filter(account => @cost(account) == cost and account.matching.pairs().size == size)
-  Best { accounts: ties, cost, is_exhaustive: found.is_exhaustive }
+
+  // Nothing can be better than a match that leaves nothing to explain.
+  Best { accounts: ties, cost, is_exhaustive: found.is_exhaustive or cost == 0 }
+}
+
+// Makes the proposed matches. If the search has missed that the two are duplicates, adds that
+// match.
+fn Sides.with_any_duplicate(self, proposals: [List<Pair>], pins: List<Pair>) -> List<Matching> {
+  claim every matching in result { matching.left == @left and matching.right == @right }
+  claim every partners: List<Size> {
+    if is_redrawn(@left, @right, partners) and keeps_to(partners, pins) {
+      any matching in result { matching.is_one_compound() }
+    }
+  }
+
+  var matchings = proposals.map(pairs => Matching.of(@left, @right, pairs))
+  if matchings.any(matching => matching.is_one_compound()) { return matchings }
+  if duplicates.find(@left, @right, pins) is some(missed) { matchings.push(missed) }
+  matchings
 }
 
 fn Sides.cost(self, account: Account) -> Int { explain.cost(account, @left_nodes, @right_nodes) }

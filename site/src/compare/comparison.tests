@@ -102,6 +102,17 @@ test "a large dye is known again when it's drawn in another order" {
   }
 }
 
+// Its many like branches can be paired in so many ways that the search runs out of steps.
+const branched = "CCCCN(CCCC)c1cc(N(CCCC)CCCC)cc(c1)C(c1cc(N(CCCC)CCCC)cc(c1)N(CCCC)CCCC)"
+  + "c1cc(N(CCCC)CCCC)cc(c1)N(CCCC)CCC=C"
+
+test "a duplicate is known again even if the search for a shared piece runs out of steps" {
+  set_time_limit(120s)
+  (left, right) = (smiles.read(branched), renumbered(smiles.read(branched), 6))
+  comparison = compared(left, right)
+  expect comparison.verdict == :same and comparison.is_exhaustive
+}
+
 test "one atom that's changed in a ring of a large dye is found, in whatever order it's drawn" {
   (dye, relative) = each(
     (trypan_blue, trypan_blue.replace("Cc1cc(ccc1N", "Cc1cc(ncc1N")),
