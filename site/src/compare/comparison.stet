@@ -1,7 +1,7 @@
 // Compares two molecules: proposes matches, keeps those that are simplest to explain, and judges.
 import ../chemistry/molecule { Molecule }
 import ./account { Account, are_only_drawing }
-import ./duplicates { is_redrawn, keeps_to }
+import ./duplicates { are_duplicates }
 import ./explain { explain }
 import ./matching { Matching, Pair, could_be_one_compound }
 import ./search { Found, Options, Unit }
@@ -32,11 +32,8 @@ pub fn compare(left: Molecule, right: Molecule, pins: [Pair]) -> Comparison? {
 
   // A duplicate is always recognized, whatever its pins or the order of its atoms. Pins that are
   // right about it are never said to force a poorer match.
-  claim every partners: List<Size> {
-    if result is some(it) and is_redrawn(left, right, partners) {
-      it.verdict == :same and not (it.is_forced and keeps_to(partners, pins))
-    }
-  }
+  claim if result is some(it) and are_duplicates(left, right, []) { it.verdict == :same }
+  claim if result is some(it) and are_duplicates(left, right, pins) { not it.is_forced }
 
   // Beside "Same compound" every line is only the drawing, unless pins force a poorer match.
   claim if result is some(it) and it.verdict == :same and not it.is_forced {
@@ -46,6 +43,65 @@ pub fn compare(left: Molecule, right: Molecule, pins: [Pair]) -> Comparison? {
   claim if result is some(it) and pins.is_empty() { not it.is_forced }
 
   if left.atoms.is_empty() or right.atoms.is_empty() { return none }
+
+  // A search that runs out of steps gets further from one side than from the other. So a pair is
+  // always searched from the same side, whichever sheet each of its molecules is on.
+  swapped_pins = pins.map(pin => pin.swapped())
+  if rank(left, pins) <= rank(right, swapped_pins) { return search_from(left, right, pins) }
+  found = search_from(right, left, swapped_pins)
+  proof duplicates.is_mutual(left, right, [])
+  proof duplicates.is_mutual(left, right, pins)
+  Comparison { ..found, accounts: swapped(found.accounts, left, right) }
+}
+
+pub proof fn sides_can_be_swapped(left: Molecule, right: Molecule, pins: [Pair]) {
+  claim if compare(left, right, pins) returns some(one)
+      and compare(right, left, pins.map(pin => pin.swapped())) returns some(other) {
+    one.verdict == other.verdict
+  }
+
+  spec swapped_pins = pins.map(pin => pin.swapped())
+  prove identical(swapped_pins.map(pin => pin.swapped()), pins)
+  ranks_leave_no_tie(left, right, pins, swapped_pins)
+}
+
+type Rank = (Int, List<(Int, Int)>, List<(Int, Int, Int)>, List<(Int, Int)>)
+
+// The smaller molecule comes first. The rest only breaks ties, and leaves none.
+fn rank(molecule: Molecule, pins: [Pair]) -> Rank {
+  (
+    molecule.atoms.size,
+    molecule.atoms.map(atom => (Int(atom.element), Int(atom.charge))),
+    molecule.bonds.map(bond => (Int(bond.from), Int(bond.to), Int(bond.order))),
+    pins.map(pin => (Int(pin.left), Int(pin.right))),
+  )
+}
+
+proof fn ranks_leave_no_tie(left: Molecule, right: Molecule, pins: [Pair], other_pins: [Pair]) {
+  spec ours = rank(left, pins)
+  spec theirs = rank(right, other_pins)
+  claim ours <= theirs or theirs <= ours
+  claim if ours <= theirs and theirs <= ours {
+    identical(left, right) and identical(pins, other_pins)
+  }
+}
+
+// Explains the same matches the other way round.
+fn swapped(accounts: [Account], left: Molecule, right: Molecule) -> List<Account> {
+  claim if are_about(accounts, right, left) { are_about(result, left, right) }
+  claim if show_one_compound(accounts) { show_one_compound(result) }
+
+  (left_nodes, right_nodes) = (skeleton.of(left), skeleton.of(right))
+  accounts.map(account => explain(account.matching.swapped(), left_nodes, right_nodes))
+}
+
+fn search_from(left: Molecule, right: Molecule, pins: [Pair]) -> Comparison {
+  claim are_about(result.accounts, left, right)
+  claim if result.verdict == :same { verdict.have_one_formula(left, right) }
+  claim if are_duplicates(left, right, []) { result.verdict == :same }
+  claim if are_duplicates(left, right, pins) or pins.is_empty() { not result.is_forced }
+  claim if result.verdict == :same and not result.is_forced { show_one_compound(result.accounts) }
+
   sides = Sides { left, right, left_nodes: skeleton.of(left), right_nodes: skeleton.of(right) }
   free = sides.best_matches([])
   pinned = if pins.is_empty() { free } else { sides.best_matches(pins) }
@@ -64,6 +120,10 @@ spec fn are_about(accounts: [Account], left: Molecule, right: Molecule) -> Bool 
   }
 }
 
+spec fn show_one_compound(accounts: [Account]) -> Bool {
+  every account in accounts { account.matching.is_one_compound() }
+}
+
 data Sides { left: Molecule, right: Molecule, left_nodes: List<Node>, right_nodes: List<Node> }
 
 data Best { accounts: List<Account>, cost: Int, is_exhaustive: Bool }
@@ -77,9 +137,7 @@ fn Sides.best_matches(self, pins: [Pair]) -> Best {
       == (result.cost == 0 and could_be_one_compound(@left, @right))
   }
 
-  claim every partners: List<Size> {
-    if is_redrawn(@left, @right, partners) and keeps_to(partners, pins) { result.cost == 0 }
-  }
+  claim if are_duplicates(@left, @right, pins) { result.cost == 0 }
 
   pinned = Matching.of(@left, @right, pins).pairs()
   prove every pin in pinned { pins.has(pin) }
@@ -104,11 +162,7 @@ fn Sides.best_matches(self, pins: [Pair]) -> Best {
 // match.
 fn Sides.with_any_duplicate(self, proposals: [List<Pair>], pins: List<Pair>) -> List<Matching> {
   claim every matching in result { matching.left == @left and matching.right == @right }
-  claim every partners: List<Size> {
-    if is_redrawn(@left, @right, partners) and keeps_to(partners, pins) {
-      any matching in result { matching.is_one_compound() }
-    }
-  }
+  claim if are_duplicates(@left, @right, pins) { result.any(it => it.is_one_compound()) }
 
   var matchings = proposals.map(pairs => Matching.of(@left, @right, pairs))
   if matchings.any(matching => matching.is_one_compound()) { return matchings }

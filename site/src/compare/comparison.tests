@@ -75,6 +75,28 @@ test "unlike dyes still show a large shared piece, and say if the search was cut
   expect comparison.accounts[0].matching.pairs().size >= 18
 }
 
+fn expect_same_when_swapped(left: Molecule, right: Molecule, pins: List<Pair> = []) {
+  one = compared(left, right, pins: pins)
+  other = compared(right, left, pins: pins.map(pin => pin.swapped()))
+  expect one.verdict == other.verdict and one.is_forced == other.is_forced
+  for account in one.accounts {
+    expect other.accounts.any(it => it.matching.swapped().pairs() == account.matching.pairs())
+  }
+}
+
+test "the verdict doesn't depend on which side a search that's cut short starts from" {
+  fluorescein = smiles.read("OC(=O)c1ccccc1C1=C2C=CC(=O)C=C2Oc2cc(O)ccc12")
+  expect_same_when_swapped(fluorescein, renumbered(smiles.read(violanthrone), 0))
+}
+
+test "swapping the sides leaves the verdict and the matches" (seeds: (u16, u16), pick: (u8, u8)?) {
+  left = random_molecule(seeds.0, 5 + Int(seeds.0) % 4)
+  right = random_molecule(seeds.1, 5 + Int(seeds.1) % 4)
+  if left == right { return }
+  pins = if pick is some((a, b)) { [Pair { left: a % 5, right: b % 5 }].list() } else { [] }
+  expect_same_when_swapped(left, right, pins: pins)
+}
+
 test "half of the larger molecule is what makes two compounds related" {
   expect outcome("CC", "CCOO").0 == :related and outcome("CC", "CCOOO").0 == :distant
   expect outcome("O", "N") == (:distant, 0, [:replaced])

@@ -4,13 +4,21 @@ import ../chemistry/molecule { Molecule }
 import ./matching { Matching, Pair, Place, can_all_be_made, could_be_one_compound }
 import ./outlooks { Outlooks, agree, is_renumbered }
 
-// Whether the right molecule is the left one, with each atom drawn as its partner, and perhaps with
-// its double bonds and charges elsewhere.
-pub spec fn is_redrawn(left: Molecule, right: Molecule, partners: [Size]) -> Bool {
+part proofs/duplicates
+
+// Whether the right molecule is the left one, with its atoms in some order that the pins are right
+// about, and perhaps with its double bonds and charges elsewhere.
+pub spec fn are_duplicates(left: Molecule, right: Molecule, pins: [Pair]) -> Bool {
+  any partners: List<Size> {
+    is_redrawn(left, right, partners) and keeps_to(partners, pins)
+  }
+}
+
+spec fn is_redrawn(left: Molecule, right: Molecule, partners: [Size]) -> Bool {
   is_renumbered(left, right, partners) and could_be_one_compound(left, right)
 }
 
-pub spec fn keeps_to(partners: [Size], pairs: [Pair]) -> Bool {
+spec fn keeps_to(partners: [Size], pairs: [Pair]) -> Bool {
   every pair in pairs {
     pair.left < partners.size and partners[pair.left] == pair.right
   }
@@ -22,9 +30,7 @@ pub fn find(left: Molecule, right: Molecule, pins: List<Pair>) -> Matching? {
     it.left == left and it.right == right and it.is_one_compound()
   }
 
-  claim every partners: List<Size> {
-    if is_redrawn(left, right, partners) and keeps_to(partners, pins) { result is not none }
-  }
+  claim if are_duplicates(left, right, pins) { result is not none }
 
   if not could_be_one_compound(left, right) { return none }
   search = Search { left, right, outlooks: try Outlooks.of(left, right) }
@@ -100,25 +106,4 @@ fn Search.fits(self, pairs: [Pair], pair: Pair) -> Bool {
     (other.left == pair.left) == (other.right == pair.right)
       and ours[other.left] == theirs[other.right]
   })
-}
-
-proof fn partners_can_be_paired(left: Molecule, right: Molecule, partners: [Size], pairs: [Pair]) {
-  require is_renumbered(left, right, partners) and keeps_to(partners, pairs)
-  claim can_all_be_made(left, right, pairs)
-}
-
-proof fn partners_make_one_compound(matching: Matching, partners: [Size]) {
-  require is_redrawn(matching.left, matching.right, partners)
-  require every atom, partner in partners { matching.places[atom].right == partner }
-  claim matching.is_one_compound()
-
-  pigeonhole_in_range(partners, it => it, 0, partners.size)
-  prove every at, place in matching.places { at < partners.size } by {
-    if place.right is some(atom) and partners.find(atom) is some(ours) {
-      prove matching.places[ours].right == atom
-    }
-  }
-
-  prove every at, place in matching.places { place == Place { left: at, right: partners[at] } }
-  prove every place in matching.places { matching.keeps(place) }
 }

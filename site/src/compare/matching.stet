@@ -7,6 +7,8 @@ import ../chemistry/molecule { Molecule }
 pub data Pair { left: Size, right: Size }
 pub Pair is Json
 
+pub fn Pair.swapped(self) -> Pair { Pair { left: @right, right: @left } }
+
 // A place holds a matched pair of atoms, or else one atom that has no partner.
 pub data Place { left: Size?, right: Size? }
 
@@ -163,6 +165,36 @@ pub fn Matching.pairs(self) -> List<Pair> {
   claim every pair: Pair { result.has(pair) == @has(pair) }
 
   @places.filter_map(place => place.pair())
+}
+
+// The same pairs, with the two molecules on the other sides.
+pub fn Matching.swapped(self) -> Matching {
+  claim result.left == @right and result.right == @left
+  claim every pair: Pair { result.has(pair.swapped()) == @has(pair) }
+  claim if @is_one_compound() { result.is_one_compound() }
+
+  pairs = @pairs().map(pair => pair.swapped())
+  prove can_all_be_made(@right, @left, pairs)
+  other = Matching.of(@right, @left, pairs)
+  proof swapping_keeps_all(self, other)
+  other
+}
+
+proof fn swapping_keeps_all(one: Matching, other: Matching) {
+  require other.left == one.right and other.right == one.left
+  require every pair: Pair { other.has(pair.swapped()) == one.has(pair) }
+  claim other.keeps_all() or not one.keeps_all()
+
+  prove every place in other.places {
+    if one.keeps_all() { other.keeps(place) }
+  } by {
+    if place.left is some(atom)
+        and one.places.first_where(it => it.right == atom)?.pair() is some(pair) {
+      prove one.has(pair) and other.has(pair.swapped())
+    } else if place.right is some(atom) and one.places[atom].pair() is some(pair) {
+      prove one.has(pair) and other.has(pair.swapped())
+    }
+  }
 }
 
 pub fn Matching.is_complete(self) -> Bool {

@@ -1,0 +1,63 @@
+part of duplicates
+
+proof fn partners_can_be_paired(left: Molecule, right: Molecule, partners: [Size], pairs: [Pair]) {
+  require is_renumbered(left, right, partners) and keeps_to(partners, pairs)
+  claim can_all_be_made(left, right, pairs)
+}
+
+proof fn partners_make_one_compound(matching: Matching, partners: [Size]) {
+  require is_redrawn(matching.left, matching.right, partners)
+  require every atom, partner in partners { matching.places[atom].right == partner }
+  claim matching.is_one_compound()
+
+  pigeonhole_in_range(partners, it => it, 0, partners.size)
+  prove every at, place in matching.places { at < partners.size } by {
+    if place.right is some(atom) and partners.find(atom) is some(ours) {
+      prove matching.places[ours].right == atom
+    }
+  }
+
+  prove every at, place in matching.places { place == Place { left: at, right: partners[at] } }
+  prove every place in matching.places { matching.keeps(place) }
+}
+
+pub proof fn is_mutual(left: Molecule, right: Molecule, pins: [Pair]) {
+  claim if are_duplicates(left, right, pins) {
+    are_duplicates(right, left, pins.map(pin => pin.swapped()))
+  }
+
+  prove every partners: List<Size> {
+    if is_redrawn(left, right, partners) and keeps_to(partners, pins) {
+      are_duplicates(right, left, pins.map(pin => pin.swapped()))
+    }
+  } by {
+    is_redrawn_back(left, right, partners)
+    prove keeps_to(inverse(partners), pins.map(pin => pin.swapped()))
+    is_witness(right, left, pins.map(pin => pin.swapped()), inverse(partners))
+  }
+}
+
+proof fn is_witness(left: Molecule, right: Molecule, pins: [Pair], partners: List<Size>) {
+  require is_redrawn(left, right, partners) and keeps_to(partners, pins)
+  claim are_duplicates(left, right, pins)
+}
+
+// Each partner's own atom.
+spec fn inverse(partners: List<Size>) -> List<Size> {
+  require Size.of(partners.size) is not none
+  claim result.size == partners.size
+  claim every partner, atom in result {
+    atom < partners.size and (partners[atom] == partner or not partners.has(partner))
+  }
+
+  range_list(0, partners.size).map(partner => Size(partners.find_where(it => it == partner) else 0))
+}
+
+proof fn is_redrawn_back(left: Molecule, right: Molecule, partners: List<Size>) {
+  require is_redrawn(left, right, partners)
+  claim is_redrawn(right, left, inverse(partners))
+  claim every atom, partner in partners { inverse(partners)[partner] == atom }
+
+  pigeonhole_in_range(partners, it => it, 0, partners.size)
+  prove every partner, atom in inverse(partners) { partners[atom] == partner }
+}
