@@ -165,11 +165,29 @@ pub fn Molecule.is_linked(self, a: Size, b: Size) -> Bool {
   @bonds.any(bond => bond.joins(a, b) and @is_in_skeleton(bond))
 }
 
+// The order of the link between two atoms, or 0 if they aren't linked or one of them is missing.
+pub fn Molecule.link_order(self, a: Size?, b: Size?) -> Int {
+  claim 0 <= result <= 3
+  claim (result > 0) == (a is some(x) and b is some(y) and @is_linked(x, y))
+  claim every bond in @bonds {
+    if a is some(x) and b is some(y) and bond.joins(x, y) and @is_in_skeleton(bond) {
+      result == bond.order
+    }
+  }
+
+  (x, y) = (a else return 0, b else return 0)
+  @bonds.first_where(bond => bond.joins(x, y) and @is_in_skeleton(bond))?.order else 0
+}
+
 pub fn Molecule.links(self, atom: Size) -> List<Size> {
+  claim every other: Size { result.has(other) == @is_linked(atom, other) }
+
   @bonds
     .filter(bond => bond.touches(atom) and @is_in_skeleton(bond))
     .map(bond => bond.other_end(atom))
 }
+
+pub fn Molecule.skeleton_bonds(self) -> List<Bond> { @bonds.filter(bond => @is_in_skeleton(bond)) }
 
 fn Molecule.is_in_skeleton(self, bond: Bond) -> Bool {
   not @atoms[bond.from].element.is_metal() and not @atoms[bond.to].element.is_metal()

@@ -4,6 +4,13 @@ import ./molecule { Molecule }
 
 pub type Rings { bonds: graph.Graph }
 
+// Whether another way links a bond's two atoms. What rests on this takes the search for it on
+// trust.
+pub spec fn lies_in_ring(molecule: Molecule, a: Size, b: Size) -> Bool {
+  opaque
+  Rings.of(molecule).smallest_through(min(a, b), max(a, b)) is not none
+}
+
 pub fn Rings.of(molecule: Molecule) -> Rings {
   Rings {
     bonds: graph.Graph.of_lists(molecule.indexes().map(atom => molecule.links(atom).map(Int))),

@@ -5,7 +5,7 @@ import ./duplicates { are_duplicates }
 import ./explain { explain }
 import ./matching { Matching, Pair, could_be_one_compound }
 import ./search { Found, Options, Unit }
-import ./skeleton { Node }
+import ./skeleton { Node, describes }
 import ./verdict { Verdict }
 
 // Beyond a link that differs, a smaller piece than this would match by mere chance.
@@ -88,7 +88,8 @@ proof fn ranks_leave_no_tie(left: Molecule, right: Molecule, pins: [Pair], other
 
 // Explains the same matches the other way round.
 fn swapped(accounts: [Account], left: Molecule, right: Molecule) -> List<Account> {
-  claim if are_about(accounts, right, left) { are_about(result, left, right) }
+  proved require are_about(accounts, right, left)
+  claim are_about(result, left, right)
   claim if show_one_compound(accounts) { show_one_compound(result) }
 
   (left_nodes, right_nodes) = (skeleton.of(left), skeleton.of(right))
@@ -124,38 +125,48 @@ spec fn show_one_compound(accounts: [Account]) -> Bool {
   every account in accounts { account.matching.is_one_compound() }
 }
 
-data Sides { left: Molecule, right: Molecule, left_nodes: List<Node>, right_nodes: List<Node> }
+type Sides { left: Molecule, right: Molecule, left_nodes: List<Node>, right_nodes: List<Node> }
+  claim describes(@left_nodes, @left) and describes(@right_nodes, @right)
 
 data Best { accounts: List<Account>, cost: Int, is_exhaustive: Bool }
 
 fn Sides.best_matches(self, pins: [Pair]) -> Best {
-  claim are_about(result.accounts, @left, @right)
-  claim not result.accounts.is_empty()
-  claim result.cost >= 0
-  claim every account in result.accounts {
-    account.matching.is_one_compound()
-      == (result.cost == 0 and could_be_one_compound(@left, @right))
-  }
-
+  claim @is_judged_by_cost(result)
   claim if are_duplicates(@left, @right, pins) { result.cost == 0 }
 
   pinned = Matching.of(@left, @right, pins).pairs()
-  prove every pin in pinned { pins.has(pin) }
+  proof duplicates.holds_with_fewer_pins(@left, @right, pins, pinned)
   found = @main_pieces(pinned)
-  matchings = @with_any_duplicate(@proposals(found.pieces), pinned)
+  @simplest(@with_any_duplicate(@proposals(found.pieces), pinned), found.is_exhaustive)
+}
+
+// Whether the accounts are these molecules', and cost nothing if they show one compound.
+spec fn Sides.is_judged_by_cost(self, best: Best) -> Bool {
+  are_about(best.accounts, @left, @right)
+    and not best.accounts.is_empty()
+    and best.cost >= 0
+    and every account in best.accounts {
+      account.matching.is_one_compound()
+        == (best.cost == 0 and could_be_one_compound(@left, @right))
+    }
+}
+
+fn Sides.simplest(self, matchings: [Matching], is_exhaustive: Bool) -> Best {
+  proved require every matching in matchings { matching.left == @left and matching.right == @right }
+  claim @is_judged_by_cost(result)
+  claim if matchings.any(matching => matching.is_one_compound()) { result.cost == 0 }
+
   accounts = matchings.map(matching => explain(matching, @left_nodes, @right_nodes))
+  prove every at, account in accounts { account.matching == matchings[at] }
   simplest = accounts.min_by(account => @cost(account)) else panic("there's always a proposal")
   cost = @cost(simplest)
-  prove every at, matching in matchings {
-    if matching.is_one_compound() { @cost(accounts[at]) == 0 and cost == 0 }
-  }
-
+  prove every account in accounts { cost <= @cost(account) }
   size = simplest.matching.pairs().size
   ties =
     accounts.filter(account => @cost(account) == cost and account.matching.pairs().size == size)
 
   // Nothing can be better than a match that leaves nothing to explain.
-  Best { accounts: ties, cost, is_exhaustive: found.is_exhaustive or cost == 0 }
+  Best { accounts: ties, cost, is_exhaustive: is_exhaustive or cost == 0 }
 }
 
 // Makes the proposed matches. If the search has missed that the two are duplicates, adds that

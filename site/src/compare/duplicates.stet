@@ -9,6 +9,7 @@ part proofs/duplicates
 // Whether the right molecule is the left one, with its atoms in some order that the pins are right
 // about, and perhaps with its double bonds and charges elsewhere.
 pub spec fn are_duplicates(left: Molecule, right: Molecule, pins: [Pair]) -> Bool {
+  opaque
   any partners: List<Size> {
     is_redrawn(left, right, partners) and keeps_to(partners, pins)
   }

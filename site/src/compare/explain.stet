@@ -4,9 +4,10 @@ import ./groups
 import ./matching { Matching }
 import ./overlay { Overlay }
 import ./shifts
-import ./skeleton { Node }
+import ./skeleton { Node, describes }
 
 pub fn explain(matching: Matching, left: [Node], right: [Node]) -> Account {
+  proved require describes(left, matching.left) and describes(right, matching.right)
   claim result.matching == matching
 
   overlay = Overlay(matching, left, right)

@@ -227,5 +227,7 @@ pub fn could_be_one_compound(left: Molecule, right: Molecule) -> Bool {
 }
 
 pub fn Matching.place_of_right(self, atom: Size) -> Size {
+  claim result < @places.size and @places[result].right == atom
+
   Size(@places.find_where(place => place.right == atom) else panic("every atom has a place"))
 }

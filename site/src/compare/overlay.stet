@@ -1,33 +1,73 @@
 // Two skeletons laid over each other by a matching, which is where differences are looked for.
 import graph
 import ./matching { Matching, Place }
-import ./skeleton { Node }
+import ./skeleton { Node, describes }
 
 // A bond between two places, with its order on each side, which is 0 where it's missing.
 pub data Span { from: Size, to: Size, left_order: Int, right_order: Int }
 
-pub data Overlay { places: List<Place>, left: [Node], right: [Node], spans: List<Span> }
+pub type Overlay {
+  pub readonly matching: read Matching,
+  pub readonly places: [Place],
+  pub readonly left: [Node],
+  pub readonly right: [Node],
+  pub readonly spans: List<Span>,
+}
+  claim @places == @matching.places
+  claim describes(@left, @matching.left) and describes(@right, @matching.right)
+  // There's one span for each link of either molecule.
+  claim are_true(@spans, @matching)
+  claim cover(@spans, @matching, span => span.left_order + span.right_order > 0)
 
-pub fn Overlay.new(matching: Matching, left: [Node], right: [Node]) -> Overlay {
-  var spans = Map<(Size, Size), Span>()
-  for from, place in matching.places {
-    for link in links_at(left, place.left) {
-      spans.get_or_insert((from, link.atom), unbonded(from, link.atom)).left_order = link.order
-    }
-
-    for link in links_at(right, place.right) {
-      to = matching.place_of_right(link.atom)
-      spans.get_or_insert((from, to), unbonded(from, to)).right_order = link.order
-    }
+pub spec fn are_true(spans: [Span], matching: Matching) -> Bool {
+  spans.all_distinct(span => (span.from, span.to)) and every span in spans {
+    span.from < span.to < matching.places.size and span == span_at(matching, span.from, span.to)
   }
-
-  each_once = spans.values().filter(span => span.from < span.to)
-  Overlay { places: matching.places, left, right, spans: each_once }
 }
 
-fn links_at(nodes: [Node], atom: Size?) -> [skeleton.Link] { nodes[atom else return []].links }
+pub spec fn cover(spans: [Span], matching: Matching, is_wanted: fn(Span) -> Bool) -> Bool {
+  every to in 0..matching.places.size {
+    every from in 0..to {
+      if is_wanted(span_at(matching, from, to)) { spans.has(span_at(matching, from, to)) }
+    }
+  }
+}
 
-fn unbonded(from: Size, to: Size) -> Span { Span { from, to, left_order: 0, right_order: 0 } }
+pub fn Overlay.new(matching: Matching, left: [Node], right: [Node]) -> Overlay {
+  proved require describes(left, matching.left) and describes(right, matching.right)
+  claim result.matching == matching
+
+  var spans = left_spans(matching) + right_spans(matching).filter(span => span.left_order == 0)
+  prove are_true(spans, matching)
+  spans.sort_by(span => span.from)
+  Overlay { matching, places: matching.places, left, right, spans }
+}
+
+fn left_spans(matching: Matching) -> List<Span> {
+  claim are_true(result, matching) and result.all(span => span.left_order > 0)
+  claim cover(result, matching, span => span.left_order > 0)
+
+  matching.left.skeleton_bonds().map(bond => span_at(matching, bond.from, bond.to))
+}
+
+fn right_spans(matching: Matching) -> List<Span> {
+  claim are_true(result, matching) and cover(result, matching, span => span.right_order > 0)
+
+  matching.right.skeleton_bonds().map(bond => {
+    (a, b) = (matching.place_of_right(bond.from), matching.place_of_right(bond.to))
+    span_at(matching, min(a, b), max(a, b))
+  })
+}
+
+pub fn span_at(matching: Matching, from: Size, to: Size) -> Span {
+  (a, b) = (matching.places[from], matching.places[to])
+  Span {
+    from,
+    to,
+    left_order: matching.left.link_order(a.left, b.left),
+    right_order: matching.right.link_order(a.right, b.right),
+  }
+}
 
 pub fn Span.is_shared(self) -> Bool { @left_order > 0 and @right_order > 0 }
 

@@ -1,13 +1,32 @@
 // A molecule as the search reads it, with all that it asks about an atom worked out beforehand.
 import ../chemistry/element { Element }
 import ../chemistry/molecule { Molecule }
-import ../chemistry/rings { Rings }
+import ../chemistry/rings { Rings, lies_in_ring }
 
 pub data Link { atom: Size, order: Int, is_in_ring: Bool }
 
 pub data Node { element: Element, charge: Int, hydrogens: u8, links: List<Link> }
 
+// Whether the nodes have just a molecule's links.
+pub spec fn describes(nodes: [Node], molecule: Molecule) -> Bool {
+  opaque
+  nodes.size == molecule.atoms.size and every atom, node in nodes {
+    every link in node.links {
+      molecule.is_linked(atom, link.atom)
+        and link.order == molecule.link_order(atom, link.atom)
+        and link.is_in_ring == lies_in_ring(molecule, atom, link.atom)
+    }
+      and every other: Size {
+        if molecule.is_linked(atom, other) {
+          any link in node.links { link.atom == other }
+        }
+      }
+  }
+}
+
 pub fn of(molecule: Molecule) -> List<Node> {
+  claim describes(result, molecule)
+
   rings = Rings.of(molecule)
   molecule.indexes().map(atom => Node {
     element: molecule.atoms[atom].element,
@@ -15,8 +34,8 @@ pub fn of(molecule: Molecule) -> List<Node> {
     hydrogens: molecule.hydrogens(atom),
     links: molecule.links(atom).map(other => Link {
       atom: other,
-      order: molecule.order_between(atom, other),
-      is_in_ring: rings.smallest_through(atom, other) is not none,
+      order: molecule.link_order(atom, other),
+      is_in_ring: rings.smallest_through(min(atom, other), max(atom, other)) is not none,
     }),
   })
 }

@@ -21,6 +21,11 @@ proof fn partners_make_one_compound(matching: Matching, partners: [Size]) {
   prove every place in matching.places { matching.keeps(place) }
 }
 
+pub proof fn holds_with_fewer_pins(left: Molecule, right: Molecule, pins: [Pair], fewer: [Pair]) {
+  require every pin in fewer { pins.has(pin) }
+  claim if are_duplicates(left, right, pins) { are_duplicates(left, right, fewer) }
+}
+
 pub proof fn is_mutual(left: Molecule, right: Molecule, pins: [Pair]) {
   claim if are_duplicates(left, right, pins) {
     are_duplicates(right, left, pins.map(pin => pin.swapped()))
