@@ -1,7 +1,7 @@
 // The list of differences between two molecules. Other code proposes what to call each one, and
 // this file sees to it that every atom is counted once, whatever is proposed.
 import ../chemistry/element { Element }
-import ./matching { Matching, Place, change }
+import ./matching { Ends, Matching, Place, change }
 
 pub table Kind   | is_only_drawing: Bool | title: Str {
   moved          | false                 | "Moved"
@@ -19,7 +19,7 @@ pub table Kind   | is_only_drawing: Bool | title: Str {
 }
 
 // A difference as it's proposed, with the places and the bonds that it concerns.
-pub data Finding { kind: Kind, places: List<Place>, bonds: List<(Place, Place)> = [] }
+pub data Finding { kind: Kind, places: List<Place>, bonds: List<Ends> = [] }
 
 // Two findings may concern one place, but its atoms are counted under only one of them.
 pub data Difference { finding: Finding, counted: List<Place> }

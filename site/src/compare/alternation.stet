@@ -2,32 +2,96 @@
 // take a shift in each drawing, and through atoms that have no partner, so the two drawings are
 // searched together, by branch and bound.
 import ./overlay { Overlay, Span }
+import ./redrawing { Redrawing }
 import ./skeleton { Node }
 
 // The matched bonds that are drawn differently, but agree once the drawings are alternated. Bonds
 // that are drawn alike stay alike, since a difference that has only gone elsewhere isn't removed.
 pub fn reconciled(overlay: Overlay) -> List<Span> {
-  drawn = overlay.spans.filter(span => span.differs())
+  claim every span in result { overlay.spans.has(span) and span.differs() }
+  claim can_be_reconciled(overlay, result)
 
-  // A ring that agrees by itself is settled first, so that it's never traded for a longer stretch.
-  in_doubt = overlay.clusters(drawn).flat_map(positions => {
-    stretch = drawn.filter(span => positions.has(span.from))
-    if fewest_unlike(overlay, stretch, stretch).is_empty() { [] } else { stretch }
-  })
+  best = best_outcome(overlay)
+  alternated = overlay.spans.filter(span => span.differs() and not best.unlike.has(span))
+  if not bears_out(best.applied_to(overlay), overlay, alternated) {
+    panic("the search only finds alternations")
+  }
 
-  real = fewest_unlike(overlay, overlay.spans, in_doubt)
-  drawn.filter(span => not real.has(span))
+  alternated
 }
 
-// The fewest of the `unlike` bonds that can be left so by shifting `spans`, while the others agree.
-fn fewest_unlike(overlay: Overlay, spans: [Span], unlike: [Span]) -> List<Span> {
-  if unlike.is_empty() { return [] }
+// Whether an alternation makes some spans agree, and leaves alike those that are drawn alike.
+pub spec fn reconciles(redrawn: Redrawing, overlay: Overlay, spans: [Span]) -> Bool {
+  redrawn.alternates(overlay.matching) and every span in overlay.spans {
+    if spans.has(span) or not span.differs() { not redrawn.differs_at(overlay.ends_of(span)) }
+  }
+}
+
+pub spec fn can_be_reconciled(overlay: Overlay, spans: [Span]) -> Bool {
+  opaque
+  any redrawn: Redrawing { reconciles(redrawn, overlay, spans) }
+}
+
+// Checks the search's answer on the molecules themselves.
+fn bears_out(redrawn: Redrawing, overlay: Overlay, alternated: [Span]) -> Bool {
+  claim if result {
+    reconciles(redrawn, overlay, alternated) and can_be_reconciled(overlay, alternated)
+  }
+
+  redrawing.is_allowed(overlay.matching.left, overlay.left, redrawn.left)
+    and redrawing.is_allowed(overlay.matching.right, overlay.right, redrawn.right)
+    and overlay.spans.all(span => {
+      (span.differs() and not alternated.has(span)) or not redrawn.differs_at(overlay.ends_of(span))
+    })
+}
+
+// A ring that agrees by itself is settled first, so that it's never traded for a longer stretch.
+fn best_outcome(overlay: Overlay) -> Outcome {
+  drawn = overlay.spans.filter(span => span.differs())
+  var separate = Outcome {}
+  for positions in overlay.clusters(drawn) {
+    stretch = drawn.filter(span => positions.has(span.from))
+    if stretch.is_empty() { continue }
+    separate.absorb(fewest_unlike(overlay, stretch, [], 1) else Outcome { unlike: stretch })
+  }
+
+  fewest_unlike(overlay, overlay.spans, separate.unlike, separate.unlike.size) else separate
+}
+
+// The shifts that have been settled on, and the bonds that they leave unlike.
+data Outcome { shifts: List<(Span, Shift)> = [], unlike: List<Span> = [] }
+
+fn Outcome.absorb(edit self, other: Outcome) {
+  @shifts.extend(other.shifts)
+  @unlike.extend(other.unlike)
+}
+
+fn Outcome.applied_to(self, overlay: Overlay) -> Redrawing {
+  var left = copy overlay.matching.left, right = copy overlay.matching.right
+  for (span, shift) in @shifts {
+    (from, to) = overlay.ends_of(span)
+    if from.left is some(a) and to.left is some(b) and shift.left != 0 {
+      left.set_bond(a, b, span.left_order + shift.left)
+    }
+
+    if from.right is some(a) and to.right is some(b) and shift.right != 0 {
+      right.set_bond(a, b, span.right_order + shift.right)
+    }
+  }
+
+  Redrawing { left, right }
+}
+
+// Shifts `spans` so as to leave the fewest of them unlike, and none but those that may differ. This
+// is none if it can't leave fewer than `limit`.
+fn fewest_unlike(overlay: Overlay, spans: [Span], may_differ: [Span], limit: Int) -> Outcome? {
+  if limit == 0 { return none }
   draft = Draft {
-    choices: spans.map(span => Choice(overlay, span, unlike.has(span))),
+    choices: spans.map(span => Choice(overlay, span, may_differ.has(span))),
     surpluses: List.filled(overlay.places.size, Shift {}),
   }
 
-  draft.finish(overlay, List.filled_by(overlay.places.size, Size), unlike.size) else unlike
+  draft.finish(overlay, List.filled_by(overlay.places.size, Size), limit)
 }
 
 // A change to a bond's order, or to an atom's number of bonds, in each drawing.
@@ -65,35 +129,35 @@ fn order_changes(nodes: [Node], from: Size?, to: Size?) -> List<Int> {
 // with, and so keeps its hydrogens.
 data Draft { choices: List<Choice>, surpluses: List<Shift> }
 
-// The fewest of a draft's bonds that can be left unlike, or none if that's not below `limit`.
-fn Draft.finish(take self, overlay: Overlay, changed: [Size], limit: Int) -> List<Span>? {
+// Leaves the fewest of a draft's bonds unlike, or returns none if that's not below `limit`.
+fn Draft.finish(take self, overlay: Overlay, changed: [Size], limit: Int) -> Outcome? {
   if not @narrow(changed.list()) { return none }
-  var unlike = @settle()
-  if unlike.size >= limit { return none }
+  var outcome = @settle()
+  if outcome.unlike.size >= limit { return none }
 
   // Bonds that aren't joined have no say in one another, so each system is searched by itself.
   for positions in overlay.clusters(@choices.map(choice => choice.span)) {
     choices = @choices.filter(choice => positions.has(choice.span.from))
     if choices.is_empty() { continue }
     system = Draft { choices, surpluses: copy @surpluses }
-    unlike.extend(try system.branch(overlay, limit - unlike.size))
+    outcome.absorb(try system.branch(overlay, limit - outcome.unlike.size))
   }
 
-  unlike
+  outcome
 }
 
 // Tries each shift of one bond. If none differs and there's no surplus, all can stay as drawn.
-fn Draft.branch(self, overlay: Overlay, take limit: Int) -> List<Span>? {
-  index = @next_choice() else return some([])
+fn Draft.branch(self, overlay: Overlay, take limit: Int) -> Outcome? {
+  index = @next_choice() else return Outcome {}
   Choice { span, shifts } = @choices[index]
-  var best: List<Span>? = none
+  var best: Outcome? = none
   for shift in shifts {
     var draft = copy self
     draft.choices[index].shifts = [shift]
-    unlike = draft.finish(overlay, span.ends(), limit) else continue
-    if unlike.is_empty() { return unlike }
-    limit = unlike.size
-    best = unlike
+    outcome = draft.finish(overlay, span.ends(), limit) else continue
+    if outcome.unlike.is_empty() { return outcome }
+    limit = outcome.unlike.size
+    best = outcome
   }
 
   best
@@ -105,17 +169,18 @@ fn Draft.next_choice(self) -> Int? {
   @choices.find_where(choice => choice.span.ends().any(at => @surpluses[at] != Shift {}))
 }
 
-// Takes out the bonds that have only one shift left, and returns those of them that stay unlike.
-fn Draft.settle(edit self) -> List<Span> {
-  var unlike = List<Span>()
+// Takes out the bonds that have only one shift left.
+fn Draft.settle(edit self) -> Outcome {
+  var outcome = Outcome {}
   for choice in @choices {
     [shift] = choice.shifts else continue
     for at in choice.span.ends() { @surpluses[at] = @surpluses[at].plus(shift) }
-    if shift.leaves_unlike(choice.span) { unlike.push(choice.span) }
+    if shift != Shift {} { outcome.shifts.push((choice.span, shift)) }
+    if shift.leaves_unlike(choice.span) { outcome.unlike.push(choice.span) }
   }
 
   @choices.retain(choice => choice.shifts.size > 1)
-  unlike
+  outcome
 }
 
 // Spreading from the places that have changed, drops each shift that an atom's other bonds couldn't

@@ -14,6 +14,9 @@ pub data Place { left: Size?, right: Size? }
 
 pub fn Place.pair(self) -> Pair? { Pair { left: try @left, right: try @right } }
 
+// A bond is known by the places that it joins, with the earlier one first.
+pub type Ends = (Place, Place)
+
 pub type Refusal = no_such_atom | different_elements | already_paired | linked_differently
 
 pub type Matching {

@@ -1,6 +1,6 @@
 // Two skeletons laid over each other by a matching, which is where differences are looked for.
 import graph
-import ./matching { Matching, Place }
+import ./matching { Ends, Matching, Place }
 import ./skeleton { Node, describes }
 
 // A bond between two places, with its order on each side, which is 0 where it's missing.
@@ -76,6 +76,8 @@ pub fn Span.differs(self) -> Bool { @is_shared() and @left_order != @right_order
 pub fn Span.ends(self) -> List<Size> { [@from, @to] }
 
 pub fn Span.touches(self, at: Size) -> Bool { @from == at or @to == at }
+
+pub fn Overlay.ends_of(self, span: Span) -> Ends { (@places[span.from], @places[span.to]) }
 
 pub fn Overlay.is_paired(self, at: Size) -> Bool { @places[at].pair() is not none }
 

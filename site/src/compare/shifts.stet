@@ -34,7 +34,7 @@ pub fn findings(overlay: Overlay) -> List<Finding> {
   regions.map((kind, region) => Finding {
     kind,
     places: overlay.places_at(region.positions.sorted()),
-    bonds: region.spans.map(span => (overlay.places[span.from], overlay.places[span.to])),
+    bonds: region.spans.map(span => overlay.ends_of(span)),
   })
 }
 

@@ -1,0 +1,52 @@
+// What it means to alternate two drawings, which the claims about bond orders are stated in.
+import ../chemistry/molecule { Molecule }
+import ../chemistry/rings { lies_in_ring }
+import ./matching { Ends, Matching }
+import ./skeleton { Node, describes }
+
+// Whether the other molecule is the drawn one with its double bonds shifted round its rings. Every
+// atom keeps its element, its charge, its number of bonds and its hydrogens.
+pub spec fn is_alternation(drawn: Molecule, other: Molecule) -> Bool {
+  opaque
+  other.atoms == drawn.atoms
+    and other.bonds.size == drawn.bonds.size
+    and every at, bond in drawn.bonds {
+      shifted = other.bonds[at]
+      (shifted.from, shifted.to) == (bond.from, bond.to)
+        and (shifted.order == bond.order
+          or (drawn.is_linked(bond.from, bond.to) and lies_in_ring(drawn, bond.from, bond.to)))
+    }
+    and every atom in drawn.indexes() {
+      other.bond_count(atom) == drawn.bond_count(atom)
+        and other.hydrogens(atom) == drawn.hydrogens(atom)
+    }
+}
+
+// Checks what a search proposes.
+pub fn is_allowed(drawn: Molecule, nodes: [Node], other: Molecule) -> Bool {
+  proved require describes(nodes, drawn)
+  claim if result { is_alternation(drawn, other) }
+
+  if other.atoms != drawn.atoms or other.bonds.size != drawn.bonds.size { return false }
+  for at, bond in drawn.bonds {
+    shifted = other.bonds[at]
+    if (shifted.from, shifted.to) != (bond.from, bond.to) { return false }
+    if shifted != bond and nodes[bond.from].link_to(bond.to)?.is_in_ring != true { return false }
+  }
+
+  drawn.indexes().all(atom => other.bond_count(atom) == drawn.bond_count(atom))
+}
+
+// Two molecules whose atoms are numbered as a matching's are.
+pub data Redrawing { left: Molecule, right: Molecule }
+
+pub spec fn Redrawing.alternates(self, matching: Matching) -> Bool {
+  is_alternation(matching.left, @left) and is_alternation(matching.right, @right)
+}
+
+// Whether both molecules have a bond between two places, but not of the same order.
+pub fn Redrawing.differs_at(self, ends: Ends) -> Bool {
+  ours = @left.link_order(ends.0.left, ends.1.left)
+  theirs = @right.link_order(ends.0.right, ends.1.right)
+  ours > 0 and theirs > 0 and ours != theirs
+}
