@@ -100,6 +100,8 @@ spec fn is_filled_by(molecule: Molecule, atom: Size, hydrogens: Int) -> Bool {
 // An atom carries the fewest hydrogens that fill it. A metal carries none, and nor does an atom
 // that has too many bonds already.
 pub fn Molecule.hydrogens(self, atom: Size) -> u8 {
+  require atom < @atoms.size
+  claim never panics
   spec takes_any = @atoms[atom].element is not :sodium | :potassium
     and any count: u8 { is_filled_by(self, atom, count) }
   claim if takes_any { is_filled_by(self, atom, result) } else { result == 0 }

@@ -8,7 +8,12 @@ pub type Rings { bonds: graph.Graph }
 // trust.
 pub spec fn lies_in_ring(molecule: Molecule, a: Size, b: Size) -> Bool {
   opaque
-  Rings.of(molecule).smallest_through(min(a, b), max(a, b)) is not none
+  smallest_ring(molecule, min(a, b), max(a, b)) is not none
+}
+
+// To a proof this is none if the search doesn't return, so no claim has to suppose that it does.
+fn smallest_ring(molecule: Molecule, from: Size, to: Size) -> List<Size>? {
+  Rings.of(molecule).smallest_through(from, to)
 }
 
 pub fn Rings.of(molecule: Molecule) -> Rings {

@@ -21,6 +21,13 @@ pub table Kind   | is_only_drawing: Bool | title: Str {
 // A difference as it's proposed, with the places and the bonds that it concerns.
 pub data Finding { kind: Kind, places: List<Place>, bonds: List<Ends> = [] }
 
+// Whether a bond is named by an "Alternated" finding, or by one of any other kind.
+pub spec fn is_named(findings: [Finding], ends: Ends, as_alternated: Bool) -> Bool {
+  any finding in findings {
+    (finding.kind == :alternated) == as_alternated and finding.bonds.has(ends)
+  }
+}
+
 // Two findings may concern one place, but its atoms are counted under only one of them.
 pub data Difference { finding: Finding, counted: List<Place> }
 
@@ -45,6 +52,11 @@ pub type Account { pub readonly matching: Matching, pub readonly differences: Li
   // Two drawings of one compound have no other kind of line.
   claim if @matching.is_one_compound() { are_only_drawing(@differences) }
 
+pub spec fn Account.names(self, ends: Ends, as_alternated: Bool) -> Bool {
+  opaque
+  is_named(@differences.map(difference => difference.finding), ends, as_alternated)
+}
+
 pub spec fn are_only_drawing(differences: [Difference]) -> Bool {
   every difference in differences { difference.finding.kind.is_only_drawing }
 }
@@ -52,11 +64,16 @@ pub spec fn are_only_drawing(differences: [Difference]) -> Bool {
 // Whatever the findings leave out is listed last, as a difference of its own.
 pub fn Account.new(matching: Matching, findings: [Finding]) -> Account {
   claim result.matching == matching
+  claim every ends: Ends {
+    every as_alternated: Bool {
+      result.names(ends, as_alternated) == is_named(findings, ends, as_alternated)
+    }
+  }
 
   var differences = List<Difference>()
   var uncounted = changed_places(matching)
   is_one_compound = matching.is_one_compound()
-  for proposed in findings {
+  for at, proposed in findings {
     invariant every element: Element {
       differences.sum(difference => total_change(matching, difference.counted, element))
           + total_change(matching, uncounted, element)
@@ -70,6 +87,11 @@ pub fn Account.new(matching: Matching, findings: [Finding]) -> Account {
     }
 
     invariant if is_one_compound { uncounted.is_empty() and are_only_drawing(differences) }
+
+    invariant differences.size == at and every done, difference in differences {
+      difference.finding.bonds == findings[done].bonds
+        and (difference.finding.kind == :alternated) == (findings[done].kind == :alternated)
+    }
 
     finding = if is_one_compound { proposed.within_one_compound() } else { proposed }
     named = if finding.kind.is_only_drawing { [] } else { finding.places }

@@ -4,6 +4,7 @@ import ./account { Account, are_only_drawing }
 import ./duplicates { are_duplicates }
 import ./explain { explain }
 import ./matching { Matching, Pair, could_be_one_compound }
+import ./ring_rules { keeps_the_ring_rules }
 import ./search { Found, Options, Unit }
 import ./skeleton { Node, describes }
 import ./verdict { Verdict }
@@ -27,8 +28,9 @@ pub fn compare(left: Molecule, right: Molecule, pins: [Pair]) -> Comparison? {
   claim (result is none) == (left.atoms.is_empty() or right.atoms.is_empty())
   claim if result is some(it) and it.verdict == :same { verdict.have_one_formula(left, right) }
 
-  // What an account proves of its matching is proved of these two molecules.
-  claim if result is some(it) { are_about(it.accounts, left, right) }
+  // What an account proves of its matching is proved of these two molecules, and so are the rules
+  // on alternated rings.
+  claim if result is some(it) { are_true_of(it.accounts, left, right) }
 
   // A duplicate is always recognized, whatever its pins or the order of its atoms. Pins that are
   // right about it are never said to force a poorer match.
@@ -88,8 +90,8 @@ proof fn ranks_leave_no_tie(left: Molecule, right: Molecule, pins: [Pair], other
 
 // Explains the same matches the other way round.
 fn swapped(accounts: [Account], left: Molecule, right: Molecule) -> List<Account> {
-  proved require are_about(accounts, right, left)
-  claim are_about(result, left, right)
+  proved require are_true_of(accounts, right, left)
+  claim are_true_of(result, left, right)
   claim if show_one_compound(accounts) { show_one_compound(result) }
 
   (left_nodes, right_nodes) = (skeleton.of(left), skeleton.of(right))
@@ -97,7 +99,7 @@ fn swapped(accounts: [Account], left: Molecule, right: Molecule) -> List<Account
 }
 
 fn search_from(left: Molecule, right: Molecule, pins: [Pair]) -> Comparison {
-  claim are_about(result.accounts, left, right)
+  claim are_true_of(result.accounts, left, right)
   claim if result.verdict == :same { verdict.have_one_formula(left, right) }
   claim if are_duplicates(left, right, []) { result.verdict == :same }
   claim if are_duplicates(left, right, pins) or pins.is_empty() { not result.is_forced }
@@ -115,9 +117,11 @@ fn search_from(left: Molecule, right: Molecule, pins: [Pair]) -> Comparison {
   }
 }
 
-spec fn are_about(accounts: [Account], left: Molecule, right: Molecule) -> Bool {
+spec fn are_true_of(accounts: [Account], left: Molecule, right: Molecule) -> Bool {
   every account in accounts {
-    account.matching.left == left and account.matching.right == right
+    account.matching.left == left
+      and account.matching.right == right
+      and keeps_the_ring_rules(account)
   }
 }
 
@@ -142,7 +146,7 @@ fn Sides.best_matches(self, pins: [Pair]) -> Best {
 
 // Whether the accounts are these molecules', and cost nothing if they show one compound.
 spec fn Sides.is_judged_by_cost(self, best: Best) -> Bool {
-  are_about(best.accounts, @left, @right)
+  are_true_of(best.accounts, @left, @right)
     and not best.accounts.is_empty()
     and best.cost >= 0
     and every account in best.accounts {

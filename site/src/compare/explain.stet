@@ -1,18 +1,27 @@
 // Turns a matching into an account of the differences, and judges how simple that account is.
 import ./account { Account, Difference }
+import ./alternation
 import ./groups
 import ./matching { Matching }
 import ./overlay { Overlay }
+import ./ring_rules { keeps_the_ring_rules }
 import ./shifts
 import ./skeleton { Node, describes }
 
 pub fn explain(matching: Matching, left: [Node], right: [Node]) -> Account {
   proved require describes(left, matching.left) and describes(right, matching.right)
   claim result.matching == matching
+  claim keeps_the_ring_rules(result)
 
   overlay = Overlay(matching, left, right)
-  findings = groups.findings(overlay) + shifts.findings(overlay)
-  Account(matching, findings.sorted_by(finding => Int(finding.kind)))
+  alternated = alternation.reconciled(overlay)
+  var findings = groups.findings(overlay) + shifts.findings(overlay, alternated)
+  spec unsorted = findings
+  findings.sort_by(finding => Int(finding.kind))
+  account = Account(matching, findings)
+  proof ring_rules.naming_survives_sorting(unsorted, findings, overlay, alternated)
+  proof ring_rules.rules_follow(account, findings, overlay, alternated)
+  account
 }
 
 // The largest match isn't always the one that a chemist would choose. It may trace a chain round

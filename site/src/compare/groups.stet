@@ -10,6 +10,8 @@ import ./skeleton { Link, Node }
 data Site { positions: List<Size>, anchors: List<Size>, lost: List<Size>, gained: List<Size> }
 
 pub fn findings(overlay: Overlay) -> List<Finding> {
+  claim every finding in result { finding.bonds.is_empty() }
+
   sites = sites_of(overlay)
   var explained = List<Site>(), found = List<Finding>()
   for (from, to) in possible_moves(overlay, sites) {

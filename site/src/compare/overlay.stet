@@ -98,6 +98,10 @@ pub fn Overlay.hydrogen_change(self, at: Size) -> Int {
 
 // Sorts all the places into the clusters that some spans join.
 pub fn Overlay.clusters(self, spans: [Span]) -> List<List<Size>> {
+  claim every at in 0..@places.size {
+    any cluster in result { cluster.has(at) }
+  }
+
   var joined = graph.UnionFind.new()
   for span in spans { _ = joined.union(span.from, span.to) }
   labels = joined.labels(@places.size)

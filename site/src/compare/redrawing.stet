@@ -50,3 +50,10 @@ pub fn Redrawing.differs_at(self, ends: Ends) -> Bool {
   theirs = @right.link_order(ends.0.right, ends.1.right)
   ours > 0 and theirs > 0 and ours != theirs
 }
+
+pub proof fn links_stay(drawn: Molecule, other: Molecule) {
+  require is_alternation(drawn, other)
+  claim every a: Size {
+    every b: Size { other.is_linked(a, b) == drawn.is_linked(a, b) }
+  }
+}

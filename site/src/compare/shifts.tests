@@ -38,13 +38,13 @@ test "the model finds the known numbers of ways to draw some rings" {
 }
 
 // A matched bond is known by its two atoms on the left.
-type Ends = (Size, Size)
+type LeftEnds = (Size, Size)
 
 fn order_on_right(matching: Matching, right: Molecule, bond: Bond) -> Int? {
   right.order_between(try matching.places[bond.from].right, try matching.places[bond.to].right)
 }
 
-fn unlike_bonds(matching: Matching, left: Molecule, right: Molecule) -> List<Ends> {
+fn unlike_bonds(matching: Matching, left: Molecule, right: Molecule) -> List<LeftEnds> {
   left.bonds
     .filter(bond => order_on_right(matching, right, bond) is some(order) and order != bond.order)
     .map(bond => (bond.from, bond.to))
@@ -53,7 +53,7 @@ fn unlike_bonds(matching: Matching, left: Molecule, right: Molecule) -> List<End
 
 // The bonds that an alternation of the left drawing shifts, if that makes each of them agree, and
 // no other bond that's drawn differently touches them.
-fn separate_rings(matching: Matching, alternated: Molecule, drawn: [Ends]) -> List<Ends> {
+fn separate_rings(matching: Matching, alternated: Molecule, drawn: [LeftEnds]) -> List<LeftEnds> {
   shifted = alternated.bonds.filter(bond => not matching.left.bonds.has(bond))
   rings = shifted.map(bond => (bond.from, bond.to))
   agree = shifted.all(bond => order_on_right(matching, matching.right, bond) == bond.order)
@@ -61,9 +61,11 @@ fn separate_rings(matching: Matching, alternated: Molecule, drawn: [Ends]) -> Li
   if agree and are_separate { rings } else { [] }
 }
 
-fn share_an_atom(a: Ends, b: Ends) -> Bool { [a.0, a.1].any(atom => atom == b.0 or atom == b.1) }
+fn share_an_atom(a: LeftEnds, b: LeftEnds) -> Bool {
+  [a.0, a.1].any(atom => atom == b.0 or atom == b.1)
+}
 
-fn bonds_listed(account: Account, is_wanted: fn(Kind) -> Bool) -> List<Ends> {
+fn bonds_listed(account: Account, is_wanted: fn(Kind) -> Bool) -> List<LeftEnds> {
   account.differences
     .filter(difference => is_wanted(difference.finding.kind))
     .flat_map(difference => difference.finding.bonds)
