@@ -1,5 +1,4 @@
 // Two skeletons laid over each other by a matching, which is where differences are looked for.
-import graph
 import ./matching { Ends, Matching, Place }
 import ./skeleton { Node, describes }
 
@@ -102,10 +101,30 @@ pub fn Overlay.clusters(self, spans: [Span]) -> List<List<Size>> {
     any cluster in result { cluster.has(at) }
   }
 
-  var joined = graph.UnionFind.new()
-  for span in spans { _ = joined.union(span.from, span.to) }
-  labels = joined.labels(@places.size)
+  labels = labels_of(spans, @places.size)
   List.filled_by(@places.size, Size).group_by(at => labels[at]).values()
+}
+
+// Gives the same label to the places that some spans join.
+pub fn labels_of(spans: [Span], place_count: Size) -> List<Size> {
+  claim result.size == place_count
+  claim every span in spans {
+    span.from < place_count and span.to < place_count and result[span.from] == result[span.to]
+  }
+
+  var labels = List.filled_by(place_count, Size)
+  for at, span in spans {
+    invariant labels.size == place_count and every done in spans[..at] {
+      done.from < place_count and done.to < place_count and labels[done.from] == labels[done.to]
+    }
+
+    (kept, dropped) = (labels[span.from], labels[span.to])
+    if kept != dropped {
+      labels = labels.map(label => if label == dropped { kept } else { label })
+    }
+  }
+
+  labels
 }
 
 // How many bonds lie between two sets of places. If no way joins them, it's more than any way has.
