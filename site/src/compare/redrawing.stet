@@ -1,5 +1,5 @@
 // What it means to alternate two drawings, which the claims about bond orders are stated in.
-import ../chemistry/molecule { Molecule }
+import ../chemistry/molecule { Bond, Molecule }
 import ../chemistry/rings { lies_in_ring }
 import ./matching { Ends, Matching }
 import ./skeleton { Node, describes }
@@ -56,4 +56,53 @@ pub proof fn links_stay(drawn: Molecule, other: Molecule) {
   claim every a: Size {
     every b: Size { other.is_linked(a, b) == drawn.is_linked(a, b) }
   }
+}
+
+// How much an alternation raises the order of the link between two atoms.
+pub spec fn order_change(drawn: Molecule, other: Molecule, a: Size?, b: Size?) -> Int {
+  opaque
+
+  claim -3 <= result <= 3
+
+  other.link_order(a, b) - drawn.link_order(a, b)
+}
+
+pub proof fn only_rings_change(drawn: Molecule, other: Molecule, a: Size?, b: Size?) {
+  require is_alternation(drawn, other)
+  claim order_change(drawn, other, a, b) == order_change(drawn, other, b, a)
+  claim order_change(drawn, other, a, b) == 0
+    or (a is some(x)
+      and b is some(y)
+      and drawn.is_linked(x, y)
+      and other.is_linked(x, y)
+      and lies_in_ring(drawn, x, y))
+
+  links_stay(drawn, other)
+  if a is some(x)
+      and b is some(y)
+      and drawn.bonds.find_where(bond => bond.joins(x, y)) is some(at) {
+    prove other.bonds[at].joins(x, y)
+  }
+}
+
+// What an alternation adds to one of an atom's bonds, it takes from the others.
+pub proof fn changes_cancel(drawn: Molecule, other: Molecule, atom: Size) {
+  require is_alternation(drawn, other) and atom < drawn.atoms.size
+  claim drawn.bonds.sum(bond => change_at(drawn, other, bond, atom)) == 0
+
+  prove every at, bond in drawn.bonds {
+    order_change(drawn, other, bond.from, bond.to) == other.bonds[at].order - bond.order
+  }
+
+  prove every n in 0..=drawn.bonds.size {
+    drawn.bonds[..n].sum(bond => change_at(drawn, other, bond, atom))
+      == other.bonds[..n].sum(bond => if bond.touches(atom) { Int(bond.order) } else { 0 })
+        - drawn.bonds[..n].sum(bond => if bond.touches(atom) { Int(bond.order) } else { 0 })
+  }
+
+  prove drawn.indexes()[atom] == atom
+}
+
+pub spec fn change_at(drawn: Molecule, other: Molecule, bond: Bond, atom: Size) -> Int {
+  if bond.touches(atom) { order_change(drawn, other, bond.from, bond.to) } else { 0 }
 }

@@ -1,6 +1,6 @@
 // The rules on alternated rings, as they're proved of every account that's shown.
 import ./account { Account, Finding, is_named }
-import ./alternation { can_be_reconciled, reconciles }
+import ./alternation { can_be_reconciled, leaves_none_out, reconciles }
 import ./matching { Ends }
 import ./overlay { Overlay, Span, span_at }
 import ./redrawing { Redrawing }
@@ -10,7 +10,9 @@ part proofs/ring_rules
 
 pub spec fn keeps_the_ring_rules(account: Account) -> Bool {
   opaque
-  names_each_difference_once(account) and passes_nothing_off(account)
+  names_each_difference_once(account)
+    and passes_nothing_off(account)
+    and reports_nothing_needlessly(account)
 }
 
 // The bonds that are drawn differently, and no others, are on the "Alternated" line or another.
@@ -29,6 +31,22 @@ spec fn names_each_difference_once(account: Account) -> Bool {
 // A change of bond order that no alternation removes is never passed off as alternation.
 spec fn passes_nothing_off(account: Account) -> Bool {
   any redrawn: Redrawing { leaves_only_the_real(redrawn, account) }
+}
+
+// A difference that alternating would remove is never reported as a real one. No alternation takes
+// one of those bonds away without making another differ.
+spec fn reports_nothing_needlessly(account: Account) -> Bool {
+  every redrawn: Redrawing {
+    if leaves_only_the_real(redrawn, account) { leaves_all_the_real(redrawn, account) }
+  }
+}
+
+spec fn leaves_all_the_real(redrawn: Redrawing, account: Account) -> Bool {
+  every later in account.matching.places {
+    every earlier in account.matching.places {
+      if account.names((earlier, later), false) { redrawn.differs_at((earlier, later)) }
+    }
+  }
 }
 
 // Whether an alternation makes every matched bond agree, apart from those named on other lines.

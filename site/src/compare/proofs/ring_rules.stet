@@ -67,7 +67,7 @@ pub proof fn rules_follow(
   }
 
   require name_each_difference(findings, overlay, alternated)
-  require can_be_reconciled(overlay, alternated)
+  require can_be_reconciled(overlay, alternated) and leaves_none_out(overlay, alternated)
   claim keeps_the_ring_rules(account)
 
   prove every to in 0..overlay.places.size {
@@ -85,6 +85,33 @@ pub proof fn rules_follow(
   }
 
   prove passes_nothing_off(account)
+  prove every redrawn: Redrawing {
+    if leaves_only_the_real(redrawn, account) { leaves_all_the_real(redrawn, account) }
+  } by {
+    the_real_cannot_go(redrawn, account, overlay, alternated)
+  }
+}
+
+proof fn the_real_cannot_go(
+  redrawn: Redrawing,
+  account: Account,
+  overlay: Overlay,
+  alternated: [Span],
+) {
+  require names_by_span(account, overlay, alternated) and leaves_none_out(overlay, alternated)
+  require leaves_only_the_real(redrawn, account)
+  claim leaves_all_the_real(redrawn, account)
+
+  prove every span in overlay.spans { names_span(account, overlay, alternated, span.from, span.to) }
+  prove reconciles(redrawn, overlay, alternated)
+  prove every to, later in account.matching.places {
+    every from, earlier in account.matching.places {
+      if account.names((earlier, later), false) { redrawn.differs_at((earlier, later)) }
+    }
+  } by {
+    prove names_span(account, overlay, alternated, from, to)
+    prove overlay.spans.has(span_at(overlay.matching, from, to))
+  }
 }
 
 proof fn each_is_named_once(account: Account, overlay: Overlay, alternated: [Span]) {
