@@ -48,12 +48,13 @@ pub fn compare(left: Molecule, right: Molecule, pins: [Pair]) -> Comparison? {
 
   // A search that runs out of steps gets further from one side than from the other. So a pair is
   // always searched from the same side, whichever sheet each of its molecules is on.
+  sides = Sides { left, right, left_nodes: skeleton.of(left), right_nodes: skeleton.of(right) }
   swapped_pins = pins.map(pin => pin.swapped())
-  if rank(left, pins) <= rank(right, swapped_pins) { return search_from(left, right, pins) }
-  found = search_from(right, left, swapped_pins)
+  if rank(left, pins) <= rank(right, swapped_pins) { return sides.compare(pins) }
+  found = sides.swapped().compare(swapped_pins)
   proof duplicates.is_mutual(left, right, [])
   proof duplicates.is_mutual(left, right, pins)
-  Comparison { ..found, accounts: swapped(found.accounts, left, right) }
+  Comparison { ..found, accounts: sides.swapped_back(found.accounts) }
 }
 
 pub proof fn sides_can_be_swapped(left: Molecule, right: Molecule, pins: [Pair]) {
@@ -65,6 +66,18 @@ pub proof fn sides_can_be_swapped(left: Molecule, right: Molecule, pins: [Pair])
   spec swapped_pins = pins.map(pin => pin.swapped())
   prove identical(swapped_pins.map(pin => pin.swapped()), pins)
   ranks_leave_no_tie(left, right, pins, swapped_pins)
+}
+
+spec fn are_true_of(accounts: [Account], left: Molecule, right: Molecule) -> Bool {
+  every account in accounts {
+    account.matching.left == left
+      and account.matching.right == right
+      and keeps_the_ring_rules(account)
+  }
+}
+
+spec fn show_one_compound(accounts: [Account]) -> Bool {
+  every account in accounts { account.matching.is_one_compound() }
 }
 
 type Rank = (Int, List<(Int, Int)>, List<(Int, Int, Int)>, List<(Int, Int)>)
@@ -88,26 +101,31 @@ proof fn ranks_leave_no_tie(left: Molecule, right: Molecule, pins: [Pair], other
   }
 }
 
-// Explains the same matches the other way round.
-fn swapped(accounts: [Account], left: Molecule, right: Molecule) -> List<Account> {
-  proved require are_true_of(accounts, right, left)
-  claim are_true_of(result, left, right)
-  claim if show_one_compound(accounts) { show_one_compound(result) }
+type Sides { left: Molecule, right: Molecule, left_nodes: List<Node>, right_nodes: List<Node> }
+  claim describes(@left_nodes, @left) and describes(@right_nodes, @right)
 
-  (left_nodes, right_nodes) = (skeleton.of(left), skeleton.of(right))
-  accounts.map(account => explain(account.matching.swapped(), left_nodes, right_nodes))
+fn Sides.swapped(self) -> Sides {
+  Sides { left: @right, right: @left, left_nodes: @right_nodes, right_nodes: @left_nodes }
 }
 
-fn search_from(left: Molecule, right: Molecule, pins: [Pair]) -> Comparison {
-  claim are_true_of(result.accounts, left, right)
-  claim if result.verdict == :same { verdict.have_one_formula(left, right) }
-  claim if are_duplicates(left, right, []) { result.verdict == :same }
-  claim if are_duplicates(left, right, pins) or pins.is_empty() { not result.is_forced }
+// Explains the matches that were found from the other side.
+fn Sides.swapped_back(self, accounts: [Account]) -> List<Account> {
+  proved require are_true_of(accounts, @right, @left)
+  claim are_true_of(result, @left, @right)
+  claim if show_one_compound(accounts) { show_one_compound(result) }
+
+  accounts.map(account => explain(account.matching.swapped(), @left_nodes, @right_nodes))
+}
+
+fn Sides.compare(self, pins: [Pair]) -> Comparison {
+  claim are_true_of(result.accounts, @left, @right)
+  claim if result.verdict == :same { verdict.have_one_formula(@left, @right) }
+  claim if are_duplicates(@left, @right, []) { result.verdict == :same }
+  claim if are_duplicates(@left, @right, pins) or pins.is_empty() { not result.is_forced }
   claim if result.verdict == :same and not result.is_forced { show_one_compound(result.accounts) }
 
-  sides = Sides { left, right, left_nodes: skeleton.of(left), right_nodes: skeleton.of(right) }
-  free = sides.best_matches([])
-  pinned = if pins.is_empty() { free } else { sides.best_matches(pins) }
+  free = @best_matches([])
+  pinned = if pins.is_empty() { free } else { @best_matches(pins) }
   best = if pinned.cost < free.cost { pinned } else { free }
   Comparison {
     verdict: verdict.of(best.accounts[0]),
@@ -116,21 +134,6 @@ fn search_from(left: Molecule, right: Molecule, pins: [Pair]) -> Comparison {
     is_exhaustive: free.is_exhaustive and pinned.is_exhaustive,
   }
 }
-
-spec fn are_true_of(accounts: [Account], left: Molecule, right: Molecule) -> Bool {
-  every account in accounts {
-    account.matching.left == left
-      and account.matching.right == right
-      and keeps_the_ring_rules(account)
-  }
-}
-
-spec fn show_one_compound(accounts: [Account]) -> Bool {
-  every account in accounts { account.matching.is_one_compound() }
-}
-
-type Sides { left: Molecule, right: Molecule, left_nodes: List<Node>, right_nodes: List<Node> }
-  claim describes(@left_nodes, @left) and describes(@right_nodes, @right)
 
 data Best { accounts: List<Account>, cost: Int, is_exhaustive: Bool }
 

@@ -61,7 +61,7 @@ fn are_same_element(left: Molecule, right: Molecule, pair: Pair) -> Bool {
     and left.atoms[pair.left].element == right.atoms[pair.right].element
 }
 
-fn are_linked_alike(left: Molecule, right: Molecule, a: Pair, b: Pair) -> Bool {
+spec fn are_linked_alike(left: Molecule, right: Molecule, a: Pair, b: Pair) -> Bool {
   left.is_linked(a.left, b.left) == right.is_linked(a.right, b.right)
 }
 
@@ -154,9 +154,10 @@ pub fn Matching.add(edit self, pair: Pair) fails Refusal {
   if not are_same_element(@left, @right, pair) { fail Refusal.different_elements }
   spare = @places.find(Place { left: none, right: pair.right }) else fail Refusal.already_paired
   if @places[pair.left].right is not none { fail Refusal.already_paired }
+  (ours, theirs) = (@left.links(pair.left), @right.links(pair.right))
   fits = @places.all(place => {
     other = place.pair() else return true
-    are_linked_alike(@left, @right, pair, other)
+    ours.has(other.left) == theirs.has(other.right)
   })
 
   if not fits { fail Refusal.linked_differently }

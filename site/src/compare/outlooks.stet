@@ -96,7 +96,10 @@ fn links_of(molecule: Molecule) -> List<List<Size>> {
   claim are_links_of(result, molecule)
 
   atoms = molecule.indexes()
-  atoms.map(atom => atoms.filter(other => molecule.is_linked(atom, other)))
+  atoms.map(atom => {
+    linked = molecule.links(atom)
+    atoms.filter(other => linked.has(other))
+  })
 }
 
 fn first_glance(molecule: Molecule) -> Hashes {
