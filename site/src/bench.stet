@@ -52,7 +52,7 @@ pub data TooManyAtoms {}
 
 pub fn Bench.change(edit self, side: Side, change: Change) fails TooManyAtoms {
   // Moving, turning or mirroring a drawing changes neither the verdict nor the match that's shown.
-  claim if change.only_moves() {
+  claim if change is :move_atom(_, _) | :repose(_) {
     identical(@question(), old @question()) and @choice == old @choice
   }
 

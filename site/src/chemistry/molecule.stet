@@ -164,6 +164,12 @@ pub fn Molecule.charge(self) -> Int { @atoms.sum(atom => Int(atom.charge)) }
 // Whether a bond of the skeleton links two atoms. A bond to sodium or potassium isn't one, since
 // it's only an older way to draw a pair of ions.
 pub fn Molecule.is_linked(self, a: Size, b: Size) -> Bool {
+  claim result == any bond in @bonds {
+    (bond.from, bond.to) == (min(a, b), max(a, b))
+      and @atoms[bond.from].element is not :sodium | :potassium
+      and @atoms[bond.to].element is not :sodium | :potassium
+  }
+
   @bonds.any(bond => bond.joins(a, b) and @is_in_skeleton(bond))
 }
 

@@ -55,7 +55,7 @@ pub type Matching {
       == @right.count(element) - @left.count(element)
   }
 
-fn are_same_element(left: Molecule, right: Molecule, pair: Pair) -> Bool {
+spec fn are_same_element(left: Molecule, right: Molecule, pair: Pair) -> Bool {
   pair.left < left.atoms.size
     and pair.right < right.atoms.size
     and left.atoms[pair.left].element == right.atoms[pair.right].element
@@ -151,7 +151,10 @@ pub fn Matching.add(edit self, pair: Pair) fails Refusal {
   }
 
   if pair.left >= @left.atoms.size or pair.right >= @right.atoms.size { fail Refusal.no_such_atom }
-  if not are_same_element(@left, @right, pair) { fail Refusal.different_elements }
+  if @left.atoms[pair.left].element != @right.atoms[pair.right].element {
+    fail Refusal.different_elements
+  }
+
   spare = @places.find(Place { left: none, right: pair.right }) else fail Refusal.already_paired
   if @places[pair.left].right is not none { fail Refusal.already_paired }
   (ours, theirs) = (@left.links(pair.left), @right.links(pair.right))

@@ -42,6 +42,10 @@ pub fn of(account: Account) -> Verdict {
 }
 
 pub fn have_one_formula(left: Molecule, right: Molecule) -> Bool {
+  claim result
+    == (left.charge() == right.charge()
+      and every element: Element { left.count(element) == right.count(element) })
+
   Element.all.all(element => left.count(element) == right.count(element))
     and left.charge() == right.charge()
 }
