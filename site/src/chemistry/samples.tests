@@ -1,7 +1,7 @@
 // Molecules for generated tests.
 import random
-import ./element { DrawnElement }
-import ./molecule { Atom, Molecule }
+import ./element { Charge, DrawnElement }
+import ./molecule { Atom, Bond, Molecule }
 
 const common_elements: List<DrawnElement> = [:carbon, :carbon, :carbon, :nitrogen, :oxygen]
 
@@ -21,6 +21,41 @@ pub fn random_molecule(seed: Int, size: Int) -> Molecule {
 fn strengthen(edit molecule: Molecule, a: Size, b: Size) {
   if a == b or molecule.hydrogens(a) == 0 or molecule.hydrogens(b) == 0 { return }
   molecule.set_bond(a, b, min(molecule.order_between(a, b) + 1, 3))
+}
+
+const odd_elements: List<DrawnElement> = [
+  :carbon, :carbon, :nitrogen, :oxygen, :sulfur, :sulfur, :phosphorus, :chlorine, :sodium,
+]
+
+// A molecule with charges, metals and higher valences. Now and then an atom has too many bonds.
+pub fn odd_molecule(seed: Int, size: Int) -> Molecule {
+  var rng = random.new(seed + 1), molecule = random_molecule(seed, size)
+  for at, plain in copy molecule.atoms {
+    element = odd_elements[rng.below(odd_elements.size)]
+    charge: Charge = if rng.chance(0.3) { rng.below(3) - 1 } else { 0 }
+    molecule.set_atom(at, Atom { element, charge })
+    if molecule.is_overbonded(at) and rng.chance(0.95) { molecule.set_atom(at, plain) }
+  }
+
+  molecule
+}
+
+// The same skeleton with other bond orders and charges. Most of the changes keep every hydrogen.
+pub fn disturbed(take molecule: Molecule, seed: Int) -> Molecule {
+  var rng = random.new(seed + 2)
+  for _ in 0..10 * molecule.bonds.size {
+    var changed = copy molecule
+    for _ in 0..=rng.below(2) {
+      Bond { from, to, .. } = molecule.bonds[rng.below(molecule.bonds.size)]
+      changed.set_bond(from, to, 1 + rng.below(3))
+      for at in [from, to] { changed.set_atom(at, Atom { ..molecule.atoms[at], charge: rng.below(3) - 1 }) }
+    }
+
+    keeps_hydrogens = molecule.indexes().all(at => changed.hydrogens(at) == molecule.hydrogens(at))
+    if not changed.has_fault() and (keeps_hydrogens or rng.chance(0.02)) { molecule = changed }
+  }
+
+  molecule
 }
 
 // The same molecule, as if its atoms had been drawn in another order.

@@ -1,4 +1,4 @@
-import ../chemistry/samples { random_molecule, renumbered }
+import ../chemistry/samples { disturbed, odd_molecule, random_molecule, renumbered }
 import ../chemistry/smiles
 import ./account { Kind }
 
@@ -163,5 +163,31 @@ test "every pin is kept, and every difference has a name" (seeds: (u16, u16), pi
   for account in compared(left, right, pins: pins).accounts {
     expect pins.all(pin => account.matching.pairs().has(pin))
     expect account.differences.all(difference => difference.finding.kind != :other)
+  }
+}
+
+fn charge_change(account: Account, kind: Kind) -> Int {
+  Matching { left, right, .. } = account.matching
+  account.differences
+    .filter(difference => difference.finding.kind == kind)
+    .flat_map(difference => difference.finding.places.filter_map(place => place.pair()))
+    .sum(pair => Int(right.atoms[pair.right].charge) - left.atoms[pair.left].charge)
+}
+
+// No claim covers charges in the lines, or says that the check on an alternation never refuses one.
+test "with any elements and charges, a real line is shown just for a real difference" (seed: u32) {
+  set_time_limit(120s)
+  for turn in 0..20 {
+    left = odd_molecule(seed + turn, 2 + turn % 7)
+    comparison = compared(left, renumbered(disturbed(left, seed + turn), seed))
+    for account in comparison.accounts {
+      kinds = account.differences.map(difference => difference.finding.kind)
+      is_real = kinds.any(kind => not kind.is_only_drawing)
+      expect comparison.verdict == :faulty or is_real == (comparison.verdict != :same)
+      expect charge_change(account, :charge_redrawn) == 0 and not kinds.has(:other)
+      expect account.differences.all(
+        it => it.finding.kind != :bonds_redrawn or it.finding.bonds != []
+      )
+    }
   }
 }

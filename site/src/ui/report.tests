@@ -58,6 +58,14 @@ test "the ledger leads from one formula to the other" {
   expect column(tab, 6) == ["S", "0", "+1", "+1", "2"]
 }
 
+test "a line that's only the drawing has no figure in the ledger" {
+  tab = open_pair("OC1=CC=CC=C1Cl", "OC1C=CC=CC=1Br")
+  expect tab.texts(css(".difference b")) == ["Replaced.", "Only the drawing."]
+  expect column(tab, 3) == ["H", "5", "·", "·", "5"]
+  expect column(tab, 4) == ["Br", "0", "+1", "·", "1"]
+  expect column(tab, 5) == ["Cl", "1", "−1", "·", "0"]
+}
+
 test "every verdict says that three-dimensional form is unchecked" {
   tab = open_page()
   for (example, verdict) in [
