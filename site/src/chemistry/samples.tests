@@ -48,7 +48,9 @@ pub fn disturbed(take molecule: Molecule, seed: Int) -> Molecule {
     for _ in 0..=rng.below(2) {
       Bond { from, to, .. } = molecule.bonds[rng.below(molecule.bonds.size)]
       changed.set_bond(from, to, 1 + rng.below(3))
-      for at in [from, to] { changed.set_atom(at, Atom { ..molecule.atoms[at], charge: rng.below(3) - 1 }) }
+      for at in [from, to] {
+        changed.set_atom(at, Atom { ..molecule.atoms[at], charge: rng.below(3) - 1 })
+      }
     }
 
     keeps_hydrogens = molecule.indexes().all(at => changed.hydrogens(at) == molecule.hydrogens(at))

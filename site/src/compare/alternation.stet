@@ -158,7 +158,7 @@ fn choice_for(overlay: Overlay, span: Span, may_differ: Bool) -> Choice {
   Choice { span, shifts }
 }
 
-// The most promising come first.
+// The shifts that pair a change on the left with one on the right, the most promising first.
 fn shifts_from(lefts: [Int], rights: [Int], span: Span, may_differ: Bool) -> List<Shift> {
   claim every shift: Shift {
     if lefts.has(shift.left)

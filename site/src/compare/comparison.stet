@@ -167,7 +167,6 @@ fn Sides.simplest(self, matchings: [Matching], is_exhaustive: Bool) -> Best {
   prove every at, account in accounts { account.matching == matchings[at] }
   simplest = accounts.min_by(account => @cost(account)) else panic("there's always a proposal")
   cost = @cost(simplest)
-  prove every account in accounts { cost <= @cost(account) }
   size = simplest.matching.pairs().size
   ties =
     accounts.filter(account => @cost(account) == cost and account.matching.pairs().size == size)

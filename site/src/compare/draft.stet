@@ -98,7 +98,6 @@ pub fn Draft.finish(take self, changed: [Size], limit: Int) -> Outcome? {
   // Bonds that aren't joined have no say in one another, so each system is searched by itself.
   labels = labels_of(@choices.map(choice => choice.span), @surpluses.size)
   while not @choices.is_empty() {
-    invariant keep_apart(labels, @choices) and outcome.unlike.size < limit
     invariant every plan: Plan {
       if (old self).allows(plan) {
         @allows(plan) and outcome.unlike.size + @cost(plan) <= (old self).cost(plan)
@@ -162,7 +161,6 @@ fn Draft.branch(self, limit: Int) -> Outcome? {
   Choice { span, shifts } = @choices[index]
   var best: Outcome? = none
   for at, shift in shifts {
-    invariant if best is some(it) { it.unlike.size < limit }
     invariant every plan: Plan {
       if @allows(plan) and shifts[..at].has(shift_in(plan, span)) {
         @cost(plan) >= (best?.unlike.size else limit)
@@ -209,7 +207,6 @@ fn Draft.settle(edit self) -> Outcome {
   @choices.retain(choice => choice.shifts.size > 1)
   var outcome = Outcome {}
   for done, choice in settled {
-    invariant @surpluses.size == old @surpluses.size
     invariant every plan: Plan {
       if (old self).allows(plan) {
         outcome.unlike.size == settled[..done].count(it => is_left_unlike(plan, it.span))
@@ -259,11 +256,6 @@ fn Draft.narrow(edit self, take changed: List<Size>) -> Bool {
 
     here = List.filled_by(@choices.size, Size).filter(index => @choices[index].span.touches(at))
     for index in here {
-      invariant are_all_at(here, @choices, at)
-      invariant every plan: Plan {
-        if (old self).allows(plan) { @allows(plan) and @cost(plan) == (old self).cost(plan) }
-      }
-
       shifts = @viable_shifts(at, here, index)
       if shifts.is_empty() { return false }
       if shifts.size == @choices[index].shifts.size { continue }
@@ -352,20 +344,8 @@ fn sums_of(totals: [Shift], shifts: [Shift]) -> List<Shift> {
   }
 
   var sums = List<Shift>()
-  for done, total in totals {
-    invariant every earlier in totals[..done] {
-      every shift in shifts { has_sum(sums, earlier, shift) }
-    }
-
-    for at, shift in shifts {
-      invariant every earlier in totals[..done] {
-        every it in shifts { has_sum(sums, earlier, it) }
-      }
-
-      invariant every it in shifts[..at] { has_sum(sums, total, it) }
-
-      sums.push_unique(total.plus(shift))
-    }
+  for total in totals {
+    for shift in shifts { sums.push_unique(total.plus(shift)) }
   }
 
   sums

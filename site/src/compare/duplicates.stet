@@ -56,7 +56,6 @@ fn Search.finish(self, pairs: List<Pair>, atom: Size) -> Matching? {
     prove every partners: List<Size> {
       if @leads_to(partners, pairs, atom) { matching.is_one_compound() }
     } by {
-      partners_can_be_paired(@left, @right, partners, pairs)
       partners_make_one_compound(matching, partners)
     }
 
@@ -70,12 +69,6 @@ fn Search.finish(self, pairs: List<Pair>, atom: Size) -> Matching? {
 
     pair = Pair { left: atom, right: partner }
     longer = copy pairs + [pair]
-    prove every partners: List<Size> {
-      if @leads_to(partners, pairs, atom) and partners[atom] == partner {
-        @leads_to(partners, longer, atom + 1)
-      }
-    }
-
     if @fits(longer, pair) and @finish(longer, atom + 1) is some(matching) { return matching }
   }
 

@@ -16,10 +16,8 @@ pub fn explain(matching: Matching, left: [Node], right: [Node]) -> Account {
   overlay = Overlay(matching, left, right)
   alternated = alternation.reconciled(overlay)
   var findings = groups.findings(overlay) + shifts.findings(overlay, alternated)
-  spec unsorted = findings
   findings.sort_by(finding => Int(finding.kind))
   account = Account(matching, findings)
-  proof ring_rules.naming_survives_sorting(unsorted, findings, overlay, alternated)
   proof ring_rules.rules_follow(account, findings, overlay, alternated)
   account
 }

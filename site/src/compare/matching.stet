@@ -117,7 +117,6 @@ pub fn Matching.of(left: Molecule, right: Molecule, pairs: [Pair]) -> Matching {
 
   var matching = Matching(left, right)
   for at, pair in pairs {
-    invariant matching.left == left and matching.right == right
     invariant every made: Pair {
       if matching.has(made) { pairs.has(made) }
     }
@@ -195,10 +194,8 @@ proof fn swapping_keeps_all(one: Matching, other: Matching) {
   prove every place in other.places {
     if one.keeps_all() { other.keeps(place) }
   } by {
-    if place.left is some(atom)
-        and one.places.first_where(it => it.right == atom)?.pair() is some(pair) {
-      prove one.has(pair) and other.has(pair.swapped())
-    } else if place.right is some(atom) and one.places[atom].pair() is some(pair) {
+    // Each of the other's atoms on the right has a place of its own in the one, with a partner.
+    if place.left is none and place.right is some(atom) and one.places[atom].pair() is some(pair) {
       prove one.has(pair) and other.has(pair.swapped())
     }
   }

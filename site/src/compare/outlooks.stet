@@ -60,7 +60,6 @@ pub fn Outlooks.of(left: Molecule, right: Molecule) -> Outlooks? {
   (our_links, their_links) = (links_of(left), links_of(right))
   var ours = first_glance(left), theirs = first_glance(right)
   for _ in 0..left.atoms.size {
-    invariant is_square(ours, left.atoms.size) and is_square(theirs, left.atoms.size)
     invariant every partners: List<Size> {
       if is_renumbered(left, right, partners) { agree(ours, theirs, partners) }
     }

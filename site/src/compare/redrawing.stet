@@ -76,13 +76,6 @@ pub proof fn only_rings_change(drawn: Molecule, other: Molecule, a: Size?, b: Si
       and drawn.is_linked(x, y)
       and other.is_linked(x, y)
       and lies_in_ring(drawn, x, y))
-
-  links_stay(drawn, other)
-  if a is some(x)
-      and b is some(y)
-      and drawn.bonds.find_where(bond => bond.joins(x, y)) is some(at) {
-    prove other.bonds[at].joins(x, y)
-  }
 }
 
 // What an alternation adds to one of an atom's bonds, it takes from the others.

@@ -87,9 +87,25 @@ proof fn is_a_plan(redrawn: Redrawing, overlay: Overlay, may_differ: [Span], sta
     judged_alike(redrawn, overlay, span)
   }
 
-  prove every n in 0..=overlay.spans.size {
-    start.choices[..n].count(choice => is_left_unlike(plan, choice.span))
-      == overlay.spans[..n].filter(span => stays_unlike(redrawn, overlay, span)).size
+  costs_alike(redrawn, overlay, plan, start.choices, overlay.spans)
+}
+
+proof fn costs_alike(
+  redrawn: Redrawing,
+  overlay: Overlay,
+  plan: Plan,
+  choices: [Choice],
+  spans: [Span],
+) {
+  require choices.size == spans.size and every at, span in spans {
+    is_left_unlike(plan, choices[at].span) == stays_unlike(redrawn, overlay, span)
+  }
+
+  claim choices.count(choice => is_left_unlike(plan, choice.span))
+    == spans.filter(span => stays_unlike(redrawn, overlay, span)).size
+
+  if spans.size > 0 {
+    costs_alike(redrawn, overlay, plan, choices[..spans.size - 1], spans[..spans.size - 1])
   }
 }
 
@@ -122,7 +138,6 @@ proof fn same_terms_add_up_alike(ours: [Term], theirs: [Term]) {
 
   last = ours.last() else return
   if last.change != 0 and theirs.find_where(term => term == last) is some(at) {
-    sum_without(theirs, at, term => term.change)
     same_terms_add_up_alike(ours[..ours.size - 1], theirs.without(at))
   } else {
     same_terms_add_up_alike(ours[..ours.size - 1], theirs)
@@ -170,13 +185,6 @@ proof fn gains_cancel(
   plan = plan_of(redrawn, overlay)
   prove every span in overlay.spans {
     gain(plan, span, at, on_left) == span_term(drawn, other, overlay, span, at, on_left).change
-  } by {
-    redrawing.only_rings_change(
-      drawn,
-      other,
-      atom_at(overlay, span.from, on_left),
-      atom_at(overlay, span.to, on_left),
-    )
   }
 
   of_spans = overlay.spans.map(span => span_term(drawn, other, overlay, span, at, on_left))
@@ -275,12 +283,8 @@ proof fn bond_is_a_span(
   redrawing.only_rings_change(drawn, other, bond.from, bond.to)
   neighbor = bond.other_end(atom)
   there = place_of(overlay, neighbor, on_left)
-  prove there != at and atom_at(overlay, there, on_left) == neighbor
-  prove drawn.is_linked(atom, neighbor) and drawn.is_linked(neighbor, atom)
   span = span_at(overlay.matching, min(at, there), max(at, there))
-  prove span.left_order + span.right_order > 0
   prove overlay.spans.has(span)
-  prove span_term(drawn, other, overlay, span, at, on_left) == term
 }
 
 spec fn place_of(overlay: Overlay, atom: Size, on_left: Bool) -> Size {

@@ -20,17 +20,6 @@ proof fn systems_are_apart(
       gains(plan, if labels.get(at) == label { system.choices } else { rest.choices }, at, on_left)
         == gains(plan, whole.choices, at, on_left)
     }
-  } by {
-    filter_sum(
-      whole.choices,
-      choice => has_label(labels, choice, label),
-      choice => gain(plan, choice.span, at, on_left),
-    )
-    filter_sum(
-      whole.choices,
-      choice => not has_label(labels, choice, label),
-      choice => gain(plan, choice.span, at, on_left),
-    )
   }
 }
 
@@ -63,11 +52,6 @@ proof fn gains_by_index(
     == gains(plan, choices, at, on_left)
 
   gains_over(plan, choices, here, at, on_left)
-  prove every n in 0..=here.size {
-    here[..n].filter(other => other != index).sum(it => gain_by(plan, choices, it, at, on_left))
-        + (if here[..n].has(index) { gain_by(plan, choices, index, at, on_left) } else { 0 })
-      == here[..n].sum(it => gain_by(plan, choices, it, at, on_left))
-  }
 }
 
 proof fn gains_over(plan: Plan, choices: [Choice], here: [Size], at: Size, on_left: Bool) {
@@ -78,9 +62,4 @@ proof fn gains_over(plan: Plan, choices: [Choice], here: [Size], at: Size, on_le
   last = choices.size - 1
   rest = if here.find_where(it => it == last) is some(found) { here.without(found) } else { here }
   gains_over(plan, choices[..last], rest, at, on_left)
-  sum_same(
-    rest,
-    it => gain_by(plan, choices, it, at, on_left),
-    it => gain_by(plan, choices[..last], it, at, on_left),
-  )
 }

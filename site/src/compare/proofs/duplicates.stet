@@ -1,9 +1,5 @@
+// Why a renumbering of the atoms makes a match, and can be read from either side.
 part of duplicates
-
-proof fn partners_can_be_paired(left: Molecule, right: Molecule, partners: [Size], pairs: [Pair]) {
-  require is_renumbered(left, right, partners) and keeps_to(partners, pairs)
-  claim can_all_be_made(left, right, pairs)
-}
 
 proof fn partners_make_one_compound(matching: Matching, partners: [Size]) {
   require is_redrawn(matching.left, matching.right, partners)
@@ -16,9 +12,6 @@ proof fn partners_make_one_compound(matching: Matching, partners: [Size]) {
       prove matching.places[ours].right == atom
     }
   }
-
-  prove every at, place in matching.places { place == Place { left: at, right: partners[at] } }
-  prove every place in matching.places { matching.keeps(place) }
 }
 
 pub proof fn holds_with_fewer_pins(left: Molecule, right: Molecule, pins: [Pair], fewer: [Pair]) {
@@ -37,14 +30,7 @@ pub proof fn is_mutual(left: Molecule, right: Molecule, pins: [Pair]) {
     }
   } by {
     is_redrawn_back(left, right, partners)
-    prove keeps_to(inverse(partners), pins.map(pin => pin.swapped()))
-    is_witness(right, left, pins.map(pin => pin.swapped()), inverse(partners))
   }
-}
-
-proof fn is_witness(left: Molecule, right: Molecule, pins: [Pair], partners: List<Size>) {
-  require is_redrawn(left, right, partners) and keeps_to(partners, pins)
-  claim are_duplicates(left, right, pins)
 }
 
 // Each partner's own atom.

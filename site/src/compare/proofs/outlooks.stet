@@ -9,7 +9,6 @@ proof fn order_is_ignored(row: [u32], shuffled: [Size], atoms: [Int]) {
 
   last = shuffled.last() else return
   at = atoms.find(last) else return
-  sum_without(atoms, at, atom => hash_at(row, atom))
   order_is_ignored(row, shuffled[..shuffled.size - 1], atoms.without(at))
 }
 
@@ -21,13 +20,6 @@ proof fn sums_agree(ours: [u32], theirs: [u32], partners: [Size]) {
   atoms = range_list(0, partners.size)
   prove every partner in partners { atoms[partner] == partner }
   order_is_ignored(theirs, partners, atoms)
-  prove every n in 0..=partners.size {
-    ours[..n].sum(Int) == partners[..n].sum(atom => hash_at(theirs, atom))
-  }
-
-  prove every n in 0..=partners.size {
-    theirs[..n].sum(Int) == atoms[..n].sum(atom => hash_at(theirs, atom))
-  }
 }
 
 // A row with 0 for each atom that isn't linked to this one.
@@ -39,12 +31,6 @@ spec fn linked_only(molecule: Molecule, row: [u32], atom: Size) -> List<u32> {
 proof fn sum_over_links(molecule: Molecule, links: [List<Size>], row: [u32], atom: Size) {
   require are_links_of(links, molecule) and atom < links.size
   claim links[atom].sum(other => hash_at(row, other)) == linked_only(molecule, row, atom).sum(Int)
-
-  filter_sum(
-    molecule.indexes(),
-    other => molecule.is_linked(atom, other),
-    other => hash_at(row, other),
-  )
 }
 
 proof fn hashes_agree(
@@ -63,6 +49,7 @@ proof fn hashes_agree(
   require every other, partner in partners { ours[other] == theirs[partner] }
   claim next_hash(ours, our_links, atom) == next_hash(theirs, their_links, partners[atom])
 
+  // On each side, the sum over an atom's links is a sum over all the atoms.
   sum_over_links(left, our_links, ours, atom)
   sum_over_links(right, their_links, theirs, partners[atom])
   sums_agree(linked_only(left, ours, atom), linked_only(right, theirs, partners[atom]), partners)

@@ -1,18 +1,6 @@
 // Carries what's proved of an overlay's spans over to the bonds that an account's lines name.
 part of ring_rules
 
-pub proof fn naming_survives_sorting(
-  proposed: [Finding],
-  sorted: [Finding],
-  overlay: Overlay,
-  alternated: [Span],
-) {
-  require is_permutation(sorted, proposed) and name_each_difference(proposed, overlay, alternated)
-  claim name_each_difference(sorted, overlay, alternated)
-
-  permutation_has_same_items(sorted, proposed)
-}
-
 // Whether the account names just the spans that differ, and calls just some of them alternated.
 spec fn names_by_span(account: Account, overlay: Overlay, alternated: [Span]) -> Bool {
   account.matching == overlay.matching and every to in 0..overlay.places.size {
@@ -84,7 +72,6 @@ pub proof fn rules_follow(
     reconciling_leaves_the_real(redrawn, account, overlay, alternated)
   }
 
-  prove passes_nothing_off(account)
   prove every redrawn: Redrawing {
     if leaves_only_the_real(redrawn, account) { leaves_all_the_real(redrawn, account) }
   } by {
@@ -109,7 +96,6 @@ proof fn the_real_cannot_go(
       if account.names((earlier, later), false) { redrawn.differs_at((earlier, later)) }
     }
   } by {
-    prove names_span(account, overlay, alternated, from, to)
     prove overlay.spans.has(span_at(overlay.matching, from, to))
   }
 }
@@ -136,7 +122,6 @@ proof fn reconciling_leaves_the_real(
     }
   } by {
     differs_only_at_spans(redrawn, overlay, from, to)
-    prove names_span(account, overlay, alternated, from, to)
   }
 }
 
