@@ -19,18 +19,26 @@ Undo takes back any change to the pair, including opening another. Without a poi
 
 Each proof is about a call that returns, and none is about what the page draws.
 
-- **Matched atoms are the same element, and are paired one to one.** This is proved of every match, whatever the search or a pin proposes. So is that two matched atoms are bonded in one drawing just when they are in the other, leaving aside bonds to sodium and potassium.
+- **Matched atoms are the same element, and are paired one to one.** This is proved of every match, whatever the search or a pin proposes. So is that two matched atoms are bonded in one drawing just when they are in the other, leaving aside bonds to sodium and potassium, and that a pair is refused only if it would break one of these rules.
 - **Moving or mirroring a drawing never changes the verdict.** The comparison is given no coordinates, and it's proved that moving an atom, or shifting, turning or mirroring a drawing, leaves all that it's given as it was. That the Move tool and the Turn and Mirror buttons make just those changes is only tested.
-- **The listed differences account exactly for the difference in atom counts.** This is proved for each element, hydrogen included, and so is that every unmatched atom is in a listed difference. How many hydrogens an atom carries is only tested, as are what each difference is called and its sentence.
-- **"Same compound" is said only if** every atom is matched and keeps its hydrogens, the total charge is the same, and no atom was found to have too many bonds. That's proved, and so is that the two then have one formula. That a duplicate is always recognized, whatever its pins or the order of its atoms, is only tested.
-- **A difference that alternating the rings would remove is never reported as a real one, and a change of bond order that no alternation removes is never passed off as alternation.** This is only tested, against trying every alternation of generated pairs, pinned and not.
+- **Swapping the two sides never changes the verdict,** with or without pins. This is proved. That the same matches are offered is only tested.
+- **An atom carries the fewest hydrogens that bring it to one of its valences.** A metal carries none, and nor does an atom with too many bonds. This is proved against the table of valences in chemistry/element.stet, and so is which atoms have too many bonds. The table is tested on known compounds. That the only nitrogen let off a fifth bond is a nitro group's is only tested.
+- **The listed differences account exactly for the difference in atom counts.** This is proved for each element, hydrogen included. So is that every unmatched atom, and every atom whose hydrogens differ, is in a listed difference, and that **a line marked "Only the drawing" changes no count.** Whether a group is called moved, added or replaced is only tested, as are the sentences and what the lines say of charges.
+- **"Same compound" is said just when the two are duplicates.** That is, their atoms can all be matched so that each keeps its hydrogens, the total charge is the same, and no atom has too many bonds. Both directions are proved, whatever the pins or the order of the atoms, and so is that the two then have one formula. That the search for a duplicate ends soon is only tested.
+- **"Same compound" has only lines marked "Only the drawing",** unless pins force a poorer match, which the page then says. This is proved, and so is that pins which are right about a duplicate never do. That a pair with any other verdict, and no atom with too many bonds, has a real line is only tested.
+- **A difference that alternating the rings would remove is never reported as a real one.** It's proved, of every match that's offered, that each matched bond that's drawn differently is listed either as alternated or on another line. It's also proved that no alternation makes one of those other bonds agree, without making a further bond differ.
+- **A change of bond order that no alternation removes is never passed off as alternation.** This is checked on every call. The search's shifts are made on copies of the two molecules, and the comparison panics unless a check passes them. That check is proved to pass only an alternation, in which every atom keeps its hydrogens and its charge, and which makes all the bonds listed as alternated agree. That the search's answer always passes is only tested.
+  - Both of these rules take on trust which bonds lie in a ring, which is tested against a slow model. They're also tested against trying every alternation of generated pairs, which alone covers that a line names as few bonds as it can, and none of a separate ring.
+  - They're about the line that says "Double bonds alternate", and not about the other two that are marked "Only the drawing".
 - **Three-dimensional form is declared unchecked,** beside every verdict, in the list of records and in the CSV. This is only tested.
 
-The rest is only tested too: the search, which is compared with trying every match on small molecules, the turn, the sketching tools, SMILES, saving, and what the page shows.
+The rest is only tested too: the search for a shared skeleton, which is compared with trying every match on small molecules, which verdict two different compounds get, the turn, the sketching tools, SMILES, saving, and what the page shows.
 
 ## Where the brief was silent
 
 - Drawings that differ only in where double bonds and charges sit are the same compound. That covers alternated rings, a charge that wanders, a nitro group drawn without charges, and a salt drawn with a bond to sodium or potassium. If a hydrogen has moved, they aren't the same, and get a verdict of their own.
+  - One compound may be drawn with other bond orders that no alternation leads to, as when benzothiadiazole's sulfur is given four bonds. Those bonds are listed as "Only the drawing", but aren't called alternated.
+  - Bonds that differ next to a charge that has moved are part of that charge's "Only the drawing" line. So between two different compounds, that line can take in a double bond that an added group has really used up. The group is still listed.
 - To alternate a drawing is to shift its double bonds round a ring or fused rings, with every atom keeping its hydrogens and its charge. The rings may include atoms that have no partner. In whichever match is shown, the bonds that are drawn differently but agree once one drawing or both is alternated are listed and colored as "Only the drawing". The drawings themselves stay as they were drawn.
   - A difference that no alternation removes is still listed, without the bonds of a separate ring that's merely alternated. That aside, its line names as few bonds as it can.
   - Only bonds that are drawn differently are named. Moving a difference onto a bond that's drawn alike doesn't count as removing it, so a line may run round a ring that's fused to the real change.
@@ -39,7 +47,8 @@ The rest is only tested too: the search, which is compared with trying every mat
 - An atom with too many bonds is ringed in red, and that verdict comes before any other.
 - Two compounds have "much in common" if at least half of the larger one's drawn atoms are matched, or are in a group that only moved.
 - The match that's shown is the simplest to explain of those that were found, which isn't always the largest. A search keeps up to 24 equally good matches.
-- The search has a limit on its steps, which large and unlike dyes can reach. The page then says so. The search for alternations has none, and an impossible drawing, such as twelve atoms all bonded to one another, can stall it.
+- The search has a limit on its steps, which large and unlike dyes can reach. The page then says so. The searches for a duplicate and for alternations have none, and an impossible drawing, such as twelve atoms all bonded to one another, can stall the second.
+- A pair is always searched from the smaller molecule's side, whichever sheet it's on.
 - The verdict comes from the best match with or without the pins. Pins that force a poorer match are followed, and pointed out.
 - The decision is the chemist's, but one that goes against the verdict is questioned first. A pair has one record, and is the same pair while its names and its molecules are unchanged. The record has the pins and the differences as they were when she last pressed a decision.
 - A drawing has up to 80 atoms of C, N, O, S, P, F, Cl, Br, I, Na and K, each with a charge from −1 to +1. So metal complexes, isotopes and radicals can't be drawn. Cages and large rings from SMILES may need tidying by hand.
@@ -50,7 +59,7 @@ The rest is only tested too: the search, which is compared with trying every mat
 | In site/src | What's there |
 |-|-|
 | chemistry/ | Molecules, formulas, rings and SMILES |
-| compare/ | The searches for a match and for alternations, the proved matching and account, and the verdict |
+| compare/ | The searches for a match, a duplicate and alternations, the matching, the account and the verdict. Most rules are claimed in comparison.stet, account.stet and ring_rules.stet, and proofs/ has the lemmas |
 | drawing/ | Coordinates: layout, the sketching tools, the turn, and a formula's lines |
 | words/ | The sentences, and the names of groups |
 | bench.stet, marks.stet, records.stet, examples.stet | The pair with its pins, what's marked on it, what's recorded of it, and pairs to try |
