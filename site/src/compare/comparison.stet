@@ -32,9 +32,9 @@ pub fn compare(left: Molecule, right: Molecule, pins: [Pair]) -> Comparison? {
   // on alternated rings.
   claim if result is some(it) { are_true_of(it.accounts, left, right) }
 
-  // A duplicate is always recognized, whatever its pins or the order of its atoms. Pins that are
-  // right about it are never said to force a poorer match.
-  claim if result is some(it) and are_duplicates(left, right, []) { it.verdict == :same }
+  // Duplicates, and only they, are called the same, whatever the pins or the order of the atoms.
+  // Pins that are right about them are never said to force a poorer match.
+  claim if result is some(it) { (it.verdict == :same) == are_duplicates(left, right, []) }
   claim if result is some(it) and are_duplicates(left, right, pins) { not it.is_forced }
 
   // Beside "Same compound" every line is only the drawing, unless pins force a poorer match.
@@ -53,6 +53,7 @@ pub fn compare(left: Molecule, right: Molecule, pins: [Pair]) -> Comparison? {
   if rank(left, pins) <= rank(right, swapped_pins) { return sides.compare(pins) }
   found = sides.swapped().compare(swapped_pins)
   proof duplicates.is_mutual(left, right, [])
+  proof duplicates.is_mutual(right, left, [])
   proof duplicates.is_mutual(left, right, pins)
   Comparison { ..found, accounts: sides.swapped_back(found.accounts) }
 }
@@ -120,13 +121,14 @@ fn Sides.swapped_back(self, accounts: [Account]) -> List<Account> {
 fn Sides.compare(self, pins: [Pair]) -> Comparison {
   claim are_true_of(result.accounts, @left, @right)
   claim if result.verdict == :same { verdict.have_one_formula(@left, @right) }
-  claim if are_duplicates(@left, @right, []) { result.verdict == :same }
+  claim (result.verdict == :same) == are_duplicates(@left, @right, [])
   claim if are_duplicates(@left, @right, pins) or pins.is_empty() { not result.is_forced }
   claim if result.verdict == :same and not result.is_forced { show_one_compound(result.accounts) }
 
   free = @best_matches([])
   pinned = if pins.is_empty() { free } else { @best_matches(pins) }
   best = if pinned.cost < free.cost { pinned } else { free }
+  proof duplicates.are_shown_by(best.accounts[0].matching)
   Comparison {
     verdict: verdict.of(best.accounts[0]),
     accounts: pinned.accounts,

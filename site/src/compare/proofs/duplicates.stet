@@ -14,6 +14,22 @@ proof fn partners_make_one_compound(matching: Matching, partners: [Size]) {
   }
 }
 
+pub proof fn are_shown_by(matching: Matching) {
+  claim if matching.is_one_compound() { are_duplicates(matching.left, matching.right, []) }
+
+  if not matching.is_one_compound() { return }
+  prove every at, place in matching.places {
+    at < matching.left.atoms.size and place.right is not none
+  }
+
+  partners = matching.places.map(place => place.right else 0)
+  prove every at, partner in partners { matching.has(Pair { left: at, right: partner }) }
+  pigeonhole_in_range(partners, it => it, 0, matching.right.atoms.size)
+  prove every atom in matching.right.indexes() { partners.has(atom) }
+  pigeonhole(matching.right.indexes(), it => it, partners)
+  prove is_redrawn(matching.left, matching.right, partners) and keeps_to(partners, [])
+}
+
 pub proof fn holds_with_fewer_pins(left: Molecule, right: Molecule, pins: [Pair], fewer: [Pair]) {
   require every pin in fewer { pins.has(pin) }
   claim if are_duplicates(left, right, pins) { are_duplicates(left, right, fewer) }
