@@ -99,4 +99,17 @@ test "no alternation makes a quinone's ring aromatic, or takes away a double bon
   expect differences(slip.accounts[0]).has("The bond order differs at C9–C14.")
 }
 
+test "a charge isn't called only the drawing if a group has used up a double bond on its way" {
+  expect told("[NH2+]=CC=CNC", "NC(Br)C(Br)C=[NH+]C") == [
+    "The register adds Br at C2.",
+    "The register adds Br at C3.",
+    "The charge differs at N1 and N5, and the bond order at N1–C2, C3–C4 and C4–N5.",
+  ]
+}
+
+test "nor is a charge that has gone with a methyl group to another ring" {
+  lines = told("C[N+]1=CC=CC=C1CCC1=NC=CC=C1Cl", "N=1C=CC=CC=1CCC=1[N+](C)=CC=CC=1Cl")
+  expect lines.has("The charge differs at N2 and N11.")
+}
+
 expect letter(0) == "A" and letter(25) == "Z" and letter(26) == "A2"
