@@ -202,3 +202,74 @@ test "two slips of the pen in alternated rings are real, and no other bond is" {
   expect bonds_listed(account, kind => kind != :alternated) == [(6, 15), (10, 11)]
   expect_alternation_told_from_change([account])
 }
+
+// The slow model for a charge that moves: every way to draw the bonds of `recharged`, in rings or
+// not, that leaves each atom with the hydrogens that it has in `drawn`.
+fn forms(drawn: Molecule, recharged: Molecule) -> List<Molecule> {
+  var drawings = [recharged].list()
+  for at, bond in drawn.bonds {
+    later = drawn.bonds[at + 1..]
+    finished = [bond.from, bond.to].filter(atom => not later.any(it => it.touches(atom)))
+    drawings = drawings
+      .flat_map(drawing => [1, 2, 3].map(order => with_order(drawing, bond, order)))
+      .filter(drawing => finished.all(atom => {
+        drawing.hydrogens(atom) == drawn.hydrogens(atom) and not drawing.is_overbonded(atom)
+      }))
+  }
+
+  drawings
+}
+
+// Whether one of the molecules can be drawn with the other's charges on some kinds of line, so that
+// no bond differs but those on the other real lines.
+fn can_be_drawn_away(account: Account, kinds: [Kind]) -> Bool {
+  Matching { left, right, .. } = account.matching
+  var our_charges = copy left, their_charges = copy right
+  for difference in account.differences.filter(it => kinds.has(it.finding.kind)) {
+    for pair in difference.finding.places.filter_map(place => place.pair()) {
+      our_charges.set_atom(pair.left, right.atoms[pair.right])
+      their_charges.set_atom(pair.right, left.atoms[pair.left])
+    }
+  }
+
+  real = bonds_listed(account, kind => not kind.is_only_drawing and not kinds.has(kind))
+  our_charges.charge() == left.charge()
+    and [(our_charges, right), (left, their_charges)].any(it => {
+      rights = forms(right, it.1)
+      forms(left, it.0).any(ours => {
+        rights.any(
+          theirs => unlike_bonds(account.matching, ours, theirs).all(bond => real.has(bond))
+        )
+      })
+    })
+}
+
+// Two drawings of one compound each, with the charge in different places.
+const wanderers: List<(Text, Text)> = [
+  ("[NH2+]=CC=CNC", "NC=CC=[NH+]C"),
+  ("C[N+](C)=CC=CC=CNO", "CN(C)C=CC=CC=[NH+]O"),
+  ("[O-]C1=CC=C(C=C1)C=O", "O=C1C=CC(C=C1)=C[O-]"),
+  ("NC1=CC=C(C=C1)[N+](=O)[O-]", "[NH2+]=C1C=CC(C=C1)=[N+]([O-])[O-]"),
+  ("C[N+]1=CC=C(C=C1)C=CN", "CN1C=CC(C=C1)=CC=[NH2+]"),
+  ("NC1=CC2=[O+]C=CC=C2C=C1", "[NH2+]=C1C=C2OC=CC=C2C=C1"),
+]
+
+test "a moved charge is called only the drawing just when it can be drawn away" (seed: u32) {
+  set_time_limit(120s)
+  var rng = random.new(seed)
+  (ours, theirs) = wanderers[rng.below(wanderers.size)]
+  (left, right) = (relative(ours, edit rng), relative(theirs, edit rng))
+  if left.has_fault() or right.has_fault() { return }
+  comparison = compare(left, renumbered(right, seed), []) else panic("both have atoms")
+  as_numbered = [1.0, 0.9, 0.8].map(share => {
+    matched(left, right, left.indexes().filter(_ => rng.chance(share)).map(at => (at, at)))
+  })
+
+  for account in comparison.accounts + as_numbered {
+    kinds = account.differences.map(difference => difference.finding.kind)
+    if kinds.has(:charge_redrawn) { expect can_be_drawn_away(account, [:charge_redrawn]) }
+    if kinds.has(:charge) {
+      expect not can_be_drawn_away(account, [:charge_redrawn, :charge])
+    }
+  }
+}
