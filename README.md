@@ -29,7 +29,7 @@ Each proof is about a call that returns, and none is about what the page draws.
 - **A difference that alternating the rings would remove is never reported as a real one.** It's proved, of every match that's offered, that each matched bond that's drawn differently is listed either as alternated or on another line. It's also proved that no alternation makes one of those other bonds agree, without making a further bond differ.
 - **A change of bond order that no alternation removes is never passed off as alternation.** This is checked on every call. The search's shifts are made on copies of the two molecules, and the comparison panics unless a check passes them. That check is proved to pass only an alternation, in which every atom keeps its hydrogens and its charge, and which makes all the bonds listed as alternated agree. That the search's answer always passes is only tested.
   - Both of these rules take on trust which bonds lie in a ring, which is tested against a slow model. They're also tested against trying every alternation of generated pairs, which alone covers that a line names as few bonds as it can, and none of a separate ring.
-  - They're about the line that says "Double bonds alternate", and not about the other two that are marked "Only the drawing".
+  - They're about the line that says "Double bonds alternate", and not about the other two that are marked "Only the drawing". That a moved charge is marked so just when it can be drawn away is only tested, against trying every way to draw generated pairs.
 - **Three-dimensional form is declared unchecked,** beside every verdict, in the list of records and in the CSV. This is only tested.
 
 The rest is only tested too: the search for a shared skeleton, which is compared with trying every match on small molecules, which verdict two different compounds get, the turn, the sketching tools, SMILES, saving, and what the page shows.
@@ -38,7 +38,7 @@ The rest is only tested too: the search for a shared skeleton, which is compared
 
 - Drawings that differ only in where double bonds and charges sit are the same compound. That covers alternated rings, a charge that wanders, a nitro group drawn without charges, and a salt drawn with a bond to sodium or potassium. If a hydrogen has moved, they aren't the same, and get a verdict of their own.
   - One compound may be drawn with other bond orders that no alternation leads to, as when benzothiadiazole's sulfur is given four bonds. Those bonds are listed as "Only the drawing", but aren't called alternated.
-  - Bonds that differ next to a charge that has moved are part of that charge's "Only the drawing" line. So between two different compounds, that line can take in a double bond that an added group has really used up. The group is still listed.
+  - Between two different compounds, a charge that has moved is "Only the drawing" if one molecule can be drawn with the other's charges so that the bonds along the way agree. If a group blocks the way, the charge and those bonds are listed as a real difference.
 - To alternate a drawing is to shift its double bonds round a ring or fused rings, with every atom keeping its hydrogens and its charge. The rings may include atoms that have no partner. In whichever match is shown, the bonds that are drawn differently but agree once one drawing or both is alternated are listed and colored as "Only the drawing". The drawings themselves stay as they were drawn.
   - A difference that no alternation removes is still listed, without the bonds of a separate ring that's merely alternated. That aside, its line names as few bonds as it can.
   - Only bonds that are drawn differently are named. Moving a difference onto a bond that's drawn alike doesn't count as removing it, so a line may run round a ring that's fused to the real change.

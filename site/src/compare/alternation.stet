@@ -159,7 +159,7 @@ fn choice_for(overlay: Overlay, span: Span, may_differ: Bool) -> Choice {
 }
 
 // The shifts that pair a change on the left with one on the right, the most promising first.
-fn shifts_from(lefts: [Int], rights: [Int], span: Span, may_differ: Bool) -> List<Shift> {
+pub fn shifts_from(lefts: [Int], rights: [Int], span: Span, may_differ: Bool) -> List<Shift> {
   claim every shift: Shift {
     if lefts.has(shift.left)
         and rights.has(shift.right)

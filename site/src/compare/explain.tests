@@ -42,6 +42,13 @@ test "bonds and charges that shift are only drawing, unless hydrogens or the tot
   expect kinds("C1=CCC1", "C12C3CC1.Br2.Br3", 4) == [:added, :added, :bonds]
 }
 
+test "a charge is still only the drawing if it passes a replaced atom, or sits beside a group" {
+  expect kinds("NC=1.[NH2+]=C2.C=12", "[NH2+]=C1.NC=2.N1=2", 4) == [:replaced, :charge_redrawn]
+  expect kinds("NC=[NH2+]", "[NH2+]=CNC", 3) == [:replaced, :charge_redrawn]
+  expect kinds("O=S(C)C", "[O-][S+](C)Cl", 3) == [:replaced, :charge_redrawn]
+  expect kinds("[Na]N(C=O)C", "[Na+].N(=C[O-])Cl", 4) == [:replaced, :charge_redrawn]
+}
+
 test "a ring's alternation is listed apart from a hydrogen or a charge that differs in that ring" {
   expect kinds("N1=CC=CC=C1", "[NH+]=1C=CC=CC=1", 6) == [:hydrogens, :alternated]
   expect kinds("N1=CC=CC=C1", "[N+]=12C=CC=CC=1.C2", 6) == [:added, :charge, :alternated]

@@ -1,7 +1,9 @@
 // Explains what differs within the shared skeleton: bond orders, charges and hydrogens. Where every
-// atom keeps its hydrogens and the charge adds up to the same, only the drawing differs.
+// atom keeps its hydrogens, and the charges can be drawn as the other side has them, only the
+// drawing differs.
 import ./account { Finding, Kind, is_named }
 import ./overlay { Overlay, Span }
+import ./resonance
 
 // Matched atoms that are joined by bonds whose order differs, or one atom by itself.
 data Region { positions: List<Size>, spans: List<Span> }
@@ -12,7 +14,7 @@ pub fn findings(overlay: Overlay, alternated: [Span]) -> List<Finding> {
   claim name_each_difference(result, overlay, alternated)
 
   var regions = regions_by_kind(overlay, alternated)
-  cancel_charges(edit regions, overlay)
+  cancel_charges(edit regions, overlay, alternated)
   if not alternated.is_empty() {
     ends = Set.of(alternated.flat_map(span => span.ends()))
     regions[:alternated] = Region { positions: ends.keys(), spans: alternated }
@@ -91,21 +93,38 @@ fn regions_by_kind(overlay: Overlay, alternated: [Span]) -> Map<Kind, Region> {
     kind = kind_of(overlay, region) else continue
     rest = region.without(overlay, alternated)
     if rest.positions.is_empty() { continue }
-    add(edit regions, kind, rest)
+    is_redrawn = kind == :charge and is_only_drawn(rest, regions, overlay, alternated)
+    add(edit regions, if is_redrawn { :charge_redrawn } else { kind }, rest)
   }
 
   regions
 }
 
 // Charges that cancel from afar, like those of a salt, are also only a way of drawing.
-fn cancel_charges(edit regions: Map<Kind, Region>, overlay: Overlay) {
+fn cancel_charges(edit regions: Map<Kind, Region>, overlay: Overlay, alternated: [Span]) {
   claim regions.has(:alternated) == old regions.has(:alternated)
   claim every span: Span { has_span(regions, span) == has_span(old regions, span) }
 
-  if regions.get(:charge)?.charge_change(overlay) == 0
-      and regions.swap_remove(:charge) is some(balanced) {
+  cancels = regions.get(:charge) is some(it) and is_only_drawn(it, regions, overlay, alternated)
+  if cancels and regions.swap_remove(:charge) is some(balanced) {
     add(edit regions, :charge_redrawn, balanced)
   }
+}
+
+// Whether a region's charges can be drawn away, along with all that's only the drawing so far.
+fn is_only_drawn(
+  region: Region,
+  regions: Map<Kind, Region>,
+  overlay: Overlay,
+  alternated: [Span],
+) -> Bool {
+  so_far = regions.get(:charge_redrawn) else Region { positions: [], spans: [] }
+  region.charge_change(overlay) == 0
+    and resonance.can_be_drawn_away(
+      overlay,
+      so_far.positions + region.positions,
+      so_far.spans + region.spans + alternated,
+    )
 }
 
 fn add(edit regions: Map<Kind, Region>, kind: Kind, region: Region) {
@@ -143,11 +162,7 @@ fn kind_of(overlay: Overlay, region: Region) -> Kind? {
     return none
   }
 
-  if is_charged {
-    return if region.charge_change(overlay) == 0 { :charge_redrawn } else { :charge }
-  }
-
-  :bonds
+  if is_charged { :charge } else { :bonds }
 }
 
 fn has_own_hydrogen_change(overlay: Overlay, at: Size) -> Bool {

@@ -59,7 +59,8 @@ pub fn difference(matching: Matching, difference: Difference) -> Text {
   match finding.kind {
     :moved | :reattached | :replaced | :added | :removed => group_change(matching, finding)
     :hydrogens => hydrogen_change(matching, difference.counted)
-    :charge => "The charge differs at {recharged(matching, finding)}."
+    :charge if finding.bonds.is_empty() => "The charge differs at {recharged(matching, finding)}."
+    :charge => "The charge differs at {recharged(matching, finding)}, and the bond order at {bond_names(matching, finding)}."
     :charge_redrawn =>
       "The same total charge is drawn otherwise, at {recharged(matching, finding)}."
     :alternated =>
