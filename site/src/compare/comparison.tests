@@ -69,6 +69,13 @@ test "relatives differ by the groups that a chemist would name" {
     == (:isomers, 10, [:moved])
 }
 
+test "a salt that's drawn with a bond on one side has the same real differences as with ions" {
+  para = "Oc1ccc2ccccc2c1N=Nc1ccc(cc1)S(=O)(=O)"
+  meta = "Oc1ccc2ccccc2c1N=Nc1cccc(c1)S(=O)(=O)"
+  expect outcome(para + "O[Na]", meta + "[O-].[Na+]") == (:isomers, 20, [:moved])
+  expect outcome(para + "O[Na]", para + "[O-].[K+]") == (:related, 23, [:replaced])
+}
+
 test "unlike dyes still show a large shared piece, and say if the search was cut short" {
   comparison = compared(smiles.read(eosin), smiles.read(violanthrone))
   expect not comparison.is_exhaustive
