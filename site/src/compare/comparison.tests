@@ -1,3 +1,6 @@
+import random
+import ../chemistry/element { DrawnElement }
+import ../chemistry/molecule { Atom }
 import ../chemistry/samples { disturbed, odd_molecule, random_molecule, renumbered }
 import ../chemistry/smiles
 import ./account { Kind }
@@ -196,5 +199,43 @@ test "with any elements and charges, a real line is shown just for a real differ
         it => it.finding.kind != :bonds_redrawn or it.finding.bonds != []
       )
     }
+  }
+}
+
+// A metal in place of some of the hydrogens on nitrogen and oxygen. The seed chooses which.
+fn salt_of(take acid: Molecule, seed: Int, as_ions: Bool) -> Molecule {
+  var rng = random.new(seed)
+  for at, atom in copy acid.atoms {
+    if atom.element == :carbon or acid.hydrogens(at) == 0 or rng.chance(0.3) { continue }
+    element: DrawnElement = if rng.chance(0.7) { :sodium } else { :potassium }
+    metal = acid.add_atom(Atom { element, charge: if as_ions { 1 } else { 0 } })
+    if as_ions {
+      acid.set_atom(at, Atom { ..atom, charge: -1 })
+    } else {
+      acid.set_bond(at, metal, 1)
+    }
+  }
+
+  acid
+}
+
+fn real_lines(left: Molecule, right: Molecule, pairs: [Pair]) -> List<account.Finding> {
+  explain(Matching.of(left, right, pairs), skeleton.of(left), skeleton.of(right)).differences
+    .map(difference => difference.finding)
+    .filter(finding => not finding.kind.is_only_drawing)
+}
+
+test "the real lines are the same whether a salt is drawn with bonds or as ions" (
+  seeds: (u16, u16),
+) {
+  (ours, theirs) = (random_molecule(seeds.0, 7), random_molecule(seeds.1, 7))
+  (left, right) = (salt_of(ours, seeds.0, true), salt_of(theirs, seeds.1, true))
+  (left_bonded, right_bonded) = (salt_of(ours, seeds.0, false), salt_of(theirs, seeds.1, false))
+  for account in compared(left, right).accounts {
+    pairs = account.matching.pairs()
+    lines = real_lines(left, right, pairs)
+    expect real_lines(left_bonded, right, pairs) == lines
+    expect real_lines(left, right_bonded, pairs) == lines
+    expect real_lines(left_bonded, right_bonded, pairs) == lines
   }
 }
