@@ -38,6 +38,7 @@ The rest is only tested too: the search for a shared skeleton, which is compared
 
 - Drawings that differ only in where double bonds and charges sit are the same compound. That covers alternated rings, a charge that wanders, a nitro group drawn without charges, and a salt drawn with a bond to sodium or potassium. If a hydrogen has moved, they aren't the same, and get a verdict of their own.
   - One compound may be drawn with other bond orders that no alternation leads to, as when benzothiadiazole's sulfur is given four bonds. Those bonds are listed as "Only the drawing", but aren't called alternated.
+  - A bond to sodium or potassium always counts as a pair of ions, so how a salt is drawn makes no real line.
   - Between two different compounds, a charge that has moved is "Only the drawing" if one molecule can be drawn with the other's charges so that the bonds along the way agree. If a group blocks the way, the charge and those bonds are listed as a real difference.
 - To alternate a drawing is to shift its double bonds round a ring or fused rings, with every atom keeping its hydrogens and its charge. The rings may include atoms that have no partner. In whichever match is shown, the bonds that are drawn differently but agree once one drawing or both is alternated are listed and colored as "Only the drawing". The drawings themselves stay as they were drawn.
   - A difference that no alternation removes is still listed, without the bonds of a separate ring that's merely alternated. That aside, its line names as few bonds as it can.

@@ -161,6 +161,15 @@ pub fn Molecule.count(self, element: Element) -> Int {
 
 pub fn Molecule.charge(self) -> Int { @atoms.sum(atom => Int(atom.charge)) }
 
+// The charge that an atom would have if each bond to a metal were drawn as a pair of ions.
+pub fn Molecule.ionic_charge(self, atom: Size) -> Int {
+  is_metal = @atoms[atom].element.is_metal()
+  salt_bonds = @neighbors(atom)
+    .filter(other => @atoms[other].element.is_metal() != is_metal)
+    .sum(other => @order_between(atom, other))
+  @atoms[atom].charge + if is_metal { salt_bonds } else { -salt_bonds }
+}
+
 // Whether a bond of the skeleton links two atoms. A bond to sodium or potassium isn't one, since
 // it's only an older way to draw a pair of ions.
 pub fn Molecule.is_linked(self, a: Size, b: Size) -> Bool {

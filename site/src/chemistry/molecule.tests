@@ -27,6 +27,11 @@ test "a charge changes how many hydrogens an atom takes" {
   expect formula.of(chain([:sodium])) == "Na"
 }
 
+test "a salt's atoms have the same charges as ions, however it's drawn" {
+  salt = smiles.read(each("[NH3+]CO[Na]", "[NH3+]C[O-].[Na+]"))
+  expect salt.indexes().map(atom => salt.ionic_charge(atom)) == [1, 0, -1, 1]
+}
+
 test "removing an atom takes its bonds, and leaves the others between the same atoms" {
   var molecule = chain([:chlorine, :carbon, :nitrogen, :oxygen])
   molecule.remove_atom(1)

@@ -181,7 +181,7 @@ fn charge_change(account: Account, kind: Kind) -> Int {
   account.differences
     .filter(difference => difference.finding.kind == kind)
     .flat_map(difference => difference.finding.places.filter_map(place => place.pair()))
-    .sum(pair => Int(right.atoms[pair.right].charge) - left.atoms[pair.left].charge)
+    .sum(pair => right.ionic_charge(pair.right) - left.ionic_charge(pair.left))
 }
 
 // No claim covers charges in the lines, or says that the check on an alternation never refuses one.

@@ -2,6 +2,7 @@
 // atom keeps its hydrogens, and the charges can be drawn as the other side has them, only the
 // drawing differs.
 import ./account { Finding, Kind, is_named }
+import ./matching { Matching }
 import ./overlay { Overlay, Span }
 import ./resonance
 
@@ -15,6 +16,7 @@ pub fn findings(overlay: Overlay, alternated: [Span]) -> List<Finding> {
 
   var regions = regions_by_kind(overlay, alternated)
   cancel_charges(edit regions, overlay, alternated)
+  add_salts(edit regions, overlay)
   if not alternated.is_empty() {
     ends = Set.of(alternated.flat_map(span => span.ends()))
     regions[:alternated] = Region { positions: ends.keys(), spans: alternated }
@@ -100,7 +102,7 @@ fn regions_by_kind(overlay: Overlay, alternated: [Span]) -> Map<Kind, Region> {
   regions
 }
 
-// Charges that cancel from afar, like those of a salt, are also only a way of drawing.
+// Charges that cancel from afar, as past a replaced atom, may also be only a way of drawing.
 fn cancel_charges(edit regions: Map<Kind, Region>, overlay: Overlay, alternated: [Span]) {
   claim regions.has(:alternated) == old regions.has(:alternated)
   claim every span: Span { has_span(regions, span) == has_span(old regions, span) }
@@ -108,6 +110,24 @@ fn cancel_charges(edit regions: Map<Kind, Region>, overlay: Overlay, alternated:
   cancels = regions.get(:charge) is some(it) and is_only_drawn(it, regions, overlay, alternated)
   if cancels and regions.swap_remove(:charge) is some(balanced) {
     add(edit regions, :charge_redrawn, balanced)
+  }
+}
+
+// The atoms of a salt that one side draws with a bond, and the other as ions.
+fn add_salts(edit regions: Map<Kind, Region>, overlay: Overlay) {
+  claim regions.has(:alternated) == old regions.has(:alternated)
+  claim every span: Span { has_span(regions, span) == has_span(old regions, span) }
+
+  Matching { left, right, .. } = overlay.matching
+  positions = List.filled_by(overlay.places.size, Size).filter(at => {
+    pair = overlay.places[at].pair() else return false
+    left.atoms[pair.left].charge != right.atoms[pair.right].charge
+      and overlay.charge_change(at) == 0
+      and regions.get(:charge_redrawn)?.positions.has(at) != true
+  })
+
+  if not positions.is_empty() {
+    add(edit regions, :charge_redrawn, Region { positions, spans: [] })
   }
 }
 

@@ -5,6 +5,7 @@ import ../chemistry/rings { Rings, lies_in_ring }
 
 pub data Link { atom: Size, order: Int, is_in_ring: Bool }
 
+// `charge` is the same whether a salt is drawn with a bond or as ions.
 pub data Node { element: Element, charge: Int, hydrogens: u8, links: List<Link> }
 
 // Whether the nodes have just a molecule's links.
@@ -30,7 +31,7 @@ pub fn of(molecule: Molecule) -> List<Node> {
   rings = Rings.of(molecule)
   molecule.indexes().map(atom => Node {
     element: molecule.atoms[atom].element,
-    charge: molecule.atoms[atom].charge,
+    charge: molecule.ionic_charge(atom),
     hydrogens: molecule.hydrogens(atom),
     links: molecule.links(atom).map(other => Link {
       atom: other,

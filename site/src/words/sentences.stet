@@ -120,6 +120,7 @@ fn recharged(matching: Matching, finding: Finding) -> Text {
   atom_names(matching, finding.places.filter(place => {
     pair = place.pair() else return false
     matching.left.atoms[pair.left].charge != matching.right.atoms[pair.right].charge
+      or matching.left.ionic_charge(pair.left) != matching.right.ionic_charge(pair.right)
   }))
 }
 

@@ -40,6 +40,9 @@ test "each kind of shift has its sentence" {
     == ["The register has more hydrogen at C2 and O3, and less at C1."]
   expect told("CO[Na]", "C[O-].[Na+]")
     == ["The same total charge is drawn otherwise, at O2 and Na3."]
+  expect told("CO[Na]", "C[O-].[K+]")
+    == ["The register has K⁺ in place of Na.", "The same total charge is drawn otherwise, at O2."]
+
   expect told("N1=NC=CC=C1", "N1N=CC=CC=1")
     == ["Double bonds alternate the other way round N1, N2, C3, C4, C5 and C6."]
 }
