@@ -49,6 +49,11 @@ test "one compound has no real line, even if no alternation leads from one drawi
   expect outcome("P1(C=C1)#P1C=C1", "P1(=CC=1)P1=CC=1") == (:same, 6, [])
 }
 
+test "a dye's perchlorate is a duplicate of itself, and no slip of the pen" {
+  salt = crystal_violet.replace("[Cl-]", "[O-]Cl(=O)(=O)=O")
+  expect outcome(salt, salt) == (:same, 33, [])
+}
+
 test "near misses aren't called the same" {
   expect outcome("CC=CC", "CCC=C") == (:tautomers, 4, [:hydrogens])
   expect outcome("C1CCCCC1", "c1ccccc1") == (:related, 6, [:hydrogens])
