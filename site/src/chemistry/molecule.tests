@@ -71,3 +71,24 @@ test "only an uncharged nitrogen with two doubled oxygens is let off a fifth bon
     expect smiles.read(text).overbonded_atoms() == [1]
   }
 }
+
+test "the acids and salts of a halogen's oxides are sound, and gain no hydrogen" {
+  (halogen, oxygens) = (each("Cl", "Br", "I"), each(0..=3))
+  molecule = smiles.read(each("O", "[O-]", "[Na]O", "CO") + halogen + "(=O)".repeat(oxygens))
+  at = molecule.atoms.size - 1 - oxygens
+  expect molecule.overbonded_atoms() == [] and molecule.hydrogens(at) == 0
+}
+
+test "so are the ions that are made of three halogens" {
+  molecule = smiles.read(each("I[I-]I", "Br[Br-]Br", "Cl[I-]Cl", "Br[I-]I"))
+  expect molecule.overbonded_atoms() == [] and molecule.count(:hydrogen) == 0
+}
+
+test "any other halogen with more than one bond is a slip" {
+  for text in [
+    "C=Cl", "CClC", "OClO", "O=Cl", "CCl=O", "OCl=C", "OCl(O)O", "O=Cl=O", "OF=O",
+    "O[Cl+]=O", "OCl(=O)(=O)(=O)=O", "III", "C[I-]I", "I=[I-]", "I[I-](I)I", "I[F-]I",
+  ] {
+    expect smiles.read(text).overbonded_atoms().has(1)
+  }
+}
