@@ -22,7 +22,7 @@ Each proof is about a call that returns, and none is about what the page draws.
 - **Matched atoms are the same element, and are paired one to one.** This is proved of every match, whatever the search or a pin proposes. So is that two matched atoms are bonded in one drawing just when they are in the other, leaving aside bonds to sodium and potassium, and that a pair is refused only if it would break one of these rules.
 - **Moving or mirroring a drawing never changes the verdict.** The comparison is given no coordinates, and it's proved that moving an atom, or shifting, turning or mirroring a drawing, leaves all that it's given as it was. That the Move tool and the Turn and Mirror buttons make just those changes is only tested.
 - **Swapping the two sides never changes the verdict,** with or without pins. This is proved. That the same matches are offered is only tested.
-- **An atom carries the fewest hydrogens that bring it to one of its valences.** A metal carries none, and nor does an atom with too many bonds. This is proved against the table of valences in chemistry/element.stet, and so is which atoms have too many bonds. The table is tested on known compounds. That the only nitrogen let off a fifth bond is a nitro group's is only tested.
+- **An atom carries the fewest hydrogens that bring it to one of its valences.** A metal carries none, and nor does an atom with too many bonds. This is proved against the table of valences in chemistry/element.stet, and so is which atoms have too many bonds. The table is tested on known compounds. Only nitrogen, chlorine, bromine and iodine are ever let off. That they're let off just in a nitro group, and in ions such as perchlorate and triiodide, is only tested.
 - **The listed differences account exactly for the difference in atom counts.** This is proved for each element, hydrogen included. So is that every unmatched atom, and every atom whose hydrogens differ, is in a listed difference, and that **a line marked "Only the drawing" changes no count.** Whether a group is called moved, added or replaced is only tested, as are the sentences and what the lines say of charges.
 - **"Same compound" is said just when the two are duplicates.** That is, their atoms can all be matched so that each keeps its hydrogens, the total charge is the same, and no atom has too many bonds. Both directions are proved, whatever the pins or the order of the atoms, and so is that the two then have one formula. That the search for a duplicate ends soon is only tested.
 - **"Same compound" has only lines marked "Only the drawing",** unless pins force a poorer match, which the page then says. This is proved, and so is that pins which are right about a duplicate never do. That a pair with any other verdict, and no atom with too many bonds, has a real line is only tested.

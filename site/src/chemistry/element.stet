@@ -26,6 +26,8 @@ pub type Charge = Int where -1 <= it <= 1
 
 pub fn Element.is_metal(self) -> Bool { self is :sodium | :potassium }
 
+pub fn Element.is_heavy_halogen(self) -> Bool { self is :chlorine | :bromine | :iodine }
+
 // The textbook's valences, written out so that they share no arithmetic with the code.
 pub spec fn is_valence(element: Element, charge: Int, bonds: Int) -> Bool {
   match (element, charge) {

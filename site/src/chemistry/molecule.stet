@@ -116,11 +116,34 @@ pub fn Molecule.hydrogens(self, atom: Size) -> u8 {
 
 // Whether an atom is drawn with more bonds than it can have.
 pub fn Molecule.is_overbonded(self, atom: Size) -> Bool {
-  claim result == not (@is_old_nitro(atom) or any count: u8 { is_filled_by(self, atom, count) })
+  claim result == not (@is_let_off(atom) or any count: u8 { is_filled_by(self, atom, count) })
 
   Atom { element, charge } = @atoms[atom]
   drawn = @bond_count(atom)
-  element.valences(charge).all(valence => drawn > valence) and not @is_old_nitro(atom)
+  element.valences(charge).all(valence => drawn > valence) and not @is_let_off(atom)
+}
+
+// These aren't among the valences, or a stray bond on such an atom would be filled with hydrogen.
+fn Molecule.is_let_off(self, atom: Size) -> Bool {
+  claim if result {
+    @atoms[atom].element is :nitrogen | :chlorine | :bromine | :iodine
+  }
+
+  @is_old_nitro(atom) or @is_halogen_center(atom)
+}
+
+// The middle of an ion such as perchlorate, which has up to three doubled oxygens beside its single
+// one, or of one such as triiodide.
+fn Molecule.is_halogen_center(self, atom: Size) -> Bool {
+  Atom { element, charge } = @atoms[atom]
+  if not element.is_heavy_halogen() { return false }
+  around = @neighbors(atom).map(other => @atoms[other].element)
+  orders = @neighbors(atom).map(other => @order_between(atom, other)).sorted()
+  if charge == -1 {
+    return orders == [1, 1] and around.all(other => other.is_heavy_halogen())
+  }
+
+  charge == 0 and orders is [1, 2] | [1, 2, 2] | [1, 2, 2, 2] and around.all(it => it == :oxygen)
 }
 
 // Older books draw a nitro group with two double bonds and no charges. That's a habit, not a slip.
