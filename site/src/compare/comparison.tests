@@ -128,6 +128,14 @@ test "a pin chooses among symmetrical matches, and a wrong one can't hide a dupl
   expect wrong.is_forced and wrong.verdict == :same
 }
 
+const methylene_blue = "CN(C)c1ccc2nc3ccc(N(C)C)cc3[s+]c2c1.[Cl-]"
+
+test "pinning two counterions doesn't undo the match of their dyes" {
+  (thiazine, oxazine) = (smiles.read(methylene_blue), smiles.read(methylene_blue.replace("s", "o")))
+  comparison = compared(thiazine, oxazine, pins: [Pair { left: 20, right: 20 }])
+  expect comparison.accounts[0].matching.pairs().size == 20 and not comparison.is_forced
+}
+
 const large_dyes: List<Text> = [congo_red, trypan_blue, crystal_violet, eosin, violanthrone]
 
 test "a large dye is known again when it's drawn in another order" {
