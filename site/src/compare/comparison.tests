@@ -252,3 +252,24 @@ test "the real lines are the same whether a salt is drawn with bonds or as ions"
     expect real_lines(left_bonded, right_bonded, pairs) == lines
   }
 }
+
+test "pinning atoms that are matched already never forces a poorer match" (seed: u32) {
+  set_time_limit(120s)
+  var rng = random.new(seed)
+  left = salt_of(random_molecule(seed, 12), seed, true)
+  var right = copy left
+  for _ in 0..2 { right.set_atom(rng.below(12), Atom { element: :phosphorus }) }
+  right = renumbered(right, seed)
+  shown = rng.choice(compared(left, right).accounts) else panic("there's a match")
+  for pin in shown.matching.pairs() {
+    pins = shown.matching.pairs().filter(pair => pair == pin or rng.chance(0.1))
+    expect not compared(left, right, pins: pins).is_forced
+  }
+}
+
+test "nor does pinning any two like counterions" {
+  dye = "[Na+].[Na+].[O-]S(=O)(=O)c1ccc2NC(C(=O)c2c1)=C1Nc2ccc(cc2C1=O)S(=O)(=O)[O-]"
+  pin = Pair { left: each(0, 1), right: each(0, 1) }
+  relative = smiles.read(dye.replace("2NC", "2SC").replace("1Nc", "1Sc"))
+  expect not compared(smiles.read(dye), relative, pins: [pin]).is_forced
+}
