@@ -50,7 +50,7 @@ The rest is only tested too: the search for a shared skeleton, which is compared
 - The match that's shown is the simplest to explain of those that were found, which isn't always the largest. A search keeps up to 24 equally good matches.
 - The search has a limit on its steps, which large and unlike dyes can reach. The page then says so. The searches for a duplicate and for alternations have none, and an impossible drawing, such as twelve atoms all bonded to one another, can stall the second.
 - A pair is always searched from the smaller molecule's side, whichever sheet it's on.
-- The verdict comes from the best match with or without the pins. Pins that force a poorer match are followed, and pointed out.
+- The verdict comes from the best match with or without the pins. Pins that force a poorer match are followed, and pointed out. That pins which agree with a best match never do is only tested, unless the two are duplicates.
 - The decision is the chemist's, but one that goes against the verdict is questioned first. A pair has one record, and is the same pair while its names and its molecules are unchanged. The record has the pins and the differences as they were when she last pressed a decision.
 - A drawing has up to 80 atoms of C, N, O, S, P, F, Cl, Br, I, Na and K, each with a charge from −1 to +1. So metal complexes, isotopes and radicals can't be drawn. Cages and large rings from SMILES may need tidying by hand.
 - All of a browser's tabs share one pair and one list of records.

@@ -227,6 +227,26 @@ pub fn Molecule.links(self, atom: Size) -> List<Size> {
     .map(bond => bond.other_end(atom))
 }
 
+// Sorts some atoms into the pieces that their own links hold together.
+pub fn Molecule.pieces_among(self, atoms: [Size]) -> List<List<Size>> {
+  var pieces = List<List<Size>>()
+  for first in atoms {
+    if pieces.any(piece => piece.has(first)) { continue }
+    var piece: List<Size> = [first], done = 0
+    while done < piece.size {
+      for other in @links(piece[done]) {
+        if atoms.has(other) { piece.push_unique(other) }
+      }
+
+      done += 1
+    }
+
+    pieces.push(piece)
+  }
+
+  pieces
+}
+
 pub fn Molecule.skeleton_bonds(self) -> List<Bond> { @bonds.filter(bond => @is_in_skeleton(bond)) }
 
 fn Molecule.is_in_skeleton(self, bond: Bond) -> Bool {

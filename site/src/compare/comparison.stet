@@ -125,8 +125,8 @@ fn Sides.compare(self, pins: [Pair]) -> Comparison {
   claim if are_duplicates(@left, @right, pins) or pins.is_empty() { not result.is_forced }
   claim if result.verdict == :same and not result.is_forced { show_one_compound(result.accounts) }
 
-  free = @best_matches([])
-  pinned = if pins.is_empty() { free } else { @best_matches(pins) }
+  free = @best_matches([], [])
+  pinned = if pins.is_empty() { free } else { @best_matches(pins, free.accounts) }
   best = if pinned.cost < free.cost { pinned } else { free }
   proof duplicates.are_shown_by(best.accounts[0].matching)
   Comparison {
@@ -139,14 +139,26 @@ fn Sides.compare(self, pins: [Pair]) -> Comparison {
 
 data Best { accounts: List<Account>, cost: Int, is_exhaustive: Bool }
 
-fn Sides.best_matches(self, pins: [Pair]) -> Best {
+// The search grows out of the pins, and a pin on a counterion leads nowhere. So it also starts from
+// what the pins leave of the matches that were best without them.
+fn Sides.best_matches(self, pins: [Pair], unpinned: [Account]) -> Best {
   claim @is_judged_by_cost(result)
   claim if are_duplicates(@left, @right, pins) { result.cost == 0 }
 
   pinned = Matching.of(@left, @right, pins).pairs()
   proof duplicates.holds_with_fewer_pins(@left, @right, pins, pinned)
   found = @main_pieces(pinned)
-  @simplest(@with_any_duplicate(@proposals(found.pieces), pinned), found.is_exhaustive)
+  pieces = found.pieces + unpinned.map(account => @left_standing(account.matching.pairs(), pinned))
+  @simplest(@with_any_duplicate(@proposals(pieces), pinned), found.is_exhaustive)
+}
+
+// The pins, and each whole piece of a match that doesn't clash with them.
+fn Sides.left_standing(self, pairs: List<Pair>, pins: List<Pair>) -> List<Pair> {
+  kept = Matching.of(@left, @right, pins + pairs).pairs()
+  standing = @left.pieces_among(pairs.map(pair => pair.left))
+    .filter(piece => pairs.all(pair => kept.has(pair) or not piece.has(pair.left)))
+    .flatten()
+  kept.filter(pair => pins.has(pair) or standing.has(pair.left))
 }
 
 // Whether the accounts are these molecules', and cost nothing if they show one compound.

@@ -7,13 +7,8 @@ const max_spelled_out = 5
 
 // Names each connected group among some atoms, as in "2 × CH₃ and Cl".
 pub fn of(molecule: Molecule, atoms: [Size]) -> Text {
-  var counts = Map<Text, Int>(), rest = atoms.list()
-  while rest.first() is some(first) {
-    group = connected(molecule, rest, first)
-    counts.get_or_insert(name(molecule, group), 0) += 1
-    rest.retain(atom => not group.has(atom))
-  }
-
+  var counts = Map<Text, Int>()
+  for group in molecule.pieces_among(atoms) { counts.get_or_insert(name(molecule, group), 0) += 1 }
   listed(counts.map((text, count) => if count == 1 { text } else { "{count} × {text}" }))
 }
 
@@ -21,19 +16,6 @@ pub fn of(molecule: Molecule, atoms: [Size]) -> Text {
 pub fn listed(words: [Text]) -> Text {
   if words.size <= 1 { return words.join("") }
   "{words[..words.size - 1].join(", ")} and {words[words.size - 1]}"
-}
-
-fn connected(molecule: Molecule, atoms: [Size], first: Size) -> List<Size> {
-  var group: List<Size> = [first], done = 0
-  while done < group.size {
-    for other in molecule.links(group[done]) {
-      if atoms.has(other) { group.push_unique(other) }
-    }
-
-    done += 1
-  }
-
-  group
 }
 
 fn name(molecule: Molecule, group: [Size]) -> Text {
