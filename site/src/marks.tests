@@ -26,3 +26,19 @@ test "a dye that faces the catalog's already isn't turned for the sake of its to
   bench = with_counterion_moved("Cc1ccc(cc1)S(=O)(=O)[O-]", Point { x: 350.0, y: -120.0 }, Pose {})
   expect turn_of(bench).description() is none
 }
+
+test "the dye is laid on the catalog's, wherever a counterion is written" (
+  x: i16,
+  y: i16,
+  degrees: u8,
+  is_mirrored: Bool,
+) {
+  counterion = each("[Cl-]", "CC(=O)[O-]", "[O-]Cl(=O)(=O)=O", "c1ccccc1S(=O)(=O)[O-]")
+  drawn = Pose { flip: if is_mirrored { -1.0 } else { 1.0 }, angle: F64(degrees).to_radians() }
+  bench = with_counterion_moved(counterion, Point { x: F64(x), y: F64(y) }, drawn)
+  turn = turn_of(bench)
+  for atom in 0..dye_atoms {
+    expect turn.apply(bench.right.drawing.points[atom]).distance_to(bench.left.drawing.points[atom])
+      < 0.001
+  }
+}
