@@ -8,11 +8,16 @@ import ./drawing/geometry
 import ./drawing/point { Point }
 import ./drawing/pose { Pose }
 
-// The ends of branches may point anywhere, and a counterion may be written anywhere, so they have
-// no say unless there's little else to go by.
+// A counterion may be written anywhere, so only the piece with the most matched atoms has a say.
+// The ends of its branches may point anywhere, and have none unless there's little else to go by.
 pub fn facing_pose(bench: Bench, matching: Matching) -> Pose {
-  inner = matching.pairs().filter(pair => matching.left.links(pair.left).size > 1)
-  pairs = if inner.size >= 3 { inner } else { matching.pairs() }
+  matched = matching.pairs()
+  dye = matching.left.pieces_among(matching.left.indexes())
+      .map(piece => matched.filter(pair => piece.has(pair.left)))
+      .max_by(pairs => pairs.size)
+    else return Pose {}
+  inner = dye.filter(pair => matching.left.links(pair.left).size > 1)
+  pairs = if inner.size >= 3 { inner } else { dye }
   pose.facing(
     pairs.map(
       pair => (bench.right.drawing.points[pair.right], bench.left.drawing.points[pair.left])
