@@ -38,6 +38,11 @@ test "a mistake is explained" {
   expect complaint("C".repeat(81)) == "It has more than 80 atoms besides hydrogen."
 }
 
+test "a bond isn't quietly read as another kind" {
+  expect complaint("C1:C:C:C:C:C:1") == "An aromatic bond (:) needs both its atoms in lower case."
+  expect complaint("C=1CCCCC#1") == "Ring 1 opens with one kind of bond, and closes with another."
+}
+
 const pieces: List<Text> = [
   "C", "c", "n", "O", "[N+]", "[", "]", "(", ")", "1", "2", "=", ".", "%", "é",
 ]
