@@ -43,6 +43,26 @@ test "a bond isn't quietly read as another kind" {
   expect complaint("C=1CCCCC#1") == "Ring 1 opens with one kind of bond, and closes with another."
 }
 
+// The order of the bond between the first atom and another, unless the text is refused.
+fn order_to(text: Str, atom: Size) -> Int? {
+  molecule = read(text) catch _ { return none }
+  molecule.order_between(0, atom)
+}
+
+// An aromatic bond has no order between two atoms that aren't aromatic.
+const bond_marks: List<(Text, Int?)> = [("-", 1), ("/", 1), ("=", 2), ("#", 3), (":", none)]
+
+test "each mark for a bond is obeyed or refused, wherever it's written" {
+  ((mark, order), (other_mark, other_order)) = (each(bond_marks), each(bond_marks))
+  for text in ["C{mark}C", "C({mark}C)C", "C{mark}c1ccccc1"] { expect order_to(text, 1) == order }
+  for text in ["C{mark}1CCC1", "C1CCC{mark}1"] { expect order_to(text, 3) == order }
+  expect order_to("C{mark}1CCC{other_mark}1", 3) == if order == other_order { order } else { none }
+}
+
+test "colons between aromatic atoms change nothing" {
+  expect read(each("c1:c:c:c:c:c:1", "c:1ccccc1", "c:1ccccc:1")) == read("c1ccccc1")
+}
+
 const pieces: List<Text> = [
   "C", "c", "n", "O", "[N+]", "[", "]", "(", ")", "1", "2", "=", ".", "%", "é",
 ]
