@@ -16,15 +16,18 @@ pub fn read(text: Str) -> Molecule fails Unreadable {
 // What the text says of an atom, beyond its element and its charge.
 data Spelling { is_aromatic: Bool, hydrogens: Int? }
 
-// An atom at which a ring was opened, and the order that was written for its closing bond.
-data OpenRing { atom: Size, order: Order? }
+// What the text says of a bond, if it says anything.
+type Mark = order(Order) | aromatic
+
+// An atom at which a ring was opened, and the mark that was written for its closing bond.
+data OpenRing { atom: Size, mark: Mark? }
 
 type Reader {
   rest: Str,
   molecule: Molecule = Molecule(),
   spellings: List<Spelling> = [],
   previous: Size? = none,
-  next_order: Order? = none,
+  next_mark: Mark? = none,
   branches: List<Size> = [],
   open_rings: Map<Int, OpenRing> = Map(),
   aromatic_bonds: List<(Int, Int)> = [],
@@ -49,9 +52,9 @@ fn Reader.unexpected(self) -> Unreadable {
 }
 
 fn Reader.read_piece(edit self) {
-  if @next_order is none and @previous is some(atom) {
+  if @next_mark is none and @previous is some(atom) {
     if @read_punctuation(atom) { return }
-    @next_order = @read_order()
+    @next_mark = @read_mark()
   }
 
   if @previous is some(atom) and @read_ring_number() is some(number) {
@@ -78,11 +81,11 @@ fn Reader.read_punctuation(edit self, atom: Size) -> Bool {
   true
 }
 
-fn Reader.read_order(edit self) -> Order? {
-  if @skip("-") or @skip("/") or @skip("\\") { return 1 }
-  if @skip("=") { return 2 }
-  if @skip("#") { return 3 }
-  _ = @skip(":")
+fn Reader.read_mark(edit self) -> Mark? {
+  if @skip("-") or @skip("/") or @skip("\\") { return :order(1) }
+  if @skip("=") { return :order(2) }
+  if @skip("#") { return :order(3) }
+  if @skip(":") { return :aromatic }
   none
 }
 
@@ -94,9 +97,9 @@ fn Reader.read_ring_number(edit self) -> Int? {
 }
 
 fn Reader.open_or_close_ring(edit self, atom: Size, number: Int) {
-  order = @next_order.take()
+  mark = @next_mark.take()
   ring = @open_rings.swap_remove(number) else {
-    @open_rings[number] = OpenRing { atom, order }
+    @open_rings[number] = OpenRing { atom, mark }
     return
   }
 
@@ -104,7 +107,11 @@ fn Reader.open_or_close_ring(edit self, atom: Size, number: Int) {
     fail Unreadable { why: "Ring {number} has fewer than three atoms." }
   }
 
-  @join(ring.atom, atom, if order is none { ring.order } else { order })
+  if mark is not none and ring.mark is not none and mark != ring.mark {
+    fail Unreadable { why: "Ring {number} opens with one kind of bond, and closes with another." }
+  }
+
+  @join(ring.atom, atom, if mark is none { ring.mark } else { mark })
 }
 
 // Returns the element, and whether it's in lower case, which marks an aromatic ring.
@@ -139,15 +146,18 @@ fn Reader.add_atom(edit self, atom: Atom, spelling: Spelling) {
 
   added = @molecule.add_atom(atom)
   @spellings.push(spelling)
-  order = @next_order.take()
-  if @previous is some(previous) { @join(previous, added, order) }
+  mark = @next_mark.take()
+  if @previous is some(previous) { @join(previous, added, mark) }
   @previous = added
 }
 
-fn Reader.join(edit self, a: Size, b: Size, order: Order?) {
-  @molecule.set_bond(a, b, order else 1)
-  if order is none and @spellings[a].is_aromatic and @spellings[b].is_aromatic {
+fn Reader.join(edit self, a: Size, b: Size, mark: Mark?) {
+  if mark is some(:order(order)) { return @molecule.set_bond(a, b, order) }
+  @molecule.set_bond(a, b, 1)
+  if @spellings[a].is_aromatic and @spellings[b].is_aromatic {
     @aromatic_bonds.push((a, b))
+  } else if mark is some(:aromatic) {
+    fail Unreadable { why: "An aromatic bond (:) needs both its atoms in lower case." }
   }
 }
 

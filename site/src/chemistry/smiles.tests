@@ -54,12 +54,13 @@ const bond_marks: List<(Text, Int?)> = [("-", 1), ("/", 1), ("=", 2), ("#", 3), 
 
 test "each mark for a bond is obeyed or refused, wherever it's written" {
   ((mark, order), (other_mark, other_order)) = (each(bond_marks), each(bond_marks))
-  for text in ["C{mark}C", "C({mark}C)C", "C{mark}c1ccccc1"] { expect order_to(text, 1) == order }
+  for text in ["C{mark}C", "C({mark}C)C"] { expect order_to(text, 1) == order }
   for text in ["C{mark}1CCC1", "C1CCC{mark}1"] { expect order_to(text, 3) == order }
   expect order_to("C{mark}1CCC{other_mark}1", 3) == if order == other_order { order } else { none }
 }
 
-test "colons between aromatic atoms change nothing" {
+test "colons between aromatic atoms change nothing, and one beside any other atom is refused" {
+  expect order_to("C:c1ccccc1", 1) is none and order_to("c1(:C)ccccc1", 1) is none
   expect read(each("c1:c:c:c:c:c:1", "c:1ccccc1", "c:1ccccc:1")) == read("c1ccccc1")
 }
 
