@@ -1,4 +1,4 @@
-import test_tabs { BrowserTab, css }
+import test_tabs { BrowserTab, css, role }
 import ./visits { open_page }
 
 with test_tabs
@@ -65,6 +65,18 @@ test "a wrong pin is pointed out, and doesn't change the verdict" {
   tab.click("C7 in the register")
   expect tab.has_text(css(".hint"), "These pins force a poorer match.")
   expect tab.texts(css(".verdict h2")) == ["Same compound"]
+}
+
+test "a wrong pin is still pointed out while sketching, and in the download" {
+  tab = open_page()
+  tab.click("A wandering charge")
+  tab.click("C1 in the catalog")
+  tab.click("C7 in the register")
+  tab.click(role(:tab, "Sketch"))
+  expect tab.has_text(css(".verdict"), "The pins force a poorer match")
+  tab.click("Duplicates")
+  tab.click("Download all as CSV")
+  expect tab.downloads()[0].text().contains("The pins force a poorer match")
 }
 
 test "a pin can be undone, redone, and taken out by choosing its atom" {
