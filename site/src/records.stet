@@ -33,6 +33,10 @@ pub fn Record.new(
   note: Str,
   now: Moment,
 ) -> Record {
+  // Whoever reads a record is told if its differences or its verdict may mislead.
+  claim if comparison.is_forced { result.differences.has(sentences.forced) }
+  claim if not comparison.is_exhaustive { result.differences.has(sentences.stopped_early) }
+
   differences = sentences.differences(comparison.account(bench.choice))
   Record {
     bench,

@@ -9,6 +9,12 @@ import ./group_names { listed }
 pub const form_unchecked =
   "3D form is unchecked: cis and trans, and mirror-image forms, aren't told apart."
 
+pub const forced =
+  "The pins force a poorer match. The differences are from that one, and the verdict from the best."
+
+pub const stopped_early =
+  "The search stopped early, so a larger shared skeleton may exist. Pin atoms to steer it."
+
 // The letter that marks a difference on the drawings: A to Z, and then A2 and so on.
 pub fn letter(index: Size) -> Text {
   "{Char(u8('A') + u8(index % 26))}{if index < 26 { "" } else { "{index / 26 + 1}" }}"
