@@ -25,7 +25,7 @@ Each proof is about a call that returns, and none is about what the page draws.
 - **An atom carries the fewest hydrogens that bring it to one of its valences.** A metal carries none, and nor does an atom with too many bonds. This is proved against the table of valences in chemistry/element.stet, and so is which atoms have too many bonds. The table is tested on known compounds. Only nitrogen, chlorine, bromine and iodine are ever let off. That they're let off just in a nitro group, and in ions such as perchlorate and triiodide, is only tested.
 - **The listed differences account exactly for the difference in atom counts.** This is proved for each element, hydrogen included. So is that every unmatched atom, and every atom whose hydrogens differ, is in a listed difference, and that **a line marked "Only the drawing" changes no count.** Whether a group is called moved, added or replaced is only tested, as are the sentences and what the lines say of charges.
 - **"Same compound" is said just when the two are duplicates.** That is, their atoms can all be matched so that each keeps its hydrogens, the total charge is the same, and no atom has too many bonds. Both directions are proved, whatever the pins or the order of the atoms, and so is that the two then have one formula. That the search for a duplicate ends soon is only tested.
-- **"Same compound" has only lines marked "Only the drawing",** unless pins force a poorer match, which the page then says. This is proved, and so is that pins which are right about a duplicate never do. That a pair with any other verdict, and no atom with too many bonds, has a real line is only tested.
+- **"Same compound" has only lines marked "Only the drawing",** unless pins force a poorer match. This is proved, and so is that pins which are right about a duplicate never do. It's also proved that a new record says if its match was forced, or its search stopped early. That the page says so beside the verdict is only tested. That a pair with any other verdict, and no atom with too many bonds, has a real line is only tested.
 - **A difference that alternating the rings would remove is never reported as a real one.** It's proved, of every match that's offered, that each matched bond that's drawn differently is listed either as alternated or on another line. It's also proved that no alternation makes one of those other bonds agree, without making a further bond differ.
 - **A change of bond order that no alternation removes is never passed off as alternation.** This is checked on every call. The search's shifts are made on copies of the two molecules, and the comparison panics unless a check passes them. That check is proved to pass only an alternation, in which every atom keeps its hydrogens and its charge, and which makes all the bonds listed as alternated agree. That the search's answer always passes is only tested.
   - Both of these rules take on trust which bonds lie in a ring, which is tested against a slow model. They're also tested against trying every alternation of generated pairs, which alone covers that a line names as few bonds as it can, and none of a separate ring.

@@ -15,6 +15,7 @@ pub table Decision | label: Str {
 
 pub Decision is Json
 
+// `differences` begins with any cautions about them.
 pub data Record {
   bench: Bench,
   verdict: Verdict,
@@ -37,7 +38,8 @@ pub fn Record.new(
   claim if comparison.is_forced { result.differences.has(sentences.forced) }
   claim if not comparison.is_exhaustive { result.differences.has(sentences.stopped_early) }
 
-  differences = sentences.differences(comparison.account(bench.choice))
+  differences =
+    sentences.cautions(comparison) + sentences.differences(comparison.account(bench.choice))
   Record {
     bench,
     verdict: comparison.verdict,

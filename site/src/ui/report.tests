@@ -66,6 +66,14 @@ test "a line that's only the drawing has no figure in the ledger" {
   expect column(tab, 5) == ["Cl", "1", "−1", "·", "0"]
 }
 
+test "a search that stops early says so beside the verdict" {
+  eosin = "OC(=O)c1ccccc1C1=C2C=C(Br)C(=O)C(Br)=C2Oc2c(Br)c(O)c(Br)cc12"
+  tab = open_pair(eosin, "O=C1c2ccccc2-c2ccc3c4ccc5-c6ccccc6C(=O)c6ccc(c7ccc1c2c37)c4c56")
+  expect tab.has_text(css(".verdict"), "The search stopped early")
+  tab.click("A moved group")
+  expect tab.count(css(".verdict .warning")) == 0
+}
+
 test "every verdict says that three-dimensional form is unchecked" {
   tab = open_page()
   for (example, verdict) in [

@@ -2,6 +2,7 @@
 import ../chemistry/formula
 import ../chemistry/molecule { Molecule }
 import ../compare/account { Account, Difference, Finding }
+import ../compare/comparison { Comparison }
 import ../compare/matching { Matching, Place, change }
 import ../compare/verdict { Verdict }
 import ./group_names { listed }
@@ -14,6 +15,14 @@ pub const forced =
 
 pub const stopped_early =
   "The search stopped early, so a larger shared skeleton may exist. Pin atoms to steer it."
+
+// What has to be said wherever a comparison's differences are shown or kept.
+pub fn cautions(comparison: Comparison) -> List<Text> {
+  var found = List<Text>()
+  if comparison.is_forced { found.push(forced) }
+  if not comparison.is_exhaustive { found.push(stopped_early) }
+  found
+}
 
 // The letter that marks a difference on the drawings: A to Z, and then A2 and so on.
 pub fn letter(index: Size) -> Text {
