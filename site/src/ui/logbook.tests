@@ -96,3 +96,23 @@ test "two tabs share the bench and the records, and one's Undo can't take back t
   expect first.value("Name in the catalog") == "Helianthin" and first.is_disabled("Undo")
   expect rows(first).size == 2 and rows(second) == rows(first)
 }
+
+test "a decision in one tab doesn't wipe the note that was written in another" {
+  (first, second) = (open_page(), open_page())
+  first.click("Relatives")
+  wait(1s)
+  first.type("Note for the record", "Shelf 4")
+  first.press("enter")
+  wait(1s)
+  second.click("Drawing error")
+  wait(1s)
+  expect rows(first) == ["Alizarin / Quinizarin | Drawing error | Isomers | Shelf 4"]
+}
+
+test "Undo doesn't bring one pair's note to another" {
+  tab = open_page()
+  tab.click("Added groups")
+  tab.type("Note for the record", "from snails")
+  while tab.value("Name in the catalog") == "Indigo" { tab.click("Undo") }
+  expect tab.value("Note for the record") == ""
+}
