@@ -116,3 +116,38 @@ test "Undo doesn't bring one pair's note to another" {
   while tab.value("Name in the catalog") == "Indigo" { tab.click("Undo") }
   expect tab.value("Note for the record") == ""
 }
+
+type Interruption = reload | decide | decide_elsewhere | look_at_another_pair | clear_a_drawing
+
+test "what's typed stays with its pair, whatever comes before the field is left" {
+  set_time_limit(240s)
+  (tab, other) = (open_page(), open_page())
+  (field, is_recorded) = each(
+    ("Name in the catalog", false),
+    ("Note for the record", false),
+    ("Note for the record", true),
+  )
+
+  if is_recorded { tab.click("Relatives") }
+  wait(1s)
+  tab.type(field, "Shelf 4")
+  wait(1s)
+  match each(Interruption.all) {
+    :reload => tab.reload()
+    :decide => tab.click("Drawing error")
+    :decide_elsewhere => other.click("Drawing error")
+    :look_at_another_pair => {
+      tab.click("Added groups")
+      expect tab.value(field) != "Shelf 4"
+      tab.click("Undo")
+    }
+    :clear_a_drawing => {
+      tab.click(role(:tab, "Sketch"))
+      tab.click("Clear the catalog's drawing")
+      tab.click("Undo")
+    }
+  }
+
+  wait(1s)
+  expect tab.value(field) == "Shelf 4" and other.value(field) == "Shelf 4"
+}
