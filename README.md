@@ -53,7 +53,7 @@ The rest is only tested too: the search for a shared skeleton, which is compared
 - The verdict comes from the best match with or without the pins. Pins that force a poorer match are followed, and pointed out. That pins which agree with a best match never do is only tested, unless the two are duplicates.
 - The decision is the chemist's, but one that goes against the verdict is questioned first. A pair has one record, and is the same pair while its names and its molecules are unchanged. The record has the pins and the differences as they were when she last pressed a decision.
 - A drawing has up to 80 atoms of C, N, O, S, P, F, Cl, Br, I, Na and K, each with a charge from −1 to +1. So metal complexes, isotopes and radicals can't be drawn. Cages and large rings from SMILES may need tidying by hand.
-- All of a browser's tabs share one pair and one list of records.
+- All of a browser's tabs share one pair and one list of records. Names and notes are saved as they're typed, and a note stays with its pair until that's recorded.
 
 ## The code
 

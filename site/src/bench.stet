@@ -25,12 +25,14 @@ pub fn Side.atom_in(self, pair: Pair) -> Size {
 pub data Entry { name: Text = "", drawing: Drawing = Drawing() }
 pub Entry is Json
 
-// `choice` says which of the equally good matches is shown.
+// `choice` says which of the equally good matches is shown. `note` waits here until the pair has a
+// record to keep it.
 pub data Bench {
   left: Entry = Entry {},
   right: Entry = Entry {},
   pins: List<Pair> = [],
   choice: Size = 0,
+  note: Text = "",
 }
 
 pub Bench is Json
@@ -46,6 +48,15 @@ pub fn Bench.question(self) -> Question {
 
 pub fn Bench.entry(self, side: Side) -> edit Entry {
   if side == :left { @left } else { @right }
+}
+
+pub type Field = name(Side) | note
+
+pub fn Bench.text(self, field: Field) -> edit Text {
+  match field {
+    :name(side) => @entry(side).name
+    :note => @note
+  }
 }
 
 pub data TooManyAtoms {}

@@ -41,7 +41,7 @@ pub fn Record.new(
   differences =
     sentences.cautions(comparison) + sentences.differences(comparison.account(bench.choice))
   Record {
-    bench,
+    bench: Bench { ..bench, note: "" },
     verdict: comparison.verdict,
     differences,
     decision,

@@ -6,16 +6,12 @@ import ./logbook
 import ./workbench
 
 pub view DecisionForm(comparison: Comparison) {
-  var note = ""
-
   live record_id = logbook.current?.0
   live decided = logbook.current?.1.decision
+  live note = logbook.current?.1.note else workbench.bench.note
 
-  // A half-written note belongs to one pair, and doesn't carry over to the next.
-  task show_saved_note {
-    restart on workbench.openings, @record_id
-
-    @note = logbook.current?.1.note else ""
+  fn write_note(text: Text) {
+    if @record_id is some(id) { logbook.set_note(id, text) } else { workbench.write(:note, text) }
   }
 
   action decide(decision: Decision) {
@@ -28,6 +24,7 @@ pub view DecisionForm(comparison: Comparison) {
     }
 
     logbook.save(record)
+    if record.is_about(workbench.bench) { workbench.give_up_note() }
   }
 
   <div class="decision">
@@ -44,8 +41,9 @@ pub view DecisionForm(comparison: Comparison) {
     <input
       aria-label="Note for the record"
       placeholder="A note for the record, if you like"
-      value={edit @note}
-      on.change={if @record_id is some(id) { logbook.set_note(id, @note) }}
+      value={@note}
+      on.input={write_note(value)}
+      on.change={workbench.finish_writing(:note)}
     />
   </div>
 }

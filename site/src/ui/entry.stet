@@ -14,7 +14,8 @@ pub view EntryCard(side: Side, children: view()) {
         placeholder="Name or number"
         maxlength="80"
         value={@entry.name}
-        on.change={workbench.rename(side, value)}
+        on.input={workbench.write(:name(side), value)}
+        on.change={workbench.finish_writing(:name(side))}
       />
       <span class="formula">{formula.of(@entry.drawing.molecule)}</span>
     </header>

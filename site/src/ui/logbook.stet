@@ -7,6 +7,7 @@ import page
 import storage
 import extra/data_table
 import widgets/toasts
+import ../bench { Bench }
 import ../records { Record }
 import ./workbench
 
@@ -15,16 +16,21 @@ live saved = storage.records<Record>("records")
 live newest_first =
   @saved.all.map((id, record) => (id, record)).sorted_by(it => it.1.made_at).reversed()
 
-// The record of the pair that's on the bench, with its id.
-pub live current = @newest_first.first_where(it => it.1.is_about(workbench.bench))
-
-// A pair has one record, so a second decision takes the place of the first.
-pub fn save(record: Record) {
-  id = @newest_first.first_where(it => it.1.is_about(record.bench))?.0 else page.uuid()
-  @saved.set(id, record)
+// A pair's record, with its id.
+fn record_of(pair: Bench) -> (Text, Record)? {
+  @newest_first.first_where(it => it.1.is_about(pair))
 }
 
-pub fn set_note(id: Str, note: Str) { @saved.change(id, record => record.note = note.trim()) }
+pub live current = record_of(workbench.bench)
+
+// A pair has one record, so a second decision takes the place of the first. The note stays, since
+// another tab may have changed it while the decision was being questioned.
+pub fn save(record: Record) {
+  (id, earlier) = record_of(record.bench) else return @saved.set(page.uuid(), record)
+  @saved.set(id, Record { ..record, note: earlier.note })
+}
+
+pub fn set_note(id: Str, note: Str) { @saved.change(id, record => record.note = note) }
 
 fn reopen(id: Str) {
   record = @saved.all.get(id) else return
@@ -37,7 +43,9 @@ action delete(id: Text) {
 
   record = copy @saved.all.get(id) else return
   @saved.remove(id)
-  if await toasts.show_with_button("The record was deleted.", "Restore") { save(record) }
+  if await toasts.show_with_button("The record was deleted.", "Restore") {
+    @saved.set(record_of(record.bench)?.0 else id, record)
+  }
 }
 
 fn download() {

@@ -109,12 +109,38 @@ test "a decision in one tab doesn't wipe the note that was written in another" {
   expect rows(first) == ["Alizarin / Quinizarin | Drawing error | Isomers | Shelf 4"]
 }
 
+test "nor one that's written while the decision is being questioned" {
+  (first, second) = (open_page(), open_page())
+  first.click("Relatives")
+  wait(1s)
+  second.click("Duplicates")
+  first.type("Note for the record", "Shelf 4")
+  wait(1s)
+  second.click("Record anyway")
+  wait(1s)
+  expect rows(first) == ["Alizarin / Quinizarin | Duplicates | Isomers | Shelf 4"]
+}
+
 test "Undo doesn't bring one pair's note to another" {
   tab = open_page()
   tab.click("Added groups")
   tab.type("Note for the record", "from snails")
   while tab.value("Name in the catalog") == "Indigo" { tab.click("Undo") }
   expect tab.value("Note for the record") == ""
+}
+
+test "a name that's typed is one step to undo, and a recorded note doesn't go on to the next pair" {
+  tab = open_page()
+  tab.type("Name in the catalog", " No. 114 ")
+  tab.press("enter")
+  expect tab.value("Name in the catalog") == "No. 114"
+  tab.click("Undo")
+  expect tab.value("Name in the catalog") == "Alizarin" and tab.is_disabled("Undo")
+
+  tab.type("Note for the record", "Shelf 4")
+  tab.click("Relatives")
+  tab.type("Name in the register", "R-8")
+  expect tab.value("Note for the record") == "" and rows(tab) == ["{first_row}Shelf 4"]
 }
 
 type Interruption = reload | decide | decide_elsewhere | look_at_another_pair | clear_a_drawing

@@ -1,13 +1,26 @@
 // The page's state: the pair on the bench, and what comparing it gives.
 import storage
 import extra/undo { History }
-import ../bench { Bench, Side }
+import ../bench { Bench, Field }
 import ../examples { Example }
 
 var history = History<Bench>.new(200)
 
+// The field whose typing is the latest step, so that Undo takes back all of it at once.
+var typing_in: Field? = none
+
 // Every tab shows the same bench, and Undo mustn't take back what was done in another.
-live saved = storage.slot("bench", Example.moved.bench(), on.outside_change: @history.clear())
+live saved = storage.slot("bench", Example.moved.bench(), on.outside_change: forget_steps())
+
+fn forget_steps() {
+  @history.clear()
+  @typing_in = none
+}
+
+fn put(next: Bench) {
+  @typing_in = none
+  @saved.set(next)
+}
 
 pub live bench = @saved.value
 
@@ -41,7 +54,7 @@ pub fn set_spotlight(difference: Size?) { @spotlight = difference }
 pub fn update<E>(change: fn(edit Bench) fails E) fails E {
   var next = copy @bench
   @history.change(edit next, change)
-  @saved.set(next)
+  put(next)
 }
 
 pub live can_undo = @history.can_undo()
@@ -49,15 +62,28 @@ pub live can_redo = @history.can_redo()
 
 pub fn undo() {
   var next = copy @bench
-  if @history.undo(edit next) { @saved.set(next) }
+  if @history.undo(edit next) { put(next) }
 }
 
 pub fn redo() {
   var next = copy @bench
-  if @history.redo(edit next) { @saved.set(next) }
+  if @history.redo(edit next) { put(next) }
 }
 
-pub fn rename(side: Side, name: Str) { update(it => it.entry(side).name = name.trim()) }
+// Each key is saved, since a field says nothing when its tab is reloaded or closed.
+pub fn write(field: Field, text: Text) {
+  if @typing_in != field { @history.record(@bench) }
+  @typing_in = field
+  @saved.change(it => it.text(field) = copy text)
+}
+
+pub fn finish_writing(field: Field) {
+  @typing_in = none
+  @saved.change(it => it.text(field) = it.text(field).trim())
+}
+
+// Once a record has the note, there's no step to undo.
+pub fn give_up_note() { @saved.change(it => it.note = "") }
 
 // This counts the pairs that have been opened, so that each one's sheets can start afresh.
 pub var openings = 0
