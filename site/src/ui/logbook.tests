@@ -177,3 +177,18 @@ test "what's typed stays with its pair, whatever comes before the field is left"
   wait(1s)
   expect tab.value(field) == "Shelf 4" and other.value(field) == "Shelf 4"
 }
+
+test "restoring a deleted record asks before it replaces a newer one" {
+  (answer, kept) =
+    each(("Cancel", "Drawing error | Isomers | new"), ("Replace it", "Relatives | Isomers | old"))
+  tab = open_page()
+  tab.type("Note for the record", "old")
+  tab.click("Relatives")
+  tab.click("Delete Alizarin / Quinizarin")
+  tab.type("Note for the record", "new")
+  tab.click("Drawing error")
+  tab.click("Restore")
+  expect rows(tab) == ["Alizarin / Quinizarin | Drawing error | Isomers | new"]
+  tab.click(answer)
+  expect rows(tab) == ["Alizarin / Quinizarin | {kept}"]
+}
