@@ -6,6 +6,7 @@ import locale
 import page
 import storage
 import extra/data_table
+import widgets/dialog
 import widgets/toasts
 import ../bench { Bench }
 import ../records { Record }
@@ -43,9 +44,15 @@ action delete(id: Text) {
 
   record = copy @saved.all.get(id) else return
   @saved.remove(id)
-  if await toasts.show_with_button("The record was deleted.", "Restore") {
-    @saved.set(record_of(record.bench)?.0 else id, record)
+  if not await toasts.show_with_button("The record was deleted.", "Restore") { return }
+  if record_of(record.bench) is not none {
+    detail = "This pair has been recorded again since you deleted it."
+    if not await dialog.confirm("Replace the newer record?", detail: detail, accept: "Replace it") {
+      return
+    }
   }
+
+  @saved.set(record_of(record.bench)?.0 else id, record)
 }
 
 fn download() {
