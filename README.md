@@ -5,6 +5,7 @@ A web page that matches two drawings of dye molecules atom by atom, and tells a 
     stet run --watch    # serves it at http://127.0.0.1:8080, and needs Node 22.15 or later
     stet test           # the page's tests need Chromium
     stet prove
+    python3 slow/stall.py    # checks that the page opens again after a stall
 
 ## Using it
 
@@ -48,7 +49,7 @@ The rest is only tested too: the search for a shared skeleton, which is compared
 - An atom with too many bonds is ringed in red, and that verdict comes before any other.
 - Two compounds have "much in common" if at least half of the larger one's drawn atoms are matched, or are in a group that only moved.
 - The match that's shown is the simplest to explain of those that were found, which isn't always the largest. A search keeps up to 24 equally good matches.
-- The search has a limit on its steps, which large and unlike dyes can reach. The page then says so. The searches for a duplicate and for alternations have none, and an impossible drawing, such as twelve atoms all bonded to one another, can stall the second.
+- The search has a limit on its steps, which large and unlike dyes can reach. The page then says so. The searches for a duplicate and for alternations have none, and a dense tangle of bonds that's like no dye, such as twelve atoms all bonded to one another, can stall the second. A pair is only saved once it has been compared, so the page then opens again without the last change.
 - A pair is always searched from the smaller molecule's side, whichever sheet it's on.
 - The verdict comes from the best match with or without the pins. Pins that force a poorer match are followed, and pointed out. That pins which agree with a best match never do is only tested, unless the two are duplicates.
 - The decision is the chemist's, but one that goes against the verdict is questioned first. A pair has one record, and is the same pair while its names and its molecules are unchanged. The record has the pins and the differences as they were when she last pressed a decision.

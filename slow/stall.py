@@ -65,7 +65,7 @@ class Quiet(http.server.SimpleHTTPRequestHandler):
         pass
 
 
-subprocess.run(["stet", "build", "--dev"], check=True)
+subprocess.run(["stet", "build"], check=True)
 server = http.server.ThreadingHTTPServer(
     ("127.0.0.1", 0), functools.partial(Quiet, directory="site/tmp/site"))
 threading.Thread(target=server.serve_forever, daemon=True).start()

@@ -17,12 +17,18 @@ fn forget_steps() {
   @typing_in = none
 }
 
+var on_trial: Bench? = none
+
+// A pair is compared before it's saved. If that stalls or panics, the page still opens next time.
 fn put(next: Bench) {
   @typing_in = none
+  @on_trial = next
+  _ = @comparison
   @saved.set(next)
+  @on_trial = none
 }
 
-pub live bench = @saved.value
+pub live bench = @on_trial else @saved.value
 
 // The search only runs again when the question changes, and not when a drawing is moved or named.
 pub live question = @bench.question()
