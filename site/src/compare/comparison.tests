@@ -136,6 +136,12 @@ test "pinning two counterions doesn't undo the match of their dyes" {
   expect comparison.accounts[0].matching.pairs().size == 20 and not comparison.is_forced
 }
 
+test "a pin that clashes with one of the best matches doesn't leave just itself matched" {
+  sudan = smiles.read("c1ccccc1N=Nc1c(O)ccc2ccccc12")
+  comparison = compared(smiles.read(indigo), sudan, pins: [Pair { left: 0, right: 10 }])
+  expect comparison.verdict == :related and comparison.accounts[0].matching.pairs().size == 11
+}
+
 const large_dyes: List<Text> = [congo_red, trypan_blue, crystal_violet, eosin, violanthrone]
 
 test "a large dye is known again when it's drawn in another order" {
