@@ -148,17 +148,23 @@ fn Sides.best_matches(self, pins: [Pair], unpinned: [Account]) -> Best {
   pinned = Matching.of(@left, @right, pins).pairs()
   proof duplicates.holds_with_fewer_pins(@left, @right, pins, pinned)
   found = @main_pieces(pinned)
-  pieces = found.pieces + unpinned.map(account => @left_standing(account.matching.pairs(), pinned))
-  @simplest(@with_any_duplicate(@proposals(pieces), pinned), found.is_exhaustive)
+  var proposals = @proposals(found.pieces)
+  for account in unpinned {
+    standing = @left_standing(account.matching.pairs(), pinned) else continue
+    proposals.push_unique(@extended(standing, :molecule, 1))
+  }
+
+  @simplest(@with_any_duplicate(proposals, pinned), found.is_exhaustive)
 }
 
-// The pins, and each whole piece of a match that doesn't clash with them.
-fn Sides.left_standing(self, pairs: List<Pair>, pins: List<Pair>) -> List<Pair> {
+// The pins, and each whole piece of a match that doesn't clash with them. It's none if the largest
+// piece does, since the pins then ask for another match.
+fn Sides.left_standing(self, pairs: List<Pair>, pins: List<Pair>) -> List<Pair>? {
   kept = Matching.of(@left, @right, pins + pairs).pairs()
-  standing = @left.pieces_among(pairs.map(pair => pair.left))
-    .filter(piece => pairs.all(pair => kept.has(pair) or not piece.has(pair.left)))
-    .flatten()
-  kept.filter(pair => pins.has(pair) or standing.has(pair.left))
+  pieces = @left.pieces_among(pairs.map(pair => pair.left))
+  standing = pieces.filter(piece => pairs.all(pair => kept.has(pair) or not piece.has(pair.left)))
+  if not standing.has(try pieces.max_by(piece => piece.size)) { return none }
+  kept.filter(pair => pins.has(pair) or standing.any(piece => piece.has(pair.left)))
 }
 
 // Whether the accounts are these molecules', and cost nothing if they show one compound.
