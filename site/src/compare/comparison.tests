@@ -54,6 +54,20 @@ test "a dye's perchlorate is a duplicate of itself, and no slip of the pen" {
   expect outcome(salt, salt) == (:same, 33, [])
 }
 
+test "an N-oxide, an azoxy dye, an azide and a diazo compound may be drawn without charges" {
+  resazurin = "O=C1C=CC2=[N+]([O-])c3ccc(O)cc3OC2=C1"
+  expect outcome("O=C1C=CC2=N(=O)c3ccc(O)cc3OC2=C1", resazurin) == (:same, 17, [])
+  expect outcome("c1ccccc1N=N(=O)c1ccccc1", "Cc1ccc(cc1)N=[N+]([O-])c1ccccc1")
+    == (:related, 15, [:added])
+  expect outcome("c1ccccc1N=N#N", "c1ccccc1N=[N+]=[N-]") == (:same, 9, [])
+  expect outcome("O=C1C(=N#N)C=Cc2ccccc12", "[O-]c1c([N+]#N)ccc2ccccc12") == (:same, 13, [])
+}
+
+test "any other uncharged nitrogen with more than three bonds still has too many" {
+  text = each("c1ccccc1N#N", "CN(C)(C)C", "CN(C)(C)(C)C", "C=N(C)=C", "CN(C)(=O)=O")
+  expect outcome(text, text).0 == :faulty
+}
+
 test "near misses aren't called the same" {
   expect outcome("CC=CC", "CCC=C") == (:tautomers, 4, [:hydrogens])
   expect outcome("C1CCCCC1", "c1ccccc1") == (:related, 6, [:hydrogens])

@@ -48,6 +48,15 @@ test "benzothiadiazole is only drawn otherwise when its sulfur is given four bon
   expect tab.count(css("#left .kind-bonds_redrawn line")) == 9
 }
 
+test "resazurin's N-oxide is only drawn otherwise when it has no charges" {
+  tab = open_pair("O=C1C=CC2=N(=O)c3ccc(O)cc3OC2=C1", "O=C1C=CC2=[N+]([O-])c3ccc(O)cc3OC2=C1")
+  expect tab.texts(css(".verdict h2")) == ["Same compound"]
+  expect tab.texts(css(".formula")) == ["C₁₂H₇NO₄", "C₁₂H₇NO₄"]
+  expect tab.count(css(".fault")) == 0
+  expect tab.texts(css(".difference > :last-child"))
+    == ["Only the drawing. The same total charge is drawn otherwise, at N6 and O7."]
+}
+
 test "the ledger leads from one formula to the other" {
   tab = open_page()
   tab.click("Replaced atoms")

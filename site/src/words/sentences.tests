@@ -102,6 +102,11 @@ test "no alternation makes a quinone's ring aromatic, or takes away a double bon
   expect differences(slip.accounts[0]).has("The bond order differs at C9–C14.")
 }
 
+test "an azoxy group that's drawn without charges adds no real line to a relative's" {
+  expect told("c1ccccc1N=N(=O)c1ccccc1", "Cc1ccc(cc1)N=[N+]([O-])c1ccccc1")
+    == ["The register adds CH₃ at C3.", "The same total charge is drawn otherwise, at N8 and O9."]
+}
+
 test "a charge isn't called only the drawing if a group has used up a double bond on its way" {
   expect told("[NH2+]=CC=CNC", "NC(Br)C(Br)C=[NH+]C") == [
     "The register adds Br at C2.",
