@@ -72,6 +72,34 @@ test "only an uncharged nitrogen with two doubled oxygens is let off a fifth bon
   }
 }
 
+// What a nitrogen might carry, with the order of the bond to it.
+const branches: List<(Text, Int)> = [
+  ("", 0), ("C", 1), ("O", 1), ("[O-]", 1), ("[Na]", 1),
+  ("=C", 2), ("=N", 2), ("=[N-]", 2), ("=S", 2), ("=O", 2), ("=[OH+]", 2), ("=[O+]C", 2),
+  ("=OC", 2), ("=O[Na]", 2), ("#C", 3), ("#N", 3), ("#[NH+]", 3), ("#[N+]C", 3), ("#NC", 3),
+]
+
+test "whatever a nitrogen carries, a fifth bond is let off just where it stands for two charges" {
+  set_time_limit(120s)
+  picks = [each(branches), each(branches), each(branches), each(branches[..2])]
+  (carried, bonds) = (picks.map(it => it.0).filter(it => it != ""), picks.sum(it => it.1))
+  text = "N" + carried.map(branch => "({branch})").join("")
+  molecule = smiles.read(text)
+  charged = if carried.has("=O") {
+    text.cut_text("(=O)").0 + "([O-])" + (text.cut_text("(=O)").1 else "")
+  } else if carried.has("#N") and carried.size == 2 {
+    text.replace("(#N)", "(=[N-])")
+  } else {
+    ""
+  }
+
+  is_let_off = bonds == 5 and charged != ""
+  expect molecule.is_overbonded(0) == (bonds > 3 and not is_let_off)
+  if is_let_off {
+    expect formula.of(molecule) == formula.of(smiles.read("[N+]" + charged[1..]))
+  }
+}
+
 test "the acids and salts of a halogen's oxides are sound, and gain no hydrogen" {
   (halogen, oxygens) = (each("Cl", "Br", "I"), each(0..=3))
   molecule = smiles.read(each("O", "[O-]", "[Na]O", "CO") + halogen + "(=O)".repeat(oxygens))

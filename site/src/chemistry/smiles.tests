@@ -21,6 +21,17 @@ test "rings, branches and brackets can be spelled in several ways" {
   expect formula_of(" N[C@@H](C)C#N ") == "C₃H₆N₂" and formula_of("[NH4+].[Br-1]") == "H₄BrN"
 }
 
+test "an aromatic nitrogen with a doubled oxygen takes a double bond in its ring too" {
+  (aromatic, alternated) = each(
+    ("O=n1ccccc1", "O=N1=CC=CC=C1"),
+    ("O=n1c2ccccc2n(=O)c2ccccc12", "O=N1=C2C=CC=CC2=N(=O)C2=CC=CC=C12"),
+    ("O=n1onc2ccccc12", "O=N=1ON=C2C=CC=CC12"),
+  )
+
+  expect complaint(aromatic) == "none"
+  expect formula_of(aromatic) == formula_of(alternated) and not read(aromatic).has_fault()
+}
+
 test "a mistake is explained" {
   expect complaint("") == "There's nothing to read yet."
   expect complaint("CC(C") == "A bracket is left open."

@@ -8,7 +8,7 @@ import ../chemistry/smiles
 import ./account { Account }
 import ./comparison { compare }
 import ./explain { explain }
-import ./matching { Matching, Pair }
+import ./matching { Matching, Pair, Place }
 import ./skeleton
 
 // The slow model: every drawing that has the same atoms, with as many bonds at each, and that
@@ -252,6 +252,9 @@ const wanderers: List<(Text, Text)> = [
   ("NC1=CC=C(C=C1)[N+](=O)[O-]", "[NH2+]=C1C=CC(C=C1)=[N+]([O-])[O-]"),
   ("C[N+]1=CC=C(C=C1)C=CN", "CN1C=CC(C=C1)=CC=[NH2+]"),
   ("NC1=CC2=[O+]C=CC=C2C=C1", "[NH2+]=C1C=C2OC=CC=C2C=C1"),
+  ("O=C1C(=N#N)C=CC=C1", "[O-]C1=C([N+]#N)C=CC=C1"),
+  ("NC1=CC=C(C=C1)N(=O)=O", "[NH2+]=C1C=CC(C=C1)=[N+]([O-])[O-]"),
+  ("[O-]C=CC=N(=O)C=CC=O", "O=CC=CN(=O)=CC=C[O-]"),
 ]
 
 test "a moved charge is called only the drawing just when it can be drawn away" (seed: u32) {
@@ -271,5 +274,75 @@ test "a moved charge is called only the drawing just when it can be drawn away" 
     if kinds.has(:charge) {
       expect not can_be_drawn_away(account, [:charge_redrawn, :charge])
     }
+  }
+}
+
+// Each is drawn with charges, and has a group that older books draw with a five-bonded nitrogen.
+const charged_groups: List<Text> = [
+  "[O-][N+]1=CC=C(C)C=C1",
+  "[O-][N+]1=C2C=CC=CC2=[N+]([O-])C=C1",
+  "O=C1C=CC2=[N+]([O-])C3=CC=CC=C3OC2=C1",
+  "C=CN=[N+]([O-])C1=CC=CC=C1",
+  "C[N+](C)([O-])C=C[N+](C)(C)[O-]",
+  "[O-][N+](=O)C1=CC=C(C=C1)N=[N+]=[N-]",
+  "O=C1C(=[N+]=[N-])C=CC=C1",
+  "[NH2+]=CC(=CN)C=[N+](C)[O-]",
+]
+
+// The bonds that an older book would draw with one more stroke, in place of two charges.
+fn charged_bonds(molecule: Molecule) -> List<Bond> {
+  molecule.bonds.filter(bond => [bond.from, bond.to].any(center => {
+    end = bond.other_end(center)
+    is_oxide = molecule.atoms[end] == Atom { element: :oxygen, charge: -1 } and bond.order == 1
+    is_diazo = molecule.atoms[end] == Atom { element: :nitrogen, charge: -1 }
+      and bond.order == 2
+      and molecule.neighbors(center).size == 2
+    molecule.atoms[center] == Atom { element: :nitrogen, charge: 1 }
+      and molecule.bond_count(center) == 4
+      and molecule.neighbors(end).size == 1
+      and (is_oxide or is_diazo)
+  }))
+}
+
+fn without_charges(take molecule: Molecule, bond: Bond) -> Molecule {
+  for at in [bond.from, bond.to] {
+    molecule.set_atom(at, Atom { ..molecule.atoms[at], charge: 0 })
+  }
+
+  with_order(molecule, bond, bond.order + 1)
+}
+
+fn real_lines(account: Account) -> List<Finding> {
+  account.differences.map(it => it.finding).filter(finding => not finding.kind.is_only_drawing)
+}
+
+test "a group that two relatives share makes no real line, with its charges or without" (
+  seed: u32,
+) {
+  set_time_limit(120s)
+  var rng = random.new(seed)
+  for parent in charged_groups {
+    (left, right) = (relative(parent, edit rng), relative(parent, edit rng))
+    if left.has_fault() or right.has_fault() { continue }
+    shared = charged_bonds(left).filter(bond => charged_bonds(right).has(bond))
+    atoms = left.indexes()
+      .filter(at => shared.any(bond => bond.touches(at)) or rng.chance(0.85))
+      .map(at => (at, at))
+    as_charged = matched(left, right, atoms)
+    var ours = copy left, theirs = copy right
+    for bond in shared {
+      if [bond.from, bond.to].any(at => not as_charged.matching.places.has(Place {
+        left: at,
+        right: at,
+      })) {
+        continue
+      }
+
+      if rng.chance(0.5) { ours = without_charges(ours, bond) }
+      if rng.chance(0.5) { theirs = without_charges(theirs, bond) }
+    }
+
+    expect not ours.has_fault() and not theirs.has_fault()
+    expect real_lines(matched(ours, theirs, atoms)) == real_lines(as_charged)
   }
 }
