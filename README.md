@@ -15,8 +15,7 @@ A web page that matches two drawings of dye molecules atom by atom, and tells a 
    - A pin can tip it too, by leading to a simpler match. It can also turn "hydrogen moved" into "Isomers".
    - Fluorescein and curcumin have "little in common", though a match that cuts through rings covers just over half.
    - Judging by the largest match found would be steadier, and would call more unlike dyes related.
-3. **Should older books' five-bonded nitrogen be accepted outside nitro groups?** An N-oxide, an azoxy group or an azide that's drawn without charges "has too many bonds". Accepting them would let some real slips through.
-4. **Should more be put down to the drawing between two different compounds?** A charge that wanders onto a replaced atom, as between methylene blue and an oxazine, is listed as a real difference. So is sulfur drawn with four bonds in place of two. Both err toward showing a line.
+3. **Should more be put down to the drawing between two different compounds?** A charge that wanders onto a replaced atom, as between methylene blue and an oxazine, is listed as a real difference. So is sulfur drawn with four bonds in place of two. Both err toward showing a line.
 
 ## Using it
 
@@ -34,7 +33,7 @@ Each proof is about a call that returns, and none is about what the page draws.
 - **Matched atoms are the same element, and are paired one to one.** This is proved of every match, whatever the search or a pin proposes. So is that two matched atoms are bonded in one drawing just when they are in the other, leaving aside bonds to sodium and potassium, and that a pair is refused only if it would break one of these rules.
 - **Moving or mirroring a drawing never changes the verdict.** The comparison is given no coordinates, and it's proved that moving an atom, or shifting, turning or mirroring a drawing, leaves all that it's given as it was. That the Move tool and the Turn and Mirror buttons make just those changes is only tested. Drawing a molecule afresh, with its atoms in another order, isn't covered, except as to "Same compound".
 - **Swapping the two sides never changes the verdict,** with or without pins. This is proved. That the same matches are offered is only tested.
-- **An atom carries the fewest hydrogens that bring it to one of its valences.** A metal carries none, and nor does an atom with too many bonds. This is proved against the table of valences in chemistry/element.stet, and so is which atoms have too many bonds. The table is tested on known compounds. Only nitrogen, chlorine, bromine and iodine are ever let off. That they're let off just in a nitro group, and in ions such as perchlorate and triiodide, is only tested.
+- **An atom carries the fewest hydrogens that bring it to one of its valences.** A metal carries none, and nor does an atom with too many bonds. This is proved against the table of valences in chemistry/element.stet, and so is which atoms have too many bonds. The table is tested on known compounds. Only nitrogen, chlorine, bromine and iodine are ever let off, and **an uncharged nitrogen only with exactly five bonds, when it gains no hydrogen.** That they're let off just in the two settings below, and in ions such as perchlorate and triiodide, is only tested.
 - **The listed differences account exactly for the difference in atom counts.** This is proved for each element, hydrogen included. So is that every unmatched atom, and every atom whose hydrogens differ, is in a listed difference, and that **a line marked "Only the drawing" changes no count.** Whether a group is called moved, added or replaced is only tested, as are the sentences and what the lines say of charges.
 - **"Same compound" is said just when the two are duplicates.** That is, their atoms can all be matched so that each keeps its hydrogens, the total charge is the same, and no atom has too many bonds. Both directions are proved, whatever the pins or the order of the atoms, and so is that the two then have one formula. That the search for a duplicate ends soon is only tested.
 - **"Same compound" has only lines marked "Only the drawing",** unless pins force a poorer match. This is proved, and so is that pins which are right about a duplicate never do. It's also proved that a new record says if its match was forced, or its search stopped early. That the page says so beside the verdict is only tested. That a pair with any other verdict, and no atom with too many bonds, has a real line is only tested.
@@ -48,8 +47,9 @@ The rest is only tested too: the search for a shared skeleton, which is compared
 
 ## Where the brief was silent
 
-- Drawings that differ only in where double bonds and charges sit are the same compound. That covers alternated rings, a charge that wanders, a nitro group drawn without charges, and a salt drawn with a bond to sodium or potassium. If a hydrogen has moved, they aren't the same, and get a verdict of their own.
+- Drawings that differ only in where double bonds and charges sit are the same compound. That covers alternated rings, a charge that wanders, a five-bonded nitrogen drawn in place of charges, and a salt drawn with a bond to sodium or potassium. If a hydrogen has moved, they aren't the same, and get a verdict of their own.
   - One compound may be drawn with other bond orders that no alternation leads to, as when benzothiadiazole's sulfur is given four bonds. Those bonds are listed as "Only the drawing", but aren't called alternated.
+  - An uncharged nitrogen may have five bonds in two settings. It has a double bond to an uncharged oxygen that's bonded to nothing else, as in a nitro group or an N-oxide. Or it has just two neighbors, and one is an uncharged, triply bonded nitrogen that's bonded to nothing else, as in an azide or a diazo group. The difference from the charged form is "Only the drawing", even right beside a real change. SMILES may have such a nitrogen in an aromatic ring, as in `O=n1ccccc1`.
   - A bond to sodium or potassium always counts as a pair of ions, so how a salt is drawn makes no real line.
   - Between two different compounds, a charge that has moved is "Only the drawing" if one molecule can be drawn with the other's charges so that the bonds along the way agree. If a group blocks the way, the charge and those bonds are listed as a real difference.
 - To alternate a drawing is to shift its double bonds round a ring or fused rings, with every atom keeping its hydrogens and its charge. The rings may include atoms that have no partner. In whichever match is shown, the bonds that are drawn differently but agree once one drawing or both is alternated are listed and colored as "Only the drawing". The drawings themselves stay as they were drawn.

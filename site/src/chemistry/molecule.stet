@@ -118,6 +118,11 @@ pub fn Molecule.hydrogens(self, atom: Size) -> u8 {
 pub fn Molecule.is_overbonded(self, atom: Size) -> Bool {
   claim result == not (@is_let_off(atom) or any count: u8 { is_filled_by(self, atom, count) })
 
+  // A nitrogen with no charge is only let off with five bonds, and then gains no hydrogen.
+  claim if @atoms[atom] == Atom { element: :nitrogen } and drawn_bonds(self, atom) > 3 {
+    result or (drawn_bonds(self, atom) == 5 and @hydrogens(atom) == 0)
+  }
+
   Atom { element, charge } = @atoms[atom]
   drawn = @bond_count(atom)
   element.valences(charge).all(valence => drawn > valence) and not @is_let_off(atom)
@@ -129,7 +134,7 @@ fn Molecule.is_let_off(self, atom: Size) -> Bool {
     @atoms[atom].element is :nitrogen | :chlorine | :bromine | :iodine
   }
 
-  @is_old_nitro(atom) or @is_halogen_center(atom)
+  @is_old_nitrogen(atom) or @is_halogen_center(atom)
 }
 
 // The middle of an ion such as perchlorate, which has up to three doubled oxygens beside its single
@@ -146,15 +151,26 @@ fn Molecule.is_halogen_center(self, atom: Size) -> Bool {
   charge == 0 and orders is [1, 2] | [1, 2, 2] | [1, 2, 2, 2] and around.all(it => it == :oxygen)
 }
 
-// Older books draw a nitro group with two double bonds and no charges. That's a habit, not a slip.
-fn Molecule.is_old_nitro(self, atom: Size) -> Bool {
+// Older books draw a nitro group, an N-oxide, an azide or a diazo group with a fifth bond to
+// nitrogen and no charges. That's a habit, not a slip.
+pub fn Molecule.is_old_nitrogen(self, atom: Size) -> Bool {
   claim if result {
     @atoms[atom] == Atom { element: :nitrogen } and drawn_bonds(self, atom) == 5
   }
 
-  doubled_oxygens = @neighbors(atom)
-    .count(other => @atoms[other].element == :oxygen and @order_between(atom, other) == 2)
-  @atoms[atom] == Atom { element: :nitrogen } and doubled_oxygens == 2 and @bond_count(atom) == 5
+  @atoms[atom] == Atom { element: :nitrogen }
+    and @bond_count(atom) == 5
+    and @neighbors(atom).any(end => @could_take_charge(atom, end))
+}
+
+// Whether a nitrogen's fifth bond could stand for a minus on this neighbor, and a plus on itself.
+pub fn Molecule.could_take_charge(self, nitrogen: Size, end: Size) -> Bool {
+  if @atoms[end].charge != 0 or @neighbors(end).size != 1 { return false }
+  match (@atoms[end].element, @order_between(nitrogen, end)) {
+    (:oxygen, 2) => true
+    (:nitrogen, 3) => @neighbors(nitrogen).size == 2
+    else => false
+  }
 }
 
 pub fn Molecule.overbonded_atoms(self) -> List<Size> {

@@ -66,10 +66,8 @@ test "well-known small compounds and ions have their known formulas" {
   }
 }
 
-test "only an uncharged nitrogen with two doubled oxygens is let off a fifth bond" {
-  for text in ["CN(C)(C)=O", "CN(=O)=C", "CN(=O)=S", "C[N+](=O)=O", "CN(C)(=O)=O"] {
-    expect smiles.read(text).overbonded_atoms() == [1]
-  }
+test "a doubled oxygen doesn't let off a charged nitrogen, or a sixth bond" {
+  for text in ["C[N+](=O)=O", "CN(C)(=O)=O"] { expect smiles.read(text).overbonded_atoms() == [1] }
 }
 
 // What a nitrogen might carry, with the order of the bond to it.

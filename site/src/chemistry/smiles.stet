@@ -180,7 +180,8 @@ fn Reader.finish(edit self) -> Molecule {
 fn Reader.alternate_double_bonds(edit self) {
   has_room = @molecule.indexes().map(atom => {
     spelling = @spellings[atom]
-    spelling.is_aromatic and Int(@molecule.hydrogens(atom)) > (spelling.hydrogens else 0)
+    spelling.is_aromatic
+      and (Int(@molecule.hydrogens(atom)) > (spelling.hydrogens else 0) or @is_old_oxide(atom))
   })
 
   choices = @aromatic_bonds.filter(((a, b)) => has_room[a] and has_room[b])
@@ -192,4 +193,12 @@ fn Reader.alternate_double_bonds(edit self) {
       fail Unreadable { why: "An aromatic ring can't alternate its bonds. Is an [nH] missing?" }
     }
   }
+}
+
+// The nitrogen of an N-oxide that has no charges, as in O=n1ccccc1, is still short of its fifth
+// bond.
+fn Reader.is_old_oxide(self, atom: Size) -> Bool {
+  @molecule.atoms[atom] == Atom { element: :nitrogen }
+    and @molecule.bond_count(atom) == 4
+    and @molecule.neighbors(atom).any(end => @molecule.could_take_charge(atom, end))
 }

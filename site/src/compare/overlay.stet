@@ -1,5 +1,6 @@
 // Two skeletons laid over each other by a matching, which is where differences are looked for.
-import ./matching { Ends, Matching, Place }
+import ../chemistry/molecule { Molecule }
+import ./matching { Ends, Matching, Pair, Place }
 import ./skeleton { Node, describes }
 
 // A bond between two places, with its order on each side, which is 0 where it's missing.
@@ -11,6 +12,8 @@ pub type Overlay {
   pub readonly left: [Node],
   pub readonly right: [Node],
   pub readonly spans: List<Span>,
+  // Where one side has a nitrogen's fifth bond, and the other the two charges that it stands for.
+  pub readonly fifth_bonds: List<Span>,
 }
   claim @places == @matching.places
   claim describes(@left, @matching.left) and describes(@right, @matching.right)
@@ -39,7 +42,36 @@ pub fn Overlay.new(matching: Matching, left: [Node], right: [Node]) -> Overlay {
   var spans = left_spans(matching) + right_spans(matching).filter(span => span.left_order == 0)
   prove are_true(spans, matching)
   spans.sort_by(span => span.from)
-  Overlay { matching, places: matching.places, left, right, spans }
+  fifth_bonds = fifth_bonds_among(spans.filter(span => span.differs()), matching)
+  Overlay { matching, places: matching.places, left, right, spans, fifth_bonds }
+}
+
+// A nitrogen has only one, even if both of a nitro group's oxygens are charged on the other side.
+fn fifth_bonds_among(spans: [Span], matching: Matching) -> List<Span> {
+  Matching { left, right, places } = matching
+  var found = List<Span>()
+  for span in spans {
+    (a, b) = (places[span.from].pair() else continue, places[span.to].pair() else continue)
+    is_fifth = [(a, b), (b, a)].any(((nitrogen, end)) => {
+      is_drawn_with_charges(left, right, nitrogen, end)
+        or is_drawn_with_charges(right, left, nitrogen.swapped(), end.swapped())
+    })
+
+    if is_fifth and not found.any(it => it.touches(span.from) or it.touches(span.to)) {
+      found.push(span)
+    }
+  }
+
+  found
+}
+
+fn is_drawn_with_charges(ours: Molecule, theirs: Molecule, nitrogen: Pair, end: Pair) -> Bool {
+  ours.is_old_nitrogen(nitrogen.left)
+    and ours.could_take_charge(nitrogen.left, end.left)
+    and theirs.order_between(nitrogen.right, end.right)
+      == ours.order_between(nitrogen.left, end.left) - 1
+    and theirs.ionic_charge(nitrogen.right) == ours.ionic_charge(nitrogen.left) + 1
+    and theirs.ionic_charge(end.right) == -1
 }
 
 fn left_spans(matching: Matching) -> List<Span> {
@@ -85,8 +117,12 @@ pub fn Overlay.is_anchor(self, at: Size) -> Bool {
   @is_paired(at) and @spans.any(span => span.touches(at) and not span.is_shared())
 }
 
+pub fn Overlay.has_fifth_bond(self, at: Size) -> Bool { @fifth_bonds.any(span => span.touches(at)) }
+
+// It's no change to draw a salt with a bond, or a nitrogen with a fifth one, in place of charges.
 pub fn Overlay.charge_change(self, at: Size) -> Int {
   pair = @places[at].pair() else return 0
+  if @has_fifth_bond(at) { return 0 }
   @right[pair.right].charge - @left[pair.left].charge
 }
 

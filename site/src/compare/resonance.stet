@@ -3,7 +3,7 @@
 import ../chemistry/molecule { Atom, Molecule }
 import ./alternation { shifts_from }
 import ./draft { Choice, Draft, Shift }
-import ./matching { Matching }
+import ./matching { Matching, Pair }
 import ./overlay { Overlay, Span }
 
 // Whether one molecule can be drawn with the other's charges at some places, so that the `agreeing`
@@ -40,18 +40,21 @@ fn order_changes(order: Int) -> List<Int> {
 // How many more links a matched atom needs on one side, once it has its partner's charge.
 fn links_wanted(overlay: Overlay, at: Size, on_left: Bool) -> Int {
   pair = overlay.places[at].pair() else panic("a line's atoms are matched")
+  if overlay.has_fifth_bond(at) { return 0 }
   toward = if on_left { 1 } else { -1 }
   gained = overlay.spans
     .filter(span => span.is_shared() and span.touches(at))
     .sum(span => toward * (span.right_order - span.left_order))
   if not overlay.is_anchor(at) { return gained }
 
-  // Sulfur and phosphorus have several valences, and take the one that suits their matched bonds.
+  // Sulfur, phosphorus and some nitrogens have several valences, and take the one that suits their
+  // matched bonds.
   Matching { left, right, .. } = overlay.matching
+  pairs = overlay.matching.pairs()
   shortfalls = if on_left {
-    shortfalls_as(left, pair.left, right, pair.right)
+    shortfalls_as(left, right, pair, pairs)
   } else {
-    shortfalls_as(right, pair.right, left, pair.left)
+    shortfalls_as(right, left, pair.swapped(), pairs.map(it => it.swapped()))
   }
 
   shortfalls.min_by(wanted => ((wanted - gained).abs(), wanted.abs()))
@@ -59,11 +62,28 @@ fn links_wanted(overlay: Overlay, at: Size, on_left: Bool) -> Int {
 }
 
 // How far an atom would be from each valence, with its partner's charge and bonds to metals.
-fn shortfalls_as(ours: Molecule, atom: Size, theirs: Molecule, partner: Size) -> List<Int> {
-  Atom { element, charge } = theirs.atoms[partner]
-  to_metals = theirs.bond_count(partner) - link_count(theirs, partner)
-  bonds = link_count(ours, atom) + ours.hydrogens(atom) + to_metals
-  element.valences(charge).map(valence => valence - bonds)
+fn shortfalls_as(ours: Molecule, theirs: Molecule, pair: Pair, pairs: [Pair]) -> List<Int> {
+  Atom { element, charge } = theirs.atoms[pair.right]
+  to_metals = theirs.bond_count(pair.right) - link_count(theirs, pair.right)
+  bonds = link_count(ours, pair.left) + ours.hydrogens(pair.left) + to_metals
+  var valences = element.valences(charge)
+  if (element, charge) == (:nitrogen, 0) and may_have_five_bonds(ours, theirs, pair, pairs) {
+    valences.push(5)
+  }
+
+  valences.map(valence => valence - bonds)
+}
+
+// Whether a nitrogen would be let off a fifth bond, with its matched neighbors drawn as theirs are.
+fn may_have_five_bonds(ours: Molecule, theirs: Molecule, nitrogen: Pair, pairs: [Pair]) -> Bool {
+  var redrawn = copy ours
+  for pair in pairs.filter(it => ours.is_linked(nitrogen.left, it.left)) {
+    redrawn.set_atom(pair.left, theirs.atoms[pair.right])
+    redrawn.set_bond(nitrogen.left, pair.left, theirs.link_order(nitrogen.right, pair.right))
+  }
+
+  ours.hydrogens(nitrogen.left) == 0
+    and ours.neighbors(nitrogen.left).any(end => redrawn.could_take_charge(nitrogen.left, end))
 }
 
 // A double link counts twice.

@@ -14,9 +14,12 @@ pub fn findings(overlay: Overlay, alternated: [Span]) -> List<Finding> {
   proved require every span in alternated { overlay.spans.has(span) and span.differs() }
   claim name_each_difference(result, overlay, alternated)
 
-  var regions = regions_by_kind(overlay, alternated)
+  fifth_bonds = overlay.spans.filter(
+    span => span.differs() and overlay.fifth_bonds.has(span) and not alternated.has(span)
+  )
+  var regions = regions_by_kind(overlay, alternated, fifth_bonds)
   cancel_charges(edit regions, overlay, alternated)
-  add_salts(edit regions, overlay)
+  add_old_styles(edit regions, overlay, fifth_bonds)
   if not alternated.is_empty() {
     ends = Set.of(alternated.flat_map(span => span.ends()))
     regions[:alternated] = Region { positions: ends.keys(), spans: alternated }
@@ -71,15 +74,19 @@ spec fn has_span(regions: Map<Kind, Region>, span: Span) -> Bool {
   any _, region in regions { region.spans.has(span) }
 }
 
-// Gathers all that still differs once the alternated bonds agree.
-fn regions_by_kind(overlay: Overlay, alternated: [Span]) -> Map<Kind, Region> {
+// Gathers all that still differs once the alternated bonds agree. A nitrogen's fifth bond is kept
+// out, so that it's never taken for part of a real change beside it.
+fn regions_by_kind(overlay: Overlay, alternated: [Span], fifth_bonds: [Span]) -> Map<Kind, Region> {
   claim not result.has(:alternated)
   claim every span: Span {
     has_span(result, span)
-      == (overlay.spans.has(span) and span.differs() and not alternated.has(span))
+      == (overlay.spans.has(span)
+        and span.differs()
+        and not alternated.has(span)
+        and not fifth_bonds.has(span))
   }
 
-  changed = overlay.spans.filter(span => span.differs())
+  changed = overlay.spans.filter(span => span.differs() and not fifth_bonds.has(span))
   clusters = overlay.clusters(changed)
   var regions = Map<Kind, Region>()
   for at, positions in clusters {
@@ -113,10 +120,13 @@ fn cancel_charges(edit regions: Map<Kind, Region>, overlay: Overlay, alternated:
   }
 }
 
-// The atoms of a salt that one side draws with a bond, and the other as ions.
-fn add_salts(edit regions: Map<Kind, Region>, overlay: Overlay) {
+// The atoms of a salt or a nitrogen group that one side draws with a bond, and the other with
+// charges.
+fn add_old_styles(edit regions: Map<Kind, Region>, overlay: Overlay, fifth_bonds: [Span]) {
   claim regions.has(:alternated) == old regions.has(:alternated)
-  claim every span: Span { has_span(regions, span) == has_span(old regions, span) }
+  claim every span: Span {
+    has_span(regions, span) == (fifth_bonds.has(span) or has_span(old regions, span))
+  }
 
   Matching { left, right, .. } = overlay.matching
   positions = List.filled_by(overlay.places.size, Size).filter(at => {
@@ -126,8 +136,8 @@ fn add_salts(edit regions: Map<Kind, Region>, overlay: Overlay) {
       and regions.get(:charge_redrawn)?.positions.has(at) != true
   })
 
-  if not positions.is_empty() {
-    add(edit regions, :charge_redrawn, Region { positions, spans: [] })
+  if not positions.is_empty() or not fifth_bonds.is_empty() {
+    add(edit regions, :charge_redrawn, Region { positions, spans: fifth_bonds })
   }
 }
 
