@@ -2,6 +2,7 @@
 import random
 import ./element { Charge, DrawnElement }
 import ./molecule { Atom, Bond, Molecule }
+import ./rings { Rings }
 
 const common_elements: List<DrawnElement> = [:carbon, :carbon, :carbon, :nitrogen, :oxygen]
 
@@ -72,4 +73,40 @@ pub fn renumbered(molecule: Molecule, seed: Int) -> Molecule {
   }
 
   shuffled
+}
+
+// The slow model: every drawing that has the same atoms, with as many bonds at each, and that
+// differs only in its rings.
+pub fn alternations(molecule: Molecule) -> List<Molecule> {
+  rings = Rings.of(molecule)
+  bonds = molecule.bonds.filter(bond => rings.smallest_through(bond.from, bond.to) is not none)
+  var drawings = [molecule].list()
+  for at, bond in bonds {
+    finished = [bond.from, bond.to].filter(atom => not bonds[at + 1..].any(it => it.touches(atom)))
+    drawings = drawings
+      .flat_map(drawing => [1, 2, 3].map(order => with_order(drawing, bond, order)))
+      .filter(drawing => finished.all(it => drawing.bond_count(it) == molecule.bond_count(it)))
+  }
+
+  drawings
+}
+
+pub fn with_order(take molecule: Molecule, bond: Bond, order: Int) -> Molecule {
+  molecule.set_bond(bond.from, bond.to, order)
+  molecule
+}
+
+// The same molecule as another chemist might sketch it, with its rings alternated afresh, and its
+// atoms and bonds in another order.
+pub fn sketched_afresh(molecule: Molecule, seed: Int) -> Molecule {
+  var rng = random.new(seed + 3)
+  var sketch = rng.choice(alternations(molecule)) else panic("the drawing itself is one")
+  var bonds = copy sketch.bonds
+  rng.shuffle(edit bonds)
+  for bond in bonds {
+    sketch.remove_bond(bond.from, bond.to)
+    sketch.set_bond(bond.from, bond.to, bond.order)
+  }
+
+  renumbered(sketch, seed)
 }

@@ -1,7 +1,9 @@
 import random
 import ../chemistry/element { DrawnElement }
 import ../chemistry/molecule { Atom }
-import ../chemistry/samples { disturbed, odd_molecule, random_molecule, renumbered }
+import ../chemistry/samples {
+  disturbed, odd_molecule, random_molecule, renumbered, sketched_afresh,
+}
 import ../chemistry/smiles
 import ./account { Kind }
 
@@ -17,6 +19,11 @@ const trypan_blue = "Cc1cc(ccc1N=Nc1c(O)c2c(N)cc(cc2cc1S(=O)(=O)[O-])S(=O)(=O)[O
 
 const crystal_violet = "CN(C)c1ccc(cc1)[C+](c1ccc(cc1)N(C)C)c1ccc(cc1)N(C)C.[Cl-]"
 const eosin = "OC(=O)c1ccccc1C1=C2C=C(Br)C(=O)C(Br)=C2Oc2c(Br)c(O)c(Br)cc12"
+const fluorescein = "OC(=O)c1ccccc1C1=C2C=CC(=O)C=C2Oc2cc(O)ccc12"
+const curcumin = "COc1cc(C=CC(=O)CC(=O)C=Cc2ccc(O)c(OC)c2)ccc1O"
+const ethyl_violet = "CCN(CC)c1ccc(cc1)C(c1ccc(cc1)N(CC)CC)=C1C=CC(C=C1)=[N+](CC)CC.[Cl-]"
+const bromothymol_blue = "CC(C)c1cc(c(C)c(Br)c1O)C1(OS(=O)(=O)c2ccccc12)c1cc(C(C)C)c(O)c(Br)c1C"
+const rhodamine_6g = "CCNc1cc2OC3=CC(=[NH+]CC)C(C)=CC3=C(c3ccccc3C(=O)OCC)c2cc1C.[Cl-]"
 const violanthrone = "O=C1c2ccccc2-c2ccc3c4ccc5-c6ccccc6C(=O)c6ccc(c7ccc1c2c37)c4c56"
 
 fn compared(left: Molecule, right: Molecule, pins: List<Pair> = []) -> Comparison {
@@ -114,8 +121,7 @@ fn expect_same_when_swapped(left: Molecule, right: Molecule, pins: List<Pair> = 
 }
 
 test "the verdict doesn't depend on which side a search that's cut short starts from" {
-  fluorescein = smiles.read("OC(=O)c1ccccc1C1=C2C=CC(=O)C=C2Oc2cc(O)ccc12")
-  expect_same_when_swapped(fluorescein, renumbered(smiles.read(violanthrone), 0))
+  expect_same_when_swapped(smiles.read(fluorescein), renumbered(smiles.read(violanthrone), 0))
 }
 
 test "swapping the sides leaves the verdict and the matches" (seeds: (u16, u16), pick: (u8, u8)?) {
@@ -124,6 +130,26 @@ test "swapping the sides leaves the verdict and the matches" (seeds: (u16, u16),
   if left == right { return }
   pins = if pick is some((a, b)) { [Pair { left: a % 5, right: b % 5 }].list() } else { [] }
   expect_same_when_swapped(left, right, pins: pins)
+}
+
+test "two triphenylmethane dyes have much in common, however one of them is written" {
+  from_sulfur = "O=S1(=O)OC(c2cc(C(C)C)c(O)c(Br)c2C)(c2cc(C(C)C)c(O)c(Br)c2C)c2ccccc12"
+  (verdict, matched, _) = outcome(ethyl_violet, each(bromothymol_blue, from_sulfur))
+  expect verdict == :related and matched == 19
+}
+
+test "two dyes get one verdict in 40 sketches, even if the search stops early" {
+  set_time_limit(240s)
+  (left, right, verdict) = each(
+    (ethyl_violet, bromothymol_blue, Verdict.related),
+    (rhodamine_6g, bromothymol_blue, Verdict.related),
+    (fluorescein, curcumin, Verdict.distant),
+  )
+
+  for seed in 0..40 {
+    ours = sketched_afresh(smiles.read(left), seed)
+    expect compared(ours, sketched_afresh(smiles.read(right), seed + 40)).verdict == verdict
+  }
 }
 
 test "half of the larger molecule is what makes two compounds related" {

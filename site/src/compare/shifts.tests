@@ -2,35 +2,13 @@
 import random
 import ../chemistry/element { DrawnElement }
 import ../chemistry/molecule { Atom, Bond, Molecule }
-import ../chemistry/rings { Rings }
-import ../chemistry/samples { renumbered }
+import ../chemistry/samples { alternations, renumbered, with_order }
 import ../chemistry/smiles
 import ./account { Account }
 import ./comparison { compare }
 import ./explain { explain }
 import ./matching { Matching, Pair, Place }
 import ./skeleton
-
-// The slow model: every drawing that has the same atoms, with as many bonds at each, and that
-// differs only in its rings.
-fn alternations(molecule: Molecule) -> List<Molecule> {
-  rings = Rings.of(molecule)
-  bonds = molecule.bonds.filter(bond => rings.smallest_through(bond.from, bond.to) is not none)
-  var drawings = [molecule].list()
-  for at, bond in bonds {
-    finished = [bond.from, bond.to].filter(atom => not bonds[at + 1..].any(it => it.touches(atom)))
-    drawings = drawings
-      .flat_map(drawing => [1, 2, 3].map(order => with_order(drawing, bond, order)))
-      .filter(drawing => finished.all(it => drawing.bond_count(it) == molecule.bond_count(it)))
-  }
-
-  drawings
-}
-
-fn with_order(take molecule: Molecule, bond: Bond, order: Int) -> Molecule {
-  molecule.set_bond(bond.from, bond.to, order)
-  molecule
-}
 
 test "the model finds the known numbers of ways to draw some rings" {
   rings = ["C1=CCCC=C1", "c1ccccc1", "c1ccc2ccccc2c1", "c1ccc2c(c1)ccc1ccccc12", "c1cc2cccccc2c1"]
