@@ -184,6 +184,41 @@ test "a pin that clashes with one of the best matches doesn't leave just itself 
 
 const large_dyes: List<Text> = [congo_red, trypan_blue, crystal_violet, eosin, violanthrone]
 
+fn expect_one_verdict(left: Molecule, right: Molecule, seed: Int) {
+  one = compared(left, right)
+  other = compared(sketched_afresh(left, seed), sketched_afresh(right, seed + 1))
+  expect one.verdict == other.verdict and one.is_exhaustive == other.is_exhaustive
+}
+
+// Many pairs of these share about half of their atoms, and use up the search's steps.
+const unlike_dyes: List<Text> = [
+  ethyl_violet,
+  bromothymol_blue,
+  rhodamine_6g,
+  eosin,
+  violanthrone,
+  fluorescein,
+  congo_red,
+  "CN(C)c1ccc(cc1)C(=C1C=CC(C=C1)=[N+](C)C)c1ccc(Nc2ccccc2)c2ccccc12.[Cl-]",
+  "O=C1c2ccccc2C(=O)c2c1ccc1Nc3c(Nc21)ccc1C(=O)c2ccccc2C(=O)c31",
+]
+
+test "any two large dyes get one verdict and one warning, however they're sketched" (seed: u32) {
+  set_time_limit(240s)
+  var rng = random.new(seed)
+  dyes = [0, 1].map(_ => smiles.read(unlike_dyes[rng.below(unlike_dyes.size)]))
+  expect_one_verdict(dyes[0], dyes[1], seed)
+}
+
+test "so do any two small molecules, where many matches tie" (seed: u32) {
+  set_time_limit(120s)
+  for turn in 0..10 {
+    (at, size) = (Int(seed) + turn, 4 + turn)
+    expect_one_verdict(random_molecule(at, size), random_molecule(at + 20, size), at)
+    expect_one_verdict(odd_molecule(at, size), odd_molecule(at + 20, size), at)
+  }
+}
+
 test "a large dye is known again when it's drawn in another order" {
   for text in large_dyes {
     for seed in 0..5 {
