@@ -4,13 +4,10 @@ import ./account { Account, are_only_drawing }
 import ./duplicates { are_duplicates }
 import ./explain { explain }
 import ./matching { Matching, Pair, could_be_one_compound }
+import ./proposals { Skeletons }
 import ./ring_rules { keeps_the_ring_rules }
-import ./search { Found, Options, Unit }
 import ./skeleton { Node, describes }
 import ./verdict { Verdict }
-
-// Beyond a link that differs, a smaller piece than this would match by mere chance.
-const min_detached_atoms = 5
 
 pub data Comparison {
   verdict: Verdict,
@@ -147,14 +144,15 @@ fn Sides.best_matches(self, pins: [Pair], unpinned: [Account]) -> Best {
 
   pinned = Matching.of(@left, @right, pins).pairs()
   proof duplicates.holds_with_fewer_pins(@left, @right, pins, pinned)
-  found = @main_pieces(pinned)
-  var proposals = @proposals(found.pieces)
+  drawn = Skeletons { left: @left_nodes, right: @right_nodes }
+  found = drawn.main_pieces(pinned)
+  var proposed = drawn.proposals(found.pieces)
   for account in unpinned {
     standing = @left_standing(account.matching.pairs(), pinned) else continue
-    proposals.push_unique(@extended(standing, :molecule, 1))
+    proposed.push_unique(drawn.with_ions(standing))
   }
 
-  @simplest(@with_any_duplicate(proposals, pinned), found.is_exhaustive)
+  @simplest(@with_any_duplicate(proposed, pinned), found.is_exhaustive)
 }
 
 // The pins, and each whole piece of a match that doesn't clash with them. It's none if the largest
@@ -197,50 +195,14 @@ fn Sides.simplest(self, matchings: [Matching], is_exhaustive: Bool) -> Best {
 
 // Makes the proposed matches. If the search has missed that the two are duplicates, adds that
 // match.
-fn Sides.with_any_duplicate(self, proposals: [List<Pair>], pins: List<Pair>) -> List<Matching> {
+fn Sides.with_any_duplicate(self, proposed: [List<Pair>], pins: List<Pair>) -> List<Matching> {
   claim every matching in result { matching.left == @left and matching.right == @right }
   claim if are_duplicates(@left, @right, pins) { result.any(it => it.is_one_compound()) }
 
-  var matchings = proposals.map(pairs => Matching.of(@left, @right, pairs))
+  var matchings = proposed.map(pairs => Matching.of(@left, @right, pairs))
   if matchings.any(matching => matching.is_one_compound()) { return matchings }
   if duplicates.find(@left, @right, pins) is some(missed) { matchings.push(missed) }
   matchings
 }
 
 fn Sides.cost(self, account: Account) -> Int { explain.cost(account, @left_nodes, @right_nodes) }
-
-// Searches for a whole molecule, then for anything larger with whole rings, and then for anything
-// larger at all. A tidy piece stays in the running if it's at least half the size of the largest.
-fn Sides.main_pieces(self, pins: List<Pair>) -> Found {
-  var pieces = [pins].list(), is_exhaustive = true, largest = 0
-  for unit in [Unit.molecule, Unit.ring, Unit.atom] {
-    found = search.around(@left_nodes, @right_nodes, pins, Options { unit, min_atoms: largest + 1 })
-    is_exhaustive = is_exhaustive and found.is_exhaustive
-    largest = found.pieces.first()?.size else continue
-    pieces.retain(piece => piece.size > pins.size and 2 * piece.size >= largest)
-    pieces.extend(found.pieces)
-  }
-
-  Found { pieces, is_exhaustive }
-}
-
-// Each piece is proposed both alone and with the other pieces that can be found beside it.
-fn Sides.proposals(self, pieces: [List<Pair>]) -> List<List<Pair>> {
-  var proposals = List<List<Pair>>()
-  for piece in pieces {
-    with_ions = @extended(piece, :molecule, 1)
-    proposals.push_unique(with_ions)
-    proposals.push_unique(@extended(with_ions, :ring, min_detached_atoms))
-  }
-
-  proposals
-}
-
-// Adds the best of the pieces that are left, for as long as there is one.
-fn Sides.extended(self, take pairs: List<Pair>, unit: Unit, min_atoms: Int) -> List<Pair> {
-  options = Options { unit, min_atoms, max_ties: 1, max_steps: 2000 }
-  loop {
-    found = search.beside(@left_nodes, @right_nodes, pairs, options)
-    pairs = found.pieces.first() else return pairs.sorted_by(pair => pair.left)
-  }
-}
