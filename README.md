@@ -10,12 +10,7 @@ A web page that matches two drawings of dye molecules atom by atom, and tells a 
 ## Questions for the owner
 
 1. **Should each separate ion have to keep its own charge?** Only the total is compared, so two mixtures that differ by electrons passed between their parts are called "Same compound". Methyl viologen with the dianion of hydroquinone is one, against reduced viologen with quinone. Comparing each ion would tell them apart, and would change what "duplicates" means below.
-2. **Is "much" or "little in common" steady enough?** It's read off the simplest match, and near the halfway mark that can tip.
-   - If the search stops early, the same two dyes can get either verdict, by the order in which their atoms were drawn. Rhodamine B and Brilliant Blue do. The page and the record then say that it stopped early.
-   - A pin can tip it too, by leading to a simpler match. It can also turn "hydrogen moved" into "Isomers".
-   - Fluorescein and curcumin have "little in common", though a match that cuts through rings covers just over half.
-   - Judging by the largest match found would be steadier, and would call more unlike dyes related.
-3. **Should more be put down to the drawing between two different compounds?** A charge that wanders onto a replaced atom, as between methylene blue and an oxazine, is listed as a real difference. So is sulfur drawn with four bonds in place of two. Both err toward showing a line.
+2. **Should more be put down to the drawing between two different compounds?** A charge that wanders onto a replaced atom, as between methylene blue and an oxazine, is listed as a real difference. So is sulfur drawn with four bonds in place of two. Both err toward showing a line.
 
 ## Using it
 
@@ -31,7 +26,8 @@ Undo takes back any change to the pair, including opening another. Without a poi
 Each proof is about a call that returns, and none is about what the page draws.
 
 - **Matched atoms are the same element, and are paired one to one.** This is proved of every match, whatever the search or a pin proposes. So is that two matched atoms are bonded in one drawing just when they are in the other, leaving aside bonds to sodium and potassium, and that a pair is refused only if it would break one of these rules.
-- **Moving or mirroring a drawing never changes the verdict.** The comparison is given no coordinates, and it's proved that moving an atom, or shifting, turning or mirroring a drawing, leaves all that it's given as it was. That the Move tool and the Turn and Mirror buttons make just those changes is only tested. Drawing a molecule afresh, with its atoms in another order, isn't covered, except as to "Same compound".
+- **Moving or mirroring a drawing never changes the verdict.** The comparison is given no coordinates, and it's proved that moving an atom, or shifting, turning or mirroring a drawing, leaves all that it's given as it was. That the Move tool and the Turn and Mirror buttons make just those changes is only tested.
+- **Without pins, the order of the atoms and bonds, and the way that rings are alternated, never change the verdict,** even when the search stops early. The verdict is settled on a standard form of each skeleton, which has no trace of either. This is proved only of "Same compound". The rest is tested on dyes, cages and generated molecules that are sketched afresh.
 - **Swapping the two sides never changes the verdict,** with or without pins. This is proved. That the same matches are offered is only tested.
 - **An atom carries the fewest hydrogens that bring it to one of its valences.** A metal carries none, and nor does an atom with too many bonds. This is proved against the table of valences in chemistry/element.stet, and so is which atoms have too many bonds. The table is tested on known compounds. Only nitrogen, chlorine, bromine and iodine are ever let off, and **an uncharged nitrogen only with exactly five bonds, when it gains no hydrogen.** That they're let off just in the two settings below, and in ions such as perchlorate and triiodide, is only tested.
 - **The listed differences account exactly for the difference in atom counts.** This is proved for each element, hydrogen included. So is that every unmatched atom, and every atom whose hydrogens differ, is in a listed difference, and that **a line marked "Only the drawing" changes no count.** Whether a group is called moved, added or replaced is only tested, as are the sentences and what the lines say of charges.
@@ -59,8 +55,8 @@ The rest is only tested too: the search for a shared skeleton, which is compared
   - A hydrogen or a charge that differs in an alternated ring keeps its own line.
 - An atom with too many bonds is ringed in red, and that verdict comes before any other.
 - Two compounds have "much in common" if at least half of the larger one's drawn atoms are matched, or are in a group that only moved.
-- The match that's shown is the simplest to explain of those that were found, which isn't always the largest. A search keeps up to 24 equally good matches.
-- The search has a limit on its steps, which large and unlike dyes can reach. The page then says so. The searches for a duplicate, for alternations and for a charge's way have none, and a dense tangle of bonds that's like no dye, such as twelve atoms all bonded to one another, can stall them. A pair is only saved once it has been compared, so the page then opens again without the last change.
+- The match that's shown is the simplest to explain of those that were found, which isn't always the largest. A search keeps up to 24 equally good matches, with those that are drawn most alike first. The verdict is read off that match too, so fluorescein and curcumin have "little in common", though a match that cuts through rings covers just over half.
+- The search has a limit on its steps, which large and unlike dyes can reach. The page then says so. It starts from the middle of each molecule, and stops at the same point however they were sketched. The searches for a standard form, for a duplicate, for alternations and for a charge's way have none, and a dense tangle of bonds that's like no dye, such as twelve atoms all bonded to one another, can stall them. A pair is only saved once it has been compared, so the page then opens again without the last change.
 - A pair is always searched from the smaller molecule's side, whichever sheet it's on.
 - The verdict comes from the best match with or without the pins. Pins that force a poorer match are followed, and pointed out. That pins which agree with a best match never do is only tested, unless the two are duplicates.
 - The decision is the chemist's, but one that goes against the verdict is questioned first. A pair has one record, and is the same pair while its names and its molecules are unchanged. The record has the pins, the differences and any cautions as they were when she last pressed a decision.
@@ -72,7 +68,7 @@ The rest is only tested too: the search for a shared skeleton, which is compared
 | In site/src | What's there |
 |-|-|
 | chemistry/ | Molecules, formulas, rings and SMILES |
-| compare/ | The searches for a match, a duplicate, alternations and moved charges, the matching, the account and the verdict. Most rules are claimed in comparison.stet, account.stet and ring_rules.stet, and proofs/ has the lemmas |
+| compare/ | The standard form, the searches for a match, a duplicate, alternations and moved charges, the matching, the account and the verdict. Most rules are claimed in comparison.stet, account.stet and ring_rules.stet, and proofs/ has the lemmas |
 | drawing/ | Coordinates: layout, the sketching tools, the turn, and a formula's lines |
 | words/ | The sentences, and the names of groups |
 | bench.stet, marks.stet, records.stet, examples.stet | The pair with its pins, what's marked on it, what's recorded of it, and pairs to try |

@@ -7,6 +7,7 @@ import ./matching { Matching, Pair, could_be_one_compound }
 import ./proposals { Skeletons }
 import ./ring_rules { keeps_the_ring_rules }
 import ./skeleton { Node, describes }
+import ./standard { Form, Standard }
 import ./verdict { Verdict }
 
 pub data Comparison {
@@ -45,9 +46,12 @@ pub fn compare(left: Molecule, right: Molecule, pins: [Pair]) -> Comparison? {
 
   // A search that runs out of steps gets further from one side than from the other. So a pair is
   // always searched from the same side, whichever sheet each of its molecules is on.
-  sides = Sides { left, right, left_nodes: skeleton.of(left), right_nodes: skeleton.of(right) }
+  sides = Sides(left, right)
   swapped_pins = pins.map(pin => pin.swapped())
-  if rank(left, pins) <= rank(right, swapped_pins) { return sides.compare(pins) }
+  if rank(left, sides.left_standard, pins) <= rank(right, sides.right_standard, swapped_pins) {
+    return sides.compare(pins)
+  }
+
   found = sides.swapped().compare(swapped_pins)
   proof duplicates.is_mutual(left, right, [])
   proof duplicates.is_mutual(right, left, [])
@@ -63,7 +67,7 @@ pub proof fn sides_can_be_swapped(left: Molecule, right: Molecule, pins: [Pair])
 
   spec swapped_pins = pins.map(pin => pin.swapped())
   prove identical(swapped_pins.map(pin => pin.swapped()), pins)
-  ranks_leave_no_tie(left, right, pins, swapped_pins)
+  ranks_leave_no_tie(Sides(left, right), pins, swapped_pins)
 }
 
 spec fn are_true_of(accounts: [Account], left: Molecule, right: Molecule) -> Bool {
@@ -78,32 +82,54 @@ spec fn show_one_compound(accounts: [Account]) -> Bool {
   every account in accounts { account.matching.is_one_compound() }
 }
 
-type Rank = (Int, List<(Int, Int)>, List<(Int, Int, Int)>, List<(Int, Int)>)
+type Rank = (Int, Form, List<(Int, Int)>, List<(Int, Int, Int)>, List<(Int, Int)>)
 
-// The smaller molecule comes first. The rest only breaks ties, and leaves none.
-fn rank(molecule: Molecule, pins: [Pair]) -> Rank {
+// The smaller molecule comes first, and then the one with the lesser form. How they were sketched
+// only breaks a tie between two of one form, and leaves none.
+fn rank(molecule: Molecule, standard: Standard, pins: [Pair]) -> Rank {
   (
     molecule.atoms.size,
+    standard.form(),
     molecule.atoms.map(atom => (Int(atom.element), Int(atom.charge))),
     molecule.bonds.map(bond => (Int(bond.from), Int(bond.to), Int(bond.order))),
     pins.map(pin => (Int(pin.left), Int(pin.right))),
   )
 }
 
-proof fn ranks_leave_no_tie(left: Molecule, right: Molecule, pins: [Pair], other_pins: [Pair]) {
-  spec ours = rank(left, pins)
-  spec theirs = rank(right, other_pins)
+proof fn ranks_leave_no_tie(sides: Sides, pins: [Pair], other_pins: [Pair]) {
+  spec ours = rank(sides.left, sides.left_standard, pins)
+  spec theirs = rank(sides.right, sides.right_standard, other_pins)
   claim ours <= theirs or theirs <= ours
   claim if ours <= theirs and theirs <= ours {
-    identical(left, right) and identical(pins, other_pins)
+    identical(sides.left, sides.right) and identical(pins, other_pins)
   }
 }
 
-type Sides { left: Molecule, right: Molecule, left_nodes: List<Node>, right_nodes: List<Node> }
+type Sides {
+  left: Molecule,
+  right: Molecule,
+  left_nodes: List<Node>,
+  right_nodes: List<Node>,
+  left_standard: Standard,
+  right_standard: Standard,
+}
   claim describes(@left_nodes, @left) and describes(@right_nodes, @right)
 
+fn Sides.new(left: Molecule, right: Molecule) -> Sides {
+  (left_nodes, right_nodes) = (skeleton.of(left), skeleton.of(right))
+  (left_standard, right_standard) = (Standard.of(left_nodes), Standard.of(right_nodes))
+  Sides { left, right, left_nodes, right_nodes, left_standard, right_standard }
+}
+
 fn Sides.swapped(self) -> Sides {
-  Sides { left: @right, right: @left, left_nodes: @right_nodes, right_nodes: @left_nodes }
+  Sides {
+    left: @right,
+    right: @left,
+    left_nodes: @right_nodes,
+    right_nodes: @left_nodes,
+    left_standard: @right_standard,
+    right_standard: @left_standard,
+  }
 }
 
 // Explains the matches that were found from the other side.
@@ -122,8 +148,8 @@ fn Sides.compare(self, pins: [Pair]) -> Comparison {
   claim if are_duplicates(@left, @right, pins) or pins.is_empty() { not result.is_forced }
   claim if result.verdict == :same and not result.is_forced { show_one_compound(result.accounts) }
 
-  free = @best_matches([], [])
-  pinned = if pins.is_empty() { free } else { @best_matches(pins, free.accounts) }
+  free = @free_matches()
+  pinned = if pins.is_empty() { free } else { @pinned_matches(pins, free.accounts) }
   best = if pinned.cost < free.cost { pinned } else { free }
   proof duplicates.are_shown_by(best.accounts[0].matching)
   Comparison {
@@ -136,9 +162,47 @@ fn Sides.compare(self, pins: [Pair]) -> Comparison {
 
 data Best { accounts: List<Account>, cost: Int, is_exhaustive: Bool }
 
+// The verdict is settled on the standard forms, which know nothing of how the two were sketched. So
+// of two matches that symmetry makes alike, they may give the one whose bonds are drawn less alike.
+// The drawings only get to choose among matches that are as simple, and have the same verdict.
+fn Sides.free_matches(self) -> Best {
+  claim @is_judged_by_cost(result)
+  claim if are_duplicates(@left, @right, []) { result.cost == 0 }
+
+  settled = @standard_matches()
+  settled_verdict = verdict.of(settled.accounts[0])
+  drawn = Skeletons { left: @left_nodes, right: @right_nodes }
+  matches = settled.accounts.map(account => account.matching.pairs())
+  shared = @left.pieces_among(matches[0].map(pair => pair.left))
+  pieces = drawn.pieces_like(matches.flatten(), shared.map(piece => piece.size).max() else 0)
+  var best = settled
+  if not pieces.is_empty() {
+    likest = @simplest(@matchings(drawn.proposals(pieces)), best.is_exhaustive)
+    if likest.cost <= best.cost and verdict.of(likest.accounts[0]) == settled_verdict {
+      best = likest
+    }
+  }
+
+  Best { ..best, accounts: best.accounts.filter(account => verdict.of(account) == settled_verdict) }
+}
+
+fn Sides.standard_matches(self) -> Best {
+  claim @is_judged_by_cost(result)
+  claim if are_duplicates(@left, @right, []) { result.cost == 0 }
+
+  (ours, theirs) = (@left_standard, @right_standard)
+  forms = Skeletons { left: ours.nodes, right: theirs.nodes }
+  found = forms.main_pieces([])
+  proposed = forms.proposals(found.pieces).map(pairs => {
+    pairs.map(pair => Pair { left: ours.atoms[pair.left], right: theirs.atoms[pair.right] })
+  })
+
+  @simplest(@with_any_duplicate(proposed, []), found.is_exhaustive)
+}
+
 // The search grows out of the pins, and a pin on a counterion leads nowhere. So it also starts from
 // what the pins leave of the matches that were best without them.
-fn Sides.best_matches(self, pins: [Pair], unpinned: [Account]) -> Best {
+fn Sides.pinned_matches(self, pins: [Pair], unpinned: [Account]) -> Best {
   claim @is_judged_by_cost(result)
   claim if are_duplicates(@left, @right, pins) { result.cost == 0 }
 
@@ -199,10 +263,14 @@ fn Sides.with_any_duplicate(self, proposed: [List<Pair>], pins: List<Pair>) -> L
   claim every matching in result { matching.left == @left and matching.right == @right }
   claim if are_duplicates(@left, @right, pins) { result.any(it => it.is_one_compound()) }
 
-  var matchings = proposed.map(pairs => Matching.of(@left, @right, pairs))
+  var matchings = @matchings(proposed)
   if matchings.any(matching => matching.is_one_compound()) { return matchings }
   if duplicates.find(@left, @right, pins) is some(missed) { matchings.push(missed) }
   matchings
+}
+
+fn Sides.matchings(self, proposed: [List<Pair>]) -> List<Matching> {
+  proposed.map(pairs => Matching.of(@left, @right, pairs))
 }
 
 fn Sides.cost(self, account: Account) -> Int { explain.cost(account, @left_nodes, @right_nodes) }

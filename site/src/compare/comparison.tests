@@ -228,6 +228,19 @@ test "a large dye is known again when it's drawn in another order" {
   }
 }
 
+test "of the matches that symmetry makes alike, the one that's drawn most alike is shown" {
+  (dye, relative) = each(
+    (crystal_violet, crystal_violet.replace("CN(C)c1", "CCN(C)c1")),
+    (trypan_blue, trypan_blue.replace("Cc1cc(ccc1N", "CCc1cc(ccc1N")),
+    ("Oc1ccccc1N=Nc1ccccc1", "Oc1ccccc1C=Cc1ccccc1"),
+  )
+
+  for seed in 0..5 {
+    comparison = compared(renumbered(smiles.read(dye), seed), smiles.read(relative))
+    expect comparison.accounts[0].differences.size == 1
+  }
+}
+
 // Its many like branches can be paired in so many ways that the search runs out of steps.
 const branched = "CCCCN(CCCC)c1cc(N(CCCC)CCCC)cc(c1)C(c1cc(N(CCCC)CCCC)cc(c1)N(CCCC)CCCC)"
   + "c1cc(N(CCCC)CCCC)cc(c1)N(CCCC)CCC=C"

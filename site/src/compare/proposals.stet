@@ -2,6 +2,7 @@
 import ./matching { Pair }
 import ./search { Found, Options, Unit }
 import ./skeleton { Node }
+import ./standard
 
 // Beyond a link that differs, a smaller piece than this would match by mere chance.
 const min_detached_atoms = 5
@@ -21,6 +22,17 @@ pub fn Skeletons.main_pieces(self, pins: List<Pair>) -> Found {
   }
 
   Found { pieces, is_exhaustive }
+}
+
+// The pieces of some size that symmetry makes of some pairs, with those drawn most alike first.
+pub fn Skeletons.pieces_like(self, pairs: [Pair], min_atoms: Int) -> List<List<Pair>> {
+  (ours, theirs) = (standard.kinds_of(@left), standard.kinds_of(@right))
+  paired = Set.of(pairs.map(pair => (ours[pair.left], theirs[pair.right])))
+  partners = ours.map(kind => {
+    List.filled_by(theirs.size, Size).filter(atom => paired.has((kind, theirs[atom])))
+  })
+
+  search.beside(@left, @right, [], Options { unit: :atom, min_atoms, partners }).pieces
 }
 
 // Each piece is proposed both alone and with the other pieces that can be found beside it.

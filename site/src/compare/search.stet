@@ -15,7 +15,8 @@ pub data Options {
   unit: Unit,
   min_atoms: Int = 1,
   max_ties: Int = max_ties,
-  max_steps: Int = 25_000,  // This takes about a tenth of a second in a browser.
+  max_steps: Int = 25_000,             // This takes about a tenth of a second in a browser.
+  partners: List<List<Size>>? = none,  // If given, the only ones that each left atom may have.
 }
 
 // Each piece has the pairs that the search was given, followed by those that it found.
@@ -87,6 +88,10 @@ fn Search.new(left: [Node], right: [Node], given: [Pair], options: Options) -> S
     options,
     fates: List.filled(left.size, Fate.open),
     is_taken: List.filled(right.size, false),
+  }
+
+  for atom, partners in options.partners else [] {
+    if partners.is_empty() { search.fates[atom] = :left_out }
   }
 
   for pair in given { search.push(pair) }
@@ -168,6 +173,7 @@ fn Search.can_pair(self, atom: Size, partner: Size) -> Bool {
   ours = @left[atom]
   theirs = @right[partner]
   if @is_taken[partner] or ours.element != theirs.element { return false }
+  if @options.partners is some(allowed) and not allowed[atom].has(partner) { return false }
   if @options.unit != :atom and ours.ring_link_count() != theirs.ring_link_count() { return false }
   if @options.unit == :molecule and ours.links.size != theirs.links.size { return false }
   paired_neighbors = ours.links.count(link => @fates[link.atom] is :paired(_))

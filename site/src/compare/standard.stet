@@ -39,6 +39,9 @@ fn form_of(nodes: [Node], order: [Size]) -> Form {
   reordered(nodes, order).map(node => (look_of(node), node.links.map(link => link.atom)))
 }
 
+// A number for each drawn atom. Atoms that the skeleton's symmetry swaps have the same one.
+pub fn kinds_of(drawn: [Node]) -> List<Size> { refined(drawn, ranks_by(bare(drawn).map(look_of))) }
+
 // Whole pieces of a skeleton, with their atoms numbered in the order given.
 fn reordered(nodes: [Node], order: [Size]) -> List<Node> {
   var numbers = List.filled(nodes.size, Size(0))
