@@ -1,3 +1,4 @@
+import ../chemistry/samples { sketched_afresh }
 import ../chemistry/smiles
 import ./account { Kind }
 import ./matching { Pair }
@@ -25,6 +26,21 @@ test "a group has moved only if it's the same group, held on by the same atom" {
   expect kinds("C12CN1.C2O", "C1C2N1.O2C", 3) == [:added, :removed]
   expect kinds("C12CN1.C2O", "C1C2N1.C2=O", 3) == [:added, :removed]
   expect kinds("C12CN1.C2O", "C1C2N1.C2[O-]", 3) == [:added, :removed]
+}
+
+test "a large and symmetrical group has moved, in whatever order it's drawn" {
+  set_time_limit(120s)
+  ring = "c1cc(C(CC)(CC)CC)c(c(C(CC)(CC)CC)c1)CCCC"
+  group = "C({ring}C)({ring}C){ring}=C"
+  left = smiles.read("ClPS" + group)
+  for seed in 0..10 {
+    right = sketched_afresh(smiles.read("ClP(S)" + group), seed)
+    pairs =
+      [0, 1, 2].filter_map(at => Pair { left: at, right: try right.atoms.find(left.atoms[at]) })
+
+    account = explain(Matching.of(left, right, pairs), skeleton.of(left), skeleton.of(right))
+    expect account.differences.map(difference => difference.finding.kind) == [:moved]
+  }
 }
 
 test "a ring that hangs by another of its atoms is reattached" {
