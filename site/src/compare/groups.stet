@@ -1,9 +1,8 @@
 // Explains the atoms that have no partner, as groups that were added, removed, replaced or moved.
 import ./account { Finding, Kind }
-import ./matching { Pair }
 import ./overlay { Overlay }
-import ./search
 import ./skeleton { Link, Node }
+import ./standard { Standard }
 
 // A spot on the shared skeleton: the matched atoms that carry groups there, and those groups' atoms
 // on the left and on the right.
@@ -73,9 +72,7 @@ fn is_move(overlay: Overlay, from: Site, to: Site) -> Bool {
   if (from.anchors + to.anchors).any(at => overlay.charge_change(at) != 0) { return false }
   before = cut_out(overlay.left, from.lost, keeps_stubs: true)
   after = cut_out(overlay.right, to.gained, keeps_stubs: true)
-  pairs = match_whole(before, after) else return false
-  pairs.all(pair => before[pair.left].hydrogens == after[pair.right].hydrogens)
-    and before.sum(node => node.charge) == after.sum(node => node.charge)
+  before.sum(node => node.charge) == after.sum(node => node.charge) and are_alike(before, after)
 }
 
 // Whether a group with a ring hangs from the same atom by another of its own, as when 1-naphthyl
@@ -86,8 +83,11 @@ fn is_reattached(overlay: Overlay, site: Site) -> Bool {
   site.anchors.size == 1
     and before.any(node => node.ring_link_count() > 0)
     and before.sum(node => Int(node.hydrogens)) == after.sum(node => Int(node.hydrogens))
-    and match_whole(before, after) is not none
+    and are_alike(without_hydrogens(before), without_hydrogens(after))
+    and overlay.matching.left.pieces_among(site.lost).size == 1
 }
+
+fn without_hydrogens(nodes: [Node]) -> List<Node> { nodes.map(node => Node { ..node, hydrogens: 0 }) }
 
 // Some atoms as a skeleton of their own. A stub stands for an atom that they were cut from, and is
 // a hydrogen so that it can only match another stub.
@@ -106,8 +106,7 @@ fn cut_out(nodes: [Node], atoms: [Size], keeps_stubs: Bool = false) -> List<Node
   })
 }
 
-fn match_whole(left: [Node], right: [Node]) -> List<Pair>? {
-  if left.size != right.size { return none }
-  options = search.Options { unit: :molecule, min_atoms: left.size, max_ties: 1 }
-  search.beside(left, right, [], options).pieces.first()
+// This asks no search, since one that ran out of steps would go by the order of the atoms.
+fn are_alike(left: [Node], right: [Node]) -> Bool {
+  left.size == right.size and Standard.of(left).form() == Standard.of(right).form()
 }
