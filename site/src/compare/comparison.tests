@@ -168,6 +168,14 @@ test "a pin chooses among symmetrical matches, and a wrong one can't hide a dupl
   expect wrong.is_forced and wrong.verdict == :same
 }
 
+test "a pin that leads to a moved group doesn't turn tautomers into isomers" {
+  (left, right) = (smiles.read("Cc1ccc2[nH]cnc2c1"), smiles.read("Cc1ccc2nc[nH]c2c1"))
+  expect compared(left, right).verdict == :tautomers
+  pinned = compared(left, right, pins: [Pair { left: 1, right: 2 }])
+  expect pinned.verdict == :tautomers
+  expect pinned.accounts[0].differences.any(difference => difference.finding.kind == :moved)
+}
+
 const methylene_blue = "CN(C)c1ccc2nc3ccc(N(C)C)cc3[s+]c2c1.[Cl-]"
 
 test "pinning two counterions doesn't undo the match of their dyes" {

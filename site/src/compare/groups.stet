@@ -87,7 +87,9 @@ fn is_reattached(overlay: Overlay, site: Site) -> Bool {
     and overlay.matching.left.pieces_among(site.lost).size == 1
 }
 
-fn without_hydrogens(nodes: [Node]) -> List<Node> { nodes.map(node => Node { ..node, hydrogens: 0 }) }
+fn without_hydrogens(nodes: [Node]) -> List<Node> {
+  nodes.map(node => Node { ..node, hydrogens: 0 })
+}
 
 // Some atoms as a skeleton of their own. A stub stands for an atom that they were cut from, and is
 // a hydrogen so that it can only match another stub.

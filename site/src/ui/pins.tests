@@ -1,5 +1,5 @@
 import test_tabs { BrowserTab, css, role }
-import ./visits { open_page }
+import ./visits { open_page, open_pair }
 
 with test_tabs
 
@@ -77,6 +77,27 @@ test "a wrong pin is still pointed out while sketching, and in the download" {
   tab.click("Duplicates")
   tab.click("Download all as CSV")
   expect tab.downloads()[0].text().contains("The pins force a poorer match")
+}
+
+test "a pin leaves tautomers their verdict, with a caution beside it, in the record and in the CSV" {
+  tab = open_pair("Cc1ccc2[nH]cnc2c1", "Cc1ccc2nc[nH]c2c1")
+  expect tab.texts(css(".verdict h2")) == ["Same skeleton, hydrogen moved"]
+  expect tab.count(css(".verdict .warning")) == 0
+
+  tab.click(css("#atom-left-1"))
+  tab.click(css("#atom-right-2"))
+  caution =
+    "The verdict comes from another match than the one shown, which by itself would give “Isomers”."
+  moved = "CH₃ has moved from C2 to C3."
+  expect tab.texts(css(".verdict h2")) == ["Same skeleton, hydrogen moved"]
+  expect tab.texts(css(".verdict .warning")) == [caution]
+  expect tab.texts(css(".difference > :last-child"))[0] == "Moved. {moved}"
+
+  tab.click("Relatives")
+  tab.click("Download all as CSV")
+  expect tab.downloads()[0]
+    .text()
+    .contains(`"Same skeleton, hydrogen moved","` + "{caution} {moved}")
 }
 
 test "a pin can be undone, redone, and taken out by choosing its atom" {
