@@ -70,6 +70,14 @@ pub proof fn sides_can_be_swapped(left: Molecule, right: Molecule, pins: [Pair])
   ranks_leave_no_tie(Sides(left, right), pins, swapped_pins)
 }
 
+pub proof fn pins_only_raise_little_to_much(left: Molecule, right: Molecule, pins: [Pair]) {
+  claim if compare(left, right, []) returns some(free)
+      and compare(left, right, pins) returns some(pinned) {
+    pinned.verdict == free.verdict
+      or (free.verdict == :distant and pinned.verdict == :related and not pinned.is_forced)
+  }
+}
+
 spec fn are_true_of(accounts: [Account], left: Molecule, right: Molecule) -> Bool {
   every account in accounts {
     account.matching.left == left

@@ -176,6 +176,22 @@ test "a pin that leads to a moved group doesn't turn tautomers into isomers" {
   expect pinned.accounts[0].differences.any(difference => difference.finding.kind == :moved)
 }
 
+test "no pin changes a verdict, except from little to much in common" (seed: u32) {
+  set_time_limit(120s)
+  left = random_molecule(seed, 5 + Int(seed) % 4)
+  for right in [random_molecule(seed + 1, left.atoms.size), disturbed(left, seed)] {
+    free = compared(left, right)
+    expect free.accounts.all(account => verdict.of(account) == free.verdict)
+    for pin in left.indexes()
+        .flat_map(at => right.indexes().map(it => Pair { left: at, right: it })) {
+      pinned = compared(left, right, pins: [pin])
+      if pinned.verdict == free.verdict { continue }
+      expect (free.verdict, pinned.verdict) == (:distant, :related)
+      expect verdict.of(pinned.accounts[0]) == :related and not pinned.is_forced
+    }
+  }
+}
+
 const methylene_blue = "CN(C)c1ccc2nc3ccc(N(C)C)cc3[s+]c2c1.[Cl-]"
 
 test "pinning two counterions doesn't undo the match of their dyes" {
