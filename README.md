@@ -28,11 +28,12 @@ Each proof is about a call that returns, and none is about what the page draws.
 - **Matched atoms are the same element, and are paired one to one.** This is proved of every match, whatever the search or a pin proposes. So is that two matched atoms are bonded in one drawing just when they are in the other, leaving aside bonds to sodium and potassium, and that a pair is refused only if it would break one of these rules.
 - **Moving or mirroring a drawing never changes the verdict.** The comparison is given no coordinates, and it's proved that moving an atom, or shifting, turning or mirroring a drawing, leaves all that it's given as it was. That the Move tool and the Turn and Mirror buttons make just those changes is only tested.
 - **Without pins, the order of the atoms and bonds, and the way that rings are alternated, never change the verdict,** even when the search stops early. The verdict is settled on a standard form of each skeleton, which has no trace of either. This is proved only of "Same compound". The rest is tested on dyes, cages and generated molecules that are sketched afresh.
+- **A pin never changes the verdict, except from "little" to "much in common".** This is proved, and so is that pins which force a poorer match don't even do that. That they do it just when they lead to a simpler match that has much in common is only tested.
 - **Swapping the two sides never changes the verdict,** with or without pins. This is proved. That the same matches are offered is only tested.
 - **An atom carries the fewest hydrogens that bring it to one of its valences.** A metal carries none, and nor does an atom with too many bonds. This is proved against the table of valences in chemistry/element.stet, and so is which atoms have too many bonds. The table is tested on known compounds. Only nitrogen, chlorine, bromine and iodine are ever let off, and **an uncharged nitrogen only with exactly five bonds, when it gains no hydrogen.** That they're let off just in the two settings below, and in ions such as perchlorate and triiodide, is only tested.
 - **The listed differences account exactly for the difference in atom counts.** This is proved for each element, hydrogen included. So is that every unmatched atom, and every atom whose hydrogens differ, is in a listed difference, and that **a line marked "Only the drawing" changes no count.** Whether a group is called moved, added or replaced is only tested, as are the sentences and what the lines say of charges.
 - **"Same compound" is said just when the two are duplicates.** That is, their atoms can all be matched so that each keeps its hydrogens, the total charge is the same, and no atom has too many bonds. Both directions are proved, whatever the pins or the order of the atoms, and so is that the two then have one formula. That the search for a duplicate ends soon is only tested.
-- **"Same compound" has only lines marked "Only the drawing",** unless pins force a poorer match. This is proved, and so is that pins which are right about a duplicate never do. It's also proved that a new record says if its match was forced, or its search stopped early. That the page says so beside the verdict is only tested. That a pair with any other verdict, and no atom with too many bonds, has a real line is only tested.
+- **"Same compound" has only lines marked "Only the drawing",** unless pins force a poorer match. This is proved, and so is that pins which are right about a duplicate never do. It's also proved that a new record says if its match was forced or would by itself give another verdict, or if its search stopped early. That the page says so beside the verdict is only tested. That a pair with any other verdict, and no atom with too many bonds, has a real line is only tested.
 - **A difference that alternating the rings would remove is never reported as a real one.** It's proved, of every match that's offered, that each matched bond that's drawn differently is listed either as alternated or on another line. It's also proved that no alternation makes one of those other bonds agree, without making a further bond differ.
 - **A change of bond order that no alternation removes is never passed off as alternation.** This is checked on every call. The search's shifts are made on copies of the two molecules, and the comparison panics unless a check passes them. That check is proved to pass only an alternation, in which every atom keeps its hydrogens and its charge, and which makes all the bonds listed as alternated agree. That the search's answer always passes is only tested.
   - Both of these rules take on trust which bonds lie in a ring, which is tested against a slow model. They're also tested against trying every alternation of generated pairs, which alone covers that a line names as few bonds as it can, and none of a separate ring.
@@ -58,7 +59,7 @@ The rest is only tested too: the search for a shared skeleton, which is compared
 - The match that's shown is the simplest to explain of those that were found, which isn't always the largest. A search keeps up to 24 equally good matches, with those that are drawn most alike first. The verdict is read off that match too, so fluorescein and curcumin have "little in common", though a match that cuts through rings covers just over half.
 - The search has a limit on its steps, which large and unlike dyes can reach. The page then says so. It starts from the middle of each molecule, and stops at the same point however they were sketched. The searches for a standard form, for a duplicate, for alternations and for a charge's way have none, and a dense tangle of bonds that's like no dye, such as twelve atoms all bonded to one another, can stall them. A pair is only saved once it has been compared, so the page then opens again without the last change.
 - A pair is always searched from the smaller molecule's side, whichever sheet it's on.
-- The verdict comes from the best match with or without the pins. Pins that force a poorer match are followed, and pointed out. That pins which agree with a best match never do is only tested, unless the two are duplicates.
+- The match and its lines follow the pins. Pins that force a poorer match are pointed out, and so is a match that by itself would give another verdict: beside the verdict, in the record and in the CSV. Older records keep their text. That pins which agree with a best match never do is only tested, unless the two are duplicates.
 - The decision is the chemist's, but one that goes against the verdict is questioned first. A pair has one record, and is the same pair while its names and its molecules are unchanged. The record has the pins, the differences and any cautions as they were when she last pressed a decision.
 - A drawing has up to 80 atoms of C, N, O, S, P, F, Cl, Br, I, Na and K, each with a charge from −1 to +1. So metal complexes, isotopes and radicals can't be drawn. Cages and large rings from SMILES may need tidying by hand.
 - All of a browser's tabs share one pair and one list of records. Names and notes are saved as they're typed, and a note stays with its pair until that's recorded.

@@ -37,9 +37,11 @@ pub fn Record.new(
   // Whoever reads a record is told if its differences or its verdict may mislead.
   claim if comparison.is_forced { result.differences.has(sentences.forced) }
   claim if not comparison.is_exhaustive { result.differences.has(sentences.stopped_early) }
+  spec shown = verdict.of(comparison.account(bench.choice))
+  claim if shown != result.verdict { result.differences.has(sentences.from_another_match(shown)) }
 
-  differences =
-    sentences.cautions(comparison) + sentences.differences(comparison.account(bench.choice))
+  account = comparison.account(bench.choice)
+  differences = sentences.cautions(comparison, account) + sentences.differences(account)
   Record {
     bench: Bench { ..bench, note: "" },
     verdict: comparison.verdict,

@@ -20,8 +20,8 @@ pub data Comparison {
 // Counting past the last of the equally good matches comes round to the first.
 pub fn Comparison.account(self, choice: Size) -> Account { @accounts[choice % @accounts.size] }
 
-// There's nothing to compare until both molecules have an atom. The pins choose among matches, and
-// the verdict is from the best match with or without them, so a wrong pin can't hide a duplicate.
+// There's nothing to compare until both molecules have an atom. The pins choose among matches. They
+// have no say in the verdict, unless they lead to a simpler match that shows much in common.
 pub fn compare(left: Molecule, right: Molecule, pins: [Pair]) -> Comparison? {
   claim (result is none) == (left.atoms.is_empty() or right.atoms.is_empty())
   claim if result is some(it) and it.verdict == :same { verdict.have_one_formula(left, right) }
@@ -158,10 +158,13 @@ fn Sides.compare(self, pins: [Pair]) -> Comparison {
 
   free = @free_matches()
   pinned = if pins.is_empty() { free } else { @pinned_matches(pins, free.accounts) }
-  best = if pinned.cost < free.cost { pinned } else { free }
-  proof duplicates.are_shown_by(best.accounts[0].matching)
+  proof duplicates.are_shown_by(free.accounts[0].matching)
+  free_verdict = verdict.of(free.accounts[0])
+  is_raised = free_verdict == :distant
+    and pinned.cost < free.cost
+    and verdict.of(pinned.accounts[0]) == :related
   Comparison {
-    verdict: verdict.of(best.accounts[0]),
+    verdict: if is_raised { :related } else { free_verdict },
     accounts: pinned.accounts,
     is_forced: pinned.cost > free.cost,
     is_exhaustive: free.is_exhaustive and pinned.is_exhaustive,
