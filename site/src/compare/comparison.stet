@@ -76,6 +76,9 @@ pub proof fn pins_only_raise_little_to_much(left: Molecule, right: Molecule, pin
     pinned.verdict == free.verdict
       or (free.verdict == :distant and pinned.verdict == :related and not pinned.is_forced)
   }
+
+  // The pins only choose the side to search from if the two sides are identical.
+  pins_break_the_last_tie(Sides(left, right), pins, pins.map(pin => pin.swapped()))
 }
 
 spec fn are_true_of(accounts: [Account], left: Molecule, right: Molecule) -> Bool {
@@ -97,7 +100,7 @@ type Rank = (Int, Form, List<(Int, Int)>, List<(Int, Int, Int)>, List<(Int, Int)
 fn rank(molecule: Molecule, standard: Standard, pins: [Pair]) -> Rank {
   (
     molecule.atoms.size,
-    standard.form(),
+    standard.form,
     molecule.atoms.map(atom => (Int(atom.element), Int(atom.charge))),
     molecule.bonds.map(bond => (Int(bond.from), Int(bond.to), Int(bond.order))),
     pins.map(pin => (Int(pin.left), Int(pin.right))),
@@ -111,6 +114,14 @@ proof fn ranks_leave_no_tie(sides: Sides, pins: [Pair], other_pins: [Pair]) {
   claim if ours <= theirs and theirs <= ours {
     identical(sides.left, sides.right) and identical(pins, other_pins)
   }
+}
+
+proof fn pins_break_the_last_tie(sides: Sides, pins: [Pair], other_pins: [Pair]) {
+  spec (left, right) = (sides.left, sides.right)
+  spec (left_standard, right_standard) = (sides.left_standard, sides.right_standard)
+  claim identical(left, right)
+    or (rank(left, left_standard, pins) <= rank(right, right_standard, other_pins))
+      == (rank(left, left_standard, []) <= rank(right, right_standard, []))
 }
 
 type Sides {

@@ -176,6 +176,12 @@ test "a pin that leads to a moved group doesn't turn tautomers into isomers" {
   expect pinned.accounts[0].differences.any(difference => difference.finding.kind == :moved)
 }
 
+test "a pin that leads to a simpler match may raise little in common to much" {
+  (left, right) = (smiles.read("CC(C)CCO"), smiles.read("CCCCCCCCCC"))
+  expect compared(left, right).verdict == :distant
+  expect compared(left, right, pins: [Pair { left: 0, right: 1 }]).verdict == :related
+}
+
 test "no pin changes a verdict, except from little to much in common" (seed: u32) {
   set_time_limit(120s)
   left = random_molecule(seed, 5 + Int(seed) % 4)

@@ -110,5 +110,5 @@ fn cut_out(nodes: [Node], atoms: [Size], keeps_stubs: Bool = false) -> List<Node
 
 // This asks no search, since one that ran out of steps would go by the order of the atoms.
 fn are_alike(left: [Node], right: [Node]) -> Bool {
-  left.size == right.size and Standard.of(left).form() == Standard.of(right).form()
+  left.size == right.size and Standard.of(left).form == Standard.of(right).form
 }

@@ -3,8 +3,11 @@
 // always stops at the same point.
 import ./skeleton { Link, Node }
 
-// `nodes` have no charges and only single links, and `atoms` says which drawn atom each one is.
-pub data Standard { nodes: List<Node>, atoms: List<Size> }
+pub data Standard {
+  nodes: List<Node>,  // They have no charges, and only single links.
+  atoms: List<Size>,  // Which drawn atom each node is.
+  form: Form,         // It's the same for two skeletons just when one is the other, reordered.
+}
 
 // The skeleton alone settles the order, so it doesn't matter where a charge is drawn. But of the
 // orders that symmetry makes alike, the one that's taken has the charges in a standard place too.
@@ -12,7 +15,8 @@ pub fn Standard.of(drawn: [Node]) -> Standard {
   by_charge = order_of(drawn)
   nodes = bare(reordered(drawn, by_charge))
   order = order_of(nodes)
-  Standard { nodes: reordered(nodes, order), atoms: order.map(at => by_charge[at]) }
+  atoms = order.map(at => by_charge[at])
+  Standard { nodes: reordered(nodes, order), atoms, form: form_of(nodes, order) }
 }
 
 fn bare(nodes: [Node]) -> List<Node> {
@@ -31,9 +35,6 @@ type Look = (Int, Int, Int, Int)
 fn look_of(node: Node) -> Look {
   (Int(node.element), Int(node.hydrogens), node.ring_link_count(), node.charge)
 }
-
-// Two skeletons have one form just when each is the other, with its atoms in another order.
-pub fn Standard.form(self) -> Form { form_of(@nodes, List.filled_by(@nodes.size, Size)) }
 
 fn form_of(nodes: [Node], order: [Size]) -> Form {
   reordered(nodes, order).map(node => (look_of(node), node.links.map(link => link.atom)))

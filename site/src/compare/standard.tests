@@ -66,7 +66,7 @@ test "so has any cage" (seed: u32) {
   expect_one_standard(molecule, renumbered(molecule, seed))
 }
 
-fn form(text: Str) -> Form { standard_of(smiles.read(text)).form() }
+fn form(text: Str) -> Form { standard_of(smiles.read(text)).form }
 
 test "the form tells isomers apart, but not the places of a charge" {
   expect form("C1CCC2CCCCC2C1") != form("C1CCCC1C1CCCC1") and form("CC=CC") != form("CCC=C")

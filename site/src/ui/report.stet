@@ -34,6 +34,8 @@ view Finding(comparison: Comparison, account: Account) {
     <h2>{comparison.verdict.title}</h2>
     <p class="reason">{sentences.reason(comparison.verdict, account.matching)}</p>
     <p class="caveat muted"><Icon name={icons.box}/>{sentences.form_unchecked}</p>
-    for caution in sentences.cautions(comparison, account) { <p class="alert warning">{caution}</p> }
+    for caution in sentences.cautions(comparison, account) {
+      <p class="alert warning">{caution}</p>
+    }
   </div>
 }
