@@ -7,11 +7,6 @@ A web page that matches two drawings of dye molecules atom by atom, and tells a 
     stet prove
     python3 slow/stall.py    # checks that the page opens again after a stall
 
-## Questions for the owner
-
-1. **Should each separate ion have to keep its own charge?** Only the total is compared, so two mixtures that differ by electrons passed between their parts are called "Same compound". Methyl viologen with the dianion of hydroquinone is one, against reduced viologen with quinone. Comparing each ion would tell them apart, and would change what "duplicates" means below.
-2. **Should more be put down to the drawing between two different compounds?** A charge that wanders onto a replaced atom, as between methylene blue and an oxazine, is listed as a real difference. So is sulfur drawn with four bonds in place of two. Both err toward showing a line.
-
 ## Using it
 
 1. **Sketch** the old catalog's molecule and the new register's, or enter each as SMILES, or try an example. Hydrogens are filled in for you.
@@ -19,7 +14,7 @@ A web page that matches two drawings of dye molecules atom by atom, and tells a 
 3. **Pin** two atoms together, by choosing one on each sheet, to settle which of several equally good matches is meant.
 4. **Record** the pair as duplicates, relatives or a drawing error. Records can be reopened, searched, and downloaded as CSV.
 
-Undo takes back any change to the pair, including opening another. Without a pointer, enter molecules as SMILES, and pin with the arrow keys and Enter.
+Undo takes back any change to the pair, including opening another. Atoms are moved only with a pointer. Without one, enter molecules as SMILES, and pin with the arrow keys and Enter.
 
 ## The rules, and what's proved
 
@@ -45,10 +40,11 @@ The rest is only tested too: the search for a shared skeleton, which is compared
 ## Where the brief was silent
 
 - Drawings that differ only in where double bonds and charges sit are the same compound. That covers alternated rings, a charge that wanders, a five-bonded nitrogen drawn in place of charges, and a salt drawn with a bond to sodium or potassium. If a hydrogen has moved, they aren't the same, and get a verdict of their own.
+  - Only the total charge is compared. So a donor and an acceptor are one substance, whether they're drawn neutral or as ions.
   - One compound may be drawn with other bond orders that no alternation leads to, as when benzothiadiazole's sulfur is given four bonds. Those bonds are listed as "Only the drawing", but aren't called alternated.
   - An uncharged nitrogen may have five bonds in two settings. It has a double bond to an uncharged oxygen that's bonded to nothing else, as in a nitro group or an N-oxide. Or it has just two neighbors, and one is an uncharged, triply bonded nitrogen that's bonded to nothing else, as in an azide or a diazo group. The difference from the charged form is "Only the drawing", even right beside a real change. SMILES may have such a nitrogen in an aromatic ring, as in `O=n1ccccc1`.
   - A bond to sodium or potassium always counts as a pair of ions, so how a salt is drawn makes no real line.
-  - Between two different compounds, a charge that has moved is "Only the drawing" if one molecule can be drawn with the other's charges so that the bonds along the way agree. If a group blocks the way, the charge and those bonds are listed as a real difference.
+  - Between two different compounds, a charge that has moved is "Only the drawing" if one molecule can be drawn with the other's charges so that the bonds along the way agree. If a group blocks the way, the charge and those bonds are listed as a real difference. So is a charge that wanders onto a replaced atom, as between methylene blue and an oxazine, and sulfur that's drawn with four bonds in place of two.
 - To alternate a drawing is to shift its double bonds round a ring or fused rings, with every atom keeping its hydrogens and its charge. The rings may include atoms that have no partner. In whichever match is shown, the bonds that are drawn differently but agree once one drawing or both is alternated are listed and colored as "Only the drawing". The drawings themselves stay as they were drawn.
   - A difference that no alternation removes is still listed, without the bonds of a separate ring that's merely alternated. That aside, its line names as few bonds as it can.
   - Only bonds that are drawn differently are named. Moving a difference onto a bond that's drawn alike doesn't count as removing it, so a line may run round a ring that's fused to the real change.
@@ -57,10 +53,10 @@ The rest is only tested too: the search for a shared skeleton, which is compared
 - An atom with too many bonds is ringed in red, and that verdict comes before any other.
 - Two compounds have "much in common" if at least half of the larger one's drawn atoms are matched, or are in a group that only moved.
 - The match that's shown is the simplest to explain of those that were found, which isn't always the largest. A search keeps up to 24 equally good matches, with those that are drawn most alike first. The verdict is read off that match too, so fluorescein and curcumin have "little in common", though a match that cuts through rings covers just over half.
-- The search has a limit on its steps, which large and unlike dyes can reach. The page then says so. It starts from the middle of each molecule, and stops at the same point however they were sketched. The searches for a standard form, for a duplicate, for alternations and for a charge's way have none, and a dense tangle of bonds that's like no dye, such as twelve atoms all bonded to one another, can stall them. A pair is only saved once it has been compared, so the page then opens again without the last change.
+- The search has a limit on its steps, which large and unlike dyes can reach. The page then says so. It starts from the middle of each molecule, and stops at the same point however they were sketched. The searches for a standard form, for a duplicate, for alternations and for a charge's way have none, and a dense tangle of bonds that's like no dye, such as twelve atoms all bonded to one another, can stall them. A pair is only saved once it has been compared, so the page then opens again with its records, and without the last change.
 - A pair is always searched from the smaller molecule's side, whichever sheet it's on.
 - The match and its lines follow the pins. Pins that force a poorer match are pointed out, and so is a match that by itself would give another verdict: beside the verdict, in the record and in the CSV. Older records keep their text. That pins which agree with a best match never do is only tested, unless the two are duplicates.
-- The decision is the chemist's, but one that goes against the verdict is questioned first. A pair has one record, and is the same pair while its names and its molecules are unchanged. The record has the pins, the differences and any cautions as they were when she last pressed a decision.
+- The decision is the chemist's, but one that goes against the verdict is questioned first. A pair has one record, and is the same pair while its names and its molecules are unchanged. The record has the pins, the differences and any cautions as they were when she last pressed a decision. When it's reopened, it may show another equally good match.
 - A drawing has up to 80 atoms of C, N, O, S, P, F, Cl, Br, I, Na and K, each with a charge from −1 to +1. So metal complexes, isotopes and radicals can't be drawn. Cages and large rings from SMILES may need tidying by hand.
 - All of a browser's tabs share one pair and one list of records. Names and notes are saved as they're typed, and a note stays with its pair until that's recorded.
 
