@@ -215,7 +215,7 @@ fn Sides.standard_matches(self) -> Best {
   (ours, theirs) = (@left_standard, @right_standard)
   forms = Skeletons { left: ours.nodes, right: theirs.nodes }
   found = forms.main_pieces([])
-  proposed = forms.proposals(found.pieces).map(pairs => {
+  proposed = forms.proposals(forms.one_of_each(found.pieces)).map(pairs => {
     pairs.map(pair => Pair { left: ours.atoms[pair.left], right: theirs.atoms[pair.right] })
   })
 

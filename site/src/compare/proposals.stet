@@ -24,6 +24,14 @@ pub fn Skeletons.main_pieces(self, pins: List<Pair>) -> Found {
   Found { pieces, is_exhaustive }
 }
 
+// Keeps one of each set of pieces that pair the same kinds of atom, as symmetrical ones do.
+pub fn Skeletons.one_of_each(self, pieces: [List<Pair>]) -> List<List<Pair>> {
+  (ours, theirs) = (standard.kinds_of(@left), standard.kinds_of(@right))
+  pieces
+    .group_by(piece => piece.map(pair => (ours[pair.left], theirs[pair.right])).sorted())
+    .map((_, alike) => copy alike[0])
+}
+
 // The pieces of some size that symmetry makes of some pairs, with those drawn most alike first.
 pub fn Skeletons.pieces_like(self, pairs: [Pair], min_atoms: Int) -> List<List<Pair>> {
   (ours, theirs) = (standard.kinds_of(@left), standard.kinds_of(@right))
