@@ -249,6 +249,19 @@ test "so do any two small molecules, where many matches tie" (seed: u32) {
   }
 }
 
+// Of the matches that the standard forms propose, the simplest is chosen on the molecules as drawn.
+test "a match has one cost and one verdict, however its molecules are sketched" (seed: u32) {
+  set_time_limit(120s)
+  for turn in 0..10 {
+    (at, size) = (Int(seed) + turn, 6 + turn)
+    left = if turn % 2 == 0 { random_molecule(at, size) } else { odd_molecule(at, size) }
+    right = if turn % 3 == 0 { disturbed(left, at) } else { random_molecule(at + 20, size) }
+    one = Sides(left, right).standard_matches()
+    other = Sides(sketched_afresh(left, at), sketched_afresh(right, at + 1)).standard_matches()
+    expect one.cost == other.cost and one.accounts.map(verdict.of) == other.accounts.map(verdict.of)
+  }
+}
+
 test "a large dye is known again when it's drawn in another order" {
   for text in large_dyes {
     for seed in 0..5 {
