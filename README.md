@@ -22,7 +22,7 @@ Each proof is about a call that returns, and none is about what the page draws.
 
 - **Matched atoms are the same element, and are paired one to one.** This is proved of every match, whatever the search or a pin proposes. So is that two matched atoms are bonded in one drawing just when they are in the other, leaving aside bonds to sodium and potassium, and that a pair is refused only if it would break one of these rules.
 - **Moving or mirroring a drawing never changes the verdict.** The comparison is given no coordinates, and it's proved that moving an atom, or shifting, turning or mirroring a drawing, leaves all that it's given as it was. That the Move tool and the Turn and Mirror buttons make just those changes is only tested.
-- **Without pins, the order of the atoms and bonds, and the way that rings are alternated, never change the verdict,** even when the search stops early. The verdict is settled on a standard form of each skeleton, which has no trace of either. This is proved only of "Same compound". The rest is tested on dyes, cages and generated molecules that are sketched afresh.
+- **Without pins, the order of the atoms and bonds, and the way that rings are alternated, never change the verdict,** even when the search stops early. The verdict is settled on a standard form of each skeleton, which has no trace of either. This is proved only of "Same compound". The rest is only tested, on dyes and generated molecules that are sketched afresh, and the standard form on cages too.
 - **A pin never changes the verdict, except from "little" to "much in common".** This is proved, and so is that pins which force a poorer match don't even do that. That they do it just when they lead to a simpler match that has much in common is only tested.
 - **Swapping the two sides never changes the verdict,** with or without pins. This is proved. That the same matches are offered is only tested.
 - **An atom carries the fewest hydrogens that bring it to one of its valences.** A metal carries none, and nor does an atom with too many bonds. This is proved against the table of valences in chemistry/element.stet, and so is which atoms have too many bonds. The table is tested on known compounds. Only nitrogen, chlorine, bromine and iodine are ever let off, and **an uncharged nitrogen only with exactly five bonds, when it gains no hydrogen.** That they're let off just in the two settings below, and in ions such as perchlorate and triiodide, is only tested.
@@ -52,10 +52,10 @@ The rest is only tested too: the search for a shared skeleton, which is compared
   - A hydrogen or a charge that differs in an alternated ring keeps its own line.
 - An atom with too many bonds is ringed in red, and that verdict comes before any other.
 - Two compounds have "much in common" if at least half of the larger one's drawn atoms are matched, or are in a group that only moved.
-- The match that's shown is the simplest to explain of those that were found, which isn't always the largest. A search keeps up to 24 equally good matches, with those that are drawn most alike first. The verdict is read off that match too, so fluorescein and curcumin have "little in common", though a match that cuts through rings covers just over half.
-- The search has a limit on its steps, which large and unlike dyes can reach. The page then says so. It starts from the middle of each molecule, and stops at the same point however they were sketched. The searches for a standard form, for a duplicate, for alternations and for a charge's way have none, and a dense tangle of bonds that's like no dye, such as twelve atoms all bonded to one another, can stall them. A pair is only saved once it has been compared, so the page then opens again with its records, and without the last change.
+- The match that's shown is the simplest to explain of those that were found, which isn't always the largest. The verdict goes by the simplest match too, so fluorescein and curcumin have "little in common", though a match that cuts through rings covers just over half. A search keeps up to 24 equally good matches.
+- The search has a limit on its steps, which large and unlike dyes can reach. The page then says so. Without pins, the search starts from the middle of each molecule, and stops at the same point however they were sketched. The searches for a standard form, for a duplicate, for alternations and for a charge's way have no limit, and a dense tangle of bonds that's like no dye, such as twelve atoms all bonded to one another, can stall them. A pair is only saved once it has been compared, so the page then opens again with its records, and without the last change.
 - A pair is always searched from the smaller molecule's side, whichever sheet it's on.
-- The match and its lines follow the pins. Pins that force a poorer match are pointed out, and so is a match that by itself would give another verdict: beside the verdict, in the record and in the CSV. Older records keep their text. That pins which agree with a best match never do is only tested, unless the two are duplicates.
+- The match and its lines follow the pins. Pins that force a poorer match are pointed out, and so is a match that by itself would give another verdict: beside the verdict, in the record and in the CSV. Older records keep their text. That pins which agree with a best match never force a poorer one is only tested, unless the two are duplicates.
 - The decision is the chemist's, but one that goes against the verdict is questioned first. A pair has one record, and is the same pair while its names and its molecules are unchanged. The record has the pins, the differences and any cautions as they were when she last pressed a decision. When it's reopened, it may show another equally good match.
 - A drawing has up to 80 atoms of C, N, O, S, P, F, Cl, Br, I, Na and K, each with a charge from −1 to +1. So metal complexes, isotopes and radicals can't be drawn. Cages and large rings from SMILES may need tidying by hand.
 - All of a browser's tabs share one pair and one list of records. Names and notes are saved as they're typed, and a note stays with its pair until that's recorded.
