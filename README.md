@@ -50,6 +50,7 @@ The rest is only tested too: the search for a shared skeleton, which is compared
   - Only bonds that are drawn differently are named. Moving a difference onto a bond that's drawn alike doesn't count as removing it, so a line may run round a ring that's fused to the real change.
   - A shift leaves each atom with as many bonds as it had, so sulfur doesn't change its valence. A triple bond in a ring can take part.
   - A hydrogen or a charge that differs in an alternated ring keeps its own line.
+- "Same skeleton, another salt or hydrate" ranks after "hydrogen moved" and before "Isomers". It's given when the two drawings' largest connected pieces have the same elements joined the same way, whatever the bond orders, and the same number of hydrogens minus charge. If several pieces tie for largest, any one of them will do. So a dye may have gained or lost protons, but a reduced dye isn't a salt. Water is written H₂O.
 - An atom with too many bonds is ringed in red, and that verdict comes before any other.
 - Two compounds have "much in common" if at least half of the larger one's drawn atoms are matched, or are in a group that only moved.
 - The match that's shown is the simplest to explain of those that were found, which isn't always the largest. The verdict goes by the simplest match too, so fluorescein and curcumin have "little in common", though a match that cuts through rings covers just over half. A search keeps up to 24 equally good matches.
@@ -59,6 +60,14 @@ The rest is only tested too: the search for a shared skeleton, which is compared
 - The decision is the chemist's, but one that goes against the verdict is questioned first. A pair has one record, and is the same pair while its names and its molecules are unchanged. The record has the pins, the differences and any cautions as they were when she last pressed a decision. When it's reopened, it may show another equally good match.
 - A drawing has up to 80 atoms of C, N, O, S, P, F, Cl, Br, I, Na and K, each with a charge from −1 to +1. So metal complexes, isotopes and radicals can't be drawn. Cages and large rings from SMILES may need tidying by hand.
 - All of a browser's tabs share one pair and one list of records. Names and notes are saved as they're typed, and a note stays with its pair until that's recorded.
+
+## The rules for whole lists
+
+- A list is pasted, or chosen as a CSV file. Its first row that isn't blank has the headings Name and SMILES, in any order and case. Tabs separate the fields if that row has one, and otherwise commas. A row is blank if all its cells are. Every other row is an entry, and has its spreadsheet row number.
+- A list with a missing heading, an unclosed quote, no entries or over 1,000 is refused with the reason, and the earlier one stays. Lists are kept in the browser, for all tabs, and none can keep the page from opening.
+- The table has a row for each pair whose verdict is "Same compound", "hydrogen moved", "another salt or hydrate" or "Isomers", and a lone row for each entry that's in no such pair. Rows go by the catalog's order, then that order of verdicts, then the register's order, and the register's lone rows come last. Each catalog entry is counted once, under its first row's finding.
+- Choosing a row opens its entries, or the pair's record if it has one. Sketching never changes a list, and changing a list never changes a record.
+- The download has every row, whatever is filtered, with the SMILES as they were given.
 
 ## The code
 
