@@ -173,6 +173,10 @@ pub fn Molecule.could_take_charge(self, nitrogen: Size, end: Size) -> Bool {
   }
 }
 
+pub fn Molecule.is_water(self, atom: Size) -> Bool {
+  @atoms[atom] == Atom { element: :oxygen } and @bond_count(atom) == 0
+}
+
 pub fn Molecule.overbonded_atoms(self) -> List<Size> {
   @indexes().filter(atom => @is_overbonded(atom))
 }

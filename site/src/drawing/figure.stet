@@ -76,6 +76,7 @@ pub fn Figure.letterings(self, points: [Point]) -> List<Lettering> {
 }
 
 fn Figure.flank(self, atom: Size, points: [Point]) -> Flank {
+  if @molecule.is_water(atom) { return :before }
   bonded = @molecule.neighbors(atom).map(other => points[other] - points[atom])
   pull = centroid(bonded)
   if bonded.size > 1 and pull.y.abs() > pull.x.abs() + 1.0 {

@@ -18,3 +18,8 @@ test "a bond has as many lines as its order" {
   (text, count) = each(("CC", 1), ("C=C", 2), ("C#C", 3))
   expect Figure(smiles.read(text)).lines([Point {}, Point { x: 40.0 }]).size == count
 }
+
+test "water's hydrogens come first" {
+  letterings = Figure(smiles.read("O.N")).letterings([Point {}, Point { x: 80.0 }])
+  expect letterings.map(it => it.flank) == [:before, :after]
+}

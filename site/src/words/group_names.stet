@@ -19,6 +19,7 @@ pub fn listed(words: [Text]) -> Text {
 }
 
 fn name(molecule: Molecule, group: [Size]) -> Text {
+  if group is [atom] and molecule.is_water(atom) { return "H₂O" }
   roots = group.flat_map(atom => {
     molecule.links(atom).filter(other => not group.has(other)).map(_ => atom)
   })

@@ -14,3 +14,8 @@ test "small groups are spelled out, and others get a formula" {
   expect named("Cc1ccccc1") == "C₆H₅" and named("C.[NH4+]") == "NH₄⁺"
   expect named("C(C)(Cl)C") == "2 × CH₃ and Cl"
 }
+
+test "water is written H₂O, but a hydroxide keeps its oxygen first" {
+  expect named("C.O") == "H₂O" and named("C.O.O.O") == "3 × H₂O"
+  expect named("C.[OH-]") == "OH⁻" and named("C.O[Na]") == "OH and Na"
+}
