@@ -170,7 +170,7 @@ fn Sides.compare(self, pins: [Pair]) -> Comparison {
   free = @free_matches()
   pinned = if pins.is_empty() { free } else { @pinned_matches(pins, free.accounts) }
   proof duplicates.are_shown_by(free.accounts[0].matching)
-  free_verdict = verdict.of(free.accounts[0])
+  free_verdict = verdict.of_pair(free.accounts[0])
   is_raised = free_verdict == :distant
     and pinned.cost < free.cost
     and verdict.of(pinned.accounts[0]) == :related

@@ -102,7 +102,7 @@ test "a salt that's drawn with a bond on one side has the same real differences 
   para = "Oc1ccc2ccccc2c1N=Nc1ccc(cc1)S(=O)(=O)"
   meta = "Oc1ccc2ccccc2c1N=Nc1cccc(c1)S(=O)(=O)"
   expect outcome(para + "O[Na]", meta + "[O-].[Na+]") == (:isomers, 20, [:moved])
-  expect outcome(para + "O[Na]", para + "[O-].[K+]") == (:related, 23, [:replaced])
+  expect outcome(para + "O[Na]", para + "[O-].[K+]") == (:salts, 23, [:replaced])
 }
 
 test "unlike dyes still show a large shared piece, and say if the search was cut short" {

@@ -40,6 +40,27 @@ fn form_of(nodes: [Node], order: [Size]) -> Form {
   reordered(nodes, order).map(node => (look_of(node), node.links.map(link => link.atom)))
 }
 
+// A standard form of one whole piece. No search starts from it, so its middle needn't come first.
+pub fn form_of_piece(nodes: [Node], piece: [Size]) -> Form {
+  alone = reordered(nodes, piece)
+  form_of(alone, least_order(alone, quick_ranks(alone)))
+}
+
+// Like ends on one atom, such as a sulfonate's oxygens, are as good in any order. Numbering them
+// at once leaves few ties to try.
+fn quick_ranks(nodes: [Node]) -> Ranks {
+  refined(nodes, ranks_by(List.filled_by(nodes.size, atom => {
+    node = nodes[atom]
+    like_ends = if node.links is [stem] {
+      nodes[stem.atom].links.count(link => link.atom < atom and nodes[link.atom] == node)
+    } else {
+      0
+    }
+
+    (look_of(node), like_ends)
+  })))
+}
+
 // A number for each drawn atom. Atoms that the skeleton's symmetry swaps have the same one.
 pub fn kinds_of(drawn: [Node]) -> List<Size> { refined(drawn, ranks_by(bare(drawn).map(look_of))) }
 

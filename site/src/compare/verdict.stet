@@ -3,11 +3,14 @@ import json { Json }
 import ../chemistry/element { Element }
 import ../chemistry/molecule { Molecule }
 import ./account { Account }
+import ./matching { Matching }
+import ./outline { Outline, hydrogens_less_charge, largest_of }
 
 pub table Verdict | title: Str {
   faulty          | "A drawing has too many bonds"
   same            | "Same compound"
   tautomers       | "Same skeleton, hydrogen moved"
+  salts           | "Same skeleton, another salt or hydrate"
   isomers         | "Isomers"
   related         | "Different, with much in common"
   distant         | "Different, with little in common"
@@ -15,6 +18,27 @@ pub table Verdict | title: Str {
 
 pub Verdict is Json
 
+// The verdicts that the two molecules settle by themselves, whatever match a search finds. The
+// sheets and the table of whole lists both take them from here.
+pub fn of_close_pair(left: Outline, right: Outline, are_duplicates: Bool) -> Verdict? {
+  claim result is none | some(:same | :tautomers | :salts | :isomers)
+  claim (result == :same) == are_duplicates
+
+  if are_duplicates { return :same }
+  is_one_formula = left.has_formula_of(right)
+  if is_one_formula and left.pieces == right.pieces { return :tautomers }
+  if left.cores.any(core => right.cores.has(core)) { return :salts }
+  if is_one_formula { :isomers } else { none }
+}
+
+// The verdict on a pair, given the best of its matches.
+pub fn of_pair(best: Account) -> Verdict {
+  left = Outline.of(best.matching.left) else return :faulty
+  right = Outline.of(best.matching.right) else return :faulty
+  of_close_pair(left, right, best.matching.is_one_compound()) else by_share(best)
+}
+
+// The verdict that one match would give by itself.
 pub fn of(account: Account) -> Verdict {
   spec left = account.matching.left
   spec right = account.matching.right
@@ -33,11 +57,26 @@ pub fn of(account: Account) -> Verdict {
   matching = account.matching
   if matching.left.has_fault() or matching.right.has_fault() { return :faulty }
   if matching.is_one_compound() { return :same }
-  if have_one_formula(matching.left, matching.right) {
-    return if matching.is_complete() { :tautomers } else { :isomers }
-  }
+  is_one_formula = have_one_formula(matching.left, matching.right)
+  if is_one_formula and matching.is_complete() { return :tautomers }
+  if pairs_two_cores(matching) { return :salts }
+  if is_one_formula { :isomers } else { by_share(account) }
+}
 
-  larger = max(matching.left.atoms.size, matching.right.atoms.size)
+// Whether a largest piece is matched whole to a largest piece that differs only by protons.
+fn pairs_two_cores(matching: Matching) -> Bool {
+  Matching { left, right, places } = matching
+  their_cores = largest_of(right.pieces_among(right.indexes()))
+  largest_of(left.pieces_among(left.indexes())).any(ours => {
+    partners = ours.filter_map(atom => places[atom].right)
+    partners.size == ours.size
+      and their_cores.any(theirs => theirs.size == partners.size)
+      and hydrogens_less_charge(left, ours) == hydrogens_less_charge(right, partners)
+  })
+}
+
+fn by_share(account: Account) -> Verdict {
+  larger = max(account.matching.left.atoms.size, account.matching.right.atoms.size)
   if 2 * atoms_in_common(account) >= larger { :related } else { :distant }
 }
 

@@ -1,5 +1,5 @@
 import test_tabs { BrowserTab, css, role, wait }
-import ./visits { open_page }
+import ./visits { open_page, open_pair }
 
 with test_tabs
 
@@ -35,6 +35,21 @@ test "calling two different compounds duplicates is questioned first" {
   tab.click("Duplicates")
   tab.click("Record anyway")
   expect rows(tab) == ["Alizarin / Quinizarin | Duplicates | Isomers | "]
+}
+
+test "calling two salts of one dye duplicates is questioned, and calling them relatives isn't" {
+  acid = "CN(C)c1ccc(cc1)N=Nc1ccc(cc1)S(=O)(=O)O"
+  tab = open_pair(acid, acid + "[K]")
+  expect tab.texts(css(".verdict h2")) == ["Same skeleton, another salt or hydrate"]
+  tab.click("Duplicates")
+  expect tab.is_visible("The page didn't find these to be the same compound.")
+  tab.press("escape")
+  tab.click("Relatives")
+  wait(1s)
+  tab.reload()
+  wait(1s)
+  expect rows(tab)
+    == ["Alizarin / Quinizarin | Relatives | Same skeleton, another salt or hydrate | "]
 }
 
 test "a record reopens with its pins, and a half-written note stays with its own pair" {

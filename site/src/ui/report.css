@@ -32,7 +32,7 @@ h2 {
 }
 
 .is-same { --tone: var(--green) }
-.is-tautomers { --tone: var(--blue) }
+.is-tautomers, .is-salts { --tone: var(--blue) }
 .is-isomers, .is-related { --tone: var(--violet) }
 .is-distant { --tone: var(--ink) }
 .is-faulty { --tone: var(--red) }

@@ -59,6 +59,7 @@ pub fn reason(verdict: Verdict, matching: Matching) -> Text {
     :faulty => "{faults(matching)} Mend that before you trust the comparison."
     :same => "Every atom has a partner with the same neighbors and the same hydrogens."
     :tautomers => "Both are {formula.of(matching.left)}. They may be tautomers, or a double bond may be misplaced."
+    :salts => "The largest pieces are joined the same way, and differ at most by protons and where the hydrogens sit."
     :isomers => "Both are {formula.of(matching.left)}, but the atoms are joined differently."
     :related => "At least half of the larger molecule is found in the other."
     :distant => "Less than half of the larger molecule was found in the other."

@@ -1,0 +1,58 @@
+// What can be said of a molecule by itself, and is enough to tell its tautomers, its salts and its
+// isomers. It takes no search for a match, so a long list can be checked against it.
+import ../chemistry/element { Element }
+import ../chemistry/molecule { Molecule }
+import ./skeleton { Link, Node }
+import ./standard { Form }
+
+// One of a drawing's largest pieces. Gaining or losing a proton leaves it as it is.
+pub data Core { hydrogens_less_charge: Int, form: Form }
+
+// `pieces` has the form of each connected piece, in sorted order.
+pub data Outline { counts: List<Int>, charge: Int, pieces: List<Form>, cores: List<Core> }
+
+// A drawing that has too many bonds has no outline.
+pub fn Outline.of(molecule: Molecule) -> Outline? {
+  if molecule.has_fault() { return none }
+  nodes = bare_nodes(molecule)
+  pieces = molecule.pieces_among(molecule.indexes())
+  largest = largest_of(pieces)
+  forms = pieces.map(piece => standard.form_of_piece(nodes, piece))
+  var cores = List<Core>()
+  for at, piece in pieces {
+    if not largest.has(piece) { continue }
+    cores.push(Core {
+      hydrogens_less_charge: hydrogens_less_charge(molecule, piece),
+      form: forms[at],
+    })
+  }
+
+  Outline {
+    counts: Element.all.map(element => molecule.count(element)),
+    charge: molecule.charge(),
+    pieces: forms.sorted(),
+    cores,
+  }
+}
+
+pub fn Outline.has_formula_of(self, other: Outline) -> Bool {
+  @charge == other.charge and @counts == other.counts
+}
+
+// Just the elements, and how they're joined.
+fn bare_nodes(molecule: Molecule) -> List<Node> {
+  molecule.indexes().map(atom => Node {
+    element: molecule.atoms[atom].element,
+    charge: 0,
+    hydrogens: 0,
+    links: molecule.links(atom).map(other => Link { atom: other, order: 1, is_in_ring: false }),
+  })
+}
+
+pub fn largest_of(pieces: [List<Size>]) -> List<List<Size>> {
+  pieces.filter(piece => pieces.all(other => other.size <= piece.size))
+}
+
+pub fn hydrogens_less_charge(molecule: Molecule, atoms: [Size]) -> Int {
+  atoms.sum(atom => Int(molecule.hydrogens(atom)) - molecule.ionic_charge(atom))
+}
