@@ -40,7 +40,7 @@ pub fn Outline.has_formula_of(self, other: Outline) -> Bool {
 }
 
 // Just the elements, and how they're joined.
-fn bare_nodes(molecule: Molecule) -> List<Node> {
+pub fn bare_nodes(molecule: Molecule) -> List<Node> {
   molecule.indexes().map(atom => Node {
     element: molecule.atoms[atom].element,
     charge: 0,

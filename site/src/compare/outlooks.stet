@@ -13,7 +13,7 @@ pub spec fn is_renumbered(left: Molecule, right: Molecule, partners: [Size]) -> 
     and have_like_links(left, right, partners)
 }
 
-spec fn is_reordering(partners: [Size], size: Int) -> Bool {
+pub spec fn is_reordering(partners: [Size], size: Int) -> Bool {
   partners.size == size and partners.all_distinct(it => it) and partners.all(it => it < size)
 }
 
@@ -135,12 +135,55 @@ fn look_further(hashes: Hashes, links: [List<Size>]) -> Hashes {
   proved require is_square(hashes, links.size)
   claim is_next_round(result, hashes, links)
 
-  hashes.map(row => {
-    seen = row.sum(Int)
-    List.filled_by(row.size, atom => {
-      blend(row[atom], u32.wrap(links[atom].sum(other => Int(row[other])) + seen))
-    })
+  hashes.map(row => next_row(row, links))
+}
+
+fn next_row(row: [u32], links: [List<Size>]) -> List<u32> {
+  proved require row.size == links.size
+  claim result.size == row.size
+  claim every atom, hash in result { hash == next_hash(row, links, atom) }
+
+  seen = row.sum(Int)
+  List.filled_by(row.size, atom => {
+    blend(row[atom], u32.wrap(links[atom].sum(other => Int(row[other])) + seen))
   })
+}
+
+// One number for a whole molecule, which is the same for its duplicates and seldom for any other.
+pub fn fingerprint(molecule: Molecule) -> Int {
+  claim is_fingerprint(result, molecule)
+
+  links = links_of(molecule)
+  var row = molecule.indexes().map(atom => look_of(molecule, atom))
+  for round in 0..links.size {
+    invariant is_seen_after(round, row, molecule, links)
+
+    row = next_row(row, links)
+  }
+
+  row.sum(Int)
+}
+
+pub spec fn is_fingerprint(number: Int, molecule: Molecule) -> Bool {
+  opaque
+  any links: List<List<Size>> {
+    any row: List<u32> {
+      are_links_of(links, molecule)
+        and is_seen_after(links.size, row, molecule, links)
+        and number == row.sum(Int)
+    }
+  }
+}
+
+spec fn is_seen_after(rounds: Int, row: [u32], molecule: Molecule, links: [List<Size>]) -> Bool {
+  row.size == links.size and if rounds <= 0 {
+    every atom, hash in row { hash == look_of(molecule, atom) }
+  } else {
+    any last: List<u32> {
+      is_seen_after(rounds - 1, last, molecule, links)
+        and every atom, hash in row { hash == next_hash(last, links, atom) }
+    }
+  }
 }
 
 // What each atom makes of itself.

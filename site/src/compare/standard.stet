@@ -46,6 +46,9 @@ pub fn form_of_piece(nodes: [Node], piece: [Size]) -> Form {
   form_of(alone, least_order(alone, quick_ranks(alone)))
 }
 
+// An order that's standard for all but some cages, and is found without trying any ties.
+pub fn quick_order(nodes: [Node]) -> List<Size> { some_order(nodes, quick_ranks(nodes)) }
+
 // Like ends on one atom, such as a sulfonate's oxygens, are as good in any order. Numbering them
 // at once leaves few ties to try.
 fn quick_ranks(nodes: [Node]) -> Ranks {

@@ -50,7 +50,7 @@ pub proof fn is_mutual(left: Molecule, right: Molecule, pins: [Pair]) {
 }
 
 // Each partner's own atom.
-spec fn inverse(partners: List<Size>) -> List<Size> {
+pub spec fn inverse(partners: List<Size>) -> List<Size> {
   require Size.of(partners.size) is not none
   claim result.size == partners.size
   claim every partner, atom in result {

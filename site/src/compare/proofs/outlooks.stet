@@ -79,3 +79,54 @@ proof fn rounds_agree(
     hashes_agree(left, right, our_links, their_links, our_last[a], their_last[x], partners, b)
   }
 }
+
+pub proof fn fingerprints_agree(left: Molecule, right: Molecule, ours: Int, theirs: Int, partners: [Size]) {
+  require is_fingerprint(ours, left) and is_fingerprint(theirs, right)
+  require is_renumbered(left, right, partners)
+  claim ours == theirs
+
+  prove every our_links: List<List<Size>>, their_links: List<List<Size>>, our_row: List<u32>, their_row: List<u32> {
+    if are_links_of(our_links, left) and are_links_of(their_links, right)
+        and is_seen_after(partners.size, our_row, left, our_links)
+        and is_seen_after(partners.size, their_row, right, their_links) {
+      our_row.sum(Int) == their_row.sum(Int)
+    }
+  } by {
+    rows_agree(left, right, our_links, their_links, our_row, their_row, partners, partners.size)
+    sums_agree(our_row, their_row, partners)
+  }
+}
+
+proof fn rows_agree(
+  left: Molecule,
+  right: Molecule,
+  our_links: [List<Size>],
+  their_links: [List<Size>],
+  ours: [u32],
+  theirs: [u32],
+  partners: [Size],
+  rounds: Int,
+) {
+  require is_renumbered(left, right, partners)
+  require are_links_of(our_links, left) and are_links_of(their_links, right)
+  require is_seen_after(rounds, ours, left, our_links)
+  require is_seen_after(rounds, theirs, right, their_links)
+  claim every atom, partner in partners { ours[atom] == theirs[partner] }
+
+  if rounds <= 0 { return }
+  prove every our_last: List<u32>, their_last: List<u32> {
+    if is_seen_after(rounds - 1, our_last, left, our_links)
+        and is_seen_after(rounds - 1, their_last, right, their_links) {
+      every atom, partner in partners {
+        next_hash(our_last, our_links, atom) == next_hash(their_last, their_links, partner)
+      }
+    }
+  } by {
+    rows_agree(left, right, our_links, their_links, our_last, their_last, partners, rounds - 1)
+    prove every atom, partner in partners {
+      next_hash(our_last, our_links, atom) == next_hash(their_last, their_links, partner)
+    } by {
+      hashes_agree(left, right, our_links, their_links, our_last, their_last, partners, atom)
+    }
+  }
+}
