@@ -41,6 +41,7 @@ pub fn compare(left: Molecule, right: Molecule, pins: [Pair]) -> Comparison? {
   }
 
   claim if result is some(it) and pins.is_empty() { not it.is_forced }
+  claim if result is some(it) { keeps_to_closeness(it.verdict, left, right) }
 
   if left.atoms.is_empty() or right.atoms.is_empty() { return none }
 
@@ -56,6 +57,7 @@ pub fn compare(left: Molecule, right: Molecule, pins: [Pair]) -> Comparison? {
   proof duplicates.is_mutual(left, right, [])
   proof duplicates.is_mutual(right, left, [])
   proof duplicates.is_mutual(left, right, pins)
+  proof verdict.closeness_is_mutual(left, right)
   Comparison { ..found, accounts: sides.swapped_back(found.accounts) }
 }
 
@@ -79,6 +81,10 @@ pub proof fn pins_only_raise_little_to_much(left: Molecule, right: Molecule, pin
 
   // The pins only choose the side to search from if the two sides are identical.
   pins_break_the_last_tie(Sides(left, right), pins, pins.map(pin => pin.swapped()))
+}
+
+spec fn keeps_to_closeness(given: Verdict, left: Molecule, right: Molecule) -> Bool {
+  verdict.close_verdict(left, right) == if given.is_close() { some(given) } else { none }
 }
 
 spec fn are_true_of(accounts: [Account], left: Molecule, right: Molecule) -> Bool {
@@ -166,6 +172,7 @@ fn Sides.compare(self, pins: [Pair]) -> Comparison {
   claim (result.verdict == :same) == are_duplicates(@left, @right, [])
   claim if are_duplicates(@left, @right, pins) or pins.is_empty() { not result.is_forced }
   claim if result.verdict == :same and not result.is_forced { show_one_compound(result.accounts) }
+  claim keeps_to_closeness(result.verdict, @left, @right)
 
   free = @free_matches()
   pinned = if pins.is_empty() { free } else { @pinned_matches(pins, free.accounts) }

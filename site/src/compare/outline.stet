@@ -11,6 +11,12 @@ pub data Core { hydrogens_less_charge: Int, form: Form }
 // `pieces` has the form of each connected piece, in sorted order.
 pub data Outline { counts: List<Int>, charge: Int, pieces: List<Form>, cores: List<Core> }
 
+// What rests on this takes the standard form on trust.
+pub spec fn outline_of(molecule: Molecule) -> Outline? {
+  opaque
+  Outline.of(molecule)
+}
+
 // A drawing that has too many bonds has no outline.
 pub fn Outline.of(molecule: Molecule) -> Outline? {
   if molecule.has_fault() { return none }

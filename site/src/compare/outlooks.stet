@@ -176,14 +176,15 @@ pub spec fn is_fingerprint(number: Int, molecule: Molecule) -> Bool {
 }
 
 spec fn is_seen_after(rounds: Int, row: [u32], molecule: Molecule, links: [List<Size>]) -> Bool {
-  row.size == links.size and if rounds <= 0 {
-    every atom, hash in row { hash == look_of(molecule, atom) }
-  } else {
-    any last: List<u32> {
-      is_seen_after(rounds - 1, last, molecule, links)
-        and every atom, hash in row { hash == next_hash(last, links, atom) }
+  row.size == links.size
+    and if rounds <= 0 {
+      every atom, hash in row { hash == look_of(molecule, atom) }
+    } else {
+      any last: List<u32> {
+        is_seen_after(rounds - 1, last, molecule, links)
+          and every atom, hash in row { hash == next_hash(last, links, atom) }
+      }
     }
-  }
 }
 
 // What each atom makes of itself.

@@ -3,8 +3,9 @@ import json { Json }
 import ../chemistry/element { Element }
 import ../chemistry/molecule { Molecule }
 import ./account { Account }
+import ./duplicates { are_duplicates }
 import ./matching { Matching }
-import ./outline { Outline, hydrogens_less_charge, largest_of }
+import ./outline { Outline, hydrogens_less_charge, largest_of, outline_of }
 
 pub table Verdict | title: Str {
   faulty          | "A drawing has too many bonds"
@@ -18,13 +19,26 @@ pub table Verdict | title: Str {
 
 pub Verdict is Json
 
-// The verdicts that the two molecules settle by themselves, whatever match a search finds. The
-// sheets and the table of whole lists both take them from here.
-pub fn of_close_pair(left: Outline, right: Outline, are_duplicates: Bool) -> Verdict? {
-  claim result is none | some(:same | :tautomers | :salts | :isomers)
-  claim (result == :same) == are_duplicates
+// The two molecules settle these by themselves, whatever match a search finds.
+pub spec fn Verdict.is_close(self) -> Bool { self is :same | :tautomers | :salts | :isomers }
 
-  if are_duplicates { return :same }
+// Which of those a pair has, if any. The sheets and the table of whole lists both keep to this.
+pub spec fn close_verdict(left: Molecule, right: Molecule) -> Verdict? {
+  of_close_pair(try outline_of(left), try outline_of(right), are_duplicates(left, right, []))
+}
+
+pub proof fn closeness_is_mutual(left: Molecule, right: Molecule) {
+  claim close_verdict(left, right) == close_verdict(right, left)
+
+  duplicates.is_mutual(left, right, [])
+  duplicates.is_mutual(right, left, [])
+}
+
+pub fn of_close_pair(left: Outline, right: Outline, is_duplicate: Bool) -> Verdict? {
+  claim if result is some(it) { it.is_close() }
+  claim (result == :same) == is_duplicate
+
+  if is_duplicate { return :same }
   is_one_formula = left.has_formula_of(right)
   if is_one_formula and left.pieces == right.pieces { return :tautomers }
   if left.cores.any(core => right.cores.has(core)) { return :salts }

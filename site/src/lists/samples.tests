@@ -20,3 +20,22 @@ pub const small_register = """
   CN(C)c1ccc(cc1)/N=N/c1ccc(cc1)S(=O)(=O)[O-].[Na+],R-5
   CN(C)(C)c1ccccc1,R-6
   """
+
+const groups: List<Text> = [
+  "F", "Cl", "Br", "I", "C", "OC", "C#N", "N(=O)=O", "S(=O)(=O)O", "C(F)(F)F",
+]
+
+fn azo_dyes(pattern: Str) -> List<Text> {
+  groups.flat_map(x => groups.flat_map(y => groups.map(z => {
+    "{x} {y} {z}," + pattern.replace("X", x).replace("Y", y).replace("Z", z)
+  })))
+}
+
+// The same 1,000 dyes, which the register writes otherwise and in the reverse order.
+pub fn large_catalog() -> Text {
+  "Name,SMILES\n" + azo_dyes("Oc1ccc2cc(X)ccc2c1N=Nc1ccc(Y)cc1Z").join("\n")
+}
+
+pub fn large_register() -> Text {
+  "Name,SMILES\n" + azo_dyes("OC1=CC=C2C=C(X)C=CC2=C1N=Nc1ccc(Y)cc1Z").reversed().join("\n")
+}

@@ -80,13 +80,20 @@ proof fn rounds_agree(
   }
 }
 
-pub proof fn fingerprints_agree(left: Molecule, right: Molecule, ours: Int, theirs: Int, partners: [Size]) {
+pub proof fn fingerprints_agree(
+  left: Molecule,
+  right: Molecule,
+  ours: Int,
+  theirs: Int,
+  partners: [Size],
+) {
   require is_fingerprint(ours, left) and is_fingerprint(theirs, right)
   require is_renumbered(left, right, partners)
   claim ours == theirs
 
   prove every our_links: List<List<Size>>, their_links: List<List<Size>>, our_row: List<u32>, their_row: List<u32> {
-    if are_links_of(our_links, left) and are_links_of(their_links, right)
+    if are_links_of(our_links, left)
+        and are_links_of(their_links, right)
         and is_seen_after(partners.size, our_row, left, our_links)
         and is_seen_after(partners.size, their_row, right, their_links) {
       our_row.sum(Int) == their_row.sum(Int)
