@@ -7,6 +7,7 @@ import widgets/tooltips
 import ./bench { Side }
 import ./ui/commands
 import ./ui/entry { EntryCard }
+import ./ui/lists { Lists }
 import ./ui/logbook { Logbook }
 import ./ui/masthead { Masthead }
 import ./ui/matched { MatchedSheet }
@@ -22,6 +23,7 @@ view Page() {
     <Toolbar/>
     <tabs.Panel id="mode"><Sheets key={workbench.openings}/></tabs.Panel>
     <Report/>
+    <Lists></Lists>
     <Logbook/>
     <dialog.ConfirmDialog/>
     <toasts.ToastList/>

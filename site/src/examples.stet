@@ -1,8 +1,9 @@
-// Pairs to try, with one for each kind of answer.
-import ./bench { Bench, Entry }
+// Pairs and lists to try.
+import ./bench { Bench, Entry, Side }
 import ./chemistry/smiles
 import ./drawing/layout
 import ./drawing/pose { Pose }
+import ./lists/listing { Listing }
 
 // `color` is roughly the dye's own.
 pub table Example | label: Str           | color: Literal {
@@ -63,4 +64,33 @@ fn entry(name: Str, text: Str, turn: F64 = 0.0, is_mirrored: Bool = false) -> En
   molecule = smiles.read(text) catch problem { panic("an example is misspelled: {problem.why}") }
   pose = Pose { flip: if is_mirrored { -1.0 } else { 1.0 }, angle: turn.to_radians() }
   Entry { name, drawing: layout.draw(molecule).after(:repose(pose)) }
+}
+
+const catalog = """
+  Name,SMILES
+  Alizarin,O=C1c2ccccc2C(=O)c2c1ccc(O)c2O
+  Malachite green,CN(C)c1ccc(cc1)C(c1ccccc1)=C1C=CC(C=C1)=[N+](C)C.[Cl-]
+  Methylene blue,CN(C)c1ccc2nc3ccc(cc3[s+]c2c1)N(C)C.[Cl-]
+  Helianthin,CN(C)c1ccc(cc1)N=Nc1ccc(cc1)S(=O)(=O)O[Na]
+  Sudan I,Oc1ccc2ccccc2c1N=Nc1ccccc1
+  Indigo,{indigo}
+  Martius yellow,OC1=C(C=C(N(=O)=O)C2=CC=CC=C1=2)N(=O)=O
+  Lithol rubine,Cc1ccc(N=Nc2c(O)c(cc3ccccc23)C([O-])=O)c(c1)S([O-])(=O)=O.[Ca+2]
+  """
+
+const register = """
+  Name,SMILES
+  Acid Orange 52,CN(C)c1ccc(cc1)N=Nc1ccc(cc1)S(=O)(=O)[O-].[Na+]
+  Basic Blue 9,CN(C)C1=CC=C2N=C3C=CC(=[N+](C)C)C=C3SC2=C1.[Cl-].O.O.O
+  Basic Green 4,CN(C)c1ccc(cc1)[C+](c1ccccc1)c1ccc(cc1)N(C)C.OC(=O)C(=O)[O-]
+  Mordant Red 11,OC1=C(O)C2=C(C=C1)C(=O)C1=CC=CC=C1C2=O
+  Solvent Orange 86,O=C1c2ccccc2C(=O)c2c1c(O)ccc2O
+  Solvent Yellow 2,CN(C)c1ccc(cc1)N=Nc1ccccc1
+  Solvent Yellow 14,O=C1C=Cc2ccccc2C1=NNc1ccccc1
+  """
+
+pub fn list_on(side: Side) -> Listing {
+  listing.read(if side == :left { catalog } else { register }) catch refusal {
+    panic("an example is misspelled: {refusal.why}")
+  }
 }

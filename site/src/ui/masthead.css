@@ -28,6 +28,7 @@ nav {
 }
 
 nav > * { flex: none }
+nav > .link { margin-left: auto }
 nav > span { margin-right: 0.35rem }
 
 .swatch {

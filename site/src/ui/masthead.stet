@@ -19,6 +19,7 @@ pub view Masthead() {
           {example.label}
         </button>
       }
+      <button class="link" on.click={Window.scroll_into_view("lists")}>"Match whole lists"</button>
     </nav>
   </header>
 }

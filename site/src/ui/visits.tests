@@ -1,5 +1,5 @@
 // Opens the page for the tests that don't need to watch the drawings glide.
-import test_tabs { BrowserTab, css, open_blank_tab, role }
+import test_tabs { BrowserTab, css, open_blank_tab, role, wait }
 
 pub fn open_page() -> BrowserTab {
   tab = open_blank_tab()
@@ -20,4 +20,12 @@ pub fn open_pair(catalog: Str, register: Str) -> BrowserTab {
 
   tab.click(role(:tab, "Compare"))
   tab
+}
+
+// Pastes the whole catalog or the whole register.
+pub fn paste_list(tab: BrowserTab, side: Str, text: Str) {
+  tab.click("Paste the {side}")
+  tab.paste(css("dialog textarea"), text)
+  tab.click("Bring it in")
+  wait(1s)
 }
