@@ -11,6 +11,7 @@ import ./ui/lists { Lists }
 import ./ui/logbook { Logbook }
 import ./ui/masthead { Masthead }
 import ./ui/matched { MatchedSheet }
+import ./ui/matches { Matches }
 import ./ui/palette
 import ./ui/report { Report }
 import ./ui/sketcher { SketchSheet }
@@ -23,7 +24,7 @@ view Page() {
     <Toolbar/>
     <tabs.Panel id="mode"><Sheets key={workbench.openings}/></tabs.Panel>
     <Report/>
-    <Lists></Lists>
+    <Lists><Matches/></Lists>
     <Logbook/>
     <dialog.ConfirmDialog/>
     <toasts.ToastList/>

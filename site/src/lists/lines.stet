@@ -61,6 +61,7 @@ pub data Line {
   register: Text,
   finding: Text,
   decision: Text,
+  can_open: Bool,
 }
 
 pub Line is fields.Fields
@@ -80,7 +81,14 @@ pub fn Line.of(survey: Survey, decisions: Decisions, position: Size) -> Line {
     register: theirs?.item.name else "",
     finding,
     decision: decisions.on(row)?.decision.label else "",
+    can_open: row.finding != :unreadable,
   }
+}
+
+// Names may repeat, so this is what tells one line from another.
+pub fn Line.row_numbers(self) -> Text {
+  sides = [("catalog", @catalog_row), ("register", @register_row)].filter(it => it.1 != "")
+  sides.map(((list, row)) => "{list} row {row}").join(" and ")
 }
 
 fn member_at(members: [Member], at: Size?) -> read Member? { members[try at] }

@@ -20,7 +20,12 @@ const while_sketching: List<Command<Action>> = palette.groups.flatten().map(choi
   Command { id: Action.take_up(choice.tool), label: choice.label, keys: choice.keys }
 })
 
-live commands = always + if workbench.mode == :sketch { while_sketching } else { while_comparing }
+// With no atom to let go of, Escape is left to the browser, which closes a table's filter with it.
+live commands = always + match workbench.mode {
+  :sketch => while_sketching
+  :compare if pins.can_cancel => while_comparing
+  :compare => []
+}
 
 var listener = shortcuts.Listener()
 

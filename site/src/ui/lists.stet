@@ -45,9 +45,7 @@ pub view Lists(children: view()) {
           "Bring in both lists to see which entries belong together. Each needs the headings Name and SMILES."
         </p>
       </hgroup>
-      <button class="ghost" disabled={@saved.is_loading} on.click={try_example()}>
-        "Try example lists"
-      </button>
+      <button disabled={@saved.is_loading} on.click={try_example()}>"Try example lists"</button>
     </header>
     <div class="sheets">
       for side in Side.all { <ListCard side={side}/> }

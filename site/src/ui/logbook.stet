@@ -17,8 +17,10 @@ live saved = storage.records<Record>("records")
 live newest_first =
   @saved.all.map((id, record) => (id, record)).sorted_by(it => it.1.made_at).reversed()
 
+pub live all = @newest_first.map(it => it.1)
+
 // A pair's record, with its id.
-fn record_of(pair: Bench) -> (Text, Record)? {
+pub fn record_of(pair: Bench) -> (Text, Record)? {
   @newest_first.first_where(it => it.1.is_about(pair))
 }
 
@@ -56,7 +58,7 @@ action delete(id: Text) {
 }
 
 fn download() {
-  Files.download(File([records.as_csv(@newest_first.map(it => it.1))], "dye-pairs.csv"))
+  Files.download(File([records.as_csv(@all)], "dye-pairs.csv"))
 }
 
 pub data Row { id: Text, pair: Text, decision: Text, verdict: Text, note: Text, made_at: Moment }

@@ -32,6 +32,8 @@ task forget_pick {
   cancel()
 }
 
+pub live can_cancel = @picked is not none or @pointed_at is not none
+
 pub fn cancel() {
   @picked = none
   @pointed_at = none
