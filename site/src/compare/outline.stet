@@ -19,25 +19,36 @@ pub spec fn outline_of(molecule: Molecule) -> Outline? {
 
 // A drawing that has too many bonds has no outline.
 pub fn Outline.of(molecule: Molecule) -> Outline? {
+  claim (result is none) == molecule.has_fault()
+  claim if result is some(it) {
+    it.charge == molecule.charge()
+      and it.counts.size == Element.all.size
+      and every element: Element { it.counts[Int(element)] == molecule.count(element) }
+      and every core in it.cores { has_core(molecule, core.hydrogens_less_charge) }
+  }
+
   if molecule.has_fault() { return none }
   nodes = bare_nodes(molecule)
   pieces = molecule.pieces_among(molecule.indexes())
-  largest = largest_of(pieces)
   forms = pieces.map(piece => standard.form_of_piece(nodes, piece))
-  var cores = List<Core>()
-  for at, piece in pieces {
-    if not largest.has(piece) { continue }
-    cores.push(Core {
-      hydrogens_less_charge: hydrogens_less_charge(molecule, piece),
-      form: forms[at],
-    })
-  }
+  cores = largest_of(pieces).map(piece => Core {
+    hydrogens_less_charge: hydrogens_less_charge(molecule, piece),
+    form: forms[pieces.find(piece) else panic("it's one of the pieces")],
+  })
 
   Outline {
     counts: Element.all.map(element => molecule.count(element)),
     charge: molecule.charge(),
     pieces: forms.sorted(),
     cores,
+  }
+}
+
+// Whether one of a molecule's largest pieces has this many hydrogens minus charge.
+pub spec fn has_core(molecule: Molecule, balance: Int) -> Bool {
+  opaque
+  any piece in largest_of(molecule.pieces_among(molecule.indexes())) {
+    hydrogens_less_charge(molecule, piece) == balance
   }
 }
 

@@ -5,7 +5,7 @@ import ../chemistry/molecule { Molecule }
 import ./account { Account }
 import ./duplicates { are_duplicates }
 import ./matching { Matching }
-import ./outline { Outline, hydrogens_less_charge, largest_of, outline_of }
+import ./outline { Outline, has_core, hydrogens_less_charge, largest_of, outline_of }
 
 pub table Verdict | title: Str {
   faulty          | "A drawing has too many bonds"
@@ -47,9 +47,20 @@ pub fn of_close_pair(left: Outline, right: Outline, is_duplicate: Bool) -> Verdi
 
 // The verdict on a pair, given the best of its matches.
 pub fn of_pair(best: Account) -> Verdict {
-  left = Outline.of(best.matching.left) else return :faulty
-  right = Outline.of(best.matching.right) else return :faulty
-  of_close_pair(left, right, best.matching.is_one_compound()) else by_share(best)
+  spec left = best.matching.left
+  spec right = best.matching.right
+  claim (result == :faulty) == (left.has_fault() or right.has_fault())
+  claim if result is :same | :tautomers | :isomers { have_one_formula(left, right) }
+  claim if have_one_formula(left, right) { result is not :related | :distant }
+
+  // The harm would be to file a reduced or oxidized dye as a mere salt of the other.
+  claim if result == :salts {
+    any balance: Int { has_core(left, balance) and has_core(right, balance) }
+  }
+
+  ours = Outline.of(best.matching.left) else return :faulty
+  theirs = Outline.of(best.matching.right) else return :faulty
+  of_close_pair(ours, theirs, best.matching.is_one_compound()) else by_share(best)
 }
 
 // The verdict that one match would give by itself.
