@@ -1,9 +1,10 @@
 # Two Molecules Compared
 
-A web page that matches two drawings of dye molecules atom by atom, and tells a different way of drawing from a moved, added or replaced group. It has no server, and keeps its work in the browser. It's written in Stet, whose pages are experimental and have been tried mostly in Chromium.
+A web page that matches two drawings of dye molecules atom by atom, and tells a different way of drawing from a moved, added or replaced group. It also matches a whole catalog against a whole register. It has no server, and keeps its work in the browser. It's written in Stet, whose pages are experimental and have been tried mostly in Chromium.
 
     stet run --watch    # serves it at http://127.0.0.1:8080, and needs Node 22.15 or later
     stet test           # the page's tests need Chromium
+    stet test --scripts # also runs the longest lists through the built page
     stet prove
     python3 slow/stall.py    # checks that the page opens again after a stall
 
@@ -13,6 +14,8 @@ A web page that matches two drawings of dye molecules atom by atom, and tells a 
 2. **Compare.** The register's drawing turns to face the catalog's. The shared skeleton is washed in blue, matched atoms have the same number, and each difference has a letter and a line in the sum of atom counts.
 3. **Pin** two atoms together, by choosing one on each sheet, to settle which of several equally good matches is meant.
 4. **Record** the pair as duplicates, relatives or a drawing error. Records can be reopened, searched, and downloaded as CSV.
+
+To find out which entries belong together, **bring in both lists** under "Whole lists", or try the example lists. Choose a row of the table to put its entries on the sheets.
 
 Undo takes back any change to the pair, including opening another. Atoms are moved only with a pointer. Without one, enter molecules as SMILES, and pin with the arrow keys and Enter.
 
@@ -33,7 +36,10 @@ Each proof is about a call that returns, and none is about what the page draws.
 - **A change of bond order that no alternation removes is never passed off as alternation.** This is checked on every call. The search's shifts are made on copies of the two molecules, and the comparison panics unless a check passes them. That check is proved to pass only an alternation, in which every atom keeps its hydrogens and its charge, and which makes all the bonds listed as alternated agree. That the search's answer always passes is only tested.
   - Both of these rules take on trust which bonds lie in a ring, which is tested against a slow model. They're also tested against trying every alternation of generated pairs, which alone covers that a line names as few bonds as it can, and none of a separate ring.
   - They're about the line that says "Double bonds alternate", and not about the other two that are marked "Only the drawing". That a moved charge is marked so just when it can be drawn away is only tested, against trying every way to draw generated pairs.
-- **Three-dimensional form is declared unchecked,** beside every verdict, in the list of records and in the CSV. This is only tested.
+- **A reduced dye is never called a salt.** It's proved that "another salt or hydrate" is said only if a largest piece of each drawing has the same number of hydrogens minus charge. It's also proved that "hydrogen moved" and "Isomers" are said only of two drawings with one formula, and that two such drawings are never called "Different". Finding the largest pieces, and telling whether two are joined the same way, are only tested, against trying every pairing on small molecules.
+- **The table pairs two entries just when the sheets give them one of the four close verdicts, and it shows that verdict.** This is proved of the two molecules that were read, whatever the pins. Reading them from their SMILES is only tested, as is that choosing a row puts those molecules on the sheets.
+- **Every entry of both lists is in the table,** and has a lone row only if it's in no pair. This is proved of the lists as they were taken in. Reading a list from CSV, the order of the rows, a lone row's finding, the counts, the decisions, the filters and that the download has every row are only tested.
+- **Three-dimensional form is declared unchecked,** beside every verdict, above the table, in the list of records and in both downloads. This is only tested.
 
 The rest is only tested too: the search for a shared skeleton, which is compared with trying every match on small molecules, which verdict two different compounds get, the turn, the sketching tools, SMILES, saving, and what the page shows.
 
@@ -51,6 +57,7 @@ The rest is only tested too: the search for a shared skeleton, which is compared
   - A shift leaves each atom with as many bonds as it had, so sulfur doesn't change its valence. A triple bond in a ring can take part.
   - A hydrogen or a charge that differs in an alternated ring keeps its own line.
 - "Same skeleton, another salt or hydrate" ranks after "hydrogen moved" and before "Isomers". It's given when the two drawings' largest connected pieces have the same elements joined the same way, whatever the bond orders, and the same number of hydrogens minus charge. If several pieces tie for largest, any one of them will do. So a dye may have gained or lost protons, but a reduced dye isn't a salt. Water is written H₂O.
+- Those three verdicts and "Same compound" are settled on the two molecules alone, so it doesn't matter if the search for a match stops early. A match shows a salt by itself only if it pairs two such pieces whole.
 - An atom with too many bonds is ringed in red, and that verdict comes before any other.
 - Two compounds have "much in common" if at least half of the larger one's drawn atoms are matched, or are in a group that only moved.
 - The match that's shown is the simplest to explain of those that were found, which isn't always the largest. The verdict goes by the simplest match too, so fluorescein and curcumin have "little in common", though a match that cuts through rings covers just over half. A search keeps up to 24 equally good matches.
@@ -64,20 +71,24 @@ The rest is only tested too: the search for a shared skeleton, which is compared
 ## The rules for whole lists
 
 - A list is pasted, or chosen as a CSV file. Its first row that isn't blank has the headings Name and SMILES, in any order and case. Tabs separate the fields if that row has one, and otherwise commas. A row is blank if all its cells are. Every other row is an entry, and has its spreadsheet row number.
+  - If a heading is repeated, its first column counts. Spaces around a name are dropped, and a quote in the middle of one is kept. A file that isn't UTF-8 is read as UTF-16 if it's marked so, and otherwise as Windows-1252. Semicolons don't separate fields.
 - A list with a missing heading, an unclosed quote, no entries or over 1,000 is refused with the reason, and the earlier one stays. Lists are kept in the browser, for all tabs, and none can keep the page from opening.
+  - Each tab matches the lists in a worker. Two lists of 1,000 dyes take one to three seconds. Cages that are like no dye can stall the matching, as they do the sheets. There's then no table, but the page works, and the list can be replaced or removed.
 - The table has a row for each pair whose verdict is "Same compound", "hydrogen moved", "another salt or hydrate" or "Isomers", and a lone row for each entry that's in no such pair. Rows go by the catalog's order, then that order of verdicts, then the register's order, and the register's lone rows come last. Each catalog entry is counted once, under its first row's finding.
-- Choosing a row opens its entries, or the pair's record if it has one. Sketching never changes a list, and changing a list never changes a record.
-- The download has every row, whatever is filtered, with the SMILES as they were given.
+  - The search reads what the table shows. "Only undecided pairs" hides the lone rows too. A text of over 300 bytes is cut short in the table, but not in the download.
+- Choosing a row opens its entries, or the pair's record if it has one. As on the sheets, a record goes by both names and both molecules, so rows that repeat them share it. Sketching never changes a list, and changing a list never changes a record.
+- The download has every row, whatever is filtered, with the SMILES as they were given. The one exception is a cell that a spreadsheet would run as a formula, which gets an apostrophe in front. No SMILES that can be read begins like a formula.
 
 ## The code
 
 | In site/src | What's there |
 |-|-|
 | chemistry/ | Molecules, formulas, rings and SMILES |
-| compare/ | The standard form, the searches for a match, a duplicate, alternations and moved charges, the matching, the account and the verdict. Most rules are claimed in comparison.stet, account.stet and ring_rules.stet, and proofs/ has the lemmas |
+| compare/ | The standard form, the searches for a match, a duplicate, alternations and moved charges, the matching, the account and the verdict. A molecule's outline and its signature give the close verdicts without a match. Most rules are claimed in comparison.stet, verdict.stet, account.stet and ring_rules.stet, and proofs/ has the lemmas |
+| lists/ | Reading a list, matching two of them, and the table's lines. The rules are claimed in survey.stet |
 | drawing/ | Coordinates: layout, the sketching tools, the turn, and a formula's lines |
 | words/ | The sentences, and the names of groups |
-| bench.stet, marks.stet, records.stet, examples.stet | The pair with its pins, what's marked on it, what's recorded of it, and pairs to try |
+| bench.stet, marks.stet, records.stet, examples.stet | The pair with its pins, what's marked on it, what's recorded of it, and pairs and lists to try |
 | app.stet, ui/ | The views and the state. No other file has any |
 
-The page uses Stet's look, icons, tabs, dialogs, toasts, tooltips, shortcuts, undo, data tables and zoomable. It leaves out zoomable and gestures on the sketching sheets, where a drag has to draw and not pan. It leaves out panes, since the two sheets have to stay the same size to be compared, and menus, since the examples are meant to be seen at once.
+The page uses Stet's look, icons, tabs, dialogs, toasts, tooltips, shortcuts, undo, data tables, zoomable, and uploads' file button and drop zone. It leaves out zoomable and gestures on the sketching sheets, where a drag has to draw and not pan. It leaves out panes, since the two sheets have to stay the same size to be compared, and menus, since the examples are meant to be seen at once.
