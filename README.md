@@ -77,7 +77,7 @@ The rest is only tested too: the search for a shared skeleton, which is compared
 - The table has a row for each pair whose verdict is "Same compound", "hydrogen moved", "another salt or hydrate" or "Isomers", and a lone row for each entry that's in no such pair. Rows go by the catalog's order, then that order of verdicts, then the register's order, and the register's lone rows come last. Each catalog entry is counted once, under its first row's finding.
   - The search reads what the table shows. "Only undecided pairs" hides the lone rows too. A text of over 300 bytes is cut short in the table, but not in the download.
 - Choosing a row opens its entries, or the pair's record if it has one. As on the sheets, a record goes by both names and both molecules, so rows that repeat them share it. Sketching never changes a list, and changing a list never changes a record.
-- The download has every row, whatever is filtered, with the SMILES as they were given. The one exception is a cell that a spreadsheet would run as a formula, which gets an apostrophe in front. No SMILES that can be read begins like a formula.
+- The download has every row, whatever is filtered, with the SMILES as they were given. The one exception is a cell that a spreadsheet could run as a formula, such as `=C`, which gets an apostrophe in front.
 
 ## The code
 

@@ -55,7 +55,6 @@ pub fn compare(left: Molecule, right: Molecule, pins: [Pair]) -> Comparison? {
 
   found = sides.swapped().compare(swapped_pins)
   proof duplicates.is_mutual(left, right, [])
-  proof duplicates.is_mutual(right, left, [])
   proof duplicates.is_mutual(left, right, pins)
   proof verdict.closeness_is_mutual(left, right)
   Comparison { ..found, accounts: sides.swapped_back(found.accounts) }
