@@ -66,7 +66,16 @@ The rest is only tested too: the search for a shared skeleton, which is compared
 - The match and its lines follow the pins. Pins that force a poorer match are pointed out, and so is a match that by itself would give another verdict: beside the verdict, in the record and in the CSV. Older records keep their text. That pins which agree with a best match never force a poorer one is only tested, unless the two are duplicates.
 - The decision is the chemist's, but one that goes against the verdict is questioned first. A pair has one record, and is the same pair while its names and its molecules are unchanged. The record has the pins, the differences and any cautions as they were when she last pressed a decision. When it's reopened, it may show another equally good match.
 - A drawing has up to 80 atoms of C, N, O, S, P, F, Cl, Br, I, Na and K, each with a charge from −1 to +1. So metal complexes, isotopes and radicals can't be drawn. Cages and large rings from SMILES may need tidying by hand.
+- From 360 pixels up, each number in the list of differences stands under its own element. If they don't all fit, the list scrolls sideways, and the page doesn't.
+- Both downloads begin with a byte order mark.
 - All of a browser's tabs share one pair and one list of records. Names and notes are saved as they're typed, and a note stays with its pair until that's recorded.
+
+## The rules for "Only groups"
+
+- The switch is off at first. The browser remembers it for all pairs and tabs, and it isn't a step for Undo.
+- While it's on, lines marked "Only the drawing", "Hydrogen", "Charge" or "Bond order" are left out, with their colors and letters on the drawings. The other lines keep their order and letters, and the page says how many were left out, if any were.
+  - **The one exception is a "Hydrogen" line that changes the number of hydrogens,** as between indigo and its reduced form. It stays, since the brief has the listed differences account exactly for the difference in atom counts. A hydrogen that has only moved is left out.
+- Pressing a decision records any cautions, the lines that are listed, and then that sentence. The switch by itself changes no record, and reopening a record doesn't change the switch. It changes nothing in the table of whole lists.
 
 ## The rules for whole lists
 
@@ -76,7 +85,7 @@ The rest is only tested too: the search for a shared skeleton, which is compared
   - Each tab matches the lists in a worker. Two lists of 1,000 dyes take one to three seconds. Cages that are like no dye can stall the matching, as they do the sheets. There's then no table, but the page works, and the list can be replaced or removed.
 - The table has a row for each pair whose verdict is "Same compound", "hydrogen moved", "another salt or hydrate" or "Isomers", and a lone row for each entry that's in no such pair. Rows go by the catalog's order, then that order of verdicts, then the register's order, and the register's lone rows come last. Each catalog entry is counted once, under its first row's finding.
   - The search reads what the table shows. "Only undecided pairs" hides the lone rows too. A text of over 300 bytes is cut short in the table, but not in the download.
-- Choosing a row opens its entries, or the pair's record if it has one. As on the sheets, a record goes by both names and both molecules, so rows that repeat them share it. Sketching never changes a list, and changing a list never changes a record.
+- Choosing a row opens its entries, or the pair's record if it has one. A row is chosen by its finding, so that column can't be hidden. As on the sheets, a record goes by both names and both molecules, so rows that repeat them share it. Sketching never changes a list, and changing a list never changes a record.
 - The download has every row, whatever is filtered, with the SMILES as they were given. The one exception is a cell that a spreadsheet could run as a formula, such as `=C`, which gets an apostrophe in front.
 
 ## The code
