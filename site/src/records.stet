@@ -102,5 +102,6 @@ pub fn as_csv(records: [Record]) -> Text {
     ])
   }
 
-  writer.take_text()
+  // Without the byte order mark, Excel garbles every formula's subscripts.
+  "\u{feff}" + writer.take_text()
 }

@@ -100,6 +100,13 @@ test "the download has the differences, and says that 3D form is unchecked" {
       + `The register adds Br at C8. The register adds Br at C17.,unchecked,Relatives,"from snails, not plants"`
 }
 
+test "the download begins with one byte order mark" {
+  tab = open_page()
+  tab.click("Relatives")
+  tab.click("Download all as CSV")
+  expect tab.downloads()[0].body.starts_with("\u{feff}Recorded,")
+}
+
 test "two tabs share the bench and the records, and one's Undo can't take back the other's work" {
   (first, second) = (open_page(), open_page())
   first.click("Relatives")
