@@ -46,3 +46,9 @@ dd { font: 700 1.35rem/1.2 var(--font-heading) }
   white-space: normal;
   text-align: start;
 }
+
+/* A row opens by its finding, so that column, which is the last but one, isn't offered for hiding.
+   A data table can only fix its first column, or one of buttons that has no heading. */
+.counts + :global(.table-layout [data-column-chooser] + [popover] > label:nth-last-child(2)) {
+  display: none;
+}

@@ -172,6 +172,20 @@ test "the example has a row for every finding" {
   expect counts(tab) == ["2", "1", "2", "0", "1", "1", "1"] and rows(tab)[1].contains("Isomers")
 }
 
+test "the Finding column can't be hidden, so a row still opens once all the others are" {
+  tab = open_page()
+  tab.click("Try example lists")
+  wait(1s)
+  tab.click("Columns")
+  offered = tab.texts(css(".lists [aria-label=Columns] label"))
+  expect offered == ["Catalog", "Register row", "Register", "Decision"]
+  for column in offered { tab.click(role(:checkbox, column)) }
+  tab.press("escape")
+  expect tab.texts(css(".matches th")) == ["Catalog row", "Finding"]
+  choose(tab, 2)
+  expect names(tab) == ["Alizarin", "Solvent Orange 86"]
+}
+
 test "long lists show their progress, and a list that's replaced meanwhile leaves no trace" {
   set_time_limit(240s)
   (tab, other) = (open_page(), open_page())
