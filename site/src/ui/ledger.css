@@ -22,29 +22,37 @@
 
 .ledger :global(:is(th, td):last-child) { padding-inline-end: 0.75rem }
 
-/* On a phone, each line's words get the whole width, and its counts go below them. */
+/* On a phone, each line's words get the whole width, and its counts go below them. Every line has
+   the same columns. If they don't fit, the counts scroll sideways and the words stay in view. */
 @media (max-width: 44rem) {
-  .ledger :global(:is(table, thead, tbody)) {
-    display: block;
-    min-width: 0 !important;
+  .ledger { container-type: inline-size }
+  .ledger :global(:is(table, thead, tbody)) { display: block }
+
+  .ledger :global(table) {
+    min-width: calc(var(--elements) * 2rem) !important;
     width: 100% !important;
   }
 
   .ledger :global(tr) {
-    display: flex;
-    flex-wrap: wrap;
-    justify-content: end;
+    display: grid;
+    grid-template-columns: repeat(var(--elements), minmax(2rem, 1fr));
     border-bottom: 1px solid var(--border);
   }
 
   .ledger :global(tr > :is(th, td):nth-child(n)) {
-    flex: 0 0 2.3rem;
+    width: auto;
+    max-width: 100cqw;
     height: auto;
     padding: 0.25rem 0;
     border: 0;
     box-shadow: none;
   }
 
-  .ledger :global(tr > :is(th, td):first-child) { flex: 1 1 0 }
-  .ledger :global(tr:not(.total) > td:first-child) { flex-basis: 100% }
+  .ledger :global(tr > .numeric) { text-align: center }
+
+  .ledger :global(tr > :is(th, td):first-child) {
+    grid-column: 1 / -1;
+    position: sticky;
+    left: 0;
+  }
 }

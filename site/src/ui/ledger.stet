@@ -32,7 +32,7 @@ pub view Ledger(account: Account) {
   live table =
     data_table.table(lines_of(account), line => line.id, columns_of(account), is_paged: false)
 
-  <data_table.Table table={@table} label="Differences" cards={false} class="ledger">
+  <data_table.Table table={@table} label="Differences" cards={false} class="ledger" style.--elements={@table.visible_columns.size - 1}>
     view row(index, row) {
       <data_table.TableRow
         table={@table}

@@ -75,6 +75,66 @@ test "a line that's only the drawing has no figure in the ledger" {
   expect column(tab, 5) == ["Cl", "1", "−1", "·", "0"]
 }
 
+// Each line's figures, with the elements that they stand under on the screen.
+fn figures(tab: BrowserTab) -> List<Text> {
+  (heads, cells) = (css(".ledger th.numeric"), css(".ledger td.numeric"))
+  (symbols, columns) = (tab.texts(heads), tab.bounding_boxes(heads))
+  (numbers, boxes) = (tab.texts(cells), tab.bounding_boxes(cells))
+  expect columns.all(it => it.y == columns[0].y)
+  var lines = List<(F64, List<Text>)>()
+  for at, box in boxes {
+    if lines.last()?.0 != box.y { lines.push((box.y, [])) }
+    above = columns.find_where(it => (it.x - box.x).abs() + (it.width - box.width).abs() < 1.0)
+    lines[lines.size - 1].1.push("{above.map(it => symbols[it]) else "?"}{numbers[at]}")
+  }
+
+  lines.map(line => line.1.join(" "))
+}
+
+const methyl_orange = "CN(C)c1ccc(cc1)N=Nc1ccc(cc1)S(=O)(=O)[O-].[Na+]"
+
+fn expect_at_any_width(tab: BrowserTab, expected: [Text]) {
+  for width in [360, 390, 412, 704, 705, 900] {
+    tab.resize(width, 800)
+    expect figures(tab) == expected
+    expect not tab.overflows_horizontally(css("html"))
+  }
+}
+
+test "on a phone, methyl orange's numbers are on one line, under their own elements" {
+  tab = open_pair(methyl_orange, methyl_orange)
+  expect_at_any_width(tab, ["C14 H14 N3 Na1 O3 S1", "C14 H14 N3 Na1 O3 S1"])
+}
+
+test "so are the numbers of nine elements" {
+  tab = open_pair(methyl_orange, "CN(C)c1ccc(cc1)N=Nc1cc(Cl)c(cc1Br)S(=O)(=O)[O-].[K+]")
+  expect_at_any_width(tab, [
+    "C14 H14 Br0 Cl0 K0 N3 Na1 O3 S1",
+    "C· H· Br· Cl· K+1 N· Na−1 O· S·",
+    "C· H−1 Br· Cl+1 K· N· Na· O· S·",
+    "C· H−1 Br+1 Cl· K· N· Na· O· S·",
+    "C14 H12 Br1 Cl1 K1 N3 Na0 O3 S1",
+  ])
+}
+
+test "and those of all twelve, which scroll sideways while the words stay in view" {
+  tab = open_pair("FC(Cl)(Br)SPNO[Na]", "FC(Cl)(I)SPNO[K]")
+  expected: List<Text> = [
+    "C1 H2 Br1 Cl1 F1 I0 K0 N1 Na1 O1 P1 S1",
+    "C· H· Br−1 Cl· F· I+1 K· N· Na· O· P· S·",
+    "C· H· Br· Cl· F· I· K+1 N· Na−1 O· P· S·",
+    "C1 H2 Br0 Cl1 F1 I1 K1 N1 Na0 O1 P1 S1",
+  ]
+  expect_at_any_width(tab, expected)
+
+  tab.resize(360, 800)
+  tab.scroll_by(css(".ledger"), 500.0, 0.0)
+  expect figures(tab) == expected
+  for box in tab.bounding_boxes(css(".ledger :is(.difference, th:last-child)")) {
+    expect 0.0 < box.x and box.x + box.width < 360.0
+  }
+}
+
 test "a search that stops early says so beside the verdict" {
   eosin = "OC(=O)c1ccccc1C1=C2C=C(Br)C(=O)C(Br)=C2Oc2c(Br)c(O)c(Br)cc12"
   tab = open_pair(eosin, "O=C1c2ccccc2-c2ccc3c4ccc5-c6ccccc6C(=O)c6ccc(c7ccc1c2c37)c4c56")
