@@ -1,0 +1,42 @@
+import ../chemistry/molecule { Molecule }
+import ../chemistry/samples { disturbed, odd_molecule }
+import ../chemistry/smiles
+import ./comparison { compare }
+
+fn accounts_of(left: Molecule, right: Molecule) -> List<Account> {
+  (compare(left, right, []) else panic("both have atoms")).accounts
+}
+
+// The kinds that are listed with the switch on, and how many lines aren't.
+fn groups_of(catalog: Str, register: Str) -> (List<Kind>, Size) {
+  account = accounts_of(smiles.read(catalog), smiles.read(register))[0]
+  excerpt = Excerpt.of(account, true)
+  (excerpt.listed.map(at => account.differences[at].finding.kind), excerpt.left_out)
+}
+
+test "a hydrogen that has moved is left out, but one that's gained or lost stays" {
+  expect groups_of("CC(C)=O", "CC(O)=C") == ([], 1)
+  expect groups_of("O=C1C=CC(=O)C=C1", "Oc1ccc(O)cc1") == ([:hydrogens], 0)
+  expect groups_of("ClCC(=O)O", "BrCC(=O)[O-]") == ([:replaced, :hydrogens], 0)
+}
+
+type Atoms = Int where 1 <= it <= 8
+type Extra = Int where 0 <= it <= 2
+
+test "of the lines that aren't about groups, only one that changes the hydrogens is listed" (
+  seed: u16,
+  size: Atoms,
+  more: Extra,
+) {
+  left = odd_molecule(seed, size)
+  for account in accounts_of(left, disturbed(odd_molecule(seed, size + more), seed)) {
+    listed = Excerpt.of(account, true).listed
+    for at, difference in account.differences {
+      expect listed.has(at) == match difference.finding.kind.title {
+        "Moved" | "Reattached" | "Added" | "Removed" | "Replaced" | "Other" => true
+        "Hydrogen" => account.change(difference, :hydrogen) != 0
+        else => false
+      }
+    }
+  }
+}
