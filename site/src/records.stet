@@ -15,7 +15,7 @@ pub table Decision | label: Str {
 
 pub Decision is Json
 
-// `differences` begins with any cautions about them.
+// `differences` begins with any cautions about them, and ends by saying if lines were left out.
 pub data Record {
   bench: Bench,
   verdict: Verdict,
@@ -33,7 +33,12 @@ pub fn Record.new(
   decision: Decision,
   note: Str,
   now: Moment,
+  only_groups: Bool = false,
 ) -> Record {
+  // The switch has no say in the verdict, the match or the pins.
+  claim result.verdict == comparison.verdict
+  claim result.bench.choice == bench.choice and result.bench.pins == bench.pins
+
   // Whoever reads a record is told if its differences or its verdict may mislead.
   claim if comparison.is_forced { result.differences.has(sentences.forced) }
   claim if not comparison.is_exhaustive { result.differences.has(sentences.stopped_early) }
@@ -41,7 +46,8 @@ pub fn Record.new(
   claim if shown != result.verdict { result.differences.has(sentences.from_another_match(shown)) }
 
   account = comparison.account(bench.choice)
-  differences = sentences.cautions(comparison, account) + sentences.differences(account)
+  differences = sentences.cautions(comparison, account)
+    + sentences.differences(account, only_groups: only_groups)
   Record {
     bench: Bench { ..bench, note: "" },
     verdict: comparison.verdict,

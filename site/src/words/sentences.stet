@@ -3,6 +3,7 @@ import ../chemistry/formula
 import ../chemistry/molecule { Molecule }
 import ../compare/account { Account, Difference, Finding }
 import ../compare/comparison { Comparison }
+import ../compare/excerpt { Excerpt }
 import ../compare/matching { Matching, Place, change }
 import ../compare/verdict { Verdict }
 import ./group_names { listed }
@@ -146,8 +147,17 @@ fn recharged(matching: Matching, finding: Finding) -> Text {
   }))
 }
 
-pub fn differences(account: Account) -> List<Text> {
-  account.differences.map(it => difference(account.matching, it))
+// The lines that are listed, and then how many aren't.
+pub fn differences(account: Account, only_groups: Bool = false) -> List<Text> {
+  excerpt = Excerpt.of(account, only_groups)
+  var lines = excerpt.listed.map(at => difference(account.matching, account.differences[at]))
+  if left_out(excerpt) is some(sentence) { lines.push(sentence) }
+  lines
+}
+
+pub fn left_out(excerpt: Excerpt) -> Text? {
+  if excerpt.left_out == 0 { return none }
+  "{excerpt.left_out.with_noun("line", "lines")} left out."
 }
 
 pub fn shared_atoms(matching: Matching) -> Text {
