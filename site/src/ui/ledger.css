@@ -1,3 +1,11 @@
+.only-groups {
+  display: flex;
+  flex-wrap: wrap;
+  align-items: center;
+  gap: 0 1rem;
+  margin-bottom: 0.25rem;
+}
+
 .ledger :global(td) { font-variant-numeric: tabular-nums }
 .total { font-weight: 600 }
 

@@ -4,6 +4,7 @@ import extra/data_table
 import ../bench { Side }
 import ../chemistry/element { Element }
 import ../compare/account { Account }
+import ../compare/excerpt { Excerpt }
 import ../words/sentences
 import ./workbench
 
@@ -11,8 +12,8 @@ import ./workbench
 pub data Line { id: Text, side: Side? = none, difference: Size? = none }
 pub Line is fields.Fields
 
-fn lines_of(account: Account) -> List<Line> {
-  changes = List.filled_by(account.differences.size, at => Line { id: "{at}", difference: at })
+fn lines_of(excerpt: Excerpt) -> List<Line> {
+  changes = excerpt.listed.map(at => Line { id: "{at}", difference: at })
   [Line { id: "left", side: :left }] + changes + [Line { id: "right", side: :right }]
 }
 
@@ -29,10 +30,29 @@ fn signed(change: Int) -> Text {
 }
 
 pub view Ledger(account: Account) {
+  live excerpt = Excerpt.of(account, workbench.only_groups)
   live table =
-    data_table.table(lines_of(account), line => line.id, columns_of(account), is_paged: false)
+    data_table.table(lines_of(@excerpt), line => line.id, columns_of(account), is_paged: false)
 
-  <data_table.Table table={@table} label="Differences" cards={false} class="ledger" style.--elements={@table.visible_columns.size - 1}>
+  <div class="only-groups">
+    <label>
+      <input
+        type="checkbox"
+        role="switch"
+        checked={workbench.only_groups}
+        on.change={workbench.set_only_groups(checked)}
+      />
+      "Only groups"
+    </label>
+    <span class="muted" role="status">{sentences.left_out(@excerpt) else ""}</span>
+  </div>
+  <data_table.Table
+    table={@table}
+    label="Differences"
+    cards={false}
+    class="ledger"
+    style.--elements={@table.visible_columns.size - 1}
+  >
     view row(index, row) {
       <data_table.TableRow
         table={@table}

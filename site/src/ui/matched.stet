@@ -2,6 +2,7 @@
 import extra/zoomable { Zoom, Zoomable }
 import ../bench { Side }
 import ../compare/account { Account }
+import ../compare/excerpt { Excerpt }
 import ../drawing/camera
 import ../drawing/figure { Figure }
 import ../drawing/point { Point }
@@ -22,6 +23,7 @@ pub view MatchedSheet(side: Side, account: Account, edit close_up: Zoom) {
   live figure = Figure(@drawing.molecule)
   live facing = marks.facing_pose(@bench, account.matching)
   live differences = marks.on(side, account)
+  live excerpt = Excerpt.of(account, workbench.only_groups)
   live letter_spots = marks.letter_spots(@differences, @drawing.points)
 
   live cameras = camera.for_comparing(
@@ -43,9 +45,9 @@ pub view MatchedSheet(side: Side, account: Account, edit close_up: Zoom) {
         <g class="shared">
           <Wash patch={marks.shared_patch(side, account.matching)} points={points}/>
         </g>
-        for at, mark in @differences key at {
+        for at in @excerpt.listed {
           spot = @letter_spots[at].map(point => shown.pose.apply(point))
-          <Difference index={at} mark={mark} points={points} letter_at={spot}/>
+          <Difference index={at} mark={@differences[at]} points={points} letter_at={spot}/>
         }
         <Faults molecule={@drawing.molecule} points={points}/>
         <Structure figure={@figure} points={points}/>
