@@ -45,6 +45,15 @@ pub fn Record.new(
   spec shown = verdict.of(comparison.account(bench.choice))
   claim if shown != result.verdict { result.differences.has(sentences.from_another_match(shown)) }
 
+  // It has every line with the switch off, and every group's line with it on.
+  spec chosen = comparison.account(bench.choice)
+  claim every line in chosen.differences {
+    if not only_groups
+        or line.finding.kind is :moved | :reattached | :added | :removed | :replaced {
+      result.differences.has(sentences.difference(chosen.matching, line))
+    }
+  }
+
   account = comparison.account(bench.choice)
   differences = sentences.cautions(comparison, account)
     + sentences.differences(account, only_groups: only_groups)

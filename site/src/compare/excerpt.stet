@@ -39,6 +39,11 @@ pub fn Excerpt.of(account: Account, only_groups: Bool) -> Excerpt {
 
   var listed = List<Size>()
   for at, difference in account.differences {
+    invariant every element: Element {
+      listed.sum(it => total_change(matching, differences[it].counted, element))
+        == differences[..at].sum(it => total_change(matching, it.counted, element))
+    }
+
     if not only_groups or not can_be_left_out(account, difference) { listed.push(at) }
   }
 

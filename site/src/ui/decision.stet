@@ -17,7 +17,14 @@ pub view DecisionForm(comparison: Comparison) {
   action decide(decision: Decision) {
     skip if running
 
-    record = Record(workbench.bench, comparison, decision, @note, Clock.now(), only_groups: workbench.only_groups)
+    record = Record(
+      workbench.bench,
+      comparison,
+      decision,
+      @note,
+      Clock.now(),
+      only_groups: workbench.only_groups,
+    )
     if records.doubt(decision, record.verdict) is some(doubt) {
       question = "Record them as {decision.label.lower_ascii()}?"
       if not await dialog.confirm(question, detail: doubt, accept: "Record anyway") { return }
