@@ -51,6 +51,7 @@
     width: auto;
     max-width: 100cqw;
     height: auto;
+    overflow: visible;
     padding: 0.25rem 0;
     border: 0;
     box-shadow: none;
