@@ -8,10 +8,14 @@ A web page that matches two drawings of dye molecules atom by atom, and tells a 
     stet prove
     python3 slow/stall.py    # checks that the page opens again after a stall
 
+## An open question
+
+Should "Only groups" also leave out a "Hydrogen" line that changes the number of hydrogens, as between indigo and its reduced form? The ticket for the switch leaves out every "Hydrogen" line, but the brief has the listed differences account exactly for the difference in atom counts. For now the brief wins, and such a line stays.
+
 ## Using it
 
 1. **Sketch** the old catalog's molecule and the new register's, or enter each as SMILES, or try an example. Hydrogens are filled in for you.
-2. **Compare.** The register's drawing turns to face the catalog's. The shared skeleton is washed in blue, matched atoms have the same number, and each difference has a letter and a line in the sum of atom counts.
+2. **Compare.** The register's drawing turns to face the catalog's. The shared skeleton is washed in blue, matched atoms have the same number, and each difference has a letter and a line in the sum of atom counts. Turn on "Only groups" to leave out the lines about moved hydrogens, charges and double bonds.
 3. **Pin** two atoms together, by choosing one on each sheet, to settle which of several equally good matches is meant.
 4. **Record** the pair as duplicates, relatives or a drawing error. Records can be reopened, searched, and downloaded as CSV.
 
@@ -21,7 +25,7 @@ Undo takes back any change to the pair, including opening another. Atoms are mov
 
 ## The rules, and what's proved
 
-Each proof is about a call that returns, and none is about what the page draws.
+Each proof is about a call that returns, and none is about what the page draws. A rule that says something is listed is about the full list, with "Only groups" off, unless it names the switch.
 
 - **Matched atoms are the same element, and are paired one to one.** This is proved of every match, whatever the search or a pin proposes. So is that two matched atoms are bonded in one drawing just when they are in the other, leaving aside bonds to sodium and potassium, and that a pair is refused only if it would break one of these rules.
 - **Moving or mirroring a drawing never changes the verdict.** The comparison is given no coordinates, and it's proved that moving an atom, or shifting, turning or mirroring a drawing, leaves all that it's given as it was. That the Move tool and the Turn and Mirror buttons make just those changes is only tested.
@@ -30,6 +34,7 @@ Each proof is about a call that returns, and none is about what the page draws.
 - **Swapping the two sides never changes the verdict,** with or without pins. This is proved. That the same matches are offered is only tested.
 - **An atom carries the fewest hydrogens that bring it to one of its valences.** A metal carries none, and nor does an atom with too many bonds. This is proved against the table of valences in chemistry/element.stet, and so is which atoms have too many bonds. The table is tested on known compounds. Only nitrogen, chlorine, bromine and iodine are ever let off, and **an uncharged nitrogen only with exactly five bonds, when it gains no hydrogen.** That they're let off just in the two settings below, and in ions such as perchlorate and triiodide, is only tested.
 - **The listed differences account exactly for the difference in atom counts.** This is proved for each element, hydrogen included. So is that every unmatched atom, and every atom whose hydrogens differ, is in a listed difference, and that **a line marked "Only the drawing" changes no count.** Whether a group is called moved, added or replaced is only tested, as are the sentences and what the lines say of charges.
+- **"Only groups" never leaves out a line for a group that's moved, reattached, added, removed or replaced, and the lines that remain still account exactly for the atom counts.** This is proved, and so is just which lines it leaves out, that the others keep their order, and that it leaves none out while it's off. It's also proved that a new record has every group's line, or every line with the switch off, and that its verdict, match, pins and cautions are kept either way. That the list and the drawings show just those lines, that a record has no others, the sentence about the rest, and remembering the switch are only tested. So is that no "Charge" or "Bond order" line changes a count, which would keep it listed.
 - **"Same compound" is said just when the two are duplicates.** That is, their atoms can all be matched so that each keeps its hydrogens, the total charge is the same, and no atom has too many bonds. Both directions are proved, whatever the pins or the order of the atoms, and so is that the two then have one formula. That the search for a duplicate ends soon is only tested.
 - **"Same compound" has only lines marked "Only the drawing",** unless pins force a poorer match. This is proved, and so is that pins which are right about a duplicate never do. It's also proved that a new record says if its match was forced or would by itself give another verdict, or if its search stopped early. That the page says so beside the verdict is only tested. That a pair with any other verdict, and no atom with too many bonds, has a real line is only tested.
 - **A difference that alternating the rings would remove is never reported as a real one.** It's proved, of every match that's offered, that each matched bond that's drawn differently is listed either as alternated or on another line. It's also proved that no alternation makes one of those other bonds agree, without making a further bond differ.
@@ -93,7 +98,7 @@ The rest is only tested too: the search for a shared skeleton, which is compared
 | In site/src | What's there |
 |-|-|
 | chemistry/ | Molecules, formulas, rings and SMILES |
-| compare/ | The standard form, the searches for a match, a duplicate, alternations and moved charges, the matching, the account and the verdict. A molecule's outline and its signature give the close verdicts without a match. Most rules are claimed in comparison.stet, verdict.stet, account.stet and ring_rules.stet, and proofs/ has the lemmas |
+| compare/ | The standard form, the searches for a match, a duplicate, alternations and moved charges, the matching, the account, its excerpt for "Only groups", and the verdict. A molecule's outline and its signature give the close verdicts without a match. Most rules are claimed in comparison.stet, verdict.stet, account.stet, excerpt.stet and ring_rules.stet, and proofs/ has the lemmas |
 | lists/ | Reading a list, matching two of them, and the table's lines. The rules are claimed in survey.stet |
 | drawing/ | Coordinates: layout, the sketching tools, the turn, and a formula's lines |
 | words/ | The sentences, and the names of groups |
