@@ -25,28 +25,35 @@ Undo takes back any change to the pair, including opening another. Atoms are mov
 
 ## The rules, and what's proved
 
-Each proof is about a call that returns, and none is about what the page draws. A rule that says something is listed is about the full list, with "Only groups" off, unless it names the switch.
+The proofs are about what the page works out, and not about what it draws, or whether it finishes. A rule about what's listed means the full list, with "Only groups" off, unless it names the switch.
 
-- **Matched atoms are the same element, and are paired one to one.** This is proved of every match, whatever the search or a pin proposes. So is that two matched atoms are bonded in one drawing just when they are in the other, leaving aside bonds to sodium and potassium, and that a pair is refused only if it would break one of these rules.
-- **Moving or mirroring a drawing never changes the verdict.** The comparison is given no coordinates, and it's proved that moving an atom, or shifting, turning or mirroring a drawing, leaves all that it's given as it was. That the Move tool and the Turn and Mirror buttons make just those changes is only tested.
-- **Without pins, the order of the atoms and bonds, and the way that rings are alternated, never change the verdict,** even when the search stops early. The verdict is settled on a standard form of each skeleton, which has no trace of either. This is proved only of "Same compound". The rest is only tested, on dyes and generated molecules that are sketched afresh, and the standard form on cages too.
-- **A pin never changes the verdict, except from "little" to "much in common".** This is proved, and so is that pins which force a poorer match don't even do that. That they do it just when they lead to a simpler match that has much in common is only tested.
+**Nothing proves that the match shown is the best there is.** Below, "best" and "poorer" compare only the matches that the search found. It can miss a better one without any caution, as for two dyes whose chains differ in length. It may then say "little in common", or list changes that a chemist wouldn't. A pin in each half of the molecule can lead it to the better match.
+
+- **Matched atoms are the same element, and are paired one to one.** This is proved of every match, pinned or not. So is that two matched atoms are bonded in both drawings or in neither, apart from bonds to sodium and potassium, and that a pair of atoms is refused only if it would break one of these rules.
+- **Moving or mirroring a drawing never changes the verdict.** This is proved of moving an atom, and of shifting, turning or mirroring a drawing. That the Move tool and the Turn and Mirror buttons make just those changes is only tested.
+- **Without pins, the verdict doesn't depend on the order in which you drew the atoms and bonds, or on how you alternated the rings,** even when the search stops early. This is proved of "Same compound", and only tested of the other verdicts.
+- **A pin never changes the verdict, except from "little" to "much in common".** This is proved, and so is that pins which force a poorer match don't even do that. That they do it just when they lead to a simpler match with much in common is only tested.
 - **Swapping the two sides never changes the verdict,** with or without pins. This is proved. That the same matches are offered is only tested.
-- **An atom carries the fewest hydrogens that bring it to one of its valences.** A metal carries none, and nor does an atom with too many bonds. This is proved against the table of valences in chemistry/element.stet, and so is which atoms have too many bonds. The table is tested on known compounds. Only nitrogen, chlorine, bromine and iodine are ever let off, and **an uncharged nitrogen only with exactly five bonds, when it gains no hydrogen.** That they're let off just in the two settings below, and in ions such as perchlorate and triiodide, is only tested.
-- **The listed differences account exactly for the difference in atom counts.** This is proved for each element, hydrogen included. So is that every unmatched atom, and every atom whose hydrogens differ, is in a listed difference, and that **a line marked "Only the drawing" changes no count.** Whether a group is called moved, added or replaced is only tested, as are the sentences and what the lines say of charges.
-- **"Only groups" never leaves out a line for a group that's moved, reattached, added, removed or replaced, and the lines that remain still account exactly for the atom counts.** This is proved, and so is just which lines it leaves out, that the others keep their order, and that it leaves none out while it's off. It's also proved that a new record has every group's line, or every line with the switch off, and that its verdict, match, pins and cautions are kept either way. That the list and the drawings show just those lines, that a record has no others, the sentence about the rest, and remembering the switch are only tested. So is that no "Charge" or "Bond order" line changes a count, which would keep it listed.
-- **"Same compound" is said just when the two are duplicates.** That is, their atoms can all be matched so that each keeps its hydrogens, the total charge is the same, and no atom has too many bonds. Both directions are proved, whatever the pins or the order of the atoms, and so is that the two then have one formula. That the search for a duplicate ends soon is only tested.
-- **"Same compound" has only lines marked "Only the drawing",** unless pins force a poorer match. This is proved, and so is that pins which are right about a duplicate never do. It's also proved that a new record says if its match was forced or would by itself give another verdict, or if its search stopped early. That the page says so beside the verdict is only tested. That a pair with any other verdict, and no atom with too many bonds, has a real line is only tested.
-- **A difference that alternating the rings would remove is never reported as a real one.** It's proved, of every match that's offered, that each matched bond that's drawn differently is listed either as alternated or on another line. It's also proved that no alternation makes one of those other bonds agree, without making a further bond differ.
-- **A change of bond order that no alternation removes is never passed off as alternation.** This is checked on every call. The search's shifts are made on copies of the two molecules, and the comparison panics unless a check passes them. That check is proved to pass only an alternation, in which every atom keeps its hydrogens and its charge, and which makes all the bonds listed as alternated agree. That the search's answer always passes is only tested.
-  - Both of these rules take on trust which bonds lie in a ring, which is tested against a slow model. They're also tested against trying every alternation of generated pairs, which alone covers that a line names as few bonds as it can, and none of a separate ring.
-  - They're about the line that says "Double bonds alternate", and not about the other two that are marked "Only the drawing". That a moved charge is marked so just when it can be drawn away is only tested, against trying every way to draw generated pairs.
-- **A reduced dye is never called a salt.** It's proved that "another salt or hydrate" is said only if a largest piece of each drawing has the same number of hydrogens minus charge. It's also proved that "hydrogen moved" and "Isomers" are said only of two drawings with one formula, and that two such drawings are never called "Different". Finding the largest pieces, and telling whether two are joined the same way, are only tested, against trying every pairing on small molecules.
-- **The table pairs two entries just when the sheets give them one of the four close verdicts, and it shows that verdict.** This is proved of the two molecules that were read, whatever the pins. Reading them from their SMILES is only tested, as is that choosing a row puts those molecules on the sheets.
-- **Every entry of both lists is in the table,** and has a lone row only if it's in no pair. This is proved of the lists as they were taken in. Reading a list from CSV, the order of the rows, a lone row's finding, the counts, the decisions, the filters and that the download has every row are only tested.
+- **An atom carries the fewest hydrogens that bring it to one of its valences.** A metal carries none, and nor does an atom with too many bonds. This is proved against the table of valences in chemistry/element.stet, which is tested on known compounds.
+- **An atom has too many bonds if it has more than any of its valences.** This is proved, apart from some exceptions for nitrogen, chlorine, bromine and iodine. It's proved that an uncharged nitrogen is an exception only with exactly five bonds, and then gains no hydrogen. That the exceptions are just the five-bonded nitrogens of the next section, and ions such as perchlorate and triiodide, is only tested.
+- **The listed differences account exactly for the difference in atom counts.** This is proved for each element, hydrogen included. So is that every unmatched atom, and every atom whose hydrogens differ, belongs to a line, and that **a line marked "Only the drawing" changes no count.** Whether a group is called moved, added or replaced is only tested, as is each line's wording, and what it says of charges.
+- **"Only groups" never leaves out a line for a group that's moved, reattached, added, removed or replaced, and the lines that remain still account exactly for the atom counts.** This is proved. So is which lines it leaves out, that the others keep their order, and that it leaves none out while it's off.
+  - It's proved that a new record has every group's line, or every line with the switch off, and keeps its verdict, match, pins and cautions either way.
+  - Only tested: that the page and the record show no other lines, the "left out" sentence, remembering the switch, and that "Charge" and "Bond order" lines are always left out.
+- **"Same compound" is said just when the two are duplicates.** That is, their atoms can all be matched so that each keeps its hydrogens, the total charge is the same, and no atom has too many bonds. This is proved, whatever the pins, and so is that the two then have one formula.
+- **"Same compound" has only lines marked "Only the drawing",** unless pins force a poorer match. This is proved, and so is that pins which are right about a duplicate never do. That any other verdict comes with a real line, unless an atom has too many bonds, is only tested.
+- **A new record keeps its cautions:** that pins forced a poorer match, that its match would by itself give another verdict, or that the search stopped early. This is proved. That the search notices when it has stopped early is only tested.
+- **A bond that only needs the rings alternated is never reported as a real difference.** This is proved of every match that's offered. Each matched bond that's drawn differently is marked either as alternated or as part of another line. No alternation makes one of the latter agree, unless it makes a further bond differ.
+- **A real change of bond order is never listed as "Double bonds alternate".** This is checked on every call, by a check that's proved, and the comparison stops with an error if it fails. That it never fails is only tested.
+  - For both of these rules, finding which bonds lie in a ring is only tested. So is that a line names as few bonds as it can, and none of a separate ring.
+  - Neither rule covers charges. That a moved charge is marked "Only the drawing" just when it could be drawn the other way is only tested.
+- **A reduced dye is never called a salt, as long as it has more atoms than any other piece of its drawing.** It's proved that "another salt or hydrate" is said only if a largest piece of each drawing has the same number of hydrogens minus charge. Finding those pieces, counting their hydrogens and charges, and telling whether they're joined the same way are only tested. If a counterion is as large as the dye, two unrelated dyes that share it can get that verdict.
+- **"Hydrogen moved" and "Isomers" are said only of two drawings with one formula,** and two such drawings are never called "Different". This is proved.
+- **The table pairs two entries just when the sheets call them "Same compound", "hydrogen moved", "another salt or hydrate" or "Isomers", and it gives the same verdict.** This is proved of the two molecules that were read from the lists. That choosing a row puts them on the sheets is only tested.
+- **Every entry of both lists is in the table,** and has a row to itself only if it's in no pair. This is proved of the entries that were read from the lists. The order of the rows, a lone entry's finding, the counts, the decisions, the filters and the download are only tested.
 - **Three-dimensional form is declared unchecked,** beside every verdict, above the table, in the list of records and in both downloads. This is only tested.
 
-The rest is only tested too: the search for a shared skeleton, which is compared with trying every match on small molecules, which verdict two different compounds get, the turn, the sketching tools, SMILES, saving, and what the page shows.
+The rest is only tested too: reading SMILES and lists, the search for a shared skeleton, which verdict two different compounds get, the turn, the sketching tools, saving, and what the page shows.
 
 ## Where the brief was silent
 
