@@ -33,3 +33,48 @@ These follow README.md's rules, but could hurt a user.
 - **Should a large counterion count as the skeleton?** Methylene blue's dodecylbenzenesulfonate, `CN(C)c1ccc2nc3ccc(cc3[s+]c2c1)N(C)C.CCCCCCCCCCCCc1ccc(cc1)S(=O)(=O)[O-]`, is "Same skeleton, another salt or hydrate" of its reduced form, with `CN(C)c1ccc2Nc3ccc(cc3Sc2c1)[NH+](C)C` as the cation. It's also that of an unrelated dye, with `Nc1ccc(N=Nc2ccccc2)c([NH3+])c1`, on the sheets and in the table. README.md called it proved that a reduced dye is never called a salt, which holds only if the dye is the one largest piece.
 - **Should ditto marks be read as quotes?** Paste a list with tabs, four entries and a third column, in which two rows running have just `"`. Those two become one, the page says "3 entries", and nothing warns of it. That's valid CSV, but an old catalog may well have ditto marks.
 - **Should "Only groups" hide every "Hydrogen" line, as the ticket says?** Indigo against its reduced form keeps one. This is README.md's open question, and is still open.
+
+## 2027-01-09, at 4f74db0
+
+The code is as it was for the review above, whose bugs are still open and aren't repeated here.
+
+**Tried.** With a scratch caller: about 80 pairs chosen by hand (ring closures, salts, N-oxides, vat dyes and missed bonds); 903 pairs of larger dyes, such as porphyrins and phthalocyanines; 2,430 pairs with a moved group, each with the charge drawn in two places; the layout of 125 SMILES; and the turn on 1,500 copies that were upside down, alternated or both. None panicked. In Chromium, on the built page: sketching with the mouse, changing a recorded pair and changing it back, replacing a list, the keyboard's Undo and pins, 80 atoms, the Finding filter, dark mode, long names at 360 pixels, 1,000 records with a reload and a download, and a search of a million rows, which took a second. Each bug below was seen on the built page. The catalog's SMILES comes first.
+
+### Bugs, worst first
+
+1. **Where a charge is drawn can change the verdict, and can turn a moved group into an added and a removed one.** SPEC.md has the page separate a way of drawing from a moved or added group. None of these has a caution.
+   - Put `CCN(CC)c1ccc2nc3cc(N(CCCC)CCCC)cc(C)c3[s+]c2c1` in the register. Compare it with `CCN(CC)c1ccc2nc3ccc(N(CCCC)CCCC)cc3[o+]c2c1`, and then with `CCN(CC)c1ccc2N=C3C=CC(=[N+](CCCC)CCCC)C=C3Oc2c1`.
+     - Right: one verdict for both, since the page itself calls those two "Same compound".
+     - Seen: the first has "much in common", with a moved group, S⁺ for O⁺ and an added CH₃. The second has "little in common", and "The register has C₁₃H₈NS⁺ in place of C₁₂H₆NO between N3 and N15." The verdict changed in 8 of the 2,430 pairs.
+   - Azure A, `CN(C)c1ccc2N=C3C=CC(=[NH2+])C=C3Sc2c1.[Cl-]`, against `CN(C)c1ccc2nc3cc(N)ccc3[s+]c2c1.[Cl-]`.
+     - Right: "NH₂ has moved from C12 to C11.", as it says when azure A is `CN(C)c1ccc2nc3ccc(N)cc3[s+]c2c1.[Cl-]`.
+     - Seen: "adds NH₂ at C11", "lacks NH₂⁺ at C12" and a "Charge" line.
+   - `c1ccccc1N=[N+]([O-])c1ccc(Br)cc1` against `c1ccccc1[N+]([O-])=Nc1ccc(Br)cc1`.
+     - Right: "O has moved from N8 to N7.", as it says when both are drawn with `N(=O)`. README.md calls that style only a way of drawing.
+     - Seen: "adds O⁻ at N7" and "lacks O⁻ at N8".
+2. **A pair loses sight of its record, and gets a second one, when a molecule is entered again unchanged.** On the opening pair, type the note "jar 7" and press Relatives. Under Sketch, erase the bond to one of alizarin's OH groups (O1–C2), and drag it back between the same two atoms.
+   - Right: "Recorded as" Relatives, with the note. The names and the picture are just as they were, and README.md says that a pair "has one record, and is the same pair while its names and its molecules are unchanged".
+   - Seen: "Record this pair as", with no note. Pressing Drawing error leaves two records of Alizarin / Quinizarin, with opposite decisions, in the list and in the download.
+   - The table does it too. List Sudan I as `Oc1ccc2ccccc2c1N=Nc1ccccc1` in the catalog and `c1ccccc1N=Nc1c(O)ccc2ccccc12` in the register, and record the row as duplicates. Bring the register in again with the same name and the catalog's spelling. The row's Decision is now blank. A register that's exported again with its atoms in another order would look undecided.
+3. **A charge that has only wandered is listed as a real difference.** Malachite green, `CN(C)c1ccc(cc1)[C+](c1ccccc1)c1ccc(cc1)N(C)C.[Cl-]`, against crystal violet, `CN(C)c1ccc(cc1)C(c1ccc(cc1)N(C)C)=C1C=CC(C=C1)=[N+](C)C.[Cl-]`.
+   - Right: "The register adds N(CH₃)₂ at C14.", and the charge as "Only the drawing", which is what match 5 says. README.md gives that mark if one molecule can be drawn with the other's charges. No group blocks the way, and no atom is replaced.
+   - Seen: "The register adds N(CH₃)₂⁺ at C14.", and "Charge. The charge differs at C10, and the bond order at C10–C11, C11–C12, C12–C13 and C13–C14." The two matches are called equally good.
+4. **A typed note is thrown away if the pair turns out to have a record.** On the opening pair, type the note "first" and press Relatives. Change the catalog's name to "Alizarine", and type the note "second". Correct the name to "Alizarin", and press Relatives.
+   - Right: "second" is kept, or she's asked. README.md says that "a note stays with its pair until that's recorded".
+   - Seen: the field changes to "first" with no warning, and after a reload "second" is nowhere.
+5. **A line can say that groups replace themselves.** The two perinones, `O=C1c2ccc3c4c(ccc(c24)-c2nc4ccccc4n12)C(=O)n1c-3nc2ccccc12` against `O=C1c2ccc3c4c(ccc(c24)-c2nc4ccccc4n12)-c1nc2ccccc2n1C3=O`.
+   - Right: "The register has another arrangement of O and N at C22, C25 and C27.", which is what match 2 says.
+   - Seen: "The register has N and O in place of O and N at C22, C25 and C27." Likewise `O=C1c2ccccc2Nc2cc3C(=O)c4ccccc4Nc3cc12` against `O=C1c2ccccc2Nc2cc3Nc4ccccc4C(=O)c3cc12` has "O, C₂H₂N and CH in place of O, CH and C₂H₂N".
+6. **Bromothymol blue is drawn with a group inside a benzene ring.** Enter `CC1=C(C(=C(C=C1C2(C3=CC=CC=C3S(=O)(=O)O2)C4=CC(=C(C(=C4C)Br)O)C(C)C)C(C)C)O)Br`.
+   - Right: a formula that can be read. README.md only warns of cages and large rings, and this has neither.
+   - Seen: one isopropyl lies inside its own ring and crosses a bond of it, and a methyl crosses into the next ring. Bromocresol green, with Br for each isopropyl, has a Br in the middle of that ring. The comparison is right.
+
+### For the owner to decide
+
+These break no rule in README.md, but could hurt a user.
+
+- **Is a hydrochloride one compound, however it's drawn?** Chrysoidine as `Nc1ccc(N=Nc2ccccc2)c(N)c1.Cl` and as `Nc1ccc(N=Nc2ccccc2)c([NH3+])c1.[Cl-]` is "Same skeleton, hydrogen moved", with "They may be tautomers, or a double bond may be misplaced." Both spellings are common, so these duplicates aren't counted under "Same compound".
+- **Should a missed ring bond be named?** Sudan I against `Oc1ccc2ccccc2c1N=NC=CC=CC=C`, which lacks one bond of its phenyl, has only "The register has CH₂ in place of CH at C14 and C18." It's an easy slip of the pen, and no line says that a ring is open.
+- **Should a group count as moved if it has also become a salt?** Methyl red, `CN(C)c1ccc(cc1)N=Nc1ccccc1C(=O)O`, against `CN(C)c1ccc(cc1)N=Nc1ccc(cc1)C(=O)[O-].[Na+]` has "adds CO₂⁻" and "lacks COOH".
+- **Should the benzene tool redo the double bonds beside a new ring?** Place a ring, fuse a second to its right, and fuse one below and one above the bond that they share. That's pyrene's outline, but C₁₆H₁₂, and "Different" from pyrene. Another order of clicks gives C₁₆H₁₀.
+- **Should SMILES with hydrogens as atoms be read?** `[H]N([H])c1ccc(cc1)N=Nc1ccccc1` is "Can't be read", so its duplicate in the other list has "No match". A perchlorate spelled `[O-][Cl+3]([O-])([O-])[O-]` can't be read either. Some programs export these forms.
