@@ -1,0 +1,1 @@
+// Matches two molecules across chains that differ in length.
