@@ -1,9 +1,12 @@
-import ../chemistry/molecule { Molecule }
+import random
+import ../chemistry/molecule { Atom, Molecule }
+import ../chemistry/samples { sketched_afresh }
 import ../chemistry/smiles
 import ../words/sentences
 import ./account { Account }
 import ./comparison { Comparison, compare }
 import ./matching { Pair }
+import ./skeleton
 
 fn compared(left: Molecule, right: Molecule, pins: List<Pair> = []) -> Comparison {
   compare(left, right, pins) else panic("both have atoms")
@@ -19,15 +22,15 @@ fn changes(account: Account) -> List<Text> {
   })
 }
 
-fn cyanine(links: Int) -> Text {
-  "CN1c2ccccc2C(C)(C)C1=C{"C=C".repeat(links)}C1=[N+](C)c2ccccc2C1(C)C"
+fn cyanine(vinyls: Int) -> Text {
+  "CN1c2ccccc2C(C)(C)C1=C{"C=C".repeat(vinyls)}C1=[N+](C)c2ccccc2C1(C)C"
 }
 
-fn thiacyanine(links: Int) -> Text {
-  "CCN1c2ccccc2SC1=C{"C=C".repeat(links)}C1=[N+](CC)c2ccccc2S1.[I-]"
+fn thiacyanine(vinyls: Int) -> Text {
+  "CCN1c2ccccc2SC1=C{"C=C".repeat(vinyls)}C1=[N+](CC)c2ccccc2S1.[I-]"
 }
 
-fn stilbene(links: Int) -> Text { "CN(C)c1ccc(cc1){"C=C".repeat(links)}c1ccc(cc1)N(=O)=O" }
+fn stilbene(vinyls: Int) -> Text { "CN(C)c1ccc(cc1){"C=C".repeat(vinyls)}c1ccc(cc1)N(=O)=O" }
 
 test "dyes whose chains differ in length share both of their ends" {
   (ours, theirs, shared, lines): (Text, Text, Int, List<Text>) = each(
@@ -57,4 +60,96 @@ test "dyes whose chains differ in length share both of their ends" {
   }
 
   expect compared(right, left).accounts[0].matching.pairs().size == shared
+}
+
+// Each is written from the atom that a chain holds it by.
+const ends: List<Text> = [
+  "c1ccccc1",
+  "C1CC1",
+  "c1cccs1",
+  "c1ccc(CC)cc1",
+  "c1ccccc1C",
+  "c1ccc(cc1)N(C)C",
+  "c1ccc(cc1)[N+](=O)[O-]",
+  "c1ccc(O)c(OC)c1",
+  "c1cc[n+](C)cc1",
+  "c1c(O)ccc2cc(ccc12)S(=O)(=O)O[Na]",
+  "c1ccc(cc1)N=Nc1ccccc1",
+  "c1ccc(cc1)C=Cc1ccc(cc1)N(c1ccccc1)c1ccccc1",
+  "C1=[N+](CC)c2ccccc2S1",
+  "C=C1N(CCCC)c2ccccc2C1(C)C",
+  "C=C1C(=O)NC(=S)S1",
+  "N1CCOCC1",
+]
+
+// Each begins with a one-letter atom.
+const links: List<Text> = [
+  "C", "C", "C=C", "C=C", "C=C", "C#C", "N=N", "C=N", "O", "N", "CCO",
+  "C(=O)", "C(C)=C", "C(C#N)=C", "N(CC)", "C(C)(C)", "C(c1ccccc1)",
+]
+
+// Two dyes, of which the second has some more links somewhere in one of its chains.
+fn homologs(seed: Int) -> (Molecule, Molecule) {
+  var rng = random.new(seed)
+  held = [0, 1].map(_ => ends[rng.below(ends.size)])
+  short = List.filled_by(1 + rng.below(3), _ => links[rng.below(links.size)])
+  added = List.filled_by(1 + rng.below(2), _ => links[rng.below(links.size)])
+  at = rng.below(short.size + 1)
+  dyes = [short, short[..at] + added + short[at..]].map(chain => {
+    text = chain.join("")
+    sketched_afresh(smiles.read("{text[..1]}({held[0]}){text[1..]}{held[1]}"), seed)
+  })
+
+  (dyes[0], dyes[1])
+}
+
+fn shares_every_ring(account: Account) -> Bool {
+  nodes = skeleton.of(account.matching.left)
+  account.matching.left.indexes().all(atom => {
+    nodes[atom].ring_link_count() == 0 or account.matching.places[atom].right is not none
+  })
+}
+
+// Matched atoms are bonded in both dyes or in neither, so one atom of the shorter chain has to go.
+fn expect_all_but_one_stretch(short: Molecule, long: Molecule) {
+  for account in compared(short, long).accounts {
+    expect account.matching.pairs().size == short.atoms.size - 1 and shares_every_ring(account)
+    real = account.differences.filter(it => not it.finding.kind.is_only_drawing)
+    expect real.map(it => it.finding.kind) == [:replaced]
+  }
+}
+
+test "any two dyes that differ only in a chain's length share all but one stretch of it" (
+  seed: u32,
+) {
+  set_time_limit(240s)
+  (short, long) = homologs(seed)
+  expect_all_but_one_stretch(short, long)
+}
+
+test "so do two whose ends have too many like branches for a search" {
+  set_time_limit(240s)
+  end = "c1cc(N(CCCC)CCCC)cc(c1)N(CCCC)CCCO"
+  dyes = ["C=C", "C=CC=C"].map(chain => smiles.read("C({end})({end}){chain}c1ccccc1"))
+  expect_all_but_one_stretch(sketched_afresh(dyes[0], 1), sketched_afresh(dyes[1], 2))
+}
+
+// The dye with a chlorine on one of its rings, and a counterion.
+fn varied(take dye: Molecule, edit rng: random.Rng) -> Molecule {
+  nodes = skeleton.of(dye)
+  spots = dye.indexes().filter(at => nodes[at].ring_link_count() > 0 and nodes[at].hydrogens > 0)
+  if rng.choice(spots) is some(spot) {
+    dye.set_bond(spot, dye.add_atom(Atom { element: :chlorine }), 1)
+  }
+
+  _ = dye.add_atom(Atom { element: if rng.chance(0.5) { :iodine } else { :bromine }, charge: -1 })
+  dye
+}
+
+test "they share all their rings even if a group and the counterion differ too" (seed: u32) {
+  set_time_limit(240s)
+  var rng = random.new(seed + 1)
+  (short, long) = homologs(seed)
+  left = if rng.chance(0.5) { varied(short, edit rng) } else { short }
+  expect compared(left, varied(long, edit rng)).accounts.all(shares_every_ring)
 }
