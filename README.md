@@ -27,11 +27,12 @@ Undo takes back any change to the pair, including opening another. Atoms are mov
 
 The proofs are about what the page works out, and not about what it draws, or whether it finishes. A rule about what's listed means the full list, with "Only groups" off, unless it names the switch.
 
-**Nothing proves that the match shown is the best there is.** Below, "best" and "poorer" compare only the matches that the search found. It can miss a better one without any caution, as for two dyes whose chains differ in length. It may then say "little in common", or list changes that a chemist wouldn't. A pin in each half of the molecule can lead it to the better match.
+**Nothing proves that the match shown is the best there is.** Below, "best" and "poorer" compare only the matches that the search found. It can miss a better one without any caution. It may then say "little in common", or list changes that a chemist wouldn't. A pin in each half of the molecule can lead it to the better match.
 
 - **Matched atoms are the same element, and are paired one to one.** This is proved of every match, pinned or not. So is that two matched atoms are bonded in both drawings or in neither, apart from bonds to sodium and potassium, and that a pair of atoms is refused only if it would break one of these rules.
 - **Moving or mirroring a drawing never changes the verdict.** This is proved of moving an atom, and of shifting, turning or mirroring a drawing. That the Move tool and the Turn and Mirror buttons make just those changes is only tested.
 - **Without pins, the verdict doesn't depend on the order in which you drew the atoms and bonds, or on how you alternated the rings,** even when the search stops early. This is proved of "Same compound", and only tested of the other verdicts.
+- **Two dyes that differ only in the length of one chain between rings share all but one stretch of that chain.** This is only tested, as is that they share their rings when a group or the counterion differs too.
 - **A pin never changes the verdict, except from "little" to "much in common".** This is proved, and so is that pins which force a poorer match don't even do that. That they do it just when they lead to a simpler match with much in common is only tested.
 - **Swapping the two sides never changes the verdict,** with or without pins. This is proved. That the same matches are offered is only tested.
 - **An atom carries the fewest hydrogens that bring it to one of its valences.** A metal carries none, and nor does an atom with too many bonds. This is proved against the table of valences in chemistry/element.stet, which is tested on known compounds.
@@ -73,6 +74,9 @@ The rest is only tested too: reading SMILES and lists, the search for a shared s
 - An atom with too many bonds is ringed in red, and that verdict comes before any other.
 - Two compounds have "much in common" if at least half of the larger one's drawn atoms are matched, or are in a group that only moved.
 - The match that's shown is the simplest to explain of those that were found, which isn't always the largest. The verdict goes by the simplest match too, so fluorescein and curcumin have "little in common", though a match that cuts through rings covers just over half. A search keeps up to 24 equally good matches.
+- Chains between rings are also matched from both of their ends, if the longer has the shorter one's elements with a stretch put in. One atom of the shorter chain is then replaced, since matched atoms are bonded in both drawings or in neither. What hangs from that atom is still shared, as a ketone's oxygen is.
+  - Such a match has to cover two thirds of the smaller dye, and is shown unless another is simpler. So a ring atom that's replaced as well, or a stretch that brings a ring with it, may be told another way.
+  - Two rings that are bonded directly have no chain, so biphenyl and stilbene can't share both rings whole.
 - The search has a limit on its steps, which large and unlike dyes can reach. The page then says so. Without pins, the search starts from the middle of each molecule, and stops at the same point however they were sketched. The searches for a standard form, for a duplicate, for alternations and for a charge's way have no limit, and a dense tangle of bonds that's like no dye, such as twelve atoms all bonded to one another, can stall them. A pair is only saved once it has been compared, so the page then opens again with its records, and without the last change.
 - A pair is always searched from the smaller molecule's side, whichever sheet it's on.
 - The match and its lines follow the pins. Pins that force a poorer match are pointed out, and so is a match that by itself would give another verdict: beside the verdict, in the record and in the CSV. Older records keep their text. That pins which agree with a best match never force a poorer one is only tested, unless the two are duplicates.
@@ -105,7 +109,7 @@ The rest is only tested too: reading SMILES and lists, the search for a shared s
 | In site/src | What's there |
 |-|-|
 | chemistry/ | Molecules, formulas, rings and SMILES |
-| compare/ | The standard form, the searches for a match, a duplicate, alternations and moved charges, the matching, the account, its excerpt for "Only groups", and the verdict. A molecule's outline and its signature give the close verdicts without a match. Most rules are claimed in comparison.stet, verdict.stet, account.stet, excerpt.stet and ring_rules.stet, and proofs/ has the lemmas |
+| compare/ | The standard form, the searches for a match, for one across chains of unequal length, for a duplicate, for alternations and for moved charges, the matching, the account, its excerpt for "Only groups", and the verdict. A molecule's outline and its signature give the close verdicts without a match. Most rules are claimed in comparison.stet, verdict.stet, account.stet, excerpt.stet and ring_rules.stet, and proofs/ has the lemmas |
 | lists/ | Reading a list, matching two of them, and the table's lines. The rules are claimed in survey.stet |
 | drawing/ | Coordinates: layout, the sketching tools, the turn, and a formula's lines |
 | words/ | The sentences, and the names of groups |

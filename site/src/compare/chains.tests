@@ -85,15 +85,19 @@ const ends: List<Text> = [
 // Each begins with a one-letter atom.
 const links: List<Text> = [
   "C", "C", "C=C", "C=C", "C=C", "C#C", "N=N", "C=N", "O", "N", "CCO",
-  "C(=O)", "C(C)=C", "C(C#N)=C", "N(CC)", "C(C)(C)", "C(c1ccccc1)",
+  "C(=O)", "C(C)=C", "C(C#N)=C", "N(CC)", "C(C)(C)",
 ]
 
+// A stretch that brings a ring with it may be told more simply, as one added group.
+const forks: List<Text> = ["C(c1ccccc1)", "N(c1ccc(C)cc1)"]
+
 // Two dyes, of which the second has some more links somewhere in one of its chains.
-fn homologs(seed: Int) -> (Molecule, Molecule) {
+fn homologs(seed: Int, stretches: List<Text> = links + forks) -> (Molecule, Molecule) {
   var rng = random.new(seed)
   held = [0, 1].map(_ => ends[rng.below(ends.size)])
-  short = List.filled_by(1 + rng.below(3), _ => links[rng.below(links.size)])
-  added = List.filled_by(1 + rng.below(2), _ => links[rng.below(links.size)])
+  any_link = links + forks
+  short = List.filled_by(1 + rng.below(3), _ => any_link[rng.below(any_link.size)])
+  added = List.filled_by(1 + rng.below(2), _ => stretches[rng.below(stretches.size)])
   at = rng.below(short.size + 1)
   dyes = [short, short[..at] + added + short[at..]].map(chain => {
     text = chain.join("")
@@ -123,7 +127,7 @@ test "any two dyes that differ only in a chain's length share all but one stretc
   seed: u32,
 ) {
   set_time_limit(240s)
-  (short, long) = homologs(seed)
+  (short, long) = homologs(seed, stretches: links)
   expect_all_but_one_stretch(short, long)
 }
 
@@ -152,4 +156,23 @@ test "they share all their rings even if a group and the counterion differ too" 
   (short, long) = homologs(seed)
   left = if rng.chance(0.5) { varied(short, edit rng) } else { short }
   expect compared(left, varied(long, edit rng)).accounts.all(shares_every_ring)
+}
+
+test "a pin that's right about two such dyes never forces a poorer match" (seed: u32) {
+  set_time_limit(240s)
+  var rng = random.new(seed + 1)
+  (short, long) = homologs(seed)
+  pin = rng.choice(compared(short, long).accounts[0].matching.pairs()) else panic("they share")
+  expect not compared(short, long, pins: [pin]).is_forced
+}
+
+test "nor does one that turns a symmetrical dye round, or chooses where its gap is" {
+  (left, right) = (smiles.read(cyanine(1)), smiles.read(cyanine(2)))
+  pin = each(
+    Pair { left: 1, right: 18 },
+    Pair { left: 14, right: 16 },
+    Pair { left: 12, right: 12 },
+  )
+  pinned = compared(left, right, pins: [pin])
+  expect not pinned.is_forced and pinned.accounts[0].matching.pairs().size == 26
 }

@@ -1,6 +1,7 @@
 // Compares two molecules: proposes matches, keeps those that are simplest to explain, and judges.
 import ../chemistry/molecule { Molecule }
 import ./account { Account, are_only_drawing }
+import ./chains
 import ./duplicates { are_duplicates }
 import ./explain { explain }
 import ./matching { Matching, Pair, could_be_one_compound }
@@ -218,14 +219,23 @@ fn Sides.standard_matches(self) -> Best {
   claim @is_judged_by_cost(result)
   claim if are_duplicates(@left, @right, []) { result.cost == 0 }
 
-  (ours, theirs) = (@left_standard, @right_standard)
-  forms = Skeletons { left: ours.nodes, right: theirs.nodes }
+  forms = Skeletons { left: @left_standard.nodes, right: @right_standard.nodes }
   found = forms.main_pieces([])
-  proposed = forms.proposals(forms.one_of_each(found.pieces)).map(pairs => {
+  best = @simplest(@with_any_duplicate(@proposals_of(forms, found.pieces), []), found.is_exhaustive)
+  across = chains.pieces(forms.left, forms.right, [])
+  if across.is_empty() { return best }
+
+  // A longer chain is what a chemist would see, even if another account is as simple.
+  lengthened = @simplest(@matchings(@proposals_of(forms, across)), found.is_exhaustive)
+  if lengthened.cost <= best.cost { lengthened } else { best }
+}
+
+// The matches that pieces of the standard forms lead to, as pairs of drawn atoms.
+fn Sides.proposals_of(self, forms: Skeletons, pieces: [List<Pair>]) -> List<List<Pair>> {
+  (ours, theirs) = (@left_standard, @right_standard)
+  forms.proposals(forms.one_of_each(pieces)).map(pairs => {
     pairs.map(pair => Pair { left: ours.atoms[pair.left], right: theirs.atoms[pair.right] })
   })
-
-  @simplest(@with_any_duplicate(proposed, []), found.is_exhaustive)
 }
 
 // The search grows out of the pins, and a pin on a counterion leads nowhere. So it also starts from
@@ -238,7 +248,7 @@ fn Sides.pinned_matches(self, pins: [Pair], unpinned: [Account]) -> Best {
   proof duplicates.holds_with_fewer_pins(@left, @right, pins, pinned)
   drawn = Skeletons { left: @left_nodes, right: @right_nodes }
   found = drawn.main_pieces(pinned)
-  var proposed = drawn.proposals(found.pieces)
+  var proposed = drawn.proposals(found.pieces + chains.pieces(@left_nodes, @right_nodes, pinned))
   for account in unpinned {
     standing = @left_standing(account.matching.pairs(), pinned) else continue
     proposed.push_unique(drawn.with_ions(standing))

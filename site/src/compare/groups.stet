@@ -1,7 +1,7 @@
 // Explains the atoms that have no partner, as groups that were added, removed, replaced or moved.
 import ./account { Finding, Kind }
 import ./overlay { Overlay }
-import ./skeleton { Link, Node }
+import ./skeleton { Node, cut_out }
 import ./standard { Standard }
 
 // A spot on the shared skeleton: the matched atoms that carry groups there, and those groups' atoms
@@ -89,23 +89,6 @@ fn is_reattached(overlay: Overlay, site: Site) -> Bool {
 
 fn without_hydrogens(nodes: [Node]) -> List<Node> {
   nodes.map(node => Node { ..node, hydrogens: 0 })
-}
-
-// Some atoms as a skeleton of their own. A stub stands for an atom that they were cut from, and is
-// a hydrogen so that it can only match another stub.
-fn cut_out(nodes: [Node], atoms: [Size], keeps_stubs: Bool = false) -> List<Node> {
-  var kept = atoms.list()
-  if keeps_stubs {
-    for link in atoms.flat_map(atom => nodes[atom].links) { kept.push_unique(link.atom) }
-  }
-
-  kept.map(atom => {
-    links = nodes[atom].links
-      .filter(link => atoms.has(atom) or atoms.has(link.atom))
-      .filter_map(link => Link { ..link, atom: try kept.find(link.atom) })
-    if atoms.has(atom) { return Node { ..nodes[atom], links } }
-    Node { element: :hydrogen, charge: 0, hydrogens: 0, links }
-  })
 }
 
 // This asks no search, since one that ran out of steps would go by the order of the atoms.

@@ -46,3 +46,20 @@ pub fn Node.link_to(self, atom: Size) -> read Link? {
 }
 
 pub fn Node.ring_link_count(self) -> Int { @links.count(link => link.is_in_ring) }
+
+// Some atoms as a skeleton of their own. A stub stands for an atom that they were cut from, and is
+// a hydrogen so that it can only match another stub.
+pub fn cut_out(nodes: [Node], atoms: [Size], keeps_stubs: Bool = false) -> List<Node> {
+  var kept = atoms.list()
+  if keeps_stubs {
+    for link in atoms.flat_map(atom => nodes[atom].links) { kept.push_unique(link.atom) }
+  }
+
+  kept.map(atom => {
+    links = nodes[atom].links
+      .filter(link => atoms.has(atom) or atoms.has(link.atom))
+      .filter_map(link => Link { ..link, atom: try kept.find(link.atom) })
+    if atoms.has(atom) { return Node { ..nodes[atom], links } }
+    Node { element: :hydrogen, charge: 0, hydrogens: 0, links }
+  })
+}
