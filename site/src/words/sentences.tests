@@ -120,4 +120,27 @@ test "nor is a charge that has gone with a methyl group to another ring" {
   expect lines.has("The charge differs at N2 and N11.")
 }
 
+// The real lines in each of the matches that are offered.
+fn real_lines(left: Str, right: Str) -> List<List<Text>> {
+  comparison = compare(smiles.read(left), smiles.read(right), []) else panic("both have atoms")
+  comparison.accounts.map(account => {
+    account.differences
+      .filter(line => not line.finding.kind.is_only_drawing)
+      .map(line => difference(account.matching, line))
+  })
+}
+
+test "a charge that has wandered onto an added group is only the drawing" {
+  malachite_green = "CN(C)c1ccc(cc1)[C+](c1ccccc1)c1ccc(cc1)N(C)C.[Cl-]"
+  crystal_violet = "CN(C)c1ccc(cc1)C(c1ccc(cc1)N(C)C)=C1C=CC(C=C1)=[N+](C)C.[Cl-]"
+  for lines in real_lines(malachite_green, crystal_violet) {
+    expect lines == ["The register adds N(CH₃)₂ at C14."]
+  }
+}
+
+test "a pyridine's N-methyl ion has one real line, however its ring is alternated" {
+  ion = each("OC1C=CC=C[N+]=1C", "OC1=CC=CC=[N+]1C")
+  expect real_lines("OC1=CC=CC=N1", ion) == [["The register adds CH₃ at N7."]]
+}
+
 expect letter(0) == "A" and letter(25) == "Z" and letter(26) == "A2"
