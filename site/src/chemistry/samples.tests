@@ -1,7 +1,7 @@
 // Molecules for generated tests.
 import random
 import ./element { Charge, DrawnElement }
-import ./molecule { Atom, Bond, Molecule }
+import ./molecule { Atom, Bond, Molecule, Order }
 import ./rings { Rings }
 
 const common_elements: List<DrawnElement> = [:carbon, :carbon, :carbon, :nitrogen, :oxygen]
@@ -109,4 +109,52 @@ pub fn sketched_afresh(molecule: Molecule, seed: Int) -> Molecule {
   }
 
   renumbered(sketch, seed)
+}
+
+// The same compound, after each of its charges has taken some steps along the bonds. Unless
+// `may_part` is given, no new charges are made on the way.
+pub fn wandered(take molecule: Molecule, seed: Int, may_part: Bool = false) -> Molecule {
+  var rng = random.new(seed + 4)
+  for _ in 0..rng.below(300) {
+    starts = molecule.indexes().filter(at => may_part or molecule.atoms[at].charge != 0)
+    from = rng.choice(starts) else break
+    var to = rng.choice(molecule.links(from)) else continue
+    var changed = copy molecule
+    step = if rng.chance(0.5) { 1 } else { -1 }
+    changed.set_bond(from, to, Order.of(molecule.order_between(from, to) + step) else continue)
+    if rng.choice(molecule.links(to)) is some(next) and next != from {
+      changed.set_bond(to, next, Order.of(molecule.order_between(to, next) - step) else continue)
+      to = next
+    }
+
+    moved = if may_part { 2 * rng.below(2) - 1 } else { Int(molecule.atoms[from].charge) }
+    left_behind = Charge.of(molecule.atoms[from].charge - moved) else continue
+    arrived = Charge.of(molecule.atoms[to].charge + moved) else continue
+    changed.set_atom(from, Atom { ..molecule.atoms[from], charge: left_behind })
+    changed.set_atom(to, Atom { ..molecule.atoms[to], charge: arrived })
+    keeps_hydrogens = [from, to].all(at => changed.hydrogens(at) == molecule.hydrogens(at))
+    if keeps_hydrogens and not changed.has_fault() { molecule = changed }
+  }
+
+  molecule
+}
+
+// Dyes whose one charge can be drawn in many places.
+pub const charged_dyes: List<Text> = [
+  "CN(C)c1ccc(cc1)[C+](c1ccccc1)c1ccccc1",
+  "CN(C)c1ccc2nc3ccccc3[s+]c2c1",
+  "CCNc1ccc2nc3ccccc3[o+]c2c1",
+  "CN(C)c1ccc(cc1)C=Cc1cc[n+](C)cc1",
+  "c1ccccc1NC=CC=[NH+]C",
+  "[O-]c1ccc(cc1)N=C1C=CC(=O)C=C1",
+  "[O-]c1ccc2ccccc2c1C=O",
+]
+
+// The molecule with a group in place of one of an atom's hydrogens. Its atoms keep their numbers.
+pub fn with_group(take molecule: Molecule, at: Size, group: Molecule) -> Molecule {
+  first = molecule.atoms.size
+  for atom in group.atoms { _ = molecule.add_atom(atom) }
+  for bond in group.bonds { molecule.set_bond(first + bond.from, first + bond.to, bond.order) }
+  molecule.set_bond(at, first, 1)
+  molecule
 }

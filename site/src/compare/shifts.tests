@@ -2,7 +2,9 @@
 import random
 import ../chemistry/element { DrawnElement }
 import ../chemistry/molecule { Atom, Bond, Molecule }
-import ../chemistry/samples { alternations, renumbered, with_order }
+import ../chemistry/samples {
+  alternations, charged_dyes, renumbered, sketched_afresh, wandered, with_group, with_order,
+}
 import ../chemistry/smiles
 import ./account { Account }
 import ./comparison { compare }
@@ -252,6 +254,46 @@ test "a moved charge is called only the drawing just when it can be drawn away" 
     if kinds.has(:charge) {
       expect not can_be_drawn_away(account, [:charge_redrawn, :charge])
     }
+  }
+}
+
+fn drawn_afresh(molecule: Molecule, seed: Int) -> Molecule {
+  sketched_afresh(wandered(molecule, seed), seed)
+}
+
+fn expect_one_real_line(left: Molecule, right: Molecule, kind: Kind) {
+  for account in compare(left, right, [])?.accounts else panic("both have atoms") {
+    expect real_lines(account).map(finding => finding.kind) == [kind]
+  }
+}
+
+const side_groups: List<Text> = ["N", "N(C)C", "O", "OC", "Cl", "C=O", "C=Cc1ccc(N)cc1"]
+
+test "a dye with one more group has one real line, wherever the charges are drawn" (seed: u32) {
+  set_time_limit(240s)
+  var rng = random.new(seed)
+  dye = smiles.read(charged_dyes[rng.below(charged_dyes.size)])
+  spot = rng.choice(dye.indexes().filter(at => dye.hydrogens(at) == 1)) else panic("it has a CH")
+  larger = with_group(dye, spot, smiles.read(side_groups[rng.below(side_groups.size)]))
+  expect_one_real_line(drawn_afresh(dye, seed), drawn_afresh(larger, seed + 1), :added)
+  expect_one_real_line(drawn_afresh(larger, seed + 2), drawn_afresh(dye, seed + 3), :removed)
+}
+
+test "so has a base against its N-methyl ion, however that's drawn" (seed: u32) {
+  set_time_limit(240s)
+  bases = ["n1ccccc1O", "n1ccc(N)cc1", "n1cccc2ccccc12", "n1ccc(cc1)C=Cc1ccc(cc1)N(C)C"]
+  base = bases[Int(seed) % bases.size]
+  ion = smiles.read("C[n+]{base[1..]}")
+  expect_one_real_line(sketched_afresh(smiles.read(base), seed), drawn_afresh(ion, seed), :added)
+}
+
+test "and a dye against one with a longer chain, whichever end has the charge" (seed: u32) {
+  set_time_limit(240s)
+  dyes = ["C=C", "C=CC=C"].map(chain => "c1ccccc1N{chain}C=[NH+]c1ccccc1Cl")
+  flipped = ["C=C", "C=CC=C"].map(chain => "c1ccccc1[NH+]=C{chain}Nc1ccccc1Cl")
+  for (ours, theirs) in [(dyes[0], flipped[1]), (flipped[0], dyes[1])] {
+    left = sketched_afresh(smiles.read(ours), seed)
+    expect_one_real_line(left, sketched_afresh(smiles.read(theirs), seed), :replaced)
   }
 }
 
