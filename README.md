@@ -64,11 +64,13 @@ The rest is only tested too: reading SMILES and lists, the search for a shared s
   - An uncharged nitrogen may have five bonds in two settings. It has a double bond to an uncharged oxygen that's bonded to nothing else, as in a nitro group or an N-oxide. Or it has just two neighbors, and one is an uncharged, triply bonded nitrogen that's bonded to nothing else, as in an azide or a diazo group. The difference from the charged form is "Only the drawing", even right beside a real change. SMILES may have such a nitrogen in an aromatic ring, as in `O=n1ccccc1`.
   - A bond to sodium or potassium always counts as a pair of ions, so how a salt is drawn makes no real line.
   - Between two different compounds, a charge that has moved is "Only the drawing" if one molecule can be drawn with the other's charges so that the bonds along the way agree. If a group blocks the way, the charge and those bonds are listed as a real difference. So is a charge that wanders onto a replaced atom, as between methylene blue and an oxazine, and sulfur that's drawn with four bonds in place of two.
+  - A charge may also wander onto or off a group that's added, removed or moved, or the atom that carries it, and the group is then named as it would be without the wandering. No carbon is given a charge that neither drawing has, so a dye's cation and its carbinol do differ in charge.
+  - The charge of an atom that carries such a group, as in an N-methyl ion, is part of that group's line, and has none of its own.
 - To alternate a drawing is to shift its double bonds round a ring or fused rings, with every atom keeping its hydrogens and its charge. The rings may include atoms that have no partner. In whichever match is shown, the bonds that are drawn differently but agree once one drawing or both is alternated are listed and colored as "Only the drawing". The drawings themselves stay as they were drawn.
   - A difference that no alternation removes is still listed, without the bonds of a separate ring that's merely alternated. That aside, its line names as few bonds as it can.
   - Only bonds that are drawn differently are named. Moving a difference onto a bond that's drawn alike doesn't count as removing it, so a line may run round a ring that's fused to the real change.
   - A shift leaves each atom with as many bonds as it had, so sulfur doesn't change its valence. A triple bond in a ring can take part.
-  - A hydrogen or a charge that differs in an alternated ring keeps its own line.
+  - A hydrogen or a charge that differs in an alternated ring has the line that it would have otherwise.
 - "Same skeleton, another salt or hydrate" ranks after "hydrogen moved" and before "Isomers". It's given when the two drawings' largest connected pieces have the same elements joined the same way, whatever the bond orders, and the same number of hydrogens minus charge. If several pieces tie for largest, any one of them will do. So a dye may have gained or lost protons, but a reduced dye isn't a salt. Water is written H₂O.
 - Those three verdicts and "Same compound" are settled on the two molecules alone, so it doesn't matter if the search for a match stops early. A match shows a salt by itself only if it pairs two such pieces whole.
 - An atom with too many bonds is ringed in red, and that verdict comes before any other.

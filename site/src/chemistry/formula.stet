@@ -6,16 +6,19 @@ const subscripts: List<Text> = ["₀", "₁", "₂", "₃", "₄", "₅", "₆",
 const superscripts: List<Text> = ["⁰", "¹", "²", "³", "⁴", "⁵", "⁶", "⁷", "⁸", "⁹"]
 
 // The formula of a whole molecule, such as C₁₄H₈O₄.
-pub fn of(molecule: Molecule) -> Text { of_part(molecule, molecule.indexes(), :carbon) }
+pub fn of(molecule: Molecule) -> Text {
+  of_part(molecule, molecule.indexes(), :carbon) + charge_mark(molecule.charge())
+}
 
-// The formula of some of a molecule's atoms, beginning with one element, as OH begins with oxygen.
+// The formula of some of a molecule's atoms, without their charge. It begins with one element, as
+// OH begins with oxygen.
 pub fn of_part(molecule: Molecule, atoms: [Size], first: Element) -> Text {
   elements = Element.all.sorted_by(element => element != first)
   terms = elements.map(element => {
     term(element, atoms.sum(atom => Int(molecule.count_at(atom, element))))
   })
 
-  terms.join("") + charge_mark(atoms.sum(atom => Int(molecule.atoms[atom].charge)))
+  terms.join("")
 }
 
 // One element's part of a formula, such as H₂.

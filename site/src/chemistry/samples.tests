@@ -154,7 +154,10 @@ pub const charged_dyes: List<Text> = [
 pub fn with_group(take molecule: Molecule, at: Size, group: Molecule) -> Molecule {
   first = molecule.atoms.size
   for atom in group.atoms { _ = molecule.add_atom(atom) }
-  for bond in group.bonds { molecule.set_bond(first + bond.from, first + bond.to, bond.order) }
+  for bond in group.bonds {
+    molecule.set_bond(first + bond.from, first + bond.to, bond.order)
+  }
+
   molecule.set_bond(at, first, 1)
   molecule
 }

@@ -18,8 +18,16 @@ pub table Kind   | is_only_drawing: Bool | title: Str {
   bonds_redrawn  | true                  | "Bonds redrawn"
 }
 
+// A charge that an atom gains or gives up, when one that has wandered is drawn back.
+pub data Recharge { place: Place, by: Int }
+
 // A difference as it's proposed, with the places and the bonds that it concerns.
-pub data Finding { kind: Kind, places: List<Place>, bonds: List<Ends> = [] }
+pub data Finding {
+  kind: Kind,
+  places: List<Place>,
+  bonds: List<Ends> = [],
+  recharges: List<Recharge> = [],
+}
 
 // Whether a bond is named by an "Alternated" finding, or by one of any other kind.
 pub spec fn is_named(findings: [Finding], ends: Ends, as_alternated: Bool) -> Bool {

@@ -1,5 +1,5 @@
 // Turns a matching into an account of the differences, and judges how simple that account is.
-import ./account { Account, Difference }
+import ./account { Account, Difference, Finding }
 import ./alternation
 import ./groups
 import ./matching { Matching }
@@ -15,7 +15,15 @@ pub fn explain(matching: Matching, left: [Node], right: [Node]) -> Account {
 
   overlay = Overlay(matching, left, right)
   alternated = alternation.reconciled(overlay)
-  var findings = groups.findings(overlay) + shifts.findings(overlay, alternated)
+  changed = groups.findings(overlay)
+  shifted = shifts.findings(overlay, changed, alternated)
+
+  // A group is named without a charge that has only wandered onto it.
+  recharges = shifted.flat_map(finding => finding.recharges)
+  var findings = changed.map(group => {
+    Finding { ..group, recharges: recharges.filter(it => group.places.has(it.place)) }
+  }) + shifted
+
   findings.sort_by(finding => Int(finding.kind))
   account = Account(matching, findings)
   proof ring_rules.rules_follow(account, findings, overlay, alternated)

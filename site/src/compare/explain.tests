@@ -67,7 +67,11 @@ test "a charge is still only the drawing if it passes a replaced atom, or sits b
 
 test "a ring's alternation is listed apart from a hydrogen or a charge that differs in that ring" {
   expect kinds("N1=CC=CC=C1", "[NH+]=1C=CC=CC=1", 6) == [:hydrogens, :alternated]
-  expect kinds("N1=CC=CC=C1", "[N+]=12C=CC=CC=1.C2", 6) == [:added, :charge, :alternated]
+  expect kinds("[C+]1=CC=CC=C1", "[C-]=1C=CC=CC=1", 6) == [:charge, :alternated]
+}
+
+test "but the charge of an atom that carries a group is part of that group's line" {
+  expect kinds("N1=CC=CC=C1", "[N+]=12C=CC=CC=1.C2", 6) == [:added, :alternated]
 }
 
 test "a shift has to go all the way round a ring, and stay in rings" {

@@ -1,16 +1,25 @@
 // Finds whether charges that sit in other places are only a way of drawing. It isn't enough that
 // they add up to the same, since a group may block the way that a charge would have to take.
+import ../chemistry/element { Charge }
 import ../chemistry/molecule { Atom, Molecule }
+import ./account { Finding, Recharge }
 import ./alternation { shifts_from }
 import ./draft { Choice, Draft, Shift }
-import ./matching { Matching, Pair }
+import ./matching { Matching, Pair, Place }
 import ./overlay { Overlay, Span }
 
-// Whether one molecule can be drawn with the other's charges at some places, so that the `agreeing`
-// spans agree and no other comes to differ. Any bond may shift, but no hydrogen.
-pub fn can_be_drawn_away(overlay: Overlay, positions: [Size], agreeing: [Span]) -> Bool {
+// Draws one molecule with the other's charges at some places, so that the `agreeing` spans agree
+// and no other comes to differ. Any bond may shift, but no hydrogen. If those charges don't add up
+// to the same, the result has the atoms that make up for it. It's none if there's no way.
+pub fn draw_away(
+  overlay: Overlay,
+  groups: [Finding],
+  positions: [Size],
+  agreeing: [Span],
+) -> List<Recharge>? {
   // Away from the groups that differ, one drawing can simply be copied onto the other.
-  if not positions.any(at => overlay.is_anchor(at)) { return true }
+  excess = positions.sum(at => overlay.charge_change(at))
+  if excess == 0 and not positions.any(at => overlay.is_anchor(at)) { return [] }
   may_differ = overlay.spans.filter(span => span.differs() and not agreeing.has(span))
   choices = overlay.spans.map(span => Choice {
     span,
@@ -22,15 +31,102 @@ pub fn can_be_drawn_away(overlay: Overlay, positions: [Size], agreeing: [Span]) 
     ),
   })
 
+  // Each outlet has a bond of its own to one of two further places, whose surpluses say how many of
+  // the outlets are to gain a real bond, and how many are to lose one.
+  (gaining, losing) = (overlay.places.size, overlay.places.size + 1)
   everywhere = List.filled_by(overlay.places.size, Size)
-  [true, false].any(on_left => {
-    surpluses = everywhere.map(at => {
-      wanted = if positions.has(at) { links_wanted(overlay, at, on_left) } else { 0 }
-      if on_left { Shift { left: -wanted } } else { Shift { right: -wanted } }
+  for on_left in [true, false] {
+    wanted =
+      everywhere.map(at => if positions.has(at) { links_wanted(overlay, at, on_left) } else { 0 })
+    by = if on_left == (excess > 0) { -1 } else { 1 }
+    outlets = if excess == 0 {
+      []
+    } else {
+      outlets_of(overlay, groups, positions, wanted, on_left, by)
+    }
+
+    ways_out = outlets.map(((at, links)) => Choice {
+      span: Span {
+        from: at,
+        to: if links > 0 { gaining } else { losing },
+        left_order: 0,
+        right_order: 0,
+      },
+      shifts: [Shift {}, shift_on(on_left, -links)],
     })
 
-    Draft { choices: copy choices, surpluses }.finish(everywhere, may_differ.size + 1) is not none
+    for gainers in 0..=excess.abs() {
+      losers = excess.abs() - gainers
+      if gainers > outlets.count(it => it.1 > 0) or losers > outlets.count(it => it.1 < 0) {
+        continue
+      }
+
+      surpluses =
+        (wanted.map(links => -links) + [gainers, -losers]).map(it => shift_on(on_left, it))
+      draft = Draft { choices: copy choices + ways_out, surpluses }
+      outcome = draft.finish(List.filled_by(losing + 1, Size), may_differ.size + 1) else continue
+      return outcome.shifts
+        .filter(it => it.0.to >= gaining)
+        .map(it => Recharge { place: overlay.places[it.0.from], by })
+    }
+  }
+
+  none
+}
+
+fn shift_on(on_left: Bool, by: Int) -> Shift {
+  if on_left { Shift { left: by } } else { Shift { right: by } }
+}
+
+// The places where one side's charge may change by one, each with the link that it then gains or
+// loses. They're the atoms of a group that was added, removed or moved, and the atom that carries
+// it, and any atom beside a group that would come to have its partner's charge. A replaced atom
+// isn't one, and a carbon isn't given a charge that neither drawing has.
+fn outlets_of(
+  overlay: Overlay,
+  groups: [Finding],
+  positions: [Size],
+  wanted: [Int],
+  on_left: Bool,
+  by: Int,
+) -> List<(Size, Int)> {
+  molecule = if on_left { overlay.matching.left } else { overlay.matching.right }
+  (ours, theirs) = if on_left {
+    (overlay.left, overlay.right)
+  } else {
+    (overlay.right, overlay.left)
+  }
+
+  loose = groups
+    .filter(group => group.kind != :replaced and group.places.any(it => it.pair() is not none))
+    .flat_map(group => group.places.filter(place => place.pair() is none))
+    .filter_map(place => if on_left { place.left } else { place.right })
+  atoms = overlay.places.map(place => if on_left { place.left } else { place.right })
+  everywhere = List.filled_by(atoms.size, Size)
+  tied =
+    everywhere.filter(at => wanted[at] == 0).filter_map(at => excuse_of(molecule, try atoms[at]))
+  everywhere.filter_map(at => {
+    atom = try atoms[at]
+    node = ours[atom]
+    their_charge =
+      overlay.places[at].pair().map(it => theirs[if on_left { it.right } else { it.left }].charge)
+    charge = try Charge.of(by + if positions.has(at) { try their_charge } else { node.charge })
+    is_loose = loose.has(atom) or node.links.any(link => loose.has(link.atom))
+    is_outlet = (is_loose and (charge == 0 or node.element != :carbon))
+      or (overlay.is_anchor(at) and their_charge == charge)
+    if not is_outlet or overlay.has_fifth_bond(at) or tied.has(atom) { return none }
+    bonds = node.links.sum(link => link.order) + node.hydrogens + wanted[at]
+    valence = try node.element.valences(charge).first_where(it => (it - bonds).abs() == 1)
+    (at, valence - bonds)
   })
+}
+
+// The one neighbor that has to stay uncharged, for as long as a nitrogen has five bonds.
+fn excuse_of(molecule: Molecule, atom: Size) -> Size? {
+  if not molecule.is_old_nitrogen(atom) { return none }
+  [only] =
+    molecule.neighbors(atom).filter(end => molecule.could_take_charge(atom, end)) else return none
+  only
 }
 
 fn order_changes(order: Int) -> List<Int> {

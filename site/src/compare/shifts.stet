@@ -1,24 +1,24 @@
 // Explains what differs within the shared skeleton: bond orders, charges and hydrogens. Where every
 // atom keeps its hydrogens, and the charges can be drawn as the other side has them, only the
 // drawing differs.
-import ./account { Finding, Kind, is_named }
+import ./account { Finding, Kind, Recharge, is_named }
 import ./matching { Matching }
 import ./overlay { Overlay, Span }
 import ./resonance
 
 // Matched atoms that are joined by bonds whose order differs, or one atom by itself.
-data Region { positions: List<Size>, spans: List<Span> }
+data Region { positions: List<Size>, spans: List<Span>, recharges: List<Recharge> = [] }
 
 // `alternated` has the differing spans that agree once the drawings are alternated.
-pub fn findings(overlay: Overlay, alternated: [Span]) -> List<Finding> {
+pub fn findings(overlay: Overlay, groups: [Finding], alternated: [Span]) -> List<Finding> {
   proved require every span in alternated { overlay.spans.has(span) and span.differs() }
   claim name_each_difference(result, overlay, alternated)
 
   fifth_bonds = overlay.spans.filter(
     span => span.differs() and overlay.fifth_bonds.has(span) and not alternated.has(span)
   )
-  var regions = regions_by_kind(overlay, alternated, fifth_bonds)
-  cancel_charges(edit regions, overlay, alternated)
+  var regions = regions_by_kind(overlay, groups, alternated, fifth_bonds)
+  cancel_charges(edit regions, overlay, groups, alternated)
   add_old_styles(edit regions, overlay, fifth_bonds)
   if not alternated.is_empty() {
     ends = Set.of(alternated.flat_map(span => span.ends()))
@@ -76,7 +76,12 @@ spec fn has_span(regions: Map<Kind, Region>, span: Span) -> Bool {
 
 // Gathers all that still differs once the alternated bonds agree. A nitrogen's fifth bond is kept
 // out, so that it's never taken for part of a real change beside it.
-fn regions_by_kind(overlay: Overlay, alternated: [Span], fifth_bonds: [Span]) -> Map<Kind, Region> {
+fn regions_by_kind(
+  overlay: Overlay,
+  groups: [Finding],
+  alternated: [Span],
+  fifth_bonds: [Span],
+) -> Map<Kind, Region> {
   claim not result.has(:alternated)
   claim every span: Span {
     has_span(result, span)
@@ -98,25 +103,32 @@ fn regions_by_kind(overlay: Overlay, alternated: [Span], fifth_bonds: [Span]) ->
           and any done in clusters[..at] { done.has(span.from) })
     }
 
-    region = Region { positions, spans: changed.filter(span => positions.has(span.from)) }
-    kind = kind_of(overlay, region) else continue
-    rest = region.without(overlay, alternated)
-    if rest.positions.is_empty() { continue }
-    is_redrawn = kind == :charge and is_only_drawn(rest, regions, overlay, alternated)
-    add(edit regions, if is_redrawn { :charge_redrawn } else { kind }, rest)
+    spans = changed.filter(span => positions.has(span.from) and not alternated.has(span))
+    region = Region.among(overlay, positions, spans)
+    if region.positions.is_empty() { continue }
+    kind = kind_of(overlay, region)
+    if kind == :charge {
+      add_charges(edit regions, region, overlay, groups, alternated)
+    } else {
+      add(edit regions, kind, region)
+    }
   }
 
   regions
 }
 
 // Charges that cancel from afar, as past a replaced atom, may also be only a way of drawing.
-fn cancel_charges(edit regions: Map<Kind, Region>, overlay: Overlay, alternated: [Span]) {
+fn cancel_charges(
+  edit regions: Map<Kind, Region>,
+  overlay: Overlay,
+  groups: [Finding],
+  alternated: [Span],
+) {
   claim regions.has(:alternated) == old regions.has(:alternated)
   claim every span: Span { has_span(regions, span) == has_span(old regions, span) }
 
-  cancels = regions.get(:charge) is some(it) and is_only_drawn(it, regions, overlay, alternated)
-  if cancels and regions.swap_remove(:charge) is some(balanced) {
-    add(edit regions, :charge_redrawn, balanced)
+  if regions.swap_remove(:charge) is some(all) {
+    add_charges(edit regions, all, overlay, groups, alternated)
   }
 }
 
@@ -141,20 +153,29 @@ fn add_old_styles(edit regions: Map<Kind, Region>, overlay: Overlay, fifth_bonds
   }
 }
 
-// Whether a region's charges can be drawn away, along with all that's only the drawing so far.
-fn is_only_drawn(
+// A region's charges are only the drawing if they can be drawn away, along with all that's only the
+// drawing so far.
+fn add_charges(
+  edit regions: Map<Kind, Region>,
   region: Region,
-  regions: Map<Kind, Region>,
   overlay: Overlay,
+  groups: [Finding],
   alternated: [Span],
-) -> Bool {
+) {
+  claim regions.has(:alternated) == old regions.has(:alternated)
+  claim every span: Span {
+    has_span(regions, span) == (region.spans.has(span) or has_span(old regions, span))
+  }
+
   so_far = regions.get(:charge_redrawn) else Region { positions: [], spans: [] }
-  region.charge_change(overlay) == 0
-    and resonance.can_be_drawn_away(
-      overlay,
-      so_far.positions + region.positions,
-      so_far.spans + region.spans + alternated,
-    )
+  recharges = resonance.draw_away(
+    overlay,
+    groups,
+    so_far.positions + region.positions,
+    so_far.spans + region.spans + alternated,
+  ) else return add(edit regions, :charge, region)
+  add(edit regions, :charge_redrawn, region)
+  regions[:charge_redrawn].recharges = recharges
 }
 
 fn add(edit regions: Map<Kind, Region>, kind: Kind, region: Region) {
@@ -179,38 +200,26 @@ fn Region.finding(self, overlay: Overlay, kind: Kind) -> Finding {
     kind,
     places: overlay.places_at(@positions.sorted()),
     bonds: @spans.map(span => overlay.ends_of(span)),
+    recharges: @recharges,
   }
 }
 
-// An anchor's hydrogens and its own charge are part of the difference that its group makes.
-fn kind_of(overlay: Overlay, region: Region) -> Kind? {
-  claim result != :alternated and (result is not none or region.spans.is_empty())
-
-  if region.positions.any(at => has_own_hydrogen_change(overlay, at)) { return :hydrogens }
-  is_charged = region.positions.any(at => overlay.charge_change(at) != 0)
-  if region.spans.is_empty() and (not is_charged or overlay.is_anchor(region.positions[0])) {
-    return none
-  }
-
-  if is_charged { :charge } else { :bonds }
-}
-
-fn has_own_hydrogen_change(overlay: Overlay, at: Size) -> Bool {
-  overlay.hydrogen_change(at) != 0 and not overlay.is_anchor(at)
-}
-
-// What still differs once some of the bonds agree.
-fn Region.without(self, overlay: Overlay, agreed: [Span]) -> Region {
-  spans = @spans.filter(span => not agreed.has(span))
-  positions = @positions.filter(at => {
+// What differs among some places, given the spans that do. An anchor's hydrogens and its own charge
+// are part of the difference that its group makes.
+fn Region.among(overlay: Overlay, cluster: [Size], take spans: List<Span>) -> Region {
+  positions = cluster.filter(at => {
     spans.any(span => span.touches(at))
-      or overlay.charge_change(at) != 0
-      or has_own_hydrogen_change(overlay, at)
+      or (not overlay.is_anchor(at)
+        and (overlay.charge_change(at) != 0 or overlay.hydrogen_change(at) != 0))
   })
 
   Region { positions, spans }
 }
 
-fn Region.charge_change(self, overlay: Overlay) -> Int {
-  @positions.sum(at => overlay.charge_change(at))
+fn kind_of(overlay: Overlay, region: Region) -> Kind {
+  if region.positions.any(at => overlay.hydrogen_change(at) != 0 and not overlay.is_anchor(at)) {
+    return :hydrogens
+  }
+
+  if region.positions.any(at => overlay.charge_change(at) != 0) { :charge } else { :bonds }
 }

@@ -1,6 +1,6 @@
 // Checks what's said of bond orders against trying every alternation of both drawings.
 import random
-import ../chemistry/element { DrawnElement }
+import ../chemistry/element { Charge, DrawnElement }
 import ../chemistry/molecule { Atom, Bond, Molecule }
 import ../chemistry/samples {
   alternations, charged_dyes, renumbered, sketched_afresh, wandered, with_group, with_order,
@@ -213,15 +213,61 @@ fn can_be_drawn_away(account: Account, kinds: [Kind]) -> Bool {
   }
 
   real = bonds_listed(account, kind => not kind.is_only_drawing and not kinds.has(kind))
-  our_charges.charge() == left.charge()
-    and [(our_charges, right), (left, their_charges)].any(it => {
-      rights = forms(right, it.1)
-      forms(left, it.0).any(ours => {
-        rights.any(
-          theirs => unlike_bonds(account.matching, ours, theirs).all(bond => real.has(bond))
+  [
+    (made_up(our_charges, account, true), forms(right, right)),
+    (forms(left, left), made_up(their_charges, account, false)),
+  ].any(((lefts, rights)) => lefts.any(ours => {
+    rights.any(theirs => unlike_bonds(account.matching, ours, theirs).all(bond => real.has(bond)))
+  }))
+}
+
+// Every form of one side that's back at its total charge, by way of the atoms that README.md
+// allows.
+fn made_up(recharged: Molecule, account: Account, on_left: Bool, from: Size = 0) -> List<Molecule> {
+  Matching { left, right, places } = account.matching
+  (drawn, other) = if on_left { (left, right) } else { (right, left) }
+  if recharged.charge() == drawn.charge() { return forms(drawn, recharged) }
+  step = if recharged.charge() < drawn.charge() { 1 } else { -1 }
+  var found = List<Molecule>()
+  for at in from..places.size {
+    Place { left: ours, right: theirs } = places[at]
+    (atom, partner) = if on_left {
+      (ours else continue, theirs)
+    } else {
+      (theirs else continue, ours)
+    }
+
+    wanted = Atom {
+      ..drawn.atoms[atom],
+      charge: Charge.of(recharged.atoms[atom].charge + step) else continue,
+    }
+
+    group = account.differences
+        .map(difference => difference.finding)
+        .first_where(
+          it => it.places.has(places[at]) and it.places.any(place => place.pair() is none)
         )
-      })
-    })
+      else continue
+    group_atoms = group.places
+      .filter(place => place.pair() is none)
+      .filter_map(place => if on_left { place.left } else { place.right })
+    is_with_group = group.kind != :replaced
+      and (partner is none or group_atoms.any(it => drawn.is_linked(atom, it)))
+      and group.places.any(place => place.pair() is not none)
+    if (is_with_group and (wanted.charge == 0 or wanted.element != :carbon))
+        or partner.map(it => other.atoms[it]) == wanted {
+      var changed = copy recharged
+      changed.set_atom(atom, wanted)
+      found.append(made_up(changed, account, on_left, from: at + 1).filter(form => {
+        // No nitrogen gains or loses a fifth bond just to make way for the charge.
+        not form.is_old_nitrogen(atom) and drawn.neighbors(atom).all(it => {
+          form.atoms[it] != drawn.atoms[it] or form.bond_count(it) == drawn.bond_count(it)
+        })
+      }))
+    }
+  }
+
+  found
 }
 
 // Two drawings of one compound each, with the charge in different places.

@@ -6,9 +6,12 @@ import ../chemistry/molecule { Molecule }
 const max_spelled_out = 5
 
 // Names each connected group among some atoms, as in "2 × CH₃ and Cl".
-pub fn of(molecule: Molecule, atoms: [Size]) -> Text {
+pub fn of(molecule: Molecule, atoms: [Size], charge_of: fn(Size) -> Int) -> Text {
   var counts = Map<Text, Int>()
-  for group in molecule.pieces_among(atoms) { counts.get_or_insert(name(molecule, group), 0) += 1 }
+  for group in molecule.pieces_among(atoms) {
+    counts.get_or_insert(name(molecule, group) + formula.charge_mark(group.sum(charge_of)), 0) += 1
+  }
+
   listed(counts.map((text, count) => if count == 1 { text } else { "{count} × {text}" }))
 }
 
@@ -26,8 +29,7 @@ fn name(molecule: Molecule, group: [Size]) -> Text {
 
   inner_bonds = molecule.bonds.count(bond => group.has(bond.from) and group.has(bond.to))
   if roots is [root] and inner_bonds < group.size and group.size <= max_spelled_out {
-    charge = group.sum(atom => Int(molecule.atoms[atom].charge))
-    return spelled_out(molecule, group, root).replace("SO₂OH", "SO₃H") + formula.charge_mark(charge)
+    return spelled_out(molecule, group, root).replace("SO₂OH", "SO₃H")
   }
 
   formula.of_part(

@@ -3,7 +3,7 @@ import ../chemistry/smiles
 // The name of all but the first atom.
 fn named(text: Str) -> Text {
   molecule = smiles.read(text)
-  of(molecule, molecule.indexes()[1..])
+  of(molecule, molecule.indexes()[1..], atom => molecule.atoms[atom].charge)
 }
 
 test "small groups are spelled out, and others get a formula" {

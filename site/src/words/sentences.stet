@@ -102,8 +102,14 @@ fn group_change(matching: Matching, finding: Finding) -> Text {
 
   // If one side has nothing to replace, it's the end of a branch that's replaced, anchor and all.
   tips = anchors.filter(_ => finding.kind == :replaced and (lost.is_empty() or gained.is_empty()))
-  before = group_names.of(matching.left, tips.filter_map(place => place.left) + lost)
-  after = group_names.of(matching.right, tips.filter_map(place => place.right) + gained)
+  before = group_names.of(matching.left, tips.filter_map(place => place.left) + lost, atom => {
+    matching.left.atoms[atom].charge + recharge_at(finding, Place { left: atom, right: none })
+  })
+
+  after = group_names.of(matching.right, tips.filter_map(place => place.right) + gained, atom => {
+    matching.right.atoms[atom].charge + recharge_at(finding, Place { left: none, right: atom })
+  })
+
   is_bridge = anchors.size == 2 and anchors.all(place => {
     (lost.is_empty() or carries(matching.left, place.left, lost))
       and (gained.is_empty() or carries(matching.right, place.right, gained))
@@ -125,6 +131,10 @@ fn group_change(matching: Matching, finding: Finding) -> Text {
   }
 }
 
+fn recharge_at(finding: Finding, place: Place) -> Int {
+  finding.recharges.first_where(it => it.place == place)?.by else 0
+}
+
 fn carries(molecule: Molecule, anchor: Size?, group: [Size]) -> Bool {
   molecule.links(anchor else return false).any(atom => group.has(atom))
 }
@@ -140,7 +150,9 @@ fn hydrogen_change(matching: Matching, places: [Place]) -> Text {
 }
 
 fn recharged(matching: Matching, finding: Finding) -> Text {
-  atom_names(matching, finding.places.filter(place => {
+  atom_names(matching, matching.places.filter(place => {
+    if recharge_at(finding, place) != 0 { return true }
+    if not finding.places.has(place) { return false }
     pair = place.pair() else return false
     matching.left.atoms[pair.left].charge != matching.right.atoms[pair.right].charge
       or matching.left.ionic_charge(pair.left) != matching.right.ionic_charge(pair.right)

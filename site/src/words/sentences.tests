@@ -115,9 +115,11 @@ test "a charge isn't called only the drawing if a group has used up a double bon
   ]
 }
 
-test "nor is a charge that has gone with a methyl group to another ring" {
-  lines = told("C[N+]1=CC=CC=C1CCC1=NC=CC=C1Cl", "N=1C=CC=CC=1CCC=1[N+](C)=CC=CC=1Cl")
-  expect lines.has("The charge differs at N2 and N11.")
+test "a charge that has gone with a methyl group to another ring has no line, real or not" {
+  other = each("N=1C=CC=CC=1CCC=1[N+](C)=CC=CC=1Cl", "N1=CC=CC=C1CCC1=[N+](C)C=CC=C1Cl")
+  lines = told("C[N+]1=CC=CC=C1CCC1=NC=CC=C1Cl", other)
+  expect lines.filter(line => not line.starts_with("Double bonds alternate"))
+    == ["The register adds CH₃ at N11.", "The register lacks CH₃ at N2."]
 }
 
 // The real lines in each of the matches that are offered.
