@@ -98,6 +98,14 @@ test "relatives differ by the groups that a chemist would name" {
     == (:isomers, 10, [:moved])
 }
 
+test "two drawings of an oxazine get one verdict and the same groups against a thiazine" {
+  thiazine = "CCN(CC)c1ccc2nc3cc(N(CCCC)CCCC)cc(C)c3[s+]c2c1"
+  expect outcome("CCN(CC)c1ccc2nc3ccc(N(CCCC)CCCC)cc3[o+]c2c1", thiazine)
+    == (:related, 18, [:moved, :replaced, :added])
+  expect outcome("CCN(CC)c1ccc2N=C3C=CC(=[N+](CCCC)CCCC)C=C3Oc2c1", thiazine)
+    == (:related, 18, [:moved, :replaced, :added, :charge])
+}
+
 test "a salt that's drawn with a bond on one side has the same real differences as with ions" {
   para = "Oc1ccc2ccccc2c1N=Nc1ccc(cc1)S(=O)(=O)"
   meta = "Oc1ccc2ccccc2c1N=Nc1cccc(c1)S(=O)(=O)"

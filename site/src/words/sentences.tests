@@ -145,4 +145,18 @@ test "a pyridine's N-methyl ion has one real line, however its ring is alternate
   expect real_lines("OC1=CC=CC=N1", ion) == [["The register adds CH₃ at N7."]]
 }
 
+test "a group has moved, wherever its charge is drawn" {
+  azure_a =
+    each("CN(C)c1ccc2N=C3C=CC(=[NH2+])C=C3Sc2c1.[Cl-]", "CN(C)c1ccc2nc3ccc(N)cc3[s+]c2c1.[Cl-]")
+
+  expect real_lines(azure_a, "CN(C)c1ccc2nc3cc(N)ccc3[s+]c2c1.[Cl-]")
+    == [["NH₂ has moved from C12 to C11."]]
+}
+
+test "so has an azoxy dye's oxygen, with its charges or without" {
+  left = each("c1ccccc1N=[N+]([O-])c1ccc(Br)cc1", "c1ccccc1N=N(=O)c1ccc(Br)cc1")
+  right = each("c1ccccc1[N+]([O-])=Nc1ccc(Br)cc1", "c1ccccc1N(=O)=Nc1ccc(Br)cc1")
+  for lines in real_lines(left, right) { expect lines == ["O has moved from N8 to N7."] }
+}
+
 expect letter(0) == "A" and letter(25) == "Z" and letter(26) == "A2"
