@@ -2,7 +2,8 @@ import random
 import ../chemistry/element { DrawnElement }
 import ../chemistry/molecule { Atom }
 import ../chemistry/samples {
-  disturbed, odd_molecule, random_molecule, renumbered, sketched_afresh,
+  charged_dyes, disturbed, odd_molecule, random_molecule, renumbered, sketched_afresh, wandered,
+  with_group,
 }
 import ../chemistry/smiles
 import ./account { Kind }
@@ -267,6 +268,46 @@ test "a match has one cost and one verdict, however its molecules are sketched" 
     one = Sides(left, right).standard_matches()
     other = Sides(sketched_afresh(left, at), sketched_afresh(right, at + 1)).standard_matches()
     expect one.cost == other.cost and one.accounts.map(verdict.of) == other.accounts.map(verdict.of)
+  }
+}
+
+fn moves_in(account: Account) -> Int { account.differences.count(it => it.finding.kind == :moved) }
+
+// Returns how many groups have moved, which has to be the same in every match of either drawing.
+fn expect_one_answer(left: Molecule, right: Molecule, seed: Int) -> Int {
+  ours = sketched_afresh(wandered(left, seed, may_part: seed % 2 == 0), seed)
+  theirs = sketched_afresh(wandered(right, seed + 1, may_part: seed % 3 == 0), seed + 1)
+  (one, other) = (compared(left, right), compared(ours, theirs))
+  expect one.verdict == other.verdict
+  moves = moves_in(one.accounts[0])
+  expect (one.accounts + other.accounts).all(account => moves_in(account) == moves)
+  moves
+}
+
+const movable: List<Text> = [
+  "N", "N(C)C", "N(CCCC)CCCC", "O", "OC", "Cl", "N(=O)=O", "[N+](=O)[O-]",
+]
+
+test "a moved group and its verdict stay, however either dye is drawn" (seed: u32) {
+  set_time_limit(240s)
+  var rng = random.new(seed)
+  dye = smiles.read(charged_dyes[rng.below(charged_dyes.size)])
+  var spots = dye.indexes().filter(at => dye.hydrogens(at) == 1)
+  rng.shuffle(edit spots)
+  groups = [0, 1].map(_ => smiles.read(movable[rng.below(movable.size)]))
+  (left, right) = (with_group(dye, spots[0], groups[0]), with_group(dye, spots[1], groups[0]))
+  moves = expect_one_answer(left, right, seed)
+  expect moves == Int(not duplicates.find(left, right, []) is some(_))
+  _ = expect_one_answer(left, with_group(right, spots[2], groups[1]), seed)
+}
+
+test "so they do between any two small molecules, with any charges" (seed: u32) {
+  set_time_limit(240s)
+  for turn in 0..10 {
+    (at, size) = (Int(seed) + turn, 4 + turn)
+    _ = expect_one_answer(random_molecule(at, size), random_molecule(at + 20, size), at)
+    (left, right) = (odd_molecule(at, size), odd_molecule(at + 20, size))
+    if not left.has_fault() and not right.has_fault() { _ = expect_one_answer(left, right, at) }
   }
 }
 
