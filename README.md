@@ -10,7 +10,7 @@ A web page that matches two drawings of dye molecules atom by atom, and tells a 
 
 ## An open question
 
-Should "Only groups" also leave out a "Hydrogen" line that changes the number of hydrogens, as between indigo and its reduced form? The ticket for the switch leaves out every "Hydrogen" line, but the brief has the listed differences account exactly for the difference in atom counts. For now the brief wins, and such a line stays.
+Should a donor and an acceptor get one verdict, whether they're drawn neutral or as ions? They're the "Same compound", and a way of drawing isn't meant to change a verdict. But a reduced dye is never called a salt, and that goes by the charge that's drawn on the largest piece. So a quinone beside two sodium atoms is a salt of the quinone, and its dianion beside two sodium ions isn't. For now the rule on reduced dyes wins.
 
 ## Using it
 
@@ -32,6 +32,7 @@ The proofs are about what the page works out, and not about what it draws, or wh
 - **Matched atoms are the same element, and are paired one to one.** This is proved of every match, pinned or not. So is that two matched atoms are bonded in both drawings or in neither, apart from bonds to sodium and potassium, and that a pair of atoms is refused only if it would break one of these rules.
 - **Moving or mirroring a drawing never changes the verdict.** This is proved of moving an atom, and of shifting, turning or mirroring a drawing. That the Move tool and the Turn and Mirror buttons make just those changes is only tested.
 - **Without pins, the verdict doesn't depend on the order in which you drew the atoms and bonds, or on how you alternated the rings,** even when the search stops early. This is proved of "Same compound", and only tested of the other verdicts.
+- **Without pins, drawing either molecule another way, as the same compound, never changes the verdict, or how many groups have moved.** This is only tested, and has the one exception in the open question above.
 - **Two dyes that differ only in the length of one chain between rings share all but one stretch of that chain.** This is only tested, as is that they share their rings when a group or the counterion differs too.
 - **A pin never changes the verdict, except from "little" to "much in common".** This is proved, and so is that pins which force a poorer match don't even do that. That they do it just when they lead to a simpler match with much in common is only tested.
 - **Swapping the two sides never changes the verdict,** with or without pins. This is proved. That the same matches are offered is only tested.
@@ -75,7 +76,8 @@ The rest is only tested too: reading SMILES and lists, the search for a shared s
 - Those three verdicts and "Same compound" are settled on the two molecules alone, so it doesn't matter if the search for a match stops early. A match shows a salt by itself only if it pairs two such pieces whole.
 - An atom with too many bonds is ringed in red, and that verdict comes before any other.
 - Two compounds have "much in common" if at least half of the larger one's drawn atoms are matched, or are in a group that only moved.
-- The match that's shown is the simplest to explain of those that were found, which isn't always the largest. The verdict goes by the simplest match too, so fluorescein and curcumin have "little in common", though a match that cuts through rings covers just over half. A search keeps up to 24 equally good matches.
+- A group has moved if the same atoms, with the same hydrogens, hang the same way from another spot. Charges have no say. It's named without a charge that it has on one side only, and unless that has merely wandered, it's on a "Charge" line.
+- The match that's shown is the simplest to explain of those that were found, which isn't always the largest. The verdict goes by the simplest match too, so fluorescein and curcumin have "little in common", though a match that cuts through rings covers just over half. A search keeps up to 24 equally good matches, and of those, the ones with the most moved groups are offered.
 - Chains between rings are also matched from both of their ends, if the longer has the shorter one's elements with a stretch put in. One atom of the shorter chain is then replaced, since matched atoms are bonded in both drawings or in neither. What hangs from that atom is still shared, as a ketone's oxygen is.
   - Such a match has to cover two thirds of the smaller dye, and is shown unless another is simpler. So a ring atom that's replaced as well, or a stretch that brings a ring with it, may be told another way.
   - Two rings that are bonded directly have no chain, so biphenyl and stilbene can't share both rings whole.

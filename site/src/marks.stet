@@ -49,7 +49,7 @@ pub fn on(side: Side, account: Account) -> List<Mark> {
 
 fn mark_of(finding: Finding, side: Side, molecule: Molecule) -> Mark {
   matched = finding.places.filter_map(place => place.pair()).map(pair => side.atom_in(pair))
-  if matched.size == finding.places.size {
+  if matched.size == finding.places.size or finding.kind == :charge {
     bonds = molecule.bonds.filter(bond => {
       finding.bonds.any(((a, b)) => bond.joins(side.atom_at(a) else -1, side.atom_at(b) else -1))
     })

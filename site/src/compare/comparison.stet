@@ -191,15 +191,18 @@ fn Sides.compare(self, pins: [Pair]) -> Comparison {
 
 data Best { accounts: List<Account>, cost: Int, is_exhaustive: Bool }
 
-// The verdict is settled on the standard forms, which know nothing of how the two were sketched. So
-// of two matches that symmetry makes alike, they may give the one whose bonds are drawn less alike.
-// The drawings only get to choose among matches that are as simple, and have the same verdict.
+// The verdict is settled on the standard forms, which know nothing of how the two were sketched,
+// and so is how many groups have moved. Of two matches that symmetry makes alike, they may give the
+// one whose bonds are drawn less alike. The drawings only get to choose among matches that are as
+// simple, and that agree on both.
 fn Sides.free_matches(self) -> Best {
   claim @is_judged_by_cost(result)
   claim if are_duplicates(@left, @right, []) { result.cost == 0 }
 
   settled = @standard_matches()
   settled_verdict = verdict.of(settled.accounts[0])
+  gist = settled.accounts.map(gist_of).filter(it => it.0 == settled_verdict).max_by(it => it.1)
+    else panic("the first has that verdict")
   drawn = Skeletons { left: @left_nodes, right: @right_nodes }
   matches = settled.accounts.map(account => account.matching.pairs())
   shared = @left.pieces_among(matches[0].map(pair => pair.left))
@@ -207,12 +210,17 @@ fn Sides.free_matches(self) -> Best {
   var best = settled
   if not pieces.is_empty() {
     likest = @simplest(@matchings(drawn.proposals(pieces)), best.is_exhaustive)
-    if likest.cost <= best.cost and verdict.of(likest.accounts[0]) == settled_verdict {
+    if likest.cost <= best.cost and likest.accounts.any(account => gist_of(account) == gist) {
       best = likest
     }
   }
 
-  Best { ..best, accounts: best.accounts.filter(account => verdict.of(account) == settled_verdict) }
+  Best { ..best, accounts: best.accounts.filter(account => gist_of(account) == gist) }
+}
+
+// The verdict that a match would give, and how many groups have moved in it.
+fn gist_of(account: Account) -> (Verdict, Int) {
+  (verdict.of(account), account.differences.count(it => it.finding.kind == :moved))
 }
 
 fn Sides.standard_matches(self) -> Best {

@@ -66,13 +66,14 @@ fn is_tip(overlay: Overlay, at: Size) -> Bool {
 }
 
 // Whether the very group that one site loses is what another gains, held on in the same way.
+// Charges and bond orders have no say, since one compound can be drawn with them in many places.
 fn is_move(overlay: Overlay, from: Site, to: Site) -> Bool {
   if not from.gained.is_empty() or not to.lost.is_empty() { return false }
   if from.lost.size != to.gained.size { return false }
-  if (from.anchors + to.anchors).any(at => overlay.charge_change(at) != 0) { return false }
-  before = cut_out(overlay.left, from.lost, keeps_stubs: true)
-  after = cut_out(overlay.right, to.gained, keeps_stubs: true)
-  before.sum(node => node.charge) == after.sum(node => node.charge) and are_alike(before, after)
+  are_alike(
+    cut_out(overlay.left, from.lost, keeps_stubs: true),
+    cut_out(overlay.right, to.gained, keeps_stubs: true),
+  )
 }
 
 // Whether a group with a ring hangs from the same atom by another of its own, as when 1-naphthyl

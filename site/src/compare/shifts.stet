@@ -2,7 +2,7 @@
 // atom keeps its hydrogens, and the charges can be drawn as the other side has them, only the
 // drawing differs.
 import ./account { Finding, Kind, Recharge, is_named }
-import ./matching { Matching }
+import ./matching { Matching, Place }
 import ./overlay { Overlay, Span }
 import ./resonance
 
@@ -19,6 +19,7 @@ pub fn findings(overlay: Overlay, groups: [Finding], alternated: [Span]) -> List
   )
   var regions = regions_by_kind(overlay, groups, alternated, fifth_bonds)
   cancel_charges(edit regions, overlay, groups, alternated)
+  add_moved_charges(edit regions, overlay, groups)
   add_old_styles(edit regions, overlay, fifth_bonds)
   if not alternated.is_empty() {
     ends = Set.of(alternated.flat_map(span => span.ends()))
@@ -132,6 +133,45 @@ fn cancel_charges(
   }
 }
 
+// A moved group's line says nothing of a charge that it has on one side only. If that hasn't been
+// drawn away, and hasn't just gone to another group, it's a real difference, with the bonds beside
+// it.
+fn add_moved_charges(edit regions: Map<Kind, Region>, overlay: Overlay, groups: [Finding]) {
+  claim regions.has(:alternated) == old regions.has(:alternated)
+  claim every span: Span { has_span(regions, span) == has_span(old regions, span) }
+
+  drawn_away = regions.get(:charge_redrawn)?.recharges.map(it => it.place) else []
+  recharged = groups.filter(group => {
+    group.kind == :moved
+      and charge_gained(overlay, group.places.filter(place => place.pair() is none)) != 0
+      and not group.places.any(place => drawn_away.has(place))
+  })
+
+  if recharged.is_empty() { return }
+  rebonded = overlay.places_at(regions.get(:bonds)?.positions else [])
+  beside = groups.filter(it => it.kind != :replaced and it.places.any(place => rebonded.has(place)))
+  concerned = groups.filter(group => recharged.has(group) or beside.has(group))
+  if concerned.sum(group => charge_gained(overlay, group.places)) == 0 { return }
+  positions = List.filled_by(overlay.places.size, Size).filter(at => {
+    place = overlay.places[at]
+    recharged.any(group => group.places.has(place))
+      and (overlay.is_paired(at) or charge_gained(overlay, [place]) != 0)
+  })
+
+  add(edit regions, :charge, Region { positions, spans: [] })
+  if recharged.any(group => beside.has(group)) and regions.swap_remove(:bonds) is some(bonds) {
+    add(edit regions, :charge, bonds)
+  }
+}
+
+// How much more charge the right molecule has at some places, matched or not.
+fn charge_gained(overlay: Overlay, places: [Place]) -> Int {
+  places.sum(place => {
+    (place.right.map(atom => overlay.right[atom].charge) else 0)
+      - (place.left.map(atom => overlay.left[atom].charge) else 0)
+  })
+}
+
 // The atoms of a salt or a nitrogen group that one side draws with a bond, and the other with
 // charges.
 fn add_old_styles(edit regions: Map<Kind, Region>, overlay: Overlay, fifth_bonds: [Span]) {
@@ -198,7 +238,7 @@ fn Region.finding(self, overlay: Overlay, kind: Kind) -> Finding {
 
   Finding {
     kind,
-    places: overlay.places_at(@positions.sorted()),
+    places: overlay.places_at(Set.of(@positions).keys().sorted()),
     bonds: @spans.map(span => overlay.ends_of(span)),
     recharges: @recharges,
   }

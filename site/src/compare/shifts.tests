@@ -270,6 +270,23 @@ fn made_up(recharged: Molecule, account: Account, on_left: Bool, from: Size = 0)
   found
 }
 
+// Whether the "Charge" line names an atom of a moved group, whose charge then has to differ.
+fn lists_a_moved_charge(account: Account) -> Bool {
+  Matching { left, right, .. } = account.matching
+  findings = account.differences.map(difference => difference.finding)
+  named = findings.filter(it => it.kind == :charge).flat_map(it => it.places)
+  unmatched = named.filter(place => place.pair() is none)
+  for place in unmatched {
+    group = findings.first_where(it => it.kind == :moved and it.places.has(place))
+      else panic("only a moved group's atoms are named")
+    atoms = group.places.filter(it => it.pair() is none)
+    expect atoms.filter_map(it => it.left).sum(atom => left.ionic_charge(atom))
+      != atoms.filter_map(it => it.right).sum(atom => right.ionic_charge(atom))
+  }
+
+  not unmatched.is_empty()
+}
+
 // Two drawings of one compound each, with the charge in different places.
 const wanderers: List<(Text, Text)> = [
   ("[NH2+]=CC=CNC", "NC=CC=[NH+]C"),
@@ -297,7 +314,7 @@ test "a moved charge is called only the drawing just when it can be drawn away" 
   for account in comparison.accounts + as_numbered {
     kinds = account.differences.map(difference => difference.finding.kind)
     if kinds.has(:charge_redrawn) { expect can_be_drawn_away(account, [:charge_redrawn]) }
-    if kinds.has(:charge) {
+    if kinds.has(:charge) and not lists_a_moved_charge(account) {
       expect not can_be_drawn_away(account, [:charge_redrawn, :charge])
     }
   }

@@ -69,6 +69,13 @@ test "a reduced dye, a moved hydrogen and a salt that's drawn with a bond keep t
   expect verdict_on(methyl_orange + "[O-].[Na+]", methyl_orange + "O[Na]") == :same
 }
 
+test "a reduced dye isn't a salt, even if its donor lets it be drawn as one" {
+  (neutral, ions) = ("O=C1C=CC(=O)c2ccccc12.[Na].[Na]", "[O-]c1ccc([O-])c2ccccc12.[Na+].[Na+]")
+  expect verdict_on(neutral, ions) == :same
+  expect verdict_on(neutral, "O=C1C=CC(=O)c2ccccc12") == :salts
+  expect verdict_on(ions, "O=C1C=CC(=O)c2ccccc12") == :related
+}
+
 test "any of the largest pieces may serve, but no smaller one, and a fault comes first" {
   expect verdict_on(each("CCO.CCN", "CCN.CCO"), each("CCS.CC[O-]", "CC[O-].CCS")) == :salts
   expect verdict_on("CCO.CCCN", "CCO") == :distant

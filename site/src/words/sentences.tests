@@ -119,7 +119,7 @@ test "a charge that has gone with a methyl group to another ring has no line, re
   other = each("N=1C=CC=CC=1CCC=1[N+](C)=CC=CC=1Cl", "N1=CC=CC=C1CCC1=[N+](C)C=CC=C1Cl")
   lines = told("C[N+]1=CC=CC=C1CCC1=NC=CC=C1Cl", other)
   expect lines.filter(line => not line.starts_with("Double bonds alternate"))
-    == ["The register adds CH₃ at N11.", "The register lacks CH₃ at N2."]
+    == ["CH₃ has moved from N2 to N11."]
 }
 
 // The real lines in each of the matches that are offered.
@@ -157,6 +157,12 @@ test "so has an azoxy dye's oxygen, with its charges or without" {
   left = each("c1ccccc1N=[N+]([O-])c1ccc(Br)cc1", "c1ccccc1N=N(=O)c1ccc(Br)cc1")
   right = each("c1ccccc1[N+]([O-])=Nc1ccc(Br)cc1", "c1ccccc1N(=O)=Nc1ccc(Br)cc1")
   for lines in real_lines(left, right) { expect lines == ["O has moved from N8 to N7."] }
+}
+
+test "a moved group is named with a charge that's its own, and one that it gains has a line" {
+  expect told("O1NCC([O-])CCC1", "O1NCCC([O-])CC1") == ["O⁻ has moved from C4 to C6."]
+  expect told("O1NCC(=O)CCC1", "O1NCCC([O-])CC1")
+    == ["O has moved from C4 to C6.", "The charge differs at O9."]
 }
 
 expect letter(0) == "A" and letter(25) == "Z" and letter(26) == "A2"
