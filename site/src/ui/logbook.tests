@@ -1,5 +1,8 @@
 import test_tabs { BrowserTab, css, role, wait }
-import ./visits { open_page, open_pair }
+import ../drawing/camera { sheet_width }
+import ../drawing/point { Point }
+import ../examples { Example }
+import ./visits { enter_smiles, open_page, open_pair }
 
 with test_tabs
 
@@ -75,6 +78,43 @@ test "a pair is no longer shown as recorded once a molecule changes, but is if i
   expect tab.is_visible("Recorded as")
   tab.click("Copy the catalog's")
   expect tab.is_visible("Record this pair as") and rows(tab) == [first_row]
+}
+
+// Drags the pointer between two points of the opening pair's alizarin.
+fn stroke(tab: BrowserTab, from: Point, to: Point) {
+  scale = tab.bounding_box(css("#left")).width / sheet_width
+  tab.point_at(css("#left"), from.x * scale, from.y * scale)
+  tab.pointer_down()
+  tab.point_at(css("#left"), to.x * scale, to.y * scale)
+  tab.pointer_up()
+}
+
+test "a pair has its record again once an erased bond is drawn back" {
+  tab = open_page()
+  tab.type("Note for the record", "jar 7")
+  tab.click("Relatives")
+  points = Example.moved.bench().left.drawing.points
+  tab.click(role(:tab, "Sketch"))
+  tab.click("Erase")
+  stroke(tab, (points[0] + points[1]) * 0.5, (points[0] + points[1]) * 0.5)
+  expect tab.is_visible("Record this pair as") and tab.value("Note for the record") == ""
+  tab.click("Bond")
+  stroke(tab, points[0], points[1])
+  expect tab.texts(css(".formula"))[0] == "C₁₄H₈O₄"
+  expect tab.texts(css(".decision [aria-pressed=true]")) == ["Relatives"]
+  expect tab.value("Note for the record") == "jar 7"
+  tab.click("Drawing error")
+  expect rows(tab) == ["Alizarin / Quinizarin | Drawing error | Isomers | jar 7"]
+}
+
+test "a slip of the pen keeps its record in another order, but not once it's corrected" {
+  tab = open_page()
+  tab.click("A slip of the pen")
+  tab.click("Drawing error")
+  enter_smiles(tab, "catalog", "O=N(=O)C1=C(O)C2=CC=CC=C=2C(N(=O)=O)=C1")
+  expect tab.is_visible("Recorded as")
+  enter_smiles(tab, "catalog", "OC1=C(C=C(N(=O)=O)C2=CC=CC=C12)N(=O)=O")
+  expect tab.is_visible("Record this pair as") and rows(tab).size == 1
 }
 
 test "the list says that 3D form is unchecked, and a deleted record can be restored" {

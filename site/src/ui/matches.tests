@@ -136,6 +136,35 @@ test "a decision shows in its row, in every tab, and outlasts the lists" {
   expect tab.texts(css(".logbook tbody td"))[..2] == ["Alizarin, pure / R-1", "Relatives"]
 }
 
+const sudan = "Oc1ccc2ccccc2c1N=Nc1ccccc1"
+const sudan_reordered = "c1ccccc1N=Nc1c(O)ccc2ccccc12"
+
+fn downloaded_decision(tab: BrowserTab) -> Text {
+  tab.click("Download the whole table")
+  csv.rows((tab.downloads().last() else panic("it was downloaded")).text(), ',')[1][8]
+}
+
+test "a register that's exported again in another order keeps its decisions" {
+  set_time_limit(120s)
+  tab = open_lists(
+    catalog: "Name,SMILES\nSudan I,{sudan}",
+    register: "Name,SMILES\nSudan I,{sudan_reordered}",
+  )
+
+  choose(tab, 1)
+  tab.click("Duplicates")
+  tab.click("New pair")
+  paste_list(tab, "register", "Name,SMILES\nSudan I,{sudan}")
+  expect rows(tab) == ["2|Sudan I|2|Sudan I|Same compound|Duplicates"]
+  expect downloaded_decision(tab) == "Duplicates"
+  choose(tab, 1)
+  expect tab.texts(css(".decision [aria-pressed=true]")) == ["Duplicates"]
+
+  paste_list(tab, "register", "Name,SMILES\nSudan I,O=C1C=Cc2ccccc2C1=NNc1ccccc1")
+  expect rows(tab) == ["2|Sudan I|2|Sudan I|Same skeleton, hydrogen moved|"]
+  expect downloaded_decision(tab) == ""
+}
+
 test "the table stays when a list is refused, and follows one that's taken" {
   set_time_limit(120s)
   tab = open_lists()

@@ -11,15 +11,17 @@ pub fn open_page() -> BrowserTab {
 // Enters two molecules as SMILES, and compares them.
 pub fn open_pair(catalog: Str, register: Str) -> BrowserTab {
   tab = open_page()
-  tab.click(role(:tab, "Sketch"))
-  for (side, text) in [("catalog", catalog), ("register", register)] {
-    tab.click("SMILES for the {side}")
-    tab.paste(css("dialog input"), text)
-    tab.click("Draw it")
-  }
-
+  enter_smiles(tab, "catalog", catalog)
+  enter_smiles(tab, "register", register)
   tab.click(role(:tab, "Compare"))
   tab
+}
+
+pub fn enter_smiles(tab: BrowserTab, side: Str, text: Str) {
+  tab.click(role(:tab, "Sketch"))
+  tab.click("SMILES for the {side}")
+  tab.paste(css("dialog input"), text)
+  tab.click("Draw it")
 }
 
 // Pastes the whole catalog or the whole register.
