@@ -79,6 +79,26 @@ test "a row has a record's decision just when the record is about the pair that 
   }
 }
 
+test "every spelling of a compound has its newest record, and no other compound has" {
+  spellings = ["CS(=O)(=O)O[Na]", "[Na+].[O-]S(C)(=O)=O", "[Na]O[S+]([O-])(C)=O", "COS(=O)O[Na]"]
+  list = "Name,SMILES" + spellings.map(text => "\nA,{text}").join("")
+  survey = surveyed(list, list)
+  duplicates = List.filled_by(survey.rows.size, Size).filter(at => {
+    survey.rows[at].catalog != 3 and survey.rows[at].register != 3
+  })
+
+  (newer, older) = (each(duplicates), each(duplicates))
+  decisions = Decisions.of(survey, [
+    record_of(pair_at(survey, newer), :duplicates),
+    record_of(pair_at(survey, older), :relatives),
+  ])
+
+  for at, row in survey.rows {
+    expected: Decision? = if duplicates.has(at) { :duplicates } else { none }
+    expect decisions.on(row)?.decision == expected
+  }
+}
+
 test "rows are sifted by words, by finding and by whether a pair is undecided" {
   survey = surveyed(small_catalog, small_register)
   decisions = Decisions.of(survey, [record_of(pair_at(survey, 1), :relatives)])
