@@ -84,7 +84,8 @@ The rest is only tested too: reading SMILES and lists, the search for a shared s
 - The search has a limit on its steps, which large and unlike dyes can reach. The page then says so. Without pins, the search starts from the middle of each molecule, and stops at the same point however they were sketched. The searches for a standard form, for a duplicate, for alternations and for a charge's way have no limit, and a dense tangle of bonds that's like no dye, such as twelve atoms all bonded to one another, can stall them. A pair is only saved once it has been compared, so the page then opens again with its records, and without the last change.
 - A pair is always searched from the smaller molecule's side, whichever sheet it's on.
 - The match and its lines follow the pins. Pins that force a poorer match are pointed out, and so is a match that by itself would give another verdict: beside the verdict, in the record and in the CSV. Older records keep their text. That pins which agree with a best match never force a poorer one is only tested, unless the two are duplicates.
-- The decision is the chemist's, but one that goes against the verdict is questioned first. A pair has one record, and is the same pair while its names and its molecules are unchanged. The record has the pins, the differences and any cautions as they were when she last pressed a decision. When it's reopened, it may show another equally good match.
+- The decision is the chemist's, but one that goes against the verdict is questioned first. A pair has one record, with the drawings, the pins, the differences and any cautions as they were when she last pressed a decision. When it's reopened, it may show another equally good match.
+- A pair is the same pair while both names are unchanged, and each side is the "Same compound" as before. A drawing with too many bonds must have the same atoms, bonds and charges, in any order, so correcting it makes another pair. If older records belong to one pair, all are listed, and the newest counts: it's the one that's shown, and that a new decision replaces.
 - A drawing has up to 80 atoms of C, N, O, S, P, F, Cl, Br, I, Na and K, each with a charge from −1 to +1. So metal complexes, isotopes and radicals can't be drawn. Cages and large rings from SMILES may need tidying by hand.
 - From 360 pixels up, each number in the list of differences stands under its own element. If they don't all fit, the list scrolls sideways, and the page doesn't.
 - Both downloads begin with a byte order mark.
@@ -105,7 +106,7 @@ The rest is only tested too: reading SMILES and lists, the search for a shared s
   - Each tab matches the lists in a worker. Two lists of 1,000 dyes take one to three seconds. Cages that are like no dye can stall the matching, as they do the sheets. There's then no table, but the page works, and the list can be replaced or removed.
 - The table has a row for each pair whose verdict is "Same compound", "hydrogen moved", "another salt or hydrate" or "Isomers", and a lone row for each entry that's in no such pair. Rows go by the catalog's order, then that order of verdicts, then the register's order, and the register's lone rows come last. Each catalog entry is counted once, under its first row's finding.
   - The search reads what the table shows. "Only undecided pairs" hides the lone rows too. A text of over 300 bytes is cut short in the table, but not in the download.
-- Choosing a row opens its entries, or the pair's record if it has one. A row is chosen by its finding, so that column can't be hidden. As on the sheets, a record goes by both names and both molecules, so rows that repeat them share it. Sketching never changes a list, and changing a list never changes a record.
+- Choosing a row opens its entries, or the pair's record if it has one. A row is chosen by its finding, so that column can't be hidden. As on the sheets, a record goes by both names and both compounds, so rows that repeat them share it. Sketching never changes a list, and changing a list never changes a record.
 - The download has every row, whatever is filtered, with the SMILES as they were given. The one exception is a cell that a spreadsheet could run as a formula, such as `=C`, which gets an apostrophe in front.
 
 ## The code

@@ -2,6 +2,7 @@
 import json { Json }
 import ./chemistry/molecule { Molecule, after_removing, max_atoms }
 import ./compare/comparison { Comparison, compare }
+import ./compare/identity { Identities }
 import ./compare/matching { Matching, Pair, Place, Refusal }
 import ./drawing/drawing { Change, Drawing }
 
@@ -36,6 +37,19 @@ pub data Bench {
 }
 
 pub Bench is Json
+
+// A pair is the same pair for as long as its names and its compounds are, however it's drawn, moved
+// or pinned.
+pub data EntryKey { name: Text, identity: Text }
+pub data PairKey { left: EntryKey, right: EntryKey }
+
+pub fn Entry.key(self, identities: Identities) -> EntryKey {
+  EntryKey { name: @name, identity: identities.of(@drawing.molecule) }
+}
+
+pub fn Bench.key(self, identities: Identities = Identities()) -> PairKey {
+  PairKey { left: @left.key(identities), right: @right.key(identities) }
+}
 
 // All that a comparison is told. There are no coordinates in it.
 pub data Question { left: Molecule, right: Molecule, pins: List<Pair> }

@@ -1,9 +1,10 @@
 // What the chemist has decided about a pair, kept with the drawings and with what the page found.
 import csv
 import json { Json }
-import ./bench { Bench, Entry }
+import ./bench { Bench, Entry, PairKey }
 import ./chemistry/formula
 import ./compare/comparison { Comparison }
+import ./compare/identity { Identities }
 import ./compare/verdict { Verdict }
 import ./words/sentences
 
@@ -67,13 +68,10 @@ pub fn Record.new(
   }
 }
 
-// A pair is still the same pair once it has been pinned, or its drawings have been moved.
-pub fn Record.is_about(self, bench: Bench) -> Bool {
-  are_alike(@bench.left, bench.left) and are_alike(@bench.right, bench.right)
-}
-
-fn are_alike(a: Entry, b: Entry) -> Bool {
-  a.name == b.name and a.drawing.molecule == b.drawing.molecule
+// The names are looked at first, since they rule out most records at no cost.
+pub fn Record.is_about(self, pair: PairKey, identities: Identities) -> Bool {
+  Bench { left, right, .. } = @bench
+  (left.name, right.name) == (pair.left.name, pair.right.name) and @bench.key(identities) == pair
 }
 
 // The decision is the chemist's, but one that goes against the verdict is questioned first.

@@ -31,8 +31,9 @@ test "with only groups, a record has the lines that are listed, and then how man
 
 test "the same molecules under another name are another pair" {
   bench = Bench { left: entry("No. 114", "CO"), right: entry("R-7", "CO") }
-  expect record_of(bench).is_about(bench)
-  expect not record_of(bench).is_about(Bench { ..bench, left: entry("No. 115", "CO") })
+  expect record_of(bench).is_about(bench.key(), Identities())
+  expect not record_of(bench)
+    .is_about(Bench { ..bench, left: entry("No. 115", "CO") }.key(), Identities())
 }
 
 // The slow model: whether the atoms that are left can be paired, charge for charge and bond for
@@ -88,9 +89,11 @@ test "a record is about a pair just when each side is the same compound, or the 
       }
 
       on_left = Record { ..recorded, bench: Bench { left: unplaced(before), right: other } }
-      expect on_left.is_about(Bench { left: unplaced(after), right: other }) == is_same
+      expect on_left.is_about(Bench { left: unplaced(after), right: other }.key(), Identities())
+        == is_same
       on_right = Record { ..recorded, bench: Bench { left: other, right: unplaced(before) } }
-      expect on_right.is_about(Bench { left: other, right: unplaced(after) }) == is_same
+      expect on_right.is_about(Bench { left: other, right: unplaced(after) }.key(), Identities())
+        == is_same
     }
   }
 }

@@ -46,6 +46,15 @@ pub fn form_of_piece(nodes: [Node], piece: [Size]) -> Form {
   form_of(alone, least_order(alone, quick_ranks(alone)))
 }
 
+// No two forms have one text.
+pub fn text_of(form: Form) -> Text {
+  form
+    .map(((look, links)) => {
+      "{look.0},{look.1},{look.2},{look.3}:{links.map(atom => "{atom}").join(",")}"
+    })
+    .join(" ")
+}
+
 // An order that's standard for all but some cages, and is found without trying any ties.
 pub fn quick_order(nodes: [Node]) -> List<Size> { some_order(nodes, quick_ranks(nodes)) }
 
@@ -79,14 +88,21 @@ fn reordered(nodes: [Node], order: [Size]) -> List<Node> {
 
 // The largest piece comes first.
 fn order_of(nodes: [Node]) -> List<Size> {
+  pieces_of(nodes)
+    .map(atoms => order_of_piece(reordered(nodes, atoms)).map(at => atoms[at]))
+    .sorted_by(piece => (-piece.size, form_of(nodes, piece)))
+    .flatten()
+}
+
+pub fn pieces_of(nodes: [Node]) -> List<List<Size>> {
   var pieces = List<List<Size>>()
   for first in 0..nodes.size {
-    if pieces.any(piece => piece.has(first)) { continue }
-    atoms = shells_around(nodes, first).flatten()
-    pieces.push(order_of_piece(reordered(nodes, atoms)).map(at => atoms[at]))
+    if not pieces.any(piece => piece.has(first)) {
+      pieces.push(shells_around(nodes, first).flatten())
+    }
   }
 
-  pieces.sorted_by(piece => (-piece.size, form_of(nodes, piece))).flatten()
+  pieces
 }
 
 // The atoms nearest the middle come first. A search begins with them, and two dyes that have much

@@ -2,29 +2,33 @@
 import csv
 import fields
 import text_search
-import ../bench { Bench, Entry }
-import ../chemistry/molecule { Molecule }
+import ../bench { Bench, Entry, EntryKey }
+import ../compare/identity { Identities }
 import ../drawing/layout
 import ../records { Decision, Record }
 import ./survey { Member, Row, Survey }
 
 pub data Recorded { decision: Decision, note: Text }
 
-// Finds a row's record without comparing molecules. Each name and molecule that a record has gets a
-// number, which a list's entry shares if it has that name and that molecule.
+// Finds a row's record without comparing molecules. Each name and compound that a record has gets a
+// number, which a list's entry shares if it has that name and that compound.
 pub type Decisions {
   catalog: List<Size?>,
   register: List<Size?>,
   recorded: Map<(Size, Size), Recorded>,
 }
 
-type Numbers = Map<(Text, Molecule), Size>
+type Numbers = Map<EntryKey, Size>
 
-pub fn Decisions.of(survey: Survey, newest_first: [Record]) -> Decisions {
+pub fn Decisions.of(
+  survey: Survey,
+  newest_first: [Record],
+  identities: Identities = Identities(),
+) -> Decisions {
   var numbers = Numbers(), recorded = Map<(Size, Size), Recorded>()
   for record in newest_first {
-    left = number_entry(edit numbers, record.bench.left)
-    right = number_entry(edit numbers, record.bench.right)
+    left = number_entry(edit numbers, record.bench.left.key(identities))
+    right = number_entry(edit numbers, record.bench.right.key(identities))
     _ = recorded.get_or_insert((left, right), Recorded {
       decision: record.decision,
       note: record.note,
@@ -38,14 +42,13 @@ pub fn Decisions.of(survey: Survey, newest_first: [Record]) -> Decisions {
   }
 }
 
-fn number_entry(edit numbers: Numbers, entry: Entry) -> Size {
+fn number_entry(edit numbers: Numbers, entry: EntryKey) -> Size {
   unused = numbers.size
-  numbers.get_or_insert((entry.name, copy entry.drawing.molecule), unused)
+  numbers.get_or_insert(entry, unused)
 }
 
 fn number_of(member: Member, numbers: Numbers) -> Size? {
-  :drawn(molecule) = member.reading else return none
-  numbers.get((member.item.name, copy molecule))
+  numbers.get(EntryKey { name: member.item.name, identity: try member.identity })
 }
 
 fn Decisions.on(self, row: Row) -> read Recorded? {
@@ -122,7 +125,7 @@ pub fn bench_of(survey: Survey, row: Row) -> Bench? {
 }
 
 fn entry_of(member: Member?) -> Entry? {
-  Member { item, reading } = member else return Entry {}
+  Member { item, reading, .. } = member else return Entry {}
   :drawn(molecule) = reading else return none
   Entry { name: item.name, drawing: layout.draw(molecule) }
 }

@@ -73,7 +73,12 @@ test "a row has a record's decision just when the record is about the pair that 
     record = record_of(pair_at(survey, position), :duplicates)
     decisions = Decisions.of(survey, [record, Record { ..record, decision: :relatives }])
     for at, row in survey.rows {
-      expected: Decision? = if record.is_about(pair_at(survey, at)) { :duplicates } else { none }
+      expected: Decision? = if record.is_about(pair_at(survey, at).key(), Identities()) {
+        :duplicates
+      } else {
+        none
+      }
+
       expect decisions.on(row)?.decision == expected
     }
   }

@@ -2,6 +2,7 @@
 import ../chemistry/molecule { Molecule }
 import ../chemistry/smiles
 import ../compare/comparison { compare }
+import ../compare/identity
 import ../compare/matching { Pair }
 import ../compare/outline { Outline, outline_of }
 import ../compare/signature { Signature }
@@ -10,7 +11,8 @@ import ./listing { Item, Listing }
 
 pub type Reading = drawn(Molecule) | unreadable(why: Text)
 
-pub data Member { item: Item, reading: Reading }
+// An entry that can't be read has no identity.
+pub data Member { item: Item, reading: Reading, identity: Text? = none }
 
 pub type Finding = verdict(Verdict) | no_match | unreadable
 
@@ -112,7 +114,10 @@ fn Study.of(item: Item) -> Study {
   }
 
   keys = Outline.of(molecule).map(outline => (outline, Signature.of(molecule)))
-  Study { member: Member { item, reading: :drawn(molecule) }, keys }
+  Study {
+    member: Member { item, reading: :drawn(molecule), identity: identity.of(molecule) },
+    keys,
+  }
 }
 
 fn Study.verdict_with(self, other: Study) -> Verdict? {

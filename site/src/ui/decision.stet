@@ -31,7 +31,7 @@ pub view DecisionForm(comparison: Comparison) {
     }
 
     logbook.save(record)
-    if record.is_about(workbench.bench) { workbench.give_up_note() }
+    if record.bench.key() == workbench.key { workbench.give_up_note() }
   }
 
   <div class="decision">

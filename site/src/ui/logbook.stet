@@ -5,10 +5,12 @@ import icons { Icon }
 import locale
 import page
 import storage
+import worker
 import extra/data_table
 import widgets/dialog
 import widgets/toasts
-import ../bench { Bench }
+import ../bench { PairKey, Side }
+import ../compare/identity { Identities }
 import ../records { Record }
 import ./workbench
 
@@ -19,17 +21,32 @@ live newest_first =
 
 pub live all = @newest_first.map(it => it.1)
 
-// A pair's record, with its id.
-pub fn record_of(pair: Bench) -> (Text, Record)? {
-  @newest_first.first_where(it => it.1.is_about(pair))
+pub var identities = Identities()
+
+live unidentified = @all
+  .flat_map(record => Side.all.map(side => copy record.bench.entry(side).drawing.molecule))
+  .filter(molecule => not @identities.knows(molecule))
+
+// This only saves time. Until it's done, an identity is worked out whenever it's needed.
+task identify_records {
+  restart on @unidentified
+
+  molecules = copy @unidentified
+  if molecules.is_empty() { return }
+  @identities.absorb(await worker.run(() => Identities(molecules: molecules)) else return)
 }
 
-pub live current = record_of(workbench.bench)
+// A pair's record, with its id. If it has several from an older page, the newest counts.
+pub fn record_of(pair: PairKey) -> (Text, Record)? {
+  @newest_first.first_where(it => it.1.is_about(pair, @identities))
+}
+
+pub live current = record_of(workbench.key)
 
 // A pair has one record, so a second decision takes the place of the first. The note stays, since
 // another tab may have changed it while the decision was being questioned.
 pub fn save(record: Record) {
-  (id, earlier) = record_of(record.bench) else return @saved.set(page.uuid(), record)
+  (id, earlier) = record_of(record.bench.key()) else return @saved.set(page.uuid(), record)
   @saved.set(id, Record { ..record, note: earlier.note })
 }
 
@@ -46,15 +63,25 @@ action delete(id: Text) {
 
   record = copy @saved.all.get(id) else return
   @saved.remove(id)
+  pair = record.bench.key()
+
+  // The other records that an older page made of this pair aren't newer decisions, and all stay.
+  others = @all.filter(it => it.is_about(pair, @identities)).map(it => it.made_at)
   if not await toasts.show_with_button("The record was deleted.", "Restore") { return }
-  if record_of(record.bench) is not none {
+  if record_since(pair, others) is not none {
     detail = "This pair has been recorded again since you deleted it."
     if not await dialog.confirm("Replace the newer record?", detail: detail, accept: "Replace it") {
       return
     }
   }
 
-  @saved.set(record_of(record.bench)?.0 else id, record)
+  @saved.set(record_since(pair, others) else id, record)
+}
+
+// The id of a pair's record, unless that was made at one of some moments.
+fn record_since(pair: PairKey, moments: [Moment]) -> Text? {
+  (id, record) = try record_of(pair)
+  if moments.has(record.made_at) { none } else { id }
 }
 
 fn download() {

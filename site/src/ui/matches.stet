@@ -85,7 +85,7 @@ fn shortened(text: Str) -> Text {
 // Two lists can make a million rows, so the table is only handed the page that it shows.
 view Results(found: Survey) {
   var query = Query {}
-  live decisions = Decisions.of(found, logbook.all)
+  live decisions = Decisions.of(found, logbook.all, identities: logbook.identities)
   live sieve = Sieve {
     words: @query.search_words(),
     findings: @query.filter_values("finding"),
@@ -106,7 +106,7 @@ view Results(found: Survey) {
 
   fn open(line: Line) {
     pair = lines.bench_of(found, found.rows[line.position]) else return
-    workbench.open(logbook.record_of(pair)?.1.bench else pair)
+    workbench.open(logbook.record_of(pair.key())?.1.bench else pair)
     Window.scroll_into_view("top")
   }
 

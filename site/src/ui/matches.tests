@@ -1,6 +1,11 @@
 import csv
+import json
 import test_tabs { BrowserTab, css, role, wait }
+import ../bench { Bench, Entry }
+import ../chemistry/smiles
+import ../drawing/layout
 import ../lists/samples { large_catalog, large_register, small_catalog, small_register }
+import ../records { Decision, Record }
 import ./visits { open_page, paste_list }
 
 with test_tabs
@@ -163,6 +168,51 @@ test "a register that's exported again in another order keeps its decisions" {
   paste_list(tab, "register", "Name,SMILES\nSudan I,O=C1C=Cc2ccccc2C1=NNc1ccccc1")
   expect rows(tab) == ["2|Sudan I|2|Sudan I|Same skeleton, hydrogen moved|"]
   expect downloaded_decision(tab) == ""
+}
+
+// As an older page recorded Sudan I, once for each way in which the register spelled it.
+fn store_record(tab: BrowserTab, register: Str, decision: Decision, made_at: Moment) {
+  entries = [sudan, register].map(text => Entry {
+    name: "Sudan I",
+    drawing: layout.draw(smiles.read(text)),
+  })
+
+  bench = Bench { left: entries[0], right: entries[1] }
+  comparison = bench.question().answer() else panic("both have atoms")
+  tab.store_file(
+    "records/{decision.name}",
+    json.encode(Record(bench, comparison, decision, "", made_at)).bytes,
+  )
+}
+
+fn recorded(tab: BrowserTab) -> List<Text> { tab.texts(css(".logbook tbody td:nth-child(2)")) }
+
+test "of a pair's older records all are kept, and the newest counts" {
+  set_time_limit(120s)
+  tab = open_lists(
+    catalog: "Name,SMILES\nSudan I,{sudan}",
+    register: "Name,SMILES\nSudan I,{sudan}",
+  )
+
+  store_record(tab, sudan, :relatives, Clock.now() - 48h)
+  store_record(tab, sudan_reordered, :duplicates, Clock.now() - 24h)
+  tab.reload()
+  wait(1s)
+  expect recorded(tab) == ["Duplicates", "Relatives"] and rows(tab)[0].ends_with("|Duplicates")
+
+  // Neither takes the other's place when it's deleted and restored.
+  for number in [1, 2] {
+    tab.click(css(".logbook tbody tr:nth-child({number}) button.icon"))
+    expect rows(tab)[0].ends_with(if number == 1 { "|Relatives" } else { "|Duplicates" })
+    tab.click("Restore")
+    expect recorded(tab) == ["Duplicates", "Relatives"]
+    wait(1s)
+  }
+
+  choose(tab, 1)
+  tab.click("Drawing error")
+  expect recorded(tab) == ["Drawing error", "Relatives"]
+  expect downloaded_decision(tab) == "Drawing error"
 }
 
 test "the table stays when a list is refused, and follows one that's taken" {

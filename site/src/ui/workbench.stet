@@ -2,6 +2,7 @@
 import storage
 import extra/undo { History }
 import ../bench { Bench, Field }
+import ../compare/identity { Identities }
 import ../examples { Example }
 
 var history = History<Bench>.new(200)
@@ -23,7 +24,7 @@ var on_trial: Bench? = none
 fn put(next: Bench) {
   @typing_in = none
   @on_trial = next
-  _ = @comparison
+  _ = (@comparison, @key)
   @saved.set(next)
   @on_trial = none
 }
@@ -34,6 +35,10 @@ pub live bench = @on_trial else @saved.value
 pub live question = @bench.question()
 pub live comparison = @question.answer()
 pub live account = @comparison.map(it => it.account(@bench.choice))
+
+// Likewise, a key needn't be worked out afresh for each letter of a name or a note.
+live identities = Identities(molecules: [@question.left, @question.right])
+pub live key = @bench.key(identities: @identities)
 
 pub table Mode | label: Str {
   sketch       | "Sketch"
