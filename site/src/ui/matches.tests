@@ -215,6 +215,33 @@ test "of a pair's older records all are kept, and the newest counts" {
   expect downloaded_decision(tab) == "Drawing error"
 }
 
+test "a note that isn't recorded yet is there whenever its row is opened again" {
+  set_time_limit(120s)
+  tab = open_page()
+  tab.click("Try example lists")
+  wait(1s)
+  choose(tab, 1)
+  tab.type("Note for the record", "jar 7")
+  choose(tab, 2)
+  expect tab.value("Note for the record") == ""
+  tab.type("Note for the record", "jar 9")
+  tab.reload()
+  wait(1s)
+  for _ in 0..2 {
+    choose(tab, 1)
+    expect tab.value("Note for the record") == "jar 7"
+  }
+
+  tab.click("Duplicates")
+  expect tab.texts(css(".logbook tbody td:nth-child(4)")) == ["jar 7"]
+  choose(tab, 2)
+  expect tab.value("Note for the record") == "jar 9"
+  tab.click("Download the whole table")
+  tab.click("Download all as CSV")
+  expect tab.downloads().map(it => (it.text().contains("jar 7"), it.text().contains("jar 9")))
+    == [(true, false), (true, false)]
+}
+
 test "the table stays when a list is refused, and follows one that's taken" {
   set_time_limit(120s)
   tab = open_lists()
