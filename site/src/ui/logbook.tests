@@ -254,3 +254,89 @@ test "restoring a deleted record asks before it replaces a newer one" {
   tab.click(answer)
   expect rows(tab) == ["Alizarin / Quinizarin | {kept}"]
 }
+
+type Sample = alizarin | indigo
+type Name = first | second
+
+type Step =
+  | open(Sample)
+  | rename(Name)
+  | write
+  | decide
+  | next_match_and_undo
+  | undo_an_opening(Sample)
+  | reload
+  | change_tabs
+
+type Steps = List<Step> where it.size <= 8
+
+fn label_of(sample: Sample) -> Str {
+  if sample == :alizarin { "A moved group" } else { "Added groups" }
+}
+
+// The model has each pair's notes, whether they're recorded or not. Every note is a word of its
+// own.
+test "every note is with its own pair, and with no other, whatever is done" (steps: Steps) {
+  set_time_limit(240s)
+  var tab = open_page(), other = open_page()
+  var shown: (Sample, Name?) = (:alizarin, none), count = 0
+  var kept = Map<(Sample, Name?), List<Text>>(), recorded = Map<(Sample, Name?), List<Text>>()
+  var carried = List<Text>()
+  for step in [Step.write] + steps + [:open(:indigo), :open(:alizarin)] {
+    match step {
+      :open(sample) | :undo_an_opening(sample) => {
+        tab.click(label_of(sample))
+        next = if step is :open(_) { (sample, none) } else { shown }
+        if step is :undo_an_opening(_) and shown != (sample, none) { tab.click("Undo") }
+        kept.get_or_insert(shown, []).append(carried)
+        carried = kept.swap_remove(next) else []
+        shown = next
+      }
+      :rename(name) => {
+        tab.type("Name in the catalog", name.name)
+        shown.1 = name
+      }
+      :write | :decide => {
+        count += 1
+        carried = (kept.swap_remove(shown) else []) + carried
+        if step == :write {
+          tab.type("Note for the record", "{tab.value("Note for the record")} note{count}")
+          carried.push("note{count}")
+        } else {
+          tab.click("Drawing error")
+        }
+
+        if step == :decide or recorded.has(shown) {
+          recorded.get_or_insert(shown, []).append(replace(edit carried, []))
+        }
+      }
+      :next_match_and_undo => if tab.is_visible("Next match") {
+        tab.click("Next match")
+        tab.click("Undo")
+      }
+      :reload => tab.reload()
+      :change_tabs => (tab, other) = (other, tab)
+    }
+
+    wait(1s)
+    expected = (recorded.get(shown) else []) + (kept.get(shown) else []) + carried
+    expect tab.value("Note for the record").replace(";", "").trim() == expected.join(" ")
+  }
+
+  expect rows(tab).size == recorded.size
+}
+
+test "Undo doesn't bring a recorded note back, for another pair to take" {
+  tab = open_page()
+  tab.click("Added groups")
+  tab.type("Note for the record", "jar 7")
+  tab.click("Next match")
+  tab.click("Relatives")
+  for button in each(["Undo"], ["Undo", "Undo", "Redo"], ["Undo", "Undo", "Undo", "Redo", "Redo"]) {
+    tab.click(button)
+  }
+
+  expect tab.value("Note for the record") == "jar 7"
+  enter_smiles(tab, "catalog", "CCO")
+  expect tab.value("Note for the record") == ""
+}
