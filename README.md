@@ -89,7 +89,10 @@ The rest is only tested too: reading SMILES and lists, the search for a shared s
 - A drawing has up to 80 atoms of C, N, O, S, P, F, Cl, Br, I, Na and K, each with a charge from −1 to +1. So metal complexes, isotopes and radicals can't be drawn. Cages and large rings from SMILES may need tidying by hand.
 - From 360 pixels up, each number in the list of differences stands under its own element. If they don't all fit, the list scrolls sideways, and the page doesn't.
 - Both downloads begin with a byte order mark.
-- All of a browser's tabs share one pair and one list of records. Names and notes are saved as they're typed, and a note stays with its pair until that's recorded.
+- All of a browser's tabs share one pair and one list of records. Names and notes are saved as they're typed.
+- A note that isn't recorded yet is there whenever its pair is opened again, and is in neither download. It follows the pair on the sheets through sketching and renaming, and so leaves the pair that it was.
+  - If that leads to a pair that has a note or a record already, the field shows both notes, with a semicolon between. Typing there, or deciding, makes them one.
+  - Undo takes back the typing of a note, unless a note has been recorded since. "New pair" never has a note.
 
 ## The rules for "Only groups"
 

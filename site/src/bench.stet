@@ -26,8 +26,8 @@ pub fn Side.atom_in(self, pair: Pair) -> Size {
 pub data Entry { name: Text = "", drawing: Drawing = Drawing() }
 pub Entry is Json
 
-// `choice` says which of the equally good matches is shown. `note` waits here until the pair has a
-// record to keep it.
+// `choice` says which of the equally good matches is shown. `note` waits here until the pair is
+// recorded, or another is opened.
 pub data Bench {
   left: Entry = Entry {},
   right: Entry = Entry {},
@@ -41,7 +41,10 @@ pub Bench is Json
 // A pair is the same pair for as long as its names and its compounds are, however it's drawn, moved
 // or pinned.
 pub data EntryKey { name: Text, identity: Text }
+pub EntryKey is Json
+
 pub data PairKey { left: EntryKey, right: EntryKey }
+pub PairKey is Json
 
 pub fn Entry.key(self, identities: Identities) -> EntryKey {
   EntryKey { name: @name, identity: identities.of(@drawing.molecule) }

@@ -1,6 +1,7 @@
 // Where the chemist records what the pair on the bench is.
 import widgets/dialog
 import ../compare/comparison { Comparison }
+import ../desk { joined }
 import ../records { Decision, Record }
 import ./logbook
 import ./workbench
@@ -8,30 +9,26 @@ import ./workbench
 pub view DecisionForm(comparison: Comparison) {
   live record_id = logbook.current?.0
   live decided = logbook.current?.1.decision
-  live note = logbook.current?.1.note else workbench.bench.note
+  live note = joined(logbook.current?.1.note else "", workbench.note)
 
   fn write_note(text: Text) {
-    if @record_id is some(id) { logbook.set_note(id, text) } else { workbench.write(:note, text) }
+    id = @record_id else return workbench.write(:note, text)
+    logbook.set_note(id, text)
+    if not workbench.note.is_empty() { _ = workbench.take_note(workbench.key) }
   }
 
   action decide(decision: Decision) {
     skip if running
 
-    record = Record(
-      workbench.bench,
-      comparison,
-      decision,
-      @note,
-      Clock.now(),
-      only_groups: workbench.only_groups,
-    )
-    if records.doubt(decision, record.verdict) is some(doubt) {
+    (pair, found, only_groups) = (copy workbench.bench, copy comparison, workbench.only_groups)
+    if records.doubt(decision, found.verdict) is some(doubt) {
       question = "Record them as {decision.label.lower_ascii()}?"
       if not await dialog.confirm(question, detail: doubt, accept: "Record anyway") { return }
     }
 
-    logbook.save(record)
-    if record.bench.key() == workbench.key { workbench.give_up_note() }
+    // Another tab may have changed the note, or opened another pair, during the question.
+    written = workbench.take_note(pair.key())
+    logbook.save(Record(pair, found, decision, written, Clock.now(), only_groups: only_groups))
   }
 
   <div class="decision">

@@ -11,6 +11,7 @@ import widgets/dialog
 import widgets/toasts
 import ../bench { PairKey, Side }
 import ../compare/identity { Identities }
+import ../desk { joined }
 import ../records { Record }
 import ./workbench
 
@@ -43,11 +44,10 @@ pub fn record_of(pair: PairKey) -> (Text, Record)? {
 
 pub live current = record_of(workbench.key)
 
-// A pair has one record, so a second decision takes the place of the first. The note stays, since
-// another tab may have changed it while the decision was being questioned.
+// A pair has one record, so a second decision takes the place of the first, but keeps its note.
 pub fn save(record: Record) {
   (id, earlier) = record_of(record.bench.key()) else return @saved.set(page.uuid(), record)
-  @saved.set(id, Record { ..record, note: earlier.note })
+  @saved.set(id, Record { ..record, note: joined(earlier.note, record.note) })
 }
 
 pub fn set_note(id: Str, note: Str) { @saved.change(id, record => record.note = note) }

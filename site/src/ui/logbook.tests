@@ -183,6 +183,32 @@ test "nor one that's written while the decision is being questioned" {
   expect rows(first) == ["Alizarin / Quinizarin | Duplicates | Isomers | Shelf 4"]
 }
 
+test "a note that's written while the decision is being questioned goes into a first record too" {
+  (first, second) = (open_page(), open_page())
+  second.click("Duplicates")
+  first.type("Note for the record", "Shelf 4")
+  first.click("Added groups")
+  wait(1s)
+  second.click("Record anyway")
+  wait(1s)
+  expect rows(first) == ["Alizarin / Quinizarin | Duplicates | Isomers | Shelf 4"]
+  first.click("Delete Alizarin / Quinizarin")
+  first.click("A moved group")
+  expect first.value("Note for the record") == ""
+}
+
+test "a note follows its pair through sketching, and typing it can still be undone" {
+  tab = open_page()
+  tab.type("Note for the record", "jar 7")
+  enter_smiles(tab, "catalog", "CCO")
+  tab.click("A moved group")
+  expect tab.value("Note for the record") == ""
+  for expected in ["jar 7", "jar 7", ""] {
+    tab.click("Undo")
+    expect tab.value("Note for the record") == expected
+  }
+}
+
 test "Undo doesn't bring one pair's note to another" {
   tab = open_page()
   tab.click("Added groups")

@@ -1,11 +1,19 @@
 // The page's state: the pair on the bench, and what comparing it gives.
 import storage
 import extra/undo { History }
-import ../bench { Bench, Field }
+import ../bench { Bench, Field, PairKey }
 import ../compare/identity { Identities }
+import ../desk { Desk, Shelf, joined }
 import ../examples { Example }
 
-var history = History<Bench>.new(200)
+// What Undo goes back to. `opening` tells which opening of a pair the bench dates from, and
+// `notes_recorded` how many notes had gone to their records by then.
+data Step { bench: Bench, opening: Int, notes_recorded: Int }
+
+var history = History<Step>.new(200)
+var opening = 0
+var notes_recorded = 0
+live step = Step { bench: @bench, opening: @opening, notes_recorded: @notes_recorded }
 
 // The field whose typing is the latest step, so that Undo takes back all of it at once.
 var typing_in: Field? = none
@@ -40,6 +48,20 @@ pub live account = @comparison.map(it => it.account(@bench.choice))
 live identities = Identities(molecules: [@question.left, @question.right])
 pub live key = @bench.key(identities: @identities)
 
+// The notes on the other pairs are kept apart from the bench, which is saved far more often.
+live saved_shelf = storage.slot("notes", Shelf())
+
+// What's written on this pair, and isn't recorded yet.
+pub live note = joined(@saved_shelf.value.get(@key) else "", @bench.note)
+
+fn change_desk<R>(change: fn(edit Desk) -> R) -> R {
+  var next = Desk { bench: @bench, shelf: @saved_shelf.value }
+  answer = change(edit next)
+  if next.bench != @bench { put(next.bench) }
+  if next.shelf != @saved_shelf.value { @saved_shelf.set(next.shelf) }
+  answer
+}
+
 pub table Mode | label: Str {
   sketch       | "Sketch"
   compare      | "Compare"
@@ -69,27 +91,46 @@ pub fn set_spotlight(difference: Size?) { @spotlight = difference }
 
 // Makes a change to the bench, as one step that can be undone.
 pub fn update<E>(change: fn(edit Bench) fails E) fails E {
-  var next = copy @bench
-  @history.change(edit next, change)
-  put(next)
+  var next = copy @step
+  @history.change(edit next, it => change(edit it.bench))
+  put(next.bench)
 }
 
 pub live can_undo = @history.can_undo()
 pub live can_redo = @history.can_redo()
 
 pub fn undo() {
-  var next = copy @bench
-  if @history.undo(edit next) { put(next) }
+  var next = copy @step
+  if @history.undo(edit next) { go_to(next) }
 }
 
 pub fn redo() {
-  var next = copy @bench
-  if @history.redo(edit next) { put(next) }
+  var next = copy @step
+  if @history.redo(edit next) { go_to(next) }
+}
+
+// A step's own note may have gone to the shelf or to a record since. So it's only put back if
+// typing it was the step, and no note has been recorded meanwhile.
+fn go_to(next: Step) {
+  @typing_in = none
+  if next.opening != @opening {
+    @opening = next.opening
+    return change_desk(it => it.turn_to(next.bench))
+  }
+
+  followed = Bench { ..next.bench, note: @bench.note }
+  was_typing = followed == @bench and next.notes_recorded == @notes_recorded
+  put(if was_typing { next.bench } else { followed })
 }
 
 // Each key is saved, since a field says nothing when its tab is reloaded or closed.
 pub fn write(field: Field, text: Text) {
-  if @typing_in != field { @history.record(@bench) }
+  // The field shows a note from the shelf too, which the typing then takes the place of.
+  if field == :note and @saved_shelf.value.has(@key) {
+    change_desk(it => it.turn_to(copy it.bench))
+  }
+
+  if @typing_in != field { @history.record(@step) }
   @typing_in = field
   @saved.change(it => it.text(field) = copy text)
 }
@@ -100,13 +141,24 @@ pub fn finish_writing(field: Field) {
 }
 
 // Once a record has the note, there's no step to undo.
-pub fn give_up_note() { @saved.change(it => it.note = "") }
+pub fn take_note(pair: PairKey) -> Text {
+  taken = change_desk(it => it.take_note(pair))
+  if not taken.is_empty() { @notes_recorded += 1 }
+  taken
+}
 
 // This counts the pairs that have been opened, so that each one's sheets can start afresh.
 pub var openings = 0
 
 pub fn open(pair: Bench) {
-  update(it => it = pair)
+  before = copy @step
+  @typing_in = none
+  change_desk(it => it.turn_to(pair))
   @openings += 1
+  if @bench != before.bench {
+    @history.record(before)
+    @opening = @openings
+  }
+
   show(if @comparison is none { :sketch } else { :compare })
 }
