@@ -22,7 +22,7 @@ pub fn Desk.note_on(self, pair: PairKey) -> Text {
 fn is_blank(pair: PairKey) -> Bool { pair == Bench {}.key() }
 
 pub fn Desk.turn_to(edit self, next: Bench) {
-  claim @bench == Bench { ..next, note: @bench.note }
+  claim identical(@bench, Bench { ..next, note: @bench.note })
 
   // No note is lost, and none goes to another pair.
   claim every pair: PairKey { is_blank(pair) or @note_on(pair) == (old self).note_on(pair) }
@@ -42,7 +42,7 @@ pub fn Desk.take_note(edit self, pair: PairKey) -> Text {
     other == pair or @note_on(other) == (old self).note_on(other)
   }
 
-  claim @bench == Bench { ..old @bench, note: @bench.note }
+  claim identical(@bench, Bench { ..old @bench, note: @bench.note })
 
   note = @note_on(pair)
   _ = @shelf.swap_remove(pair)
