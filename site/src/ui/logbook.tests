@@ -1,3 +1,4 @@
+import random
 import test_tabs { BrowserTab, css, role, wait }
 import ../drawing/camera { sheet_width }
 import ../drawing/point { Point }
@@ -294,7 +295,11 @@ type Step =
   | reload
   | change_tabs
 
-type Steps = List<Step> where it.size <= 8
+const every_step: List<Step> = [
+  :open(:alizarin), :open(:indigo), :rename(:first), :rename(:second), :write, :write, :write,
+  :decide, :next_match_and_undo, :undo_an_opening(:alizarin), :undo_an_opening(:indigo), :reload,
+  :change_tabs,
+]
 
 fn label_of(sample: Sample) -> Str {
   if sample == :alizarin { "A moved group" } else { "Added groups" }
@@ -302,8 +307,10 @@ fn label_of(sample: Sample) -> Str {
 
 // The model has each pair's notes, whether they're recorded or not. Every note is a word of its
 // own.
-test "every note is with its own pair, and with no other, whatever is done" (steps: Steps) {
+test "every note is with its own pair, and with no other, whatever is done" {
   set_time_limit(240s)
+  var rng = random.new(each(0..8)), steps = every_step + every_step
+  rng.shuffle(edit steps)
   var tab = open_page(), other = open_page()
   var shown: (Sample, Name?) = (:alizarin, none), count = 0
   var kept = Map<(Sample, Name?), List<Text>>(), recorded = Map<(Sample, Name?), List<Text>>()
