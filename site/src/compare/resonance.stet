@@ -5,7 +5,7 @@ import ../chemistry/molecule { Atom, Molecule }
 import ./account { Finding, Recharge }
 import ./alternation { shifts_from }
 import ./draft { Choice, Draft, Shift }
-import ./matching { Matching, Pair, Place }
+import ./matching { Matching, Pair }
 import ./overlay { Overlay, Span }
 
 // Draws one molecule with the other's charges at some places, so that the `agreeing` spans agree

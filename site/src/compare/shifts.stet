@@ -154,8 +154,9 @@ fn add_moved_charges(edit regions: Map<Kind, Region>, overlay: Overlay, groups: 
   if concerned.sum(group => charge_gained(overlay, group.places)) == 0 { return }
   positions = List.filled_by(overlay.places.size, Size).filter(at => {
     place = overlay.places[at]
-    recharged.any(group => group.places.has(place))
-      and (overlay.is_paired(at) or charge_gained(overlay, [place]) != 0)
+    not overlay.is_paired(at)
+      and charge_gained(overlay, [place]) != 0
+      and recharged.any(group => group.places.has(place))
   })
 
   add(edit regions, :charge, Region { positions, spans: [] })
@@ -238,7 +239,7 @@ fn Region.finding(self, overlay: Overlay, kind: Kind) -> Finding {
 
   Finding {
     kind,
-    places: overlay.places_at(Set.of(@positions).keys().sorted()),
+    places: overlay.places_at(@positions.sorted()),
     bonds: @spans.map(span => overlay.ends_of(span)),
     recharges: @recharges,
   }

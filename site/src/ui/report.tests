@@ -37,6 +37,37 @@ test "an alternated ring with a replaced atom is listed, colored and recorded as
   expect row.contains("Double bonds alternate") and not row.contains("bond order")
 }
 
+test "Cy3 against Cy5 shares both ends, and lists the longer chain" {
+  tab = open_pair(
+    "CN1c2ccccc2C(C)(C)C1=CC=CC1=[N+](C)c2ccccc2C1(C)C.[I-]",
+    "CN1c2ccccc2C(C)(C)C1=CC=CC=CC1=[N+](C)c2ccccc2C1(C)C.[O-]Cl(=O)(=O)=O",
+  )
+
+  expect tab.texts(css(".verdict h2")) == ["Different, with much in common"]
+  expect tab.texts(css(".tally")) == ["Shared skeleton: 26 atoms, of 28 and 34 drawn"]
+  expect tab.texts(css(".difference > :last-child")) == [
+    "Replaced. The register has C₃H₃ in place of CH between C14 and C16.",
+    "Replaced. The register has ClO₄⁻ in place of I⁻.",
+  ]
+}
+
+test "a charge that wanders from a moved group onto a replaced atom is listed, and marked there" {
+  tab = open_pair(
+    "CCN(CC)c1ccc2N=C3C=CC(=[N+](CCCC)CCCC)C=C3Oc2c1",
+    "CCN(CC)c1ccc2nc3cc(N(CCCC)CCCC)cc(C)c3[s+]c2c1",
+  )
+
+  expect tab.texts(css(".difference > :last-child")) == [
+    "Moved. C₈H₁₈N has moved from C14 to C13.",
+    "Replaced. The register has S⁺ in place of O between C25 and C27.",
+    "Added. The register adds CH₃ at C24.",
+    "Charge. The charge differs at N15, and the bond order at C14–C24 and C24–C25.",
+  ]
+
+  expect ["left", "right"].map(side => tab.count(css("#{side} .kind-charge .wash circle")))
+    == [4, 3]
+}
+
 test "benzothiadiazole is only drawn otherwise when its sulfur is given four bonds" {
   tab = open_pair("N1SN=C2C=CC=CC=12", "N1=S=NC2=CC=CC=C12")
   expect tab.texts(css(".verdict h2")) == ["Same compound"]
