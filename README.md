@@ -53,6 +53,8 @@ The proofs are about what the page works out, and not about what it draws, or wh
 - **"Hydrogen moved" and "Isomers" are said only of two drawings with one formula,** and two such drawings are never called "Different". This is proved.
 - **The table pairs two entries just when the sheets call them "Same compound", "hydrogen moved", "another salt or hydrate" or "Isomers", and it gives the same verdict.** This is proved of the two molecules that were read from the lists. That choosing a row puts them on the sheets is only tested.
 - **Every entry of both lists is in the table,** and has a row to itself only if it's in no pair. This is proved of the entries that were read from the lists. The order of the rows, a lone entry's finding, the counts, the decisions, the filters and the download are only tested.
+- **A pair gets one record.** This is only tested, as is that two drawings count as one pair just when the rule below says so.
+- **A note stays with its own pair.** It's proved that opening a pair changes no pair's note, apart from a wholly blank pair's, and that recording a pair takes its note and no other. Telling which pair is which, and that the page's buttons, Undo, tabs and reloads keep to this, are only tested.
 - **Three-dimensional form is declared unchecked,** beside every verdict, above the table, in the list of records and in both downloads. This is only tested.
 
 The rest is only tested too: reading SMILES and lists, the search for a shared skeleton, which verdict two different compounds get, the turn, the sketching tools, saving, and what the page shows.
@@ -66,18 +68,18 @@ The rest is only tested too: reading SMILES and lists, the search for a shared s
   - A bond to sodium or potassium always counts as a pair of ions, so how a salt is drawn makes no real line.
   - Between two different compounds, a charge that has moved is "Only the drawing" if one molecule can be drawn with the other's charges so that the bonds along the way agree. If a group blocks the way, the charge and those bonds are listed as a real difference. So is a charge that wanders onto a replaced atom, as between methylene blue and an oxazine, and sulfur that's drawn with four bonds in place of two.
   - A charge may also wander onto or off a group that's added, removed or moved, or the atom that carries it, and the group is then named as it would be without the wandering. No carbon is given a charge that neither drawing has, so a dye's cation and its carbinol do differ in charge.
-  - The charge of an atom that carries such a group, as in an N-methyl ion, is part of that group's line, and has none of its own.
+  - The charge of an atom that carries a group that differs, as in an N-methyl ion, is part of that group's line, and has none of its own.
 - To alternate a drawing is to shift its double bonds round a ring or fused rings, with every atom keeping its hydrogens and its charge. The rings may include atoms that have no partner. In whichever match is shown, the bonds that are drawn differently but agree once one drawing or both is alternated are listed and colored as "Only the drawing". The drawings themselves stay as they were drawn.
   - A difference that no alternation removes is still listed, without the bonds of a separate ring that's merely alternated. That aside, its line names as few bonds as it can.
   - Only bonds that are drawn differently are named. Moving a difference onto a bond that's drawn alike doesn't count as removing it, so a line may run round a ring that's fused to the real change.
   - A shift leaves each atom with as many bonds as it had, so sulfur doesn't change its valence. A triple bond in a ring can take part.
-  - A hydrogen or a charge that differs in an alternated ring has the line that it would have otherwise.
+  - A hydrogen or a charge that differs in a ring has the same line whether or not the ring is alternated.
 - "Same skeleton, another salt or hydrate" ranks after "hydrogen moved" and before "Isomers". It's given when the two drawings' largest connected pieces have the same elements joined the same way, whatever the bond orders, and the same number of hydrogens minus charge. If several pieces tie for largest, any one of them will do. So a dye may have gained or lost protons, but a reduced dye isn't a salt. Water is written H₂O.
 - Those three verdicts and "Same compound" are settled on the two molecules alone, so it doesn't matter if the search for a match stops early. A match shows a salt by itself only if it pairs two such pieces whole.
 - An atom with too many bonds is ringed in red, and that verdict comes before any other.
 - Two compounds have "much in common" if at least half of the larger one's drawn atoms are matched, or are in a group that only moved.
 - A group has moved if the same atoms, with the same hydrogens, hang the same way from another spot. Charges have no say. It's named without a charge that it has on one side only, and unless that has merely wandered, it's on a "Charge" line.
-- The match that's shown is the simplest to explain of those that were found, which isn't always the largest. The verdict goes by the simplest match too, so fluorescein and curcumin have "little in common", though a match that cuts through rings covers just over half. A search keeps up to 24 equally good matches, and of those, the ones with the most moved groups are offered.
+- The match that's shown is the simplest to explain of those that were found, which isn't always the largest. The verdict goes by the simplest match too, so fluorescein and curcumin have "little in common", though a match that cuts through rings covers just over half. A search keeps up to 24 equally good matches, and those that are offered agree on the verdict and on how many groups have moved.
 - Chains between rings are also matched from both of their ends, if the longer has the shorter one's elements with a stretch put in. One atom of the shorter chain is then replaced, since matched atoms are bonded in both drawings or in neither. What hangs from that atom is still shared, as a ketone's oxygen is.
   - Such a match has to cover two thirds of the smaller dye, and is shown unless another is simpler. So a ring atom that's replaced as well, or a stretch that brings a ring with it, may be told another way.
   - Two rings that are bonded directly have no chain, so biphenyl and stilbene can't share both rings whole.
@@ -104,7 +106,7 @@ The rest is only tested too: reading SMILES and lists, the search for a shared s
 ## The rules for whole lists
 
 - A list is pasted, or chosen as a CSV file. Its first row that isn't blank has the headings Name and SMILES, in any order and case. Tabs separate the fields if that row has one, and otherwise commas. A row is blank if all its cells are. Every other row is an entry, and has its spreadsheet row number.
-  - If a heading is repeated, its first column counts. Spaces around a name are dropped, and a quote in the middle of one is kept. A file that isn't UTF-8 is read as UTF-16 if it's marked so, and otherwise as Windows-1252. Semicolons don't separate fields.
+  - If a heading is repeated, its first column counts. Spaces around a name are dropped, and a quote in the middle of one is kept. A file that isn't UTF-8 is read as little-endian UTF-16 if it's marked so, and otherwise as Windows-1252. Semicolons don't separate fields.
 - A list with a missing heading, an unclosed quote, no entries or over 1,000 is refused with the reason, and the earlier one stays. Lists are kept in the browser, for all tabs, and none can keep the page from opening.
   - Each tab matches the lists in a worker. Two lists of 1,000 dyes take one to three seconds. Cages that are like no dye can stall the matching, as they do the sheets. There's then no table, but the page works, and the list can be replaced or removed.
 - The table has a row for each pair whose verdict is "Same compound", "hydrogen moved", "another salt or hydrate" or "Isomers", and a lone row for each entry that's in no such pair. Rows go by the catalog's order, then that order of verdicts, then the register's order, and the register's lone rows come last. Each catalog entry is counted once, under its first row's finding.
@@ -112,16 +114,28 @@ The rest is only tested too: reading SMILES and lists, the search for a shared s
 - Choosing a row opens its entries, or the pair's record if it has one. A row is chosen by its finding, so that column can't be hidden. As on the sheets, a record goes by both names and both compounds, so rows that repeat them share it. Sketching never changes a list, and changing a list never changes a record.
 - The download has every row, whatever is filtered, with the SMILES as they were given. The one exception is a cell that a spreadsheet could run as a formula, such as `=C`, which gets an apostrophe in front.
 
+## Limits
+
+REVIEWS.md has inputs for most of these.
+
+- If both drawings have a wandering charge on a group that differs, the bonds between those groups are listed under "Bond order". Drawing either charge on the shared skeleton avoids that.
+- A large group that has moved may be kept in the shared skeleton, with other changes listed around it.
+- Tert-butyl replaced by phenyl is listed as several changes, and an acid group that has moved and become a salt as added and removed.
+- A line can say "N and O in place of O and N" for another arrangement, and no line says that a ring has been left open.
+- A hydrochloride that's written with `.Cl` and as ions is "hydrogen moved", not "Same compound".
+- Crowded dyes such as bromothymol blue may be drawn with a group inside a ring. The benzene tool can leave a fused ring a double bond short, depending on the order of clicks.
+- SMILES with `[H]` or `[Cl+3]` can't be read, and nor can a list in big-endian UTF-16. Ditto marks in a list are read as quotes, and can join two rows.
+
 ## The code
 
 | In site/src | What's there |
 |-|-|
 | chemistry/ | Molecules, formulas, rings and SMILES |
-| compare/ | The standard form, the searches for a match, for one across chains of unequal length, for a duplicate, for alternations and for moved charges, the matching, the account, its excerpt for "Only groups", and the verdict. A molecule's outline and its signature give the close verdicts without a match. Most rules are claimed in comparison.stet, verdict.stet, account.stet, excerpt.stet and ring_rules.stet, and proofs/ has the lemmas |
+| compare/ | The standard form, the searches for a match, for one across chains of unequal length, for a duplicate, for alternations and for moved charges, the matching, the account, its excerpt for "Only groups", and the verdict. A molecule's outline and its signature give the close verdicts without a match, and its identity is what records and notes are filed under. Most rules are claimed in comparison.stet, verdict.stet, account.stet, excerpt.stet and ring_rules.stet, and proofs/ has the lemmas |
 | lists/ | Reading a list, matching two of them, and the table's lines. The rules are claimed in survey.stet |
 | drawing/ | Coordinates: layout, the sketching tools, the turn, and a formula's lines |
 | words/ | The sentences, and the names of groups |
-| bench.stet, marks.stet, records.stet, examples.stet | The pair with its pins, what's marked on it, what's recorded of it, and pairs and lists to try |
+| bench.stet, desk.stet, marks.stet, records.stet, examples.stet | The pair with its pins, the notes that aren't recorded yet, what's marked on the pair, what's recorded of it, and pairs and lists to try |
 | app.stet, ui/ | The views and the state. No other file has any |
 
 The page uses Stet's look, icons, tabs, dialogs, toasts, tooltips, shortcuts, undo, data tables, zoomable, and uploads' file button and drop zone. It leaves out zoomable and gestures on the sketching sheets, where a drag has to draw and not pan. It leaves out panes, since the two sheets have to stay the same size to be compared, and menus, since the examples are meant to be seen at once.
