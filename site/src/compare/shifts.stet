@@ -258,6 +258,8 @@ fn Region.among(overlay: Overlay, cluster: [Size], take spans: List<Span>) -> Re
 }
 
 fn kind_of(overlay: Overlay, region: Region) -> Kind {
+  claim result != :alternated
+
   if region.positions.any(at => overlay.hydrogen_change(at) != 0 and not overlay.is_anchor(at)) {
     return :hydrogens
   }
