@@ -8,10 +8,6 @@ A web page that matches two drawings of dye molecules atom by atom, and tells a 
     stet prove
     python3 slow/stall.py    # checks that the page opens again after a stall
 
-## An open question
-
-Should a donor and an acceptor get one verdict, whether they're drawn neutral or as ions? They're the "Same compound", and a way of drawing isn't meant to change a verdict. But a reduced dye is never called a salt, and that goes by the charge that's drawn on the largest piece. So a quinone beside two sodium atoms is a salt of the quinone, and its dianion beside two sodium ions isn't. For now the rule on reduced dyes wins.
-
 ## Using it
 
 1. **Sketch** the old catalog's molecule and the new register's, or enter each as SMILES, or try an example. Hydrogens are filled in for you.
@@ -32,7 +28,7 @@ The proofs are about what the page works out, and not about what it draws, or wh
 - **Matched atoms are the same element, and are paired one to one.** This is proved of every match, pinned or not. So is that two matched atoms are bonded in both drawings or in neither, apart from bonds to sodium and potassium, and that a pair of atoms is refused only if it would break one of these rules.
 - **Moving or mirroring a drawing never changes the verdict.** This is proved of moving an atom, and of shifting, turning or mirroring a drawing. That the Move tool and the Turn and Mirror buttons make just those changes is only tested.
 - **Without pins, the verdict doesn't depend on the order in which you drew the atoms and bonds, or on how you alternated the rings,** even when the search stops early. This is proved of "Same compound", and only tested of the other verdicts.
-- **Without pins, drawing either molecule another way, as the same compound, never changes the verdict, or how many groups have moved.** This is only tested, and has the one exception in the open question above.
+- **Without pins, drawing either molecule another way, as the same compound, never changes the verdict, or how many groups have moved.** This is only tested, and has one exception, which is the first of the limits below.
 - **Two dyes that differ only in the length of one chain between rings share all but one stretch of that chain.** This is only tested, as is that they share their rings when a group or the counterion differs too.
 - **A pin never changes the verdict, except from "little" to "much in common".** This is proved, and so is that pins which force a poorer match don't even do that. That they do it just when they lead to a simpler match with much in common is only tested.
 - **Swapping the two sides never changes the verdict,** with or without pins. This is proved. That the same matches are offered is only tested.
@@ -118,6 +114,7 @@ The rest is only tested too: reading SMILES and lists, the search for a shared s
 
 REVIEWS.md has inputs for most of these.
 
+- A donor and an acceptor are the "Same compound" whether they're drawn neutral or as ions, but can get two verdicts against a third molecule. The rule that a reduced dye is never a salt wins, and goes by the charge that's drawn on the largest piece. So a quinone beside two sodium atoms is a salt of the quinone, and its dianion beside two sodium ions isn't.
 - If both drawings have a wandering charge on a group that differs, the bonds between those groups are listed under "Bond order". Drawing either charge on the shared skeleton avoids that.
 - A large group that has moved may be kept in the shared skeleton, with other changes listed around it.
 - Tert-butyl replaced by phenyl is listed as several changes, and an acid group that has moved and become a salt as added and removed.
