@@ -6,11 +6,16 @@ import ./drawing/point { Point }
 import ./drawing/pose { Pose }
 import ./examples { Example }
 
-fn bench_of(left: Str, right: Str) -> Bench {
-  Bench {
-    left: Entry { drawing: layout.draw(smiles.read(left)) },
-    right: Entry { drawing: layout.draw(smiles.read(right)) },
-  }
+pub fn named_entry(name: Str, text: Str) -> Entry {
+  Entry { name, drawing: layout.draw(smiles.read(text)) }
+}
+
+pub fn bench_of(left: Str, right: Str) -> Bench {
+  Bench { left: named_entry("", left), right: named_entry("", right) }
+}
+
+pub fn comparison_on(bench: Bench) -> Comparison {
+  bench.question().answer() else panic("both have atoms")
 }
 
 test "each example has the verdict that it's there to show" {

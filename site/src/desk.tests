@@ -1,9 +1,7 @@
-import ./bench { Entry }
-import ./chemistry/smiles
-import ./drawing/layout
+import ./bench { named_entry }
 
 fn pair(name: Str, text: Str = "CO") -> Bench {
-  entry = Entry { name, drawing: layout.draw(smiles.read(text)) }
+  entry = named_entry(name, text)
   Bench { left: entry, right: entry }
 }
 

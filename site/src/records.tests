@@ -1,39 +1,40 @@
 import random
+import ./bench { bench_of, comparison_on, named_entry }
 import ./chemistry/molecule { Molecule }
 import ./chemistry/samples {
   disturbed, odd_molecule, renumbered, sketched_afresh, wandered, with_order,
 }
-import ./chemistry/smiles
 import ./compare/duplicates
 import ./drawing/drawing { Drawing }
 import ./drawing/point { Point }
-import ./drawing/layout
 
-fn entry(name: Str, text: Str) -> Entry { Entry { name, drawing: layout.draw(smiles.read(text)) } }
-
-fn record_of(bench: Bench, only_groups: Bool = false) -> Record {
-  comparison = bench.question().answer() else panic("both have atoms")
-  Record(bench, comparison, :relatives, "", Clock.now(), only_groups: only_groups)
+pub fn record_of(
+  bench: Bench,
+  decision: Decision = :relatives,
+  note: Str = "",
+  only_groups: Bool = false,
+) -> Record {
+  Record(bench, comparison_on(bench), decision, note, Clock.now(), only_groups: only_groups)
 }
 
 test "a record has the differences of the match that was on show" {
-  bench = Bench { left: entry("", "O1CCC1"), right: entry("", "O1CCC1Cl") }
+  bench = bench_of("O1CCC1", "O1CCC1Cl")
   told = [0, 1].map(choice => record_of(Bench { ..bench, choice }).differences[0])
   expect told.sorted() == ["The register adds Cl at C2.", "The register adds Cl at C4."]
 }
 
 test "with only groups, a record has the lines that are listed, and then how many aren't" {
-  bench = Bench { left: entry("", "OC1=CC=CC=C1CC(C)=O"), right: entry("", "ClC1C=CC=CC=1CC(O)=C") }
+  bench = bench_of("OC1=CC=CC=C1CC(C)=O", "ClC1C=CC=CC=1CC(O)=C")
   lines = record_of(bench).differences
   expect lines.size == 3 and lines[0] == "The register has Cl in place of OH at C2."
   expect record_of(bench, only_groups: true).differences == [lines[0], "2 lines left out."]
 }
 
 test "the same molecules under another name are another pair" {
-  bench = Bench { left: entry("No. 114", "CO"), right: entry("R-7", "CO") }
+  bench = Bench { left: named_entry("No. 114", "CO"), right: named_entry("R-7", "CO") }
   expect record_of(bench).is_about(bench.key(), Identities())
   expect not record_of(bench)
-    .is_about(Bench { ..bench, left: entry("No. 115", "CO") }.key(), Identities())
+    .is_about(Bench { ..bench, left: named_entry("No. 115", "CO") }.key(), Identities())
 }
 
 // The slow model: whether the atoms that are left can be paired, charge for charge and bond for
@@ -78,7 +79,7 @@ test "a record is about a pair just when each side is the same compound, or the 
     disturbed(it, seed),
   ])
 
-  other = entry("B", "CO")
+  other = named_entry("B", "CO")
   recorded = record_of(Bench { left: other, right: other })
   for before in drawings {
     for after in drawings {
@@ -98,4 +99,5 @@ test "a record is about a pair just when each side is the same compound, or the 
   }
 }
 
-expect title(entry("", "CO")) == "CH₄O" and title(entry("Wood spirit", "CO")) == "Wood spirit"
+expect title(named_entry("", "CO")) == "CH₄O"
+  and title(named_entry("Wood spirit", "CO")) == "Wood spirit"

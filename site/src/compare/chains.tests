@@ -4,17 +4,13 @@ import ../chemistry/samples { sketched_afresh }
 import ../chemistry/smiles
 import ../words/sentences
 import ./account { Account }
-import ./comparison { Comparison, compare }
 import ./matching { Pair }
 import ./skeleton
-
-fn compared(left: Molecule, right: Molecule, pins: List<Pair> = []) -> Comparison {
-  compare(left, right, pins) else panic("both have atoms")
-}
+import ./trials { compared, real_lines }
 
 // The real lines, without the atoms at which they differ.
 fn changes(account: Account) -> List<Text> {
-  account.differences.filter(it => not it.finding.kind.is_only_drawing).map(difference => {
+  real_lines(account).map(difference => {
     sentences.difference(account.matching, difference)
       .replace("The register ", "")
       .cut_text(" between ").0
@@ -118,8 +114,7 @@ fn shares_every_ring(account: Account) -> Bool {
 fn expect_all_but_one_stretch(short: Molecule, long: Molecule) {
   for account in compared(short, long).accounts {
     expect account.matching.pairs().size == short.atoms.size - 1 and shares_every_ring(account)
-    real = account.differences.filter(it => not it.finding.kind.is_only_drawing)
-    expect real.map(it => it.finding.kind) == [:replaced]
+    expect real_lines(account).map(it => it.finding.kind) == [:replaced]
   }
 }
 

@@ -7,6 +7,7 @@ import ../chemistry/samples {
 }
 import ../chemistry/smiles
 import ./account { Kind }
+import ./trials { compared, compared_smiles, explained, real_lines }
 
 const alizarin = "O=C1c2ccccc2C(=O)c2c1ccc(O)c2O"
 const quinizarin = "O=C1c2ccccc2C(=O)c2c1c(O)ccc2O"
@@ -27,20 +28,12 @@ const bromothymol_blue = "CC(C)c1cc(c(C)c(Br)c1O)C1(OS(=O)(=O)c2ccccc12)c1cc(C(C
 const rhodamine_6g = "CCNc1cc2OC3=CC(=[NH+]CC)C(C)=CC3=C(c3ccccc3C(=O)OCC)c2cc1C.[Cl-]"
 const violanthrone = "O=C1c2ccccc2-c2ccc3c4ccc5-c6ccccc6C(=O)c6ccc(c7ccc1c2c37)c4c56"
 
-fn compared(left: Molecule, right: Molecule, pins: List<Pair> = []) -> Comparison {
-  compare(left, right, pins) else panic("both have atoms")
-}
-
 // The verdict, the number of atoms matched, and the differences that aren't only in the drawing.
 fn outcome(left: Str, right: Str) -> (Verdict, Int, List<Kind>) {
-  comparison = compared(smiles.read(left), smiles.read(right))
+  comparison = compared_smiles(left, right)
   account = comparison.accounts[0]
-  kinds = account.differences.map(difference => difference.finding.kind)
-  (
-    comparison.verdict,
-    account.matching.pairs().size,
-    kinds.filter(kind => not kind.is_only_drawing),
-  )
+  kinds = real_lines(account).map(line => line.finding.kind)
+  (comparison.verdict, account.matching.pairs().size, kinds)
 }
 
 test "ways of drawing one compound" {
@@ -115,7 +108,7 @@ test "a salt that's drawn with a bond on one side has the same real differences 
 }
 
 test "unlike dyes still show a large shared piece, and say if the search was cut short" {
-  comparison = compared(smiles.read(eosin), smiles.read(violanthrone))
+  comparison = compared_smiles(eosin, violanthrone)
   expect not comparison.is_exhaustive
   expect comparison.accounts[0].matching.pairs().size >= 18
 }
@@ -425,12 +418,6 @@ fn salt_of(take acid: Molecule, seed: Int, as_ions: Bool) -> Molecule {
   acid
 }
 
-fn real_lines(left: Molecule, right: Molecule, pairs: [Pair]) -> List<account.Finding> {
-  explain(Matching.of(left, right, pairs), skeleton.of(left), skeleton.of(right)).differences
-    .map(difference => difference.finding)
-    .filter(finding => not finding.kind.is_only_drawing)
-}
-
 test "the real lines are the same whether a salt is drawn with bonds or as ions" (
   seeds: (u16, u16),
 ) {
@@ -439,10 +426,10 @@ test "the real lines are the same whether a salt is drawn with bonds or as ions"
   (left_bonded, right_bonded) = (salt_of(ours, seeds.0, false), salt_of(theirs, seeds.1, false))
   for account in compared(left, right).accounts {
     pairs = account.matching.pairs()
-    lines = real_lines(left, right, pairs)
-    expect real_lines(left_bonded, right, pairs) == lines
-    expect real_lines(left, right_bonded, pairs) == lines
-    expect real_lines(left_bonded, right_bonded, pairs) == lines
+    lines = real_lines(explained(left, right, pairs))
+    expect real_lines(explained(left_bonded, right, pairs)) == lines
+    expect real_lines(explained(left, right_bonded, pairs)) == lines
+    expect real_lines(explained(left_bonded, right_bonded, pairs)) == lines
   }
 }
 

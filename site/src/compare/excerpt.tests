@@ -1,15 +1,9 @@
-import ../chemistry/molecule { Molecule }
 import ../chemistry/samples { disturbed, odd_molecule }
-import ../chemistry/smiles
-import ./comparison { compare }
-
-fn accounts_of(left: Molecule, right: Molecule) -> List<Account> {
-  (compare(left, right, []) else panic("both have atoms")).accounts
-}
+import ./trials { compared, compared_smiles }
 
 // The kinds that are listed with the switch on, and how many lines aren't.
 fn groups_of(catalog: Str, register: Str) -> (List<Kind>, Size) {
-  account = accounts_of(smiles.read(catalog), smiles.read(register))[0]
+  account = compared_smiles(catalog, register).accounts[0]
   excerpt = Excerpt.of(account, true)
   (excerpt.listed.map(at => account.differences[at].finding.kind), excerpt.left_out)
 }
@@ -29,7 +23,7 @@ test "of the lines that aren't about groups, only one that changes the hydrogens
   more: Extra,
 ) {
   left = odd_molecule(seed, size)
-  for account in accounts_of(left, disturbed(odd_molecule(seed, size + more), seed)) {
+  for account in compared(left, disturbed(odd_molecule(seed, size + more), seed)).accounts {
     listed = Excerpt.of(account, true).listed
     for at, difference in account.differences {
       expect listed.has(at) == match difference.finding.kind.title {

@@ -2,14 +2,13 @@ import ../chemistry/samples { sketched_afresh }
 import ../chemistry/smiles
 import ./account { Kind }
 import ./matching { Pair }
-import ./skeleton
+import ./trials { explained }
 
 // Pairs the first atoms of two molecules in the order that they're written.
 fn kinds(left_text: Str, right_text: Str, shared: Int) -> List<Kind> {
   (left, right) = (smiles.read(left_text), smiles.read(right_text))
-  matching = Matching.of(left, right, List.filled_by(shared, at => Pair { left: at, right: at }))
-  expect matching.pairs().size == shared
-  account = explain(matching, skeleton.of(left), skeleton.of(right))
+  account = explained(left, right, List.filled_by(shared, at => Pair { left: at, right: at }))
+  expect account.matching.pairs().size == shared
   account.differences.map(difference => difference.finding.kind)
 }
 
@@ -38,7 +37,7 @@ test "a large and symmetrical group has moved, in whatever order it's drawn" {
     pairs =
       [0, 1, 2].filter_map(at => Pair { left: at, right: try right.atoms.find(left.atoms[at]) })
 
-    account = explain(Matching.of(left, right, pairs), skeleton.of(left), skeleton.of(right))
+    account = explained(left, right, pairs)
     expect account.differences.map(difference => difference.finding.kind) == [:moved]
   }
 }

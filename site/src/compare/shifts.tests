@@ -7,10 +7,8 @@ import ../chemistry/samples {
 }
 import ../chemistry/smiles
 import ./account { Account }
-import ./comparison { compare }
-import ./explain { explain }
 import ./matching { Matching, Pair, Place }
-import ./skeleton
+import ./trials { compared, explained, real_lines }
 
 test "the model finds the known numbers of ways to draw some rings" {
   rings = ["C1=CCCC=C1", "c1ccccc1", "c1ccc2ccccc2c1", "c1ccc2c(c1)ccc1ccccc12", "c1cc2cccccc2c1"]
@@ -144,13 +142,11 @@ test "alternation is told from change in each match of two relatives, pinned or 
     Pair { left: rng.below(left.atoms.size), right: rng.below(right.atoms.size) }
   })
 
-  comparison = compare(left, right, pins) else panic("both have atoms")
-  expect_alternation_told_from_change(comparison.accounts)
+  expect_alternation_told_from_change(compared(left, right, pins: pins).accounts)
 }
 
 fn matched(left: Molecule, right: Molecule, atoms: [(Size, Size)]) -> Account {
-  pairs = atoms.map(((ours, theirs)) => Pair { left: ours, right: theirs })
-  explain(Matching.of(left, right, pairs), skeleton.of(left), skeleton.of(right))
+  explained(left, right, atoms.map(((ours, theirs)) => Pair { left: ours, right: theirs }))
 }
 
 test "alternation is told from change whichever atoms are left without a partner" (seed: u32) {
@@ -306,7 +302,7 @@ test "a moved charge is called only the drawing just when it can be drawn away" 
   (ours, theirs) = wanderers[rng.below(wanderers.size)]
   (left, right) = (relative(ours, edit rng), relative(theirs, edit rng))
   if left.has_fault() or right.has_fault() { return }
-  comparison = compare(left, renumbered(right, seed), []) else panic("both have atoms")
+  comparison = compared(left, renumbered(right, seed))
   as_numbered = [1.0, 0.9, 0.8].map(share => {
     matched(left, right, left.indexes().filter(_ => rng.chance(share)).map(at => (at, at)))
   })
@@ -325,8 +321,8 @@ fn drawn_afresh(molecule: Molecule, seed: Int) -> Molecule {
 }
 
 fn expect_one_real_line(left: Molecule, right: Molecule, kind: Kind) {
-  for account in compare(left, right, [])?.accounts else panic("both have atoms") {
-    expect real_lines(account).map(finding => finding.kind) == [kind]
+  for account in compared(left, right).accounts {
+    expect real_lines(account).map(line => line.finding.kind) == [kind]
   }
 }
 
@@ -393,10 +389,6 @@ fn without_charges(take molecule: Molecule, bond: Bond) -> Molecule {
   }
 
   with_order(molecule, bond, bond.order + 1)
-}
-
-fn real_lines(account: Account) -> List<Finding> {
-  account.differences.map(it => it.finding).filter(finding => not finding.kind.is_only_drawing)
 }
 
 test "a group that two relatives share makes no real line, with its charges or without" (

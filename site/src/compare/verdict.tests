@@ -5,8 +5,8 @@ import ../chemistry/samples {
 }
 import ../chemistry/smiles
 import ../words/sentences
-import ./comparison { Comparison, compare }
 import ./matching { Pair }
+import ./trials { compared, compared_smiles }
 
 const methyl_orange = "CN(C)c1ccc(cc1)N=Nc1ccc(cc1)S(=O)(=O)"
 const methylene_blue = "CN(C)c1ccc2nc3ccc(cc3[s+]c2c1)N(C)C.[Cl-]"
@@ -21,13 +21,7 @@ const salt_pairs: List<(Text, Text)> = [
   (methyl_orange + "[O-].CCC[NH3+]", methyl_orange + "[O-].CC(C)[NH3+]"),
 ]
 
-fn compared(left: Molecule, right: Molecule, pins: List<Pair> = []) -> Comparison {
-  compare(left, right, pins) else panic("both have atoms")
-}
-
-fn verdict_on(left: Str, right: Str) -> Verdict {
-  compared(smiles.read(left), smiles.read(right)).verdict
-}
+fn verdict_on(left: Str, right: Str) -> Verdict { compared_smiles(left, right).verdict }
 
 test "a dye's salts and hydrates are known from either side, however they're sketched" {
   set_time_limit(120s)
@@ -58,7 +52,7 @@ test "a pinned match that parts the two dyes doesn't show a salt by itself" {
 }
 
 test "a hydrate's one line is its water" {
-  hydrate = compared(smiles.read(methylene_blue), smiles.read(methylene_blue + ".O.O.O"))
+  hydrate = compared_smiles(methylene_blue, methylene_blue + ".O.O.O")
   expect sentences.differences(hydrate.accounts[0]) == ["The register adds 3 × H₂O."]
 }
 

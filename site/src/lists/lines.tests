@@ -1,3 +1,4 @@
+import ../records { record_of }
 import ./samples { small_catalog, small_register }
 import ./survey { surveyed }
 
@@ -5,18 +6,15 @@ fn pair_at(survey: Survey, position: Size) -> Bench {
   bench_of(survey, survey.rows[position]) else panic("the row can be read")
 }
 
-fn record_of(bench: Bench, decision: Decision, note: Str = "") -> Record {
-  comparison = bench.question().answer() else panic("both have atoms")
-  Record(bench, comparison, decision, note, Clock.now())
-}
-
-fn downloaded(survey: Survey, records: [Record]) -> List<List<Text>> {
+fn csv_rows(survey: Survey, records: [Record]) -> List<List<Text>> {
   csv.rows(as_csv(survey, Decisions.of(survey, records)), ',')
 }
 
 test "the download has every row, with its SMILES as given, its decision and its note" {
   survey = surveyed(small_catalog, small_register)
-  rows = downloaded(survey, [record_of(pair_at(survey, 1), :relatives, note: "R-1 is quinizarin")])
+  rows = csv_rows(survey, [
+    record_of(pair_at(survey, 1), decision: :relatives, note: "R-1 is quinizarin"),
+  ])
   expect rows.size == 10 and rows[1..].all(row => row[7] == "unchecked")
   expect rows[0].join(",")
     == "Catalog row,Catalog,Catalog SMILES,Register row,Register,Register SMILES,"
@@ -32,7 +30,7 @@ test "the download has every row, with its SMILES as given, its decision and its
 }
 
 test "no cell of the download can run as a formula" {
-  rows = downloaded(surveyed("Name,SMILES\n=1+1,C", "Name,SMILES\nB,=C"), [])
+  rows = csv_rows(surveyed("Name,SMILES\n=1+1,C", "Name,SMILES\nB,=C"), [])
   expect rows[1][1] == "'=1+1" and rows[2][5] == "'=C"
 }
 
@@ -54,7 +52,7 @@ fn list_of(entries: Scraps) -> Text {
 
 test "every entry is in the download, however bad it is" (ours: Scraps, theirs: Scraps) {
   survey = surveyed(list_of(ours), list_of(theirs))
-  rows = downloaded(survey, [])
+  rows = csv_rows(survey, [])
   for (members, count, column) in [
     (survey.catalog, ours.size, 0),
     (survey.register, theirs.size, 3),
@@ -70,7 +68,7 @@ test "every entry is in the download, however bad it is" (ours: Scraps, theirs: 
 test "a row has a record's decision just when the record is about the pair that the row opens" {
   survey = surveyed("Name,SMILES\nA,CO\nA,CO\nB,CO\nA,OC\nA,N", "Name,SMILES\nB,CO\nA,CO")
   for position in 0..8 {
-    record = record_of(pair_at(survey, position), :duplicates)
+    record = record_of(pair_at(survey, position), decision: :duplicates)
     decisions = Decisions.of(survey, [record, Record { ..record, decision: :relatives }])
     for at, row in survey.rows {
       expected: Decision? = if record.is_about(pair_at(survey, at).key(), Identities()) {
@@ -94,8 +92,8 @@ test "every spelling of a compound has its newest record, and no other compound 
 
   (newer, older) = (each(duplicates), each(duplicates))
   decisions = Decisions.of(survey, [
-    record_of(pair_at(survey, newer), :duplicates),
-    record_of(pair_at(survey, older), :relatives),
+    record_of(pair_at(survey, newer), decision: :duplicates),
+    record_of(pair_at(survey, older), decision: :relatives),
   ])
 
   for at, row in survey.rows {
@@ -106,7 +104,7 @@ test "every spelling of a compound has its newest record, and no other compound 
 
 test "rows are sifted by words, by finding and by whether a pair is undecided" {
   survey = surveyed(small_catalog, small_register)
-  decisions = Decisions.of(survey, [record_of(pair_at(survey, 1), :relatives)])
+  decisions = Decisions.of(survey, [record_of(pair_at(survey, 1), decision: :relatives)])
   (sieve, expected): (Sieve, List<Size>) = each(
     (Sieve {}, [0, 1, 2, 3, 4, 5, 6, 7, 8]),
     (Sieve { words: ["alizarin", "r-3"] }, [0]),

@@ -1,11 +1,9 @@
 import csv
 import json
 import test_tabs { BrowserTab, css, role, wait }
-import ../bench { Bench, Entry }
-import ../chemistry/smiles
-import ../drawing/layout
+import ../bench { Bench, named_entry }
 import ../lists/samples { large_catalog, large_register, small_catalog, small_register }
-import ../records { Decision, Record }
+import ../records { Decision, Record, record_of }
 import ./visits { open_page, paste_list }
 
 with test_tabs
@@ -172,17 +170,9 @@ test "a register that's exported again in another order keeps its decisions" {
 
 // As an older page recorded Sudan I, once for each way in which the register spelled it.
 fn store_record(tab: BrowserTab, register: Str, decision: Decision, made_at: Moment) {
-  entries = [sudan, register].map(text => Entry {
-    name: "Sudan I",
-    drawing: layout.draw(smiles.read(text)),
-  })
-
-  bench = Bench { left: entries[0], right: entries[1] }
-  comparison = bench.question().answer() else panic("both have atoms")
-  tab.store_file(
-    "records/{decision.name}",
-    json.encode(Record(bench, comparison, decision, "", made_at)).bytes,
-  )
+  bench = Bench { left: named_entry("Sudan I", sudan), right: named_entry("Sudan I", register) }
+  record = Record { ..record_of(bench, decision: decision), made_at }
+  tab.store_file("records/{decision.name}", json.encode(record).bytes)
 }
 
 fn recorded(tab: BrowserTab) -> List<Text> { tab.texts(css(".logbook tbody td:nth-child(2)")) }

@@ -1,10 +1,16 @@
-import ../chemistry/smiles
-import ../compare/comparison { compare }
+import ../bench { comparison_on }
+import ../compare/trials { compared_smiles, real_lines }
 import ../examples { Example }
 
 fn told(left: Str, right: Str) -> List<Text> {
-  comparison = compare(smiles.read(left), smiles.read(right), []) else panic("both have atoms")
-  differences(comparison.accounts[0])
+  differences(compared_smiles(left, right).accounts[0])
+}
+
+// What the real lines say, in each of the matches that are offered.
+fn real_sentences(left: Str, right: Str) -> List<List<Text>> {
+  compared_smiles(left, right).accounts.map(account => {
+    real_lines(account).map(line => difference(account.matching, line))
+  })
 }
 
 // The atoms are numbered in the order that the first molecule is written.
@@ -56,7 +62,7 @@ test "a ring with a replaced atom is only drawn otherwise, in each of the matche
     == [replaced, "Double bonds alternate the other way round C3, C4, C5, C6 and C8."]
   expect told(quinizarin, "O=C1C2=CC=CN=C2C(=O)C2=C1C(O)=CC=C2O") == [replaced]
 
-  accounts = compare(smiles.read(quinizarin), smiles.read(alternated), [])?.accounts else []
+  accounts = compared_smiles(quinizarin, alternated).accounts
   expect accounts.map(account => account.differences.map(it => it.finding.kind))
     == [[:replaced, :alternated], [:replaced, :alternated]]
 }
@@ -97,7 +103,7 @@ test "no alternation makes a quinone's ring aromatic, or takes away a double bon
     == ["The register has Cl in place of O at C2.", "The register has Cl in place of O at C9."]
   expect lines[2].starts_with("The bond order differs at ")
 
-  slip = Example.slip.bench().question().answer() else panic("both have atoms")
+  slip = comparison_on(Example.slip.bench())
   expect slip.verdict == :faulty
   expect differences(slip.accounts[0]).has("The bond order differs at C9–C14.")
 }
@@ -122,41 +128,31 @@ test "a charge that has gone with a methyl group to another ring has no line, re
     == ["CH₃ has moved from N2 to N11."]
 }
 
-// The real lines in each of the matches that are offered.
-fn real_lines(left: Str, right: Str) -> List<List<Text>> {
-  comparison = compare(smiles.read(left), smiles.read(right), []) else panic("both have atoms")
-  comparison.accounts.map(account => {
-    account.differences
-      .filter(line => not line.finding.kind.is_only_drawing)
-      .map(line => difference(account.matching, line))
-  })
-}
-
 test "a charge that has wandered onto an added group is only the drawing" {
   malachite_green = "CN(C)c1ccc(cc1)[C+](c1ccccc1)c1ccc(cc1)N(C)C.[Cl-]"
   crystal_violet = "CN(C)c1ccc(cc1)C(c1ccc(cc1)N(C)C)=C1C=CC(C=C1)=[N+](C)C.[Cl-]"
-  for lines in real_lines(malachite_green, crystal_violet) {
+  for lines in real_sentences(malachite_green, crystal_violet) {
     expect lines == ["The register adds N(CH₃)₂ at C14."]
   }
 }
 
 test "a pyridine's N-methyl ion has one real line, however its ring is alternated" {
   ion = each("OC1C=CC=C[N+]=1C", "OC1=CC=CC=[N+]1C")
-  expect real_lines("OC1=CC=CC=N1", ion) == [["The register adds CH₃ at N7."]]
+  expect real_sentences("OC1=CC=CC=N1", ion) == [["The register adds CH₃ at N7."]]
 }
 
 test "a group has moved, wherever its charge is drawn" {
   azure_a =
     each("CN(C)c1ccc2N=C3C=CC(=[NH2+])C=C3Sc2c1.[Cl-]", "CN(C)c1ccc2nc3ccc(N)cc3[s+]c2c1.[Cl-]")
 
-  expect real_lines(azure_a, "CN(C)c1ccc2nc3cc(N)ccc3[s+]c2c1.[Cl-]")
+  expect real_sentences(azure_a, "CN(C)c1ccc2nc3cc(N)ccc3[s+]c2c1.[Cl-]")
     == [["NH₂ has moved from C12 to C11."]]
 }
 
 test "so has an azoxy dye's oxygen, with its charges or without" {
   left = each("c1ccccc1N=[N+]([O-])c1ccc(Br)cc1", "c1ccccc1N=N(=O)c1ccc(Br)cc1")
   right = each("c1ccccc1[N+]([O-])=Nc1ccc(Br)cc1", "c1ccccc1N(=O)=Nc1ccc(Br)cc1")
-  for lines in real_lines(left, right) { expect lines == ["O has moved from N8 to N7."] }
+  for lines in real_sentences(left, right) { expect lines == ["O has moved from N8 to N7."] }
 }
 
 test "a moved group is named with a charge that's its own, and one that it gains has a line" {
