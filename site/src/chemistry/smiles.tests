@@ -1,3 +1,4 @@
+import ./dyes { alizarin, methyl_orange, methylene_blue }
 import ./formula
 
 fn formula_of(text: Str) -> Text { formula.of(read(text)) }
@@ -8,10 +9,10 @@ fn complaint(text: Str) -> Text {
 }
 
 test "well-known dyes have their published formulas" {
-  expect formula_of("O=C1c2ccccc2C(=O)c2c1ccc(O)c2O") == "C₁₄H₈O₄"
+  expect formula_of(alizarin) == "C₁₄H₈O₄"
   expect formula_of(`O=C1/C(=C2\Nc3ccccc3C2=O)Nc2ccccc21`) == "C₁₆H₁₀N₂O₂"
-  expect formula_of("CN(C)c1ccc2nc3ccc(N(C)C)cc3[s+]c2c1.[Cl-]") == "C₁₆H₁₈ClN₃S"
-  expect formula_of("CN(C)c1ccc(cc1)N=Nc1ccc(cc1)S(=O)(=O)[O-].[Na+]") == "C₁₄H₁₄N₃NaO₃S"
+  expect formula_of(methylene_blue) == "C₁₆H₁₈ClN₃S"
+  expect formula_of(methyl_orange) == "C₁₄H₁₄N₃NaO₃S"
   expect formula_of("Oc1c(cc(cc1[N+](=O)[O-])[N+](=O)[O-])[N+](=O)[O-]") == "C₆H₃N₃O₇"
 }
 

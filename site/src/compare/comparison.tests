@@ -1,4 +1,8 @@
 import random
+import ../chemistry/dyes {
+  alizarin, branched, crystal_violet, eosin, indigo, methylene_blue, quinizarin, sudan_reordered,
+  trypan_blue, violanthrone,
+}
 import ../chemistry/element { DrawnElement }
 import ../chemistry/molecule { Atom }
 import ../chemistry/samples {
@@ -9,24 +13,14 @@ import ../chemistry/smiles
 import ./account { Kind }
 import ./trials { compared, compared_smiles, explained, real_lines }
 
-const alizarin = "O=C1c2ccccc2C(=O)c2c1ccc(O)c2O"
-const quinizarin = "O=C1c2ccccc2C(=O)c2c1c(O)ccc2O"
-const indigo = "O=C1C(=C2Nc3ccccc3C2=O)Nc2ccccc21"
-
 const congo_red = "Nc1c(N=Nc2ccc(cc2)-c2ccc(cc2)N=Nc2cc(c3ccccc3c2N)S(=O)(=O)[O-])"
   + "cc(c2ccccc12)S(=O)(=O)[O-].[Na+].[Na+]"
 
-const trypan_blue = "Cc1cc(ccc1N=Nc1c(O)c2c(N)cc(cc2cc1S(=O)(=O)[O-])S(=O)(=O)[O-])"
-  + "-c1ccc(N=Nc2c(O)c3c(N)cc(cc3cc2S(=O)(=O)[O-])S(=O)(=O)[O-])c(C)c1.[Na+].[Na+].[Na+].[Na+]"
-
-const crystal_violet = "CN(C)c1ccc(cc1)[C+](c1ccc(cc1)N(C)C)c1ccc(cc1)N(C)C.[Cl-]"
-const eosin = "OC(=O)c1ccccc1C1=C2C=C(Br)C(=O)C(Br)=C2Oc2c(Br)c(O)c(Br)cc12"
 const fluorescein = "OC(=O)c1ccccc1C1=C2C=CC(=O)C=C2Oc2cc(O)ccc12"
 const curcumin = "COc1cc(C=CC(=O)CC(=O)C=Cc2ccc(O)c(OC)c2)ccc1O"
 const ethyl_violet = "CCN(CC)c1ccc(cc1)C(c1ccc(cc1)N(CC)CC)=C1C=CC(C=C1)=[N+](CC)CC.[Cl-]"
 const bromothymol_blue = "CC(C)c1cc(c(C)c(Br)c1O)C1(OS(=O)(=O)c2ccccc12)c1cc(C(C)C)c(O)c(Br)c1C"
 const rhodamine_6g = "CCNc1cc2OC3=CC(=[NH+]CC)C(C)=CC3=C(c3ccccc3C(=O)OCC)c2cc1C.[Cl-]"
-const violanthrone = "O=C1c2ccccc2-c2ccc3c4ccc5-c6ccccc6C(=O)c6ccc(c7ccc1c2c37)c4c56"
 
 // The verdict, the number of atoms matched, and the differences that aren't only in the drawing.
 fn outcome(left: Str, right: Str) -> (Verdict, Int, List<Kind>) {
@@ -200,8 +194,6 @@ test "no pin changes a verdict, except from little to much in common" (seed: u32
   }
 }
 
-const methylene_blue = "CN(C)c1ccc2nc3ccc(N(C)C)cc3[s+]c2c1.[Cl-]"
-
 test "pinning two counterions doesn't undo the match of their dyes" {
   (thiazine, oxazine) = (smiles.read(methylene_blue), smiles.read(methylene_blue.replace("s", "o")))
   comparison = compared(thiazine, oxazine, pins: [Pair { left: 20, right: 20 }])
@@ -209,8 +201,8 @@ test "pinning two counterions doesn't undo the match of their dyes" {
 }
 
 test "a pin that clashes with one of the best matches doesn't leave just itself matched" {
-  sudan = smiles.read("c1ccccc1N=Nc1c(O)ccc2ccccc12")
-  comparison = compared(smiles.read(indigo), sudan, pins: [Pair { left: 0, right: 10 }])
+  comparison =
+    compared(smiles.read(indigo), smiles.read(sudan_reordered), pins: [Pair { left: 0, right: 10 }])
   expect comparison.verdict == :related and comparison.accounts[0].matching.pairs().size == 11
 }
 
@@ -333,14 +325,10 @@ test "of the matches that symmetry makes alike, the one that's drawn most alike 
   }
 }
 
-// Its many like branches can be paired in so many ways that the search runs out of steps.
-const branched = "CCCCN(CCCC)c1cc(N(CCCC)CCCC)cc(c1)C(c1cc(N(CCCC)CCCC)cc(c1)N(CCCC)CCCC)"
-  + "c1cc(N(CCCC)CCCC)cc(c1)N(CCCC)CCC=C"
-
 test "a duplicate is known again even if the search for a shared piece runs out of steps" {
   set_time_limit(120s)
-  (left, right) = (smiles.read(branched), renumbered(smiles.read(branched), 6))
-  comparison = compared(left, right)
+  dye = smiles.read(branched("CCC=C"))
+  comparison = compared(dye, renumbered(dye, 6))
   expect comparison.verdict == :same and comparison.is_exhaustive
 }
 

@@ -1,4 +1,5 @@
 // The proofs show that the answer is right. These show that it seldom takes a search.
+import ../chemistry/dyes { alizarin, quinizarin, sudan, sudan_hydrazone }
 import ../chemistry/samples { odd_molecule, random_molecule, sketched_afresh }
 import ../chemistry/smiles
 
@@ -14,10 +15,7 @@ test "a molecule has one roll, however it's sketched" (seed: u32, size: u8) {
 }
 
 test "isomers and tautomers have other fingerprints" {
-  (ours, theirs) = each(
-    ("O=C1c2ccccc2C(=O)c2c1ccc(O)c2O", "O=C1c2ccccc2C(=O)c2c1c(O)ccc2O"),
-    ("Oc1ccc2ccccc2c1N=Nc1ccccc1", "O=C1C=Cc2ccccc2C1=NNc1ccccc1"),
-  )
+  (ours, theirs) = each((alizarin, quinizarin), (sudan, sudan_hydrazone))
 
   expect signature(ours).fingerprint != signature(theirs).fingerprint
 }

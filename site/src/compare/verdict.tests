@@ -1,4 +1,5 @@
 import random
+import ../chemistry/dyes { branched, methylene_blue }
 import ../chemistry/molecule { Atom }
 import ../chemistry/samples {
   disturbed, odd_molecule, random_molecule, renumbered, sketched_afresh,
@@ -8,17 +9,17 @@ import ../words/sentences
 import ./matching { Pair }
 import ./trials { compared, compared_smiles }
 
-const methyl_orange = "CN(C)c1ccc(cc1)N=Nc1ccc(cc1)S(=O)(=O)"
-const methylene_blue = "CN(C)c1ccc2nc3ccc(cc3[s+]c2c1)N(C)C.[Cl-]"
+// Methyl orange, up to the oxygen that holds its acid's hydrogen or its metal.
+const orange_stem = "CN(C)c1ccc(cc1)N=Nc1ccc(cc1)S(=O)(=O)"
 const malachite_green = "CN(C)c1ccc(cc1)C(c1ccccc1)=C1C=CC(C=C1)=[N+](C)C"
 
 const salt_pairs: List<(Text, Text)> = [
-  (methyl_orange + "O", methyl_orange + "[O-].[Na+]"),
-  (methyl_orange + "O", methyl_orange + "O[K]"),
+  (orange_stem + "O", orange_stem + "[O-].[Na+]"),
+  (orange_stem + "O", orange_stem + "O[K]"),
   (methylene_blue, methylene_blue + ".O.O.O"),
   (malachite_green + ".[Cl-]", "{malachite_green}.{malachite_green}.[O-]C(=O)C(=O)[O-]"),
   ("Oc1ccc2ccccc2c1N=Nc1ccc(cc1)S(=O)(=O)[O-].[Na+]", "O=C1C=Cc2ccccc2C1=NNc1ccc(cc1)S(=O)(=O)O"),
-  (methyl_orange + "[O-].CCC[NH3+]", methyl_orange + "[O-].CC(C)[NH3+]"),
+  (orange_stem + "[O-].CCC[NH3+]", orange_stem + "[O-].CC(C)[NH3+]"),
 ]
 
 fn verdict_on(left: Str, right: Str) -> Verdict { compared_smiles(left, right).verdict }
@@ -60,7 +61,7 @@ test "a reduced dye, a moved hydrogen and a salt that's drawn with a bond keep t
   expect verdict_on(methylene_blue, "CN(C)c1ccc2Nc3ccc(cc3Sc2c1)N(C)C") == :related
   fuchsine = "Nc1ccc(cc1)C(c1ccc(N)cc1)=C1C=CC"
   expect verdict_on(fuchsine + "(=[NH2+])C=C1.[Cl-]", fuchsine + "(=N)C=C1.Cl") == :tautomers
-  expect verdict_on(methyl_orange + "[O-].[Na+]", methyl_orange + "O[Na]") == :same
+  expect verdict_on(orange_stem + "[O-].[Na+]", orange_stem + "O[Na]") == :same
 }
 
 test "a reduced dye isn't a salt, even if its donor lets it be drawn as one" {
@@ -76,15 +77,11 @@ test "any of the largest pieces may serve, but no smaller one, and a fault comes
   expect verdict_on("CCCCCCO", "CCCCCCO.CN(C)(C)C") == :faulty
 }
 
-// Its many like branches can be paired in so many ways that the search runs out of steps.
-const branched = "CCCCN(CCCC)c1cc(N(CCCC)CCCC)cc(c1)C(c1cc(N(CCCC)CCCC)cc(c1)N(CCCC)CCCC)"
-  + "c1cc(N(CCCC)CCCC)cc(c1)N(CCCC)"
-
 test "a tautomer and a salt are known even if the search for a match runs out of steps" {
   set_time_limit(240s)
   (ending, expected) = each(("CC=CC", Verdict.tautomers), ("CC=CC.Cl", Verdict.salts))
-  left = smiles.read(branched + "CCC=C")
-  expect compared(left, renumbered(smiles.read(branched + ending), 6)).verdict == expected
+  left = smiles.read(branched("CCC=C"))
+  expect compared(left, renumbered(smiles.read(branched(ending)), 6)).verdict == expected
 }
 
 // The slow model: whether the atoms that are left can be paired, element for element and link for

@@ -1,13 +1,14 @@
+import ../chemistry/dyes { alizarin, crystal_violet, indigo, methyl_orange, violanthrone }
 import ../chemistry/samples { random_molecule }
 import ../chemistry/smiles
 
-const dyes: List<Text> = [
-  "O=C1c2ccccc2C(=O)c2c1ccc(O)c2O",
-  "O=C1C(=C2Nc3ccccc3C2=O)Nc2ccccc21",
-  "CN(C)c1ccc(cc1)N=Nc1ccc(cc1)S(=O)(=O)[O-].[Na+]",
-  "CN(C)c1ccc(cc1)[C+](c1ccc(cc1)N(C)C)c1ccc(cc1)N(C)C.[Cl-]",
+const real_dyes: List<Text> = [
+  alizarin,
+  indigo,
+  methyl_orange,
+  crystal_violet,
   "O=C1OC(c2ccc(O)cc2)(c2ccc(O)cc2)c2ccccc12",
-  "O=C1c2ccccc2-c2ccc3c4ccc5-c6ccccc6C(=O)c6ccc(c7ccc1c2c37)c4c56",
+  violanthrone,
   "N#Cc1cc(ccc1N=Nc1ccc(cc1)N(CC)CCO)[N+](=O)[O-]",
 ]
 
@@ -19,7 +20,7 @@ fn atoms_are_apart(drawing: Drawing) -> Bool {
 }
 
 test "a dye is drawn with even bonds, and with no atom on top of another" {
-  drawing = draw(smiles.read(dyes[each(0..7)]))
+  drawing = draw(smiles.read(real_dyes[each(0..7)]))
   for bond in drawing.molecule.bonds {
     expect drawing.points[bond.from].distance_to(drawing.points[bond.to]).is_near(bond_length, 0.5)
   }

@@ -1,3 +1,4 @@
+import ../chemistry/dyes { alizarin }
 import ./samples { small_catalog, small_register }
 
 fn told(text: Str) -> List<Text> {
@@ -12,8 +13,7 @@ fn refusal(text: Str) -> Text {
 test "each entry has its spreadsheet row number, which counts a blank row" {
   items = read(small_catalog).items
   expect items.map(item => item.row) == [2, 3, 5, 6, 7, 8]
-  expect items[0]
-    == Item { row: 2, name: "Alizarin, pure", smiles: "O=C1c2ccccc2C(=O)c2c1ccc(O)c2O" }
+  expect items[0] == Item { row: 2, name: "Alizarin, pure", smiles: alizarin }
 }
 
 test "tabs, a byte order mark and other line ends make no difference" {

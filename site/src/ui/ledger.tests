@@ -1,13 +1,12 @@
 // The switch "Only groups": what it does to the list, the drawings and the records.
 import csv
 import test_tabs { BrowserTab, css, role, wait }
+import ../chemistry/dyes { methylene_blue, sudan, sudan_hydrazone }
 import ./visits { open_page, open_pair }
 
 with test_tabs
 
-const sudan = "Oc1ccc2ccccc2c1N=Nc1ccccc1"
 const para_red = "O=C1C=Cc2ccccc2C1=NNc1ccc(cc1)N(=O)=O"
-const methylene_blue = "CN(C)c1ccc2nc3ccc(cc3[s+]c2c1)N(C)C.[Cl-]"
 
 fn only_groups_of(catalog: Str, register: Str) -> BrowserTab {
   tab = open_pair(catalog, register)
@@ -82,7 +81,7 @@ test "neither another pair, nor Undo, nor reopening a record changes the switch"
 }
 
 test "tautomers keep their verdict when their one line is left out" {
-  tab = only_groups_of(sudan, "O=C1C=Cc2ccccc2C1=NNc1ccccc1")
+  tab = only_groups_of(sudan, sudan_hydrazone)
   expect tab.texts(css(".verdict h2")) == ["Same skeleton, hydrogen moved"]
   expect lines(tab) == [] and tab.count(css(".mark")) == 0 and left_out(tab) == "1 line left out."
 }

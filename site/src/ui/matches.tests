@@ -2,6 +2,7 @@ import csv
 import json
 import test_tabs { BrowserTab, css, role, wait }
 import ../bench { Bench, named_entry }
+import ../chemistry/dyes { sudan, sudan_hydrazone, sudan_reordered }
 import ../lists/samples { large_catalog, large_register, small_catalog, small_register }
 import ../records { Decision, Record, record_of }
 import ./visits { open_page, paste_list }
@@ -139,9 +140,6 @@ test "a decision shows in its row, in every tab, and outlasts the lists" {
   expect tab.texts(css(".logbook tbody td"))[..2] == ["Alizarin, pure / R-1", "Relatives"]
 }
 
-const sudan = "Oc1ccc2ccccc2c1N=Nc1ccccc1"
-const sudan_reordered = "c1ccccc1N=Nc1c(O)ccc2ccccc12"
-
 fn downloaded_decision(tab: BrowserTab) -> Text {
   tab.click("Download the whole table")
   csv.rows((tab.downloads().last() else panic("it was downloaded")).text(), ',')[1][8]
@@ -163,7 +161,7 @@ test "a register that's exported again in another order keeps its decisions" {
   choose(tab, 1)
   expect tab.texts(css(".decision [aria-pressed=true]")) == ["Duplicates"]
 
-  paste_list(tab, "register", "Name,SMILES\nSudan I,O=C1C=Cc2ccccc2C1=NNc1ccccc1")
+  paste_list(tab, "register", "Name,SMILES\nSudan I,{sudan_hydrazone}")
   expect rows(tab) == ["2|Sudan I|2|Sudan I|Same skeleton, hydrogen moved|"]
   expect downloaded_decision(tab) == ""
 }

@@ -1,4 +1,5 @@
 import test_tabs { BrowserTab, css }
+import ../chemistry/dyes { eosin, methyl_orange, violanthrone }
 import ./visits { open_page, open_pair }
 
 with test_tabs
@@ -122,8 +123,6 @@ fn figures(tab: BrowserTab) -> List<Text> {
   lines.map(line => line.1.join(" "))
 }
 
-const methyl_orange = "CN(C)c1ccc(cc1)N=Nc1ccc(cc1)S(=O)(=O)[O-].[Na+]"
-
 fn expect_at_any_width(tab: BrowserTab, expected: [Text]) {
   for width in [360, 390, 412, 704, 705, 900] {
     tab.resize(width, 800)
@@ -167,8 +166,7 @@ test "and those of all twelve, which scroll sideways while the words stay in vie
 }
 
 test "a search that stops early says so beside the verdict" {
-  eosin = "OC(=O)c1ccccc1C1=C2C=C(Br)C(=O)C(Br)=C2Oc2c(Br)c(O)c(Br)cc12"
-  tab = open_pair(eosin, "O=C1c2ccccc2-c2ccc3c4ccc5-c6ccccc6C(=O)c6ccc(c7ccc1c2c37)c4c56")
+  tab = open_pair(eosin, violanthrone)
   expect tab.has_text(css(".verdict"), "The search stopped early")
   tab.click("A moved group")
   expect tab.count(css(".verdict .warning")) == 0

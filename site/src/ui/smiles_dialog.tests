@@ -1,4 +1,5 @@
 import test_tabs { BrowserTab, css, role }
+import ../chemistry/dyes { trypan_blue, violanthrone }
 import ./visits { open_page }
 
 with test_tabs
@@ -29,9 +30,6 @@ test "canceling leaves the drawing alone" {
   expect tab.texts(css(".formula")) == ["C₁₄H₈O₄", "C₁₄H₈O₄"] and tab.is_disabled("Undo")
 }
 
-const trypan_blue = "Cc1cc(ccc1N=Nc1c(O)c2c(N)cc(cc2cc1S(=O)(=O)[O-])S(=O)(=O)[O-])"
-  + "-c1ccc(N=Nc2c(O)c3c(N)cc(cc3cc2S(=O)(=O)[O-])S(=O)(=O)[O-])c(C)c1.[Na+].[Na+].[Na+].[Na+]"
-
 test "a large pair is compared, and the page says when its search was cut short" {
   set_time_limit(120s)
   tab = open_dialog()
@@ -42,7 +40,7 @@ test "a large pair is compared, and the page says when its search was cut short"
     and tab.count(css(".verdict .alert")) == 0
 
   tab.click("SMILES for the catalog")
-  tab.paste(css("dialog input"), "O=C1c2ccccc2-c2ccc3c4ccc5-c6ccccc6C(=O)c6ccc(c7ccc1c2c37)c4c56")
+  tab.paste(css("dialog input"), violanthrone)
   tab.click("Draw it")
   expect tab.has_text(css(".verdict .alert"), "The search stopped early")
 }

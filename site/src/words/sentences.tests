@@ -1,4 +1,5 @@
 import ../bench { comparison_on }
+import ../chemistry/dyes { indigo }
 import ../compare/trials { compared_smiles, real_lines }
 import ../examples { Example }
 
@@ -28,7 +29,7 @@ test "each kind of group change has its sentence" {
 
 test "an opened ring isn't called a bridge, and a group isn't said to replace itself" {
   expect told("N1CCOC1", "N(CCO)C") == ["The register has OH in place of O at C3 and C5."]
-  (indigo, indirubin) = ("O=C1C(=C2Nc3ccccc3C2=O)Nc2ccccc21", "O=C1Nc2ccccc2C1=C1Nc2ccccc2C1=O")
+  indirubin = "O=C1Nc2ccccc2C1=C1Nc2ccccc2C1=O"
   expect told(indigo, indirubin) == ["The register has another arrangement of C₈H₅NO at C3."]
 }
 
