@@ -2,7 +2,7 @@
 import csv
 import test_tabs { BrowserTab, css, role, wait }
 import ../chemistry/dyes { methylene_blue, sudan, sudan_hydrazone }
-import ./visits { open_page, open_pair }
+import ./visits { download_records, download_table, open_page, open_pair }
 
 with test_tabs
 
@@ -22,13 +22,10 @@ fn kinds(tab: BrowserTab) -> List<Text> { tab.texts(css(".difference b")) }
 
 fn left_out(tab: BrowserTab) -> Text { tab.texts(css(".only-groups [role=status]")).join("") }
 
-fn download(tab: BrowserTab, button: Str = "Download all as CSV") -> Text {
-  tab.click(button)
-  (tab.downloads().last() else panic("it was just downloaded")).text()
-}
-
 // Each record's Differences.
-fn recorded(tab: BrowserTab) -> List<Text> { csv.rows(download(tab), ',')[1..].map(row => row[6]) }
+fn recorded(tab: BrowserTab) -> List<Text> {
+  csv.rows(download_records(tab).text(), ',')[1..].map(row => row[6])
+}
 
 test "an alternated ring is left out of the list and both drawings, in every tab, with no Undo" {
   tab = open_page()
@@ -58,11 +55,11 @@ test "a decision records what's listed, and the switch by itself changes no reco
   expect lines(tab) == ["A Added. The register adds NO₂ at C17."]
   tab.click("Relatives")
   expect recorded(tab) == ["The register adds NO₂ at C17. 1 line left out."]
-  file = download(tab)
+  file = download_records(tab).text()
 
   tab.click("Only groups")
   expect lines(tab)[1] == "B Hydrogen. Hydrogen has moved from O1 to N13."
-  expect download(tab) == file
+  expect download_records(tab).text() == file
   tab.click("Relatives")
   expect recorded(tab) == ["The register adds NO₂ at C17. Hydrogen has moved from O1 to N13."]
 }
@@ -136,9 +133,9 @@ test "the switch changes nothing in the table of whole lists, or in its download
   tab = open_page()
   tab.click("Try example lists")
   wait(1s)
-  (table, file) = (tab.texts(css(".matches td")), download(tab, button: "Download the whole table"))
+  (table, file) = (tab.texts(css(".matches td")), download_table(tab).text())
   tab.click("Only groups")
   wait(1s)
   expect table.size == 60 and tab.texts(css(".matches td")) == table
-  expect download(tab, button: "Download the whole table") == file
+  expect download_table(tab).text() == file
 }

@@ -3,7 +3,7 @@ import test_tabs { BrowserTab, css, role, wait }
 import ../drawing/camera { sheet_width }
 import ../drawing/point { Point }
 import ../examples { Example }
-import ./visits { enter_smiles, open_page, open_pair }
+import ./visits { download_records, enter_smiles, open_page, open_pair }
 
 with test_tabs
 
@@ -133,8 +133,7 @@ test "the download has the differences, and says that 3D form is unchecked" {
   tab.click("Added groups")
   tab.type("Note for the record", "from snails, not plants")
   tab.click("Relatives")
-  tab.click("Download all as CSV")
-  lines = tab.downloads()[0].text().lines()
+  lines = download_records(tab).text().lines()
   expect lines.size == 2
   expect lines[1].cut(',').1
     == `Indigo,C₁₆H₁₀N₂O₂,Tyrian purple,C₁₆H₈Br₂N₂O₂,"Different, with much in common",`
@@ -144,8 +143,7 @@ test "the download has the differences, and says that 3D form is unchecked" {
 test "the download begins with one byte order mark" {
   tab = open_page()
   tab.click("Relatives")
-  tab.click("Download all as CSV")
-  expect tab.downloads()[0].body.starts_with("\u{feff}Recorded,")
+  expect download_records(tab).body.starts_with("\u{feff}Recorded,")
 }
 
 test "two tabs share the bench and the records, and one's Undo can't take back the other's work" {

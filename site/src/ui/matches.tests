@@ -5,7 +5,7 @@ import ../bench { Bench, named_entry }
 import ../chemistry/dyes { sudan, sudan_hydrazone, sudan_reordered }
 import ../lists/samples { large_catalog, large_register, small_catalog, small_register }
 import ../records { Decision, Record, record_of }
-import ./visits { open_page, paste_list }
+import ./visits { download_records, download_table, open_page, paste_list }
 
 with test_tabs
 
@@ -131,8 +131,7 @@ test "a decision shows in its row, in every tab, and outlasts the lists" {
 
   filter_by(tab, "Same compound")
   expect rows(tab) == [nine_rows[0]]
-  tab.click("Download the whole table")
-  file = csv.rows(tab.downloads()[0].text(), ',')
+  file = csv.rows(download_table(tab).text(), ',')
   expect file.size == 10 and file[2][8..] == ["Relatives", "R-1 is quinizarin"]
 
   tab.click("Remove the register")
@@ -140,10 +139,7 @@ test "a decision shows in its row, in every tab, and outlasts the lists" {
   expect tab.texts(css(".logbook tbody td"))[..2] == ["Alizarin, pure / R-1", "Relatives"]
 }
 
-fn downloaded_decision(tab: BrowserTab) -> Text {
-  tab.click("Download the whole table")
-  csv.rows((tab.downloads().last() else panic("it was downloaded")).text(), ',')[1][8]
-}
+fn downloaded_decision(tab: BrowserTab) -> Text { csv.rows(download_table(tab).text(), ',')[1][8] }
 
 test "a register that's exported again in another order keeps its decisions" {
   set_time_limit(120s)
@@ -224,9 +220,8 @@ test "a note that isn't recorded yet is there whenever its row is opened again" 
   expect tab.texts(css(".logbook tbody td:nth-child(4)")) == ["jar 7"]
   choose(tab, 2)
   expect tab.value("Note for the record") == "jar 9"
-  tab.click("Download the whole table")
-  tab.click("Download all as CSV")
-  expect tab.downloads().map(it => (it.text().contains("jar 7"), it.text().contains("jar 9")))
+  files = [download_table(tab), download_records(tab)]
+  expect files.map(it => (it.text().contains("jar 7"), it.text().contains("jar 9")))
     == [(true, false), (true, false)]
 }
 

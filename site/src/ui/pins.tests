@@ -1,5 +1,5 @@
 import test_tabs { BrowserTab, css, role }
-import ./visits { open_page, open_pair }
+import ./visits { download_records, open_page, open_pair }
 
 with test_tabs
 
@@ -75,8 +75,7 @@ test "a wrong pin is still pointed out while sketching, and in the download" {
   tab.click(role(:tab, "Sketch"))
   expect tab.has_text(css(".verdict"), "The pins force a poorer match")
   tab.click("Duplicates")
-  tab.click("Download all as CSV")
-  expect tab.downloads()[0].text().contains("The pins force a poorer match")
+  expect download_records(tab).text().contains("The pins force a poorer match")
 }
 
 test "a pin leaves tautomers their verdict, with a caution beside it, in the record and in the CSV" {
@@ -94,8 +93,7 @@ test "a pin leaves tautomers their verdict, with a caution beside it, in the rec
   expect tab.texts(css(".difference > :last-child"))[0] == "Moved. {moved}"
 
   tab.click("Relatives")
-  tab.click("Download all as CSV")
-  expect tab.downloads()[0]
+  expect download_records(tab)
     .text()
     .contains(`"Same skeleton, hydrogen moved","` + "{caution} {moved}")
 }

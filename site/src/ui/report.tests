@@ -1,6 +1,6 @@
 import test_tabs { BrowserTab, css }
 import ../chemistry/dyes { eosin, methyl_orange, violanthrone }
-import ./visits { open_page, open_pair }
+import ./visits { download_records, open_page, open_pair }
 
 with test_tabs
 
@@ -33,8 +33,7 @@ test "an alternated ring with a replaced atom is listed, colored and recorded as
   expect tab.texts(css(".difference b")) == ["Replaced.", "Only the drawing."]
 
   tab.click("Relatives")
-  tab.click("Download all as CSV")
-  row = tab.downloads()[0].text().lines()[1]
+  row = download_records(tab).text().lines()[1]
   expect row.contains("Double bonds alternate") and not row.contains("bond order")
 }
 

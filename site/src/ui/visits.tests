@@ -1,6 +1,7 @@
-// Opens the page for the tests that don't need to watch the drawings glide.
-import test_tabs { BrowserTab, css, open_blank_tab, role, wait }
+// Steps that the page's tests share.
+import test_tabs { BrowserTab, TestFile, becomes_true, css, open_blank_tab, role, wait }
 
+// For the tests that don't need to watch the drawings glide.
 pub fn open_page() -> BrowserTab {
   tab = open_blank_tab()
   tab.set_reduced_motion(true)
@@ -30,4 +31,15 @@ pub fn paste_list(tab: BrowserTab, side: Str, text: Str) {
   tab.paste(css("dialog textarea"), text)
   tab.click("Bring it in")
   wait(1s)
+}
+
+pub fn download_records(tab: BrowserTab) -> TestFile { download(tab, "Download all as CSV") }
+
+pub fn download_table(tab: BrowserTab) -> TestFile { download(tab, "Download the whole table") }
+
+fn download(tab: BrowserTab, button: Str) -> TestFile {
+  earlier = tab.downloads().size
+  tab.click(button)
+  expect becomes_true(5s, () => tab.downloads().size == earlier + 1)
+  tab.downloads()[earlier]
 }
