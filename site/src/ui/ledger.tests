@@ -1,141 +1,85 @@
-// The switch "Only groups": what it does to the list, the drawings and the records.
-import csv
-import test_tabs { BrowserTab, css, role, wait }
-import ../chemistry/dyes { methylene_blue, sudan, sudan_hydrazone }
-import ./visits { download_records, download_table, open_page, open_pair }
+import test_tabs { BrowserTab, css }
+import ../chemistry/dyes { methyl_orange }
+import ./visits { open_page, open_pair }
 
 with test_tabs
 
-const para_red = "O=C1C=Cc2ccccc2C1=NNc1ccc(cc1)N(=O)=O"
-
-fn only_groups_of(catalog: Str, register: Str) -> BrowserTab {
-  tab = open_pair(catalog, register)
-  tab.click("Only groups")
-  tab
+fn column(tab: BrowserTab, number: Int) -> List<Text> {
+  tab.texts(css(".ledger tr > :nth-child({number})"))
 }
 
-fn lines(tab: BrowserTab) -> List<Text> {
-  tab.texts(css(".difference > span")).chunks(2).list().map(line => line.join(" "))
-}
-
-fn kinds(tab: BrowserTab) -> List<Text> { tab.texts(css(".difference b")) }
-
-fn left_out(tab: BrowserTab) -> Text { tab.texts(css(".only-groups [role=status]")).join("") }
-
-// Each record's Differences.
-fn recorded(tab: BrowserTab) -> List<Text> {
-  csv.rows(download_records(tab).text(), ',')[1..].map(row => row[6])
-}
-
-test "an alternated ring is left out of the list and both drawings, in every tab, with no Undo" {
+test "the ledger leads from one formula to the other" {
   tab = open_page()
-  both = lines(tab)
-  shared = tab.count(css(".shared line"))
-  expect not tab.is_checked("Only groups") and both.size == 2 and left_out(tab) == ""
-  expect tab.texts(css(".mark .letter")) == ["A", "B", "A", "B"]
-
-  tab.click("Only groups")
-  expect lines(tab) == ["A Moved. OH has moved from C3 to C6."]
-  expect left_out(tab) == "1 line left out."
-  expect tab.texts(css(".mark .letter")) == ["A", "A"] and tab.count(css(".kind-alternated")) == 0
-  expect tab.count(css(".shared line")) == shared
-  expect tab.texts(css(".verdict h2")) == ["Isomers"] and tab.is_disabled("Undo")
-
-  tab.reload()
-  other = open_page()
-  expect tab.is_checked("Only groups") and other.is_checked("Only groups")
-  other.click("Only groups")
-  wait(1s)
-  expect lines(tab) == both and lines(other) == both and left_out(tab) == ""
-  expect tab.texts(css(".mark .letter")) == ["A", "B", "A", "B"]
+  tab.click("Replaced atoms")
+  expect tab.texts(css(".formula")) == ["C₁₆H₁₀N₂O₂", "C₁₆H₈O₂S₂"]
+  expect column(tab, 2) == ["C", "16", "·", "·", "16"]
+  expect column(tab, 3) == ["H", "10", "−1", "−1", "8"]
+  expect column(tab, 4) == ["N", "2", "−1", "−1", "0"]
+  expect column(tab, 6) == ["S", "0", "+1", "+1", "2"]
 }
 
-test "a decision records what's listed, and the switch by itself changes no record" {
-  tab = only_groups_of(sudan, para_red)
-  expect lines(tab) == ["A Added. The register adds NO₂ at C17."]
-  tab.click("Relatives")
-  expect recorded(tab) == ["The register adds NO₂ at C17. 1 line left out."]
-  file = download_records(tab).text()
-
-  tab.click("Only groups")
-  expect lines(tab)[1] == "B Hydrogen. Hydrogen has moved from O1 to N13."
-  expect download_records(tab).text() == file
-  tab.click("Relatives")
-  expect recorded(tab) == ["The register adds NO₂ at C17. Hydrogen has moved from O1 to N13."]
+test "a line that's only the drawing has no figure in the ledger" {
+  tab = open_pair("OC1=CC=CC=C1Cl", "OC1C=CC=CC=1Br")
+  expect tab.texts(css(".difference b")) == ["Replaced.", "Only the drawing."]
+  expect column(tab, 3) == ["H", "5", "·", "·", "5"]
+  expect column(tab, 4) == ["Br", "0", "+1", "·", "1"]
+  expect column(tab, 5) == ["Cl", "1", "−1", "·", "0"]
 }
 
-test "neither another pair, nor Undo, nor reopening a record changes the switch" {
-  tab = open_page()
-  is_on = each(true, false)
-  if not is_on { tab.click("Only groups") }
-  tab.click("Relatives")
-  tab.click("Added groups")
-  tab.click("Only groups")
-  for step in ["Undo", "Upside down", "Alizarin / Quinizarin"] {
-    tab.click(step)
-    expect tab.is_checked("Only groups") == is_on
+// Each line's figures, with the elements that they stand under on the screen.
+fn figures(tab: BrowserTab) -> List<Text> {
+  (heads, cells) = (css(".ledger th.numeric"), css(".ledger td.numeric"))
+  (symbols, columns) = (tab.texts(heads), tab.bounding_boxes(heads))
+  (numbers, boxes) = (tab.texts(cells), tab.bounding_boxes(cells))
+  expect columns.all(it => it.y == columns[0].y)
+  var lines = List<(F64, List<Text>)>()
+  for at, box in boxes {
+    if lines.last()?.0 != box.y { lines.push((box.y, [])) }
+    above = columns.find_where(it => (it.x - box.x).abs() + (it.width - box.width).abs() < 1.0)
+    lines[lines.size - 1].1.push("{above.map(it => symbols[it]) else "?"}{numbers[at]}")
+  }
+
+  lines.map(line => line.1.join(" "))
+}
+
+fn expect_at_any_width(tab: BrowserTab, expected: [Text]) {
+  for width in [360, 390, 412, 704, 705, 900] {
+    tab.resize(width, 800)
+    expect figures(tab) == expected
+    expect not tab.overflows_horizontally(css("html"))
   }
 }
 
-test "tautomers keep their verdict when their one line is left out" {
-  tab = only_groups_of(sudan, sudan_hydrazone)
-  expect tab.texts(css(".verdict h2")) == ["Same skeleton, hydrogen moved"]
-  expect lines(tab) == [] and tab.count(css(".mark")) == 0 and left_out(tab) == "1 line left out."
+test "on a phone, methyl orange's numbers are on one line, under their own elements" {
+  tab = open_pair(methyl_orange, methyl_orange)
+  expect_at_any_width(tab, ["C14 H14 N3 Na1 O3 S1", "C14 H14 N3 Na1 O3 S1"])
 }
 
-test "a replaced atom's line stays, and its charge's is left out" {
-  tab = open_pair(methylene_blue, "C[N+](C)=C1C=CC2=Nc3ccc(cc3OC2=C1)N(C)C.[Cl-]")
-  expect kinds(tab) == ["Replaced.", "Charge."]
-  tab.click("Only groups")
-  expect kinds(tab) == ["Replaced."] and left_out(tab) == "1 line left out."
+test "so are the numbers of nine elements" {
+  tab = open_pair(methyl_orange, "CN(C)c1ccc(cc1)N=Nc1cc(Cl)c(cc1Br)S(=O)(=O)[O-].[K+]")
+  expect_at_any_width(tab, [
+    "C14 H14 Br0 Cl0 K0 N3 Na1 O3 S1",
+    "C· H· Br· Cl· K+1 N· Na−1 O· S·",
+    "C· H−1 Br· Cl+1 K· N· Na· O· S·",
+    "C· H−1 Br+1 Cl· K· N· Na· O· S·",
+    "C14 H12 Br1 Cl1 K1 N3 Na0 O3 S1",
+  ])
 }
 
-test "if no line is left out, neither the page nor the record says so" {
-  tab = only_groups_of(methylene_blue, "CN(C)c1ccc2nc3ccc(cc3[o+]c2c1)N(C)C.[Cl-]")
-  expect kinds(tab) == ["Replaced."] and left_out(tab) == ""
-  tab.click("Relatives")
-  expect recorded(tab).map(it => "A Replaced. {it}") == lines(tab)
-}
+test "and those of all twelve, which scroll sideways while the words stay in view" {
+  tab = open_pair("FC(Cl)(Br)SPNO[Na]", "FC(Cl)(I)SPNO[K]")
+  expected: List<Text> = [
+    "C1 H2 Br1 Cl1 F1 I0 K0 N1 Na1 O1 P1 S1",
+    "C· H· Br−1 Cl· F· I+1 K· N· Na· O· P· S·",
+    "C· H· Br· Cl· F· I· K+1 N· Na−1 O· P· S·",
+    "C1 H2 Br0 Cl1 F1 I1 K1 N1 Na0 O1 P1 S1",
+  ]
+  expect_at_any_width(tab, expected)
 
-test "a reduced dye keeps its line about hydrogen, so that the counts still add up" {
-  tab = only_groups_of("O=C1C=CC(=O)C=C1", "Oc1ccc(O)cc1")
-  line = "The register has more hydrogen at O1 and O6."
-  expect lines(tab) == ["A Hydrogen. {line}"] and left_out(tab) == ""
-  expect tab.texts(css(".ledger [data-label=H]")) == ["4", "+2", "6"]
-  expect tab.texts(css(".mark .letter")) == ["A", "A"]
-  tab.click("Relatives")
-  expect recorded(tab) == [line]
-}
-
-test "the pins, the match and a caution stay, on the page and in the record" {
-  tab = open_page()
-  tab.click("A wandering charge")
-  tab.click("C1 in the catalog")
-  tab.click("C7 in the register")
-  rest = css(".verdict, .bar, .tally, .number")
-  before = tab.texts(rest)
-  tab.click("Only groups")
-  expect tab.texts(rest) == before and tab.is_visible(sentences.forced) and left_out(tab) != ""
-  tab.click("Duplicates")
-  expect recorded(tab)[0].starts_with(sentences.forced)
-    and recorded(tab)[0].ends_with(left_out(tab))
-}
-
-test "a line that's left out while it's pointed at doesn't leave the others faded" {
-  tab = open_page()
-  tab.hover(css(".difference.kind-alternated"))
-  expect tab.count(css(".faded")) == 2
-  tab.press_in(role(:switch, "Only groups"), "space")
-  expect lines(tab).size == 1 and tab.count(css(".faded")) == 0
-}
-
-test "the switch changes nothing in the table of whole lists, or in its download" {
-  tab = open_page()
-  tab.click("Try example lists")
-  wait(1s)
-  (table, file) = (tab.texts(css(".matches td")), download_table(tab).text())
-  tab.click("Only groups")
-  wait(1s)
-  expect table.size == 60 and tab.texts(css(".matches td")) == table
-  expect download_table(tab).text() == file
+  tab.resize(360, 800)
+  tab.scroll_by(css(".ledger"), 500.0, 0.0)
+  expect figures(tab) == expected
+  for box in tab.bounding_boxes(css(".ledger :is(.difference, th:last-child)")) {
+    expect 0.0 < box.x and box.x + box.width < 360.0
+  }
 }
