@@ -105,7 +105,7 @@ test "the acids and salts of a halogen's oxides are sound, and gain no hydrogen"
   expect molecule.overbonded_atoms() == [] and molecule.hydrogens(at) == 0
 }
 
-test "so are the ions that are made of three halogens" {
+test "an ion of three halogens is sound, and gains no hydrogen" {
   molecule = smiles.read(each("I[I-]I", "Br[Br-]Br", "Cl[I-]Cl", "Br[I-]I"))
   expect molecule.overbonded_atoms() == [] and molecule.count(:hydrogen) == 0
 }

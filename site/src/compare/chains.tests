@@ -126,7 +126,7 @@ test "any two dyes that differ only in a chain's length share all but one stretc
   expect_all_but_one_stretch(short, long)
 }
 
-test "so do two whose ends have too many like branches for a search" {
+test "dyes share all but a stretch of chain even if their ends have too many branches to search" {
   set_time_limit(240s)
   end = "c1cc(N(CCCC)CCCC)cc(c1)N(CCCC)CCCO"
   dyes = ["C=C", "C=CC=C"].map(chain => smiles.read("C({end})({end}){chain}c1ccccc1"))
@@ -145,7 +145,7 @@ fn varied(take dye: Molecule, edit rng: random.Rng) -> Molecule {
   dye
 }
 
-test "they share all their rings even if a group and the counterion differ too" (seed: u32) {
+test "dyes with unequal chains share all rings, even if a group and an ion differ too" (seed: u32) {
   set_time_limit(240s)
   var rng = random.new(seed + 1)
   (short, long) = homologs(seed)
@@ -153,7 +153,7 @@ test "they share all their rings even if a group and the counterion differ too" 
   expect compared(left, varied(long, edit rng)).accounts.all(shares_every_ring)
 }
 
-test "a pin that's right about two such dyes never forces a poorer match" (seed: u32) {
+test "a pin that's right about dyes with unequal chains forces no poorer match" (seed: u32) {
   set_time_limit(240s)
   var rng = random.new(seed + 1)
   (short, long) = homologs(seed)
@@ -161,7 +161,7 @@ test "a pin that's right about two such dyes never forces a poorer match" (seed:
   expect not compared(short, long, pins: [pin]).is_forced
 }
 
-test "nor does one that turns a symmetrical dye round, or chooses where its gap is" {
+test "a pin that turns a symmetrical dye round, or chooses its gap, forces no poorer match" {
   (left, right) = (smiles.read(cyanine(1)), smiles.read(cyanine(2)))
   pin = each(
     Pair { left: 1, right: 18 },

@@ -234,7 +234,7 @@ test "any two large dyes get one verdict and one warning, however they're sketch
   expect_one_verdict(dyes[0], dyes[1], seed)
 }
 
-test "so do any two small molecules, where many matches tie" (seed: u32) {
+test "two small molecules get one verdict and one warning, however they're sketched" (seed: u32) {
   set_time_limit(120s)
   for turn in 0..10 {
     (at, size) = (Int(seed) + turn, 4 + turn)
@@ -293,7 +293,7 @@ test "a moved group and its verdict stay, however either dye is drawn" (seed: u3
   _ = expect_one_answer(left, with_group(right, spots[2], groups[1]), seed)
 }
 
-test "so they do between any two small molecules, with any charges" (seed: u32) {
+test "small molecules keep their verdict and moved groups, wherever charges are drawn" (seed: u32) {
   set_time_limit(240s)
   for turn in 0..10 {
     (at, size) = (Int(seed) + turn, 4 + turn)
@@ -435,7 +435,7 @@ test "pinning atoms that are matched already never forces a poorer match" (seed:
   }
 }
 
-test "nor does pinning any two like counterions" {
+test "pinning any two like counterions never forces a poorer match" {
   dye = "[Na+].[Na+].[O-]S(=O)(=O)c1ccc2NC(C(=O)c2c1)=C1Nc2ccc(cc2C1=O)S(=O)(=O)[O-]"
   pin = Pair { left: each(0, 1), right: each(0, 1) }
   relative = smiles.read(dye.replace("2NC", "2SC").replace("1Nc", "1Sc"))

@@ -69,7 +69,7 @@ test "a ring's alternation is listed apart from a hydrogen or a charge that diff
   expect kinds("[C+]1=CC=CC=C1", "[C-]=1C=CC=CC=1", 6) == [:charge, :alternated]
 }
 
-test "but the charge of an atom that carries a group is part of that group's line" {
+test "the charge of an atom that carries a group is part of that group's line" {
   expect kinds("N1=CC=CC=C1", "[N+]=12C=CC=CC=1.C2", 6) == [:added, :alternated]
 }
 

@@ -338,7 +338,7 @@ test "a dye with one more group has one real line, wherever the charges are draw
   expect_one_real_line(drawn_afresh(larger, seed + 2), drawn_afresh(dye, seed + 3), :removed)
 }
 
-test "so has a base against its N-methyl ion, however that's drawn" (seed: u32) {
+test "a base against its N-methyl ion has one real line, however that's drawn" (seed: u32) {
   set_time_limit(240s)
   bases = ["n1ccccc1O", "n1ccc(N)cc1", "n1cccc2ccccc12", "n1ccc(cc1)C=Cc1ccc(cc1)N(C)C"]
   base = bases[Int(seed) % bases.size]
@@ -346,7 +346,7 @@ test "so has a base against its N-methyl ion, however that's drawn" (seed: u32) 
   expect_one_real_line(sketched_afresh(smiles.read(base), seed), drawn_afresh(ion, seed), :added)
 }
 
-test "and a dye against one with a longer chain, whichever end has the charge" (seed: u32) {
+test "a dye with a longer chain has one real line, whichever end has the charge" (seed: u32) {
   set_time_limit(240s)
   dyes = ["C=C", "C=CC=C"].map(chain => "c1ccccc1N{chain}C=[NH+]c1ccccc1Cl")
   flipped = ["C=C", "C=CC=C"].map(chain => "c1ccccc1[NH+]=C{chain}Nc1ccccc1Cl")

@@ -24,7 +24,7 @@ test "any molecule has one standard form, however it's sketched" (seed: u32, siz
   }
 }
 
-test "so has one that's very symmetrical, or whose atoms only seem to be alike" {
+test "a molecule has one standard form even if it's very symmetrical, or its atoms only seem alike" {
   set_time_limit(120s)
   molecule = smiles.read(
     each(
@@ -61,7 +61,7 @@ fn cage(seed: Int, size: Size) -> Molecule {
   molecule
 }
 
-test "so has any cage" (seed: u32) {
+test "any cage has one standard form, in whatever order it's drawn" (seed: u32) {
   molecule = cage(seed, 7 + Int(seed) % 6)
   expect_one_standard(molecule, renumbered(molecule, seed))
 }

@@ -37,7 +37,7 @@ test "a dye's salts and hydrates are known from either side, however they're ske
   }
 }
 
-test "and with any pin on one of their atoms" {
+test "a dye's salts and hydrates are known with any pin on one of their atoms" {
   set_time_limit(240s)
   (ours, theirs) = each(salt_pairs)
   (left, right) = (smiles.read(ours), smiles.read(theirs))

@@ -55,7 +55,7 @@ test "on a phone, methyl orange's numbers are on one line, under their own eleme
   expect_at_any_width(tab, ["C14 H14 N3 Na1 O3 S1", "C14 H14 N3 Na1 O3 S1"])
 }
 
-test "so are the numbers of nine elements" {
+test "on a phone, the numbers of nine elements are on one line, under their own elements" {
   tab = open_pair(methyl_orange, "CN(C)c1ccc(cc1)N=Nc1cc(Cl)c(cc1Br)S(=O)(=O)[O-].[K+]")
   expect_at_any_width(tab, [
     "C14 H14 Br0 Cl0 K0 N3 Na1 O3 S1",
@@ -66,7 +66,7 @@ test "so are the numbers of nine elements" {
   ])
 }
 
-test "and those of all twelve, which scroll sideways while the words stay in view" {
+test "on a phone, the numbers of all twelve elements scroll sideways while the words stay in view" {
   tab = open_pair("FC(Cl)(Br)SPNO[Na]", "FC(Cl)(I)SPNO[K]")
   expected: List<Text> = [
     "C1 H2 Br1 Cl1 F1 I0 K0 N1 Na1 O1 P1 S1",

@@ -170,7 +170,7 @@ test "a decision in one tab doesn't wipe the note that was written in another" {
   expect rows(first) == ["Alizarin / Quinizarin | Drawing error | Isomers | Shelf 4"]
 }
 
-test "nor one that's written while the decision is being questioned" {
+test "a decision doesn't wipe a note that's written in another tab while it's being questioned" {
   (first, second) = (open_page(), open_page())
   first.click("Relatives")
   wait(1s)

@@ -150,7 +150,7 @@ test "a group has moved, wherever its charge is drawn" {
     == [["NH₂ has moved from C12 to C11."]]
 }
 
-test "so has an azoxy dye's oxygen, with its charges or without" {
+test "an azoxy dye's oxygen has moved, whether it's drawn with its charges or without" {
   left = each("c1ccccc1N=[N+]([O-])c1ccc(Br)cc1", "c1ccccc1N=N(=O)c1ccc(Br)cc1")
   right = each("c1ccccc1[N+]([O-])=Nc1ccc(Br)cc1", "c1ccccc1N(=O)=Nc1ccc(Br)cc1")
   for lines in real_sentences(left, right) { expect lines == ["O has moved from N8 to N7."] }
