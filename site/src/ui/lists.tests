@@ -40,6 +40,12 @@ test "a list that's refused says why, and the earlier one stays" {
   expect tab.count(css(".list-card .alert")) == 0 and sizes(tab)[0] == "1 entry"
 }
 
+test "semicolons don't separate a list's fields" {
+  tab = open_page()
+  paste_list(tab, "catalog", "Name;SMILES\nA;C")
+  expect tab.texts(css("dialog .alert")) == ["Its first row has no heading “Name”."]
+}
+
 test "the example asks before it replaces a list, and only then" {
   tab = open_page()
   paste_list(tab, "register", small_register)

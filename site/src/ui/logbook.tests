@@ -56,6 +56,25 @@ test "calling two salts of one dye duplicates is questioned, and calling them re
     == ["Alizarin / Quinizarin | Relatives | Same skeleton, another salt or hydrate | "]
 }
 
+test "calling one compound relatives is questioned, and so is taking a slip of the pen as drawn" {
+  (example, decision, doubt) = each(
+    (
+      "Upside down",
+      "Relatives",
+      "The page found these to be the same compound, unless their 3D form differs.",
+    ),
+    ("A slip of the pen", "Relatives", "One of the drawings has an atom with too many bonds."),
+    ("A slip of the pen", "Duplicates", "One of the drawings has an atom with too many bonds."),
+  )
+
+  tab = open_page()
+  tab.click(example)
+  tab.click(decision)
+  expect tab.is_visible("Record them as {decision.lower_ascii()}?") and tab.is_visible(doubt)
+  tab.click("Cancel")
+  expect rows(tab) == []
+}
+
 test "a record reopens with its pins, and a half-written note stays with its own pair" {
   tab = open_page()
   tab.click("O1 in the catalog")
@@ -206,6 +225,48 @@ test "a note follows its pair through sketching, and typing it can still be undo
     tab.click("Undo")
     expect tab.value("Note for the record") == expected
   }
+}
+
+test "a note that's renamed onto a recorded pair is shown with the record's, and joins it" {
+  set_time_limit(120s)
+  (second, both) = each(("second", "first; second"), ("first", "first"))
+  tab = open_page()
+  tab.type("Note for the record", "first")
+  tab.click("Relatives")
+  tab.type("Name in the catalog", "Alizarine")
+  expect tab.value("Note for the record") == ""
+  tab.type("Note for the record", second)
+  tab.type("Name in the catalog", "Alizarin")
+  expect tab.value("Note for the record") == both
+  wait(1s)
+  tab.reload()
+  wait(1s)
+  expect tab.value("Note for the record") == both
+  expect download_records(tab).text().lines()[1].ends_with(",Relatives,first")
+  tab.click("Relatives")
+  expect rows(tab) == [first_row + both] and tab.value("Note for the record") == both
+}
+
+test "typing over a note from the shelf and one that was brought along replaces both, in one step" {
+  tab = open_page()
+  tab.type("Name in the catalog", "A")
+  tab.type("Note for the record", "jar 7")
+  tab.click("A moved group")
+  tab.type("Note for the record", "jar 9")
+  tab.type("Name in the catalog", "A")
+  expect tab.value("Note for the record") == "jar 7; jar 9"
+  tab.type("Note for the record", "jar 8")
+  expect tab.value("Note for the record") == "jar 8"
+  tab.click("Undo")
+  expect tab.value("Note for the record") == "jar 7; jar 9"
+}
+
+test "a note is recorded without the spaces around it, even if its field was never left" {
+  (tab, other) = (open_page(), open_page())
+  tab.type("Note for the record", " jar 7 ")
+  wait(1s)
+  other.click("Relatives")
+  expect other.value("Note for the record") == "jar 7"
 }
 
 test "Undo doesn't bring one pair's note to another" {

@@ -58,6 +58,15 @@ test "two lists make a table, under their counts and a word on 3D form" {
   expect not tab.overflows_horizontally(css("html"))
 }
 
+test "of two columns with one heading, the first counts" {
+  tab = open_lists(
+    catalog: "Name,SMILES,Name,SMILES\nA,CCO,B,CCN",
+    register: "Name,SMILES\nC,OCC\nD,NCC",
+  )
+
+  expect rows(tab) == ["2|A|2|C|Same compound|", "||3|D|No match|"]
+}
+
 test "the table is searched and filtered by finding" {
   tab = open_lists()
   tab.type(css(".lists input[type=search]"), "ALIZARIN")

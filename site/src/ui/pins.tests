@@ -58,6 +58,23 @@ test "atoms of different elements can't be pinned, and Escape lets go" {
   expect tab.count(css(".likely")) == 0
 }
 
+test "a pin that clashes with another is refused, and the other stays" {
+  tab = open_page()
+  for atom in [
+    "O1 in the catalog",
+    "O1 in the register",
+    "C2 in the catalog",
+    "C11 in the register",
+  ] {
+    tab.click(atom)
+  }
+
+  expect tab.is_visible(
+    "That clashes with another pin: the atoms are neighbors in only one drawing."
+  )
+  expect tab.texts(css(".chip")) == ["O1"]
+}
+
 test "a wrong pin is pointed out, and doesn't change the verdict" {
   tab = open_page()
   tab.click("A wandering charge")
