@@ -6,6 +6,7 @@ import widgets/toasts
 import widgets/tooltips
 import ./bench { Side }
 import ./ui/commands
+import ./ui/display
 import ./ui/entry { EntryCard }
 import ./ui/lists { Lists }
 import ./ui/logbook { Logbook }
@@ -38,7 +39,7 @@ view Sheets() {
   <div class="sheets">
     for side in Side.all {
       <EntryCard side={side}>
-        if workbench.mode == :compare and workbench.account is some(account) {
+        if display.mode == :compare and workbench.account is some(account) {
           <MatchedSheet side={side} account={account} close_up={edit @close_up}/>
         } else {
           <SketchSheet side={side}/>
@@ -46,7 +47,7 @@ view Sheets() {
       </EntryCard>
     }
   </div>
-  if workbench.mode == :sketch {
+  if display.mode == :sketch {
     <p class="instructions muted">{palette.instructions(palette.tool)}</p>
   }
 }

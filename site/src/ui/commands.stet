@@ -1,6 +1,7 @@
 // The keyboard's shortcuts.
 import widgets/shortcuts { Command }
 import ../drawing/tools { Tool }
+import ./display
 import ./palette
 import ./pins
 import ./workbench
@@ -21,7 +22,7 @@ const while_sketching: List<Command<Action>> = palette.groups.flatten().map(choi
 })
 
 // With no atom to let go of, Escape is left to the browser, which closes a table's filter with it.
-live commands = always + match workbench.mode {
+live commands = always + match display.mode {
   :sketch => while_sketching
   :compare if pins.can_cancel => while_comparing
   :compare => []

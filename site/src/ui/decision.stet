@@ -3,6 +3,7 @@ import widgets/dialog
 import ../compare/comparison { Comparison }
 import ../desk { joined }
 import ../records { Decision, Record }
+import ./display
 import ./logbook
 import ./workbench
 
@@ -20,7 +21,7 @@ pub view DecisionForm(comparison: Comparison) {
   action decide(decision: Decision) {
     skip if running
 
-    (pair, found, only_groups) = (copy workbench.bench, copy comparison, workbench.only_groups)
+    (pair, found, only_groups) = (copy workbench.bench, copy comparison, display.only_groups)
     if records.doubt(decision, found.verdict) is some(doubt) {
       question = "Record them as {decision.label.lower_ascii()}?"
       if not await dialog.confirm(question, detail: doubt, accept: "Record anyway") { return }

@@ -6,6 +6,7 @@ import ../chemistry/element { Element }
 import ../compare/account { Account }
 import ../compare/excerpt { Excerpt }
 import ../words/sentences
+import ./display
 import ./workbench
 
 // A line has either a side's totals, or the changes that one difference makes.
@@ -30,7 +31,7 @@ fn signed(change: Int) -> Text {
 }
 
 pub view Ledger(account: Account) {
-  live excerpt = Excerpt.of(account, workbench.only_groups)
+  live excerpt = Excerpt.of(account, display.only_groups)
   live table =
     data_table.table(lines_of(@excerpt), line => line.id, columns_of(account), is_paged: false)
 
@@ -39,8 +40,8 @@ pub view Ledger(account: Account) {
       <input
         type="checkbox"
         role="switch"
-        checked={workbench.only_groups}
-        on.change={workbench.set_only_groups(checked)}
+        checked={display.only_groups}
+        on.change={display.set_only_groups(checked)}
       />
       "Only groups"
     </label>
@@ -59,8 +60,8 @@ pub view Ledger(account: Account) {
         index={index}
         row={row}
         class.total={row.record.side is not none}
-        on.pointerenter={workbench.set_spotlight(row.record.difference)}
-        on.pointerleave={workbench.set_spotlight(none)}
+        on.pointerenter={display.set_spotlight(row.record.difference)}
+        on.pointerleave={display.set_spotlight(none)}
       >
         view cell(line, field) {
           <Cell account={account} line={line} element={Element.from_name(field)}/>

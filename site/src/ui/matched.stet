@@ -9,6 +9,7 @@ import ../drawing/point { Point }
 import ../drawing/pose { Pose }
 import ../marks { Mark, Patch }
 import ../words/sentences
+import ./display
 import ./picture { Faults, Structure }
 import ./pins { AtomButtons }
 import ./sheet { GlidingSheet }
@@ -23,7 +24,7 @@ pub view MatchedSheet(side: Side, account: Account, edit close_up: Zoom) {
   live figure = Figure(@drawing.molecule)
   live facing = marks.facing_pose(@bench, account.matching)
   live differences = marks.on(side, account)
-  live excerpt = Excerpt.of(account, workbench.only_groups)
+  live excerpt = Excerpt.of(account, display.only_groups)
   live letter_spots = marks.letter_spots(@differences, @drawing.points)
 
   live cameras = camera.for_comparing(
@@ -93,7 +94,7 @@ view Wash(patch: Patch, points: List<Point>) {
 view Difference(index: Size, mark: Mark, points: List<Point>, letter_at: Point?) {
   <g
     class="mark kind-{mark.kind.name}"
-    class.faded={workbench.spotlight is some(other) and other != index}
+    class.faded={display.spotlight is some(other) and other != index}
   >
     <Wash patch={mark.patch} points={points}/>
     for atom in mark.sockets {

@@ -4,6 +4,7 @@ import ../compare/account { Account }
 import ../compare/comparison { Comparison }
 import ../words/sentences
 import ./decision { DecisionForm }
+import ./display
 import ./ledger { Ledger }
 import ./workbench
 
@@ -13,8 +14,8 @@ pub view Report() {
       <Finding comparison={comparison} account={account}/>
       <div class="account">
         <Ledger account={account}/>
-        if workbench.mode == :sketch {
-          <button class="primary" on.click={workbench.show(:compare)}>
+        if display.mode == :sketch {
+          <button class="primary" on.click={display.show(:compare)}>
             "Show this on the drawings"
           </button>
         }

@@ -11,6 +11,7 @@ import ../drawing/figure { Figure }
 import ../drawing/point { Point }
 import ../drawing/pose { Pose }
 import ../drawing/tools { Stroke }
+import ./display
 import ./palette
 import ./picture { Faults, Structure }
 import ./sheet { Sheet }
@@ -20,7 +21,7 @@ import ./workbench
 data Press { pointer: Int, stroke: Stroke }
 
 pub fn apply(side: Side, change: Change) {
-  workbench.show(:sketch)
+  display.show(:sketch)
   workbench.update(it => it.change(side, change)) catch _ {
     toasts.show("A drawing can have up to {max_atoms} atoms besides hydrogen.", kind: :warning)
   }

@@ -1,9 +1,10 @@
 // The controls above the sheets.
 import icons { Icon }
 import widgets/tabs
+import ./display { Mode }
 import ./palette { Palette }
 import ./pins { PinBar }
-import ./workbench { Mode }
+import ./workbench
 
 pub view Toolbar() {
   <div class="toolbar">
@@ -11,9 +12,9 @@ pub view Toolbar() {
       id="mode"
       aria-label="Mode"
       items={Mode.all}
-      selected={workbench.mode}
+      selected={display.mode}
       disabled={if workbench.comparison is none { [Int(Mode.compare)].list() } else { [] }}
-      on.select={workbench.show(value)}
+      on.select={display.show(value)}
     >
       view label(mode) {
         <Icon name={if mode == :sketch { icons.pencil } else { icons.scan_search }}/>
@@ -21,7 +22,7 @@ pub view Toolbar() {
       }
     </tabs.Tabs>
     <div class="controls">
-      if workbench.mode == :sketch {
+      if display.mode == :sketch {
         <Palette/>
       } else if workbench.comparison is some(comparison) and workbench.account is some(account) {
         <PinBar comparison={comparison} account={account}/>

@@ -5,6 +5,7 @@ import ../bench { Bench, Field, PairKey }
 import ../compare/identity { Identities }
 import ../desk { Desk, Shelf, joined }
 import ../examples { Example }
+import ./display
 
 // What Undo goes back to. `opening` tells which opening of a pair the bench dates from, and
 // `notes_recorded` how many notes had gone to their records by then.
@@ -61,33 +62,6 @@ fn change_desk<R>(change: fn(edit Desk) -> R) -> R {
   if next.shelf != @saved_shelf.value { @saved_shelf.set(next.shelf) }
   answer
 }
-
-pub table Mode | label: Str {
-  sketch       | "Sketch"
-  compare      | "Compare"
-}
-
-var chosen_mode = Mode.compare
-pub live mode = if @comparison is none { Mode.sketch } else { @chosen_mode }
-
-pub fn show(chosen: Mode) { @chosen_mode = chosen }
-
-// This is kept apart from the bench, so that neither Undo nor opening a pair changes it.
-live saved_only_groups = storage.slot("only_groups", false)
-pub live only_groups = @saved_only_groups.value
-
-pub fn set_only_groups(is_on: Bool) { @saved_only_groups.set(is_on) }
-
-// The difference that the pointer is on, which the drawings then pick out.
-pub var spotlight: Size? = none
-
-task clear_spotlight {
-  restart on @question, @only_groups
-
-  @spotlight = none
-}
-
-pub fn set_spotlight(difference: Size?) { @spotlight = difference }
 
 // Makes a change to the bench, as one step that can be undone.
 pub fn update<E>(change: fn(edit Bench) fails E) fails E {
@@ -160,5 +134,5 @@ pub fn open(pair: Bench) {
     @opening = @openings
   }
 
-  show(if @comparison is none { :sketch } else { :compare })
+  display.show(if @comparison is none { :sketch } else { :compare })
 }
