@@ -1,51 +1,76 @@
-// The pair on the bench, and the notes that were left on other pairs before they were recorded.
+// Says which note a pair has, and moves notes without changing that. A note may be in three places:
+// in the pair's record, on the shelf, and on the bench.
 import ./bench { Bench, PairKey }
+import ./compare/identity { Identities }
 
+// The notes that were left on pairs before they were recorded.
 pub type Shelf = Map<PairKey, Text>
 
 // The bench's own note follows its pair through sketching and renaming. A note on the shelf stays
-// where it is, even if the bench passes through its pair on the way to another.
-pub data Desk { bench: Bench, shelf: Shelf }
+// where it is, even if the bench passes through its pair on the way to another. `identities` only
+// saves time.
+pub data Desk { bench: Bench, shelf: Shelf, identities: Identities = Identities() }
+
+// The note that a pair has, given what its record says.
+pub fn Desk.note_on(self, pair: PairKey, recorded: Str) -> Text {
+  joined(recorded, @unrecorded_on(pair))
+}
+
+// The part of that which isn't in the record yet.
+pub fn Desk.unrecorded_on(self, pair: PairKey) -> Text {
+  joined(@shelf.get(pair) else "", if pair == @key_of(@bench) { @bench.note } else { "" })
+}
 
 // Two notes that have come to be on one pair are both kept.
-pub fn joined(earlier: Str, later: Str) -> Text {
+fn joined(earlier: Str, later: Str) -> Text {
   if earlier.is_empty() { return later }
   if later.is_empty() or later == earlier { earlier } else { "{earlier}; {later}" }
 }
 
-// What's written on a pair, and isn't recorded yet.
-pub fn Desk.note_on(self, pair: PairKey) -> Text {
-  joined(@shelf.get(pair) else "", if pair == @bench.key() { @bench.note } else { "" })
-}
+fn Desk.key_of(self, bench: Bench) -> PairKey { bench.key(identities: @identities) }
 
 // Every new pair begins blank, so a note that was kept for a blank one would turn up on the next.
 fn is_blank(pair: PairKey) -> Bool { pair == Bench {}.key() }
+
+spec fn keeps_note(before: Desk, after: Desk, pair: PairKey) -> Bool {
+  every recorded: Text {
+    after.note_on(pair, recorded) == before.note_on(pair, recorded)
+  }
+}
 
 pub fn Desk.turn_to(edit self, next: Bench) {
   claim identical(@bench, Bench { ..next, note: @bench.note })
 
   // No note is lost, and none goes to another pair.
-  claim every pair: PairKey { is_blank(pair) or @note_on(pair) == (old self).note_on(pair) }
+  claim every pair: PairKey { is_blank(pair) or keeps_note(old self, self, pair) }
 
   // The pair's whole note is on the bench, to follow it from here.
-  claim is_blank(next.key()) or not @shelf.has(next.key())
+  claim is_blank(@key_of(next)) or not @shelf.has(@key_of(next))
 
-  (from, to) = (@bench.key(), next.key())
-  if not is_blank(from) and not @bench.note.is_empty() { @shelf[from] = @note_on(from) }
+  (from, to) = (@key_of(@bench), @key_of(next))
+  if not is_blank(from) and not @bench.note.is_empty() { @shelf[from] = @unrecorded_on(from) }
   @bench = if is_blank(to) { next } else { Bench { ..next, note: @shelf.swap_remove(to) else "" } }
 }
 
-// Hands a pair's note over to its record.
-pub fn Desk.take_note(edit self, pair: PairKey) -> Text {
-  claim result == (old self).note_on(pair) and @note_on(pair) == ""
-  claim every other: PairKey {
-    other == pair or @note_on(other) == (old self).note_on(other)
-  }
+// Brings all of the open pair's unrecorded note onto the bench, where typing can change it.
+pub fn Desk.gather_note(edit self) {
+  claim identical(@bench, Bench { ..old @bench, note: @bench.note })
+  claim every pair: PairKey { keeps_note(old self, self, pair) }
+  claim not @shelf.has(@key_of(@bench))
 
+  @bench.note = joined(@shelf.swap_remove(@key_of(@bench)) else "", @bench.note)
+}
+
+// Hands a pair's note over to its record, and returns all that the record is to say. Only the
+// spaces around the new part are dropped.
+pub fn Desk.take_note(edit self, pair: PairKey, recorded: Str) -> Text {
+  claim result == joined(recorded, (old self).unrecorded_on(pair).trim())
+  claim @note_on(pair, result) == result and @unrecorded_on(pair) == ""
+  claim every other: PairKey { other == pair or keeps_note(old self, self, other) }
   claim identical(@bench, Bench { ..old @bench, note: @bench.note })
 
-  note = @note_on(pair)
+  written = @unrecorded_on(pair)
   _ = @shelf.swap_remove(pair)
-  if pair == @bench.key() { @bench.note = "" }
-  note
+  if pair == @key_of(@bench) { @bench.note = "" }
+  joined(recorded, written.trim())
 }

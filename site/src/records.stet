@@ -63,7 +63,7 @@ pub fn Record.new(
     verdict: comparison.verdict,
     differences,
     decision,
-    note: note.trim(),
+    note,
     made_at: now,
   }
 }

@@ -1,22 +1,14 @@
 // Where the chemist records what the pair on the bench is.
 import widgets/dialog
 import ../compare/comparison { Comparison }
-import ../desk { joined }
 import ../records { Decision, Record }
 import ./display
 import ./logbook
+import ./notes
 import ./workbench
 
 pub view DecisionForm(comparison: Comparison) {
-  live record_id = logbook.current?.0
   live decided = logbook.current?.1.decision
-  live note = joined(logbook.current?.1.note else "", workbench.note)
-
-  fn write_note(text: Text) {
-    id = @record_id else return workbench.write(:note, text)
-    logbook.set_note(id, text)
-    if not workbench.note.is_empty() { _ = workbench.take_note(workbench.key) }
-  }
 
   action decide(decision: Decision) {
     skip if running
@@ -28,8 +20,8 @@ pub view DecisionForm(comparison: Comparison) {
     }
 
     // Another tab may have changed the note, or opened another pair, during the question.
-    written = workbench.take_note(pair.key())
-    logbook.save(Record(pair, found, decision, written, Clock.now(), only_groups: only_groups))
+    note = notes.hand_over(pair.key())
+    logbook.save(Record(pair, found, decision, note, Clock.now(), only_groups: only_groups))
   }
 
   <div class="decision">
@@ -46,8 +38,8 @@ pub view DecisionForm(comparison: Comparison) {
     <input
       aria-label="Note for the record"
       placeholder="A note for the record, if you like"
-      value={@note}
-      on.input={write_note(value)}
+      value={notes.shown}
+      on.input={notes.write(value)}
       on.change={workbench.finish_writing(:note)}
     />
   </div>

@@ -11,7 +11,6 @@ import widgets/dialog
 import widgets/toasts
 import ../bench { PairKey, Side }
 import ../compare/identity { Identities }
-import ../desk { joined }
 import ../records { Record }
 import ./workbench
 
@@ -44,10 +43,9 @@ pub fn record_of(pair: PairKey) -> (Text, Record)? {
 
 pub live current = record_of(workbench.key)
 
-// A pair has one record, so a second decision takes the place of the first, but keeps its note.
+// A pair has one record, so a second decision takes the place of the first.
 pub fn save(record: Record) {
-  (id, earlier) = record_of(record.bench.key()) else return @saved.set(page.uuid(), record)
-  @saved.set(id, Record { ..record, note: joined(earlier.note, record.note) })
+  @saved.set(record_of(record.bench.key())?.0 else page.uuid(), record)
 }
 
 pub fn set_note(id: Str, note: Str) { @saved.change(id, record => record.note = note) }

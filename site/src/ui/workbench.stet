@@ -1,11 +1,11 @@
 // The page's state: the pair on the bench, and what comparing it gives.
 import storage
 import extra/undo { History }
-import ../bench { Bench, Field, PairKey }
+import ../bench { Bench, Field }
 import ../compare/identity { Identities }
-import ../desk { Desk, Shelf, joined }
 import ../examples { Example }
 import ./display
+import ./notes
 
 // What Undo goes back to. `opening` tells which opening of a pair the bench dates from, and
 // `notes_recorded` how many notes had gone to their records by then.
@@ -13,8 +13,7 @@ data Step { bench: Bench, opening: Int, notes_recorded: Int }
 
 var history = History<Step>.new(200)
 var opening = 0
-var notes_recorded = 0
-live step = Step { bench: @bench, opening: @opening, notes_recorded: @notes_recorded }
+live step = Step { bench: @bench, opening: @opening, notes_recorded: notes.handed_over }
 
 // The field whose typing is the latest step, so that Undo takes back all of it at once.
 var typing_in: Field? = none
@@ -30,7 +29,7 @@ fn forget_steps() {
 var on_trial: Bench? = none
 
 // A pair is compared before it's saved. If that stalls or panics, the page still opens next time.
-fn put(next: Bench) {
+pub fn put(next: Bench) {
   @typing_in = none
   @on_trial = next
   _ = (@comparison, @key)
@@ -46,22 +45,8 @@ pub live comparison = @question.answer()
 pub live account = @comparison.map(it => it.account(@bench.choice))
 
 // Likewise, a key needn't be worked out afresh for each letter of a name or a note.
-live identities = Identities(molecules: [@question.left, @question.right])
+pub live identities = Identities(molecules: [@question.left, @question.right])
 pub live key = @bench.key(identities: @identities)
-
-// The notes on the other pairs are kept apart from the bench, which is saved far more often.
-live saved_shelf = storage.slot("notes", Shelf())
-
-// What's written on this pair, and isn't recorded yet.
-pub live note = joined(@saved_shelf.value.get(@key) else "", @bench.note)
-
-fn change_desk<R>(change: fn(edit Desk) -> R) -> R {
-  var next = Desk { bench: @bench, shelf: @saved_shelf.value }
-  answer = change(edit next)
-  if next.bench != @bench { put(next.bench) }
-  if next.shelf != @saved_shelf.value { @saved_shelf.set(next.shelf) }
-  answer
-}
 
 // Makes a change to the bench, as one step that can be undone.
 pub fn update<E>(change: fn(edit Bench) fails E) fails E {
@@ -89,21 +74,16 @@ fn go_to(next: Step) {
   @typing_in = none
   if next.opening != @opening {
     @opening = next.opening
-    return change_desk(it => it.turn_to(next.bench))
+    return notes.turn_to(next.bench)
   }
 
   followed = Bench { ..next.bench, note: @bench.note }
-  was_typing = followed == @bench and next.notes_recorded == @notes_recorded
+  was_typing = followed == @bench and next.notes_recorded == notes.handed_over
   put(if was_typing { next.bench } else { followed })
 }
 
 // Each key is saved, since a field says nothing when its tab is reloaded or closed.
 pub fn write(field: Field, text: Text) {
-  // The field shows a note from the shelf too, which the typing then takes the place of.
-  if field == :note and @saved_shelf.value.has(@key) {
-    change_desk(it => it.turn_to(copy it.bench))
-  }
-
   if @typing_in != field { @history.record(@step) }
   @typing_in = field
   @saved.change(it => it.text(field) = copy text)
@@ -114,20 +94,13 @@ pub fn finish_writing(field: Field) {
   @saved.change(it => it.text(field) = it.text(field).trim())
 }
 
-// Once a record has the note, there's no step to undo.
-pub fn take_note(pair: PairKey) -> Text {
-  taken = change_desk(it => it.take_note(pair))
-  if not taken.is_empty() { @notes_recorded += 1 }
-  taken
-}
-
 // This counts the pairs that have been opened, so that each one's sheets can start afresh.
 pub var openings = 0
 
 pub fn open(pair: Bench) {
   before = copy @step
   @typing_in = none
-  change_desk(it => it.turn_to(pair))
+  notes.turn_to(pair)
   @openings += 1
   if @bench != before.bench {
     @history.record(before)
