@@ -23,7 +23,7 @@ view Page() {
   <main on.keydown={commands.press(event)}>
     <Masthead/>
     <Toolbar/>
-    <tabs.Panel id="mode"><Sheets key={workbench.openings}/></tabs.Panel>
+    <tabs.Panel id="mode"><Sheets key={display.openings}/></tabs.Panel>
     <Report/>
     <Lists><Matches/></Lists>
     <Logbook/>

@@ -4,6 +4,7 @@ import ../drawing/tools { Tool }
 import ./display
 import ./palette
 import ./pins
+import ./steps
 import ./workbench
 
 type Action = undo | redo | cancel | take_up(Tool)
@@ -32,8 +33,8 @@ var listener = shortcuts.Listener()
 
 pub fn press(event: KeyEvent) {
   match (@listener.press(event, @commands) else return) {
-    :undo => workbench.undo()
-    :redo => workbench.redo()
+    :undo => steps.undo()
+    :redo => steps.redo()
     :cancel => pins.cancel()
     :take_up(tool) => palette.take_up(tool)
   }

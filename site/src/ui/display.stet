@@ -12,6 +12,14 @@ pub live mode = if workbench.comparison is none { Mode.sketch } else { @chosen_m
 
 pub fn show(chosen: Mode) { @chosen_mode = chosen }
 
+// This counts the pairs that have been opened, so that each one's sheets can start afresh.
+pub var openings = 0
+
+pub fn start_afresh() {
+  @openings += 1
+  show(if workbench.comparison is none { :sketch } else { :compare })
+}
+
 // This is kept apart from the bench, so that neither Undo nor opening a pair changes it.
 live saved_only_groups = storage.slot("only_groups", false)
 pub live only_groups = @saved_only_groups.value

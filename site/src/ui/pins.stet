@@ -8,6 +8,7 @@ import ../compare/matching { Matching, Pair, Place, Refusal }
 import ../compare/search { max_ties }
 import ../drawing/point { Point }
 import ../words/sentences
+import ./display
 import ./workbench
 
 data Pick { side: Side, atom: Size }
@@ -27,7 +28,7 @@ fn partners_of(pick: Pick) -> List<Size> {
 }
 
 task forget_pick {
-  restart on workbench.question, workbench.openings
+  restart on workbench.question, display.openings
 
   cancel()
 }

@@ -4,6 +4,7 @@ import widgets/tabs
 import ./display { Mode }
 import ./palette { Palette }
 import ./pins { PinBar }
+import ./steps
 import ./workbench
 
 pub view Toolbar() {
@@ -38,8 +39,8 @@ view UndoButtons() {
       class="ghost icon"
       aria-label="Undo"
       data-tip="Undo"
-      disabled={not workbench.can_undo}
-      on.click={workbench.undo()}
+      disabled={not steps.can_undo}
+      on.click={steps.undo()}
     >
       <Icon name={icons.undo_2}/>
     </button>
@@ -47,8 +48,8 @@ view UndoButtons() {
       class="ghost icon"
       aria-label="Redo"
       data-tip="Redo"
-      disabled={not workbench.can_redo}
-      on.click={workbench.redo()}
+      disabled={not steps.can_redo}
+      on.click={steps.redo()}
     >
       <Icon name={icons.redo_2}/>
     </button>
