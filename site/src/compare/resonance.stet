@@ -4,9 +4,10 @@ import ../chemistry/element { Charge }
 import ../chemistry/molecule { Atom, Molecule }
 import ./account { Finding, Recharge }
 import ./alternation { shifts_from }
-import ./draft { Choice, Draft, Shift }
-import ./matching { Matching, Pair }
+import ./draft { Choice, Draft, Outcome, Shift }
+import ./matching { Pair }
 import ./overlay { Overlay, Span }
+import ./viewpoint { Viewpoint }
 
 // Draws one molecule with the other's charges at some places, so that the `agreeing` spans agree
 // and no other comes to differ. Any bond may shift, but no hydrogen. If those charges don't add up
@@ -20,6 +21,15 @@ pub fn draw_away(
   // Away from the groups that differ, one drawing can simply be copied onto the other.
   excess = positions.sum(at => overlay.charge_change(at))
   if excess == 0 and not positions.any(at => overlay.is_anchor(at)) { return [] }
+  leeway = Leeway.of(overlay, agreeing)
+  redraw(Viewpoint.from_left(overlay), groups, positions, leeway)
+    else redraw(Viewpoint.from_right(overlay), groups, positions, leeway)
+}
+
+// How each bond may shift, and how many of them may be left unlike.
+data Leeway { choices: List<Choice>, max_unlike: Int }
+
+fn Leeway.of(overlay: Overlay, agreeing: [Span]) -> Leeway {
   may_differ = overlay.spans.filter(span => span.differs() and not agreeing.has(span))
   choices = overlay.spans.map(span => Choice {
     span,
@@ -31,94 +41,131 @@ pub fn draw_away(
     ),
   })
 
-  // Each outlet has a bond of its own to one of two further places, whose surpluses say how many of
-  // the outlets are to gain a real bond, and how many are to lose one.
-  (gaining, losing) = (overlay.places.size, overlay.places.size + 1)
-  everywhere = List.filled_by(overlay.places.size, Size)
-  for on_left in [true, false] {
-    wanted =
-      everywhere.map(at => if positions.has(at) { links_wanted(overlay, at, on_left) } else { 0 })
-    by = if on_left == (excess > 0) { -1 } else { 1 }
-    outlets = if excess == 0 {
-      []
-    } else {
-      outlets_of(overlay, groups, positions, wanted, on_left, by)
-    }
+  Leeway { choices, max_unlike: may_differ.size }
+}
 
-    ways_out = outlets.map(((at, links)) => Choice {
-      span: Span {
-        from: at,
-        to: if links > 0 { gaining } else { losing },
-        left_order: 0,
-        right_order: 0,
-      },
-      shifts: [Shift {}, shift_on(on_left, -links)],
-    })
+fn order_changes(order: Int) -> List<Int> {
+  if order == 0 { [0] } else { [1, 2, 3].map(other => other - order) }
+}
 
-    for gainers in 0..=excess.abs() {
-      losers = excess.abs() - gainers
-      if gainers > outlets.count(it => it.1 > 0) or losers > outlets.count(it => it.1 < 0) {
-        continue
-      }
+// What our molecule is asked to do: to take their charges at `positions`, which leaves each place
+// wanting some links, and the whole molecule with `excess` more charge than it has.
+data Demand { positions: [Size], links_wanted: List<Int>, excess: Int }
 
-      surpluses =
-        (wanted.map(links => -links) + [gainers, -losers]).map(it => shift_on(on_left, it))
-      draft = Draft { choices: copy choices + ways_out, surpluses }
-      outcome = draft.finish(List.filled_by(losing + 1, Size), may_differ.size + 1) else continue
-      return outcome.shifts
-        .filter(it => it.0.to >= gaining)
-        .map(it => Recharge { place: overlay.places[it.0.from], by })
-    }
+fn Demand.of(view: Viewpoint, positions: [Size]) -> Demand {
+  Demand {
+    positions,
+    links_wanted: List.filled_by(view.overlay.places.size, at => {
+      if positions.has(at) { links_wanted(view, at) } else { 0 }
+    }),
+    excess: view.gain(positions.sum(at => view.overlay.charge_change(at))),
+  }
+}
+
+// An atom that can make up for one unit of the excess. Its charge then changes by `charge`, and its
+// number of links by `links`. Each of those is 1 or -1.
+data Outlet { at: Size, charge: Int, links: Int }
+
+// Each unit of the excess takes one outlet. This tries every number of them that could gain a link.
+fn redraw(
+  view: Viewpoint,
+  groups: [Finding],
+  positions: [Size],
+  leeway: Leeway,
+) -> List<Recharge>? {
+  demand = Demand.of(view, positions)
+  outlets = if demand.excess == 0 { [] } else { outlets_of(view, groups, demand) }
+  for gainers in 0..=demand.excess.abs() {
+    quota = Quota { gainers, losers: demand.excess.abs() - gainers }
+    if not quota.can_be_met_by(outlets) { continue }
+    used = outlets_used(view, demand, leeway, outlets, quota) else continue
+    return used.map(outlet => Recharge { place: view.overlay.places[outlet.at], by: outlet.charge })
   }
 
   none
 }
 
-fn shift_on(on_left: Bool, by: Int) -> Shift {
-  if on_left { Shift { left: by } } else { Shift { right: by } }
+// How many of the outlets are to gain a link, and how many are to lose one.
+data Quota { gainers: Int, losers: Int }
+
+fn Quota.can_be_met_by(self, outlets: [Outlet]) -> Bool {
+  @gainers <= outlets.count(it => it.links > 0) and @losers <= outlets.count(it => it.links < 0)
 }
 
-// The places where one side's charge may change by one, each with the link that it then gains or
-// loses. They're the atoms of a group that was added, removed or moved, and the atom that carries
-// it, and any atom beside a group that would come to have its partner's charge. A replaced atom
-// isn't one, and a carbon isn't given a charge that neither drawing has.
-fn outlets_of(
-  overlay: Overlay,
-  groups: [Finding],
-  positions: [Size],
-  wanted: [Int],
-  on_left: Bool,
-  by: Int,
-) -> List<(Size, Int)> {
-  molecule = if on_left { overlay.matching.left } else { overlay.matching.right }
-  (ours, theirs) = if on_left {
-    (overlay.left, overlay.right)
-  } else {
-    (overlay.right, overlay.left)
+// Searches for bonds that meet the demand, and returns the outlets that this takes.
+fn outlets_used(
+  view: Viewpoint,
+  demand: Demand,
+  leeway: Leeway,
+  outlets: [Outlet],
+  quota: Quota,
+) -> List<Outlet>? {
+  tallies = Tallies.after(view.overlay)
+  surpluses = demand.links_wanted.map(links => -links) + [quota.gainers, -quota.losers]
+  draft = Draft {
+    choices: leeway.choices + outlets.map(outlet => tallies.choice_for(outlet, view)),
+    surpluses: surpluses.map(it => view.shift(it)),
   }
 
-  loose = groups
-    .filter(group => group.kind != :replaced and group.places.any(it => it.pair() is not none))
-    .flat_map(group => group.places.filter(place => place.pair() is none))
-    .filter_map(place => if on_left { place.left } else { place.right })
-  atoms = overlay.places.map(place => if on_left { place.left } else { place.right })
-  everywhere = List.filled_by(atoms.size, Size)
-  tied =
-    everywhere.filter(at => wanted[at] == 0).filter_map(at => excuse_of(molecule, try atoms[at]))
+  outcome = try draft.finish(List.filled_by(surpluses.size, Size), leeway.max_unlike + 1)
+  tallies.used_in(outcome, outlets)
+}
+
+// A draft knows only bonds and surpluses, so the quota is put to it as two more places, which are
+// no atoms. Each outlet has a bond of order 0 to one of them. Shifting that bond uses the outlet,
+// and cancels one unit of that place's surplus.
+data Tallies { of_gainers: Size, of_losers: Size }
+
+fn Tallies.after(overlay: Overlay) -> Tallies {
+  Tallies { of_gainers: overlay.places.size, of_losers: overlay.places.size + 1 }
+}
+
+fn Tallies.span_for(self, outlet: Outlet) -> Span {
+  to = if outlet.links > 0 { @of_gainers } else { @of_losers }
+  Span { from: outlet.at, to, left_order: 0, right_order: 0 }
+}
+
+fn Tallies.choice_for(self, outlet: Outlet, view: Viewpoint) -> Choice {
+  Choice { span: @span_for(outlet), shifts: [Shift {}, view.shift(-outlet.links)] }
+}
+
+fn Tallies.used_in(self, outcome: Outcome, outlets: [Outlet]) -> List<Outlet> {
+  outlets.filter(outlet => outcome.shifts.any(((span, _)) => span == @span_for(outlet)))
+}
+
+// The outlets are the atoms of a group that was added, removed or moved, and the atom that carries
+// it, and any atom beside a group that would come to have its partner's charge. A replaced atom
+// isn't one, and a carbon isn't given a charge that neither drawing has.
+fn outlets_of(view: Viewpoint, groups: [Finding], demand: Demand) -> List<Outlet> {
+  overlay = view.overlay
+  step = if demand.excess > 0 { -1 } else { 1 }
+  loose = loose_atoms(view, groups)
+  everywhere = List.filled_by(overlay.places.size, Size)
+  tied = everywhere
+    .filter(at => demand.links_wanted[at] == 0)
+    .filter_map(at => excuse_of(view.ours, try view.our_atom(overlay.places[at])))
   everywhere.filter_map(at => {
-    atom = try atoms[at]
-    node = ours[atom]
-    their_charge =
-      overlay.places[at].pair().map(it => theirs[if on_left { it.right } else { it.left }].charge)
-    charge = try Charge.of(by + if positions.has(at) { try their_charge } else { node.charge })
+    atom = try view.our_atom(overlay.places[at])
+    node = view.our_nodes[atom]
+    their_charge = view.their_charge(overlay.places[at])
+    charge =
+      try Charge.of(step + if demand.positions.has(at) { try their_charge } else { node.charge })
     is_loose = loose.has(atom) or node.links.any(link => loose.has(link.atom))
     is_outlet = (is_loose and (charge == 0 or node.element != :carbon))
       or (overlay.is_anchor(at) and their_charge == charge)
     if not is_outlet or overlay.has_fifth_bond(at) or tied.has(atom) { return none }
-    bonds = node.links.sum(link => link.order) + node.hydrogens + wanted[at]
+    bonds = node.links.sum(link => link.order) + node.hydrogens + demand.links_wanted[at]
     valence = try node.element.valences(charge).first_where(it => (it - bonds).abs() == 1)
-    (at, valence - bonds)
+    Outlet { at, charge: step, links: valence - bonds }
   })
+}
+
+// Our atoms in the groups that hang from the shared skeleton, and weren't replaced.
+fn loose_atoms(view: Viewpoint, groups: [Finding]) -> List<Size> {
+  groups
+    .filter(group => group.kind != :replaced and group.places.any(it => it.pair() is not none))
+    .flat_map(group => group.places.filter(place => place.pair() is none))
+    .filter_map(place => view.our_atom(place))
 }
 
 // The one neighbor that has to stay uncharged, for as long as a nitrogen has five bonds.
@@ -129,31 +176,21 @@ fn excuse_of(molecule: Molecule, atom: Size) -> Size? {
   only
 }
 
-fn order_changes(order: Int) -> List<Int> {
-  if order == 0 { [0] } else { [1, 2, 3].map(other => other - order) }
-}
-
-// How many more links a matched atom needs on one side, once it has its partner's charge.
-fn links_wanted(overlay: Overlay, at: Size, on_left: Bool) -> Int {
-  pair = overlay.places[at].pair() else panic("a line's atoms are matched")
+// How many more links our atom at a matched place needs, once it has its partner's charge.
+fn links_wanted(view: Viewpoint, at: Size) -> Int {
+  overlay = view.overlay
+  pair = view.pair_at(overlay.places[at]) else panic("a line's atoms are matched")
   if overlay.has_fifth_bond(at) { return 0 }
-  toward = if on_left { 1 } else { -1 }
   gained = overlay.spans
     .filter(span => span.is_shared() and span.touches(at))
-    .sum(span => toward * (span.right_order - span.left_order))
+    .sum(span => view.gain(span.right_order - span.left_order))
   if not overlay.is_anchor(at) { return gained }
 
   // Sulfur, phosphorus and some nitrogens have several valences, and take the one that suits their
   // matched bonds.
-  Matching { left, right, .. } = overlay.matching
-  pairs = overlay.matching.pairs()
-  shortfalls = if on_left {
-    shortfalls_as(left, right, pair, pairs)
-  } else {
-    shortfalls_as(right, left, pair.swapped(), pairs.map(it => it.swapped()))
-  }
-
-  shortfalls.min_by(wanted => ((wanted - gained).abs(), wanted.abs()))
+  pairs = overlay.places.filter_map(place => view.pair_at(place))
+  shortfalls_as(view.ours, view.theirs, pair, pairs)
+      .min_by(wanted => ((wanted - gained).abs(), wanted.abs()))
     else panic("an atom has a valence")
 }
 
