@@ -48,19 +48,19 @@ pub fn on(side: Side, account: Account) -> List<Mark> {
 }
 
 fn mark_of(finding: Finding, side: Side, molecule: Molecule) -> Mark {
+  if finding.kind.is_about_groups { return mark_of_groups(finding, side, molecule) }
+  atoms = finding.places.filter_map(place => side.atom_at(place))
+  bonds = molecule.bonds.filter(bond => {
+    finding.bonds.any(((a, b)) => bond.joins(side.atom_at(a) else -1, side.atom_at(b) else -1))
+  })
+
+  Mark { kind: finding.kind, patch: Patch { atoms, bonds }, sockets: [] }
+}
+
+// A group is washed with the bonds that hold it, and without the matched atoms that carry it.
+fn mark_of_groups(finding: Finding, side: Side, molecule: Molecule) -> Mark {
   matched = finding.places.filter_map(place => place.pair()).map(pair => side.atom_in(pair))
-  own = finding.places.filter_map(place => side.atom_at(place))
-
-  // A "Charge" line may name an atom of a moved group, but isn't that group's line.
-  if matched.size == finding.places.size or finding.kind == :charge {
-    bonds = molecule.bonds.filter(bond => {
-      finding.bonds.any(((a, b)) => bond.joins(side.atom_at(a) else -1, side.atom_at(b) else -1))
-    })
-
-    return Mark { kind: finding.kind, patch: Patch { atoms: own, bonds }, sockets: [] }
-  }
-
-  atoms = own.filter(it => not matched.has(it))
+  atoms = finding.places.filter_map(place => side.atom_at(place)).filter(it => not matched.has(it))
   bonds = molecule.bonds.filter(bond => atoms.has(bond.from) or atoms.has(bond.to))
   sockets = matched.filter(atom => not bonds.any(bond => bond.touches(atom)))
   Mark { kind: finding.kind, patch: Patch { atoms, bonds }, sockets }

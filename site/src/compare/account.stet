@@ -3,19 +3,21 @@
 import ../chemistry/element { Element }
 import ./matching { Ends, Matching, Place, change }
 
-pub table Kind   | is_only_drawing: Bool | title: Str {
-  moved          | false                 | "Moved"
-  reattached     | false                 | "Reattached"
-  replaced       | false                 | "Replaced"
-  added          | false                 | "Added"
-  removed        | false                 | "Removed"
-  hydrogens      | false                 | "Hydrogen"
-  charge         | false                 | "Charge"
-  bonds          | false                 | "Bond order"
-  other          | false                 | "Other"
-  alternated     | true                  | "Alternated"
-  charge_redrawn | true                  | "Charge redrawn"
-  bonds_redrawn  | true                  | "Bonds redrawn"
+// A line that's about groups concerns atoms that have no partner, and the spot where they hang. Any
+// other concerns just the atoms and bonds that it names.
+pub table Kind   | is_about_groups: Bool | is_only_drawing: Bool | title: Str {
+  moved          | true                  | false                 | "Moved"
+  reattached     | true                  | false                 | "Reattached"
+  replaced       | true                  | false                 | "Replaced"
+  added          | true                  | false                 | "Added"
+  removed        | true                  | false                 | "Removed"
+  hydrogens      | false                 | false                 | "Hydrogen"
+  charge         | false                 | false                 | "Charge"
+  bonds          | false                 | false                 | "Bond order"
+  other          | true                  | false                 | "Other"
+  alternated     | false                 | true                  | "Alternated"
+  charge_redrawn | false                 | true                  | "Charge redrawn"
+  bonds_redrawn  | false                 | true                  | "Bonds redrawn"
 }
 
 // A charge that an atom gains or gives up, when one that has wandered is drawn back.
@@ -27,6 +29,10 @@ pub data Finding {
   places: List<Place>,
   bonds: List<Ends> = [],
   recharges: List<Recharge> = [],
+}
+
+pub fn Finding.recharge_at(self, place: Place) -> Int {
+  @recharges.first_where(it => it.place == place)?.by else 0
 }
 
 // Whether a bond is named by an "Alternated" finding, or by one of any other kind.

@@ -117,3 +117,35 @@ pub fn in_old_styles(overlay: Overlay, fifth_bonds: [Span], redrawn: Region) -> 
 
   Region { positions, spans: fifth_bonds }
 }
+
+// The charge that each atom on either side counts for, when a group is named.
+pub data OwnCharges { left: List<Int>, right: List<Int> }
+
+// A group doesn't own a charge that has only wandered onto it. One that has moved, and hasn't taken
+// its charge along, owns none.
+pub fn OwnCharges.of(matching: Matching, group: Finding) -> OwnCharges {
+  Matching { left, right, .. } = matching
+  if group.kind == :moved and group.recharges.is_empty() and not keeps_charge(matching, group) {
+    return OwnCharges { left: left.atoms.map(_ => 0), right: right.atoms.map(_ => 0) }
+  }
+
+  OwnCharges {
+    left: left.indexes().map(atom => {
+      left.atoms[atom].charge + group.recharge_at(Place { left: atom, right: none })
+    }),
+    right: right.indexes().map(atom => {
+      right.atoms[atom].charge + group.recharge_at(Place { left: none, right: atom })
+    }),
+  }
+}
+
+// Whether a moved group takes its charge along, and none is left to the atoms that carry it.
+fn keeps_charge(matching: Matching, group: Finding) -> Bool {
+  Matching { left, right, .. } = matching
+  atoms = group.places.filter(place => place.pair() is none)
+  before = atoms.filter_map(place => place.left).sum(atom => left.ionic_charge(atom))
+  after = atoms.filter_map(place => place.right).sum(atom => right.ionic_charge(atom))
+  anchors = group.places.filter_map(place => place.pair())
+  before == after
+    and anchors.all(pair => left.ionic_charge(pair.left) == right.ionic_charge(pair.right))
+}

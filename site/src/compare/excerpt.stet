@@ -1,6 +1,6 @@
 // Which of an account's differences are listed, when the chemist may have asked for only groups.
 import ../chemistry/element { Element }
-import ./account { Account, Difference, Kind, total_change }
+import ./account { Account, Difference, total_change }
 
 // `listed` has positions in the account, so each line keeps its letter.
 pub data Excerpt { listed: List<Size>, left_out: Size }
@@ -52,12 +52,6 @@ pub fn Excerpt.of(account: Account, only_groups: Bool) -> Excerpt {
 
 // The sum needs a line that changes a count, as a reduced dye's hydrogens do.
 fn can_be_left_out(account: Account, difference: Difference) -> Bool {
-  is_detail(difference.finding.kind)
+  not difference.finding.kind.is_about_groups
     and Element.all.all(element => account.change(difference, element) == 0)
-}
-
-table is_detail(kind: Kind) -> Bool {
-  :moved or :reattached or :replaced or :added or :removed or :other => false
-  :hydrogens or :charge or :bonds                                    => true
-  :alternated or :charge_redrawn or :bonds_redrawn                   => true
 }

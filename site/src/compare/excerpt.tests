@@ -1,4 +1,5 @@
 import ../chemistry/samples { disturbed, odd_molecule }
+import ./account { Kind }
 import ./trials { compared, compared_smiles }
 
 // The kinds that are listed with the switch on, and how many lines aren't.

@@ -2,6 +2,7 @@
 import ../chemistry/formula
 import ../chemistry/molecule { Molecule }
 import ../compare/account { Account, Difference, Finding }
+import ../compare/charges { OwnCharges }
 import ../compare/comparison { Comparison }
 import ../compare/excerpt { Excerpt }
 import ../compare/matching { Matching, Place, change }
@@ -102,17 +103,14 @@ fn group_change(matching: Matching, finding: Finding) -> Text {
 
   // If one side has nothing to replace, it's the end of a branch that's replaced, anchor and all.
   tips = anchors.filter(_ => finding.kind == :replaced and (lost.is_empty() or gained.is_empty()))
-  is_named_bare = finding.kind == :moved
-    and finding.recharges.is_empty()
-    and not keeps_charge(matching, anchors, lost, gained)
-  before = group_names.of(matching.left, tips.filter_map(place => place.left) + lost, atom => {
-    if is_named_bare { return 0 }
-    matching.left.atoms[atom].charge + recharge_at(finding, Place { left: atom, right: none })
-  })
-
-  after = group_names.of(matching.right, tips.filter_map(place => place.right) + gained, atom => {
-    matching.right.atoms[atom].charge + recharge_at(finding, Place { left: none, right: atom })
-  })
+  own = OwnCharges.of(matching, finding)
+  before =
+    group_names.of(matching.left, tips.filter_map(place => place.left) + lost, at => own.left[at])
+  after = group_names.of(
+    matching.right,
+    tips.filter_map(place => place.right) + gained,
+    at => own.right[at],
+  )
 
   is_bridge = anchors.size == 2 and anchors.all(place => {
     (lost.is_empty() or carries(matching.left, place.left, lost))
@@ -135,19 +133,6 @@ fn group_change(matching: Matching, finding: Finding) -> Text {
   }
 }
 
-// Whether a moved group takes its charge along, and none is left to the atoms that carry it.
-fn keeps_charge(matching: Matching, anchors: [Place], lost: [Size], gained: [Size]) -> Bool {
-  Matching { left, right, .. } = matching
-  lost.sum(atom => left.ionic_charge(atom)) == gained.sum(atom => right.ionic_charge(atom))
-    and anchors
-      .filter_map(place => place.pair())
-      .all(pair => left.ionic_charge(pair.left) == right.ionic_charge(pair.right))
-}
-
-fn recharge_at(finding: Finding, place: Place) -> Int {
-  finding.recharges.first_where(it => it.place == place)?.by else 0
-}
-
 fn carries(molecule: Molecule, anchor: Size?, group: [Size]) -> Bool {
   molecule.links(anchor else return false).any(atom => group.has(atom))
 }
@@ -164,7 +149,7 @@ fn hydrogen_change(matching: Matching, places: [Place]) -> Text {
 
 fn recharged(matching: Matching, finding: Finding) -> Text {
   atom_names(matching, matching.places.filter(place => {
-    if recharge_at(finding, place) != 0 { return true }
+    if finding.recharge_at(place) != 0 { return true }
     if not finding.places.has(place) { return false }
     pair = place.pair() else return true
     matching.left.atoms[pair.left].charge != matching.right.atoms[pair.right].charge
