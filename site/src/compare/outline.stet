@@ -2,7 +2,7 @@
 // isomers. It takes no search for a match, so a long list can be checked against it.
 import ../chemistry/element { Element }
 import ../chemistry/molecule { Molecule }
-import ./skeleton { Link, Node }
+import ./likeness
 import ./standard { Form }
 
 // One of a drawing's largest pieces. Gaining or losing a proton leaves it as it is.
@@ -28,7 +28,7 @@ pub fn Outline.of(molecule: Molecule) -> Outline? {
   }
 
   if molecule.has_fault() { return none }
-  nodes = bare_nodes(molecule)
+  nodes = likeness.of_elements(molecule)
   pieces = molecule.pieces_among(molecule.indexes())
   forms = pieces.map(piece => standard.form_of_piece(nodes, piece))
   cores = largest_of(pieces).map(piece => Core {
@@ -54,16 +54,6 @@ pub spec fn has_core(molecule: Molecule, balance: Int) -> Bool {
 
 pub fn Outline.has_formula_of(self, other: Outline) -> Bool {
   @charge == other.charge and @counts == other.counts
-}
-
-// Just the elements, and how they're joined.
-pub fn bare_nodes(molecule: Molecule) -> List<Node> {
-  molecule.indexes().map(atom => Node {
-    element: molecule.atoms[atom].element,
-    charge: 0,
-    hydrogens: 0,
-    links: molecule.links(atom).map(other => Link { atom: other, order: 1, is_in_ring: false }),
-  })
 }
 
 pub fn largest_of(pieces: [List<Size>]) -> List<List<Size>> {

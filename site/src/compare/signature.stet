@@ -3,8 +3,8 @@
 import ../chemistry/element { Element }
 import ../chemistry/molecule { Molecule }
 import ./duplicates { are_duplicates }
+import ./likeness
 import ./matching { could_be_one_compound }
-import ./outline
 import ./outlooks { is_fingerprint, is_renumbered, is_reordering }
 import ./standard
 
@@ -41,9 +41,7 @@ spec fn is_roll(roll: [Line], molecule: Molecule, order: [Size]) -> Bool {
 pub fn Signature.of(molecule: Molecule) -> Signature {
   claim result.molecule == molecule
 
-  var nodes = outline.bare_nodes(molecule)
-  for atom, edit node in nodes { node.hydrogens = molecule.hydrogens(atom) }
-  order = standard.quick_order(nodes)
+  order = standard.quick_order(likeness.of_compound(molecule))
   Signature {
     molecule,
     charge: molecule.charge(),

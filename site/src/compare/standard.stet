@@ -1,6 +1,7 @@
 // Puts a skeleton into a standard form, which is the same in whatever order its atoms and bonds
 // were drawn, and however its rings are alternated. A search that runs out of steps on such a form
 // always stops at the same point.
+import ./likeness { without_resonance }
 import ./skeleton { Link, Node }
 
 pub data Standard {
@@ -13,18 +14,10 @@ pub data Standard {
 // orders that symmetry makes alike, the one that's taken has the charges in a standard place too.
 pub fn Standard.of(drawn: [Node]) -> Standard {
   by_charge = order_of(drawn)
-  nodes = bare(reordered(drawn, by_charge))
+  nodes = without_resonance(reordered(drawn, by_charge))
   order = order_of(nodes)
   atoms = order.map(at => by_charge[at])
   Standard { nodes: reordered(nodes, order), atoms, form: form_of(nodes, order) }
-}
-
-fn bare(nodes: [Node]) -> List<Node> {
-  nodes.map(node => Node {
-    ..node,
-    charge: 0,
-    links: node.links.map(it => Link { ..it, order: 1 }),
-  })
 }
 
 // Each atom in turn, with the numbers of those that it's linked to. Forms can be sorted.
@@ -74,7 +67,9 @@ fn quick_ranks(nodes: [Node]) -> Ranks {
 }
 
 // A number for each drawn atom. Atoms that the skeleton's symmetry swaps have the same one.
-pub fn kinds_of(drawn: [Node]) -> List<Size> { refined(drawn, ranks_by(bare(drawn).map(look_of))) }
+pub fn kinds_of(drawn: [Node]) -> List<Size> {
+  refined(drawn, ranks_by(without_resonance(drawn).map(look_of)))
+}
 
 // Whole pieces of a skeleton, with their atoms numbered in the order given.
 fn reordered(nodes: [Node], order: [Size]) -> List<Node> {
