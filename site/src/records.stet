@@ -43,8 +43,8 @@ pub fn Record.new(
   // Whoever reads a record is told if its differences or its verdict may mislead.
   claim if comparison.is_forced { result.differences.has(sentences.forced) }
   claim if not comparison.is_exhaustive { result.differences.has(sentences.stopped_early) }
-  spec shown = verdict.of(comparison.account(bench.choice))
-  claim if shown != result.verdict { result.differences.has(sentences.from_another_match(shown)) }
+  spec alone = verdict.of_match_alone(comparison.account(bench.choice))
+  claim if alone != result.verdict { result.differences.has(sentences.from_another_match(alone)) }
 
   // It has every line with the switch off, and every group's line with it on.
   spec chosen = comparison.account(bench.choice)

@@ -177,12 +177,11 @@ fn Sides.compare(self, pins: [Pair]) -> Comparison {
   free = @free_matches()
   pinned = if pins.is_empty() { free } else { @pinned_matches(pins, free.accounts) }
   proof duplicates.are_shown_by(free.accounts[0].matching)
-  free_verdict = verdict.of_pair(free.accounts[0])
-  is_raised = free_verdict == :distant
-    and pinned.cost < free.cost
-    and verdict.of(pinned.accounts[0]) == :related
   Comparison {
-    verdict: if is_raised { :related } else { free_verdict },
+    verdict: verdict.to_show(
+      free.accounts[0],
+      if pinned.cost < free.cost { pinned.accounts[0] } else { none },
+    ),
     accounts: pinned.accounts,
     is_forced: pinned.cost > free.cost,
     is_exhaustive: free.is_exhaustive and pinned.is_exhaustive,
@@ -200,7 +199,7 @@ fn Sides.free_matches(self) -> Best {
   claim if are_duplicates(@left, @right, []) { result.cost == 0 }
 
   settled = @standard_matches()
-  settled_verdict = verdict.of(settled.accounts[0])
+  settled_verdict = verdict.of_match_alone(settled.accounts[0])
   gist = settled.accounts.map(gist_of).filter(it => it.0 == settled_verdict).max_by(it => it.1)
     else panic("the first has that verdict")
   drawn = Skeletons { left: @left_nodes, right: @right_nodes }
@@ -220,7 +219,7 @@ fn Sides.free_matches(self) -> Best {
 
 // The verdict that a match would give, and how many groups have moved in it.
 fn gist_of(account: Account) -> (Verdict, Int) {
-  (verdict.of(account), account.differences.count(it => it.finding.kind == :moved))
+  (verdict.of_match_alone(account), account.differences.count(it => it.finding.kind == :moved))
 }
 
 fn Sides.standard_matches(self) -> Best {

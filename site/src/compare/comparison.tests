@@ -183,13 +183,13 @@ test "no pin changes a verdict, except from little to much in common" (seed: u32
   left = random_molecule(seed, 5 + Int(seed) % 4)
   for right in [random_molecule(seed + 1, left.atoms.size), disturbed(left, seed)] {
     free = compared(left, right)
-    expect free.accounts.all(account => verdict.of(account) == free.verdict)
+    expect free.accounts.all(account => verdict.of_match_alone(account) == free.verdict)
     for pin in left.indexes()
         .flat_map(at => right.indexes().map(it => Pair { left: at, right: it })) {
       pinned = compared(left, right, pins: [pin])
       if pinned.verdict == free.verdict { continue }
       expect (free.verdict, pinned.verdict) == (:distant, :related)
-      expect verdict.of(pinned.accounts[0]) == :related and not pinned.is_forced
+      expect verdict.of_match_alone(pinned.accounts[0]) == :related and not pinned.is_forced
     }
   }
 }
@@ -252,7 +252,8 @@ test "a match has one cost and one verdict, however its molecules are sketched" 
     right = if turn % 3 == 0 { disturbed(left, at) } else { random_molecule(at + 20, size) }
     one = Sides(left, right).standard_matches()
     other = Sides(sketched_afresh(left, at), sketched_afresh(right, at + 1)).standard_matches()
-    expect one.cost == other.cost and one.accounts.map(verdict.of) == other.accounts.map(verdict.of)
+    expect one.cost == other.cost
+      and one.accounts.map(verdict.of_match_alone) == other.accounts.map(verdict.of_match_alone)
   }
 }
 

@@ -1,4 +1,6 @@
-// What a match says about two drawings, in a word.
+// What's said of two drawings, in a word. The page shows `to_show`. The table of whole lists needs
+// only the first part of that, `of_outlines`, and `of_match_alone` is for cautions and for choosing
+// among matches.
 import json { Json }
 import ../chemistry/element { Element }
 import ../chemistry/molecule { Molecule }
@@ -24,7 +26,7 @@ pub spec fn Verdict.is_close(self) -> Bool { self is :same | :tautomers | :salts
 
 // Which of those a pair has, if any. The sheets and the table of whole lists both keep to this.
 pub spec fn close_verdict(left: Molecule, right: Molecule) -> Verdict? {
-  of_close_pair(try outline_of(left), try outline_of(right), are_duplicates(left, right, []))
+  of_outlines(try outline_of(left), try outline_of(right), are_duplicates(left, right, []))
 }
 
 pub proof fn closeness_is_mutual(left: Molecule, right: Molecule) {
@@ -34,7 +36,8 @@ pub proof fn closeness_is_mutual(left: Molecule, right: Molecule) {
   duplicates.is_mutual(right, left, [])
 }
 
-pub fn of_close_pair(left: Outline, right: Outline, is_duplicate: Bool) -> Verdict? {
+// The close verdict that two molecules have, if any. It takes no match.
+pub fn of_outlines(left: Outline, right: Outline, is_duplicate: Bool) -> Verdict? {
   claim if result is some(it) { it.is_close() }
   claim (result == :same) == is_duplicate
 
@@ -45,8 +48,9 @@ pub fn of_close_pair(left: Outline, right: Outline, is_duplicate: Bool) -> Verdi
   if is_one_formula { :isomers } else { none }
 }
 
-// The verdict on a pair, given the best of its matches.
-pub fn of_pair(best: Account) -> Verdict {
+// The verdict that the page shows, given a pair's best match without pins, and a simpler one if the
+// pins have led to that. The pins can only raise "little in common" to "much".
+pub fn to_show(best: Account, simpler: read Account?) -> Verdict {
   spec left = best.matching.left
   spec right = best.matching.right
   claim (result == :faulty) == (left.has_fault() or right.has_fault())
@@ -60,11 +64,13 @@ pub fn of_pair(best: Account) -> Verdict {
 
   ours = Outline.of(best.matching.left) else return :faulty
   theirs = Outline.of(best.matching.right) else return :faulty
-  of_close_pair(ours, theirs, best.matching.is_one_compound()) else by_share(best)
+  unpinned = of_outlines(ours, theirs, best.matching.is_one_compound()) else by_share(best)
+  is_raised = unpinned == :distant and simpler is some(it) and of_match_alone(it) == :related
+  if is_raised { :related } else { unpinned }
 }
 
-// The verdict that one match would give by itself.
-pub fn of(account: Account) -> Verdict {
+// The verdict that one match would give by itself, which may not be the pair's.
+pub fn of_match_alone(account: Account) -> Verdict {
   spec left = account.matching.left
   spec right = account.matching.right
   claim (result == :faulty) == (left.has_fault() or right.has_fault())

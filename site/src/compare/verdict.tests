@@ -49,7 +49,7 @@ test "a dye's salts and hydrates are known with any pin on one of their atoms" {
 test "a pinned match that parts the two dyes doesn't show a salt by itself" {
   (left, right) = (smiles.read("Cc1ccc2[nH]cnc2c1"), smiles.read("Cc1ccc2nc[nH]c2c1.Cl"))
   pinned = compared(left, right, pins: [Pair { left: 1, right: 2 }])
-  expect pinned.verdict == :salts and of(pinned.accounts[0]) == :related
+  expect pinned.verdict == :salts and of_match_alone(pinned.accounts[0]) == :related
 }
 
 test "a hydrate's one line is its water" {

@@ -124,7 +124,7 @@ fn Study.verdict_with(self, other: Study) -> Verdict? {
   claim result == verdict_on(@member, other.member)
 
   (some(ours), some(theirs)) = (@keys, other.keys) else return none
-  verdict.of_close_pair(ours.0, theirs.0, ours.1.is_duplicate_of(theirs.1))
+  verdict.of_outlines(ours.0, theirs.0, ours.1.is_duplicate_of(theirs.1))
 }
 
 fn Study.lone_finding(self) -> Finding {

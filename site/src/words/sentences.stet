@@ -18,16 +18,16 @@ pub const forced =
 pub const stopped_early =
   "The search stopped early, so a larger shared skeleton may exist. Pin atoms to steer it."
 
-pub fn from_another_match(shown: Verdict) -> Text {
-  "The verdict comes from another match than the one shown, which by itself would give “{shown.title}”."
+pub fn from_another_match(alone: Verdict) -> Text {
+  "The verdict comes from another match than the one shown, which by itself would give “{alone.title}”."
 }
 
 // What has to be said wherever the differences in one of a comparison's accounts are shown or kept.
 pub fn cautions(comparison: Comparison, account: Account) -> List<Text> {
   var found = List<Text>()
   if comparison.is_forced { found.push(forced) }
-  shown = verdict.of(account)
-  if shown != comparison.verdict { found.push(from_another_match(shown)) }
+  alone = verdict.of_match_alone(account)
+  if alone != comparison.verdict { found.push(from_another_match(alone)) }
   if not comparison.is_exhaustive { found.push(stopped_early) }
   found
 }
