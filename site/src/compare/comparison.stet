@@ -7,8 +7,7 @@ import ./explain { explain }
 import ./matching { Matching, Pair, could_be_one_compound }
 import ./proposals { Skeletons }
 import ./ring_rules { keeps_the_ring_rules }
-import ./skeleton { Node, describes }
-import ./standard { Form, Standard }
+import ./sides { Sides, pins_break_the_last_tie, ranks_leave_no_tie }
 import ./verdict { Verdict }
 
 pub data Comparison {
@@ -45,20 +44,13 @@ pub fn compare(left: Molecule, right: Molecule, pins: [Pair]) -> Comparison? {
   claim if result is some(it) { keeps_to_closeness(it.verdict, left, right) }
 
   if left.atoms.is_empty() or right.atoms.is_empty() { return none }
-
-  // A search that runs out of steps gets further from one side than from the other. So a pair is
-  // always searched from the same side, whichever sheet each of its molecules is on.
   sides = Sides(left, right)
-  swapped_pins = pins.map(pin => pin.swapped())
-  if rank(left, sides.left_standard, pins) <= rank(right, sides.right_standard, swapped_pins) {
-    return sides.compare(pins)
-  }
-
-  found = sides.swapped().compare(swapped_pins)
+  if sides.starts_from_left(pins) { return from_left(sides, pins) }
+  found = from_left(sides.swapped(), pins.map(pin => pin.swapped()))
   proof duplicates.is_mutual(left, right, [])
   proof duplicates.is_mutual(left, right, pins)
   proof verdict.closeness_is_mutual(left, right)
-  Comparison { ..found, accounts: sides.swapped_back(found.accounts) }
+  Comparison { ..found, accounts: swapped_back(sides, found.accounts) }
 }
 
 pub proof fn sides_can_be_swapped(left: Molecule, right: Molecule, pins: [Pair]) {
@@ -80,7 +72,7 @@ pub proof fn pins_only_raise_little_to_much(left: Molecule, right: Molecule, pin
   }
 
   // The pins only choose the side to search from if the two sides are identical.
-  pins_break_the_last_tie(Sides(left, right), pins, pins.map(pin => pin.swapped()))
+  pins_break_the_last_tie(Sides(left, right), pins)
 }
 
 spec fn keeps_to_closeness(given: Verdict, left: Molecule, right: Molecule) -> Bool {
@@ -99,83 +91,25 @@ spec fn show_one_compound(accounts: [Account]) -> Bool {
   every account in accounts { account.matching.is_one_compound() }
 }
 
-type Rank = (Int, Form, List<(Int, Int)>, List<(Int, Int, Int)>, List<(Int, Int)>)
-
-// The smaller molecule comes first, and then the one with the lesser form. How they were sketched
-// only breaks a tie between two of one form, and leaves none.
-fn rank(molecule: Molecule, standard: Standard, pins: [Pair]) -> Rank {
-  (
-    molecule.atoms.size,
-    standard.form,
-    molecule.atoms.map(atom => (Int(atom.element), Int(atom.charge))),
-    molecule.bonds.map(bond => (Int(bond.from), Int(bond.to), Int(bond.order))),
-    pins.map(pin => (Int(pin.left), Int(pin.right))),
-  )
-}
-
-proof fn ranks_leave_no_tie(sides: Sides, pins: [Pair], other_pins: [Pair]) {
-  spec ours = rank(sides.left, sides.left_standard, pins)
-  spec theirs = rank(sides.right, sides.right_standard, other_pins)
-  claim ours <= theirs or theirs <= ours
-  claim if ours <= theirs and theirs <= ours {
-    identical(sides.left, sides.right) and identical(pins, other_pins)
-  }
-}
-
-proof fn pins_break_the_last_tie(sides: Sides, pins: [Pair], other_pins: [Pair]) {
-  spec (left, right) = (sides.left, sides.right)
-  spec (left_standard, right_standard) = (sides.left_standard, sides.right_standard)
-  claim identical(left, right)
-    or (rank(left, left_standard, pins) <= rank(right, right_standard, other_pins))
-      == (rank(left, left_standard, []) <= rank(right, right_standard, []))
-}
-
-type Sides {
-  left: Molecule,
-  right: Molecule,
-  left_nodes: List<Node>,
-  right_nodes: List<Node>,
-  left_standard: Standard,
-  right_standard: Standard,
-}
-  claim describes(@left_nodes, @left) and describes(@right_nodes, @right)
-
-fn Sides.new(left: Molecule, right: Molecule) -> Sides {
-  (left_nodes, right_nodes) = (skeleton.of(left), skeleton.of(right))
-  (left_standard, right_standard) = (Standard.of(left_nodes), Standard.of(right_nodes))
-  Sides { left, right, left_nodes, right_nodes, left_standard, right_standard }
-}
-
-fn Sides.swapped(self) -> Sides {
-  Sides {
-    left: @right,
-    right: @left,
-    left_nodes: @right_nodes,
-    right_nodes: @left_nodes,
-    left_standard: @right_standard,
-    right_standard: @left_standard,
-  }
-}
-
 // Explains the matches that were found from the other side.
-fn Sides.swapped_back(self, accounts: [Account]) -> List<Account> {
-  proved require are_true_of(accounts, @right, @left)
-  claim are_true_of(result, @left, @right)
+fn swapped_back(sides: Sides, accounts: [Account]) -> List<Account> {
+  proved require are_true_of(accounts, sides.right, sides.left)
+  claim are_true_of(result, sides.left, sides.right)
   claim if show_one_compound(accounts) { show_one_compound(result) }
 
-  accounts.map(account => explain(account.matching.swapped(), @left_nodes, @right_nodes))
+  accounts.map(account => explain(account.matching.swapped(), sides.left_nodes, sides.right_nodes))
 }
 
-fn Sides.compare(self, pins: [Pair]) -> Comparison {
-  claim are_true_of(result.accounts, @left, @right)
-  claim if result.verdict == :same { verdict.have_one_formula(@left, @right) }
-  claim (result.verdict == :same) == are_duplicates(@left, @right, [])
-  claim if are_duplicates(@left, @right, pins) or pins.is_empty() { not result.is_forced }
+fn from_left(sides: Sides, pins: [Pair]) -> Comparison {
+  claim are_true_of(result.accounts, sides.left, sides.right)
+  claim if result.verdict == :same { verdict.have_one_formula(sides.left, sides.right) }
+  claim (result.verdict == :same) == are_duplicates(sides.left, sides.right, [])
+  claim if are_duplicates(sides.left, sides.right, pins) or pins.is_empty() { not result.is_forced }
   claim if result.verdict == :same and not result.is_forced { show_one_compound(result.accounts) }
-  claim keeps_to_closeness(result.verdict, @left, @right)
+  claim keeps_to_closeness(result.verdict, sides.left, sides.right)
 
-  free = @free_matches()
-  pinned = if pins.is_empty() { free } else { @pinned_matches(pins, free.accounts) }
+  free = free_matches(sides)
+  pinned = if pins.is_empty() { free } else { pinned_matches(sides, pins, free.accounts) }
   proof duplicates.are_shown_by(free.accounts[0].matching)
   Comparison {
     verdict: verdict.to_show(
@@ -194,21 +128,21 @@ data Best { accounts: List<Account>, cost: Int, is_exhaustive: Bool }
 // and so is how many groups have moved. Of two matches that symmetry makes alike, they may give the
 // one whose bonds are drawn less alike. The drawings only get to choose among matches that are as
 // simple, and that agree on both.
-fn Sides.free_matches(self) -> Best {
-  claim @is_judged_by_cost(result)
-  claim if are_duplicates(@left, @right, []) { result.cost == 0 }
+fn free_matches(sides: Sides) -> Best {
+  claim is_judged_by_cost(sides, result)
+  claim if are_duplicates(sides.left, sides.right, []) { result.cost == 0 }
 
-  settled = @standard_matches()
+  settled = standard_matches(sides)
   settled_verdict = verdict.of_match_alone(settled.accounts[0])
   gist = settled.accounts.map(gist_of).filter(it => it.0 == settled_verdict).max_by(it => it.1)
     else panic("the first has that verdict")
-  drawn = Skeletons { left: @left_nodes, right: @right_nodes }
+  drawn = Skeletons { left: sides.left_nodes, right: sides.right_nodes }
   matches = settled.accounts.map(account => account.matching.pairs())
-  shared = @left.pieces_among(matches[0].map(pair => pair.left))
+  shared = sides.left.pieces_among(matches[0].map(pair => pair.left))
   pieces = drawn.pieces_like(matches.flatten(), shared.map(piece => piece.size).max() else 0)
   var best = settled
   if not pieces.is_empty() {
-    likest = @simplest(@matchings(drawn.proposals(pieces)), best.is_exhaustive)
+    likest = simplest_of(sides, matchings_of(sides, drawn.proposals(pieces)), best.is_exhaustive)
     if likest.cost <= best.cost and likest.accounts.any(account => gist_of(account) == gist) {
       best = likest
     }
@@ -222,24 +156,29 @@ fn gist_of(account: Account) -> (Verdict, Int) {
   (verdict.of_match_alone(account), account.differences.count(it => it.finding.kind == :moved))
 }
 
-fn Sides.standard_matches(self) -> Best {
-  claim @is_judged_by_cost(result)
-  claim if are_duplicates(@left, @right, []) { result.cost == 0 }
+fn standard_matches(sides: Sides) -> Best {
+  claim is_judged_by_cost(sides, result)
+  claim if are_duplicates(sides.left, sides.right, []) { result.cost == 0 }
 
-  forms = Skeletons { left: @left_standard.nodes, right: @right_standard.nodes }
+  forms = Skeletons { left: sides.left_standard.nodes, right: sides.right_standard.nodes }
   found = forms.main_pieces([])
-  best = @simplest(@with_any_duplicate(@proposals_of(forms, found.pieces), []), found.is_exhaustive)
+  best = simplest_of(
+    sides,
+    with_any_duplicate(sides, proposals_of(sides, forms, found.pieces), []),
+    found.is_exhaustive,
+  )
   across = chains.pieces(forms.left, forms.right, [])
   if across.is_empty() { return best }
 
   // A longer chain is what a chemist would see, even if another account is as simple.
-  lengthened = @simplest(@matchings(@proposals_of(forms, across)), found.is_exhaustive)
+  lengthened =
+    simplest_of(sides, matchings_of(sides, proposals_of(sides, forms, across)), found.is_exhaustive)
   if lengthened.cost <= best.cost { lengthened } else { best }
 }
 
 // The matches that pieces of the standard forms lead to, as pairs of drawn atoms.
-fn Sides.proposals_of(self, forms: Skeletons, pieces: [List<Pair>]) -> List<List<Pair>> {
-  (ours, theirs) = (@left_standard, @right_standard)
+fn proposals_of(sides: Sides, forms: Skeletons, pieces: [List<Pair>]) -> List<List<Pair>> {
+  (ours, theirs) = (sides.left_standard, sides.right_standard)
   forms.proposals(forms.one_of_each(pieces)).map(pairs => {
     pairs.map(pair => Pair { left: ours.atoms[pair.left], right: theirs.atoms[pair.right] })
   })
@@ -247,56 +186,62 @@ fn Sides.proposals_of(self, forms: Skeletons, pieces: [List<Pair>]) -> List<List
 
 // The search grows out of the pins, and a pin on a counterion leads nowhere. So it also starts from
 // what the pins leave of the matches that were best without them.
-fn Sides.pinned_matches(self, pins: [Pair], unpinned: [Account]) -> Best {
-  claim @is_judged_by_cost(result)
-  claim if are_duplicates(@left, @right, pins) { result.cost == 0 }
+fn pinned_matches(sides: Sides, pins: [Pair], unpinned: [Account]) -> Best {
+  claim is_judged_by_cost(sides, result)
+  claim if are_duplicates(sides.left, sides.right, pins) { result.cost == 0 }
 
-  pinned = Matching.of(@left, @right, pins).pairs()
-  proof duplicates.holds_with_fewer_pins(@left, @right, pins, pinned)
-  drawn = Skeletons { left: @left_nodes, right: @right_nodes }
+  pinned = Matching.of(sides.left, sides.right, pins).pairs()
+  proof duplicates.holds_with_fewer_pins(sides.left, sides.right, pins, pinned)
+  drawn = Skeletons { left: sides.left_nodes, right: sides.right_nodes }
   found = drawn.main_pieces(pinned)
-  var proposed = drawn.proposals(found.pieces + chains.pieces(@left_nodes, @right_nodes, pinned))
+  var proposed =
+    drawn.proposals(found.pieces + chains.pieces(sides.left_nodes, sides.right_nodes, pinned))
   for account in unpinned {
-    standing = @left_standing(account.matching.pairs(), pinned) else continue
+    standing = left_standing(sides, account.matching.pairs(), pinned) else continue
     proposed.push_unique(drawn.with_ions(standing))
   }
 
-  @simplest(@with_any_duplicate(proposed, pinned), found.is_exhaustive)
+  simplest_of(sides, with_any_duplicate(sides, proposed, pinned), found.is_exhaustive)
 }
 
 // The pins, and each whole piece of a match that doesn't clash with them. It's none if the largest
 // piece does, since the pins then ask for another match.
-fn Sides.left_standing(self, pairs: List<Pair>, pins: List<Pair>) -> List<Pair>? {
-  kept = Matching.of(@left, @right, pins + pairs).pairs()
-  pieces = @left.pieces_among(pairs.map(pair => pair.left))
+fn left_standing(sides: Sides, pairs: List<Pair>, pins: List<Pair>) -> List<Pair>? {
+  kept = Matching.of(sides.left, sides.right, pins + pairs).pairs()
+  pieces = sides.left.pieces_among(pairs.map(pair => pair.left))
   standing = pieces.filter(piece => pairs.all(pair => kept.has(pair) or not piece.has(pair.left)))
   if not standing.has(try pieces.max_by(piece => piece.size)) { return none }
   kept.filter(pair => pins.has(pair) or standing.any(piece => piece.has(pair.left)))
 }
 
 // Whether the accounts are these molecules', and cost nothing if they show one compound.
-spec fn Sides.is_judged_by_cost(self, best: Best) -> Bool {
-  are_true_of(best.accounts, @left, @right)
+spec fn is_judged_by_cost(sides: Sides, best: Best) -> Bool {
+  are_true_of(best.accounts, sides.left, sides.right)
     and not best.accounts.is_empty()
     and best.cost >= 0
     and every account in best.accounts {
       account.matching.is_one_compound()
-        == (best.cost == 0 and could_be_one_compound(@left, @right))
+        == (best.cost == 0 and could_be_one_compound(sides.left, sides.right))
     }
 }
 
-fn Sides.simplest(self, matchings: [Matching], is_exhaustive: Bool) -> Best {
-  proved require every matching in matchings { matching.left == @left and matching.right == @right }
-  claim @is_judged_by_cost(result)
+fn simplest_of(sides: Sides, matchings: [Matching], is_exhaustive: Bool) -> Best {
+  proved require every matching in matchings {
+    matching.left == sides.left and matching.right == sides.right
+  }
+
+  claim is_judged_by_cost(sides, result)
   claim if matchings.any(matching => matching.is_one_compound()) { result.cost == 0 }
 
-  accounts = matchings.map(matching => explain(matching, @left_nodes, @right_nodes))
+  accounts = matchings.map(matching => explain(matching, sides.left_nodes, sides.right_nodes))
   prove every at, account in accounts { account.matching == matchings[at] }
-  simplest = accounts.min_by(account => @cost(account)) else panic("there's always a proposal")
-  cost = @cost(simplest)
+  simplest =
+    accounts.min_by(account => cost_of(sides, account)) else panic("there's always a proposal")
+  cost = cost_of(sides, simplest)
   size = simplest.matching.pairs().size
-  ties =
-    accounts.filter(account => @cost(account) == cost and account.matching.pairs().size == size)
+  ties = accounts.filter(
+    account => cost_of(sides, account) == cost and account.matching.pairs().size == size
+  )
 
   // Nothing can be better than a match that leaves nothing to explain.
   Best { accounts: ties, cost, is_exhaustive: is_exhaustive or cost == 0 }
@@ -304,18 +249,23 @@ fn Sides.simplest(self, matchings: [Matching], is_exhaustive: Bool) -> Best {
 
 // Makes the proposed matches. If the search has missed that the two are duplicates, adds that
 // match.
-fn Sides.with_any_duplicate(self, proposed: [List<Pair>], pins: List<Pair>) -> List<Matching> {
-  claim every matching in result { matching.left == @left and matching.right == @right }
-  claim if are_duplicates(@left, @right, pins) { result.any(it => it.is_one_compound()) }
+fn with_any_duplicate(sides: Sides, proposed: [List<Pair>], pins: List<Pair>) -> List<Matching> {
+  claim every matching in result {
+    matching.left == sides.left and matching.right == sides.right
+  }
 
-  var matchings = @matchings(proposed)
+  claim if are_duplicates(sides.left, sides.right, pins) { result.any(it => it.is_one_compound()) }
+
+  var matchings = matchings_of(sides, proposed)
   if matchings.any(matching => matching.is_one_compound()) { return matchings }
-  if duplicates.find(@left, @right, pins) is some(missed) { matchings.push(missed) }
+  if duplicates.find(sides.left, sides.right, pins) is some(missed) { matchings.push(missed) }
   matchings
 }
 
-fn Sides.matchings(self, proposed: [List<Pair>]) -> List<Matching> {
-  proposed.map(pairs => Matching.of(@left, @right, pairs))
+fn matchings_of(sides: Sides, proposed: [List<Pair>]) -> List<Matching> {
+  proposed.map(pairs => Matching.of(sides.left, sides.right, pairs))
 }
 
-fn Sides.cost(self, account: Account) -> Int { explain.cost(account, @left_nodes, @right_nodes) }
+fn cost_of(sides: Sides, account: Account) -> Int {
+  explain.cost(account, sides.left_nodes, sides.right_nodes)
+}

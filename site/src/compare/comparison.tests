@@ -12,6 +12,7 @@ import ../chemistry/samples {
 import ../chemistry/smiles
 import ./account { Kind }
 import ./trials { compared, compared_smiles, explained, real_lines }
+import ./skeleton
 
 const congo_red = "Nc1c(N=Nc2ccc(cc2)-c2ccc(cc2)N=Nc2cc(c3ccccc3c2N)S(=O)(=O)[O-])"
   + "cc(c2ccccc12)S(=O)(=O)[O-].[Na+].[Na+]"
@@ -250,8 +251,8 @@ test "a match has one cost and one verdict, however its molecules are sketched" 
     (at, size) = (Int(seed) + turn, 6 + turn)
     left = if turn % 2 == 0 { random_molecule(at, size) } else { odd_molecule(at, size) }
     right = if turn % 3 == 0 { disturbed(left, at) } else { random_molecule(at + 20, size) }
-    one = Sides(left, right).standard_matches()
-    other = Sides(sketched_afresh(left, at), sketched_afresh(right, at + 1)).standard_matches()
+    one = standard_matches(Sides(left, right))
+    other = standard_matches(Sides(sketched_afresh(left, at), sketched_afresh(right, at + 1)))
     expect one.cost == other.cost
       and one.accounts.map(verdict.of_match_alone) == other.accounts.map(verdict.of_match_alone)
   }
