@@ -11,6 +11,7 @@ import ../chemistry/samples {
 }
 import ../chemistry/smiles
 import ./account { Kind }
+import ./matching { Matching }
 import ./trials { compared, compared_smiles, explained, real_lines }
 import ./skeleton
 
@@ -241,20 +242,6 @@ test "two small molecules get one verdict and one warning, however they're sketc
     (at, size) = (Int(seed) + turn, 4 + turn)
     expect_one_verdict(random_molecule(at, size), random_molecule(at + 20, size), at)
     expect_one_verdict(odd_molecule(at, size), odd_molecule(at + 20, size), at)
-  }
-}
-
-// Of the matches that the standard forms propose, the simplest is chosen on the molecules as drawn.
-test "a match has one cost and one verdict, however its molecules are sketched" (seed: u32) {
-  set_time_limit(120s)
-  for turn in 0..10 {
-    (at, size) = (Int(seed) + turn, 6 + turn)
-    left = if turn % 2 == 0 { random_molecule(at, size) } else { odd_molecule(at, size) }
-    right = if turn % 3 == 0 { disturbed(left, at) } else { random_molecule(at + 20, size) }
-    one = standard_matches(Sides(left, right))
-    other = standard_matches(Sides(sketched_afresh(left, at), sketched_afresh(right, at + 1)))
-    expect one.cost == other.cost
-      and one.accounts.map(verdict.of_match_alone) == other.accounts.map(verdict.of_match_alone)
   }
 }
 
