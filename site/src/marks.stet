@@ -2,7 +2,7 @@
 import math { tau }
 import ./bench { Bench, Side }
 import ./chemistry/molecule { Bond, Molecule }
-import ./compare/account { Account, Finding, Kind }
+import ./compare/account { Account, Description, Kind }
 import ./compare/matching { Matching }
 import ./drawing/geometry
 import ./drawing/point { Point }
@@ -44,26 +44,27 @@ pub fn shared_patch(side: Side, matching: Matching) -> Patch {
 // One mark for each difference, in the same order.
 pub fn on(side: Side, account: Account) -> List<Mark> {
   molecule = molecule_on(side, account.matching)
-  account.differences.map(difference => mark_of(difference.finding, side, molecule))
+  account.differences.map(difference => mark_of(difference.description, side, molecule))
 }
 
-fn mark_of(finding: Finding, side: Side, molecule: Molecule) -> Mark {
-  if finding.kind.is_about_groups { return mark_of_groups(finding, side, molecule) }
-  atoms = finding.places.filter_map(place => side.atom_at(place))
+fn mark_of(description: Description, side: Side, molecule: Molecule) -> Mark {
+  if description.kind.is_about_groups { return mark_of_groups(description, side, molecule) }
+  atoms = description.places.filter_map(place => side.atom_at(place))
   bonds = molecule.bonds.filter(bond => {
-    finding.bonds.any(((a, b)) => bond.joins(side.atom_at(a) else -1, side.atom_at(b) else -1))
+    description.bonds.any(((a, b)) => bond.joins(side.atom_at(a) else -1, side.atom_at(b) else -1))
   })
 
-  Mark { kind: finding.kind, patch: Patch { atoms, bonds }, sockets: [] }
+  Mark { kind: description.kind, patch: Patch { atoms, bonds }, sockets: [] }
 }
 
 // A group is washed with the bonds that hold it, and without the matched atoms that carry it.
-fn mark_of_groups(finding: Finding, side: Side, molecule: Molecule) -> Mark {
-  matched = finding.places.filter_map(place => place.pair()).map(pair => side.atom_in(pair))
-  atoms = finding.places.filter_map(place => side.atom_at(place)).filter(it => not matched.has(it))
+fn mark_of_groups(description: Description, side: Side, molecule: Molecule) -> Mark {
+  matched = description.places.filter_map(place => place.pair()).map(pair => side.atom_in(pair))
+  atoms =
+    description.places.filter_map(place => side.atom_at(place)).filter(it => not matched.has(it))
   bonds = molecule.bonds.filter(bond => atoms.has(bond.from) or atoms.has(bond.to))
   sockets = matched.filter(atom => not bonds.any(bond => bond.touches(atom)))
-  Mark { kind: finding.kind, patch: Patch { atoms, bonds }, sockets }
+  Mark { kind: description.kind, patch: Patch { atoms, bonds }, sockets }
 }
 
 // A clear spot for each mark's letter. It's none for a mark that has no atoms on this side.

@@ -50,7 +50,7 @@ pub fn Record.new(
   spec chosen = comparison.account(bench.choice)
   claim every line in chosen.differences {
     if not only_groups
-        or line.finding.kind is :moved | :reattached | :added | :removed | :replaced {
+        or line.description.kind is :moved | :reattached | :added | :removed | :replaced {
       result.differences.has(sentences.difference(chosen.matching, line))
     }
   }

@@ -23,27 +23,27 @@ pub table Kind   | is_about_groups: Bool | is_only_drawing: Bool | title: Str {
 // A charge that an atom gains or gives up, when one that has wandered is drawn back.
 pub data Recharge { place: Place, by: Int }
 
-// A difference as it's proposed, with the places and the bonds that it concerns.
-pub data Finding {
+// What a difference is proposed to be called, with the places and the bonds that it concerns.
+pub data Description {
   kind: Kind,
   places: List<Place>,
   bonds: List<Ends> = [],
   recharges: List<Recharge> = [],
 }
 
-pub fn Finding.recharge_at(self, place: Place) -> Int {
+pub fn Description.recharge_at(self, place: Place) -> Int {
   @recharges.first_where(it => it.place == place)?.by else 0
 }
 
-// Whether a bond is named by an "Alternated" finding, or by one of any other kind.
-pub spec fn is_named(findings: [Finding], ends: Ends, as_alternated: Bool) -> Bool {
-  any finding in findings {
-    (finding.kind == :alternated) == as_alternated and finding.bonds.has(ends)
+// Whether a bond is named by an "Alternated" description, or by one of any other kind.
+pub spec fn is_named(descriptions: [Description], ends: Ends, as_alternated: Bool) -> Bool {
+  any description in descriptions {
+    (description.kind == :alternated) == as_alternated and description.bonds.has(ends)
   }
 }
 
-// Two findings may concern one place, but its atoms are counted under only one of them.
-pub data Difference { finding: Finding, counted: List<Place> }
+// Two descriptions may concern one place, but its atoms are counted under only one of them.
+pub data Difference { description: Description, counted: List<Place> }
 
 pub type Account { pub readonly matching: Matching, pub readonly differences: List<Difference> }
   // The differences account exactly for the difference in atom counts, hydrogen included.
@@ -58,7 +58,7 @@ pub type Account { pub readonly matching: Matching, pub readonly differences: Li
   }
   // A line that's only the drawing stands for none of them, and so changes no count.
   claim every difference in @differences {
-    if difference.finding.kind.is_only_drawing {
+    if difference.description.kind.is_only_drawing {
       difference.counted.is_empty()
         and every element: Element { total_change(@matching, difference.counted, element) == 0 }
     }
@@ -68,26 +68,26 @@ pub type Account { pub readonly matching: Matching, pub readonly differences: Li
 
 pub spec fn Account.names(self, ends: Ends, as_alternated: Bool) -> Bool {
   opaque
-  is_named(@differences.map(difference => difference.finding), ends, as_alternated)
+  is_named(@differences.map(difference => difference.description), ends, as_alternated)
 }
 
 pub spec fn are_only_drawing(differences: [Difference]) -> Bool {
-  every difference in differences { difference.finding.kind.is_only_drawing }
+  every difference in differences { difference.description.kind.is_only_drawing }
 }
 
-// Whatever the findings leave out is listed last, as a difference of its own.
-pub fn Account.new(matching: Matching, findings: [Finding]) -> Account {
+// Whatever the descriptions leave out is listed last, as a difference of its own.
+pub fn Account.new(matching: Matching, descriptions: [Description]) -> Account {
   claim result.matching == matching
   claim every ends: Ends {
     every as_alternated: Bool {
-      result.names(ends, as_alternated) == is_named(findings, ends, as_alternated)
+      result.names(ends, as_alternated) == is_named(descriptions, ends, as_alternated)
     }
   }
 
   var differences = List<Difference>()
   var uncounted = changed_places(matching)
   is_one_compound = matching.is_one_compound()
-  for at, proposed in findings {
+  for at, proposed in descriptions {
     invariant every element: Element {
       differences.sum(difference => total_change(matching, difference.counted, element))
           + total_change(matching, uncounted, element)
@@ -103,20 +103,20 @@ pub fn Account.new(matching: Matching, findings: [Finding]) -> Account {
     invariant if is_one_compound { uncounted.is_empty() and are_only_drawing(differences) }
 
     invariant differences.size == at and every done, difference in differences {
-      difference.finding.bonds == findings[done].bonds
-        and (difference.finding.kind == :alternated) == (findings[done].kind == :alternated)
+      difference.description.bonds == descriptions[done].bonds
+        and (difference.description.kind == :alternated) == (descriptions[done].kind == :alternated)
     }
 
-    finding = if is_one_compound { proposed.within_one_compound() } else { proposed }
-    named = if finding.kind.is_only_drawing { [] } else { finding.places }
+    description = if is_one_compound { proposed.within_one_compound() } else { proposed }
+    named = if description.kind.is_only_drawing { [] } else { description.places }
     (counted, rest) = split(uncounted, named)
     uncounted = rest
-    differences.push(Difference { finding, counted })
+    differences.push(Difference { description: description, counted })
   }
 
   if not uncounted.is_empty() {
-    finding = Finding { kind: :other, places: uncounted }
-    differences.push(Difference { finding, counted: uncounted })
+    description = Description { kind: :other, places: uncounted }
+    differences.push(Difference { description: description, counted: uncounted })
   }
 
   Account { matching, differences }
@@ -124,8 +124,8 @@ pub fn Account.new(matching: Matching, findings: [Finding]) -> Account {
 
 // One compound can be drawn with other bond orders in ways that aren't alternation, as when sulfur
 // is given four bonds in place of two.
-fn Finding.within_one_compound(self) -> Finding {
-  Finding { ..self, kind: if @kind.is_only_drawing { @kind } else { :bonds_redrawn } }
+fn Description.within_one_compound(self) -> Description {
+  Description { ..self, kind: if @kind.is_only_drawing { @kind } else { :bonds_redrawn } }
 }
 
 fn changed_places(matching: Matching) -> List<Place> {

@@ -56,7 +56,7 @@ data Gist { verdict: Verdict, moved_groups: Int }
 fn Gist.of(account: Account) -> Gist {
   Gist {
     verdict: verdict.of_match_alone(account),
-    moved_groups: account.differences.count(it => it.finding.kind == :moved),
+    moved_groups: account.differences.count(it => it.description.kind == :moved),
   }
 }
 

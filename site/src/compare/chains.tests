@@ -114,7 +114,7 @@ fn shares_every_ring(account: Account) -> Bool {
 fn expect_all_but_one_stretch(short: Molecule, long: Molecule) {
   for account in compared(short, long).accounts {
     expect account.matching.pairs().size == short.atoms.size - 1 and shares_every_ring(account)
-    expect real_lines(account).map(it => it.finding.kind) == [:replaced]
+    expect real_lines(account).map(it => it.description.kind) == [:replaced]
   }
 }
 

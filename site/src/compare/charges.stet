@@ -1,5 +1,5 @@
 // The rules on which differences in charge are real, and which are only a way of drawing.
-import ./account { Finding }
+import ./account { Description }
 import ./matching { Matching, Place }
 import ./overlay { Overlay, Span }
 import ./region { Region }
@@ -17,7 +17,7 @@ pub spec fn Charges.has(self, span: Span) -> Bool {
 pub fn Charges.among(
   regions: [Region],
   overlay: Overlay,
-  groups: [Finding],
+  groups: [Description],
   alternated: [Span],
 ) -> Charges {
   claim every span: Span {
@@ -40,7 +40,13 @@ pub fn Charges.among(
 
 // A region's charges are only the drawing if they can be drawn away, along with all that's only the
 // drawing so far.
-fn Charges.add(edit self, region: Region, overlay: Overlay, groups: [Finding], alternated: [Span]) {
+fn Charges.add(
+  edit self,
+  region: Region,
+  overlay: Overlay,
+  groups: [Description],
+  alternated: [Span],
+) {
   claim every span: Span {
     @has(span) == (region.spans.has(span) or (old self).has(span))
   }
@@ -63,7 +69,7 @@ pub data MovedCharges { atoms: Region = Region {}, explain_the_bonds: Bool = fal
 // drawn away, and hasn't just gone to another group, it's a real difference.
 pub fn MovedCharges.of(
   overlay: Overlay,
-  groups: [Finding],
+  groups: [Description],
   redrawn: Region,
   bonds: Region,
 ) -> MovedCharges {
@@ -123,7 +129,7 @@ pub data OwnCharges { left: List<Int>, right: List<Int> }
 
 // A group doesn't own a charge that has only wandered onto it. One that has moved, and hasn't taken
 // its charge along, owns none.
-pub fn OwnCharges.of(matching: Matching, group: Finding) -> OwnCharges {
+pub fn OwnCharges.of(matching: Matching, group: Description) -> OwnCharges {
   Matching { left, right, .. } = matching
   if group.kind == :moved and group.recharges.is_empty() and not keeps_charge(matching, group) {
     return OwnCharges { left: left.atoms.map(_ => 0), right: right.atoms.map(_ => 0) }
@@ -140,7 +146,7 @@ pub fn OwnCharges.of(matching: Matching, group: Finding) -> OwnCharges {
 }
 
 // Whether a moved group takes its charge along, and none is left to the atoms that carry it.
-fn keeps_charge(matching: Matching, group: Finding) -> Bool {
+fn keeps_charge(matching: Matching, group: Description) -> Bool {
   Matching { left, right, .. } = matching
   atoms = group.places.filter(place => place.pair() is none)
   before = atoms.filter_map(place => place.left).sum(atom => left.ionic_charge(atom))

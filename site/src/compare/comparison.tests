@@ -28,7 +28,7 @@ const rhodamine_6g = "CCNc1cc2OC3=CC(=[NH+]CC)C(C)=CC3=C(c3ccccc3C(=O)OCC)c2cc1C
 fn outcome(left: Str, right: Str) -> (Verdict, Int, List<Kind>) {
   comparison = compared_smiles(left, right)
   account = comparison.accounts[0]
-  kinds = real_lines(account).map(line => line.finding.kind)
+  kinds = real_lines(account).map(line => line.description.kind)
   (comparison.verdict, account.matching.pairs().size, kinds)
 }
 
@@ -171,7 +171,7 @@ test "a pin that leads to a moved group doesn't turn tautomers into isomers" {
   expect compared(left, right).verdict == :tautomers
   pinned = compared(left, right, pins: [Pair { left: 1, right: 2 }])
   expect pinned.verdict == :tautomers
-  expect pinned.accounts[0].differences.any(difference => difference.finding.kind == :moved)
+  expect pinned.accounts[0].differences.any(difference => difference.description.kind == :moved)
 }
 
 test "a pin that leads to a simpler match may raise little in common to much" {
@@ -245,7 +245,9 @@ test "two small molecules get one verdict and one warning, however they're sketc
   }
 }
 
-fn moves_in(account: Account) -> Int { account.differences.count(it => it.finding.kind == :moved) }
+fn moves_in(account: Account) -> Int {
+  account.differences.count(it => it.description.kind == :moved)
+}
 
 // Returns how many groups have moved, which has to be the same in every match of either drawing.
 fn expect_one_answer(left: Molecule, right: Molecule, seed: Int) -> Int {
@@ -348,15 +350,15 @@ test "every pin is kept, and every difference has a name" (seeds: (u16, u16), pi
   pins = Matching.of(left, right, wishes).pairs()
   for account in compared(left, right, pins: pins).accounts {
     expect pins.all(pin => account.matching.pairs().has(pin))
-    expect account.differences.all(difference => difference.finding.kind != :other)
+    expect account.differences.all(difference => difference.description.kind != :other)
   }
 }
 
 fn charge_change(account: Account, kind: Kind) -> Int {
   Matching { left, right, .. } = account.matching
   account.differences
-    .filter(difference => difference.finding.kind == kind)
-    .flat_map(difference => difference.finding.places.filter_map(place => place.pair()))
+    .filter(difference => difference.description.kind == kind)
+    .flat_map(difference => difference.description.places.filter_map(place => place.pair()))
     .sum(pair => right.ionic_charge(pair.right) - left.ionic_charge(pair.left))
 }
 
@@ -367,12 +369,12 @@ test "with any elements and charges, a real line is shown just for a real differ
     left = odd_molecule(seed + turn, 2 + turn % 7)
     comparison = compared(left, renumbered(disturbed(left, seed + turn), seed))
     for account in comparison.accounts {
-      kinds = account.differences.map(difference => difference.finding.kind)
+      kinds = account.differences.map(difference => difference.description.kind)
       is_real = kinds.any(kind => not kind.is_only_drawing)
       expect comparison.verdict == :faulty or is_real == (comparison.verdict != :same)
       expect charge_change(account, :charge_redrawn) == 0 and not kinds.has(:other)
       expect account.differences.all(
-        it => it.finding.kind != :bonds_redrawn or it.finding.bonds != []
+        it => it.description.kind != :bonds_redrawn or it.description.bonds != []
       )
     }
   }

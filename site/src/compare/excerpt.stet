@@ -19,14 +19,14 @@ pub fn Excerpt.of(account: Account, only_groups: Bool) -> Excerpt {
   claim every at, difference in differences {
     result.listed.has(at)
       != (only_groups
-        and (difference.finding.kind.is_only_drawing
-          or difference.finding.kind is :hydrogens | :charge | :bonds)
+        and (difference.description.kind.is_only_drawing
+          or difference.description.kind is :hydrogens | :charge | :bonds)
         and every element: Element { total_change(matching, difference.counted, element) == 0 })
   }
 
   // No group goes unlisted.
   claim every at, difference in differences {
-    if difference.finding.kind is :moved | :reattached | :added | :removed | :replaced {
+    if difference.description.kind is :moved | :reattached | :added | :removed | :replaced {
       result.listed.has(at)
     }
   }
@@ -52,6 +52,6 @@ pub fn Excerpt.of(account: Account, only_groups: Bool) -> Excerpt {
 
 // The sum needs a line that changes a count, as a reduced dye's hydrogens do.
 fn can_be_left_out(account: Account, difference: Difference) -> Bool {
-  not difference.finding.kind.is_about_groups
+  not difference.description.kind.is_about_groups
     and Element.all.all(element => account.change(difference, element) == 0)
 }

@@ -6,7 +6,7 @@ import ./trials { compared, compared_smiles }
 fn groups_of(catalog: Str, register: Str) -> (List<Kind>, Size) {
   account = compared_smiles(catalog, register).accounts[0]
   excerpt = Excerpt.of(account, true)
-  (excerpt.listed.map(at => account.differences[at].finding.kind), excerpt.left_out)
+  (excerpt.listed.map(at => account.differences[at].description.kind), excerpt.left_out)
 }
 
 test "a hydrogen that has moved is left out, but one that's gained or lost stays" {
@@ -27,7 +27,7 @@ test "of the lines that aren't about groups, only one that changes the hydrogens
   for account in compared(left, disturbed(odd_molecule(seed, size + more), seed)).accounts {
     listed = Excerpt.of(account, true).listed
     for at, difference in account.differences {
-      expect listed.has(at) == match difference.finding.kind.title {
+      expect listed.has(at) == match difference.description.kind.title {
         "Moved" | "Reattached" | "Added" | "Removed" | "Replaced" | "Other" => true
         "Hydrogen" => account.change(difference, :hydrogen) != 0
         else => false

@@ -1,5 +1,5 @@
 // Turns a matching into an account of the differences, and judges how simple that account is.
-import ./account { Account, Difference, Finding }
+import ./account { Account, Difference, Description }
 import ./alternation
 import ./groups
 import ./matching { Matching }
@@ -15,18 +15,18 @@ pub fn explain(matching: Matching, left: [Node], right: [Node]) -> Account {
 
   overlay = Overlay(matching, left, right)
   alternated = alternation.reconciled(overlay)
-  changed = groups.findings(overlay)
-  shifted = shifts.findings(overlay, changed, alternated)
+  changed = groups.descriptions(overlay)
+  shifted = shifts.descriptions(overlay, changed, alternated)
 
   // A group is named without a charge that has only wandered onto it.
-  recharges = shifted.flat_map(finding => finding.recharges)
-  var findings = changed.map(group => {
-    Finding { ..group, recharges: recharges.filter(it => group.places.has(it.place)) }
+  recharges = shifted.flat_map(description => description.recharges)
+  var descriptions = changed.map(group => {
+    Description { ..group, recharges: recharges.filter(it => group.places.has(it.place)) }
   }) + shifted
 
-  findings.sort_by(finding => Int(finding.kind))
-  account = Account(matching, findings)
-  proof ring_rules.rules_follow(account, findings, overlay, alternated)
+  descriptions.sort_by(description => Int(description.kind))
+  account = Account(matching, descriptions)
+  proof ring_rules.rules_follow(account, descriptions, overlay, alternated)
   account
 }
 
@@ -43,12 +43,14 @@ pub fn cost(account: Account, left: [Node], right: [Node]) -> Int {
 fn cost_of(difference: Difference, left: [Node], right: [Node]) -> Int {
   claim result >= 0
   claim if result == 0 { difference.counted.is_empty() }
-  claim if difference.finding.kind.is_only_drawing and difference.counted.is_empty() { result == 0 }
+  claim if difference.description.kind.is_only_drawing and difference.counted.is_empty() {
+    result == 0
+  }
 
   unpaired = difference.counted.filter(place => place.pair() is none)
   cut_rings = ring_bonds_cut(left, unpaired.filter_map(place => place.left))
     + ring_bonds_cut(right, unpaired.filter_map(place => place.right))
-  match difference.finding.kind {
+  match difference.description.kind {
     :moved | :reattached => 2 + 2 * cut_rings
     :replaced | :added | :removed | :other => 1 + unpaired.size + 2 * cut_rings
     // Of these, only a difference in hydrogens counts any places.

@@ -9,7 +9,7 @@ fn kinds(left_text: Str, right_text: Str, shared: Int) -> List<Kind> {
   (left, right) = (smiles.read(left_text), smiles.read(right_text))
   account = explained(left, right, List.filled_by(shared, at => Pair { left: at, right: at }))
   expect account.matching.pairs().size == shared
-  account.differences.map(difference => difference.finding.kind)
+  account.differences.map(difference => difference.description.kind)
 }
 
 test "groups are added, removed and replaced" {
@@ -38,7 +38,7 @@ test "a large and symmetrical group has moved, in whatever order it's drawn" {
       [0, 1, 2].filter_map(at => Pair { left: at, right: try right.atoms.find(left.atoms[at]) })
 
     account = explained(left, right, pairs)
-    expect account.differences.map(difference => difference.finding.kind) == [:moved]
+    expect account.differences.map(difference => difference.description.kind) == [:moved]
   }
 }
 

@@ -1,5 +1,5 @@
 // Explains the atoms that have no partner, as groups that were added, removed, replaced or moved.
-import ./account { Finding, Kind }
+import ./account { Description, Kind }
 import ./overlay { Overlay }
 import ./skeleton { Node, cut_out }
 import ./standard { Standard }
@@ -8,19 +8,22 @@ import ./standard { Standard }
 // on the left and on the right.
 data Site { positions: List<Size>, anchors: List<Size>, lost: List<Size>, gained: List<Size> }
 
-pub fn findings(overlay: Overlay) -> List<Finding> {
-  claim every finding in result { finding.bonds.is_empty() }
+pub fn descriptions(overlay: Overlay) -> List<Description> {
+  claim every description in result { description.bonds.is_empty() }
 
   sites = sites_of(overlay)
-  var explained = List<Site>(), found = List<Finding>()
+  var explained = List<Site>(), found = List<Description>()
   for (from, to) in possible_moves(overlay, sites) {
     if explained.has(from) or explained.has(to) { continue }
     explained.extend([from, to])
-    found.push(Finding { kind: :moved, places: overlay.places_at(from.positions + to.positions) })
+    found.push(Description {
+      kind: :moved,
+      places: overlay.places_at(from.positions + to.positions),
+    })
   }
 
   found + sites.filter(site => not explained.has(site)).map(site => {
-    Finding { kind: kind_of(overlay, site), places: overlay.places_at(site.positions) }
+    Description { kind: kind_of(overlay, site), places: overlay.places_at(site.positions) }
   })
 }
 

@@ -1,5 +1,5 @@
 // A part of the shared skeleton in which something differs.
-import ./account { Finding, Kind, Recharge }
+import ./account { Description, Kind, Recharge }
 import ./overlay { Overlay, Span }
 
 // Some atoms, by their places, and the bonds among them whose order differs. If its charges have
@@ -26,11 +26,11 @@ pub fn Region.plus(take self, other: Region) -> Region {
   self
 }
 
-pub fn Region.finding(self, overlay: Overlay, kind: Kind) -> Finding {
+pub fn Region.described_as(self, overlay: Overlay, kind: Kind) -> Description {
   claim result.kind == kind and result.bonds.size == @spans.size
   claim every at, span in @spans { result.bonds[at] == overlay.ends_of(span) }
 
-  Finding {
+  Description {
     kind,
     places: overlay.places_at(@positions.sorted()),
     bonds: @spans.map(span => overlay.ends_of(span)),

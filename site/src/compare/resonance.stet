@@ -2,7 +2,7 @@
 // they add up to the same, since a group may block the way that a charge would have to take.
 import ../chemistry/element { Charge }
 import ../chemistry/molecule { Atom, Molecule }
-import ./account { Finding, Recharge }
+import ./account { Description, Recharge }
 import ./alternation { shifts_from }
 import ./draft { Choice, Draft, Outcome, Shift }
 import ./matching { Pair }
@@ -14,7 +14,7 @@ import ./viewpoint { Viewpoint }
 // to the same, the result has the atoms that make up for it. It's none if there's no way.
 pub fn draw_away(
   overlay: Overlay,
-  groups: [Finding],
+  groups: [Description],
   positions: [Size],
   agreeing: [Span],
 ) -> List<Recharge>? {
@@ -69,7 +69,7 @@ data Outlet { at: Size, charge: Int, links: Int }
 // Each unit of the excess takes one outlet. This tries every number of them that could gain a link.
 fn redraw(
   view: Viewpoint,
-  groups: [Finding],
+  groups: [Description],
   positions: [Size],
   leeway: Leeway,
 ) -> List<Recharge>? {
@@ -136,7 +136,7 @@ fn Tallies.used_in(self, outcome: Outcome, outlets: [Outlet]) -> List<Outlet> {
 // The outlets are the atoms of a group that was added, removed or moved, and the atom that carries
 // it, and any atom beside a group that would come to have its partner's charge. A replaced atom
 // isn't one, and a carbon isn't given a charge that neither drawing has.
-fn outlets_of(view: Viewpoint, groups: [Finding], demand: Demand) -> List<Outlet> {
+fn outlets_of(view: Viewpoint, groups: [Description], demand: Demand) -> List<Outlet> {
   overlay = view.overlay
   step = if demand.excess > 0 { -1 } else { 1 }
   loose = loose_atoms(view, groups)
@@ -161,7 +161,7 @@ fn outlets_of(view: Viewpoint, groups: [Finding], demand: Demand) -> List<Outlet
 }
 
 // Our atoms in the groups that hang from the shared skeleton, and weren't replaced.
-fn loose_atoms(view: Viewpoint, groups: [Finding]) -> List<Size> {
+fn loose_atoms(view: Viewpoint, groups: [Description]) -> List<Size> {
   groups
     .filter(group => group.kind != :replaced and group.places.any(it => it.pair() is not none))
     .flat_map(group => group.places.filter(place => place.pair() is none))

@@ -1,5 +1,5 @@
 // The rules on alternated rings, as they're proved of every account that's shown.
-import ./account { Account, Finding, is_named }
+import ./account { Account, Description, is_named }
 import ./alternation { can_be_reconciled, leaves_none_out, reconciles }
 import ./matching { Ends }
 import ./overlay { Overlay, Span, span_at }

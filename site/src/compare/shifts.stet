@@ -1,13 +1,17 @@
 // Explains what differs within the shared skeleton: bond orders, charges and hydrogens. Where every
 // atom keeps its hydrogens, and the charges can be drawn as the other side has them, only the
 // drawing differs.
-import ./account { Finding, Kind, is_named }
+import ./account { Description, Kind, is_named }
 import ./charges { Charges, MovedCharges, in_old_styles }
 import ./overlay { Overlay, Span }
 import ./region { Region }
 
 // `alternated` has the differing spans that agree once the drawings are alternated.
-pub fn findings(overlay: Overlay, groups: [Finding], alternated: [Span]) -> List<Finding> {
+pub fn descriptions(
+  overlay: Overlay,
+  groups: [Description],
+  alternated: [Span],
+) -> List<Description> {
   proved require every span in alternated { overlay.spans.has(span) and span.differs() }
   claim name_each_difference(result, overlay, alternated)
 
@@ -29,7 +33,7 @@ pub fn findings(overlay: Overlay, groups: [Finding], alternated: [Span]) -> List
   }
 
   ends = Set.of(alternated.flat_map(span => span.ends()))
-  findings_of(overlay, alternated, [
+  descriptions_of(overlay, alternated, [
     (:hydrogens, regions.hydrogens),
     (:charge, real.plus(moved.atoms).plus(bonds_by_charge)),
     (:bonds, other_bonds),
@@ -38,8 +42,12 @@ pub fn findings(overlay: Overlay, groups: [Finding], alternated: [Span]) -> List
   ])
 }
 
-// One finding for each kind whose region has anything in it.
-fn findings_of(overlay: Overlay, alternated: [Span], kinds: [(Kind, Region)]) -> List<Finding> {
+// One description for each kind whose region has anything in it.
+fn descriptions_of(
+  overlay: Overlay,
+  alternated: [Span],
+  kinds: [(Kind, Region)],
+) -> List<Description> {
   proved require every (kind, region) in kinds {
     every span in region.spans { belongs_under(kind, span, overlay, alternated) }
   }
@@ -50,37 +58,44 @@ fn findings_of(overlay: Overlay, alternated: [Span], kinds: [(Kind, Region)]) ->
 
   claim name_each_difference(result, overlay, alternated)
 
-  var found = List<Finding>()
+  var found = List<Description>()
   for at, (kind, region) in kinds {
-    invariant every finding in found { names_only_differences(finding, overlay, alternated) }
+    invariant every description in found {
+      names_only_differences(description, overlay, alternated)
+    }
+
     invariant every (other, done) in kinds[..at] {
       every span in done.spans { is_named(found, overlay.ends_of(span), other == :alternated) }
     }
 
-    if not region.is_empty() { found.push(region.finding(overlay, kind)) }
+    if not region.is_empty() { found.push(region.described_as(overlay, kind)) }
   }
 
   found
 }
 
-// Whether the findings name just the spans that differ, and call just some of them alternated.
+// Whether the descriptions name just the spans that differ, and call just some of them alternated.
 pub spec fn name_each_difference(
-  findings: [Finding],
+  descriptions: [Description],
   overlay: Overlay,
   alternated: [Span],
 ) -> Bool {
-  every finding in findings { names_only_differences(finding, overlay, alternated) }
+  every description in descriptions { names_only_differences(description, overlay, alternated) }
     and every span in overlay.spans {
       if span.differs() {
-        is_named(findings, overlay.ends_of(span), alternated.has(span))
+        is_named(descriptions, overlay.ends_of(span), alternated.has(span))
       }
     }
 }
 
-spec fn names_only_differences(finding: Finding, overlay: Overlay, alternated: [Span]) -> Bool {
-  every ends in finding.bonds {
+spec fn names_only_differences(
+  description: Description,
+  overlay: Overlay,
+  alternated: [Span],
+) -> Bool {
+  every ends in description.bonds {
     any span in overlay.spans {
-      overlay.ends_of(span) == ends and belongs_under(finding.kind, span, overlay, alternated)
+      overlay.ends_of(span) == ends and belongs_under(description.kind, span, overlay, alternated)
     }
   }
 }

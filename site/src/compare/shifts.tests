@@ -45,8 +45,8 @@ fn share_an_atom(a: LeftEnds, b: LeftEnds) -> Bool {
 
 fn bonds_listed(account: Account, is_wanted: fn(Kind) -> Bool) -> List<LeftEnds> {
   account.differences
-    .filter(difference => is_wanted(difference.finding.kind))
-    .flat_map(difference => difference.finding.bonds)
+    .filter(difference => is_wanted(difference.description.kind))
+    .flat_map(difference => difference.description.bonds)
     .filter_map(((a, b)) => (try a.left, try b.left))
     .sorted()
 }
@@ -71,7 +71,9 @@ fn expect_alternation_told_from_change(accounts: [Account]) {
     rings = lefts.flat_map(ours => separate_rings(account.matching, ours, drawn))
     expect not real.any(bond => rings.has(bond))
     expect remainders.all(it => it.size >= real.size or it.any(bond => rings.has(bond)))
-    expect account.differences.all(it => it.finding.kind != :bonds or it.finding.bonds != [])
+    expect account.differences.all(
+      it => it.description.kind != :bonds or it.description.bonds != []
+    )
   }
 }
 
@@ -201,8 +203,8 @@ fn forms(drawn: Molecule, recharged: Molecule) -> List<Molecule> {
 fn can_be_drawn_away(account: Account, kinds: [Kind]) -> Bool {
   Matching { left, right, .. } = account.matching
   var our_charges = copy left, their_charges = copy right
-  for difference in account.differences.filter(it => kinds.has(it.finding.kind)) {
-    for pair in difference.finding.places.filter_map(place => place.pair()) {
+  for difference in account.differences.filter(it => kinds.has(it.description.kind)) {
+    for pair in difference.description.places.filter_map(place => place.pair()) {
       our_charges.set_atom(pair.left, right.atoms[pair.right])
       their_charges.set_atom(pair.right, left.atoms[pair.left])
     }
@@ -239,7 +241,7 @@ fn made_up(recharged: Molecule, account: Account, on_left: Bool, from: Size = 0)
     }
 
     group = account.differences
-        .map(difference => difference.finding)
+        .map(difference => difference.description)
         .first_where(
           it => it.places.has(places[at]) and it.places.any(place => place.pair() is none)
         )
@@ -269,11 +271,11 @@ fn made_up(recharged: Molecule, account: Account, on_left: Bool, from: Size = 0)
 // Whether the "Charge" line names an atom of a moved group, whose charge then has to differ.
 fn lists_a_moved_charge(account: Account) -> Bool {
   Matching { left, right, .. } = account.matching
-  findings = account.differences.map(difference => difference.finding)
-  named = findings.filter(it => it.kind == :charge).flat_map(it => it.places)
+  descriptions = account.differences.map(difference => difference.description)
+  named = descriptions.filter(it => it.kind == :charge).flat_map(it => it.places)
   unmatched = named.filter(place => place.pair() is none)
   for place in unmatched {
-    group = findings.first_where(it => it.kind == :moved and it.places.has(place))
+    group = descriptions.first_where(it => it.kind == :moved and it.places.has(place))
       else panic("only a moved group's atoms are named")
     atoms = group.places.filter(it => it.pair() is none)
     expect atoms.filter_map(it => it.left).sum(atom => left.ionic_charge(atom))
@@ -308,7 +310,7 @@ test "a moved charge is called only the drawing just when it can be drawn away" 
   })
 
   for account in comparison.accounts + as_numbered {
-    kinds = account.differences.map(difference => difference.finding.kind)
+    kinds = account.differences.map(difference => difference.description.kind)
     if kinds.has(:charge_redrawn) { expect can_be_drawn_away(account, [:charge_redrawn]) }
     if kinds.has(:charge) and not lists_a_moved_charge(account) {
       expect not can_be_drawn_away(account, [:charge_redrawn, :charge])
@@ -322,7 +324,7 @@ fn drawn_afresh(molecule: Molecule, seed: Int) -> Molecule {
 
 fn expect_one_real_line(left: Molecule, right: Molecule, kind: Kind) {
   for account in compared(left, right).accounts {
-    expect real_lines(account).map(line => line.finding.kind) == [kind]
+    expect real_lines(account).map(line => line.description.kind) == [kind]
   }
 }
 

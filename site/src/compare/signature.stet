@@ -11,7 +11,7 @@ import ./standard
 part proofs/signature
 
 // An atom, with the numbers in the roll of those that it's linked to.
-data Line { element: Element, hydrogens: u8, links: List<Size> }
+data RollAtom { element: Element, hydrogens: u8, links: List<Size> }
 
 // The roll has the atoms in an order that duplicates nearly always agree on.
 pub type Signature {
@@ -20,13 +20,13 @@ pub type Signature {
   has_fault: Bool,
   fingerprint: Int,
   order: List<Size>,
-  roll: List<Line>,
+  roll: List<RollAtom>,
 }
   claim @charge == @molecule.charge() and @has_fault == @molecule.has_fault()
   claim is_fingerprint(@fingerprint, @molecule)
   claim is_roll(@roll, @molecule, @order)
 
-spec fn is_roll(roll: [Line], molecule: Molecule, order: [Size]) -> Bool {
+spec fn is_roll(roll: [RollAtom], molecule: Molecule, order: [Size]) -> Bool {
   is_reordering(order, molecule.atoms.size)
     and roll.size == order.size
     and every at, atom in order {
@@ -52,7 +52,7 @@ pub fn Signature.of(molecule: Molecule) -> Signature {
   }
 }
 
-fn roll_of(molecule: Molecule, order: [Size]) -> List<Line> {
+fn roll_of(molecule: Molecule, order: [Size]) -> List<RollAtom> {
   require order.size == molecule.atoms.size
   require every at, atom in order { atom < order.size and order.find(atom) == at }
   claim is_roll(result, molecule, order)
@@ -60,7 +60,7 @@ fn roll_of(molecule: Molecule, order: [Size]) -> List<Line> {
   numbers = molecule.indexes()
   order.map(atom => {
     linked = molecule.links(atom)
-    Line {
+    RollAtom {
       element: molecule.atoms[atom].element,
       hydrogens: molecule.hydrogens(atom),
       links: numbers.filter(number => linked.has(order[number])),

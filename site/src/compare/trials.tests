@@ -22,5 +22,5 @@ pub fn explained(left: Molecule, right: Molecule, pairs: [Pair]) -> Account {
 
 // The differences that aren't only the drawing.
 pub fn real_lines(account: Account) -> List<Difference> {
-  account.differences.filter(difference => not difference.finding.kind.is_only_drawing)
+  account.differences.filter(difference => not difference.description.kind.is_only_drawing)
 }

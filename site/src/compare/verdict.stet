@@ -123,7 +123,7 @@ pub fn have_one_formula(left: Molecule, right: Molecule) -> Bool {
 // A group that has only moved is still something that the two have in common.
 fn atoms_in_common(account: Account) -> Int {
   moved = account.differences
-    .filter(difference => difference.finding.kind is :moved | :reattached)
+    .filter(difference => difference.description.kind is :moved | :reattached)
     .sum(difference => difference.counted.count(place => place.right is none))
   account.matching.pairs().size + moved
 }

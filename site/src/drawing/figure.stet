@@ -21,10 +21,10 @@ pub fn Figure.new(molecule: Molecule) -> Figure {
   Figure { molecule, inner_atoms }
 }
 
-pub data Line { from: Point, to: Point }
+pub data Segment { from: Point, to: Point }
 
-pub fn Figure.lines(self, points: [Point]) -> List<Line> {
-  var lines = List<Line>()
+pub fn Figure.lines(self, points: [Point]) -> List<Segment> {
+  var lines = List<Segment>()
   for at, bond in @molecule.bonds {
     lines.append(@lines_of(bond, @inner_atoms[at].map(atom => points[atom]), points))
   }
@@ -33,11 +33,11 @@ pub fn Figure.lines(self, points: [Point]) -> List<Line> {
 }
 
 // A ring's double bond has a short second line inside the ring. Any other is two equal lines.
-fn Figure.lines_of(self, bond: Bond, ring: [Point], points: [Point]) -> List<Line> {
+fn Figure.lines_of(self, bond: Bond, ring: [Point], points: [Point]) -> List<Segment> {
   (start, end) = (points[bond.from], points[bond.to])
   from = start.toward(end, if @is_lettered(bond.from) { letter_clearance } else { 0.0 })
   to = end.toward(start, if @is_lettered(bond.to) { letter_clearance } else { 0.0 })
-  main = Line { from, to }
+  main = Segment { from, to }
   across = Point.polar(start.angle_to(end) + pi / 2.0, line_gap)
   if bond.order == 1 { return [main] }
   if bond.order == 3 {
@@ -49,10 +49,10 @@ fn Figure.lines_of(self, bond: Bond, ring: [Point], points: [Point]) -> List<Lin
   }
 
   inward = if (centroid(ring) - start).dot(across) > 0.0 { across } else { across * -1.0 }
-  [main, Line { from: from.toward(to, 4.0), to: to.toward(from, 4.0) }.shifted(inward)]
+  [main, Segment { from: from.toward(to, 4.0), to: to.toward(from, 4.0) }.shifted(inward)]
 }
 
-fn Line.shifted(self, by: Point) -> Line { Line { from: @from + by, to: @to + by } }
+fn Segment.shifted(self, by: Point) -> Segment { Segment { from: @from + by, to: @to + by } }
 
 // A carbon is just a corner, unless it's charged or stands alone.
 pub fn Figure.is_lettered(self, atom: Size) -> Bool {

@@ -9,13 +9,13 @@ import ../words/sentences
 import ./display
 import ./workbench
 
-// A line has either a side's totals, or the changes that one difference makes.
-pub data Line { id: Text, side: Side? = none, difference: Size? = none }
-pub Line is fields.Fields
+// A row has either a side's totals, or the changes that one difference makes.
+pub data LedgerRow { id: Text, side: Side? = none, difference: Size? = none }
+pub LedgerRow is fields.Fields
 
-fn lines_of(excerpt: Excerpt) -> List<Line> {
-  changes = excerpt.listed.map(at => Line { id: "{at}", difference: at })
-  [Line { id: "left", side: :left }] + changes + [Line { id: "right", side: :right }]
+fn rows_of(excerpt: Excerpt) -> List<LedgerRow> {
+  changes = excerpt.listed.map(at => LedgerRow { id: "{at}", difference: at })
+  [LedgerRow { id: "left", side: :left }] + changes + [LedgerRow { id: "right", side: :right }]
 }
 
 fn columns_of(account: Account) -> List<data_table.Column> {
@@ -33,7 +33,7 @@ fn signed(change: Int) -> Text {
 pub view Ledger(account: Account) {
   live excerpt = Excerpt.of(account, display.only_groups)
   live table =
-    data_table.table(lines_of(@excerpt), line => line.id, columns_of(account), is_paged: false)
+    data_table.table(rows_of(@excerpt), row => row.id, columns_of(account), is_paged: false)
 
   <div class="only-groups">
     <label>
@@ -63,23 +63,23 @@ pub view Ledger(account: Account) {
         on.pointerenter={display.set_spotlight(row.record.difference)}
         on.pointerleave={display.set_spotlight(none)}
       >
-        view cell(line, field) {
-          <Cell account={account} line={line} element={Element.from_name(field)}/>
+        view cell(record, field) {
+          <Cell account={account} row={record} element={Element.from_name(field)}/>
         }
       </data_table.TableRow>
     }
   </data_table.Table>
 }
 
-view Cell(account: Account, line: Line, element: Element?) {
-  if line.side is some(side) {
+view Cell(account: Account, row: LedgerRow, element: Element?) {
+  if row.side is some(side) {
     molecule = if side == :left { account.matching.left } else { account.matching.right }
     if element is some(counted) { "{molecule.count(counted)}" } else { {side.title} }
-  } else if line.difference is some(at) and account.differences.get(at) is some(difference) {
+  } else if row.difference is some(at) and account.differences.get(at) is some(difference) {
     if element is some(counted) {
       {signed(account.change(difference, counted))}
     } else {
-      kind = difference.finding.kind
+      kind = difference.description.kind
       <div class="difference kind-{kind.name}">
         <span class="letter">{sentences.letter(at)}</span>
         <span>

@@ -11,7 +11,7 @@ import ./workbench
 pub view Report() {
   <section class="report sheet" aria-label="Comparison">
     if workbench.comparison is some(comparison) and workbench.account is some(account) {
-      <Finding comparison={comparison} account={account}/>
+      <VerdictCard comparison={comparison} account={account}/>
       <div class="account">
         <Ledger account={account}/>
         if display.mode == :sketch {
@@ -30,7 +30,7 @@ pub view Report() {
   </section>
 }
 
-view Finding(comparison: Comparison, account: Account) {
+view VerdictCard(comparison: Comparison, account: Account) {
   <div class="verdict is-{comparison.verdict.name}" role="status">
     <h2>{comparison.verdict.title}</h2>
     <p class="reason">{sentences.reason(comparison.verdict, account.matching)}</p>

@@ -1,7 +1,7 @@
 // Puts a comparison into sentences. Each reads from the catalog's drawing to the register's.
 import ../chemistry/formula
 import ../chemistry/molecule { Molecule }
-import ../compare/account { Account, Difference, Finding }
+import ../compare/account { Account, Difference, Description }
 import ../compare/charges { OwnCharges }
 import ../compare/comparison { Comparison }
 import ../compare/excerpt { Excerpt }
@@ -52,8 +52,8 @@ fn atom_names(matching: Matching, places: [Place]) -> Text {
   listed(places.map(place => atom_name(matching, place)))
 }
 
-fn bond_names(matching: Matching, finding: Finding) -> Text {
-  listed(finding.bonds.map(((a, b)) => "{atom_name(matching, a)}–{atom_name(matching, b)}"))
+fn bond_names(matching: Matching, description: Description) -> Text {
+  listed(description.bonds.map(((a, b)) => "{atom_name(matching, a)}–{atom_name(matching, b)}"))
 }
 
 pub fn reason(verdict: Verdict, matching: Matching) -> Text {
@@ -79,31 +79,33 @@ fn faults(matching: Matching) -> Text {
 }
 
 pub fn difference(matching: Matching, difference: Difference) -> Text {
-  finding = difference.finding
-  match finding.kind {
-    :moved | :reattached | :replaced | :added | :removed => group_change(matching, finding)
+  description = difference.description
+  match description.kind {
+    :moved | :reattached | :replaced | :added | :removed => group_change(matching, description)
     :hydrogens => hydrogen_change(matching, difference.counted)
-    :charge if finding.bonds.is_empty() => "The charge differs at {recharged(matching, finding)}."
-    :charge => "The charge differs at {recharged(matching, finding)}, and the bond order at {bond_names(matching, finding)}."
+    :charge if description.bonds.is_empty() =>
+      "The charge differs at {recharged(matching, description)}."
+    :charge => "The charge differs at {recharged(matching, description)}, and the bond order at {bond_names(matching, description)}."
     :charge_redrawn =>
-      "The same total charge is drawn otherwise, at {recharged(matching, finding)}."
+      "The same total charge is drawn otherwise, at {recharged(matching, description)}."
     :alternated =>
-      "Double bonds alternate the other way round {atom_names(matching, finding.places)}."
-    :bonds => "The bond order differs at {bond_names(matching, finding)}."
+      "Double bonds alternate the other way round {atom_names(matching, description.places)}."
+    :bonds => "The bond order differs at {bond_names(matching, description)}."
     :bonds_redrawn =>
-      "The same compound is drawn with other bond orders, at {bond_names(matching, finding)}."
-    :other => "The drawings also differ at {atom_names(matching, finding.places)}."
+      "The same compound is drawn with other bond orders, at {bond_names(matching, description)}."
+    :other => "The drawings also differ at {atom_names(matching, description.places)}."
   }
 }
 
-fn group_change(matching: Matching, finding: Finding) -> Text {
-  anchors = finding.places.filter(place => place.pair() is not none)
-  lost = finding.places.filter(place => place.right is none).filter_map(place => place.left)
-  gained = finding.places.filter(place => place.left is none).filter_map(place => place.right)
+fn group_change(matching: Matching, description: Description) -> Text {
+  anchors = description.places.filter(place => place.pair() is not none)
+  lost = description.places.filter(place => place.right is none).filter_map(place => place.left)
+  gained = description.places.filter(place => place.left is none).filter_map(place => place.right)
 
   // If one side has nothing to replace, it's the end of a branch that's replaced, anchor and all.
-  tips = anchors.filter(_ => finding.kind == :replaced and (lost.is_empty() or gained.is_empty()))
-  own = OwnCharges.of(matching, finding)
+  tips =
+    anchors.filter(_ => description.kind == :replaced and (lost.is_empty() or gained.is_empty()))
+  own = OwnCharges.of(matching, description)
   before =
     group_names.of(matching.left, tips.filter_map(place => place.left) + lost, at => own.left[at])
   after = group_names.of(
@@ -119,7 +121,7 @@ fn group_change(matching: Matching, finding: Finding) -> Text {
 
   preposition = if is_bridge { "between" } else { "at" }
   spot = if anchors.is_empty() { "" } else { " {preposition} {atom_names(matching, anchors)}" }
-  match finding.kind {
+  match description.kind {
     :moved => {
       from = anchors.filter(place => carries(matching.left, place.left, lost))
       to = anchors.filter(place => not from.has(place))
@@ -147,10 +149,10 @@ fn hydrogen_change(matching: Matching, places: [Place]) -> Text {
   "The register has more hydrogen at {more}, and less at {fewer}."
 }
 
-fn recharged(matching: Matching, finding: Finding) -> Text {
+fn recharged(matching: Matching, description: Description) -> Text {
   atom_names(matching, matching.places.filter(place => {
-    if finding.recharge_at(place) != 0 { return true }
-    if not finding.places.has(place) { return false }
+    if description.recharge_at(place) != 0 { return true }
+    if not description.places.has(place) { return false }
     pair = place.pair() else return true
     matching.left.atoms[pair.left].charge != matching.right.atoms[pair.right].charge
       or matching.left.ionic_charge(pair.left) != matching.right.ionic_charge(pair.right)

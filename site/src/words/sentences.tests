@@ -64,7 +64,7 @@ test "a ring with a replaced atom is only drawn otherwise, in each of the matche
   expect told(quinizarin, "O=C1C2=CC=CN=C2C(=O)C2=C1C(O)=CC=C2O") == [replaced]
 
   accounts = compared_smiles(quinizarin, alternated).accounts
-  expect accounts.map(account => account.differences.map(it => it.finding.kind))
+  expect accounts.map(account => account.differences.map(it => it.description.kind))
     == [[:replaced, :alternated], [:replaced, :alternated]]
 }
 

@@ -22,18 +22,18 @@ spec fn names_span(
 }
 
 proof fn named_by_span(
-  findings: [Finding],
+  descriptions: [Description],
   overlay: Overlay,
   alternated: [Span],
   from: Size,
   to: Size,
   as_alternated: Bool,
 ) {
-  require name_each_difference(findings, overlay, alternated)
+  require name_each_difference(descriptions, overlay, alternated)
   require from < overlay.places.size and to < overlay.places.size
 
   spec span = span_at(overlay.matching, from, to)
-  claim is_named(findings, (overlay.places[from], overlay.places[to]), as_alternated)
+  claim is_named(descriptions, (overlay.places[from], overlay.places[to]), as_alternated)
     == (from < to and span.differs() and alternated.has(span) == as_alternated)
 
   prove every at, place in overlay.places {
@@ -43,26 +43,26 @@ proof fn named_by_span(
 
 pub proof fn rules_follow(
   account: Account,
-  findings: [Finding],
+  descriptions: [Description],
   overlay: Overlay,
   alternated: [Span],
 ) {
   require account.matching == overlay.matching
   require every ends: Ends {
     every as_alternated: Bool {
-      account.names(ends, as_alternated) == is_named(findings, ends, as_alternated)
+      account.names(ends, as_alternated) == is_named(descriptions, ends, as_alternated)
     }
   }
 
-  require name_each_difference(findings, overlay, alternated)
+  require name_each_difference(descriptions, overlay, alternated)
   require can_be_reconciled(overlay, alternated) and leaves_none_out(overlay, alternated)
   claim keeps_the_ring_rules(account)
 
   prove every to in 0..overlay.places.size {
     every from in 0..overlay.places.size { names_span(account, overlay, alternated, from, to) }
   } by {
-    named_by_span(findings, overlay, alternated, from, to, true)
-    named_by_span(findings, overlay, alternated, from, to, false)
+    named_by_span(descriptions, overlay, alternated, from, to, true)
+    named_by_span(descriptions, overlay, alternated, from, to, false)
   }
 
   each_is_named_once(account, overlay, alternated)
