@@ -15,9 +15,9 @@ pub table Kind   | is_about_groups: Bool | is_only_drawing: Bool | title: Str {
   charge         | false                 | false                 | "Charge"
   bonds          | false                 | false                 | "Bond order"
   other          | true                  | false                 | "Other"
-  alternated     | false                 | true                  | "Alternated"
-  charge_redrawn | false                 | true                  | "Charge redrawn"
-  bonds_redrawn  | false                 | true                  | "Bonds redrawn"
+  alternated     | false                 | true                  | "Only the drawing"
+  charge_redrawn | false                 | true                  | "Only the drawing"
+  bonds_redrawn  | false                 | true                  | "Only the drawing"
 }
 
 // A charge that an atom gains or gives up, when one that has wandered is drawn back.
@@ -35,7 +35,7 @@ pub fn Description.recharge_at(self, place: Place) -> Int {
   @recharges.first_where(it => it.place == place)?.by else 0
 }
 
-// Whether a bond is named by an "Alternated" description, or by one of any other kind.
+// Whether a bond is named by a description of the kind `alternated`, or of any other.
 pub spec fn is_named(descriptions: [Description], ends: Ends, as_alternated: Bool) -> Bool {
   any description in descriptions {
     (description.kind == :alternated) == as_alternated and description.bonds.has(ends)

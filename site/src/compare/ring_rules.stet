@@ -15,7 +15,8 @@ pub spec fn keeps_the_ring_rules(account: Account) -> Bool {
     and reports_nothing_needlessly(account)
 }
 
-// The bonds that are drawn differently, and no others, are on the "Alternated" line or another.
+// The bonds that are drawn differently, and no others, are named as alternated or as something
+// else.
 spec fn names_each_difference_once(account: Account) -> Bool {
   as_drawn = Redrawing { left: account.matching.left, right: account.matching.right }
   every to, later in account.matching.places {

@@ -83,9 +83,7 @@ view Cell(account: Account, row: LedgerRow, element: Element?) {
       <div class="difference kind-{kind.name}">
         <span class="letter">{sentences.letter(at)}</span>
         <span>
-          <b>
-            if kind.is_only_drawing { "Only the drawing. " } else { "{kind.title}. " }
-          </b>
+          <b>"{kind.title}. "</b>
           {sentences.difference(account.matching, difference)}
         </span>
       </div>

@@ -29,17 +29,6 @@ dt {
 
 dd { font: 700 1.35rem/1.2 var(--font-heading) }
 
-.caveat {
-  display: flex;
-  gap: 0.35rem;
-  font-size: 0.85rem;
-}
-
-.caveat :global(svg) {
-  flex: none;
-  margin-top: 0.15rem;
-}
-
 .link {
   color: var(--primary-text);
   text-decoration: underline;

@@ -5,7 +5,7 @@ import worker
 import extra/data_table { FilterOption, Query }
 import ../lists/lines { Decisions, Line, Sieve }
 import ../lists/survey { Matcher, Survey }
-import ../words/sentences
+import ./caveat { Caveat }
 import ./lists
 import ./logbook
 import ./workbench
@@ -156,6 +156,6 @@ view Counts(found: Survey) {
         <div class.muted={count == 0}><dt>{finding.title()}</dt><dd>{count.with_commas()}</dd></div>
       }
     </dl>
-    <p class="caveat muted"><Icon name={icons.box}/>{sentences.form_unchecked}</p>
+    <Caveat/>
   </div>
 }

@@ -37,15 +37,4 @@ h2 {
 .is-distant { --tone: var(--ink) }
 .is-faulty { --tone: var(--red) }
 
-.caveat {
-  display: flex;
-  gap: 0.35rem;
-  font-size: 0.85rem;
-}
-
-.caveat :global(svg) {
-  flex: none;
-  margin-top: 0.15rem;
-}
-
 .verdict .alert { margin-top: 0.4rem }

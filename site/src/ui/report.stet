@@ -1,8 +1,8 @@
 // The verdict, with what it rests on and what it leaves out.
-import icons { Icon }
 import ../compare/account { Account }
 import ../compare/comparison { Comparison }
 import ../words/sentences
+import ./caveat { Caveat }
 import ./decision { DecisionForm }
 import ./display
 import ./ledger { Ledger }
@@ -34,7 +34,7 @@ view VerdictCard(comparison: Comparison, account: Account) {
   <div class="verdict is-{comparison.verdict.name}" role="status">
     <h2>{comparison.verdict.title}</h2>
     <p class="reason">{sentences.reason(comparison.verdict, account.matching)}</p>
-    <p class="caveat muted"><Icon name={icons.box}/>{sentences.form_unchecked}</p>
+    <Caveat/>
     for caution in sentences.cautions(comparison, account) {
       <p class="alert warning">{caution}</p>
     }
