@@ -1,5 +1,6 @@
 import test_tabs { css, open_tab, role }
-import ./ui/visits { open_page }
+import ./chemistry/dyes { indigo, sudan, sudan_reordered }
+import ./ui/visits { open_page, open_pair, paste_list }
 
 with test_tabs
 
@@ -12,6 +13,17 @@ test "an example is drawn with its bonds and its lettering, and is there after a
   expect tab.count(css("#left .bonds line")) == 32
   expect tab.count(css("#left .nitrogen")) == 2 and tab.count(css("#left .sulfur")) == 0
   expect tab.count(css("#right .nitrogen")) == 0 and tab.count(css("#right .sulfur")) == 2
+}
+
+test "the examples in README.md run as they're shown" {
+  tab = open_pair("Oc1ccccc1Cl", "Oc1ccc(Cl)cc1")
+  expect tab.texts(css(".verdict h2")) == ["Isomers"]
+  expect tab.texts(css(".difference > :last-child")) == ["Moved. Cl has moved from C7 to C5."]
+
+  paste_list(tab, "catalog", "Name,SMILES\nSudan I,{sudan}\nIndigo,{indigo}")
+  paste_list(tab, "register", "Name,SMILES\nSolvent Yellow 14,{sudan_reordered}")
+  expect tab.texts(css(".matches tbody td")).chunks(6).list().map(row => row.join("|"))
+    == ["2|Sudan I|2|Solvent Yellow 14|Same compound|", "3|Indigo|||No match|"]
 }
 
 test "the page fits a phone, in either mode" {
