@@ -17,15 +17,16 @@ test "a pair that's renamed as one with a note has both, and takes only its own 
   var desk = Desk { bench: Bench { ..pair("R-1"), note: "jar 7" }, shelf: Map() }
   desk.turn_to(pair("R"))
   desk.bench = Bench { ..pair("R-1"), note: "jar 9" }
-  expect desk.unrecorded_on(pair("R-1").key()) == "jar 7; jar 9"
+  expect desk.notes().unrecorded_on(pair("R-1").key()) == "jar 7; jar 9"
   desk.bench = Bench { ..pair("R-12"), note: "jar 9" }
-  expect [pair("R-1"), pair("R-12")].map(it => desk.unrecorded_on(it.key())) == ["jar 7", "jar 9"]
+  expect [pair("R-1"), pair("R-12")].map(it => desk.notes().unrecorded_on(it.key()))
+    == ["jar 7", "jar 9"]
 }
 
 test "a record's own note comes first, and is handed back with the new one" {
   (written, both) = each(("jar 9", "jar 7; jar 9"), ("jar 7", "jar 7"), ("", "jar 7"))
   var desk = Desk { bench: Bench { ..pair("A"), note: written }, shelf: Map() }
-  expect desk.note_on(pair("A").key(), "jar 7") == both
+  expect desk.notes().on(pair("A").key(), "jar 7") == both
   expect desk.take_note(pair("A").key(), "jar 7") == both and desk.bench.note == ""
 }
 

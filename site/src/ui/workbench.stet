@@ -20,7 +20,7 @@ pub live comparison = @question.answer()
 pub live account = @comparison.map(it => it.account(@bench.choice))
 
 // Likewise, a key needn't be worked out afresh for each letter of a name or a note.
-pub live identities = Identities(molecules: [@question.left, @question.right])
+live identities = Identities(molecules: [@question.left, @question.right])
 pub live key = @bench.key(identities: @identities)
 
 // Replaces the bench, with no step for Undo. A pair is compared before it's saved, so if that
