@@ -64,6 +64,7 @@ pub fn to_show(best: Account, simpler: read Account?) -> Verdict {
 
   ours = Outline.of(best.matching.left) else return :faulty
   theirs = Outline.of(best.matching.right) else return :faulty
+  prove ours.has_formula_of(theirs) == have_one_formula(left, right)
   unpinned = of_outlines(ours, theirs, best.matching.is_one_compound()) else by_share(best)
   is_raised = unpinned == :distant and simpler is some(it) and of_match_alone(it) == :related
   if is_raised { :related } else { unpinned }

@@ -95,6 +95,12 @@ pub proof fn agrees_with_the_sheets(survey: Survey, ours: Size, theirs: Size, pi
         == (sheets.verdict.is_close() and finding == :verdict(sheets.verdict))
     }
   }
+
+  spec given = verdict_on(survey.catalog[ours], survey.register[theirs])
+  prove every finding: Finding {
+    survey.rows.has(Row { catalog: ours, register: theirs, finding })
+      == (given is some(it) and finding == :verdict(it))
+  }
 }
 
 // An entry with all that can be worked out of it alone. It has no keys if it can't be in a pair.
